@@ -1,0 +1,133 @@
+// The 2-3 trees that hold the items, and the small groups that they're kept in.
+
+import ./measures { Measure }
+
+// A 2-3 tree, which has all of its leaves at the same depth.
+pub type Node<M: Measure> { pub readonly summary: M.Summary, body: Body<M> }
+  claim if @body is :branch(children) {
+    2 <= children.size() <= 3 and children.is_level(children.height())
+  }
+
+type Body<M: Measure> = leaf(M.Item) | branch(Group<M>)
+
+// Versions of a tree share their nodes, so copying a link never copies an item.
+pub type Link<M: Measure> = Frozen<Node<M>>
+
+// Up to four nodes in order: a branch's children, or one end of a spine. Unlike a List, it needs no
+// allocation of its own.
+pub type Group<M: Measure> =
+  | zero
+  | one(Link<M>)
+  | two(Link<M>, Link<M>)
+  | three(Link<M>, Link<M>, Link<M>)
+  | four(Link<M>, Link<M>, Link<M>, Link<M>)
+
+pub fn leaf<M: Measure>(take item: M.Item, measure: M) -> Link<M> {
+  claim identical(result.items(), [item]) and result.height() == 0
+  claim if measure.is_lawful() { result.is_measured_by(measure) }
+
+  Frozen.of(Node<M> { summary: measure.of(item), body: :leaf(item) })
+}
+
+pub fn branch<M: Measure>(take children: Group<M>, measure: M) -> Link<M> {
+  proved require 2 <= children.size() <= 3 and children.is_level(children.height())
+  claim identical(result.items(), children.items()) and result.height() == children.height() + 1
+  claim if measure.is_lawful() and children.is_measured_by(measure) {
+    result.is_measured_by(measure)
+  }
+
+  Frozen.of(Node<M> { summary: children.summary(measure), body: :branch(children) })
+}
+
+pub fn Group.size(self) -> Int {
+  match self {
+    :zero => 0
+    :one(_) => 1
+    :two(_, _) => 2
+    :three(_, _, _) => 3
+    :four(_, _, _, _) => 4
+  }
+}
+
+pub fn Group.summary(self, measure: M) -> M.Summary {
+  claim if measure.is_lawful() and @is_measured_by(measure) {
+    identical(result, measure.fold(@items()))
+  }
+
+  match self {
+    :zero => measure.identity()
+    :one(a) => a.summary
+    :two(a, b) => measure.combine(a.summary, b.summary)
+    :three(a, b, c) => measure.combine(measure.combine(a.summary, b.summary), c.summary)
+    :four(a, b, c, d) => {
+      first_two = measure.combine(a.summary, b.summary)
+      measure.combine(measure.combine(first_two, c.summary), d.summary)
+    }
+  }
+}
+
+// The claims are written in terms of these definitions, which are never compiled.
+
+pub spec fn Node.items(self) -> [M.Item] {
+  match @body {
+    :leaf(item) => [item]
+    :branch(children) => children.items()
+  }
+}
+
+pub spec fn Group.items(self) -> [M.Item] {
+  match self {
+    :zero => []
+    :one(a) => a.items()
+    :two(a, b) => a.items() + b.items()
+    :three(a, b, c) => a.items() + b.items() + c.items()
+    :four(a, b, c, d) => a.items() + b.items() + c.items() + d.items()
+  }
+}
+
+// Whether the summary here, and each one below it, is the fold of its items.
+pub spec fn Node.is_measured_by(self, measure: M) -> Bool {
+  identical(@summary, measure.fold(@items()))
+    and if @body is :branch(children) { children.is_measured_by(measure) } else { true }
+}
+
+pub spec fn Group.is_measured_by(self, measure: M) -> Bool {
+  match self {
+    :zero => true
+    :one(a) => a.is_measured_by(measure)
+    :two(a, b) => a.is_measured_by(measure) and b.is_measured_by(measure)
+    :three(a, b, c) =>
+      a.is_measured_by(measure) and b.is_measured_by(measure) and c.is_measured_by(measure)
+    :four(a, b, c, d) => a.is_measured_by(measure)
+      and b.is_measured_by(measure)
+      and c.is_measured_by(measure)
+      and d.is_measured_by(measure)
+  }
+}
+
+pub spec fn Node.height(self) -> Int {
+  claim result >= 0
+
+  if @body is :branch(children) { children.height() + 1 } else { 0 }
+}
+
+// The height of the first node, or 0 if there's none.
+pub spec fn Group.height(self) -> Int {
+  claim result >= 0
+
+  match self {
+    :zero => 0
+    :one(a) | :two(a, _) | :three(a, _, _) | :four(a, _, _, _) => a.height()
+  }
+}
+
+// Whether each node has this height.
+pub spec fn Group.is_level(self, height: Int) -> Bool {
+  match self {
+    :zero => true
+    :one(a) => a.height() == height
+    :two(a, b) => a.height() == b.height() == height
+    :three(a, b, c) => a.height() == b.height() == c.height() == height
+    :four(a, b, c, d) => a.height() == b.height() == c.height() == d.height() == height
+  }
+}
