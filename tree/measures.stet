@@ -18,12 +18,16 @@ pub trait Measure {
 
 // The left-to-right fold, which every cached summary is claimed to equal.
 pub spec fn Measure.fold(self, items: [Self.Item]) -> Self.Summary {
+  opaque
+
   last = items.last() else return @identity()
   @combine(@fold(items[..items.size - 1]), @of(last))
 }
 
 // What the claims about summaries suppose of a measure.
 pub spec fn Measure.is_lawful(self) -> Bool {
+  opaque
+
   always_returns(self) and has_identity(self) and is_associative(self)
 }
 

@@ -66,6 +66,30 @@ pub fn Group.summary(self, measure: M) -> M.Summary {
   }
 }
 
+pub fn Group.push_front(take self, take node: Link<M>) -> Group<M> {
+  proved require @size() < 4
+
+  match take self {
+    :zero => :one(node)
+    :one(a) => :two(node, a)
+    :two(a, b) => :three(node, a, b)
+    :three(a, b, c) => :four(node, a, b, c)
+    :four(_, _, _, _) => never
+  }
+}
+
+pub fn Group.push_back(take self, take node: Link<M>) -> Group<M> {
+  proved require @size() < 4
+
+  match take self {
+    :zero => :one(node)
+    :one(a) => :two(a, node)
+    :two(a, b) => :three(a, b, node)
+    :three(a, b, c) => :four(a, b, c, node)
+    :four(_, _, _, _) => never
+  }
+}
+
 // The claims are written in terms of these definitions, which are never compiled.
 
 pub spec fn Node.items(self) -> [M.Item] {
