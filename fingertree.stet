@@ -9,6 +9,7 @@ pub module
 import ./tree/measures
 import ./tree/nodes { leaf }
 import ./tree/spines { Spine }
+import ./tree/walks
 
 // How to summarize items. It names the types `Item` and `Summary`, and has three functions:
 // `identity()`, `of(item)` and an associative `combine(left, right)`.
@@ -18,12 +19,52 @@ pub trait Measure = measures.Measure
 pub type FingerTree<M: Measure> { spine: Spine<M> }
   claim @spine.is_balanced(0)
 
+// An iterator that borrows a tree's items.
+pub type Walk<M: Measure> = walks.Walk<M>
+
 // An empty tree.
 pub fn FingerTree.new() -> FingerTree<M> {
   claim result.items().is_empty()
   claim every measure: M { result.is_measured_by(measure) }
 
   FingerTree { spine: :empty }
+}
+
+// A tree of copies of these items, which takes linear time.
+pub fn FingerTree.of(items: [M.Item], measure: M) -> FingerTree<M> {
+  claim identical(result.items(), items)
+  claim if measure.is_lawful() { result.is_measured_by(measure) }
+
+  var tree = FingerTree<M>()
+  for at, item in items {
+    invariant identical(tree.items(), items[..at])
+    invariant if measure.is_lawful() { tree.is_measured_by(measure) }
+
+    tree = tree.push_back(item, measure)
+  }
+
+  tree
+}
+
+// Visits the items from front to back, as in `for item in tree.iter()`.
+pub fn FingerTree.iter(self) -> Walk<M> {
+  claim identical(result.remaining(), @items())
+
+  walks.start(@spine)
+}
+
+// Copies of the items, from front to back.
+pub fn FingerTree.to_list(self) -> List<M.Item> {
+  claim identical(result, @items())
+
+  var items = List<M.Item>()
+  for item in @iter() {
+    invariant identical(items + _rest.remaining(), @items())
+
+    items.push(item)
+  }
+
+  items
 }
 
 // The left-to-right fold of all the items. It's cached, so this takes constant time.

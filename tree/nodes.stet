@@ -3,12 +3,12 @@
 import ./measures { Measure }
 
 // A 2-3 tree, which has all of its leaves at the same depth.
-pub type Node<M: Measure> { pub readonly summary: M.Summary, body: Body<M> }
+pub type Node<M: Measure> { pub readonly summary: M.Summary, pub readonly body: Body<M> }
   claim if @body is :branch(children) {
     2 <= children.size() <= 3 and children.is_level(children.height())
   }
 
-type Body<M: Measure> = leaf(M.Item) | branch(Group<M>)
+pub type Body<M: Measure> = leaf(M.Item) | branch(Group<M>)
 
 // Versions of a tree share their nodes, so copying a link never copies an item.
 pub type Link<M: Measure> = Frozen<Node<M>>
