@@ -76,6 +76,33 @@ pub fn FingerTree.summary(self, measure: M) -> M.Summary {
   @spine.summary(measure)
 }
 
+pub fn FingerTree.is_empty(self) -> Bool {
+  claim result == @items().is_empty()
+
+  @spine is :empty
+}
+
+// The item at the front, or none if the tree is empty. This and `last` take constant time.
+pub fn FingerTree.first(self) -> read M.Item? {
+  claim identical(result, @items().first())
+
+  match @spine {
+    :empty => none
+    :single(node) => node.item()
+    :deep(_, front, _, _) => front.first().item()
+  }
+}
+
+pub fn FingerTree.last(self) -> read M.Item? {
+  claim identical(result, @items().last())
+
+  match @spine {
+    :empty => none
+    :single(node) => node.item()
+    :deep(_, _, _, back) => back.last().item()
+  }
+}
+
 // Pushes and pops take logarithmic time at worst, and constant time on average if each version is
 // built on the last.
 pub fn FingerTree.push_front(take self, take item: M.Item, measure: M) -> FingerTree<M> {
@@ -90,6 +117,40 @@ pub fn FingerTree.push_back(take self, take item: M.Item, measure: M) -> FingerT
   claim if measure.is_lawful() and @is_measured_by(measure) { result.is_measured_by(measure) }
 
   FingerTree { spine: @spine.push_back(leaf(item, measure), measure) }
+}
+
+// A copy of the first item and the tree without it, or none if the tree is empty.
+pub fn FingerTree.pop_front(take self, measure: M) -> (M.Item, FingerTree<M>)? {
+  claim if result is some((item, rest)) {
+    identical([item] + rest.items(), @items())
+  } else {
+    @items().is_empty()
+  }
+
+  claim if result is some((_, rest)) and measure.is_lawful() and @is_measured_by(measure) {
+    rest.is_measured_by(measure)
+  }
+
+  if @is_empty() { return none }
+  (node, spine) = @spine.pop_front(measure)
+  (node.item(), FingerTree { spine })
+}
+
+// A copy of the last item and the tree without it, or none if the tree is empty.
+pub fn FingerTree.pop_back(take self, measure: M) -> (M.Item, FingerTree<M>)? {
+  claim if result is some((item, rest)) {
+    identical(rest.items() + [item], @items())
+  } else {
+    @items().is_empty()
+  }
+
+  claim if result is some((_, rest)) and measure.is_lawful() and @is_measured_by(measure) {
+    rest.is_measured_by(measure)
+  }
+
+  if @is_empty() { return none }
+  (node, spine) = @spine.pop_back(measure)
+  (node.item(), FingerTree { spine })
 }
 
 // The claims are written in terms of these definitions, which are never compiled.

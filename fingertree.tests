@@ -25,3 +25,45 @@ test "a walk can stop early, and leaves the tree as it was" {
   expect walk.next() == 0 and walk.next() == 1
   expect tree.iter().count() == 50
 }
+
+fn expect_holds(tree: FingerTree<Spelling>, items: [u8]) {
+  expect tree.to_list() == items and tree.summary(spelling) == items
+  expect tree.first() == items.first() and tree.last() == items.last()
+  expect tree.is_empty() == items.is_empty()
+}
+
+// Pushes at the back fill the backs of the levels, and pushes at the front fill their fronts.
+type Growth = backward | forward
+
+fn grown(items: [u8], growth: Growth) -> FingerTree<Spelling> {
+  if growth is :forward { return FingerTree.of(items, spelling) }
+  var tree = FingerTree<Spelling>()
+  for item in reverse items { tree = tree.push_front(item, spelling) }
+  tree
+}
+
+test "popping the front returns the items in order, and then none" {
+  items = counting(130)
+  var tree = grown(items, each(Growth.all))
+  for at, expected in items {
+    (item, rest) = try tree.pop_front(spelling)
+    expect item == expected
+    expect_holds(rest, items[at + 1..])
+    tree = rest
+  }
+
+  expect tree.pop_front(spelling) is none
+}
+
+test "popping the back returns the items in reverse, and then none" {
+  items = counting(130)
+  var tree = grown(items, each(Growth.all))
+  for at, expected in reverse items {
+    (item, rest) = try tree.pop_back(spelling)
+    expect item == expected
+    expect_holds(rest, items[..at])
+    tree = rest
+  }
+
+  expect tree.pop_back(spelling) is none
+}

@@ -39,6 +39,20 @@ pub fn branch<M: Measure>(take children: Group<M>, measure: M) -> Link<M> {
   Frozen.of(Node<M> { summary: children.summary(measure), body: :branch(children) })
 }
 
+pub fn Node.item(self) -> read M.Item {
+  proved require @height() == 0
+
+  :leaf(item) = @body else never
+  item
+}
+
+pub fn Node.children(self) -> Group<M> {
+  proved require @height() > 0
+
+  :branch(children) = @body else never
+  children
+}
+
 pub fn Group.size(self) -> Int {
   match self {
     :zero => 0
@@ -87,6 +101,48 @@ pub fn Group.push_back(take self, take node: Link<M>) -> Group<M> {
     :two(a, b) => :three(a, b, node)
     :three(a, b, c) => :four(a, b, c, node)
     :four(_, _, _, _) => never
+  }
+}
+
+pub fn Group.first(self) -> read Node<M> {
+  proved require self is not :zero
+
+  match self {
+    :zero => never
+    :one(a) | :two(a, _) | :three(a, _, _) | :four(a, _, _, _) => a.value
+  }
+}
+
+pub fn Group.last(self) -> read Node<M> {
+  proved require self is not :zero
+
+  match self {
+    :zero => never
+    :one(z) | :two(_, z) | :three(_, _, z) | :four(_, _, _, z) => z.value
+  }
+}
+
+pub fn Group.pop_front(take self) -> (Link<M>, Group<M>) {
+  proved require self is not :zero
+
+  match take self {
+    :zero => never
+    :one(a) => (a, :zero)
+    :two(a, b) => (a, :one(b))
+    :three(a, b, c) => (a, :two(b, c))
+    :four(a, b, c, d) => (a, :three(b, c, d))
+  }
+}
+
+pub fn Group.pop_back(take self) -> (Link<M>, Group<M>) {
+  proved require self is not :zero
+
+  match take self {
+    :zero => never
+    :one(a) => (a, :zero)
+    :two(a, b) => (b, :one(a))
+    :three(a, b, c) => (c, :two(a, b))
+    :four(a, b, c, d) => (d, :three(a, b, c))
   }
 }
 

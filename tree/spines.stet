@@ -82,6 +82,117 @@ pub fn Spine.push_back(take self, take node: Link<M>, measure: M) -> Spine<M> {
   }
 }
 
+pub fn Spine.pop_front(take self, measure: M) -> (Link<M>, Spine<M>) {
+  proved require self is not :empty and @is_balanced(@height())
+  decreases (@depth(), 0)
+  claim terminates
+  claim identical(result.0.items() + result.1.items(), @items())
+  claim result.0.height() == @height() and result.1.is_balanced(@height())
+  claim if measure.is_lawful() and @is_measured_by(measure) {
+    result.0.is_measured_by(measure) and result.1.is_measured_by(measure)
+  }
+
+  match take self {
+    :empty => never
+    :single(node) => (node, :empty)
+    :deep(_, front, middle, back) => {
+      (node, rest) = front.pop_front()
+      (node, refill_front(rest, middle, back, measure))
+    }
+  }
+}
+
+pub fn Spine.pop_back(take self, measure: M) -> (Link<M>, Spine<M>) {
+  proved require self is not :empty and @is_balanced(@height())
+  decreases (@depth(), 0)
+  claim terminates
+  claim identical(result.1.items() + result.0.items(), @items())
+  claim result.0.height() == @height() and result.1.is_balanced(@height())
+  claim if measure.is_lawful() and @is_measured_by(measure) {
+    result.0.is_measured_by(measure) and result.1.is_measured_by(measure)
+  }
+
+  match take self {
+    :empty => never
+    :single(node) => (node, :empty)
+    :deep(_, front, middle, back) => {
+      (node, rest) = back.pop_back()
+      (node, refill_back(front, middle, rest, measure))
+    }
+  }
+}
+
+// Makes a spine of three parts. If `front` is empty, it opens the middle's first node to fill it.
+fn refill_front<M: Measure>(
+  take front: Group<M>,
+  take middle: Frozen<Spine<M>>,
+  take back: Group<M>,
+  measure: M,
+) -> Spine<M> {
+  proved require back is not :zero and are_balanced(front, middle.value, back, back.height())
+  decreases (middle.depth(), 1)
+  claim identical(result.items(), front.items() + middle.items() + back.items())
+  claim result.is_balanced(back.height())
+  claim if measure.is_lawful() and are_measured_by(front, middle.value, back, measure) {
+    result.is_measured_by(measure)
+  }
+
+  if front is not :zero { return deep(front, middle, back, measure) }
+  if middle is :empty { return of_group(back, measure) }
+
+  // allow(deep-input): the depth is logarithmic.
+  (node, rest) = middle.into_owned().pop_front(measure)
+  deep(node.children(), Frozen.of(rest), back, measure)
+}
+
+// Makes a spine of three parts. If `back` is empty, it opens the middle's last node to fill it.
+fn refill_back<M: Measure>(
+  take front: Group<M>,
+  take middle: Frozen<Spine<M>>,
+  take back: Group<M>,
+  measure: M,
+) -> Spine<M> {
+  proved require front is not :zero and are_balanced(front, middle.value, back, front.height())
+  decreases (middle.depth(), 1)
+  claim identical(result.items(), front.items() + middle.items() + back.items())
+  claim result.is_balanced(front.height())
+  claim if measure.is_lawful() and are_measured_by(front, middle.value, back, measure) {
+    result.is_measured_by(measure)
+  }
+
+  if back is not :zero { return deep(front, middle, back, measure) }
+  if middle is :empty { return of_group(front, measure) }
+
+  // allow(deep-input): the depth is logarithmic.
+  (node, rest) = middle.into_owned().pop_back(measure)
+  deep(front, Frozen.of(rest), node.children(), measure)
+}
+
+// A measure has no inverse, so after a removal the summary has to be worked out from the parts.
+fn deep<M: Measure>(
+  take front: Group<M>,
+  take middle: Frozen<Spine<M>>,
+  take back: Group<M>,
+  measure: M,
+) -> Spine<M> {
+  claim if measure.is_lawful() and are_measured_by(front, middle.value, back, measure) {
+    result.is_measured_by(measure)
+  }
+
+  before_back = measure.combine(front.summary(measure), middle.summary(measure))
+  :deep(measure.combine(before_back, back.summary(measure)), front, middle, back)
+}
+
+fn of_group<M: Measure>(take group: Group<M>, measure: M) -> Spine<M> {
+  claim identical(result.items(), group.items())
+  claim if group.is_level(group.height()) { result.is_balanced(group.height()) }
+  claim if measure.is_lawful() and group.is_measured_by(measure) { result.is_measured_by(measure) }
+
+  if group is :zero { return :empty }
+  (first, rest) = group.pop_front()
+  if rest is :zero { :single(first) } else { shallow(first, rest, measure) }
+}
+
 // A spine with nothing in its middle.
 fn shallow<M: Measure>(take first: Link<M>, take rest: Group<M>, measure: M) -> Spine<M> {
   summary = measure.combine(first.summary, rest.summary(measure))
@@ -104,10 +215,17 @@ pub spec fn Spine.is_measured_by(self, measure: M) -> Bool {
     :empty => true
     :single(node) => node.is_measured_by(measure)
     :deep(summary, front, middle, back) => identical(summary, measure.fold(@items()))
-      and front.is_measured_by(measure)
-      and middle.is_measured_by(measure)
-      and back.is_measured_by(measure)
+      and are_measured_by(front, middle.value, back, measure)
   }
+}
+
+spec fn are_measured_by<M: Measure>(
+  front: Group<M>,
+  middle: Spine<M>,
+  back: Group<M>,
+  measure: M,
+) -> Bool {
+  front.is_measured_by(measure) and middle.is_measured_by(measure) and back.is_measured_by(measure)
 }
 
 // Whether the top level's nodes have this height, each level's are one taller than the last's, and
@@ -116,10 +234,32 @@ pub spec fn Spine.is_balanced(self, height: Int) -> Bool {
   match self {
     :empty => true
     :single(node) => node.height() == height
-    :deep(_, front, middle, back) => front is not :zero
-      and front.is_level(height)
-      and back is not :zero
-      and back.is_level(height)
-      and middle.is_balanced(height + 1)
+    :deep(_, front, middle, back) =>
+      front is not :zero and back is not :zero and are_balanced(front, middle.value, back, height)
   }
+}
+
+spec fn are_balanced<M: Measure>(
+  front: Group<M>,
+  middle: Spine<M>,
+  back: Group<M>,
+  height: Int,
+) -> Bool {
+  front.is_level(height) and middle.is_balanced(height + 1) and back.is_level(height)
+}
+
+// The height of the first node, or 0 if there's none.
+pub spec fn Spine.height(self) -> Int {
+  match self {
+    :empty => 0
+    :single(node) => node.height()
+    :deep(_, front, _, _) => front.height()
+  }
+}
+
+// The number of levels that have two ends.
+pub spec fn Spine.depth(self) -> Int {
+  claim result >= 0
+
+  if self is :deep(_, _, middle, _) { middle.depth() + 1 } else { 0 }
 }
