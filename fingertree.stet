@@ -153,6 +153,16 @@ pub fn FingerTree.pop_back(take self, measure: M) -> (M.Item, FingerTree<M>)? {
   (node.item(), FingerTree { spine })
 }
 
+// This tree's items followed by `other`'s, in logarithmic time.
+pub fn FingerTree.concat(take self, take other: FingerTree<M>, measure: M) -> FingerTree<M> {
+  claim identical(result.items(), @items() + other.items())
+  claim if measure.is_lawful() and @is_measured_by(measure) and other.is_measured_by(measure) {
+    result.is_measured_by(measure)
+  }
+
+  FingerTree { spine: @spine.concat(:zero, other.spine, measure) }
+}
+
 // The claims are written in terms of these definitions, which are never compiled.
 
 // All the items, in order.

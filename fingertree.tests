@@ -67,3 +67,24 @@ test "popping the back returns the items in reverse, and then none" {
 
   expect tree.pop_back(spelling) is none
 }
+
+test "concatenation keeps the order, for trees of all small sizes and either lean" {
+  (left_growth, right_growth) = (each(Growth.all), each(Growth.all))
+  items = counting(80)
+  rights = List.filled_by(41, size => grown(items[40..40 + size], right_growth))
+  for left_size in 0..=40 {
+    left = grown(items[40 - left_size..40], left_growth)
+    for right_size, right in rights {
+      expect_holds(left.concat(right, spelling), items[40 - left_size..40 + right_size])
+    }
+  }
+}
+
+test "a tree can be concatenated with itself" {
+  var tree = FingerTree.of(counting(3), spelling), items = counting(3)
+  for _ in 0..10 {
+    tree = tree.concat(tree, spelling)
+    items = items + items
+    expect_holds(tree, items)
+  }
+}

@@ -146,6 +146,47 @@ pub fn Group.pop_back(take self) -> (Link<M>, Group<M>) {
   }
 }
 
+// Packs the nodes of three groups, in order, into as few branches as will hold them.
+pub fn pack<M: Measure>(
+  take first: Group<M>,
+  take second: Group<M>,
+  take third: Group<M>,
+  measure: M,
+) -> Group<M> {
+  spec size = old (first.size() + second.size() + third.size())
+  spec height = old first.height()
+
+  proved require first is not :zero and size >= 2
+  proved require first.is_level(height) and second.is_level(height) and third.is_level(height)
+  decreases 2 * third.size() + second.size()
+  claim terminates
+  claim identical(result.items(), first.items() + second.items() + third.items())
+  claim result.size() == (size + 2) / 3 and result.is_level(height + 1)
+  claim if measure.is_lawful()
+      and first.is_measured_by(measure)
+      and second.is_measured_by(measure)
+      and third.is_measured_by(measure) {
+    result.is_measured_by(measure)
+  }
+
+  // allow(deep-input): there are at most twelve nodes.
+  if second is :zero and third is not :zero { return pack(first, third, :zero, measure) }
+  if second is :zero {
+    return match take first {
+      :four(a, b, c, d) => :two(branch(:two(a, b), measure), branch(:two(c, d), measure))
+      fewer => :one(branch(fewer, measure))
+    }
+  }
+
+  // Three nodes are only packed once two more are in hand, so that none is left over.
+  (next, rest) = second.pop_front()
+  match take first {
+    :four(a, b, c, d) =>
+      pack(:two(d, next), rest, third, measure).push_front(branch(:three(a, b, c), measure))
+    fewer => pack(fewer.push_back(next), rest, third, measure)
+  }
+}
+
 // The claims are written in terms of these definitions, which are never compiled.
 
 pub spec fn Node.items(self) -> [M.Item] {

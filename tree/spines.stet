@@ -5,7 +5,7 @@
 // are one taller. So the items at the ends are near the top, and the depth is logarithmic.
 
 import ./measures { Measure, fold_of_parts }
-import ./nodes { Group, Link, branch }
+import ./nodes { Group, Link, branch, pack }
 
 pub type Spine<M: Measure> =
   | empty
@@ -120,6 +120,78 @@ pub fn Spine.pop_back(take self, measure: M) -> (Link<M>, Spine<M>) {
       (node, refill_back(front, middle, rest, measure))
     }
   }
+}
+
+// This spine's nodes, then those of `between`, and then `other`'s. The two ends that meet are
+// packed into branches, which go between the two middles.
+pub fn Spine.concat(
+  take self,
+  take between: Group<M>,
+  take other: Spine<M>,
+  measure: M,
+) -> Spine<M> {
+  // An empty part has the height 0, and the others agree.
+  spec height = old max(@height(), max(between.height(), other.height()))
+
+  proved require @is_balanced(height) and between.is_level(height) and other.is_balanced(height)
+  decreases @depth()
+  claim terminates
+  claim identical(result.items(), @items() + between.items() + other.items())
+  claim result.is_balanced(height)
+  claim if measure.is_lawful()
+      and @is_measured_by(measure)
+      and between.is_measured_by(measure)
+      and other.is_measured_by(measure) {
+    result.is_measured_by(measure)
+  }
+
+  match (take self, take other) {
+    (:empty, right) => right.push_all_front(between, measure)
+    (left, :empty) => left.push_all_back(between, measure)
+    (:single(node), right) => right.push_all_front(between, measure).push_front(node, measure)
+    (left, :single(node)) => left.push_all_back(between, measure).push_back(node, measure)
+    (:deep(_, front, left_middle, left_back), :deep(_, right_front, right_middle, back)) => {
+      seam = pack(left_back, between, right_front, measure)
+
+      // allow(deep-input): the depth is logarithmic.
+      middle = left_middle.into_owned().concat(seam, right_middle.into_owned(), measure)
+      deep(front, Frozen.of(middle), back, measure)
+    }
+  }
+}
+
+fn Spine.push_all_front(take self, take group: Group<M>, measure: M) -> Spine<M> {
+  spec height = old max(@height(), group.height())
+
+  proved require @is_balanced(height) and group.is_level(height)
+  decreases group.size()
+  claim identical(result.items(), group.items() + @items()) and result.is_balanced(height)
+  claim if measure.is_lawful() and @is_measured_by(measure) and group.is_measured_by(measure) {
+    result.is_measured_by(measure)
+  }
+
+  if group is :zero { return self }
+  (node, rest) = group.pop_back()
+
+  // allow(deep-input): a group has at most four nodes.
+  @push_front(node, measure).push_all_front(rest, measure)
+}
+
+fn Spine.push_all_back(take self, take group: Group<M>, measure: M) -> Spine<M> {
+  spec height = old max(@height(), group.height())
+
+  proved require @is_balanced(height) and group.is_level(height)
+  decreases group.size()
+  claim identical(result.items(), @items() + group.items()) and result.is_balanced(height)
+  claim if measure.is_lawful() and @is_measured_by(measure) and group.is_measured_by(measure) {
+    result.is_measured_by(measure)
+  }
+
+  if group is :zero { return self }
+  (node, rest) = group.pop_front()
+
+  // allow(deep-input): a group has at most four nodes.
+  @push_back(node, measure).push_all_back(rest, measure)
 }
 
 // Makes a spine of three parts. If `front` is empty, it opens the middle's first node to fill it.
