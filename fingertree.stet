@@ -9,6 +9,7 @@ pub module
 import ./tree/measures
 import ./tree/nodes { leaf }
 import ./tree/spines { Spine }
+import ./tree/splits { Cut, cut_spine }
 import ./tree/walks
 
 // How to summarize items. It names the types `Item` and `Summary`, and has three functions:
@@ -163,6 +164,30 @@ pub fn FingerTree.concat(take self, take other: FingerTree<M>, measure: M) -> Fi
   FingerTree { spine: @spine.concat(:zero, other.spine, measure) }
 }
 
+// Cuts the tree in two, in logarithmic time. `test` is asked about the summaries of prefixes, and
+// has to stay true once it turns true. The right half starts with the item that turns it true, and
+// is empty if none does. Any other test gets a cut at an unspecified place, but loses no item.
+pub fn FingerTree.split(
+  take self,
+  measure: M,
+  test: fn(M.Summary) -> Bool,
+) -> (FingerTree<M>, FingerTree<M>) {
+  claim identical(result.0.items() + result.1.items(), @items())
+  claim if measure.is_lawful() and @is_measured_by(measure) {
+    result.0.is_measured_by(measure) and result.1.is_measured_by(measure)
+  }
+
+  claim if measure.is_lawful() and @is_measured_by(measure) {
+    turns_true_at(@items(), result.0.items().size, measure, test)
+  }
+
+  start = measure.identity()
+  if test(start) { return (FingerTree(), self) }
+  if @is_empty() or not test(@summary(measure)) { return (self, FingerTree()) }
+  Cut { left, node, right, .. } = cut_spine(@spine, start, measure, test)
+  (FingerTree { spine: left }, FingerTree { spine: right.push_front(node, measure) })
+}
+
 // The claims are written in terms of these definitions, which are never compiled.
 
 // All the items, in order.
@@ -170,3 +195,17 @@ pub spec fn FingerTree.items(self) -> [M.Item] { @spine.items() }
 
 // Whether every cached summary is this measure's fold of the items under it.
 pub spec fn FingerTree.is_measured_by(self, measure: M) -> Bool { @spine.is_measured_by(measure) }
+
+// Whether the test is false of the items before `at`, and true with one more, if there is one. A
+// test that's already true of no items turns true at 0.
+pub spec fn turns_true_at<M: Measure>(
+  items: [M.Item],
+  at: Int,
+  measure: M,
+  test: fn(M.Summary) -> Bool,
+) -> Bool {
+  if test(measure.fold([])) { return at == 0 }
+  0 <= at <= items.size
+    and not test(measure.fold(items[..at]))
+    and (at == items.size or test(measure.fold(items[..at + 1])))
+}

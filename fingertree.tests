@@ -88,3 +88,40 @@ test "a tree can be concatenated with itself" {
     expect_holds(tree, items)
   }
 }
+
+test "a split at any place has the right halves, which concatenate to the original" {
+  items = counting(each(0..12) * 11)
+  tree = grown(items, each(Growth.all))
+  for at in 0..=items.size {
+    (left, right) = tree.split(spelling, prefix => prefix.size > at)
+    expect_holds(left, items[..at])
+    expect_holds(right, items[at..])
+    expect_holds(left.concat(right, spelling), items)
+  }
+}
+
+test "the test is only asked about prefixes" {
+  items = counting(130)
+  wanted = u8(each(0..130))
+  (left, _) = grown(items, each(Growth.all)).split(spelling, prefix => {
+    expect items.starts_with(prefix)
+    prefix.has(wanted)
+  })
+
+  expect_holds(left, items[..wanted])
+}
+
+test "a test that's always true leaves all on the right, and one that's never true on the left" {
+  items = counting(each(0, 1, 2, 40))
+  always = each(true, false)
+  (left, right) = FingerTree.of(items, spelling).split(spelling, _ => always)
+  expect_holds(if always { right } else { left }, items)
+  expect_holds(if always { left } else { right }, [])
+}
+
+test "a test that answers at random loses no item" (size: u8, answers: List<Bool>) {
+  items = counting(size)
+  var script = answers + [true, false]  // The last two get past the checks of the tree's ends.
+  (left, right) = FingerTree.of(items, spelling).split(spelling, _ => script.pop() else false)
+  expect_holds(left.concat(right, spelling), items)
+}

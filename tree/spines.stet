@@ -195,7 +195,7 @@ fn Spine.push_all_back(take self, take group: Group<M>, measure: M) -> Spine<M> 
 }
 
 // Makes a spine of three parts. If `front` is empty, it opens the middle's first node to fill it.
-fn refill_front<M: Measure>(
+pub fn refill_front<M: Measure>(
   take front: Group<M>,
   take middle: Frozen<Spine<M>>,
   take back: Group<M>,
@@ -218,7 +218,7 @@ fn refill_front<M: Measure>(
 }
 
 // Makes a spine of three parts. If `back` is empty, it opens the middle's last node to fill it.
-fn refill_back<M: Measure>(
+pub fn refill_back<M: Measure>(
   take front: Group<M>,
   take middle: Frozen<Spine<M>>,
   take back: Group<M>,
@@ -255,7 +255,7 @@ fn deep<M: Measure>(
   :deep(measure.combine(before_back, back.summary(measure)), front, middle, back)
 }
 
-fn of_group<M: Measure>(take group: Group<M>, measure: M) -> Spine<M> {
+pub fn of_group<M: Measure>(take group: Group<M>, measure: M) -> Spine<M> {
   claim identical(result.items(), group.items())
   claim if group.is_level(group.height()) { result.is_balanced(group.height()) }
   claim if measure.is_lawful() and group.is_measured_by(measure) { result.is_measured_by(measure) }
@@ -291,7 +291,7 @@ pub spec fn Spine.is_measured_by(self, measure: M) -> Bool {
   }
 }
 
-spec fn are_measured_by<M: Measure>(
+pub spec fn are_measured_by<M: Measure>(
   front: Group<M>,
   middle: Spine<M>,
   back: Group<M>,
@@ -311,7 +311,7 @@ pub spec fn Spine.is_balanced(self, height: Int) -> Bool {
   }
 }
 
-spec fn are_balanced<M: Measure>(
+pub spec fn are_balanced<M: Measure>(
   front: Group<M>,
   middle: Spine<M>,
   back: Group<M>,
