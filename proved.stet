@@ -1,0 +1,114 @@
+// Laws about several calls, in a user's terms. This file is only here for its proofs, and the
+// package's users can't import it.
+//
+// A generic function is only proved for the measures that it's called with, so the generic laws
+// here have to call every function of the package. That proves them for an arbitrary measure.
+
+import ./fingertree { FingerTree, Measure }
+
+pub type Step<M: Measure> =
+  | push_front(M.Item)
+  | push_back(M.Item)
+  | pop_front
+  | pop_back
+  | append(List<M.Item>)
+  | double
+  | swap_halves
+
+// What a user can see of a tree.
+pub data View<M: Measure> { items: List<M.Item>, summary: M.Summary, first: M.Item?, last: M.Item? }
+
+// Whatever has been done to a tree, its summary and its ends never disagree with its items.
+pub fn view_after<M: Measure>(
+  steps: [Step<M>],
+  measure: M,
+  test: fn(M.Summary) -> Bool,
+) -> View<M> {
+  claim if measure.is_lawful() { identical(result.summary, measure.fold(result.items)) }
+  claim identical(result.first, result.items.first())
+    and identical(result.last, result.items.last())
+
+  var tree = FingerTree<M>()
+  for step in steps {
+    invariant if measure.is_lawful() { tree.is_measured_by(measure) }
+
+    match step {
+      :push_front(item) => tree = tree.push_front(item, measure)
+      :push_back(item) => tree = tree.push_back(item, measure)
+      :pop_front => if tree.pop_front(measure) is some((_, rest)) { tree = rest }
+      :pop_back => if tree.pop_back(measure) is some((_, rest)) { tree = rest }
+      :append(items) => tree = tree.concat(FingerTree.of(items, measure), measure)
+      :double => tree = tree.concat(tree, measure)
+      :swap_halves => {
+        (left, right) = tree.split(measure, test)
+        tree = right.concat(left, measure)
+      }
+    }
+  }
+
+  View {
+    items: tree.to_list(),
+    summary: tree.summary(measure),
+    first: tree.first(),
+    last: tree.last(),
+  }
+}
+
+// Concatenating the halves of a split gives back the sequence, whatever the measure and the test
+// do.
+pub fn split_and_rejoin<M: Measure>(
+  tree: FingerTree<M>,
+  measure: M,
+  test: fn(M.Summary) -> Bool,
+) -> FingerTree<M> {
+  claim identical(result.items(), tree.items())
+
+  (left, right) = tree.split(measure, test)
+  left.concat(right, measure)
+}
+
+// A split is never early or late. If the test stays true, an item is in the left half exactly when
+// the test is still false with that item counted in.
+pub fn left_half<M: Measure>(
+  items: [M.Item],
+  measure: M,
+  test: fn(M.Summary) -> Bool,
+) -> List<M.Item> {
+  claim result.size <= items.size and identical(result, items[..result.size])
+  claim if measure.is_lawful() and stays_true(items, measure, test) {
+    every i in 0..items.size { (i < result.size) == not test(measure.fold(items[..i + 1])) }
+  }
+
+  FingerTree.of(items, measure).split(measure, test).0.to_list()
+}
+
+spec fn stays_true<M: Measure>(items: [M.Item], measure: M, test: fn(M.Summary) -> Bool) -> Bool {
+  every longer in 0..=items.size {
+    every shorter in 0..longer {
+      if test(measure.fold(items[..shorter])) { test(measure.fold(items[..longer])) }
+    }
+  }
+}
+
+// A measure that isn't commutative: the last item, if there is one.
+pub data Latest {}
+
+pub Latest is Measure {
+  Item = Int
+  Summary = Int?
+
+  fn identity(self) -> Int? { none }
+  fn of(self, item: Int) -> Int? { item }
+  fn combine(self, left: Int?, right: Int?) -> Int? { right else left }
+}
+
+// The claims about summaries can be put to use: `is_lawful` is true of a real measure, and a
+// summary that has been through concatenation and a push is the one that a user expects.
+pub fn latest_of(first: [Int], second: [Int], pushed: Int) -> Int? {
+  claim result == (second.last() else first.last() else pushed)
+
+  latest = Latest {}
+  prove latest.is_lawful()
+  joined = FingerTree.of(first, latest).concat(FingerTree.of(second, latest), latest)
+  joined.push_front(pushed, latest).summary(latest)
+}
