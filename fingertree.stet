@@ -8,7 +8,7 @@ pub module
 
 import ./tree/measures
 import ./tree/nodes { leaf }
-import ./tree/spines { Spine }
+import ./tree/spines { Spine, depth_is_logarithmic }
 import ./tree/splits { Cut, cut_spine }
 import ./tree/walks
 
@@ -208,4 +208,11 @@ pub spec fn turns_true_at<M: Measure>(
   0 <= at <= items.size
     and not test(measure.fold(items[..at]))
     and (at == items.size or test(measure.fold(items[..at + 1])))
+}
+
+// However a tree was built, it has at most log2(n) levels.
+pub proof fn is_shallow<M: Measure>(tree: FingerTree<M>) {
+  claim tree.items().is_empty() or tree.items().size >= 1 << tree.spine.depth()
+
+  if tree.spine is not :empty { depth_is_logarithmic(tree.spine, 0) }
 }

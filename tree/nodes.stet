@@ -252,3 +252,13 @@ pub spec fn Group.is_level(self, height: Int) -> Bool {
     :four(a, b, c, d) => a.height() == b.height() == c.height() == d.height() == height
   }
 }
+
+pub proof fn height_is_logarithmic<M: Measure>(node: Node<M>) {
+  decreases node.height()
+  claim node.items().size >= 1 << node.height()
+
+  if node.body is :branch(children) and children is :two(a, b) | :three(a, b, _) {
+    height_is_logarithmic(a.value)
+    height_is_logarithmic(b.value)
+  }
+}

@@ -5,7 +5,7 @@
 // are one taller. So the items at the ends are near the top, and the depth is logarithmic.
 
 import ./measures { Measure, fold_of_parts }
-import ./nodes { Group, Link, branch, pack }
+import ./nodes { Group, Link, branch, height_is_logarithmic, pack }
 
 pub type Spine<M: Measure> =
   | empty
@@ -334,4 +334,18 @@ pub spec fn Spine.depth(self) -> Int {
   claim result >= 0
 
   if self is :deep(_, _, middle, _) { middle.depth() + 1 } else { 0 }
+}
+
+// Each level at least doubles the number of items.
+pub proof fn depth_is_logarithmic<M: Measure>(spine: Spine<M>, height: Int) {
+  require spine is not :empty and spine.is_balanced(height) and height >= 0
+  decreases spine.depth()
+  claim spine.items().size >= 1 << (height + spine.depth())
+
+  if spine is :single(node) { height_is_logarithmic(node.value) }
+  if spine is :deep(_, front, middle, back) {
+    height_is_logarithmic(front.first())
+    height_is_logarithmic(back.first())
+    if middle is not :empty { depth_is_logarithmic(middle.value, height + 1) }
+  }
 }
