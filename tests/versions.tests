@@ -1,0 +1,125 @@
+// Runs generated histories on trees and on plain lists. Each step may build on any earlier version,
+// and all the versions are kept.
+
+import fingertree { FingerTree, Measure }
+import parallel
+import ./helpers { Spelling, spelling }
+
+// A Pick chooses one of the versions so far, counting back from the newest.
+type Pick = u8
+
+type Step =
+  | push_front(Pick, u8)
+  | push_back(Pick, u8)
+  | pop_front(Pick)
+  | pop_back(Pick)
+  | concat(Pick, Pick)
+  | split_at(Pick, u8)
+  | split_before(Pick, u8)
+
+data Version { tree: FingerTree<Spelling>, items: List<u8> }
+
+// Concatenation can double a version at each step, so the model's lists need a limit.
+const longest = 2000
+
+fn picked(versions: [Version], pick: Pick) -> read Version {
+  versions[versions.size - 1 - Int(pick) % versions.size]
+}
+
+fn halves(from: Version, at: Int, test: fn(List<u8>) -> Bool) -> List<Version> {
+  (left, right) = from.tree.split(spelling, test)
+  [
+    Version { tree: left, items: from.items[..at] },
+    Version { tree: right, items: from.items[at..] },
+  ]
+}
+
+// The versions that a step makes.
+fn made_by(step: Step, versions: [Version]) -> List<Version> {
+  match step {
+    :push_front(pick, item) => {
+      Version { tree, items } = picked(versions, pick)
+      [Version { tree: tree.push_front(item, spelling), items: [item] + items }]
+    }
+    :push_back(pick, item) => {
+      Version { tree, items } = picked(versions, pick)
+      [Version { tree: tree.push_back(item, spelling), items: items + [item] }]
+    }
+    :pop_front(pick) => {
+      Version { tree, items } = picked(versions, pick)
+      popped = tree.pop_front(spelling)
+      expect popped?.0 == items.first()
+      if popped is some((_, rest)) { [Version { tree: rest, items: items[1..] }] } else { [] }
+    }
+    :pop_back(pick) => {
+      Version { tree, items } = picked(versions, pick)
+      popped = tree.pop_back(spelling)
+      expect popped?.0 == items.last()
+      if popped is some((_, rest)) {
+        [Version { tree: rest, items: items[..items.size - 1] }]
+      } else {
+        []
+      }
+    }
+    :concat(first, second) => {
+      left = picked(versions, first)
+      right = picked(versions, second)
+      if left.items.size + right.items.size > longest { return [] }
+      [Version { tree: left.tree.concat(right.tree, spelling), items: left.items + right.items }]
+    }
+    :split_at(pick, share) => {
+      from = picked(versions, pick)
+      at = from.items.size * Int(share) / 255
+      halves(from, at, prefix => prefix.size > at)
+    }
+    :split_before(pick, item) => {
+      from = picked(versions, pick)
+      halves(from, from.items.find(item) else from.items.size, prefix => prefix.has(item))
+    }
+  }
+}
+
+test "every version agrees with a plain list, and never changes" (size: u8, steps: List<Step>) {
+  start = List.filled_by(size, i => u8(i))
+  var versions: List<Version> = [Version { tree: FingerTree.of(start, spelling), items: start }]
+  for step in steps { versions.append(made_by(step, versions)) }
+
+  for Version { tree, items } in versions {
+    expect tree.to_list() == items and tree.summary(spelling) == items
+    expect tree.first() == items.first() and tree.last() == items.last()
+  }
+}
+
+test "several threads can build on one version at the same time" {
+  items = List.filled_by(200, i => u8(i))
+  tree = FingerTree.of(items, spelling)
+  places = List.filled_by(200, at => at)
+  rotations = parallel.map(places, at => {
+    (left, right) = tree.split(spelling, prefix => prefix.size > at)
+    right.concat(left, spelling)
+  })
+
+  for at, rotated in rotations { expect rotated.to_list() == items[at..] + items[..at] }
+  expect tree.to_list() == items
+}
+
+test "editing an item that was pushed or popped doesn't reach into the tree" {
+  var word: Text = "tea"
+  tree = FingerTree<Joined>().push_back(word, Joined {})
+  word.add("pot")
+  var (popped, _) = try tree.pop_front(Joined {})
+  popped.add("cup")
+  expect (word, popped) == ("teapot", "teacup")
+  expect tree.first() == "tea" and tree.summary(Joined {}) == "tea"
+}
+
+data Joined {}
+
+Joined is Measure {
+  Item = Text
+  Summary = Text
+
+  fn identity(self) -> Text { "" }
+  fn of(self, item: Text) -> Text { item }
+  fn combine(self, left: Text, right: Text) -> Text { left + right }
+}
