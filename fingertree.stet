@@ -6,6 +6,9 @@
 
 pub module
 
+// Every `never` in the package is proved to be out of reach.
+must only panic explicitly
+
 import ./tree/measures
 import ./tree/nodes { leaf }
 import ./tree/spines { Spine, depth_is_logarithmic }
@@ -56,11 +59,13 @@ pub fn FingerTree.iter(self) -> Walk<M> {
 
 // Copies of the items, from front to back.
 pub fn FingerTree.to_list(self) -> List<M.Item> {
+  claim terminates
   claim identical(result, @items())
 
   var items = List<M.Item>()
   for item in @iter() {
     invariant identical(items + _rest.remaining(), @items())
+    decreases _rest.remaining().size
 
     items.push(item)
   }

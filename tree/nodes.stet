@@ -190,6 +190,8 @@ pub fn pack<M: Measure>(
 // The claims are written in terms of these definitions, which are never compiled.
 
 pub spec fn Node.items(self) -> [M.Item] {
+  claim result.size > 0
+
   match @body {
     :leaf(item) => [item]
     :branch(children) => children.items()
@@ -197,6 +199,8 @@ pub spec fn Node.items(self) -> [M.Item] {
 }
 
 pub spec fn Group.items(self) -> [M.Item] {
+  claim self is :zero or result.size > 0
+
   match self {
     :zero => []
     :one(a) => a.items()

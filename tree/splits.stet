@@ -18,7 +18,8 @@ pub fn cut_spine<M: Measure>(
 ) -> Cut<M, Spine<M>> {
   spec height = old spine.height()
 
-  proved require spine is not :empty and spine.is_balanced(height)
+  require spine is not :empty
+  proved require spine.is_balanced(height)
   decreases spine.depth()
   claim terminates
   claim identical(result.left.items() + result.node.items() + result.right.items(), spine.items())

@@ -17,6 +17,7 @@ pub fn start<M: Measure>(spine: Spine<M>) -> Walk<M> {
 
 pub Walk<M: Measure> is Iterator {
   fn next(edit self) -> read M.Item? {
+    claim terminates
     claim if result is some(item) {
       identical((old self).remaining(), [item] + @remaining())
     } else {
@@ -25,6 +26,7 @@ pub Walk<M: Measure> is Iterator {
 
     while @stack.pop() is some(node) {
       invariant identical(@remaining(), (old self).remaining())
+      decreases @remaining().size - @stack.size  // Opening a branch makes the stack taller.
 
       match node.body {
         :leaf(item) => return item
@@ -55,6 +57,7 @@ fn Walk.put_spine_first(edit self, spine: Spine<M>) {
 fn Walk.put_first(edit self, group: Group<M>) {
   from group
   claim identical(@remaining(), group.items() + (old self).remaining())
+  claim @stack.size == old @stack.size + group.size()
 
   if group is :four(_, _, _, d) { @stack.push(d.value) }
   if group is :three(_, _, c) | :four(_, _, c, _) { @stack.push(c.value) }
@@ -66,6 +69,8 @@ fn Walk.put_first(edit self, group: Group<M>) {
 pub spec fn Walk.remaining(self) -> [M.Item] { stacked_items(@stack) }
 
 spec fn stacked_items<M: Measure>(stack: [read Node<M>]) -> [M.Item] {
+  claim result.size >= stack.size
+
   top = stack.last() else return []
   top.items() + stacked_items(stack[..stack.size - 1])
 }
