@@ -1,0 +1,52 @@
+// Times each operation on trees of several sizes, to show how its cost grows.
+
+import fingertree { FingerTree, Measure }
+import random
+
+data ByCount {}
+
+const by_count = ByCount {}
+
+ByCount is Measure {
+  Item = Int
+  Summary = Int
+
+  fn identity(self) -> Int { 0 }
+  fn of(self, _item: Int) -> Int { 1 }
+  fn combine(self, left: Int, right: Int) -> Int { left + right }
+}
+
+const calls = 1_000_000
+
+// `call` returns a number that depends on its work, so that the compiler can't drop that.
+fn time(name: Str, call: fn() -> Int) {
+  start = Clock.monotonic()
+  var checksum = 0
+  for _ in 0..calls { checksum += call() }
+  nanoseconds = (Clock.monotonic() - start).micros() * 1000 / calls
+  Console.print("  {name.pad_end(28)} {"{nanoseconds}".pad_start(6)} ns  (checksum {checksum})")
+}
+
+fn time_operations(size: Size) {
+  Console.print("{size.with_commas()} items")
+  var rng = random.new(1)
+  var tree = FingerTree.of(List.filled_by(size, i => i), by_count)
+
+  time("pop front, push back", () => {
+    (item, rest) = replace(edit tree, FingerTree()).pop_front(by_count) else panic("it isn't empty")
+    tree = rest.push_back(item, by_count)
+    item
+  })
+
+  time("push on a kept version", () => tree.push_front(0, by_count).summary(by_count))
+  time("split anywhere", () => {
+    at = rng.below(size)
+    tree.split(by_count, count => count > at).0.summary(by_count)
+  })
+
+  time("concatenate", () => tree.concat(tree, by_count).summary(by_count))
+}
+
+fn main() {
+  for size in [1000, 1_000_000, 10_000_000] { time_operations(size) }
+}
