@@ -9,11 +9,11 @@ pub module
 // Every `never` in the package is proved to be out of reach.
 must only panic explicitly
 
-import ./tree/measures
-import ./tree/nodes { leaf }
-import ./tree/spines { Spine, depth_is_logarithmic }
-import ./tree/splits { Cut, cut_spine }
-import ./tree/walks
+import ./measures
+import ./nodes { leaf }
+import ./spines { Spine, depth_is_logarithmic }
+import ./splits { Cut, cut_spine }
+import ./walks
 
 // How to summarize items. It names the types `Item` and `Summary`, and has three functions:
 // `identity()`, `of(item)` and an associative `combine(left, right)`.

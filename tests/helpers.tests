@@ -1,4 +1,4 @@
-import ../tree/measures { Measure }
+import ../measures { Measure }
 
 // Its summary is the items themselves, so any summary that's stale or out of order shows.
 pub data Spelling {}

@@ -1,35 +1,41 @@
 // The 2-3 trees that hold the items, and the small groups that they're kept in.
+//
+// Keep the functions here, and in spines.stet and splits.stet, `internal`. A `proved require` on a
+// `pub` function would have to be proved again by every program that imports the package.
 
 import ./measures { Measure }
 
 // A 2-3 tree, which has all of its leaves at the same depth.
-pub type Node<M: Measure> { pub readonly summary: M.Summary, pub readonly body: Body<M> }
+internal type Node<M: Measure> {
+  internal readonly summary: M.Summary,
+  internal readonly body: Body<M>,
+}
   claim if @body is :branch(children) {
     2 <= children.size() <= 3 and children.is_level(children.height())
   }
 
-pub type Body<M: Measure> = leaf(M.Item) | branch(Group<M>)
+internal type Body<M: Measure> = leaf(M.Item) | branch(Group<M>)
 
 // Versions of a tree share their nodes, so copying a link never copies an item.
-pub type Link<M: Measure> = Frozen<Node<M>>
+internal type Link<M: Measure> = Frozen<Node<M>>
 
 // Up to four nodes in order: a branch's children, or one end of a spine. Unlike a List, it needs no
 // allocation of its own.
-pub type Group<M: Measure> =
+internal type Group<M: Measure> =
   | zero
   | one(Link<M>)
   | two(Link<M>, Link<M>)
   | three(Link<M>, Link<M>, Link<M>)
   | four(Link<M>, Link<M>, Link<M>, Link<M>)
 
-pub fn leaf<M: Measure>(take item: M.Item, measure: M) -> Link<M> {
+internal fn leaf<M: Measure>(take item: M.Item, measure: M) -> Link<M> {
   claim identical(result.items(), [item]) and result.height() == 0
   claim if measure.is_lawful() { result.is_measured_by(measure) }
 
   Frozen.of(Node<M> { summary: measure.of(item), body: :leaf(item) })
 }
 
-pub fn branch<M: Measure>(take children: Group<M>, measure: M) -> Link<M> {
+internal fn branch<M: Measure>(take children: Group<M>, measure: M) -> Link<M> {
   proved require 2 <= children.size() <= 3 and children.is_level(children.height())
   claim identical(result.items(), children.items()) and result.height() == children.height() + 1
   claim if measure.is_lawful() and children.is_measured_by(measure) {
@@ -39,21 +45,21 @@ pub fn branch<M: Measure>(take children: Group<M>, measure: M) -> Link<M> {
   Frozen.of(Node<M> { summary: children.summary(measure), body: :branch(children) })
 }
 
-pub fn Node.item(self) -> read M.Item {
+internal fn Node.item(self) -> read M.Item {
   proved require @height() == 0
 
   :leaf(item) = @body else never
   item
 }
 
-pub fn Node.children(self) -> Group<M> {
+internal fn Node.children(self) -> Group<M> {
   proved require @height() > 0
 
   :branch(children) = @body else never
   children
 }
 
-pub fn Group.size(self) -> Int {
+internal fn Group.size(self) -> Int {
   match self {
     :zero => 0
     :one(_) => 1
@@ -63,7 +69,7 @@ pub fn Group.size(self) -> Int {
   }
 }
 
-pub fn Group.summary(self, measure: M) -> M.Summary {
+internal fn Group.summary(self, measure: M) -> M.Summary {
   claim if measure.is_lawful() and @is_measured_by(measure) {
     identical(result, measure.fold(@items()))
   }
@@ -80,7 +86,7 @@ pub fn Group.summary(self, measure: M) -> M.Summary {
   }
 }
 
-pub fn Group.push_front(take self, take node: Link<M>) -> Group<M> {
+internal fn Group.push_front(take self, take node: Link<M>) -> Group<M> {
   proved require @size() < 4
 
   match take self {
@@ -92,7 +98,7 @@ pub fn Group.push_front(take self, take node: Link<M>) -> Group<M> {
   }
 }
 
-pub fn Group.push_back(take self, take node: Link<M>) -> Group<M> {
+internal fn Group.push_back(take self, take node: Link<M>) -> Group<M> {
   proved require @size() < 4
 
   match take self {
@@ -104,7 +110,7 @@ pub fn Group.push_back(take self, take node: Link<M>) -> Group<M> {
   }
 }
 
-pub fn Group.first(self) -> read Node<M> {
+internal fn Group.first(self) -> read Node<M> {
   proved require self is not :zero
 
   match self {
@@ -113,7 +119,7 @@ pub fn Group.first(self) -> read Node<M> {
   }
 }
 
-pub fn Group.last(self) -> read Node<M> {
+internal fn Group.last(self) -> read Node<M> {
   proved require self is not :zero
 
   match self {
@@ -122,7 +128,7 @@ pub fn Group.last(self) -> read Node<M> {
   }
 }
 
-pub fn Group.pop_front(take self) -> (Link<M>, Group<M>) {
+internal fn Group.pop_front(take self) -> (Link<M>, Group<M>) {
   proved require self is not :zero
 
   match take self {
@@ -134,7 +140,7 @@ pub fn Group.pop_front(take self) -> (Link<M>, Group<M>) {
   }
 }
 
-pub fn Group.pop_back(take self) -> (Link<M>, Group<M>) {
+internal fn Group.pop_back(take self) -> (Link<M>, Group<M>) {
   proved require self is not :zero
 
   match take self {
@@ -147,7 +153,7 @@ pub fn Group.pop_back(take self) -> (Link<M>, Group<M>) {
 }
 
 // Packs the nodes of three groups, in order, into as few branches as will hold them.
-pub fn pack<M: Measure>(
+internal fn pack<M: Measure>(
   take first: Group<M>,
   take second: Group<M>,
   take third: Group<M>,
@@ -189,7 +195,7 @@ pub fn pack<M: Measure>(
 
 // The claims are written in terms of these definitions, which are never compiled.
 
-pub spec fn Node.items(self) -> [M.Item] {
+internal spec fn Node.items(self) -> [M.Item] {
   claim result.size > 0
 
   match @body {
@@ -198,7 +204,7 @@ pub spec fn Node.items(self) -> [M.Item] {
   }
 }
 
-pub spec fn Group.items(self) -> [M.Item] {
+internal spec fn Group.items(self) -> [M.Item] {
   claim self is :zero or result.size > 0
 
   match self {
@@ -211,12 +217,12 @@ pub spec fn Group.items(self) -> [M.Item] {
 }
 
 // Whether the summary here, and each one below it, is the fold of its items.
-pub spec fn Node.is_measured_by(self, measure: M) -> Bool {
+internal spec fn Node.is_measured_by(self, measure: M) -> Bool {
   identical(@summary, measure.fold(@items()))
     and if @body is :branch(children) { children.is_measured_by(measure) } else { true }
 }
 
-pub spec fn Group.is_measured_by(self, measure: M) -> Bool {
+internal spec fn Group.is_measured_by(self, measure: M) -> Bool {
   match self {
     :zero => true
     :one(a) => a.is_measured_by(measure)
@@ -230,14 +236,14 @@ pub spec fn Group.is_measured_by(self, measure: M) -> Bool {
   }
 }
 
-pub spec fn Node.height(self) -> Int {
+internal spec fn Node.height(self) -> Int {
   claim result >= 0
 
   if @body is :branch(children) { children.height() + 1 } else { 0 }
 }
 
 // The height of the first node, or 0 if there's none.
-pub spec fn Group.height(self) -> Int {
+internal spec fn Group.height(self) -> Int {
   claim result >= 0
 
   match self {
@@ -247,7 +253,7 @@ pub spec fn Group.height(self) -> Int {
 }
 
 // Whether each node has this height.
-pub spec fn Group.is_level(self, height: Int) -> Bool {
+internal spec fn Group.is_level(self, height: Int) -> Bool {
   match self {
     :zero => true
     :one(a) => a.height() == height
@@ -257,7 +263,7 @@ pub spec fn Group.is_level(self, height: Int) -> Bool {
   }
 }
 
-pub proof fn height_is_logarithmic<M: Measure>(node: Node<M>) {
+internal proof fn height_is_logarithmic<M: Measure>(node: Node<M>) {
   decreases node.height()
   claim node.items().size >= 1 << node.height()
 

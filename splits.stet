@@ -8,9 +8,9 @@ import ./spines { Spine, of_group, refill_back, refill_front }
 
 // The node where the test turns true, and what's on either side of it. `before` is the running
 // summary just before that node.
-pub data Cut<M: Measure, Side> { left: Side, before: M.Summary, node: Link<M>, right: Side }
+internal data Cut<M: Measure, Side> { left: Side, before: M.Summary, node: Link<M>, right: Side }
 
-pub fn cut_spine<M: Measure>(
+internal fn cut_spine<M: Measure>(
   take spine: Spine<M>,
   take start: M.Summary,
   measure: M,

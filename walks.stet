@@ -7,7 +7,7 @@ import ./spines { Spine }
 // The nodes that are still to be visited, with the next one last.
 pub type Walk<M: Measure> { stack: List<read Node<M>> }
 
-pub fn start<M: Measure>(spine: Spine<M>) -> Walk<M> {
+internal fn start<M: Measure>(spine: Spine<M>) -> Walk<M> {
   claim identical(result.remaining(), spine.items())
 
   var walk = Walk<M> { stack: [] }

@@ -1,4 +1,4 @@
-import ../tests/helpers { Spelling, spelling }
+import ./tests/helpers { Spelling, spelling }
 
 test "a branch's summary combines its children's from left to right" {
   pair = branch(:two(leaf('a', spelling), leaf('b', spelling)), spelling)

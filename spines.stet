@@ -7,12 +7,12 @@
 import ./measures { Measure, fold_of_parts }
 import ./nodes { Group, Link, branch, height_is_logarithmic, pack }
 
-pub type Spine<M: Measure> =
+internal type Spine<M: Measure> =
   | empty
   | single(Link<M>)
   | deep(summary: M.Summary, front: Group<M>, middle: Frozen<Spine<M>>, back: Group<M>)
 
-pub fn Spine.summary(self, measure: M) -> M.Summary {
+internal fn Spine.summary(self, measure: M) -> M.Summary {
   claim if measure.is_lawful() and @is_measured_by(measure) {
     identical(result, measure.fold(@items()))
   }
@@ -26,7 +26,7 @@ pub fn Spine.summary(self, measure: M) -> M.Summary {
 
 // A full end sends three nodes down and keeps two, so that neither the next push nor the next pop
 // has to go down again. That's what makes both take constant time on average.
-pub fn Spine.push_front(take self, take node: Link<M>, measure: M) -> Spine<M> {
+internal fn Spine.push_front(take self, take node: Link<M>, measure: M) -> Spine<M> {
   proved require @is_balanced(node.height())
   claim terminates
   claim identical(result.items(), node.items() + @items()) and result.is_balanced(node.height())
@@ -54,7 +54,7 @@ pub fn Spine.push_front(take self, take node: Link<M>, measure: M) -> Spine<M> {
   }
 }
 
-pub fn Spine.push_back(take self, take node: Link<M>, measure: M) -> Spine<M> {
+internal fn Spine.push_back(take self, take node: Link<M>, measure: M) -> Spine<M> {
   proved require @is_balanced(node.height())
   claim terminates
   claim identical(result.items(), @items() + node.items()) and result.is_balanced(node.height())
@@ -82,7 +82,7 @@ pub fn Spine.push_back(take self, take node: Link<M>, measure: M) -> Spine<M> {
   }
 }
 
-pub fn Spine.pop_front(take self, measure: M) -> (Link<M>, Spine<M>) {
+internal fn Spine.pop_front(take self, measure: M) -> (Link<M>, Spine<M>) {
   proved require self is not :empty and @is_balanced(@height())
   decreases (@depth(), 0)
   claim terminates
@@ -102,7 +102,7 @@ pub fn Spine.pop_front(take self, measure: M) -> (Link<M>, Spine<M>) {
   }
 }
 
-pub fn Spine.pop_back(take self, measure: M) -> (Link<M>, Spine<M>) {
+internal fn Spine.pop_back(take self, measure: M) -> (Link<M>, Spine<M>) {
   proved require self is not :empty and @is_balanced(@height())
   decreases (@depth(), 0)
   claim terminates
@@ -124,7 +124,7 @@ pub fn Spine.pop_back(take self, measure: M) -> (Link<M>, Spine<M>) {
 
 // This spine's nodes, then those of `between`, and then `other`'s. The two ends that meet are
 // packed into branches, which go between the two middles.
-pub fn Spine.concat(
+internal fn Spine.concat(
   take self,
   take between: Group<M>,
   take other: Spine<M>,
@@ -195,7 +195,7 @@ fn Spine.push_all_back(take self, take group: Group<M>, measure: M) -> Spine<M> 
 }
 
 // Makes a spine of three parts. If `front` is empty, it opens the middle's first node to fill it.
-pub fn refill_front<M: Measure>(
+internal fn refill_front<M: Measure>(
   take front: Group<M>,
   take middle: Frozen<Spine<M>>,
   take back: Group<M>,
@@ -218,7 +218,7 @@ pub fn refill_front<M: Measure>(
 }
 
 // Makes a spine of three parts. If `back` is empty, it opens the middle's last node to fill it.
-pub fn refill_back<M: Measure>(
+internal fn refill_back<M: Measure>(
   take front: Group<M>,
   take middle: Frozen<Spine<M>>,
   take back: Group<M>,
@@ -255,7 +255,7 @@ fn deep<M: Measure>(
   :deep(measure.combine(before_back, back.summary(measure)), front, middle, back)
 }
 
-pub fn of_group<M: Measure>(take group: Group<M>, measure: M) -> Spine<M> {
+internal fn of_group<M: Measure>(take group: Group<M>, measure: M) -> Spine<M> {
   claim identical(result.items(), group.items())
   claim if group.is_level(group.height()) { result.is_balanced(group.height()) }
   claim if measure.is_lawful() and group.is_measured_by(measure) { result.is_measured_by(measure) }
@@ -273,7 +273,7 @@ fn shallow<M: Measure>(take first: Link<M>, take rest: Group<M>, measure: M) -> 
 
 // The claims are written in terms of these definitions, which are never compiled.
 
-pub spec fn Spine.items(self) -> [M.Item] {
+internal spec fn Spine.items(self) -> [M.Item] {
   match self {
     :empty => []
     :single(node) => node.items()
@@ -282,7 +282,7 @@ pub spec fn Spine.items(self) -> [M.Item] {
 }
 
 // Whether the summary here, and each one below it, is the fold of its items.
-pub spec fn Spine.is_measured_by(self, measure: M) -> Bool {
+internal spec fn Spine.is_measured_by(self, measure: M) -> Bool {
   match self {
     :empty => true
     :single(node) => node.is_measured_by(measure)
@@ -291,7 +291,7 @@ pub spec fn Spine.is_measured_by(self, measure: M) -> Bool {
   }
 }
 
-pub spec fn are_measured_by<M: Measure>(
+internal spec fn are_measured_by<M: Measure>(
   front: Group<M>,
   middle: Spine<M>,
   back: Group<M>,
@@ -302,7 +302,7 @@ pub spec fn are_measured_by<M: Measure>(
 
 // Whether the top level's nodes have this height, each level's are one taller than the last's, and
 // no end is empty.
-pub spec fn Spine.is_balanced(self, height: Int) -> Bool {
+internal spec fn Spine.is_balanced(self, height: Int) -> Bool {
   match self {
     :empty => true
     :single(node) => node.height() == height
@@ -311,7 +311,7 @@ pub spec fn Spine.is_balanced(self, height: Int) -> Bool {
   }
 }
 
-pub spec fn are_balanced<M: Measure>(
+internal spec fn are_balanced<M: Measure>(
   front: Group<M>,
   middle: Spine<M>,
   back: Group<M>,
@@ -321,7 +321,7 @@ pub spec fn are_balanced<M: Measure>(
 }
 
 // The height of the first node, or 0 if there's none.
-pub spec fn Spine.height(self) -> Int {
+internal spec fn Spine.height(self) -> Int {
   match self {
     :empty => 0
     :single(node) => node.height()
@@ -330,14 +330,14 @@ pub spec fn Spine.height(self) -> Int {
 }
 
 // The number of levels that have two ends.
-pub spec fn Spine.depth(self) -> Int {
+internal spec fn Spine.depth(self) -> Int {
   claim result >= 0
 
   if self is :deep(_, _, middle, _) { middle.depth() + 1 } else { 0 }
 }
 
 // Each level at least doubles the number of items.
-pub proof fn depth_is_logarithmic<M: Measure>(spine: Spine<M>, height: Int) {
+internal proof fn depth_is_logarithmic<M: Measure>(spine: Spine<M>, height: Int) {
   require spine is not :empty and spine.is_balanced(height) and height >= 0
   decreases spine.depth()
   claim spine.items().size >= 1 << (height + spine.depth())
