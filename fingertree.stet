@@ -9,7 +9,7 @@ pub module
 // Every `never` in the package is proved to be out of reach.
 must only panic explicitly
 
-import ./measures
+import ./measures { fold_of_parts }
 import ./nodes { leaf }
 import ./spines { Spine, depth_is_logarithmic }
 import ./splits { Cut, cut_spine }
@@ -189,7 +189,11 @@ pub fn FingerTree.split(
   start = measure.identity()
   if test(start) { return (FingerTree(), self) }
   if @is_empty() or not test(@summary(measure)) { return (self, FingerTree()) }
+  spec items = @items()
   Cut { left, node, right, .. } = cut_spine(@spine, start, measure, test)
+  proof if measure.is_lawful() { fold_of_parts(measure, left.items(), node.items()) }
+  prove identical(items[..left.items().size], left.items())
+  prove identical(items[..left.items().size + 1], left.items() + node.items())
   (FingerTree { spine: left }, FingerTree { spine: right.push_front(node, measure) })
 }
 

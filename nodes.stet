@@ -88,6 +88,7 @@ internal fn Group.summary(self, measure: M) -> M.Summary {
 
 internal fn Group.push_front(take self, take node: Link<M>) -> Group<M> {
   proved require @size() < 4
+  claim identical(result.items(), node.items() + @items())
 
   match take self {
     :zero => :one(node)
@@ -100,6 +101,7 @@ internal fn Group.push_front(take self, take node: Link<M>) -> Group<M> {
 
 internal fn Group.push_back(take self, take node: Link<M>) -> Group<M> {
   proved require @size() < 4
+  claim identical(result.items(), @items() + node.items())
 
   match take self {
     :zero => :one(node)
@@ -130,6 +132,7 @@ internal fn Group.last(self) -> read Node<M> {
 
 internal fn Group.pop_front(take self) -> (Link<M>, Group<M>) {
   proved require self is not :zero
+  claim identical(result.0.items() + result.1.items(), @items())
 
   match take self {
     :zero => never
@@ -142,6 +145,7 @@ internal fn Group.pop_front(take self) -> (Link<M>, Group<M>) {
 
 internal fn Group.pop_back(take self) -> (Link<M>, Group<M>) {
   proved require self is not :zero
+  claim identical(result.1.items() + result.0.items(), @items())
 
   match take self {
     :zero => never
