@@ -125,3 +125,25 @@ test "a test that answers at random loses no item" (size: u8, answers: List<Bool
   (left, right) = FingerTree.of(items, spelling).split(spelling, _ => script.pop() else false)
   expect_holds(left.concat(right, spelling), items)
 }
+
+// A polynomial hash, whose summary is the hash and the base to the power of the size.
+data Hashing { base: u64 }
+
+Hashing is Measure {
+  Item = u8
+  Summary = (u64, u64)
+
+  fn identity(self) -> (u64, u64) { (0, 1) }
+  fn of(self, item: u8) -> (u64, u64) { (item, @base) }
+  fn combine(self, left: (u64, u64), right: (u64, u64)) -> (u64, u64) {
+    (left.0 *% right.1 +% right.0, left.1 *% right.1)
+  }
+}
+
+test "a measure can have settings of its own" (base: u64, first: List<u8>, second: List<u8>) {
+  hashing = Hashing { base }
+  tree = FingerTree.of(first, hashing).concat(FingerTree.of(second, hashing), hashing)
+  var hash: u64 = 0
+  for item in first + second { hash = hash *% base +% u64(item) }
+  expect tree.summary(hashing).0 == hash
+}
