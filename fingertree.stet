@@ -219,7 +219,7 @@ pub spec fn turns_true_at<M: Measure>(
     and (at == items.size or test(measure.fold(items[..at + 1])))
 }
 
-// However a tree was built, it has at most log2(n) levels.
+// However a tree was built, at most log2(n) of its levels have two ends.
 pub proof fn is_shallow<M: Measure>(tree: FingerTree<M>) {
   claim tree.items().is_empty() or tree.items().size >= 1 << tree.spine.depth()
 
