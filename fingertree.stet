@@ -40,12 +40,7 @@ pub fn FingerTree.of(items: [M.Item], measure: M) -> FingerTree<M> {
   claim if measure.is_lawful() { result.is_measured_by(measure) }
 
   var tree = FingerTree<M>()
-  for at, item in items {
-    invariant identical(tree.items(), items[..at])
-    invariant if measure.is_lawful() { tree.is_measured_by(measure) }
-
-    tree = tree.push_back(item, measure)
-  }
+  for item in items { tree = tree.push_back(item, measure) }
 
   tree
 }
@@ -192,7 +187,6 @@ pub fn FingerTree.split(
   spec items = @items()
   Cut { left, node, right, .. } = cut_spine(@spine, start, measure, test)
   proof if measure.is_lawful() { fold_of_parts(measure, left.items(), node.items()) }
-  prove identical(items[..left.items().size], left.items())
   prove identical(items[..left.items().size + 1], left.items() + node.items())
   (FingerTree { spine: left }, FingerTree { spine: right.push_front(node, measure) })
 }

@@ -108,7 +108,7 @@ pub fn latest_of(first: [Int], second: [Int], pushed: Int) -> Int? {
   claim result == (second.last() else first.last() else pushed)
 
   latest = Latest {}
-  prove latest.is_lawful()
+  prove latest.is_lawful()  // The claims of the calls below depend on this.
   joined = FingerTree.of(first, latest).concat(FingerTree.of(second, latest), latest)
   joined.push_front(pushed, latest).summary(latest)
 }

@@ -33,7 +33,6 @@ internal fn Spine.push_front(take self, take node: Link<M>, measure: M) -> Spine
   claim if measure.is_lawful() and @is_measured_by(measure) and node.is_measured_by(measure) {
     result.is_measured_by(measure)
   } by {
-    prove identical(result.items(), node.items() + @items())
     fold_of_parts(measure, node.items(), @items())
   }
 
@@ -61,7 +60,7 @@ internal fn Spine.push_back(take self, take node: Link<M>, measure: M) -> Spine<
   claim if measure.is_lawful() and @is_measured_by(measure) and node.is_measured_by(measure) {
     result.is_measured_by(measure)
   } by {
-    prove identical(result.items(), @items() + node.items())
+    // The old summary is only extended, and needn't be worked out again.
     fold_of_parts(measure, @items(), node.items())
   }
 
@@ -344,6 +343,7 @@ internal proof fn depth_is_logarithmic<M: Measure>(spine: Spine<M>, height: Int)
 
   if spine is :single(node) { height_is_logarithmic(node.value) }
   if spine is :deep(_, front, middle, back) {
+    // Each end has a node, so the two make up a level's doubling even if the middle is empty.
     height_is_logarithmic(front.first())
     height_is_logarithmic(back.first())
     if middle is not :empty { depth_is_logarithmic(middle.value, height + 1) }

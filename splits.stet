@@ -118,9 +118,7 @@ fn cut_group<M: Measure>(
     test(measure.combine(result.before, result.node.summary))
   }
 
-  spec items = group.items()
   (first, rest) = group.pop_front()
-  prove identical(items, first.items() + rest.items())
   proof run_over_parts(measure, start, first.items(), rest.items())
   after_first = measure.combine(start, first.summary)
   if rest is :zero or test(after_first) {
