@@ -62,7 +62,10 @@ pub fn run() {
     var versions = List<FingerTree<ByBytes>>(), tree = FingerTree<ByBytes>()
     for round in 0..1_000_000 {
       tree = tree.push_back("job {round}", by_bytes)
-      if round % 3 == 2 { tree = (tree.pop_front(by_bytes) else panic("it isn't empty")).1 }
+      if round % 3 == 2 {
+        tree = (tree.pop_front(by_bytes) else panic("it isn't empty")).1
+      }
+
       versions.push(tree)
     }
 
