@@ -1,0 +1,78 @@
+// The wide nodes that hold a tree's items.
+//
+// A large tree spends most of its time waiting for memory. So a row is one block, and it keeps its
+// children's summaries itself, which lets a search choose a child without reading the others.
+
+import ./measures { Measure }
+
+// The most entries that a row has.
+internal const width = 16
+
+internal type Count = u8 where it <= width
+
+// An item or a subtree, with its summary. Versions of a tree share both, so copying an entry never
+// copies an item.
+internal data Entry<M: Measure> { summary: M.Summary, link: Link<M> }
+
+internal type Link<M: Measure> = item(Frozen<M.Item>) | row(Frozen<Row<M>>)
+
+// Entries of one height, in order. A row never changes once it's shared.
+internal type Row<M: Measure> {
+  internal readonly links: Links<M>,
+  internal readonly summaries: [M.Summary; width],
+}
+
+// Saying once what all the links are halves their size.
+internal type Links<M: Measure> =
+  | items(Count, [Frozen<M.Item>?; width])
+  | rows(Count, [Frozen<Row<M>>?; width])
+
+// A row whose first `size` entries are still to be set.
+internal inline fn Row.blank(size: Count, is_leaf: Bool, measure: M) -> Row<M> {
+  links: Links<M> = if is_leaf { :items(size, [none; width]) } else { :rows(size, [none; width]) }
+  Row { links, summaries: [measure.identity(); width] }
+}
+
+internal fn Row.size(self) -> Count {
+  match @links {
+    :items(size, _) | :rows(size, _) => size
+  }
+}
+
+internal inline fn Row.entry(self, at: Int) -> Entry<M> {
+  link: Link<M> = match @links {
+    :items(_, items) => :item(items[at] else panic("a row has no gaps"))
+    :rows(_, rows) => :row(rows[at] else panic("a row has no gaps"))
+  }
+
+  Entry { summary: @summaries[at], link }
+}
+
+internal inline fn Row.set(edit self, at: Int, take entry: Entry<M>) {
+  @summaries[at] = entry.summary
+  match take entry.link {
+    :item(item) => if edit @links is :items(_, items) { items[at] = item }
+    :row(row) => if edit @links is :rows(_, rows) { rows[at] = row }
+  }
+}
+
+// Sets `count` entries, from `at` on, to those of `source` from `start` on.
+internal inline fn Row.set_run(edit self, at: Int, source: Row<M>, start: Int, count: Int) {
+  for i in 0..count { @summaries[at + i] = source.summaries[start + i] }
+  match edit @links {
+    :items(_, items) => if source.links is :items(_, from) {
+      for i in 0..count { items[at + i] = from[start + i] }
+    }
+    :rows(_, rows) => if source.links is :rows(_, from) {
+      for i in 0..count { rows[at + i] = from[start + i] }
+    }
+  }
+}
+
+// The summary of the entries from `start` up to `end`.
+internal inline fn Row.fold(self, start: Int, end: Int, measure: M) -> M.Summary {
+  if start == end { return measure.identity() }
+  var total = @summaries[start]
+  for summary in @summaries[start + 1..end] { total = measure.combine(total, summary) }
+  total
+}
