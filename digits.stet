@@ -6,8 +6,8 @@
 import ./measures { Measure }
 import ./rows { Count, Entry, Row, width }
 
-// A digit doesn't know which side it's on, so each call has to be given the same one. A digit that
-// has nothing pushed on it may change sides.
+// A digit doesn't know which side it's on, so each call has to be given the same one. A run, or a
+// digit of one entry, may change sides.
 internal type Side = front | back
 
 internal type Digit<M: Measure> {
@@ -31,6 +31,16 @@ internal inline fn Digit.new(measure: M) -> Digit<M> {
 internal inline fn Digit.of(take parent: Entry<M>) -> Digit<M> {
   :row(row) = take parent.link else panic("only the top level has items")
   Digit { summary: parent.summary, body: :run(row.size(), 0, row) }
+}
+
+// A row's entries from `start` up to `end`, which have this summary.
+internal inline fn Digit.run(
+  row: Frozen<Row<M>>,
+  start: Int,
+  end: Int,
+  take summary: M.Summary,
+) -> Digit<M> {
+  Digit { summary, body: if start == end { :empty } else { :run(Count(end - start), Count(start), row) } }
 }
 
 internal inline fn Digit.size(self) -> Count {
@@ -76,6 +86,12 @@ fn Digit.unpacked(take self, side: Side, measure: M) -> Digit<M> {
 // The same entries as a run, which can go on either side.
 internal fn Digit.packed(take self, side: Side, measure: M) -> Digit<M> {
   if @body is :pushed(_, _) { Digit.of(@into_parent(side, measure)) } else { self }
+}
+
+// A run's entries from `from` up to `to`.
+internal fn Digit.part(self, from: Int, to: Int, measure: M) -> Digit<M> {
+  :run(_, start, row) = @body else panic("the digit has been packed")
+  Digit.run(row, start + from, start + to, row.fold(start + from, start + to, measure))
 }
 
 // A subtree whose children are these entries.
