@@ -22,11 +22,11 @@ internal inline fn cut_level<M: Measure>(
   test: fn(M.Summary) -> Bool,
 ) -> Cut<M, Level<M>> {
   Level { front, middle, back } = take level
-  after_front = measure.combine(start, front.summary)
+  after_front = measure.combine(start, front.summary(measure))
   if not front.is_empty() and ((middle is none and back.is_empty()) or test(after_front)) {
     Cut { left, before, entry, right } = cut_digit(front, :front, start, measure, test)
     return Cut {
-      left: Level { front: left, middle: none, back: Digit(measure) },
+      left: Level { front: left, middle: none, back: Digit() },
       before,
       entry,
       right: Level { front: right, middle, back },
@@ -45,7 +45,7 @@ internal inline fn cut_level<M: Measure>(
       left: Level { front, middle, back: left },
       before,
       entry,
-      right: Level { front: Digit(measure), middle: none, back: right },
+      right: Level { front: Digit(), middle: none, back: right },
     }
   }
 
@@ -66,7 +66,7 @@ fn cut_middle<M: Measure>(
   measure: M,
   test: fn(M.Summary) -> Bool,
 ) -> Cut<M, Middle<M>> {
-  Cut { left, before, entry, right } = cut_level(Level.of(middle, measure), start, measure, test)
+  Cut { left, before, entry, right } = cut_level(Level.of(middle), start, measure, test)
   Cut { left: left.into_middle(measure), before, entry, right: right.into_middle(measure) }
 }
 
@@ -78,13 +78,13 @@ fn cut_digit<M: Measure>(
   measure: M,
   test: fn(M.Summary) -> Bool,
 ) -> Cut<M, Digit<M>> {
-  if digit.body is not :pushed(_, _) { return cut_run(digit, start, measure, test) }
+  if digit is not :pushed(_, _, _) { return cut_run(digit, start, measure, test) }
   entry = digit.pop(side, measure)
   match side {
     :front => {
       after = measure.combine(start, entry.summary)
       if digit.is_empty() or test(after) {
-        return Cut { left: Digit(measure), before: start, entry, right: digit }
+        return Cut { left: Digit(), before: start, entry, right: digit }
       }
 
       // allow(deep-input): a digit has at most `width` entries.
@@ -93,9 +93,9 @@ fn cut_digit<M: Measure>(
       cut
     }
     :back => {
-      before = measure.combine(start, digit.summary)
+      before = measure.combine(start, digit.summary(measure))
       if digit.is_empty() or not test(before) {
-        return Cut { left: digit, before, entry, right: Digit(measure) }
+        return Cut { left: digit, before, entry, right: Digit() }
       }
 
       // allow(deep-input): a digit has at most `width` entries.
@@ -112,7 +112,7 @@ inline fn cut_run<M: Measure>(
   measure: M,
   test: fn(M.Summary) -> Bool,
 ) -> Cut<M, Digit<M>> {
-  :run(size, first, row) = digit.body else panic("the digit is a run")
+  :run(size, first, row, _) = digit else panic("the digit is a run")
   end = Int(first) + size
   var at = Int(first), passed = measure.identity()
   while at < end - 1 {
@@ -123,8 +123,8 @@ inline fn cut_run<M: Measure>(
 
   Cut {
     before: measure.combine(start, passed),
-    left: Digit.run(row, first, at, passed),
+    left: Digit.of_run(row, first, at, passed),
     entry: row.entry(at),
-    right: Digit.run(row, at + 1, end, row.fold(at + 1, end, measure)),
+    right: Digit.of_run(row, at + 1, end, row.fold(at + 1, end, measure)),
   }
 }

@@ -5,7 +5,7 @@ fn entry_of(item: u8) -> Entry<Spelling> { Entry { summary: [item], link: :item(
 test "a cut at any place has the right parts, in runs and in chains" {
   items = List.filled_by(300, i => u8(i % 251))
   middle = each(0, 150, 300)
-  var level = Level(spelling)
+  var level = Level<Spelling>()
   for item in items[middle..] { level.push(entry_of(item), :back, spelling) }
   for item in reverse items[..middle] { level.push(entry_of(item), :front, spelling) }
 

@@ -4,7 +4,7 @@ fn letter(item: u8) -> Entry<Spelling> { Entry { summary: [item], link: :item(Fr
 
 // A digit of these letters, with `pushed` of them chained outside a run of the rest.
 fn digit_of(letters: [u8], pushed: Int, side: Side) -> Digit<Spelling> {
-  var digit = Digit(spelling)
+  var digit = Digit<Spelling>()
   outward = if side is :front { letters.reversed() } else { letters.list() }
   for at, item in outward {
     digit.push(letter(item), side, spelling)
@@ -19,12 +19,12 @@ test "a digit's summary is in order after each pop, however it's kept" {
   var letters = "abcde".bytes.list()
   var digit = digit_of(letters, each(0..=5), side)
   while not digit.is_empty() {
-    expect digit.summary == letters and digit.size() == letters.size
+    expect digit.summary(spelling) == letters and digit.size() == letters.size
     outermost = letters.remove(if side is :front { 0 } else { letters.size - 1 })
     expect digit.pop(side, spelling).link is :item(item) and item.value == outermost
   }
 
-  expect letters.is_empty() and digit.summary.is_empty()
+  expect letters.is_empty() and digit.summary(spelling).is_empty()
 }
 
 test "a row gets the part of a digit that overlaps it" {

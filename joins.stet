@@ -4,10 +4,7 @@
 import ./digits { Digit }
 import ./levels { Level, Middle, without_row }
 import ./measures { Measure }
-import ./rows { Count, Entry, Row, width }
-
-// No row in a middle has fewer entries, which keeps the tree shallow and its rows half full.
-internal const min_width = width / 2
+import ./rows { Count, Entry, Row, min_width, width }
 
 // The entries where two levels meet. `right` is a front digit, and the others are back digits.
 data Seam<M: Measure> { left: Digit<M>, between: Digit<M>, right: Digit<M> }
@@ -21,11 +18,11 @@ internal inline fn join_levels<M: Measure>(
 ) -> Level<M> {
   // A level's only digit always joins the seam.
   if left.middle is none and left.back.is_empty() {
-    left.back = replace(edit left.front, Digit(measure)).packed(:front, measure)
+    left.back = replace(edit left.front, Digit()).packed(:front, measure)
   }
 
   if right.middle is none and right.front.is_empty() {
-    right.front = replace(edit right.back, Digit(measure)).packed(:back, measure)
+    right.front = replace(edit right.back, Digit()).packed(:back, measure)
   }
 
   seam = Seam { left: left.back, between, right: right.front }
@@ -46,11 +43,11 @@ internal inline fn join_levels<M: Measure>(
   }
 
   if size < min_width {
-    (left.back, right.front) = (Digit(measure), Digit(measure))
+    (left.back, right.front) = (Digit(), Digit())
     return join_short(left, Digit.of(parent), right, measure)
   }
 
-  var parents = Digit<M>(measure)
+  var parents = Digit<M>()
   parents.push(parent, :back, measure)
   middle = join_middles(left.middle, parents, right.middle, measure)
   Level { front: left.front, middle, back: right.back }
@@ -73,8 +70,7 @@ fn join_middles<M: Measure>(
   take right: Middle<M>,
   measure: M,
 ) -> Middle<M> {
-  join_levels(Level.of(left, measure), between, Level.of(right, measure), measure)
-    .into_middle(measure)
+  join_levels(Level.of(left), between, Level.of(right), measure).into_middle(measure)
 }
 
 inline fn Seam.size(self) -> Int { Int(@left.size()) + @between.size() + @right.size() }
@@ -91,7 +87,10 @@ fn Seam.row(self, start: Int, end: Int, measure: M) -> Frozen<Row<M>> {
 
 // One subtree whose children are all the entries.
 inline fn Seam.parent(self, measure: M) -> Entry<M> {
-  summary = measure.combine(measure.combine(@left.summary, @between.summary), @right.summary)
+  summary = measure.combine(
+    measure.combine(@left.summary(measure), @between.summary(measure)),
+    @right.summary(measure),
+  )
   Entry { summary, link: :row(@row(0, @size(), measure)) }
 }
 
@@ -99,7 +98,7 @@ inline fn Seam.parent(self, measure: M) -> Entry<M> {
 fn Seam.parents(self, measure: M) -> Digit<M> {
   size = @size()
   count = size.ceil_div(width)
-  var parents = Digit<M>(measure)
+  var parents = Digit<M>()
   for number in 0..count {
     row = @row(size * number / count, size * (number + 1) / count, measure)
     parents.push(

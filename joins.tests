@@ -2,7 +2,7 @@ import ./cuts { cut_level }
 import ./tests/helpers { Spelling, spelling }
 
 fn level_of(items: [u8]) -> Level<Spelling> {
-  var level = Level(spelling)
+  var level = Level<Spelling>()
   for item in items {
     level.push(Entry { summary: [item], link: :item(Frozen.of(item)) }, :back, spelling)
   }
@@ -25,12 +25,12 @@ test "joining the parts of a cut keeps the order, and leaves every row at least 
   while items.size > 2 {
     at = 1 + (300 + items.size * stride) % (items.size - 2)
     cut = cut_level(level, [], spelling, prefix => prefix.size > at)
-    level = join_levels(cut.left, Digit(spelling), cut.right, spelling)
+    level = join_levels(cut.left, Digit<Spelling>(), cut.right, spelling)
     items.remove(at)
     expect level.summary(spelling) == items
 
     if items.size % 20 != 0 { continue }
-    var middle = Level.of(copy level.middle, spelling)
+    var middle = Level.of(copy level.middle)
     while not middle.is_empty() {
       expect row_sizes(middle.pop(:front, spelling)).all(size => size >= min_width)
     }

@@ -16,12 +16,10 @@ internal type Middle<M: Measure> = Frozen<Spine<M>>?
 
 internal data Spine<M: Measure> { summary: M.Summary, level: Level<M> }
 
-internal inline fn Level.new(measure: M) -> Level<M> {
-  Level { front: Digit(measure), middle: none, back: Digit(measure) }
-}
+internal inline fn Level.new() -> Level<M> { Level { front: Digit(), middle: none, back: Digit() } }
 
-internal inline fn Level.of(take middle: Middle<M>, measure: M) -> Level<M> {
-  if take middle is some(spine) { spine.into_owned().level } else { Level(measure) }
+internal inline fn Level.of(take middle: Middle<M>) -> Level<M> {
+  if take middle is some(spine) { spine.into_owned().level } else { Level() }
 }
 
 internal inline fn Level.into_middle(take self, measure: M) -> Middle<M> {
@@ -34,8 +32,8 @@ internal inline fn Level.is_empty(self) -> Bool {
 }
 
 internal inline fn Level.summary(self, measure: M) -> M.Summary {
-  spine = @middle else return measure.combine(@front.summary, @back.summary)
-  measure.combine(measure.combine(@front.summary, spine.summary), @back.summary)
+  spine = @middle else return measure.combine(@front.summary(measure), @back.summary(measure))
+  measure.combine(measure.combine(@front.summary(measure), spine.summary), @back.summary(measure))
 }
 
 // A full digit goes down whole. Only a second pop would then have to bring it back, so each level
@@ -45,7 +43,7 @@ internal inline fn Level.push(edit self, take entry: Entry<M>, side: Side, measu
   edit near = if side is :front { @front } else { @back }
   if near.size() == width {
     // allow(deep-input): the depth is logarithmic.
-    @middle = with_row(@middle, replace(edit near, Digit(measure)), side, measure)
+    @middle = with_row(@middle, replace(edit near, Digit()), side, measure)
   }
 
   near.push(entry, side, measure)
@@ -57,7 +55,7 @@ fn with_row<M: Measure>(
   side: Side,
   measure: M,
 ) -> Middle<M> {
-  var level = Level.of(middle, measure)
+  var level = Level.of(middle)
   level.push(children.into_parent(side, measure), side, measure)
   level.into_middle(measure)
 }
@@ -83,13 +81,19 @@ internal inline fn Level.refill(edit self, side: Side, measure: M) {
   }
 }
 
+internal inline fn Level.refilled(take self, measure: M) -> Level<M> {
+  @refill(:front, measure)
+  @refill(:back, measure)
+  self
+}
+
 // The children of the middle's outermost subtree, and the rest of the middle.
 internal fn without_row<M: Measure>(
   take middle: Middle<M>,
   side: Side,
   measure: M,
 ) -> (Digit<M>, Middle<M>) {
-  var level = Level.of(middle, measure)
+  var level = Level.of(middle)
   children = Digit.of(level.pop(side, measure))
   (children, level.into_middle(measure))
 }
@@ -98,10 +102,42 @@ internal fn without_row<M: Measure>(
 // that's left over.
 fn halves<M: Measure>(take digit: Digit<M>, side: Side, measure: M) -> (Digit<M>, Digit<M>) {
   size = Int(digit.size())
-  if size == 1 { return (digit, Digit(measure)) }
+  if size == 1 { return (digit, Digit()) }
   run = digit.packed(side, measure)
   match side {
     :front => (run.part(size / 2, size, measure), run.part(0, size / 2, measure))
     :back => (run.part(0, size - size / 2, measure), run.part(size - size / 2, size, measure))
   }
+}
+
+// The claims are written in terms of these definitions, which are never compiled.
+
+internal spec fn Level.items(self) -> [M.Item] {
+  @front.items(:front)
+    + (if @middle is some(spine) { spine.level.items() } else { [] })
+    + @back.items(:back)
+}
+
+// Whether every cached summary is the fold of its items.
+internal spec fn Level.is_measured_by(self, measure: M) -> Bool {
+  @front.is_measured_by(:front, measure)
+    and @back.is_measured_by(:back, measure)
+    and if @middle is some(spine) {
+      identical(spine.summary, measure.fold(spine.level.items()))
+        and spine.level.is_measured_by(measure)
+    } else {
+      true
+    }
+}
+
+// Whether this level's entries have this height, each level's are one taller than the last's, and
+// no middle is kept with nothing in it.
+internal spec fn Level.is_balanced(self, height: Int) -> Bool {
+  @front.is_balanced(height)
+    and @back.is_balanced(height)
+    and if @middle is some(spine) {
+      not spine.level.is_empty() and spine.level.is_balanced(height + 1)
+    } else {
+      true
+    }
 }

@@ -2,7 +2,7 @@ import ./tests/helpers { Spelling, spelling }
 
 test "entries come out in order from either side, through three levels" {
   (entry_side, exit_side) = (each(Side.all), each(Side.all))
-  var level = Level(spelling), expected = List<u8>()
+  var level = Level<Spelling>(), expected = List<u8>()
   for n in 0..600 {
     item = u8(n % 251)
     level.push(Entry { summary: [item], link: :item(Frozen.of(item)) }, entry_side, spelling)

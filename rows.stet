@@ -8,6 +8,9 @@ import ./measures { Measure }
 // The most entries that a row has.
 internal const width = 16
 
+// The fewest that a subtree's row has, which keeps the tree shallow and its rows half full.
+internal const min_width = width / 2
+
 internal type Count = u8 where it <= width
 
 // An item or a subtree, with its summary. Versions of a tree share both, so copying an entry never
@@ -75,4 +78,54 @@ internal inline fn Row.fold(self, start: Int, end: Int, measure: M) -> M.Summary
   var total = @summaries[start]
   for summary in @summaries[start + 1..end] { total = measure.combine(total, summary) }
   total
+}
+
+// The item of a leaf's entry.
+internal inline fn Row.item(self, at: Int) -> read M.Item {
+  :items(_, items) = @links else panic("the top level only has items")
+  (items[at] else panic("a row has no gaps")).value
+}
+
+// The claims are written in terms of these definitions, which are never compiled.
+
+internal spec fn Entry.items(self) -> [M.Item] {
+  match @link {
+    :item(item) => [item.value]
+    :row(row) => row.items()
+  }
+}
+
+internal spec fn Row.items(self) -> [M.Item] { @items_between(0, @size()) }
+
+internal spec fn Row.items_between(self, start: Int, end: Int) -> [M.Item] {
+  range_list(start, end).flat_map(at => @entry(at).items())
+}
+
+// Whether the summary here, and each one below it, is the fold of its items.
+internal spec fn Entry.is_measured_by(self, measure: M) -> Bool {
+  identical(@summary, measure.fold(@items()))
+    and if @link is :row(row) { row.is_measured_by(measure) } else { true }
+}
+
+internal spec fn Row.is_measured_by(self, measure: M) -> Bool {
+  every at in 0..@size() { @entry(at).is_measured_by(measure) }
+}
+
+// Whether all of its items are this far below it, and each row on the way is at least half full.
+internal spec fn Entry.is_balanced(self, height: Int) -> Bool {
+  if @link is :row(row) {
+    row.size() >= min_width and row.is_balanced(height - 1)
+  } else {
+    height == 0
+  }
+}
+
+// Whether it has no gaps, and each entry has this height.
+internal spec fn Row.is_balanced(self, height: Int) -> Bool {
+  height >= 0 and every at in 0..@size() {
+    match @links {
+      :items(_, items) => items[at] is not none and height == 0
+      :rows(_, rows) => rows[at] is not none and @entry(at).is_balanced(height)
+    }
+  }
 }

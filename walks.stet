@@ -1,76 +1,92 @@
 // Visits a tree's items in order, without measuring or copying them.
 
+import ./digits { Digit, Side }
+import ./levels { Level }
 import ./measures { Measure }
-import ./nodes { Group, Node }
-import ./spines { Spine }
+import ./rows { Entry, Row }
 
-// The nodes that are still to be visited, with the next one last.
-pub type Walk<M: Measure> { stack: List<read Node<M>> }
+// The rest of the current leaf, and then what's still to be visited, with the next part last.
+pub type Walk<M: Measure> { leaf: [Frozen<M.Item>?], stack: List<Part<M>> }
 
-internal fn start<M: Measure>(spine: Spine<M>) -> Walk<M> {
-  claim identical(result.remaining(), spine.items())
+type Part<M: Measure> = item(read M.Item) | items([Frozen<M.Item>?]) | rows([Frozen<Row<M>>?])
 
-  var walk = Walk<M> { stack: [] }
-  walk.put_spine_first(spine)
+internal fn start<M: Measure>(level: Level<M>) -> Walk<M> {
+  var walk = Walk<M> { leaf: [], stack: [] }
+  walk.put_level_first(level)
   walk
 }
 
 pub Walk<M: Measure> is Iterator {
   fn next(edit self) -> read M.Item? {
-    claim terminates
-    claim if result is some(item) {
+    tested claim if result is some(item) {
       identical((old self).remaining(), [item] + @remaining())
     } else {
       (old self).remaining().is_empty()
     }
 
-    while @stack.pop() is some(node) {
-      invariant identical(@remaining(), (old self).remaining())
-      decreases @remaining().size - @stack.size  // Opening a branch makes the stack taller.
-
-      match node.body {
-        :leaf(item) => return item
-        :branch(children) => @put_first(children)
+    while @leaf.is_empty() {
+      match try @stack.pop() {
+        :item(item) => return item
+        :items(items) => @leaf = items
+        :rows(rows) => {
+          if rows.size > 1 { @stack.push(:rows(rows[1..])) }
+          row = rows[0] else panic("a row has no gaps")
+          @stack.push(part_of(row.value, 0, row.size()))
+        }
       }
     }
 
-    none
+    links = @leaf
+    @leaf = links[1..]
+    (links[0] else panic("a row has no gaps")).value
   }
 }
 
-fn Walk.put_spine_first(edit self, spine: Spine<M>) {
-  from spine
-  claim terminates
-  claim identical(@remaining(), spine.items() + (old self).remaining())
+inline fn part_of<M: Measure>(row: Row<M>, start: Int, end: Int) -> Part<M> {
+  match row.links {
+    :items(_, items) => :items(items[start..end])
+    :rows(_, rows) => :rows(rows[start..end])
+  }
+}
 
-  match spine {
+fn Walk.put_level_first(edit self, level: Level<M>) {
+  from level
+
+  @put_first(level.back, :back)
+
+  // allow(deep-input): the depth is logarithmic.
+  if level.middle is some(spine) { @put_level_first(spine.level) }
+  @put_first(level.front, :front)
+}
+
+fn Walk.put_first(edit self, digit: Digit<M>, side: Side) {
+  from digit
+
+  match digit {
     :empty => {}
-    :single(node) => @stack.push(node.value)
-    :deep(_, front, middle, back) => {
-      @put_first(back)
-      @put_spine_first(middle.value)  // allow(deep-input): the depth is logarithmic.
-      @put_first(front)
+    :run(size, start, row, _) => @stack.push(part_of(row.value, start, Int(start) + size))
+    :pushed(_, cell, _) => {
+      // allow(deep-input): a digit has at most `width` entries.
+      if side is :front { @put_first(cell.inner, side) }
+      @stack.push(match cell.entry.link {
+        :item(item) => :item(item.value)
+        :row(row) => part_of(row.value, 0, row.size())
+      })
+
+      if side is :back { @put_first(cell.inner, side) }
     }
   }
 }
 
-fn Walk.put_first(edit self, group: Group<M>) {
-  from group
-  claim identical(@remaining(), group.items() + (old self).remaining())
-  claim @stack.size == old @stack.size + group.size()
-
-  if group is :four(_, _, _, d) { @stack.push(d.value) }
-  if group is :three(_, _, c) | :four(_, _, c, _) { @stack.push(c.value) }
-  if group is :two(_, b) | :three(_, b, _) | :four(_, b, _, _) { @stack.push(b.value) }
-  if group is :one(a) | :two(a, _) | :three(a, _, _) | :four(a, _, _, _) { @stack.push(a.value) }
+// The items that are still to come.
+pub spec fn Walk.remaining(self) -> [M.Item] {
+  Part<M>.items(@leaf).all_items() + @stack.reversed().flat_map(part => part.all_items())
 }
 
-// The items that are still to come.
-pub spec fn Walk.remaining(self) -> [M.Item] { stacked_items(@stack) }
-
-spec fn stacked_items<M: Measure>(stack: [read Node<M>]) -> [M.Item] {
-  claim result.size >= stack.size
-
-  top = stack.last() else return []
-  top.items() + stacked_items(stack[..stack.size - 1])
+spec fn Part.all_items(self) -> [M.Item] {
+  match self {
+    :item(item) => [item]
+    :items(items) => items.flat_map(link => if link is some(item) { [item.value] } else { [] })
+    :rows(rows) => rows.flat_map(link => if link is some(row) { row.items() } else { [] })
+  }
 }
