@@ -5,7 +5,7 @@
 // the part being cut.
 
 import ./digits { Cell, Digit, Side }
-import ./levels { Level, Middle }
+import ./levels { Level, Middle, joint }
 import ./measures { Measure }
 import ./rows { Entry }
 
@@ -66,8 +66,25 @@ fn cut_middle<M: Measure>(
   measure: M,
   test: fn(M.Summary) -> Bool,
 ) -> Cut<M, Middle<M>> {
-  Cut { left, before, entry, right } = cut_level(Level.of(middle), start, measure, test)
-  Cut { left: left.into_middle(measure), before, entry, right: right.into_middle(measure) }
+  spine = take middle else panic("the middle isn't empty")
+  match spine.into_owned().body {
+    :level(level) => {
+      Cut { left, before, entry, right } = cut_level(level, start, measure, test)
+      Cut { left: left.into_middle(measure), before, entry, right: right.into_middle(measure) }
+    }
+    :joint(left, leaf, right) => {
+      before = if left is some(part) { measure.combine(start, part.summary) } else { start }
+      if left is not none and test(before) {
+        cut = cut_middle(left, start, measure, test)
+        return Cut { ..cut, right: joint(cut.right, leaf, right, measure) }
+      }
+
+      after = measure.combine(before, leaf.summary)
+      if right is none or test(after) { return Cut { left, before, entry: leaf, right } }
+      cut = cut_middle(right, after, measure, test)
+      Cut { ..cut, left: joint(left, leaf, cut.left, measure) }
+    }
+  }
 }
 
 // Both parts stay on the digit's side.

@@ -26,6 +26,11 @@ internal inline fn Digit.of(take parent: Entry<M>) -> Digit<M> {
   :run(row.size(), 0, row, parent.summary)
 }
 
+internal inline fn Digit.of_one(take entry: Entry<M>) -> Digit<M> {
+  summary = entry.summary
+  :pushed(1, Frozen.of(Cell { inner: :empty, entry }), summary)
+}
+
 // A row's entries from `start` up to `end`, which have this summary.
 internal inline fn Digit.of_run(
   row: Frozen<Row<M>>,

@@ -2,7 +2,7 @@
 // go between the two middles. So joining the halves of a cut makes one row for each that was cut.
 
 import ./digits { Digit }
-import ./levels { Level, Middle, without_row }
+import ./levels { Level, Middle, is_joint, joint }
 import ./measures { Measure }
 import ./rows { Count, Entry, Row, min_width, width }
 
@@ -47,9 +47,12 @@ internal inline fn join_levels<M: Measure>(
     return join_short(left, Digit.of(parent), right, measure)
   }
 
-  var parents = Digit<M>()
-  parents.push(parent, :back, measure)
-  middle = join_middles(left.middle, parents, right.middle, measure)
+  middle = if seam.has_items() {
+    joint(joined(left.middle, measure), parent, joined(right.middle, measure), measure)
+  } else {
+    join_middles(left.middle, Digit.of_one(parent), right.middle, measure)
+  }
+
   Level { front: left.front, middle, back: right.back }
 }
 
@@ -70,15 +73,45 @@ fn join_middles<M: Measure>(
   take right: Middle<M>,
   measure: M,
 ) -> Middle<M> {
-  join_levels(Level.of(left), between, Level.of(right), measure).into_middle(measure)
+  join_levels(Level.of(left, measure), between, Level.of(right, measure), measure)
+    .into_middle(measure)
+}
+
+// The same entries, in a middle that isn't a joint.
+inline fn joined<M: Measure>(take middle: Middle<M>, measure: M) -> Middle<M> {
+  if is_joint(middle) { Level.of(middle, measure).into_middle(measure) } else { middle }
+}
+
+// The level that a joint stands for.
+internal fn join_parts<M: Measure>(
+  take left: Middle<M>,
+  take leaf: Entry<M>,
+  take right: Middle<M>,
+  measure: M,
+) -> Level<M> {
+  var left_level = Level.of(left, measure), right_level = Level.of(right, measure)
+  if left_level.is_empty() {
+    right_level.push(leaf, :front, measure)
+    return right_level
+  }
+
+  if right_level.is_empty() {
+    left_level.push(leaf, :back, measure)
+    return left_level
+  }
+
+  join_levels(left_level, Digit.of_one(leaf), right_level, measure)
+}
+
+inline fn Seam.has_items(self) -> Bool {
+  @left.has_items() or @between.has_items() or @right.has_items()
 }
 
 inline fn Seam.size(self) -> Int { Int(@left.size()) + @between.size() + @right.size() }
 
 // A row of the entries from `start` up to `end`.
 fn Seam.row(self, start: Int, end: Int, measure: M) -> Frozen<Row<M>> {
-  is_leaf = @left.has_items() or @between.has_items() or @right.has_items()
-  var row = Row<M>.blank(Count(end - start), is_leaf, measure)
+  var row = Row<M>.blank(Count(end - start), @has_items(), measure)
   @left.copy_to(edit row, -start, :back)
   @between.copy_to(edit row, @left.size() - start, :back)
   @right.copy_to(edit row, Int(@left.size()) + @between.size() - start, :front)

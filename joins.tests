@@ -30,7 +30,7 @@ test "joining the parts of a cut keeps the order, and leaves every row at least 
     expect level.summary(spelling) == items
 
     if items.size % 20 != 0 { continue }
-    var middle = Level.of(copy level.middle)
+    var middle = Level.of(copy level.middle, spelling)
     while not middle.is_empty() {
       expect row_sizes(middle.pop(:front, spelling)).all(size => size >= min_width)
     }

@@ -6,6 +6,7 @@
 // saves a cut from having to refill any.
 
 import ./digits { Digit, Side }
+import ./joins { join_parts }
 import ./measures { Measure }
 import ./rows { Entry, width }
 
@@ -14,17 +15,49 @@ internal data Level<M: Measure> { front: Digit<M>, middle: Middle<M>, back: Digi
 // The levels below this one, or none if they have no entries.
 internal type Middle<M: Measure> = Frozen<Spine<M>>?
 
-internal data Spine<M: Measure> { summary: M.Summary, level: Level<M> }
+internal data Spine<M: Measure> { summary: M.Summary, body: Body<M> }
+
+// A concatenation leaves the top middle as a joint, which is two middles and the leaf between them.
+// They're only joined when they have to be, so a series of cuts and concatenations in one place
+// never visits the levels below. No other middle is a joint.
+internal type Body<M: Measure> =
+  | level(Level<M>)
+  | joint(left: Middle<M>, leaf: Entry<M>, right: Middle<M>)
+
+internal inline fn joint<M: Measure>(
+  take left: Middle<M>,
+  take leaf: Entry<M>,
+  take right: Middle<M>,
+  measure: M,
+) -> Middle<M> {
+  before_right = if left is some(spine) {
+    measure.combine(spine.summary, leaf.summary)
+  } else {
+    leaf.summary
+  }
+
+  summary = if right is some(spine) {
+    measure.combine(before_right, spine.summary)
+  } else {
+    before_right
+  }
+
+  Frozen.of(Spine { summary, body: :joint(left, leaf, right) })
+}
 
 internal inline fn Level.new() -> Level<M> { Level { front: Digit(), middle: none, back: Digit() } }
 
-internal inline fn Level.of(take middle: Middle<M>) -> Level<M> {
-  if take middle is some(spine) { spine.into_owned().level } else { Level() }
+internal inline fn Level.of(take middle: Middle<M>, measure: M) -> Level<M> {
+  spine = take middle else return Level()
+  match spine.into_owned().body {
+    :level(level) => level
+    :joint(left, leaf, right) => join_parts(left, leaf, right, measure)
+  }
 }
 
 internal inline fn Level.into_middle(take self, measure: M) -> Middle<M> {
   if @is_empty() { return none }
-  Frozen.of(Spine { summary: @summary(measure), level: self })
+  Frozen.of(Spine { summary: @summary(measure), body: :level(self) })
 }
 
 internal inline fn Level.is_empty(self) -> Bool {
@@ -55,7 +88,7 @@ fn with_row<M: Measure>(
   side: Side,
   measure: M,
 ) -> Middle<M> {
-  var level = Level.of(middle)
+  var level = Level.of(middle, measure)
   level.push(children.into_parent(side, measure), side, measure)
   level.into_middle(measure)
 }
@@ -93,7 +126,7 @@ internal fn without_row<M: Measure>(
   side: Side,
   measure: M,
 ) -> (Digit<M>, Middle<M>) {
-  var level = Level.of(middle)
+  var level = Level.of(middle, measure)
   children = Digit.of(level.pop(side, measure))
   (children, level.into_middle(measure))
 }
@@ -113,31 +146,52 @@ fn halves<M: Measure>(take digit: Digit<M>, side: Side, measure: M) -> (Digit<M>
 // The claims are written in terms of these definitions, which are never compiled.
 
 internal spec fn Level.items(self) -> [M.Item] {
-  @front.items(:front)
-    + (if @middle is some(spine) { spine.level.items() } else { [] })
-    + @back.items(:back)
+  @front.items(:front) + items_of(@middle) + @back.items(:back)
+}
+
+internal spec fn items_of<M: Measure>(middle: Middle<M>) -> [M.Item] {
+  spine = middle else return []
+  match spine.body {
+    :level(level) => level.items()
+    :joint(left, leaf, right) => items_of(left) + leaf.items() + items_of(right)
+  }
 }
 
 // Whether every cached summary is the fold of its items.
 internal spec fn Level.is_measured_by(self, measure: M) -> Bool {
   @front.is_measured_by(:front, measure)
+    and is_measured_by(@middle, measure)
     and @back.is_measured_by(:back, measure)
-    and if @middle is some(spine) {
-      identical(spine.summary, measure.fold(spine.level.items()))
-        and spine.level.is_measured_by(measure)
-    } else {
-      true
-    }
+}
+
+internal spec fn is_measured_by<M: Measure>(middle: Middle<M>, measure: M) -> Bool {
+  spine = middle else return true
+  identical(spine.summary, measure.fold(items_of(middle))) and match spine.body {
+    :level(level) => level.is_measured_by(measure)
+    :joint(left, leaf, right) => is_measured_by(left, measure)
+      and leaf.is_measured_by(measure)
+      and is_measured_by(right, measure)
+  }
 }
 
 // Whether this level's entries have this height, each level's are one taller than the last's, and
 // no middle is kept with nothing in it.
 internal spec fn Level.is_balanced(self, height: Int) -> Bool {
-  @front.is_balanced(height)
-    and @back.is_balanced(height)
-    and if @middle is some(spine) {
-      not spine.level.is_empty() and spine.level.is_balanced(height + 1)
-    } else {
-      true
-    }
+  @front.is_balanced(height) and is_balanced(@middle, height + 1) and @back.is_balanced(height)
+}
+
+internal spec fn is_balanced<M: Measure>(middle: Middle<M>, height: Int) -> Bool {
+  spine = middle else return true
+  match spine.body {
+    :level(level) => not level.is_empty() and level.is_balanced(height)
+    :joint(left, leaf, right) => height == 1
+      and leaf.is_balanced(1)
+      and is_balanced(left, 1)
+      and is_balanced(right, 1)
+      and not (is_joint(left) or is_joint(right))
+  }
+}
+
+internal fn is_joint<M: Measure>(middle: Middle<M>) -> Bool {
+  middle is some(spine) and spine.body is :joint(_, _, _)
 }

@@ -64,10 +64,14 @@ internal inline fn Row.set_run(edit self, at: Int, source: Row<M>, start: Int, c
   for i in 0..count { @summaries[at + i] = source.summaries[start + i] }
   match edit @links {
     :items(_, items) => if source.links is :items(_, from) {
-      for i in 0..count { if from[start + i] is some(item) { items[at + i] = item } }
+      for i in 0..count {
+        if from[start + i] is some(item) { items[at + i] = item }
+      }
     }
     :rows(_, rows) => if source.links is :rows(_, from) {
-      for i in 0..count { if from[start + i] is some(row) { rows[at + i] = row } }
+      for i in 0..count {
+        if from[start + i] is some(row) { rows[at + i] = row }
+      }
     }
   }
 }

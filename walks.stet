@@ -1,7 +1,7 @@
 // Visits a tree's items in order, without measuring or copying them.
 
 import ./digits { Digit, Side }
-import ./levels { Level }
+import ./levels { Level, Middle }
 import ./measures { Measure }
 import ./rows { Entry, Row }
 
@@ -49,14 +49,33 @@ inline fn part_of<M: Measure>(row: Row<M>, start: Int, end: Int) -> Part<M> {
   }
 }
 
+fn part_for<M: Measure>(entry: Entry<M>) -> Part<M> {
+  match entry.link {
+    :item(item) => :item(item.value)
+    :row(row) => part_of(row.value, 0, row.size())
+  }
+}
+
 fn Walk.put_level_first(edit self, level: Level<M>) {
   from level
 
   @put_first(level.back, :back)
-
-  // allow(deep-input): the depth is logarithmic.
-  if level.middle is some(spine) { @put_level_first(spine.level) }
+  @put_middle_first(level.middle)
   @put_first(level.front, :front)
+}
+
+fn Walk.put_middle_first(edit self, middle: Middle<M>) {
+  from middle
+
+  spine = middle else return
+  match spine.body {
+    :level(level) => @put_level_first(level)
+    :joint(left, leaf, right) => {
+      @put_middle_first(right)
+      @stack.push(part_for(leaf))
+      @put_middle_first(left)
+    }
+  }
 }
 
 fn Walk.put_first(edit self, digit: Digit<M>, side: Side) {
@@ -68,11 +87,7 @@ fn Walk.put_first(edit self, digit: Digit<M>, side: Side) {
     :pushed(_, cell, _) => {
       // allow(deep-input): a digit has at most `width` entries.
       if side is :front { @put_first(cell.inner, side) }
-      @stack.push(match cell.entry.link {
-        :item(item) => :item(item.value)
-        :row(row) => part_of(row.value, 0, row.size())
-      })
-
+      @stack.push(part_for(cell.entry))
       if side is :back { @put_first(cell.inner, side) }
     }
   }

@@ -109,3 +109,16 @@ test "concatenation and splitting take logarithmic time" (seed: u64) {
     expect cost_of(() => tree = part.concat(tree, metered)) <= 20 * levels(tree)
   }
 }
+
+fn with_item_replaced(take tree: Tree, at: Int) -> Tree {
+  (left, right) = tree.split(metered, size => size > at)
+  pushed(left, :back).concat(popped(right, :front), metered)
+}
+
+test "a second edit in the same place doesn't visit the levels below" {
+  var tree = grown(40, :back)
+  for _ in 0..each(5, 50) { tree = tree.concat(tree, metered) }
+  at = tree.summary(metered) / 3
+  tree = with_item_replaced(tree, at)
+  expect cost_of(() => tree = with_item_replaced(tree, at)) <= 60
+}
