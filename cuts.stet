@@ -1,147 +1,187 @@
 // Cuts a tree at the item where a test on the running summary turns true.
 //
-// A cut copies no row. Each half gets a run of the row that's cut, so only the rows on the way down
-// to the item are read. In each function, `start` is the summary of all the items that come before
-// the part being cut.
+// Each half gets a run of each row that's cut, so only the rows on the way down to the item are
+// read. In each function, `start` is the summary of all the items that come before the part being
+// cut. The last entry of a part is taken without a test, so there's a cut whatever the test
+// answers.
 
-import ./digits { Cell, Digit, Side }
-import ./levels { Level, Middle, joint }
+import ./ends { Cell, End }
+import ./levels { Level, Middle, Spine, joint }
 import ./measures { Measure }
-import ./rows { Entry }
+import ./rows { Place, Row }
+import ./runs { Run, Side }
 
-// The entry where the test turns true, and what's on either side of it. `before` is the running
-// summary just before that entry.
-internal data Cut<M: Measure, Part> { left: Part, before: M.Summary, entry: Entry<M>, right: Part }
+// What's on either side of the entry where the test turns true, which is at `at`. `before` is the
+// running summary just before it.
+internal data RowCut<M: Measure> { left: Run<M>?, right: Run<M>?, before: M.Summary, at: Int }
 
-// The level mustn't be empty. Its last entry is taken without a test, so there's a cut whatever the
-// test answers.
-internal inline fn cut_level<M: Measure>(
-  take level: Level<M>,
-  take start: M.Summary,
-  measure: M,
-  test: fn(M.Summary) -> Bool,
-) -> Cut<M, Level<M>> {
-  Level { front, middle, back } = take level
-  after_front = measure.combine(start, front.summary(measure))
-  if not front.is_empty() and ((middle is none and back.is_empty()) or test(after_front)) {
-    Cut { left, before, entry, right } = cut_digit(front, :front, start, measure, test)
-    return Cut {
-      left: Level { front: left, middle: none, back: Digit() },
-      before,
-      entry,
-      right: Level { front: right, middle, back },
-    }
-  }
-
-  after_middle = if middle is some(spine) {
-    measure.combine(after_front, spine.summary)
-  } else {
-    after_front
-  }
-
-  if middle is none or not (back.is_empty() or test(after_middle)) {
-    Cut { left, before, entry, right } = cut_digit(back, :back, after_middle, measure, test)
-    return Cut {
-      left: Level { front, middle, back: left },
-      before,
-      entry,
-      right: Level { front: Digit(), middle: none, back: right },
-    }
-  }
-
-  // allow(deep-input): the depth is logarithmic.
-  outer = cut_middle(middle, after_front, measure, test)
-  Cut { left, before, entry, right } = cut_run(Digit.of(outer.entry), outer.before, measure, test)
-  Cut {
-    left: Level { front, middle: outer.left, back: left },
-    before,
-    entry,
-    right: Level { front: right, middle: outer.right, back },
-  }
+// The same for a middle, where `child` is the subtree that's left out.
+internal data Cut<M: Measure> {
+  left: Middle<M>,
+  right: Middle<M>,
+  before: M.Summary,
+  child: read Frozen<Row<M>>,
 }
 
-fn cut_middle<M: Measure>(
-  take middle: Middle<M>,
-  take start: M.Summary,
+// The spine's entries have this height.
+internal fn cut_spine<M: Measure>(
+  spine: Spine<M>,
+  height: Int,
+  start: M.Summary,
   measure: M,
   test: fn(M.Summary) -> Bool,
-) -> Cut<M, Middle<M>> {
-  spine = take middle else panic("the middle isn't empty")
-  match spine.into_owned().body {
-    :level(level) => {
-      Cut { left, before, entry, right } = cut_level(level, start, measure, test)
-      Cut { left: left.into_middle(measure), before, entry, right: right.into_middle(measure) }
-    }
+) -> Cut<M> {
+  from spine
+
+  match spine.body {
+    :level(level) => cut_level(level, height, start, measure, test)
     :joint(left, leaf, right) => {
-      before = if left is some(part) { measure.combine(start, part.summary) } else { start }
-      if left is not none and test(before) {
-        cut = cut_middle(left, start, measure, test)
-        return Cut { ..cut, right: joint(cut.right, leaf, right, measure) }
+      var before = start
+      if left is some(part) {
+        before = measure.combine(before, part.summary)
+        if test(before) {
+          cut = cut_spine(part.value, height, start, measure, test)
+          return Cut { ..cut, right: joint(cut.right, leaf, right, measure) }
+        }
       }
 
-      after = measure.combine(before, leaf.summary)
-      if right is none or test(after) { return Cut { left, before, entry: leaf, right } }
-      cut = cut_middle(right, after, measure, test)
-      Cut { ..cut, left: joint(left, leaf, cut.left, measure) }
+      if right is some(part) {
+        after = measure.combine(before, leaf.summary)
+        if not test(after) {
+          cut = cut_spine(part.value, height, after, measure, test)
+          return Cut { ..cut, left: joint(left, leaf, cut.left, measure) }
+        }
+      }
+
+      Cut { left, right, before, child: leaf.row }
     }
   }
 }
 
-// Both parts stay on the digit's side.
-fn cut_digit<M: Measure>(
-  take digit: Digit<M>,
-  side: Side,
-  take start: M.Summary,
+inline fn cut_level<M: Measure>(
+  level: Level<M>,
+  height: Int,
+  start: M.Summary,
   measure: M,
   test: fn(M.Summary) -> Bool,
-) -> Cut<M, Digit<M>> {
-  if digit is not :pushed(_, _, _) { return cut_run(digit, start, measure, test) }
-  entry = digit.pop(side, measure)
-  match side {
-    :front => {
-      after = measure.combine(start, entry.summary)
-      if digit.is_empty() or test(after) {
-        return Cut { left: Digit(), before: start, entry, right: digit }
-      }
+) -> Cut<M> {
+  from level
 
-      // allow(deep-input): a digit has at most `width` entries.
-      var cut = cut_digit(digit, side, after, measure, test)
-      cut.left.push(entry, side, measure)
-      cut
-    }
-    :back => {
-      before = measure.combine(start, digit.summary(measure))
-      if digit.is_empty() or not test(before) {
-        return Cut { left: digit, before, entry, right: Digit() }
+  var passed = start
+  if level.front is some(run) {
+    passed = measure.combine(passed, run.summary)
+    if (level.middle is none and level.back is none) or test(passed) {
+      RowCut { left, right, before, at } =
+        cut_row(run.row, run.start, run.end, false, start, measure, test)
+      return Cut {
+        left: half(none, none, left, height, measure),
+        right: half(right, level.middle, level.back, height, measure),
+        before,
+        child: run.row.child(at),
       }
-
-      // allow(deep-input): a digit has at most `width` entries.
-      var cut = cut_digit(digit, side, start, measure, test)
-      cut.right.push(entry, side, measure)
-      cut
     }
+  }
+
+  if level.middle is some(spine) {
+    after = measure.combine(passed, spine.summary)
+    if level.back is none or test(after) {
+      outer = cut_spine(spine.value, height + 1, passed, measure, test)
+      RowCut { left, right, before, at } =
+        cut_row(outer.child, 0, outer.child.size(), false, outer.before, measure, test)
+      return Cut {
+        left: half(level.front, outer.left, left, height, measure),
+        right: half(right, outer.right, level.back, height, measure),
+        before,
+        child: outer.child.child(at),
+      }
+    }
+
+    passed = after
+  }
+
+  run = level.back else panic("the level isn't empty")
+  RowCut { left, right, before, at } =
+    cut_row(run.row, run.start, run.end, false, passed, measure, test)
+  Cut {
+    left: half(level.front, level.middle, left, height, measure),
+    right: half(right, none, none, height, measure),
+    before,
+    child: run.row.child(at),
   }
 }
 
-inline fn cut_run<M: Measure>(
-  take digit: Digit<M>,
-  take start: M.Summary,
+inline fn half<M: Measure>(
+  take front: Run<M>?,
+  take middle: Middle<M>,
+  take back: Run<M>?,
+  height: Int,
+  measure: M,
+) -> Middle<M> {
+  if middle is none and height > 1 {
+    (front, back) = (trimmed(front, measure), trimmed(back, measure))
+  }
+
+  Level { front, middle, back }.into_middle(measure)
+}
+
+// A run keeps its whole row alive. At a half's deepest level that could be many times the size of
+// the half, so there a small run of tall subtrees gets a row of its own.
+inline fn trimmed<M: Measure>(take end: Run<M>?, measure: M) -> Run<M>? {
+  if end is some(run) and 4 * run.size() <= run.row.size() {
+    run.moved(:back, measure)
+  } else {
+    end
+  }
+}
+
+// Cuts the row's entries from `first` up to `end`. The entry that's found starts the right side if
+// `is_kept`, and is otherwise left out.
+internal inline fn cut_row<M: Measure>(
+  row: Frozen<Row<M>>,
+  first: Place,
+  end: Place,
+  is_kept: Bool,
+  start: M.Summary,
   measure: M,
   test: fn(M.Summary) -> Bool,
-) -> Cut<M, Digit<M>> {
-  :run(size, first, row, _) = digit else panic("the digit is a run")
-  end = Int(first) + size
+) -> RowCut<M> {
   var at = Int(first), passed = measure.identity()
-  while at < end - 1 {
-    with_next = measure.combine(passed, row.summaries[at])
+  for summary in row.summaries[first..end - 1] {
+    with_next = measure.combine(passed, summary)
     if test(measure.combine(start, with_next)) { break }
     (at, passed) = (at + 1, with_next)
   }
 
-  Cut {
+  RowCut {
     before: measure.combine(start, passed),
-    left: Digit.of_run(row, first, at, passed),
-    entry: row.entry(at),
-    right: Digit.of_run(row, at + 1, end, row.fold(at + 1, end, measure)),
+    left: if at > first {
+      Run { summary: passed, row, start: first, end: Place(at) }
+    } else {
+      none
+    },
+    right: Run.between(row, if is_kept { at } else { at + 1 }, end, measure),
+    at,
   }
+}
+
+// The two parts of an end, which mustn't be empty. Each may go on either side, except that the
+// one that's further in stays on `side`.
+internal inline fn cut_end<M: Measure>(
+  take end: End<M>,
+  side: Side,
+  start: M.Summary,
+  measure: M,
+  test: fn(M.Summary) -> Bool,
+) -> (End<M>, End<M>) {
+  // Cutting off the last push needs no leaf.
+  if side is :back
+      and end is :pushed(_, cell, size)
+      and (size == 1 or not test(measure.combine(start, cell.inner.summary(measure)))) {
+    last = Cell<M> { inner: :empty, item: cell.item, summary: cell.summary }
+    return (cell.inner, :pushed(cell.summary, Frozen.of(last), 1))
+  }
+
+  run = end.into_run(side, measure) else panic("the end isn't empty")
+  RowCut { left, right, .. } = cut_row(run.row, run.start, run.end, true, start, measure, test)
+  (End.of(left), End.of(right))
 }

@@ -9,12 +9,13 @@ pub module
 // Every `never` in the package is proved to be out of reach.
 must only panic explicitly
 
-import ./cuts { Cut, cut_level }
-import ./digits { Digit, Side }
+import ./cuts { RowCut, cut_end, cut_row, cut_spine }
+import ./ends { End, leaf_of }
 import ./joins { join_levels }
-import ./levels { Level }
+import ./levels { Level, Middle, is_balanced, is_measured_by, items_of, popped, pushed }
 import ./measures
-import ./rows { Entry }
+import ./rows { width }
+import ./runs { Side }
 import ./walks
 
 // How to summarize items. It names the types `Item` and `Summary`, and has three functions:
@@ -22,10 +23,10 @@ import ./walks
 pub trait Measure = measures.Measure
 
 // A sequence of M's items. The M keeps a tree from being used with another kind of measure.
-pub type FingerTree<M: Measure> { top: Level<M> }
-  tested claim @top.is_balanced(0)
+pub type FingerTree<M: Measure> { front: End<M>, middle: Middle<M>, back: End<M> }
+  tested claim @front.is_balanced() and is_balanced(@middle, 1) and @back.is_balanced()
   // So the first and last items are always in reach.
-  tested claim @top.middle is none or not (@top.front.is_empty() or @top.back.is_empty())
+  tested claim @middle is none or (@front is not :empty and @back is not :empty)
 
 // An iterator that borrows a tree's items.
 pub type Walk<M: Measure> = walks.Walk<M>
@@ -35,7 +36,7 @@ pub fn FingerTree.new() -> FingerTree<M> {
   tested claim result.items().is_empty()
   tested claim every measure: M { result.is_measured_by(measure) }
 
-  FingerTree { top: Level() }
+  FingerTree { front: :empty, middle: none, back: :empty }
 }
 
 // A tree of copies of these items, which takes linear time.
@@ -53,7 +54,7 @@ pub fn FingerTree.of(items: [M.Item], measure: M) -> FingerTree<M> {
 pub fn FingerTree.iter(self) -> Walk<M> {
   tested claim identical(result.remaining(), @items())
 
-  walks.start(@top)
+  walks.start(@front, @middle, @back)
 }
 
 // Copies of the items, from front to back.
@@ -72,26 +73,27 @@ pub inline fn FingerTree.summary(self, measure: M) -> M.Summary {
     identical(result, measure.fold(@items()))
   }
 
-  @top.summary(measure)
+  spine = @middle else return measure.combine(@front.summary(measure), @back.summary(measure))
+  measure.combine(measure.combine(@front.summary(measure), spine.summary), @back.summary(measure))
 }
 
 pub fn FingerTree.is_empty(self) -> Bool {
   tested claim result == @items().is_empty()
 
-  @top.is_empty()
+  @front is :empty and @back is :empty
 }
 
 // The item at the front, or none if the tree is empty. This and `last` take constant time.
 pub fn FingerTree.first(self) -> read M.Item? {
   tested claim identical(result, @items().first())
 
-  @top.front.item_at(:front, :front) else @top.back.item_at(:front, :back)
+  @front.item(:front, :front) else @back.item(:front, :back)
 }
 
 pub fn FingerTree.last(self) -> read M.Item? {
   tested claim identical(result, @items().last())
 
-  @top.back.item_at(:back, :back) else @top.front.item_at(:back, :front)
+  @back.item(:back, :back) else @front.item(:back, :front)
 }
 
 // Pushes and pops take logarithmic time at worst, and constant time on average if each version is
@@ -102,7 +104,8 @@ pub inline fn FingerTree.push_front(take self, take item: M.Item, measure: M) ->
     result.is_measured_by(measure)
   }
 
-  @pushed(item, :front, measure)
+  push(edit @front, edit @middle, edit @back, item, :front, measure)
+  self
 }
 
 pub inline fn FingerTree.push_back(take self, take item: M.Item, measure: M) -> FingerTree<M> {
@@ -111,7 +114,8 @@ pub inline fn FingerTree.push_back(take self, take item: M.Item, measure: M) -> 
     result.is_measured_by(measure)
   }
 
-  @pushed(item, :back, measure)
+  push(edit @back, edit @middle, edit @front, item, :back, measure)
+  self
 }
 
 // A copy of the first item and the tree without it, or none if the tree is empty.
@@ -126,7 +130,8 @@ pub inline fn FingerTree.pop_front(take self, measure: M) -> (M.Item, FingerTree
     rest.is_measured_by(measure)
   }
 
-  @popped(:front, measure)
+  item = try pop(edit @front, edit @middle, edit @back, :front, measure)
+  (item, self)
 }
 
 // A copy of the last item and the tree without it, or none if the tree is empty.
@@ -141,7 +146,8 @@ pub inline fn FingerTree.pop_back(take self, measure: M) -> (M.Item, FingerTree<
     rest.is_measured_by(measure)
   }
 
-  @popped(:back, measure)
+  item = try pop(edit @back, edit @middle, edit @front, :back, measure)
+  (item, self)
 }
 
 // This tree's items followed by `other`'s, in logarithmic time.
@@ -155,7 +161,17 @@ pub fn FingerTree.concat(take self, take other: FingerTree<M>, measure: M) -> Fi
 
   if other.is_empty() { return self }
   if @is_empty() { return other }
-  FingerTree { top: join_levels(@top, Digit(), other.top, measure).refilled(measure) }
+  var left_back = @back, right_front = other.front
+
+  // If the two ends that meet fit in a leaf, this saves making one for each.
+  if 0 < left_back.size() + right_front.size() <= width {
+    (left_back, right_front) = (:run(leaf_of(left_back, right_front, measure)), :empty)
+  }
+
+  left = level_of(@front, @middle, left_back, measure)
+  right = level_of(right_front, other.middle, other.back, measure)
+  Level { front, middle, back } = join_levels(left, [], right, measure)
+  tree_of(End.of(front), middle, End.of(back), measure)
 }
 
 // Cuts the tree in two, in logarithmic time. `test` is asked about the summaries of prefixes, and
@@ -178,33 +194,119 @@ pub fn FingerTree.split(
   start = measure.identity()
   if test(start) { return (FingerTree(), self) }
   if @is_empty() or not test(@summary(measure)) { return (self, FingerTree()) }
-  var Cut { left, entry, right, .. } = cut_level(@top, start, measure, test)
-  right.front.push(entry, :front, measure)
-  (FingerTree { top: left.refilled(measure) }, FingerTree { top: right.refilled(measure) })
+  FingerTree { front, middle, back } = take self
+  var passed = front.summary(measure)
+  if front is not :empty and (back is :empty or test(passed)) {
+    (left, right) = cut_end(front, :front, start, measure, test)
+    return (tree_of(left, none, :empty, measure), tree_of(right, middle, back, measure))
+  }
+
+  if middle is some(spine) {
+    after = measure.combine(passed, spine.summary)
+    if test(after) {
+      cut = cut_spine(spine.value, 1, passed, measure, test)
+      RowCut { left, right, .. } =
+        cut_row(cut.child, 0, cut.child.size(), true, cut.before, measure, test)
+      return (
+        tree_of(front, cut.left, End.of(left), measure),
+        tree_of(End.of(right), cut.right, back, measure),
+      )
+    }
+
+    passed = after
+  }
+
+  (left, right) = cut_end(back, :back, passed, measure, test)
+  (tree_of(front, middle, left, measure), tree_of(right, none, :empty, measure))
 }
 
-inline fn FingerTree.pushed(take self, take item: M.Item, side: Side, measure: M) -> FingerTree<M> {
-  var top = @top
-  top.push(Entry { summary: measure.of(item), link: :item(Frozen.of(item)) }, side, measure)
-  top.refill(if side is :front { :back } else { :front }, measure)
-  FingerTree { top }
+inline fn level_of<M: Measure>(
+  take front: End<M>,
+  take middle: Middle<M>,
+  take back: End<M>,
+  measure: M,
+) -> Level<M> {
+  Level { front: front.into_run(:front, measure), middle, back: back.into_run(:back, measure) }
 }
 
-inline fn FingerTree.popped(take self, side: Side, measure: M) -> (M.Item, FingerTree<M>)? {
-  if @is_empty() { return none }
-  var top = @top
-  :item(item) = top.pop(side, measure).link else panic("the top level only has items")
-  top.refill(side, measure)
-  (item.into_owned(), FingerTree { top })
+inline fn tree_of<M: Measure>(
+  take front: End<M>,
+  take middle: Middle<M>,
+  take back: End<M>,
+  measure: M,
+) -> FingerTree<M> {
+  proved require front.is_balanced() and is_balanced(middle, 1) and back.is_balanced()
+
+  refill(edit front, edit middle, :front, measure)
+  refill(edit back, edit middle, :back, measure)
+  FingerTree { front, middle, back }
+}
+
+// If the end is empty, gives it the middle's nearest leaf.
+inline fn refill<M: Measure>(edit end: End<M>, edit middle: Middle<M>, side: Side, measure: M) {
+  if end is :empty and middle is not none {
+    (leaf, rest) = popped(middle.take(), side, measure)
+    (end, middle) = (End.of(leaf), rest)
+  }
+}
+
+inline fn push<M: Measure>(
+  edit near: End<M>,
+  edit middle: Middle<M>,
+  edit far: End<M>,
+  take item: M.Item,
+  side: Side,
+  measure: M,
+) {
+  if near.size() == width and replace(edit near, :empty).into_run(side, measure) is some(leaf) {
+    if far is :empty {
+      far = :run(leaf)
+    } else {
+      middle = pushed(middle.take(), leaf, side, measure)
+    }
+  }
+
+  near.push(item, side, measure)
+}
+
+inline fn pop<M: Measure>(
+  edit near: End<M>,
+  edit middle: Middle<M>,
+  edit far: End<M>,
+  side: Side,
+  measure: M,
+) -> M.Item? {
+  if near is :empty {
+    (near, far) = shared(replace(edit far, :empty), side, measure)
+  }
+
+  item = near.pop(side, measure)
+  refill(edit near, edit middle, side, measure)
+  item
+}
+
+// Divides the far end in two, and returns the half for this side first.
+fn shared<M: Measure>(take far: End<M>, side: Side, measure: M) -> (End<M>, End<M>) {
+  if far.size() <= 1 { return (far, :empty) }
+  run = far.into_run(if side is :front { :back } else { :front }, measure)
+    else panic("the end isn't empty")
+  (first, second) = run.halves(side, measure)
+  if side is :front { (End.of(first), End.of(second)) } else { (End.of(second), End.of(first)) }
 }
 
 // The claims are written in terms of these definitions, which are never compiled.
 
 // All the items, in order.
-pub spec fn FingerTree.items(self) -> [M.Item] { @top.items() }
+pub spec fn FingerTree.items(self) -> [M.Item] {
+  @front.items(:front) + items_of(@middle) + @back.items(:back)
+}
 
 // Whether every cached summary is this measure's fold of the items under it.
-pub spec fn FingerTree.is_measured_by(self, measure: M) -> Bool { @top.is_measured_by(measure) }
+pub spec fn FingerTree.is_measured_by(self, measure: M) -> Bool {
+  @front.is_measured_by(:front, measure)
+    and is_measured_by(@middle, measure)
+    and @back.is_measured_by(:back, measure)
+}
 
 // Whether the test is false of the items before `at`, and true with one more, if there is one. A
 // test that's already true of no items turns true at 0.

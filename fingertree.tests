@@ -1,3 +1,5 @@
+import ./rows { min_width }
+import ./runs { Run }
 import ./tests/helpers { Spelling, spelling }
 
 test "pushes at both ends are summarized in order" {
@@ -146,4 +148,39 @@ test "a measure can have settings of its own" (base: u64, first: List<u8>, secon
   var hash: u64 = 0
   for item in first + second { hash = hash *% base +% u64(item) }
   expect tree.summary(hashing).0 == hash
+}
+
+// The sizes of all the rows below a run.
+fn row_sizes(run: Run<Spelling>) -> List<Int> {
+  var sizes = List<Int>()
+  if run.row.is_leaf() { return sizes }
+  for at in run.start..run.end {
+    child = Run.of(run.row.child(at), [])
+    sizes.append([child.size()] + row_sizes(child))
+  }
+
+  sizes
+}
+
+test "taking items out of the middle leaves every row at least half full" {
+  var items = List.filled_by(900, i => u8(i % 251))
+  var tree = FingerTree.of(items, spelling)
+  stride = each(0, 1, 37)
+  while items.size > 2 {
+    at = 1 + (300 + items.size * stride) % (items.size - 2)
+    (left, right) = tree.split(spelling, prefix => prefix.size > at)
+    tree = left.concat((try right.pop_front(spelling)).1, spelling)
+    items.remove(at)
+    if items.size % 20 != 0 { continue }
+
+    expect_holds(tree, items)
+    var level = Level.of(copy tree.middle, spelling)
+    while not level.is_empty() {
+      for run in [level.front, level.back].filter_map(end => end) {
+        expect row_sizes(run).all(size => size >= min_width)
+      }
+
+      level = Level.of(level.middle, spelling)
+    }
+  }
 }

@@ -1,16 +1,16 @@
 // The finger tree itself, after Hinze and Paterson, "Finger trees: a simple general-purpose data
 // structure" (2006), but with wide nodes and nothing lazy.
 //
-// Each level keeps a digit at either end, and the rest in a level whose entries are one taller. So
-// the items at the ends are near the top, and the depth is logarithmic. A digit may be empty, which
+// Each level keeps a run at either end, and the rest in a level whose entries are one taller. So
+// the items at the ends are near the top, and the depth is logarithmic. An end may be empty, which
 // saves a cut from having to refill any.
 
-import ./digits { Digit, Side }
 import ./joins { join_parts }
 import ./measures { Measure }
-import ./rows { Entry, width }
+import ./rows { width }
+import ./runs { Run, Side, with_child }
 
-internal data Level<M: Measure> { front: Digit<M>, middle: Middle<M>, back: Digit<M> }
+internal data Level<M: Measure> { front: Run<M>?, middle: Middle<M>, back: Run<M>? }
 
 // The levels below this one, or none if they have no entries.
 internal type Middle<M: Measure> = Frozen<Spine<M>>?
@@ -22,33 +22,26 @@ internal data Spine<M: Measure> { summary: M.Summary, body: Body<M> }
 // never visits the levels below. No other middle is a joint.
 internal type Body<M: Measure> =
   | level(Level<M>)
-  | joint(left: Middle<M>, leaf: Entry<M>, right: Middle<M>)
+  | joint(left: Middle<M>, leaf: Run<M>, right: Middle<M>)
 
 internal inline fn joint<M: Measure>(
   take left: Middle<M>,
-  take leaf: Entry<M>,
+  take leaf: Run<M>,
   take right: Middle<M>,
   measure: M,
 ) -> Middle<M> {
-  before_right = if left is some(spine) {
-    measure.combine(spine.summary, leaf.summary)
-  } else {
-    leaf.summary
-  }
-
-  summary = if right is some(spine) {
-    measure.combine(before_right, spine.summary)
-  } else {
-    before_right
-  }
-
+  var summary = leaf.summary
+  if left is some(spine) { summary = measure.combine(spine.summary, summary) }
+  if right is some(spine) { summary = measure.combine(summary, spine.summary) }
   Frozen.of(Spine { summary, body: :joint(left, leaf, right) })
 }
 
-internal inline fn Level.new() -> Level<M> { Level { front: Digit(), middle: none, back: Digit() } }
+internal inline fn is_joint<M: Measure>(middle: Middle<M>) -> Bool {
+  middle is some(spine) and spine.body is :joint(_, _, _)
+}
 
 internal inline fn Level.of(take middle: Middle<M>, measure: M) -> Level<M> {
-  spine = take middle else return Level()
+  spine = take middle else return Level { front: none, middle: none, back: none }
   match spine.into_owned().body {
     :level(level) => level
     :joint(left, leaf, right) => join_parts(left, leaf, right, measure)
@@ -57,96 +50,72 @@ internal inline fn Level.of(take middle: Middle<M>, measure: M) -> Level<M> {
 
 internal inline fn Level.into_middle(take self, measure: M) -> Middle<M> {
   if @is_empty() { return none }
-  Frozen.of(Spine { summary: @summary(measure), body: :level(self) })
+  var summary = if @front is some(run) { run.summary } else { measure.identity() }
+  if @middle is some(spine) { summary = measure.combine(summary, spine.summary) }
+  if @back is some(run) { summary = measure.combine(summary, run.summary) }
+  Frozen.of(Spine { summary, body: :level(self) })
 }
 
 internal inline fn Level.is_empty(self) -> Bool {
-  @front.is_empty() and @back.is_empty() and @middle is none
+  @front is none and @middle is none and @back is none
 }
 
-internal inline fn Level.summary(self, measure: M) -> M.Summary {
-  spine = @middle else return measure.combine(@front.summary(measure), @back.summary(measure))
-  measure.combine(measure.combine(@front.summary(measure), spine.summary), @back.summary(measure))
-}
-
-// A full digit goes down whole. Only a second pop would then have to bring it back, so each level
-// is visited at most half as often as the one above, and pushes and pops take constant time on
-// average.
-internal inline fn Level.push(edit self, take entry: Entry<M>, side: Side, measure: M) {
+// Adds a subtree. A full end goes down whole, and only a second pop would then have to bring it
+// back. So each level is visited at most half as often as the one above, and pushes and pops take
+// constant time on average.
+internal inline fn Level.push(edit self, take child: Run<M>, side: Side, measure: M) {
   edit near = if side is :front { @front } else { @back }
-  if near.size() == width {
-    // allow(deep-input): the depth is logarithmic.
-    @middle = with_row(@middle, replace(edit near, Digit()), side, measure)
+  if near is some(run) and run.size() == width {
+    @middle = pushed(@middle, near.take() else never, side, measure)
   }
 
-  near.push(entry, side, measure)
+  near = with_child(near.take(), child, side, measure)
 }
 
-fn with_row<M: Measure>(
+internal fn pushed<M: Measure>(
   take middle: Middle<M>,
-  take children: Digit<M>,
+  take child: Run<M>,
   side: Side,
   measure: M,
 ) -> Middle<M> {
   var level = Level.of(middle, measure)
-  level.push(children.into_parent(side, measure), side, measure)
+  level.push(child, side, measure)
   level.into_middle(measure)
 }
 
-// The level mustn't be empty.
-internal inline fn Level.pop(edit self, side: Side, measure: M) -> Entry<M> {
-  @refill(side, measure)
-  if side is :front {
-    if @front.is_empty() { (@front, @back) = halves(@back, :back, measure) }
-    @front.pop(side, measure)
-  } else {
-    if @back.is_empty() { (@back, @front) = halves(@front, :front, measure) }
-    @back.pop(side, measure)
-  }
-}
-
-// Fills this side's digit from the middle, if the digit is empty and the middle isn't.
-internal inline fn Level.refill(edit self, side: Side, measure: M) {
-  edit near = if side is :front { @front } else { @back }
-  if near.is_empty() and @middle is not none {
-    // allow(deep-input): the depth is logarithmic.
-    (near, @middle) = without_row(@middle, side, measure)
-  }
-}
-
-internal inline fn Level.refilled(take self, measure: M) -> Level<M> {
-  @refill(:front, measure)
-  @refill(:back, measure)
-  self
-}
-
-// The children of the middle's outermost subtree, and the rest of the middle.
-internal fn without_row<M: Measure>(
+// The subtree on this side, if there is one, and the rest of the middle.
+internal fn popped<M: Measure>(
   take middle: Middle<M>,
   side: Side,
   measure: M,
-) -> (Digit<M>, Middle<M>) {
+) -> (Run<M>?, Middle<M>) {
   var level = Level.of(middle, measure)
-  children = Digit.of(level.pop(side, measure))
-  (children, level.into_middle(measure))
+  level.refill(side, measure)
+  level.share(side, measure)
+  edit near = if side is :front { level.front } else { level.back }
+  run = near.take() else return (none, none)
+  (child, rest) = run.pop_child(side, measure)
+  near = rest
+  (child, level.into_middle(measure))
 }
 
-// A digit's inner half, to go on the other side, and its outer half. The inner one has any entry
-// that's left over.
-fn halves<M: Measure>(take digit: Digit<M>, side: Side, measure: M) -> (Digit<M>, Digit<M>) {
-  size = Int(digit.size())
-  if size == 1 { return (digit, Digit()) }
-  run = digit.packed(side, measure)
-  match side {
-    :front => (run.part(size / 2, size, measure), run.part(0, size / 2, measure))
-    :back => (run.part(0, size - size / 2, measure), run.part(size - size / 2, size, measure))
-  }
+// If this side is empty, fills it from the middle.
+internal inline fn Level.refill(edit self, side: Side, measure: M) {
+  edit near = if side is :front { @front } else { @back }
+  if near is none and @middle is not none { (near, @middle) = popped(@middle, side, measure) }
+}
+
+// If this side and the middle are empty, gives it half of the other side.
+internal inline fn Level.share(edit self, side: Side, measure: M) {
+  if (if side is :front { @front } else { @back }) is not none { return }
+  far = (if side is :front { @back.take() } else { @front.take() }) else return
+  (@front, @back) = far.halves(side, measure)
 }
 
 // The claims are written in terms of these definitions, which are never compiled.
 
 internal spec fn Level.items(self) -> [M.Item] {
-  @front.items(:front) + items_of(@middle) + @back.items(:back)
+  (@front?.items() else []) + items_of(@middle) + (@back?.items() else [])
 }
 
 internal spec fn items_of<M: Measure>(middle: Middle<M>) -> [M.Item] {
@@ -159,9 +128,9 @@ internal spec fn items_of<M: Measure>(middle: Middle<M>) -> [M.Item] {
 
 // Whether every cached summary is the fold of its items.
 internal spec fn Level.is_measured_by(self, measure: M) -> Bool {
-  @front.is_measured_by(:front, measure)
+  (@front?.is_measured_by(measure) else true)
     and is_measured_by(@middle, measure)
-    and @back.is_measured_by(:back, measure)
+    and (@back?.is_measured_by(measure) else true)
 }
 
 internal spec fn is_measured_by<M: Measure>(middle: Middle<M>, measure: M) -> Bool {
@@ -177,7 +146,9 @@ internal spec fn is_measured_by<M: Measure>(middle: Middle<M>, measure: M) -> Bo
 // Whether this level's entries have this height, each level's are one taller than the last's, and
 // no middle is kept with nothing in it.
 internal spec fn Level.is_balanced(self, height: Int) -> Bool {
-  @front.is_balanced(height) and is_balanced(@middle, height + 1) and @back.is_balanced(height)
+  (@front?.is_balanced(height) else true)
+    and is_balanced(@middle, height + 1)
+    and (@back?.is_balanced(height) else true)
 }
 
 internal spec fn is_balanced<M: Measure>(middle: Middle<M>, height: Int) -> Bool {
@@ -185,13 +156,10 @@ internal spec fn is_balanced<M: Measure>(middle: Middle<M>, height: Int) -> Bool
   match spine.body {
     :level(level) => not level.is_empty() and level.is_balanced(height)
     :joint(left, leaf, right) => height == 1
-      and leaf.is_balanced(1)
+      and leaf.is_whole()
+      and leaf.is_balanced(0)
       and is_balanced(left, 1)
       and is_balanced(right, 1)
       and not (is_joint(left) or is_joint(right))
   }
-}
-
-internal fn is_joint<M: Measure>(middle: Middle<M>) -> Bool {
-  middle is some(spine) and spine.body is :joint(_, _, _)
 }

@@ -11,125 +11,159 @@ internal const width = 16
 // The fewest that a subtree's row has, which keeps the tree shallow and its rows half full.
 internal const min_width = width / 2
 
-internal type Count = u8 where it <= width
+internal type Place = u8 where it <= width
 
-// An item or a subtree, with its summary. Versions of a tree share both, so copying an entry never
-// copies an item.
-internal data Entry<M: Measure> { summary: M.Summary, link: Link<M> }
-
-internal type Link<M: Measure> = item(Frozen<M.Item>) | row(Frozen<Row<M>>)
-
-// Entries of one height, in order. A row never changes once it's shared.
+// Items, or subtrees of one height, with their summaries. Versions of a tree share both, so copying
+// a row never copies an item.
 internal type Row<M: Measure> {
-  internal readonly links: Links<M>,
   internal readonly summaries: [M.Summary; width],
+  internal readonly links: Links<M>,
 }
 
-// Saying once what all the links are halves their size.
+// `size` is one past the last link. Only a row at the end of a level can have gaps before that.
 internal type Links<M: Measure> =
-  | items(Count, [Frozen<M.Item>?; width])
-  | rows(Count, [Frozen<Row<M>>?; width])
+  | items(size: Place, [Frozen<M.Item>?; width])
+  | rows(size: Place, [Frozen<Row<M>>?; width])
 
-// A row whose first `size` entries are still to be set.
-internal inline fn Row.blank(size: Count, is_leaf: Bool, measure: M) -> Row<M> {
-  links: Links<M> = if is_leaf { :items(size, [none; width]) } else { :rows(size, [none; width]) }
+// A row whose entries are still to be set.
+internal inline fn Row.blank(size: Int, is_leaf: Bool, measure: M) -> Row<M> {
+  links: Links<M> = if is_leaf {
+    :items(Place(size), [none; width])
+  } else {
+    :rows(Place(size), [none; width])
+  }
+
   Row { links, summaries: [measure.identity(); width] }
 }
 
-internal fn Row.size(self) -> Count {
+internal inline fn Row.is_leaf(self) -> Bool { @links is :items(_, _) }
+
+internal inline fn Row.size(self) -> Place {
   match @links {
     :items(size, _) | :rows(size, _) => size
   }
 }
 
-internal inline fn Row.entry(self, at: Int) -> Entry<M> {
-  link: Link<M> = match @links {
-    :items(_, items) => :item(items[at] else panic("a row has no gaps"))
-    :rows(_, rows) => :row(rows[at] else panic("a row has no gaps"))
-  }
-
-  Entry { summary: @summaries[at], link }
+internal inline fn Row.item(self, at: Int) -> read M.Item {
+  :items(_, items) = @links else panic("the row is a leaf")
+  (items[at] else panic("the row has an item there")).value
 }
 
-internal inline fn Row.set(edit self, at: Int, take entry: Entry<M>) {
-  @summaries[at] = entry.summary
-  match take entry.link {
-    :item(item) => if edit @links is :items(_, items) { items[at] = item }
-    :row(row) => if edit @links is :rows(_, rows) { rows[at] = row }
-  }
+internal inline fn Row.child(self, at: Int) -> read Frozen<Row<M>> {
+  :rows(_, rows) = @links else panic("the row isn't a leaf")
+  rows[at] else panic("the row has a child there")
 }
 
-// Sets `count` entries, from `at` on, to those of `source` from `start` on.
-internal inline fn Row.set_run(edit self, at: Int, source: Row<M>, start: Int, count: Int) {
-  for i in 0..count { @summaries[at + i] = source.summaries[start + i] }
+internal inline fn Row.set_item(
+  edit self,
+  at: Int,
+  take item: Frozen<M.Item>,
+  take summary: M.Summary,
+) {
+  @summaries[at] = summary
+  :items(_, items) = edit @links else panic("the row is a leaf")
+  items[at] = item
+}
+
+internal inline fn Row.set_child(
+  edit self,
+  at: Int,
+  take row: Frozen<Row<M>>,
+  take summary: M.Summary,
+) {
+  @summaries[at] = summary
+  :rows(size, rows) = edit @links else panic("the row isn't a leaf")
+  rows[at] = row
+  size = max(size, Place(at + 1))
+}
+
+internal inline fn Row.take_child(edit self, at: Int) -> Frozen<Row<M>> {
+  :rows(_, rows) = edit @links else panic("the row isn't a leaf")
+  rows[at].take() else panic("the row has a child there")
+}
+
+// Sets the entries, from `at` on, to those of `source` from `start` up to `end`.
+internal inline fn Row.set_all(edit self, at: Int, source: Row<M>, start: Int, end: Int) {
   match edit @links {
-    :items(_, items) => if source.links is :items(_, from) {
-      for i in 0..count {
-        if from[start + i] is some(item) { items[at + i] = item }
-      }
+    :items(_, items) => {
+      :items(_, from) = source.links else panic("both rows are leaves")
+      copy_entries(
+        edit @summaries[at..],
+        edit items[at..],
+        source.summaries[start..end],
+        from[start..end],
+      )
     }
-    :rows(_, rows) => if source.links is :rows(_, from) {
-      for i in 0..count {
-        if from[start + i] is some(row) { rows[at + i] = row }
-      }
+    :rows(_, rows) => {
+      :rows(_, from) = source.links else panic("neither row is a leaf")
+      copy_entries(
+        edit @summaries[at..],
+        edit rows[at..],
+        source.summaries[start..end],
+        from[start..end],
+      )
     }
   }
 }
 
-// The summary of the entries from `start` up to `end`.
+inline fn copy_entries<S: Owned + Copy, T: Owned + Copy>(
+  edit summaries: [S],
+  edit links: [Frozen<T>?],
+  from_summaries: [S],
+  from_links: [Frozen<T>?],
+) {
+  require summaries.size == links.size >= from_links.size, from_summaries.size == from_links.size
+
+  for at, summary in from_summaries {
+    summaries[at] = summary
+
+    // Copying the optional itself would be a call.
+    if from_links[at] is some(link) { links[at] = link }
+  }
+}
+
+// The summary of the entries from `start` up to `end`, of which there's at least one.
 internal inline fn Row.fold(self, start: Int, end: Int, measure: M) -> M.Summary {
-  if start == end { return measure.identity() }
   var total = @summaries[start]
   for summary in @summaries[start + 1..end] { total = measure.combine(total, summary) }
   total
 }
 
-// The item of a leaf's entry.
-internal inline fn Row.item(self, at: Int) -> read M.Item {
-  :items(_, items) = @links else panic("the top level only has items")
-  (items[at] else panic("a row has no gaps")).value
-}
-
 // The claims are written in terms of these definitions, which are never compiled.
 
-internal spec fn Entry.items(self) -> [M.Item] {
-  match @link {
-    :item(item) => [item.value]
-    :row(row) => row.items()
+internal spec fn Row.items(self, start: Int, end: Int) -> [M.Item] {
+  range_list(start, end).flat_map(at => @items_at(at))
+}
+
+spec fn Row.items_at(self, at: Int) -> [M.Item] {
+  match @links {
+    :items(_, items) => if items.get(at) is some(some(item)) { [item.value] } else { [] }
+    :rows(_, rows) => if rows.get(at) is some(some(row)) { row.items(0, row.size()) } else { [] }
   }
 }
 
-internal spec fn Row.items(self) -> [M.Item] { @items_between(0, @size()) }
-
-internal spec fn Row.items_between(self, start: Int, end: Int) -> [M.Item] {
-  range_list(start, end).flat_map(at => @entry(at).items())
-}
-
-// Whether the summary here, and each one below it, is the fold of its items.
-internal spec fn Entry.is_measured_by(self, measure: M) -> Bool {
-  identical(@summary, measure.fold(@items()))
-    and if @link is :row(row) { row.is_measured_by(measure) } else { true }
-}
-
-internal spec fn Row.is_measured_by(self, measure: M) -> Bool {
-  every at in 0..@size() { @entry(at).is_measured_by(measure) }
-}
-
-// Whether all of its items are this far below it, and each row on the way is at least half full.
-internal spec fn Entry.is_balanced(self, height: Int) -> Bool {
-  if @link is :row(row) {
-    row.size() >= min_width and row.is_balanced(height - 1)
-  } else {
-    height == 0
+// Whether each of these entries' summaries, and each one below them, is the fold of its items.
+internal spec fn Row.is_measured_by(self, start: Int, end: Int, measure: M) -> Bool {
+  every at in start..end {
+    identical(@summaries[at], measure.fold(@items_at(at)))
+      and if @links is :rows(_, rows) and rows[at] is some(row) {
+        row.is_measured_by(0, row.size(), measure)
+      } else {
+        true
+      }
   }
 }
 
-// Whether it has no gaps, and each entry has this height.
-internal spec fn Row.is_balanced(self, height: Int) -> Bool {
-  height >= 0 and every at in 0..@size() {
+// Whether these entries are all there and have this height, and each row below them is at least
+// half full.
+internal spec fn Row.is_balanced(self, start: Int, end: Int, height: Int) -> Bool {
+  0 <= start < end <= @size() and every at in start..end {
     match @links {
-      :items(_, items) => items[at] is not none and height == 0
-      :rows(_, rows) => rows[at] is not none and @entry(at).is_balanced(height)
+      :items(_, items) => height == 0 and items[at] is not none
+      :rows(_, rows) => height > 0
+        and rows[at] is some(row)
+        and row.size() >= min_width
+        and row.is_balanced(0, row.size(), height - 1)
     }
   }
 }

@@ -1,18 +1,21 @@
 // Visits a tree's items in order, without measuring or copying them.
 
-import ./digits { Digit, Side }
-import ./levels { Level, Middle }
+import ./ends { End }
+import ./levels { Middle }
 import ./measures { Measure }
-import ./rows { Entry, Row }
+import ./rows { Row }
+import ./runs { Run, Side }
 
 // The rest of the current leaf, and then what's still to be visited, with the next part last.
 pub type Walk<M: Measure> { leaf: [Frozen<M.Item>?], stack: List<Part<M>> }
 
 type Part<M: Measure> = item(read M.Item) | items([Frozen<M.Item>?]) | rows([Frozen<Row<M>>?])
 
-internal fn start<M: Measure>(level: Level<M>) -> Walk<M> {
+internal fn start<M: Measure>(front: End<M>, middle: Middle<M>, back: End<M>) -> Walk<M> {
   var walk = Walk<M> { leaf: [], stack: [] }
-  walk.put_level_first(level)
+  walk.put_end_first(back, :back)
+  walk.put_middle_first(middle)
+  walk.put_end_first(front, :front)
   walk
 }
 
@@ -30,7 +33,7 @@ pub Walk<M: Measure> is Iterator {
         :items(items) => @leaf = items
         :rows(rows) => {
           if rows.size > 1 { @stack.push(:rows(rows[1..])) }
-          row = rows[0] else panic("a row has no gaps")
+          row = rows[0] else panic("a run has no gaps")
           @stack.push(part_of(row.value, 0, row.size()))
         }
       }
@@ -38,7 +41,7 @@ pub Walk<M: Measure> is Iterator {
 
     links = @leaf
     @leaf = links[1..]
-    (links[0] else panic("a row has no gaps")).value
+    (links[0] else panic("a run has no gaps")).value
   }
 }
 
@@ -49,19 +52,18 @@ inline fn part_of<M: Measure>(row: Row<M>, start: Int, end: Int) -> Part<M> {
   }
 }
 
-fn part_for<M: Measure>(entry: Entry<M>) -> Part<M> {
-  match entry.link {
-    :item(item) => :item(item.value)
-    :row(row) => part_of(row.value, 0, row.size())
+fn Walk.put_end_first(edit self, end: End<M>, side: Side) {
+  from end
+
+  match end {
+    :empty => {}
+    :run(run) => @put_first(run)
+    :pushed(_, cell, _) => {
+      if side is :front { @put_end_first(cell.inner, side) }
+      @stack.push(:item(cell.item.value))
+      if side is :back { @put_end_first(cell.inner, side) }
+    }
   }
-}
-
-fn Walk.put_level_first(edit self, level: Level<M>) {
-  from level
-
-  @put_first(level.back, :back)
-  @put_middle_first(level.middle)
-  @put_first(level.front, :front)
 }
 
 fn Walk.put_middle_first(edit self, middle: Middle<M>) {
@@ -69,28 +71,23 @@ fn Walk.put_middle_first(edit self, middle: Middle<M>) {
 
   spine = middle else return
   match spine.body {
-    :level(level) => @put_level_first(level)
+    :level(level) => {
+      if level.back is some(run) { @put_first(run) }
+      @put_middle_first(level.middle)
+      if level.front is some(run) { @put_first(run) }
+    }
     :joint(left, leaf, right) => {
       @put_middle_first(right)
-      @stack.push(part_for(leaf))
+      @put_first(leaf)
       @put_middle_first(left)
     }
   }
 }
 
-fn Walk.put_first(edit self, digit: Digit<M>, side: Side) {
-  from digit
+fn Walk.put_first(edit self, run: Run<M>) {
+  from run
 
-  match digit {
-    :empty => {}
-    :run(size, start, row, _) => @stack.push(part_of(row.value, start, Int(start) + size))
-    :pushed(_, cell, _) => {
-      // allow(deep-input): a digit has at most `width` entries.
-      if side is :front { @put_first(cell.inner, side) }
-      @stack.push(part_for(cell.entry))
-      if side is :back { @put_first(cell.inner, side) }
-    }
-  }
+  @stack.push(part_of(run.row.value, run.start, run.end))
 }
 
 // The items that are still to come.
@@ -102,6 +99,7 @@ spec fn Part.all_items(self) -> [M.Item] {
   match self {
     :item(item) => [item]
     :items(items) => items.flat_map(link => if link is some(item) { [item.value] } else { [] })
-    :rows(rows) => rows.flat_map(link => if link is some(row) { row.items() } else { [] })
+    :rows(rows) =>
+      rows.flat_map(link => if link is some(row) { row.items(0, row.size()) } else { [] })
   }
 }

@@ -71,13 +71,13 @@ test "filling and draining take constant time for each item" {
 
 // Pushes at one end leave every level full at this size: a digit of 16 items at the far end, and at
 // the near end 16 items, 16 rows of 16, and so on. The next push goes all the way down, and
-// combines twice for each of the three full middles and once for the new one.
+// combines at least once for each of the three full middles, as well as for its leaf and its item.
 const all_full = 16 + 16 + 256 + 4096 + 65_536
 
 test "pushing and popping in turn doesn't repeat the worst push" {
   end = each(End.all)
   var tree = grown(all_full, end)
-  expect 7 <= cost_of(() => tree = pushed(tree, end)) <= 3 * levels(tree)
+  expect 5 <= cost_of(() => tree = pushed(tree, end)) <= 3 * levels(tree)
   expect cost_of(() => for _ in 0..1000 { tree = pushed(popped(tree, end), end) }) <= 8 * 1000
 }
 

@@ -1,0 +1,155 @@
+// The items at one end of a tree.
+//
+// An end is a run of some leaf, with any items that were pushed since chained outside it. Editing
+// a shared row would move it to a new block, so this way a push only takes one small block, even if
+// every version is kept.
+
+import ./measures { Measure }
+import ./rows { Place, Row }
+import ./runs { Run, Side }
+
+// An end doesn't know which side it's on, so each call has to be given the same one. Only an end
+// of one item, or a run, may change sides.
+internal type End<M: Measure> =
+  | empty
+  | run(Run<M>)
+  | pushed(summary: M.Summary, cell: Frozen<Cell<M>>, size: Place)
+
+// An item and its summary. `inner` is the end as it was before the push.
+internal data Cell<M: Measure> { inner: End<M>, item: Frozen<M.Item>, summary: M.Summary }
+
+internal inline fn End.of(take run: Run<M>?) -> End<M> {
+  if take run is some(it) { :run(it) } else { :empty }
+}
+
+internal inline fn End.into_run(take self, side: Side, measure: M) -> Run<M>? {
+  match take self {
+    :empty => none
+    :run(run) => run
+    chain => if side is :front {
+      leaf_of(:empty, chain, measure)
+    } else {
+      leaf_of(chain, :empty, measure)
+    }
+  }
+}
+
+// A new leaf of the items of a back end, followed by those of a front end. They have to fit.
+internal fn leaf_of<M: Measure>(back: End<M>, front: End<M>, measure: M) -> Run<M> {
+  middle = back.size()
+  var row = Row<M>.blank(middle + front.size(), true, measure)
+
+  var rest: read End<M> = back
+  while rest is :pushed(_, cell, size) {
+    row.set_item(size - 1, cell.item, cell.summary)
+    rest = cell.inner
+  }
+
+  if rest is :run(run) { row.set_all(0, run.row.value, run.start, run.end) }
+
+  rest = front
+  while rest is :pushed(_, cell, size) {
+    row.set_item(row.size() - size, cell.item, cell.summary)
+    rest = cell.inner
+  }
+
+  if rest is :run(run) {
+    row.set_all(row.size() - run.size(), run.row.value, run.start, run.end)
+  }
+
+  Run.of(Frozen.of(row), measure.combine(back.summary(measure), front.summary(measure)))
+}
+
+internal inline fn End.size(self) -> Int {
+  match self {
+    :empty => 0
+    :run(run) => run.size()
+    :pushed(_, _, size) => size
+  }
+}
+
+internal inline fn End.summary(self, measure: M) -> M.Summary {
+  match self {
+    :empty => measure.identity()
+    :run(run) => run.summary
+    :pushed(summary, _, _) => summary
+  }
+}
+
+// The first item or the last, as `which` says, of an end that's on `side`.
+internal inline fn End.item(self, which: Side, side: Side) -> read M.Item? {
+  var rest: read End<M> = self
+  while rest is :pushed(_, cell, size) {
+    if which == side or size == 1 { return cell.item.value }
+    rest = cell.inner
+  }
+
+  :run(run) = rest else return none
+  run.row.item(if which is :front { run.start } else { run.end - 1 })
+}
+
+// The end mustn't be full.
+internal inline fn End.push(edit self, take item: M.Item, side: Side, measure: M) {
+  summary = measure.of(item)
+  total = match side {
+    :front => measure.combine(summary, @summary(measure))
+    :back => measure.combine(@summary(measure), summary)
+  }
+
+  size = Place(@size() + 1)
+  cell = Cell { inner: replace(edit self, :empty), item: Frozen.of(item), summary }
+  self = :pushed(total, Frozen.of(cell), size)
+}
+
+// Removes the outermost item, if there is one.
+internal inline fn End.pop(edit self, side: Side, measure: M) -> M.Item? {
+  if edit self is :run(run) {
+    if side is :front { run.start += 1 } else { run.end -= 1 }
+    item = copy run.row.item(if side is :front { run.start - 1 } else { run.end })
+
+    // A measure has no inverse, so the rest have to be combined again.
+    if run.size() == 0 {
+      self = :empty
+    } else {
+      run.summary = run.row.fold(run.start, run.end, measure)
+    }
+
+    return item
+  }
+
+  :pushed(_, cell, _) = replace(edit self, :empty) else return none
+  Cell { inner, item, .. } = cell.into_owned()
+  self = inner
+  item.into_owned()
+}
+
+// The claims are written in terms of these definitions, which are never compiled.
+
+internal spec fn End.items(self, side: Side) -> [M.Item] {
+  match self {
+    :empty => []
+    :run(run) => run.items()
+    :pushed(_, cell, _) if side is :front => [cell.item.value] + cell.inner.items(side)
+    :pushed(_, cell, _) => cell.inner.items(side) + [cell.item.value]
+  }
+}
+
+// Whether the summary here, and each one below it, is the fold of its items.
+internal spec fn End.is_measured_by(self, side: Side, measure: M) -> Bool {
+  match self {
+    :empty => true
+    :run(run) => run.is_measured_by(measure)
+    :pushed(summary, cell, _) => identical(summary, measure.fold(@items(side)))
+      and identical(cell.summary, measure.fold([cell.item.value]))
+      and cell.inner.is_measured_by(side, measure)
+  }
+}
+
+// Whether its size is right, and any run is of a leaf.
+internal spec fn End.is_balanced(self) -> Bool {
+  match self {
+    :empty => true
+    :run(run) => run.is_balanced(0)
+    :pushed(_, cell, size) => size == cell.inner.size() + 1 and cell.inner.is_balanced()
+  }
+}
