@@ -145,6 +145,7 @@ internal inline fn cut_row<M: Measure>(
   measure: M,
   test: fn(M.Summary) -> Bool,
 ) -> RowCut<M> {
+  row.prefetch()
   var at = Int(first), passed = measure.identity()
   for summary in row.summaries[first..end - 1] {
     with_next = measure.combine(passed, summary)

@@ -5,7 +5,7 @@
 // every version is kept.
 
 import ./measures { Measure }
-import ./rows { Place, Row }
+import ./rows { Held, Place, Row }
 import ./runs { Run, Side }
 
 // An end doesn't know which side it's on, so each call has to be given the same one. Only an end
@@ -16,7 +16,7 @@ internal type End<M: Measure> =
   | pushed(summary: M.Summary, cell: Frozen<Cell<M>>, size: Place)
 
 // An item and its summary. `inner` is the end as it was before the push.
-internal data Cell<M: Measure> { inner: End<M>, item: Frozen<M.Item>, summary: M.Summary }
+internal data Cell<M: Measure> { inner: End<M>, item: Held<M>, summary: M.Summary }
 
 internal inline fn End.of(take run: Run<M>?) -> End<M> {
   if take run is some(it) { :run(it) } else { :empty }
@@ -80,7 +80,7 @@ internal inline fn End.summary(self, measure: M) -> M.Summary {
 internal inline fn End.item(self, which: Side, side: Side) -> read M.Item? {
   var rest: read End<M> = self
   while rest is :pushed(_, cell, size) {
-    if which == side or size == 1 { return cell.item.value }
+    if which == side or size == 1 { return cell.item[0] }
     rest = cell.inner
   }
 
@@ -97,7 +97,7 @@ internal inline fn End.push(edit self, take item: M.Item, side: Side, measure: M
   }
 
   size = Place(@size() + 1)
-  cell = Cell { inner: replace(edit self, :empty), item: Frozen.of(item), summary }
+  cell = Cell { inner: replace(edit self, :empty), item: Frozen.of([item]), summary }
   self = :pushed(total, Frozen.of(cell), size)
 }
 
@@ -120,7 +120,7 @@ internal inline fn End.pop(edit self, side: Side, measure: M) -> M.Item? {
   :pushed(_, cell, _) = replace(edit self, :empty) else return none
   Cell { inner, item, .. } = cell.into_owned()
   self = inner
-  item.into_owned()
+  item[0]
 }
 
 // The claims are written in terms of these definitions, which are never compiled.
@@ -129,8 +129,8 @@ internal spec fn End.items(self, side: Side) -> [M.Item] {
   match self {
     :empty => []
     :run(run) => run.items()
-    :pushed(_, cell, _) if side is :front => [cell.item.value] + cell.inner.items(side)
-    :pushed(_, cell, _) => cell.inner.items(side) + [cell.item.value]
+    :pushed(_, cell, _) if side is :front => [cell.item[0]] + cell.inner.items(side)
+    :pushed(_, cell, _) => cell.inner.items(side) + [cell.item[0]]
   }
 }
 
@@ -140,7 +140,7 @@ internal spec fn End.is_measured_by(self, side: Side, measure: M) -> Bool {
     :empty => true
     :run(run) => run.is_measured_by(measure)
     :pushed(summary, cell, _) => identical(summary, measure.fold(@items(side)))
-      and identical(cell.summary, measure.fold([cell.item.value]))
+      and identical(cell.summary, measure.fold([cell.item[0]]))
       and cell.inner.is_measured_by(side, measure)
   }
 }

@@ -9,6 +9,7 @@ pub module
 // Every `never` in the package is proved to be out of reach.
 must only panic explicitly
 
+import hint
 import ./cuts { RowCut, cut_end, cut_row, cut_spine }
 import ./ends { End, leaf_of }
 import ./joins { join_levels }
@@ -258,15 +259,21 @@ inline fn push<M: Measure>(
   side: Side,
   measure: M,
 ) {
-  if near.size() == width and replace(edit near, :empty).into_run(side, measure) is some(leaf) {
-    if far is :empty {
-      far = :run(leaf)
-    } else {
-      middle = pushed(middle.take(), leaf, side, measure)
-    }
-  }
-
+  if near.size() == width { spill(edit near, edit middle, edit far, side, measure) }
   near.push(item, side, measure)
+}
+
+// Empties a full end into the middle, or into the far end if that's empty.
+fn spill<M: Measure>(
+  edit near: End<M>,
+  edit middle: Middle<M>,
+  edit far: End<M>,
+  side: Side,
+  measure: M,
+) {
+  hint.no_inline()
+  leaf = replace(edit near, :empty).into_run(side, measure) else panic("the end is full")
+  if far is :empty { far = :run(leaf) } else { middle = pushed(middle.take(), leaf, side, measure) }
 }
 
 inline fn pop<M: Measure>(
@@ -276,22 +283,24 @@ inline fn pop<M: Measure>(
   side: Side,
   measure: M,
 ) -> M.Item? {
-  if near is :empty {
-    (near, far) = shared(replace(edit far, :empty), side, measure)
-  }
-
+  if near is :empty { share(edit near, edit far, side, measure) }
   item = near.pop(side, measure)
   refill(edit near, edit middle, side, measure)
   item
 }
 
-// Divides the far end in two, and returns the half for this side first.
-fn shared<M: Measure>(take far: End<M>, side: Side, measure: M) -> (End<M>, End<M>) {
-  if far.size() <= 1 { return (far, :empty) }
-  run = far.into_run(if side is :front { :back } else { :front }, measure)
+// Gives an empty end half of the other.
+fn share<M: Measure>(edit near: End<M>, edit far: End<M>, side: Side, measure: M) {
+  hint.no_inline()
+  if far.size() <= 1 { return swap(edit near, edit far) }
+  run = replace(edit far, :empty).into_run(if side is :front { :back } else { :front }, measure)
     else panic("the end isn't empty")
   (first, second) = run.halves(side, measure)
-  if side is :front { (End.of(first), End.of(second)) } else { (End.of(second), End.of(first)) }
+  (near, far) = if side is :front {
+    (End.of(first), End.of(second))
+  } else {
+    (End.of(second), End.of(first))
+  }
 }
 
 // The claims are written in terms of these definitions, which are never compiled.

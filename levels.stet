@@ -95,6 +95,12 @@ internal fn popped<M: Measure>(
   edit near = if side is :front { level.front } else { level.back }
   run = near.take() else return (none, none)
   (child, rest) = run.pop_child(side, measure)
+  if rest is some(next) {
+    next.row.child(if side is :front { next.start } else { next.end - 1 }).prefetch()
+  }
+
+  child.row.prefetch_links(0, child.end)
+
   near = rest
   (child, level.into_middle(measure))
 }

@@ -13,6 +13,9 @@ internal const min_width = width / 2
 
 internal type Place = u8 where it <= width
 
+// An item that versions of a tree share. It's in an array so that it can be prefetched.
+internal type Held<M: Measure> = Frozen<[M.Item; 1]>
+
 // Items, or subtrees of one height, with their summaries. Versions of a tree share both, so copying
 // a row never copies an item.
 internal type Row<M: Measure> {
@@ -22,7 +25,7 @@ internal type Row<M: Measure> {
 
 // `size` is one past the last link. Only a row at the end of a level can have gaps before that.
 internal type Links<M: Measure> =
-  | items(size: Place, [Frozen<M.Item>?; width])
+  | items(size: Place, [Held<M>?; width])
   | rows(size: Place, [Frozen<Row<M>>?; width])
 
 // A row whose entries are still to be set.
@@ -44,9 +47,26 @@ internal inline fn Row.size(self) -> Place {
   }
 }
 
+// Starts loading the row, without reading any of it. The links lie just past the summaries.
+internal inline fn Row.prefetch(self) {
+  for at in 0..width + width / 2 + 1 by 4 { @summaries.prefetch(at) }
+}
+
+// Starts loading what these entries link to.
+internal inline fn Row.prefetch_links(self, start: Int, end: Int) {
+  match @links {
+    :items(_, items) => for link in items[start..end] {
+      if link is some(item) { item.prefetch(0) }
+    }
+    :rows(_, rows) => for link in rows[start..end] {
+      if link is some(row) { row.summaries.prefetch(0) }
+    }
+  }
+}
+
 internal inline fn Row.item(self, at: Int) -> read M.Item {
   :items(_, items) = @links else panic("the row is a leaf")
-  (items[at] else panic("the row has an item there")).value
+  (items[at] else panic("the row has an item there"))[0]
 }
 
 internal inline fn Row.child(self, at: Int) -> read Frozen<Row<M>> {
@@ -54,12 +74,7 @@ internal inline fn Row.child(self, at: Int) -> read Frozen<Row<M>> {
   rows[at] else panic("the row has a child there")
 }
 
-internal inline fn Row.set_item(
-  edit self,
-  at: Int,
-  take item: Frozen<M.Item>,
-  take summary: M.Summary,
-) {
+internal inline fn Row.set_item(edit self, at: Int, take item: Held<M>, take summary: M.Summary) {
   @summaries[at] = summary
   :items(_, items) = edit @links else panic("the row is a leaf")
   items[at] = item
@@ -124,8 +139,14 @@ inline fn copy_entries<S: Owned + Copy, T: Owned + Copy>(
 
 // The summary of the entries from `start` up to `end`, of which there's at least one.
 internal inline fn Row.fold(self, start: Int, end: Int, measure: M) -> M.Summary {
-  var total = @summaries[start]
-  for summary in @summaries[start + 1..end] { total = measure.combine(total, summary) }
+  var total = @summaries[start], at = start + 1
+
+  // A `for` loop would be vectorized, which is slower for so few.
+  while at < end {
+    total = measure.combine(total, @summaries[at])
+    at += 1
+  }
+
   total
 }
 
@@ -137,7 +158,7 @@ internal spec fn Row.items(self, start: Int, end: Int) -> [M.Item] {
 
 spec fn Row.items_at(self, at: Int) -> [M.Item] {
   match @links {
-    :items(_, items) => if items.get(at) is some(some(item)) { [item.value] } else { [] }
+    :items(_, items) => if items.get(at) is some(some(item)) { [item[0]] } else { [] }
     :rows(_, rows) => if rows.get(at) is some(some(row)) { row.items(0, row.size()) } else { [] }
   }
 }

@@ -3,13 +3,13 @@
 import ./ends { End }
 import ./levels { Middle }
 import ./measures { Measure }
-import ./rows { Row }
+import ./rows { Held, Row }
 import ./runs { Run, Side }
 
 // The rest of the current leaf, and then what's still to be visited, with the next part last.
-pub type Walk<M: Measure> { leaf: [Frozen<M.Item>?], stack: List<Part<M>> }
+pub type Walk<M: Measure> { leaf: [Held<M>?], stack: List<Part<M>> }
 
-type Part<M: Measure> = item(read M.Item) | items([Frozen<M.Item>?]) | rows([Frozen<Row<M>>?])
+type Part<M: Measure> = item(read M.Item) | items([Held<M>?]) | rows([Frozen<Row<M>>?])
 
 internal fn start<M: Measure>(front: End<M>, middle: Middle<M>, back: End<M>) -> Walk<M> {
   var walk = Walk<M> { leaf: [], stack: [] }
@@ -35,13 +35,17 @@ pub Walk<M: Measure> is Iterator {
           if rows.size > 1 { @stack.push(:rows(rows[1..])) }
           row = rows[0] else panic("a run has no gaps")
           @stack.push(part_of(row.value, 0, row.size()))
+
+          // Each row is asked for two visits ahead, and what it links to one visit ahead.
+          if rows.get(2) is some(some(later)) { later.prefetch() }
+          if rows.get(1) is some(some(next)) { next.prefetch_links(0, next.size()) }
         }
       }
     }
 
     links = @leaf
     @leaf = links[1..]
-    (links[0] else panic("a run has no gaps")).value
+    (links[0] else panic("a run has no gaps"))[0]
   }
 }
 
@@ -60,7 +64,7 @@ fn Walk.put_end_first(edit self, end: End<M>, side: Side) {
     :run(run) => @put_first(run)
     :pushed(_, cell, _) => {
       if side is :front { @put_end_first(cell.inner, side) }
-      @stack.push(:item(cell.item.value))
+      @stack.push(:item(cell.item[0]))
       if side is :back { @put_end_first(cell.inner, side) }
     }
   }
@@ -98,7 +102,7 @@ pub spec fn Walk.remaining(self) -> [M.Item] {
 spec fn Part.all_items(self) -> [M.Item] {
   match self {
     :item(item) => [item]
-    :items(items) => items.flat_map(link => if link is some(item) { [item.value] } else { [] })
+    :items(items) => items.flat_map(link => if link is some(item) { [item[0]] } else { [] })
     :rows(rows) =>
       rows.flat_map(link => if link is some(row) { row.items(0, row.size()) } else { [] })
   }
