@@ -5,27 +5,47 @@
 // every version is kept.
 
 import ./measures { Measure }
-import ./rows { Held, Place, Row }
+import ./rows { Held, Place, Row, width }
 import ./runs { Run, Side }
 
 // An end doesn't know which side it's on, so each call has to be given the same one. Only an end
 // of one item, or a run, may change sides.
 internal type End<M: Measure> =
   | empty
-  | run(Run<M>)
+  | run(Run<M>, rests: Rests<M>?)
   | pushed(summary: M.Summary, cell: Frozen<Cell<M>>, size: Place)
+
+// For each place in a leaf, the summary of what's left once that item has been popped. A measure
+// has no inverse, so without these a pop has to combine the rest of the run again.
+type Rests<M: Measure> = Frozen<[M.Summary; width]>
 
 // An item and its summary. `inner` is the end as it was before the push.
 internal data Cell<M: Measure> { inner: End<M>, item: Held<M>, summary: M.Summary }
 
 internal inline fn End.of(take run: Run<M>?) -> End<M> {
-  if take run is some(it) { :run(it) } else { :empty }
+  if take run is some(it) { :run(it, none) } else { :empty }
+}
+
+fn rests_of<M: Measure>(leaf: Row<M>, side: Side, measure: M) -> Rests<M> {
+  var rests = [measure.identity(); width], rest = measure.identity()
+  match side {
+    :front => for at in reverse 1..leaf.size() {
+      rest = measure.combine(leaf.summaries[at], rest)
+      rests[at - 1] = rest
+    }
+    :back => for at in 1..leaf.size() {
+      rest = measure.combine(rest, leaf.summaries[at - 1])
+      rests[at] = rest
+    }
+  }
+
+  Frozen.of(rests)
 }
 
 internal inline fn End.into_run(take self, side: Side, measure: M) -> Run<M>? {
   match take self {
     :empty => none
-    :run(run) => run
+    :run(run, _) => run
     chain => if side is :front {
       leaf_of(:empty, chain, measure)
     } else {
@@ -45,7 +65,7 @@ internal fn leaf_of<M: Measure>(back: End<M>, front: End<M>, measure: M) -> Run<
     rest = cell.inner
   }
 
-  if rest is :run(run) { row.set_all(0, run.row.value, run.start, run.end) }
+  if rest is :run(run, _) { row.set_all(0, run.row.value, run.start, run.end) }
 
   rest = front
   while rest is :pushed(_, cell, size) {
@@ -53,7 +73,7 @@ internal fn leaf_of<M: Measure>(back: End<M>, front: End<M>, measure: M) -> Run<
     rest = cell.inner
   }
 
-  if rest is :run(run) {
+  if rest is :run(run, _) {
     row.set_all(row.size() - run.size(), run.row.value, run.start, run.end)
   }
 
@@ -63,7 +83,7 @@ internal fn leaf_of<M: Measure>(back: End<M>, front: End<M>, measure: M) -> Run<
 internal inline fn End.size(self) -> Int {
   match self {
     :empty => 0
-    :run(run) => run.size()
+    :run(run, _) => run.size()
     :pushed(_, _, size) => size
   }
 }
@@ -71,7 +91,7 @@ internal inline fn End.size(self) -> Int {
 internal inline fn End.summary(self, measure: M) -> M.Summary {
   match self {
     :empty => measure.identity()
-    :run(run) => run.summary
+    :run(run, _) => run.summary
     :pushed(summary, _, _) => summary
   }
 }
@@ -84,7 +104,7 @@ internal inline fn End.item(self, which: Side, side: Side) -> read M.Item? {
     rest = cell.inner
   }
 
-  :run(run) = rest else return none
+  :run(run, _) = rest else return none
   run.row.item(if which is :front { run.start } else { run.end - 1 })
 }
 
@@ -103,15 +123,20 @@ internal inline fn End.push(edit self, take item: M.Item, side: Side, measure: M
 
 // Removes the outermost item, if there is one.
 internal inline fn End.pop(edit self, side: Side, measure: M) -> M.Item? {
-  if edit self is :run(run) {
+  if edit self is :run(run, rests) {
+    // A whole leaf is likely to be drained. What a cut has left of one is often popped only once.
+    if rests is none and run.is_whole() { rests = rests_of(run.row.value, side, measure) }
+    at = if side is :front { run.start } else { run.end - 1 }
+    item = copy run.row.item(at)
     if side is :front { run.start += 1 } else { run.end -= 1 }
-    item = copy run.row.item(if side is :front { run.start - 1 } else { run.end })
-
-    // A measure has no inverse, so the rest have to be combined again.
     if run.size() == 0 {
       self = :empty
     } else {
-      run.summary = run.row.fold(run.start, run.end, measure)
+      run.summary = if rests is some(known) {
+        known[at]
+      } else {
+        run.row.fold(run.start, run.end, measure)
+      }
     }
 
     return item
@@ -128,7 +153,7 @@ internal inline fn End.pop(edit self, side: Side, measure: M) -> M.Item? {
 internal spec fn End.items(self, side: Side) -> [M.Item] {
   match self {
     :empty => []
-    :run(run) => run.items()
+    :run(run, _) => run.items()
     :pushed(_, cell, _) if side is :front => [cell.item[0]] + cell.inner.items(side)
     :pushed(_, cell, _) => cell.inner.items(side) + [cell.item[0]]
   }
@@ -138,7 +163,7 @@ internal spec fn End.items(self, side: Side) -> [M.Item] {
 internal spec fn End.is_measured_by(self, side: Side, measure: M) -> Bool {
   match self {
     :empty => true
-    :run(run) => run.is_measured_by(measure)
+    :run(run, _) => run.is_measured_by(measure)
     :pushed(summary, cell, _) => identical(summary, measure.fold(@items(side)))
       and identical(cell.summary, measure.fold([cell.item[0]]))
       and cell.inner.is_measured_by(side, measure)
@@ -149,7 +174,7 @@ internal spec fn End.is_measured_by(self, side: Side, measure: M) -> Bool {
 internal spec fn End.is_balanced(self) -> Bool {
   match self {
     :empty => true
-    :run(run) => run.is_balanced(0)
+    :run(run, _) => run.is_balanced(0)
     :pushed(_, cell, size) => size == cell.inner.size() + 1 and cell.inner.is_balanced()
   }
 }

@@ -166,7 +166,7 @@ pub fn FingerTree.concat(take self, take other: FingerTree<M>, measure: M) -> Fi
 
   // If the two ends that meet fit in a leaf, this saves making one for each.
   if 0 < left_back.size() + right_front.size() <= width {
-    (left_back, right_front) = (:run(leaf_of(left_back, right_front, measure)), :empty)
+    (left_back, right_front) = (End.of(leaf_of(left_back, right_front, measure)), :empty)
   }
 
   left = level_of(@front, @middle, left_back, measure)
@@ -273,7 +273,11 @@ fn spill<M: Measure>(
 ) {
   hint.no_inline()
   leaf = replace(edit near, :empty).into_run(side, measure) else panic("the end is full")
-  if far is :empty { far = :run(leaf) } else { middle = pushed(middle.take(), leaf, side, measure) }
+  if far is :empty {
+    far = End.of(leaf)
+  } else {
+    middle = pushed(middle.take(), leaf, side, measure)
+  }
 }
 
 inline fn pop<M: Measure>(

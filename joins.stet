@@ -1,7 +1,7 @@
 // Concatenates two trees. At each level, the two ends that meet are copied into new rows, which go
 // between the two middles. So joining the halves of a cut makes one row for each that was cut.
 
-import ./levels { Level, Middle, is_joint, joint }
+import ./levels { Level, Middle, is_joint, joint, pushed }
 import ./measures { Measure }
 import ./rows { Row, min_width, width }
 import ./runs { Run, size_of }
@@ -44,7 +44,7 @@ internal fn join_levels<M: Measure>(
   }
 
   middle = if subtree.row.is_leaf() {
-    joint(joined(left.middle, measure), subtree, joined(right.middle, measure), measure)
+    joint_of(left.middle, subtree, right.middle, measure)
   } else {
     seam.between.clear()
     seam.between.push(subtree)
@@ -54,14 +54,30 @@ internal fn join_levels<M: Measure>(
   Level { front: left.front, middle, back: right.back }
 }
 
+// There's at least one subtree between them. If those are leaves, the result is a joint.
 inline fn join_middles<M: Measure>(
   take left: Middle<M>,
   take between: List<Run<M>>,
   take right: Middle<M>,
   measure: M,
 ) -> Middle<M> {
-  join_levels(Level.of(left, measure), between, Level.of(right, measure), measure)
-    .into_middle(measure)
+  if not between[0].row.is_leaf() {
+    return join_levels(Level.of(left, measure), between, Level.of(right, measure), measure)
+      .into_middle(measure)
+  }
+
+  last = between.pop() else panic("there's a subtree between them")
+  for leaf in take between { left = pushed(left, leaf, :back, measure) }
+  joint_of(left, last, right, measure)
+}
+
+inline fn joint_of<M: Measure>(
+  take left: Middle<M>,
+  take leaf: Run<M>,
+  take right: Middle<M>,
+  measure: M,
+) -> Middle<M> {
+  joint(joined(left, measure), leaf, joined(right, measure), measure)
 }
 
 // The same entries, in a middle that isn't a joint.

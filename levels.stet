@@ -91,7 +91,12 @@ internal fn popped<M: Measure>(
 ) -> (Run<M>?, Middle<M>) {
   var level = Level.of(middle, measure)
   level.refill(side, measure)
-  level.share(side, measure)
+
+  // If this side is still empty then so is the middle, and the other side's run moves across.
+  if (if side is :front { level.front } else { level.back }) is none {
+    swap(edit level.front, edit level.back)
+  }
+
   edit near = if side is :front { level.front } else { level.back }
   run = near.take() else return (none, none)
   (child, rest) = run.pop_child(side, measure)
@@ -109,13 +114,6 @@ internal fn popped<M: Measure>(
 internal inline fn Level.refill(edit self, side: Side, measure: M) {
   edit near = if side is :front { @front } else { @back }
   if near is none and @middle is not none { (near, @middle) = popped(@middle, side, measure) }
-}
-
-// If this side and the middle are empty, gives it half of the other side.
-internal inline fn Level.share(edit self, side: Side, measure: M) {
-  if (if side is :front { @front } else { @back }) is not none { return }
-  far = (if side is :front { @back.take() } else { @front.take() }) else return
-  (@front, @back) = far.halves(side, measure)
 }
 
 // The claims are written in terms of these definitions, which are never compiled.

@@ -5,8 +5,9 @@
 
 import ./measures { Measure }
 
-// The most entries that a row has.
-internal const width = 16
+// The most entries that a row has. With a summary of one word or two, a row of 27 just fills one of
+// the allocator's sizes. Widths from 17 to 33 took about the same time.
+internal const width = 27
 
 // The fewest that a subtree's row has, which keeps the tree shallow and its rows half full.
 internal const min_width = width / 2

@@ -61,7 +61,7 @@ fn Walk.put_end_first(edit self, end: End<M>, side: Side) {
 
   match end {
     :empty => {}
-    :run(run) => @put_first(run)
+    :run(run, _) => @put_first(run)
     :pushed(_, cell, _) => {
       if side is :front { @put_end_first(cell.inner, side) }
       @stack.push(:item(cell.item[0]))

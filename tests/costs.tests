@@ -69,15 +69,15 @@ test "filling and draining take constant time for each item" {
   expect cost_of(() => for _ in 0..size { tree = popped(tree, exit) }) <= 10 * size
 }
 
-// Pushes at one end leave every level full at this size: a digit of 16 items at the far end, and at
-// the near end 16 items, 16 rows of 16, and so on. The next push goes all the way down, and
-// combines at least once for each of the three full middles, as well as for its leaf and its item.
-const all_full = 16 + 16 + 256 + 4096 + 65_536
+// Pushes at one end leave every level full at this size: a leaf at the far end, and at the near end
+// a leaf, a row of leaves and a row of those. The next push goes all the way down, and combines at
+// least once for each of the two full middles, as well as for its leaf and its item.
+const all_full = 2 * 27 + 27 * 27 + 27 * 27 * 27
 
 test "pushing and popping in turn doesn't repeat the worst push" {
   end = each(End.all)
   var tree = grown(all_full, end)
-  expect 5 <= cost_of(() => tree = pushed(tree, end)) <= 3 * levels(tree)
+  expect 4 <= cost_of(() => tree = pushed(tree, end)) <= 3 * levels(tree)
   expect cost_of(() => for _ in 0..1000 { tree = pushed(popped(tree, end), end) }) <= 8 * 1000
 }
 
@@ -115,10 +115,11 @@ fn with_item_replaced(take tree: Tree, at: Int) -> Tree {
   pushed(left, :back).concat(popped(right, :front), metered)
 }
 
+// It may still cut and repack two leaves, each of which takes about three calls for each item.
 test "a second edit in the same place doesn't visit the levels below" {
   var tree = grown(40, :back)
   for _ in 0..each(5, 50) { tree = tree.concat(tree, metered) }
-  at = tree.summary(metered) / 3
+  at = tree.summary(metered) / 3 + each(0..30)
   tree = with_item_replaced(tree, at)
-  expect cost_of(() => tree = with_item_replaced(tree, at)) <= 60
+  expect cost_of(() => tree = with_item_replaced(tree, at)) <= 6 * 27
 }

@@ -1,0 +1,49 @@
+import ./fingertree { FingerTree }
+import ./rows { Row }
+
+data ByCount {}
+
+const by_count = ByCount {}
+
+ByCount is Measure {
+  Item = u8
+  Summary = Int
+
+  fn identity(self) -> Int { 0 }
+  fn of(self, _item: u8) -> Int { 1 }
+  fn combine(self, left: Int, right: Int) -> Int { left + right }
+}
+
+// How many items a row keeps alive, whether or not they're in the run that leads to it.
+fn held_by_row(row: Row<ByCount>) -> Int {
+  match row.links {
+    :items(_, items) => items.count(link => link is not none)
+    :rows(_, rows) =>
+      rows.sum(link => if link is some(child) { held_by_row(child.value) } else { 0 })
+  }
+}
+
+fn held_by(take middle: Middle<ByCount>) -> Int {
+  if middle is none { return 0 }
+  level = Level.of(middle, by_count)
+  ends = [level.front, level.back].filter_map(end => end)
+  ends.sum(run => held_by_row(run.row.value)) + held_by(level.middle)
+}
+
+test "a queue's middle lets go of what has been popped" {
+  var queue = FingerTree.of(List.filled(3000, u8(0)), by_count)
+  for round in 0..10_000 {
+    queue = (try queue.push_back(0, by_count).pop_front(by_count)).1
+    if round % 100 == 0 { expect held_by(copy queue.middle) < 3000 }
+  }
+}
+
+test "a small half doesn't keep the rest of a large tree alive" {
+  tree = FingerTree.of(List.filled(20_000, u8(0)), by_count)
+  for size in 1..20_000 by 199 {
+    (left, _) = (copy tree).split(by_count, count => count > size)
+    (_, right) = (copy tree).split(by_count, count => count > 20_000 - size)
+    expect held_by(left.middle) <= 5 * size + width * width
+    expect held_by(right.middle) <= 5 * size + width * width
+  }
+}
