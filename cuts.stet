@@ -5,7 +5,7 @@
 // cut. The last entry of a part is taken without a test, so there's a cut whatever the test
 // answers.
 
-import ./ends { Cell, End }
+import ./ends { End, few }
 import ./levels { Level, Middle, Spine, joint }
 import ./measures { Measure }
 import ./rows { Place, Row }
@@ -165,8 +165,7 @@ internal inline fn cut_row<M: Measure>(
   }
 }
 
-// The two parts of an end, which mustn't be empty. Each may go on either side, except that the
-// one that's further in stays on `side`.
+// Cuts an end, which mustn't be empty, into a back end and a front end.
 internal inline fn cut_end<M: Measure>(
   take end: End<M>,
   side: Side,
@@ -174,12 +173,15 @@ internal inline fn cut_end<M: Measure>(
   measure: M,
   test: fn(M.Summary) -> Bool,
 ) -> (End<M>, End<M>) {
-  // Cutting off the last push needs no leaf.
-  if side is :back
-      and end is :pushed(_, cell, size)
-      and (size == 1 or not test(measure.combine(start, cell.inner.summary(measure)))) {
-    last = Cell<M> { inner: :empty, item: cell.item, summary: cell.summary }
-    return (cell.inner, :pushed(cell.summary, Frozen.of(last), 1))
+  // Cutting off the last few pushes needs no leaf.
+  var right_part = End<M>.empty, rest: read End<M> = end
+  while side is :back and right_part.size() < few and rest is :pushed(_, cell, size) {
+    right_part.push(cell.item, cell.summary, :front, measure)
+    if size == 1 or not test(measure.combine(start, cell.inner.summary(measure))) {
+      return (cell.inner, right_part)
+    }
+
+    rest = cell.inner
   }
 
   run = end.into_run(side, measure) else panic("the end isn't empty")

@@ -8,6 +8,9 @@ import ./measures { Measure }
 import ./rows { Held, Place, Row, width }
 import ./runs { Run, Side }
 
+// Up to this many items are quicker to chain again than to put in a new leaf.
+internal const few = 4
+
 // An end doesn't know which side it's on, so each call has to be given the same one. Only an end
 // of one item, or a run, may change sides.
 internal type End<M: Measure> =
@@ -105,20 +108,40 @@ internal inline fn End.item(self, which: Side, side: Side) -> read M.Item? {
   }
 
   :run(run, _) = rest else return none
-  run.row.item(if which is :front { run.start } else { run.end - 1 })
+  run.row.held(if which is :front { run.start } else { run.end - 1 })[0]
 }
 
 // The end mustn't be full.
-internal inline fn End.push(edit self, take item: M.Item, side: Side, measure: M) {
-  summary = measure.of(item)
+internal inline fn End.push(
+  edit self,
+  take item: Held<M>,
+  take summary: M.Summary,
+  side: Side,
+  measure: M,
+) {
   total = match side {
     :front => measure.combine(summary, @summary(measure))
     :back => measure.combine(@summary(measure), summary)
   }
 
   size = Place(@size() + 1)
-  cell = Cell { inner: replace(edit self, :empty), item: Frozen.of([item]), summary }
+  cell = Cell { inner: replace(edit self, :empty), item, summary }
   self = :pushed(total, Frozen.of(cell), size)
+}
+
+// Pushes the items of `other`, which is on `side`, on a back end that has room for them.
+internal fn End.append(edit self, other: End<M>, side: Side, measure: M) {
+  match other {
+    :empty => {}
+    :run(run, _) => for at in run.start..run.end {
+      @push(run.row.held(at), run.row.summaries[at], :back, measure)
+    }
+    :pushed(_, cell, _) => {
+      if side is :back { @append(cell.inner, side, measure) }
+      @push(cell.item, cell.summary, :back, measure)
+      if side is :front { @append(cell.inner, side, measure) }
+    }
+  }
 }
 
 // Removes the outermost item, if there is one.
@@ -127,7 +150,7 @@ internal inline fn End.pop(edit self, side: Side, measure: M) -> M.Item? {
     // A whole leaf is likely to be drained. What a cut has left of one is often popped only once.
     if rests is none and run.is_whole() { rests = rests_of(run.row.value, side, measure) }
     at = if side is :front { run.start } else { run.end - 1 }
-    item = copy run.row.item(at)
+    item = copy run.row.held(at)[0]
     if side is :front { run.start += 1 } else { run.end -= 1 }
     if run.size() == 0 {
       self = :empty

@@ -5,7 +5,7 @@ fn end_of(letters: [u8], pushed: Int, side: Side) -> End<Spelling> {
   var end = End<Spelling>.empty
   outward = if side is :front { letters.reversed() } else { letters.list() }
   for at, item in outward {
-    end.push(item, side, spelling)
+    end.push(Frozen.of([item]), [item], side, spelling)
     if at + 1 == letters.size - pushed { end = End.of(end.into_run(side, spelling)) }
   }
 
@@ -29,5 +29,5 @@ test "an end's summary is in order after each pop, however it's kept" {
 test "a leaf of two ends has their items in order" {
   leaf = leaf_of(end_of("abc", each(0..=3), :back), end_of("defg", each(0..=4), :front), spelling)
   expect leaf.summary == "abcdefg".bytes and leaf.row.fold(0, 7, spelling) == leaf.summary
-  expect List.filled_by(leaf.size(), at => leaf.row.item(at)) == leaf.summary
+  expect List.filled_by(leaf.size(), at => leaf.row.held(at)[0]) == leaf.summary
 }

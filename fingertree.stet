@@ -11,7 +11,7 @@ must only panic explicitly
 
 import hint
 import ./cuts { RowCut, cut_end, cut_row, cut_spine }
-import ./ends { End, leaf_of }
+import ./ends { End, few, leaf_of }
 import ./joins { join_levels }
 import ./levels { Level, Middle, is_balanced, is_measured_by, items_of, popped, pushed }
 import ./measures
@@ -163,6 +163,12 @@ pub fn FingerTree.concat(take self, take other: FingerTree<M>, measure: M) -> Fi
   if other.is_empty() { return self }
   if @is_empty() { return other }
   var left_back = @back, right_front = other.front
+  if other.middle is none
+      and right_front.size() + other.back.size() <= min(few, width - left_back.size()) {
+    left_back.append(right_front, :front, measure)
+    left_back.append(other.back, :back, measure)
+    return tree_of(@front, @middle, left_back, measure)
+  }
 
   // If the two ends that meet fit in a leaf, this saves making one for each.
   if 0 < left_back.size() + right_front.size() <= width {
@@ -199,13 +205,16 @@ pub fn FingerTree.split(
   var passed = front.summary(measure)
   if front is not :empty and (back is :empty or test(passed)) {
     (left, right) = cut_end(front, :front, start, measure, test)
-    return (tree_of(left, none, :empty, measure), tree_of(right, middle, back, measure))
+    return (tree_of(:empty, none, left, measure), tree_of(right, middle, back, measure))
   }
 
   if middle is some(spine) {
     after = measure.combine(passed, spine.summary)
     if test(after) {
       cut = cut_spine(spine.value, 1, passed, measure, test)
+
+      // The caller will want the item that's found, and a concatenation will want the others.
+      cut.child.prefetch_links(0, cut.child.size())
       RowCut { left, right, .. } =
         cut_row(cut.child, 0, cut.child.size(), true, cut.before, measure, test)
       return (
@@ -260,7 +269,8 @@ inline fn push<M: Measure>(
   measure: M,
 ) {
   if near.size() == width { spill(edit near, edit middle, edit far, side, measure) }
-  near.push(item, side, measure)
+  summary = measure.of(item)
+  near.push(Frozen.of([item]), summary, side, measure)
 }
 
 // Empties a full end into the middle, or into the far end if that's empty.

@@ -65,9 +65,9 @@ internal inline fn Row.prefetch_links(self, start: Int, end: Int) {
   }
 }
 
-internal inline fn Row.item(self, at: Int) -> read M.Item {
+internal inline fn Row.held(self, at: Int) -> read Held<M> {
   :items(_, items) = @links else panic("the row is a leaf")
-  (items[at] else panic("the row has an item there"))[0]
+  items[at] else panic("the row has an item there")
 }
 
 internal inline fn Row.child(self, at: Int) -> read Frozen<Row<M>> {
