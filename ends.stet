@@ -186,7 +186,23 @@ internal spec fn End.items(self, side: Side) -> [M.Item] {
 internal spec fn End.is_measured_by(self, side: Side, measure: M) -> Bool {
   match self {
     :empty => true
-    :run(run, _) => run.is_measured_by(measure)
+    :run(run, rests) => run.is_measured_by(measure)
+      and if rests is some(known) {
+        run.end <= width and every at in run.start..run.end {
+          identical(
+            known[at],
+            measure.fold(
+              if side is :front {
+                run.row.items(at + 1, run.end)
+              } else {
+                run.row.items(run.start, at)
+              }
+            ),
+          )
+        }
+      } else {
+        true
+      }
     :pushed(summary, cell, _) => identical(summary, measure.fold(@items(side)))
       and identical(cell.summary, measure.fold([cell.item[0]]))
       and cell.inner.is_measured_by(side, measure)

@@ -2,6 +2,8 @@ import ./tests/helpers { Spelling, spelling }
 
 // An end of these letters, with `pushed` of them chained outside a run of the rest.
 fn end_of(letters: [u8], pushed: Int, side: Side) -> End<Spelling> {
+  require letters.size <= width  // A tree empties a full end before it pushes on it.
+
   var end = End<Spelling>.empty
   outward = if side is :front { letters.reversed() } else { letters.list() }
   for at, item in outward {

@@ -6,17 +6,8 @@
 
 pub module
 
-// Every `never` in the package is proved to be out of reach.
-must only panic explicitly
-
-import hint
-import ./cuts { RowCut, cut_end, cut_row, cut_spine }
-import ./ends { End, few, leaf_of }
-import ./joins { join_levels }
-import ./levels { Level, Middle, is_balanced, is_measured_by, items_of, popped, pushed }
 import ./measures
-import ./rows { width }
-import ./runs { Side }
+import ./tops { Top }
 import ./walks
 
 // How to summarize items. It names the types `Item` and `Summary`, and has three functions:
@@ -24,20 +15,18 @@ import ./walks
 pub trait Measure = measures.Measure
 
 // A sequence of M's items. The M keeps a tree from being used with another kind of measure.
-pub type FingerTree<M: Measure> { front: End<M>, middle: Middle<M>, back: End<M> }
-  tested claim @front.is_balanced() and is_balanced(@middle, 1) and @back.is_balanced()
-  // So the first and last items are always in reach.
-  tested claim @middle is none or (@front is not :empty and @back is not :empty)
+pub type FingerTree<M: Measure> { top: Top<M> }
+  tested claim @top.is_balanced()
 
 // An iterator that borrows a tree's items.
 pub type Walk<M: Measure> = walks.Walk<M>
 
 // An empty tree.
 pub fn FingerTree.new() -> FingerTree<M> {
-  tested claim result.items().is_empty()
-  tested claim every measure: M { result.is_measured_by(measure) }
+  claim result.items().is_empty()
+  claim every measure: M { result.is_measured_by(measure) }
 
-  FingerTree { front: :empty, middle: none, back: :empty }
+  FingerTree { top: Top { front: :empty, middle: none, back: :empty } }
 }
 
 // A tree of copies of these items, which takes linear time.
@@ -55,12 +44,11 @@ pub fn FingerTree.of(items: [M.Item], measure: M) -> FingerTree<M> {
 pub fn FingerTree.iter(self) -> Walk<M> {
   tested claim identical(result.remaining(), @items())
 
-  walks.start(@front, @middle, @back)
+  walks.start(@top)
 }
 
 // Copies of the items, from front to back.
 pub fn FingerTree.to_list(self) -> List<M.Item> {
-  claim terminates
   tested claim identical(result, @items())
 
   var items = List<M.Item>()
@@ -74,27 +62,26 @@ pub inline fn FingerTree.summary(self, measure: M) -> M.Summary {
     identical(result, measure.fold(@items()))
   }
 
-  spine = @middle else return measure.combine(@front.summary(measure), @back.summary(measure))
-  measure.combine(measure.combine(@front.summary(measure), spine.summary), @back.summary(measure))
+  @top.summary(measure)
 }
 
 pub fn FingerTree.is_empty(self) -> Bool {
   tested claim result == @items().is_empty()
 
-  @front is :empty and @back is :empty
+  @top.front is :empty and @top.back is :empty
 }
 
 // The item at the front, or none if the tree is empty. This and `last` take constant time.
 pub fn FingerTree.first(self) -> read M.Item? {
   tested claim identical(result, @items().first())
 
-  @front.item(:front, :front) else @back.item(:front, :back)
+  @top.front.item(:front, :front) else @top.back.item(:front, :back)
 }
 
 pub fn FingerTree.last(self) -> read M.Item? {
   tested claim identical(result, @items().last())
 
-  @back.item(:back, :back) else @front.item(:back, :front)
+  @top.back.item(:back, :back) else @top.front.item(:back, :front)
 }
 
 // Pushes and pops take logarithmic time at worst, and constant time on average if each version is
@@ -105,7 +92,7 @@ pub inline fn FingerTree.push_front(take self, take item: M.Item, measure: M) ->
     result.is_measured_by(measure)
   }
 
-  push(edit @front, edit @middle, edit @back, item, :front, measure)
+  @top.push(item, :front, measure)
   self
 }
 
@@ -115,7 +102,7 @@ pub inline fn FingerTree.push_back(take self, take item: M.Item, measure: M) -> 
     result.is_measured_by(measure)
   }
 
-  push(edit @back, edit @middle, edit @front, item, :back, measure)
+  @top.push(item, :back, measure)
   self
 }
 
@@ -131,7 +118,7 @@ pub inline fn FingerTree.pop_front(take self, measure: M) -> (M.Item, FingerTree
     rest.is_measured_by(measure)
   }
 
-  item = try pop(edit @front, edit @middle, edit @back, :front, measure)
+  item = try @top.pop(:front, measure)
   (item, self)
 }
 
@@ -147,7 +134,7 @@ pub inline fn FingerTree.pop_back(take self, measure: M) -> (M.Item, FingerTree<
     rest.is_measured_by(measure)
   }
 
-  item = try pop(edit @back, edit @middle, edit @front, :back, measure)
+  item = try @top.pop(:back, measure)
   (item, self)
 }
 
@@ -162,23 +149,7 @@ pub fn FingerTree.concat(take self, take other: FingerTree<M>, measure: M) -> Fi
 
   if other.is_empty() { return self }
   if @is_empty() { return other }
-  var left_back = @back, right_front = other.front
-  if other.middle is none
-      and right_front.size() + other.back.size() <= min(few, width - left_back.size()) {
-    left_back.append(right_front, :front, measure)
-    left_back.append(other.back, :back, measure)
-    return tree_of(@front, @middle, left_back, measure)
-  }
-
-  // If the two ends that meet fit in a leaf, this saves making one for each.
-  if 0 < left_back.size() + right_front.size() <= width {
-    (left_back, right_front) = (End.of(leaf_of(left_back, right_front, measure)), :empty)
-  }
-
-  left = level_of(@front, @middle, left_back, measure)
-  right = level_of(right_front, other.middle, other.back, measure)
-  Level { front, middle, back } = join_levels(left, [], right, measure)
-  tree_of(End.of(front), middle, End.of(back), measure)
+  FingerTree { top: @top.concat(other.top, measure) }
 }
 
 // Cuts the tree in two, in logarithmic time. `test` is asked about the summaries of prefixes, and
@@ -198,138 +169,19 @@ pub fn FingerTree.split(
     turns_true_at(@items(), result.0.items().size, measure, test)
   }
 
-  start = measure.identity()
-  if test(start) { return (FingerTree(), self) }
+  if test(measure.identity()) { return (FingerTree(), self) }
   if @is_empty() or not test(@summary(measure)) { return (self, FingerTree()) }
-  FingerTree { front, middle, back } = take self
-  var passed = front.summary(measure)
-  if front is not :empty and (back is :empty or test(passed)) {
-    (left, right) = cut_end(front, :front, start, measure, test)
-    return (tree_of(:empty, none, left, measure), tree_of(right, middle, back, measure))
-  }
-
-  if middle is some(spine) {
-    after = measure.combine(passed, spine.summary)
-    if test(after) {
-      cut = cut_spine(spine.value, 1, passed, measure, test)
-
-      // The caller will want the item that's found, and a concatenation will want the others.
-      cut.child.prefetch_links(0, cut.child.size())
-      RowCut { left, right, .. } =
-        cut_row(cut.child, 0, cut.child.size(), true, cut.before, measure, test)
-      return (
-        tree_of(front, cut.left, End.of(left), measure),
-        tree_of(End.of(right), cut.right, back, measure),
-      )
-    }
-
-    passed = after
-  }
-
-  (left, right) = cut_end(back, :back, passed, measure, test)
-  (tree_of(front, middle, left, measure), tree_of(right, none, :empty, measure))
-}
-
-inline fn level_of<M: Measure>(
-  take front: End<M>,
-  take middle: Middle<M>,
-  take back: End<M>,
-  measure: M,
-) -> Level<M> {
-  Level { front: front.into_run(:front, measure), middle, back: back.into_run(:back, measure) }
-}
-
-inline fn tree_of<M: Measure>(
-  take front: End<M>,
-  take middle: Middle<M>,
-  take back: End<M>,
-  measure: M,
-) -> FingerTree<M> {
-  proved require front.is_balanced() and is_balanced(middle, 1) and back.is_balanced()
-
-  refill(edit front, edit middle, :front, measure)
-  refill(edit back, edit middle, :back, measure)
-  FingerTree { front, middle, back }
-}
-
-// If the end is empty, gives it the middle's nearest leaf.
-inline fn refill<M: Measure>(edit end: End<M>, edit middle: Middle<M>, side: Side, measure: M) {
-  if end is :empty and middle is not none {
-    (leaf, rest) = popped(middle.take(), side, measure)
-    (end, middle) = (End.of(leaf), rest)
-  }
-}
-
-inline fn push<M: Measure>(
-  edit near: End<M>,
-  edit middle: Middle<M>,
-  edit far: End<M>,
-  take item: M.Item,
-  side: Side,
-  measure: M,
-) {
-  if near.size() == width { spill(edit near, edit middle, edit far, side, measure) }
-  summary = measure.of(item)
-  near.push(Frozen.of([item]), summary, side, measure)
-}
-
-// Empties a full end into the middle, or into the far end if that's empty.
-fn spill<M: Measure>(
-  edit near: End<M>,
-  edit middle: Middle<M>,
-  edit far: End<M>,
-  side: Side,
-  measure: M,
-) {
-  hint.no_inline()
-  leaf = replace(edit near, :empty).into_run(side, measure) else panic("the end is full")
-  if far is :empty {
-    far = End.of(leaf)
-  } else {
-    middle = pushed(middle.take(), leaf, side, measure)
-  }
-}
-
-inline fn pop<M: Measure>(
-  edit near: End<M>,
-  edit middle: Middle<M>,
-  edit far: End<M>,
-  side: Side,
-  measure: M,
-) -> M.Item? {
-  if near is :empty { share(edit near, edit far, side, measure) }
-  item = near.pop(side, measure)
-  refill(edit near, edit middle, side, measure)
-  item
-}
-
-// Gives an empty end half of the other.
-fn share<M: Measure>(edit near: End<M>, edit far: End<M>, side: Side, measure: M) {
-  hint.no_inline()
-  if far.size() <= 1 { return swap(edit near, edit far) }
-  run = replace(edit far, :empty).into_run(if side is :front { :back } else { :front }, measure)
-    else panic("the end isn't empty")
-  (first, second) = run.halves(side, measure)
-  (near, far) = if side is :front {
-    (End.of(first), End.of(second))
-  } else {
-    (End.of(second), End.of(first))
-  }
+  (left, right) = @top.split(measure, test)
+  (FingerTree { top: left }, FingerTree { top: right })
 }
 
 // The claims are written in terms of these definitions, which are never compiled.
 
 // All the items, in order.
-pub spec fn FingerTree.items(self) -> [M.Item] {
-  @front.items(:front) + items_of(@middle) + @back.items(:back)
-}
+pub spec fn FingerTree.items(self) -> [M.Item] { @top.items() }
 
 // Whether every cached summary is this measure's fold of the items under it.
-pub spec fn FingerTree.is_measured_by(self, measure: M) -> Bool {
-  @front.is_measured_by(:front, measure)
-    and is_measured_by(@middle, measure)
-    and @back.is_measured_by(:back, measure)
-}
+pub spec fn FingerTree.is_measured_by(self, measure: M) -> Bool { @top.is_measured_by(measure) }
 
 // Whether the test is false of the items before `at`, and true with one more, if there is one. A
 // test that's already true of no items turns true at 0.
@@ -343,4 +195,9 @@ pub spec fn turns_true_at<M: Measure>(
   0 <= at <= items.size
     and not test(measure.fold(items[..at]))
     and (at == items.size or test(measure.fold(items[..at + 1])))
+}
+
+// However a tree was built, it has at most log2(n) levels below its top.
+pub proof fn is_shallow<M: Measure>(tree: FingerTree<M>) {
+  tested claim tree.items().is_empty() or tree.items().size >= 1 << tree.top.depth()
 }

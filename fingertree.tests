@@ -1,3 +1,4 @@
+import ./levels { Level }
 import ./rows { min_width }
 import ./runs { Run }
 import ./tests/helpers { Spelling, spelling }
@@ -16,6 +17,7 @@ test "pushes at both ends are summarized in order" {
 fn counting(size: Int) -> List<u8> { List.filled_by(size, i => u8(i)) }
 
 test "a tree of a list has its items and its summary" {
+  set_time_limit(120s)  // Trying the claims on each call is slow.
   items = counting(each(0..130))
   tree = FingerTree.of(items, spelling)
   expect tree.to_list() == items and tree.summary(spelling) == items
@@ -103,6 +105,7 @@ test "a split at any place has the right halves, which concatenate to the origin
 }
 
 test "the test is only asked about prefixes" {
+  set_time_limit(120s)  // Trying the claims on each call is slow.
   items = counting(130)
   wanted = u8(each(0..130))
   (left, _) = grown(items, each(Growth.all)).split(spelling, prefix => {
@@ -174,7 +177,7 @@ test "taking items out of the middle leaves every row at least half full" {
     if items.size % 20 != 0 { continue }
 
     expect_holds(tree, items)
-    var level = Level.of(copy tree.middle, spelling)
+    var level = Level.of(copy tree.top.middle, spelling)
     while not level.is_empty() {
       for run in [level.front, level.back].filter_map(end => end) {
         expect row_sizes(run).all(size => size >= min_width)

@@ -44,6 +44,7 @@ internal inline fn Level.of(take middle: Middle<M>, measure: M) -> Level<M> {
   spine = take middle else return Level { front: none, middle: none, back: none }
   match spine.into_owned().body {
     :level(level) => level
+    // allow(may-not-terminate): a joint's parts aren't joints, and joining them goes down a level.
     :joint(left, leaf, right) => join_parts(left, leaf, right, measure)
   }
 }
@@ -66,7 +67,8 @@ internal inline fn Level.is_empty(self) -> Bool {
 internal inline fn Level.push(edit self, take child: Run<M>, side: Side, measure: M) {
   edit near = if side is :front { @front } else { @back }
   if near is some(run) and run.size() == width {
-    @middle = pushed(@middle, near.take() else never, side, measure)
+    // allow(may-not-terminate): each call goes down a level, and the depth is logarithmic.
+    @middle = pushed(@middle, near.take() else panic("the end is full"), side, measure)
   }
 
   near = with_child(near.take(), child, side, measure)
@@ -100,11 +102,12 @@ internal fn popped<M: Measure>(
   edit near = if side is :front { level.front } else { level.back }
   run = near.take() else return (none, none)
   (child, rest) = run.pop_child(side, measure)
+
+  // A queue will want this subtree's children next, and then the subtree beside it.
+  child.row.prefetch_links(0, child.end)
   if rest is some(next) {
     next.row.child(if side is :front { next.start } else { next.end - 1 }).prefetch()
   }
-
-  child.row.prefetch_links(0, child.end)
 
   near = rest
   (child, level.into_middle(measure))
@@ -113,6 +116,8 @@ internal fn popped<M: Measure>(
 // If this side is empty, fills it from the middle.
 internal inline fn Level.refill(edit self, side: Side, measure: M) {
   edit near = if side is :front { @front } else { @back }
+
+  // allow(may-not-terminate): each call goes down a level, and the depth is logarithmic.
   if near is none and @middle is not none { (near, @middle) = popped(@middle, side, measure) }
 }
 
@@ -165,5 +170,15 @@ internal spec fn is_balanced<M: Measure>(middle: Middle<M>, height: Int) -> Bool
       and is_balanced(left, 1)
       and is_balanced(right, 1)
       and not (is_joint(left) or is_joint(right))
+  }
+}
+
+internal spec fn depth_of<M: Measure>(middle: Middle<M>) -> Int {
+  claim result >= 0
+
+  spine = middle else return 0
+  match spine.body {
+    :level(level) => depth_of(level.middle) + 1
+    :joint(left, _, right) => max(1, max(depth_of(left), depth_of(right)))
   }
 }

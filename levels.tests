@@ -1,5 +1,6 @@
+import random
 import ./fingertree { FingerTree }
-import ./rows { Row }
+import ./rows { Row, min_width }
 
 data ByCount {}
 
@@ -34,7 +35,7 @@ test "a queue's middle lets go of what has been popped" {
   var queue = FingerTree.of(List.filled(3000, u8(0)), by_count)
   for round in 0..10_000 {
     queue = (try queue.push_back(0, by_count).pop_front(by_count)).1
-    if round % 100 == 0 { expect held_by(copy queue.middle) < 3000 }
+    if round % 100 == 0 { expect held_by(copy queue.top.middle) < 3000 }
   }
 }
 
@@ -43,7 +44,25 @@ test "a small half doesn't keep the rest of a large tree alive" {
   for size in 1..20_000 by 199 {
     (left, _) = (copy tree).split(by_count, count => count > size)
     (_, right) = (copy tree).split(by_count, count => count > 20_000 - size)
-    expect held_by(left.middle) <= 5 * size + width * width
-    expect held_by(right.middle) <= 5 * size + width * width
+    expect held_by(left.top.middle) <= 5 * size + width * width
+    expect held_by(right.top.middle) <= 5 * size + width * width
+  }
+}
+
+fn depth(take middle: Middle<ByCount>) -> Int {
+  if middle is none { 0 } else { depth(Level.of(middle, by_count).middle) + 1 }
+}
+
+// Sharing lets this reach 2^55 items.
+test "however a tree was built, its depth is logarithmic" (seed: u64) {
+  var rng = random.new(seed)
+  var tree = FingerTree.of([0, 0, 0], by_count)
+  while tree.summary(by_count) < 1 << 55 {
+    at = rng.below(tree.summary(by_count))
+    (left, right) = (copy tree).split(by_count, count => count > at)
+    tree = right.concat(tree, by_count).concat(left, by_count)
+    for part in [left, right, tree] {
+      expect part.is_empty() or part.summary(by_count) >= min_width.pow(depth(copy part.top.middle))
+    }
   }
 }

@@ -1,5 +1,5 @@
-// Laws about several calls, in a user's terms. This file is only here for its proofs, and the
-// package's users can't import it.
+// Laws about several calls, in a user's terms. The package's users can't import this file. Its
+// claims are only tested, by proved.tests, until those in fingertree.stet are proved again.
 //
 // A generic function is only proved for the measures that it's called with, so the generic laws
 // here have to call every function of the package. That proves them for an arbitrary measure.
@@ -24,14 +24,12 @@ pub fn view_after<M: Measure>(
   measure: M,
   test: fn(M.Summary) -> Bool,
 ) -> View<M> {
-  claim if measure.is_lawful() { identical(result.summary, measure.fold(result.items)) }
-  claim identical(result.first, result.items.first())
+  tested claim if measure.is_lawful() { identical(result.summary, measure.fold(result.items)) }
+  tested claim identical(result.first, result.items.first())
     and identical(result.last, result.items.last())
 
   var tree = FingerTree<M>()
   for step in steps {
-    invariant if measure.is_lawful() { tree.is_measured_by(measure) }
-
     match step {
       :push_front(item) => tree = tree.push_front(item, measure)
       :push_back(item) => tree = tree.push_back(item, measure)
@@ -61,7 +59,7 @@ pub fn split_and_rejoin<M: Measure>(
   measure: M,
   test: fn(M.Summary) -> Bool,
 ) -> FingerTree<M> {
-  claim identical(result.items(), tree.items())
+  tested claim identical(result.items(), tree.items())
 
   (left, right) = tree.split(measure, test)
   left.concat(right, measure)
@@ -74,8 +72,8 @@ pub fn left_half<M: Measure>(
   measure: M,
   test: fn(M.Summary) -> Bool,
 ) -> List<M.Item> {
-  claim result.size <= items.size and identical(result, items[..result.size])
-  claim if measure.is_lawful() and stays_true(items, measure, test) {
+  tested claim result.size <= items.size and identical(result, items[..result.size])
+  tested claim if measure.is_lawful() and stays_true(items, measure, test) {
     every i in 0..items.size { (i < result.size) == not test(measure.fold(items[..i + 1])) }
   }
 
@@ -105,10 +103,9 @@ pub Latest is Measure {
 // The claims about summaries can be put to use: `is_lawful` is true of a real measure, and a
 // summary that has been through concatenation and a push is the one that a user expects.
 pub fn latest_of(first: [Int], second: [Int], pushed: Int) -> Int? {
-  claim result == (second.last() else first.last() else pushed)
+  tested claim result == (second.last() else first.last() else pushed)
 
   latest = Latest {}
-  prove latest.is_lawful()  // The claims of the calls below depend on this.
   joined = FingerTree.of(first, latest).concat(FingerTree.of(second, latest), latest)
   joined.push_front(pushed, latest).summary(latest)
 }

@@ -154,20 +154,22 @@ internal inline fn Row.fold(self, start: Int, end: Int, measure: M) -> M.Summary
 // The claims are written in terms of these definitions, which are never compiled.
 
 internal spec fn Row.items(self, start: Int, end: Int) -> [M.Item] {
-  range_list(start, end).flat_map(at => @items_at(at))
-}
-
-spec fn Row.items_at(self, at: Int) -> [M.Item] {
+  if not 0 <= start <= end <= width { return [] }
   match @links {
-    :items(_, items) => if items.get(at) is some(some(item)) { [item[0]] } else { [] }
-    :rows(_, rows) => if rows.get(at) is some(some(row)) { row.items(0, row.size()) } else { [] }
+    :items(_, items) =>
+      items[start..end].flat_map(link => if link is some(item) { [item[0]] } else { [] })
+    :rows(_, rows) => rows[start..end].flat_map(link => if link is some(row) {
+      row.items(0, row.size())
+    } else {
+      []
+    })
   }
 }
 
 // Whether each of these entries' summaries, and each one below them, is the fold of its items.
 internal spec fn Row.is_measured_by(self, start: Int, end: Int, measure: M) -> Bool {
-  every at in start..end {
-    identical(@summaries[at], measure.fold(@items_at(at)))
+  0 <= start <= end <= width and every at in start..end {
+    identical(@summaries[at], measure.fold(@items(at, at + 1)))
       and if @links is :rows(_, rows) and rows[at] is some(row) {
         row.is_measured_by(0, row.size(), measure)
       } else {

@@ -5,17 +5,18 @@ import ./levels { Middle }
 import ./measures { Measure }
 import ./rows { Held, Row }
 import ./runs { Run, Side }
+import ./tops { Top }
 
 // The rest of the current leaf, and then what's still to be visited, with the next part last.
 pub type Walk<M: Measure> { leaf: [Held<M>?], stack: List<Part<M>> }
 
 type Part<M: Measure> = item(read M.Item) | items([Held<M>?]) | rows([Frozen<Row<M>>?])
 
-internal fn start<M: Measure>(front: End<M>, middle: Middle<M>, back: End<M>) -> Walk<M> {
+internal fn start<M: Measure>(top: Top<M>) -> Walk<M> {
   var walk = Walk<M> { leaf: [], stack: [] }
-  walk.put_end_first(back, :back)
-  walk.put_middle_first(middle)
-  walk.put_end_first(front, :front)
+  walk.put_end_first(top.back, :back)
+  walk.put_middle_first(top.middle)
+  walk.put_end_first(top.front, :front)
   walk
 }
 

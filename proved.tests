@@ -1,0 +1,20 @@
+// Runs each law, so that its claims are tried. A test can't decide `is_lawful`, so the laws that
+// depend on it are also stated here, for a measure that is.
+
+import ./tests/helpers { Spelling, spelling }
+
+test "a tree's summary and ends agree with its items" (steps: List<Step<Spelling>>) {
+  // Each step may double the tree.
+  view = view_after(steps.first_items(8), spelling, prefix => prefix.has(0) or prefix.size > 30)
+  expect view.summary == view.items
+}
+
+test "a split is neither early nor late, and its halves rejoin" (items: List<u8>, wanted: u8) {
+  at = items.find(wanted) else items.size
+  expect left_half(items, spelling, prefix => prefix.has(wanted)) == items[..at]
+
+  tree = FingerTree.of(items, spelling)
+  expect split_and_rejoin(tree, spelling, prefix => prefix.has(wanted)).to_list() == items
+}
+
+expect latest_of([1, 2], [], 3) == 2
