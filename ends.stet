@@ -58,29 +58,32 @@ internal inline fn End.into_run(take self, side: Side, measure: M) -> Run<M>? {
 }
 
 // A new leaf of the items of a back end, followed by those of a front end. They have to fit.
-internal fn leaf_of<M: Measure>(back: End<M>, front: End<M>, measure: M) -> Run<M> {
-  middle = back.size()
-  var row = Row<M>.blank(middle + front.size(), true, measure)
+internal fn leaf_of<M: Measure>(take back: End<M>, take front: End<M>, measure: M) -> Run<M> {
+  summary = measure.combine(back.summary(measure), front.summary(measure))
+  var row = Row<M>.blank(back.size() + front.size(), true, measure)
+  back.move_to(edit row, :back)
+  front.move_to(edit row, :front)
+  Run.of(Frozen.of(row), summary)
+}
 
-  var rest: read End<M> = back
-  while rest is :pushed(_, cell, size) {
-    row.set_item(size - 1, cell.item, cell.summary)
-    rest = cell.inner
+// A back end's items go at the start of the row, and a front end's at its end. Taking the chain
+// apart on the way is quicker than reading it and then dropping it.
+inline fn End.move_to(take self, edit row: Row<M>, side: Side) {
+  var rest = take self
+  loop {
+    match take rest {
+      :empty => return
+      :run(run, _) => {
+        at = if side is :front { row.size() - run.size() } else { 0 }
+        return row.set_all(at, run.row.value, run.start, run.end)
+      }
+      :pushed(_, cell, size) => {
+        Cell { inner, item, summary } = cell.into_owned()
+        row.set_item(if side is :front { row.size() - size } else { size - 1 }, item, summary)
+        rest = inner
+      }
+    }
   }
-
-  if rest is :run(run, _) { row.set_all(0, run.row.value, run.start, run.end) }
-
-  rest = front
-  while rest is :pushed(_, cell, size) {
-    row.set_item(row.size() - size, cell.item, cell.summary)
-    rest = cell.inner
-  }
-
-  if rest is :run(run, _) {
-    row.set_all(row.size() - run.size(), run.row.value, run.start, run.end)
-  }
-
-  Run.of(Frozen.of(row), measure.combine(back.summary(measure), front.summary(measure)))
 }
 
 internal inline fn End.size(self) -> Int {
