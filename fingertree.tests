@@ -17,10 +17,11 @@ test "pushes at both ends are summarized in order" {
 fn counting(size: Int) -> List<u8> { List.filled_by(size, i => u8(i)) }
 
 test "a tree of a list has its items and its summary" {
-  set_time_limit(120s)  // Trying the claims on each call is slow.
-  items = counting(each(0..130))
-  tree = FingerTree.of(items, spelling)
-  expect tree.to_list() == items and tree.summary(spelling) == items
+  for size in 0..130 {
+    items = counting(size)
+    tree = FingerTree.of(items, spelling)
+    expect tree.to_list() == items and tree.summary(spelling) == items
+  }
 }
 
 test "a walk can stop early, and leaves the tree as it was" {
@@ -105,15 +106,16 @@ test "a split at any place has the right halves, which concatenate to the origin
 }
 
 test "the test is only asked about prefixes" {
-  set_time_limit(120s)  // Trying the claims on each call is slow.
   items = counting(130)
-  wanted = u8(each(0..130))
-  (left, _) = grown(items, each(Growth.all)).split(spelling, prefix => {
-    expect items.starts_with(prefix)
-    prefix.has(wanted)
-  })
+  tree = grown(items, each(Growth.all))
+  for wanted in items {
+    (left, _) = tree.split(spelling, prefix => {
+      expect items.starts_with(prefix)
+      prefix.has(wanted)
+    })
 
-  expect_holds(left, items[..wanted])
+    expect_holds(left, items[..wanted])
+  }
 }
 
 test "a test that's always true leaves all on the right, and one that's never true on the left" {
