@@ -58,7 +58,7 @@ pub fn FingerTree.to_list(self) -> List<M.Item> {
 
 // The left-to-right fold of all the items. Its parts are cached, so this takes constant time.
 pub inline fn FingerTree.summary(self, measure: M) -> M.Summary {
-  tested claim if measure.is_lawful() and @is_measured_by(measure) {
+  claim if measure.is_lawful() and @is_measured_by(measure) {
     identical(result, measure.fold(@items()))
   }
 
