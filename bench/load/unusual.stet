@@ -54,6 +54,19 @@ pub fn run() {
     checksum
   })
 
+  time("a queue that runs backward", () => {
+    var queue = FingerTree.of(List.filled_by(100_000, n => "job {n}"), by_bytes)
+    var checksum = 0
+    for round in 0..5_000_000 {
+      (job, rest) = queue.pop_back(by_bytes) else panic("it isn't empty")
+      queue = rest.push_front(job, by_bytes)
+      checksum += queue.last()?.size else 0
+      if round % 500_000 == 0 { checksum += queue.to_list().size }
+    }
+
+    checksum
+  })
+
   pages = List.filled(2000, "A line of a long page.\n".repeat(1000))
   time("large items", () => rotate(FingerTree.of(pages, by_bytes), by_bytes, size => size))
   time("a slow measure", () => rotate(FingerTree.of(pages, by_breaks), by_breaks, size => size))
