@@ -48,6 +48,8 @@ demo/main.stet has an editor's insertion and a scheduler's queue. Build it with 
 
 No call changes a tree, and keeping a version takes constant time and memory. Pushes and pops take logarithmic time at worst, and amortized constant time when each version is built on the last. These times count a call of your measure, and a copy of a summary or an item, as one step, so keep summaries small. Versions share their items, so a concatenation or a split copies none.
 
+Items sit in nodes of up to 27, and a tree shares whole nodes with the one it was made from. So it may keep alive some items that were popped or cut off, until the nodes at that end are replaced. A small half doesn't keep the rest of a large tree.
+
 If a split's test never turns true, `right` is empty. If it's already true of the identity, `left` is.
 
 ## What you have to get right
@@ -60,29 +62,44 @@ Nothing checks these as the program runs. If you break one, summaries and the pl
 
 ## What's proved
 
-For any measure and any test, of every call that returns:
+Little, for now. The nodes were redesigned for speed, and most of the proofs haven't been redone.
 
-- Each call gives exactly the items that it would on a plain list, in order. So concatenating the halves of a split gives back the original sequence.
-- The tree stays balanced: with n items, its spine has at most log2(n) + 1 levels.
-- The package's own code doesn't panic, short of running out of memory or stack. Your measure or your test still can.
+- A new tree has no items.
+- For a measure that obeys the laws above and never panics, `summary` returns the left-to-right fold of the items, provided that the summaries cached inside the tree are right. That the other calls keep them right is only tested.
 
-For any measure that obeys the laws above and never panics, if every call gets the same one:
-
-- The summary, and each one that's cached inside the tree, equals the left-to-right fold of its items.
-- If the test stays true, a split cuts exactly where it first turns true.
-
-A sum with `+`, like the one in the example, can overflow and panic, so strictly those last two don't cover it. They do cover the same sum with `+%`, which gives the same answers until it overflows. If a claim of yours relies on these, your build proves them again for your measure, and that may not go through for one that multiplies, such as a hash.
-
-Older versions never change because the language has no way to change a shared node. That's tested too, on branching histories and across threads.
+A sum with `+`, like the one in the example, can overflow and panic, so strictly that doesn't cover it. It does cover the same sum with `+%`, which gives the same answers until it overflows.
 
 ## What's only tested
 
-The time bounds. The tests count the calls of `combine`, on trees of up to 2^60 items for concatenation and splitting. bench/main.stet times the calls. With Ints, on one machine:
+The first four are stated as `tested claim`s, in fingertree.stet, walks.stet and proved.stet, so a proof of yours can't rely on them. The tests also compare long generated histories with a plain list, and take a million items through a real build.
+
+- Each call gives exactly the items that it would on a plain list, in order. So concatenating the halves of a split gives back the original sequence.
+- Each summary that's cached inside the tree equals the left-to-right fold of its items.
+- If the test stays true, a split cuts exactly where it first turns true.
+- The tree stays balanced, so its depth is logarithmic.
+- The package's own code doesn't panic, and its calls return. Your measure or your test still can panic.
+- Older versions never change, on branching histories and across threads. The language copies a shared node before it's edited.
+- The time bounds. The tests count the calls of `combine`, on trees of up to 2^60 items for concatenation and splitting.
+
+## Speed
+
+bench/main.stet times the calls. With Ints, on one machine:
 
 | Items | Pop and push | Split | Concatenate |
 |-|-|-|-|
-| 1,000 | 50 ns | 0.8 µs | 1.1 µs |
-| 1,000,000 | 55 ns | 3.0 µs | 2.2 µs |
-| 10,000,000 | 56 ns | 3.9 µs | 2.7 µs |
+| 1,000 | 56 ns | 0.3 µs | 0.8 µs |
+| 1,000,000 | 58 ns | 1.0 µs | 0.9 µs |
+| 10,000,000 | 58 ns | 1.3 µs | 1.3 µs |
 
-Such a tree takes about 72 bytes for each item.
+Such a tree takes about 33 bytes for each item.
+
+bench/load/main.stet times whole callers. Build it with `stet build`, and name a load as its argument.
+
+| Load | What it does | Time | Peak memory |
+|-|-|-|-|
+| `editor` | 500,000 searches, 500,000 edits with undo and ten saves, on a million lines | 2.1 s | 126 MB |
+| `scheduler` | Takes the most urgent of 100,000 jobs and adds another, 2,000,000 times | 1.1 s | 6.3 MB |
+| `deadlines` | The same, where the most urgent job is seldom a recent one | 5.2 s | 5.9 MB |
+| `window` | The maximum of the last 100,000 numbers, for each of 20,000,000 | 1.1 s | 3.6 MB |
+
+package.counts is a profile of those calls, which your build uses to favor the usual branches. It changes no answer. bench/counts.sh writes it again.
