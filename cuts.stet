@@ -38,7 +38,7 @@ internal fn cut_spine<M: Measure>(
     :joint(left, leaf, right) => {
       var before = start
       if left is some(part) {
-        before = measure.combine(before, part.summary)
+        before = measure.of_both(before, part.summary)
         if test(before) {
           cut = cut_spine(part.value, height, start, measure, test)
           return Cut { ..cut, right: joint(cut.right, leaf, right, measure) }
@@ -46,7 +46,7 @@ internal fn cut_spine<M: Measure>(
       }
 
       if right is some(part) {
-        after = measure.combine(before, leaf.summary)
+        after = measure.of_both(before, leaf.summary)
         if not test(after) {
           cut = cut_spine(part.value, height, after, measure, test)
           return Cut { ..cut, left: joint(left, leaf, cut.left, measure) }
@@ -69,7 +69,7 @@ inline fn cut_level<M: Measure>(
 
   var passed = start
   if level.front is some(run) {
-    passed = measure.combine(passed, run.summary)
+    passed = measure.of_both(passed, run.summary)
     if (level.middle is none and level.back is none) or test(passed) {
       RowCut { left, right, before, at } =
         cut_row(run.row, run.start, run.end, false, start, measure, test)
@@ -83,7 +83,7 @@ inline fn cut_level<M: Measure>(
   }
 
   if level.middle is some(spine) {
-    after = measure.combine(passed, spine.summary)
+    after = measure.of_both(passed, spine.summary)
     if level.back is none or test(after) {
       outer = cut_spine(spine.value, height + 1, passed, measure, test)
       RowCut { left, right, before, at } =
@@ -146,15 +146,15 @@ internal inline fn cut_row<M: Measure>(
   test: fn(M.Summary) -> Bool,
 ) -> RowCut<M> {
   row.prefetch()
-  var at = Int(first), passed = measure.identity()
+  var at = Int(first), passed = measure.of_nothing()
   for summary in row.summaries[first..end - 1] {
-    with_next = measure.combine(passed, summary)
-    if test(measure.combine(start, with_next)) { break }
+    with_next = measure.of_both(passed, summary)
+    if test(measure.of_both(start, with_next)) { break }
     (at, passed) = (at + 1, with_next)
   }
 
   RowCut {
-    before: measure.combine(start, passed),
+    before: measure.of_both(start, passed),
     left: if at > first {
       Run { summary: passed, row, start: first, end: Place(at) }
     } else {
@@ -177,7 +177,7 @@ internal inline fn cut_end<M: Measure>(
   var right_part = End<M>.empty, rest: read End<M> = end
   while side is :back and right_part.size() < few and rest is :pushed(_, cell, size) {
     right_part.push(cell.item, cell.summary, :front, measure)
-    if size == 1 or not test(measure.combine(start, cell.inner.summary(measure))) {
+    if size == 1 or not test(measure.of_both(start, cell.inner.summary(measure))) {
       return (cell.inner, right_part)
     }
 

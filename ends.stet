@@ -30,14 +30,14 @@ internal inline fn End.of(take run: Run<M>?) -> End<M> {
 }
 
 fn rests_of<M: Measure>(leaf: Row<M>, side: Side, measure: M) -> Rests<M> {
-  var rests = [measure.identity(); width], rest = measure.identity()
+  var rests = [measure.of_nothing(); width], rest = measure.of_nothing()
   match side {
     :front => for at in reverse 1..leaf.size() {
-      rest = measure.combine(leaf.summaries[at], rest)
+      rest = measure.of_both(leaf.summaries[at], rest)
       rests[at - 1] = rest
     }
     :back => for at in 1..leaf.size() {
-      rest = measure.combine(rest, leaf.summaries[at - 1])
+      rest = measure.of_both(rest, leaf.summaries[at - 1])
       rests[at] = rest
     }
   }
@@ -59,7 +59,7 @@ internal inline fn End.into_run(take self, side: Side, measure: M) -> Run<M>? {
 
 // A new leaf of the items of a back end, followed by those of a front end. They have to fit.
 internal fn leaf_of<M: Measure>(take back: End<M>, take front: End<M>, measure: M) -> Run<M> {
-  summary = measure.combine(back.summary(measure), front.summary(measure))
+  summary = measure.of_both(back.summary(measure), front.summary(measure))
   var row = Row<M>.blank(back.size() + front.size(), true, measure)
   back.move_to(edit row, :back)
   front.move_to(edit row, :front)
@@ -95,8 +95,12 @@ internal inline fn End.size(self) -> Int {
 }
 
 internal inline fn End.summary(self, measure: M) -> M.Summary {
+  claim every side: Side {
+    if @is_measured_by(side, measure) { measure.summarizes(result, @items(side)) }
+  }
+
   match self {
-    :empty => measure.identity()
+    :empty => measure.of_nothing()
     :run(run, _) => run.summary
     :pushed(summary, _, _) => summary
   }
@@ -123,8 +127,8 @@ internal inline fn End.push(
   measure: M,
 ) {
   total = match side {
-    :front => measure.combine(summary, @summary(measure))
-    :back => measure.combine(@summary(measure), summary)
+    :front => measure.of_both(summary, @summary(measure))
+    :back => measure.of_both(@summary(measure), summary)
   }
 
   size = Place(@size() + 1)
@@ -185,29 +189,27 @@ internal spec fn End.items(self, side: Side) -> [M.Item] {
   }
 }
 
-// Whether the summary here, and each one below it, is the fold of its items.
+// Whether the summary here, and each one below it, summarizes its items.
 internal spec fn End.is_measured_by(self, side: Side, measure: M) -> Bool {
   match self {
     :empty => true
     :run(run, rests) => run.is_measured_by(measure)
       and if rests is some(known) {
         run.end <= width and every at in run.start..run.end {
-          identical(
+          measure.summarizes(
             known[at],
-            measure.fold(
-              if side is :front {
-                run.row.items(at + 1, run.end)
-              } else {
-                run.row.items(run.start, at)
-              }
-            ),
+            if side is :front {
+              run.row.items(at + 1, run.end)
+            } else {
+              run.row.items(run.start, at)
+            },
           )
         }
       } else {
         true
       }
-    :pushed(summary, cell, _) => identical(summary, measure.fold(@items(side)))
-      and identical(cell.summary, measure.fold([cell.item[0]]))
+    :pushed(summary, cell, _) => measure.summarizes(summary, @items(side))
+      and measure.summarizes(cell.summary, [cell.item[0]])
       and cell.inner.is_measured_by(side, measure)
   }
 }

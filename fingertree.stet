@@ -58,8 +58,11 @@ pub fn FingerTree.to_list(self) -> List<M.Item> {
 
 // The left-to-right fold of all the items. Its parts are cached, so this takes constant time.
 pub inline fn FingerTree.summary(self, measure: M) -> M.Summary {
+  claim if @is_measured_by(measure) { measure.summarizes(result, @items()) }
   claim if measure.is_lawful() and @is_measured_by(measure) {
     identical(result, measure.fold(@items()))
+  } by {
+    measure.gives_the_fold(result, @items())
   }
 
   @top.summary(measure)
@@ -169,7 +172,7 @@ pub fn FingerTree.split(
     turns_true_at(@items(), result.0.items().size, measure, test)
   }
 
-  if test(measure.identity()) { return (FingerTree(), self) }
+  if test(measure.of_nothing()) { return (FingerTree(), self) }
   if @is_empty() or not test(@summary(measure)) { return (self, FingerTree()) }
   (left, right) = @top.split(measure, test)
   (FingerTree { top: left }, FingerTree { top: right })
@@ -180,7 +183,8 @@ pub fn FingerTree.split(
 // All the items, in order.
 pub spec fn FingerTree.items(self) -> [M.Item] { @top.items() }
 
-// Whether every cached summary is this measure's fold of the items under it.
+// Whether every cached summary is one that this measure gives for the items under it. If the
+// measure obeys the laws, that's their left-to-right fold.
 pub spec fn FingerTree.is_measured_by(self, measure: M) -> Bool { @top.is_measured_by(measure) }
 
 // Whether the test is false of the items before `at`, and true with one more, if there is one. A

@@ -100,9 +100,9 @@ inline fn Seam.size(self) -> Int { size_of(@left) + @between.size + size_of(@rig
 // One subtree whose children are all the entries.
 inline fn Seam.subtree(self, measure: M) -> Run<M> {
   if @between.is_empty() and @right is none and @left is some(run) and run.is_whole() { return run }
-  var summary = if @left is some(run) { run.summary } else { measure.identity() }
-  for child in @between { summary = measure.combine(summary, child.summary) }
-  if @right is some(run) { summary = measure.combine(summary, run.summary) }
+  var summary = if @left is some(run) { run.summary } else { measure.of_nothing() }
+  for child in @between { summary = measure.of_both(summary, child.summary) }
+  if @right is some(run) { summary = measure.of_both(summary, run.summary) }
   Run.of(@row(0, @size(), measure), summary)
 }
 

@@ -31,8 +31,8 @@ internal inline fn joint<M: Measure>(
   measure: M,
 ) -> Middle<M> {
   var summary = leaf.summary
-  if left is some(spine) { summary = measure.combine(spine.summary, summary) }
-  if right is some(spine) { summary = measure.combine(summary, spine.summary) }
+  if left is some(spine) { summary = measure.of_both(spine.summary, summary) }
+  if right is some(spine) { summary = measure.of_both(summary, spine.summary) }
   Frozen.of(Spine { summary, body: :joint(left, leaf, right) })
 }
 
@@ -51,9 +51,9 @@ internal inline fn Level.of(take middle: Middle<M>, measure: M) -> Level<M> {
 
 internal inline fn Level.into_middle(take self, measure: M) -> Middle<M> {
   if @is_empty() { return none }
-  var summary = if @front is some(run) { run.summary } else { measure.identity() }
-  if @middle is some(spine) { summary = measure.combine(summary, spine.summary) }
-  if @back is some(run) { summary = measure.combine(summary, run.summary) }
+  var summary = if @front is some(run) { run.summary } else { measure.of_nothing() }
+  if @middle is some(spine) { summary = measure.of_both(summary, spine.summary) }
+  if @back is some(run) { summary = measure.of_both(summary, run.summary) }
   Frozen.of(Spine { summary, body: :level(self) })
 }
 
@@ -135,7 +135,7 @@ internal spec fn items_of<M: Measure>(middle: Middle<M>) -> [M.Item] {
   }
 }
 
-// Whether every cached summary is the fold of its items.
+// Whether every cached summary is a summary of its items.
 internal spec fn Level.is_measured_by(self, measure: M) -> Bool {
   (@front?.is_measured_by(measure) else true)
     and is_measured_by(@middle, measure)
@@ -144,7 +144,7 @@ internal spec fn Level.is_measured_by(self, measure: M) -> Bool {
 
 internal spec fn is_measured_by<M: Measure>(middle: Middle<M>, measure: M) -> Bool {
   spine = middle else return true
-  identical(spine.summary, measure.fold(items_of(middle))) and match spine.body {
+  measure.summarizes(spine.summary, items_of(middle)) and match spine.body {
     :level(level) => level.is_measured_by(measure)
     :joint(left, leaf, right) => is_measured_by(left, measure)
       and leaf.is_measured_by(measure)

@@ -1,5 +1,7 @@
 // What a tree asks of its user, and what its summaries are supposed to be.
 
+part groupings
+
 // How to summarize a sequence of items. `combine` has to be associative, and `identity` has to
 // leave a summary as it is on either side. `combine` needn't be commutative.
 pub trait Measure {
@@ -70,19 +72,4 @@ pub proof fn fold_of_parts<M: Measure>(measure: M, left: [M.Item], right: [M.Ite
   )
 
   if right.size > 0 { fold_of_parts(measure, left, right[..right.size - 1]) }
-}
-
-// A running summary can take in one part and then the next, or both at once.
-pub proof fn run_over_parts<M: Measure>(
-  measure: M,
-  start: M.Summary,
-  left: [M.Item],
-  right: [M.Item],
-) {
-  claim if measure.is_lawful() {
-    identical(
-      measure.combine(start, measure.fold(left + right)),
-      measure.combine(measure.combine(start, measure.fold(left)), measure.fold(right)),
-    )
-  }
 }

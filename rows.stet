@@ -37,7 +37,7 @@ internal inline fn Row.blank(size: Int, is_leaf: Bool, measure: M) -> Row<M> {
     :rows(Place(size), [none; width])
   }
 
-  Row { links, summaries: [measure.identity(); width] }
+  Row { links, summaries: [measure.of_nothing(); width] }
 }
 
 internal inline fn Row.is_leaf(self) -> Bool { @links is :items(_, _) }
@@ -144,7 +144,7 @@ internal inline fn Row.fold(self, start: Int, end: Int, measure: M) -> M.Summary
 
   // A `for` loop would be vectorized, which is slower for so few.
   while at < end {
-    total = measure.combine(total, @summaries[at])
+    total = measure.of_both(total, @summaries[at])
     at += 1
   }
 
@@ -166,10 +166,10 @@ internal spec fn Row.items(self, start: Int, end: Int) -> [M.Item] {
   }
 }
 
-// Whether each of these entries' summaries, and each one below them, is the fold of its items.
+// Whether each of these entries' summaries, and each one below them, summarizes its items.
 internal spec fn Row.is_measured_by(self, start: Int, end: Int, measure: M) -> Bool {
   0 <= start <= end <= width and every at in start..end {
-    identical(@summaries[at], measure.fold(@items(at, at + 1)))
+    measure.summarizes(@summaries[at], @items(at, at + 1))
       and if @links is :rows(_, rows) and rows[at] is some(row) {
         row.is_measured_by(0, row.size(), measure)
       } else {

@@ -55,8 +55,8 @@ internal inline fn with_child<M: Measure>(
   at = if side is :front { run.start - 1 } else { run.end }
   run.row.edit_value(row => row.set_child(at, child.row, child.summary))
   match side {
-    :front => Run { ..run, summary: measure.combine(child.summary, run.summary), start: at }
-    :back => Run { ..run, summary: measure.combine(run.summary, child.summary), end: at + 1 }
+    :front => Run { ..run, summary: measure.of_both(child.summary, run.summary), start: at }
+    :back => Run { ..run, summary: measure.of_both(run.summary, child.summary), end: at + 1 }
   }
 }
 
@@ -82,9 +82,9 @@ internal fn Run.halves(self, side: Side, measure: M) -> (Run<M>?, Run<M>?) {
 
 internal spec fn Run.items(self) -> [M.Item] { @row.items(@start, @end) }
 
-// Whether the summary here, and each one below it, is the fold of its items.
+// Whether the summary here, and each one below it, summarizes its items.
 internal spec fn Run.is_measured_by(self, measure: M) -> Bool {
-  identical(@summary, measure.fold(@items())) and @row.is_measured_by(@start, @end, measure)
+  measure.summarizes(@summary, @items()) and @row.is_measured_by(@start, @end, measure)
 }
 
 internal spec fn Run.is_balanced(self, height: Int) -> Bool {

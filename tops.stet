@@ -12,8 +12,10 @@ import ./runs { Side }
 internal data Top<M: Measure> { front: End<M>, middle: Middle<M>, back: End<M> }
 
 internal inline fn Top.summary(self, measure: M) -> M.Summary {
-  spine = @middle else return measure.combine(@front.summary(measure), @back.summary(measure))
-  measure.combine(measure.combine(@front.summary(measure), spine.summary), @back.summary(measure))
+  claim if @is_measured_by(measure) { measure.summarizes(result, @items()) }
+
+  spine = @middle else return measure.of_both(@front.summary(measure), @back.summary(measure))
+  measure.of_both(measure.of_both(@front.summary(measure), spine.summary), @back.summary(measure))
 }
 
 internal inline fn Top.push(edit self, take item: M.Item, side: Side, measure: M) {
@@ -58,7 +60,7 @@ internal inline fn Top.split(
   measure: M,
   test: fn(M.Summary) -> Bool,
 ) -> (Top<M>, Top<M>) {
-  start = measure.identity()
+  start = measure.of_nothing()
   Top { front, middle, back } = take self
   var passed = front.summary(measure)
   if front is not :empty and (back is :empty or test(passed)) {
@@ -67,7 +69,7 @@ internal inline fn Top.split(
   }
 
   if middle is some(spine) {
-    after = measure.combine(passed, spine.summary)
+    after = measure.of_both(passed, spine.summary)
     if test(after) {
       cut = cut_spine(spine.value, 1, passed, measure, test)
 
@@ -125,7 +127,7 @@ inline fn push<M: Measure>(
   measure: M,
 ) {
   if near.size() == width { rebalance(edit near, edit middle, edit far, side, measure) }
-  summary = measure.of(item)
+  summary = measure.of_item(item)
   near.push(Frozen.of([item]), summary, side, measure)
 }
 

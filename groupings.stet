@@ -1,0 +1,146 @@
+// What can be said of a summary, whatever its measure does.
+//
+// A tree combines its items' summaries in order, but groups them as it likes. The proofs about
+// trees show only that, so they need no law, and never look inside a measure. What follows for a
+// measure that obeys the laws, or for a sum that may overflow, is worked out once, here.
+
+part of measures
+
+// Whether the measure gives this summary for these items, in order, under some grouping. Each call
+// that it takes has to return, so one that overflows gives no summary at all.
+pub spec fn Measure.summarizes(self, summary: Self.Summary, items: [Self.Item]) -> Bool {
+  opaque
+
+  any grouping: Grouping<Self> { grouping.gives(self, summary, items) }
+}
+
+// The package calls a measure through these three, so that its proofs can go by their claims. An
+// importer proves them again for its own measure, and would otherwise get lost in its arithmetic.
+
+internal inline fn Measure.of_nothing(self) -> Self.Summary {
+  claim @summarizes(result, []) by { by_grouping(self, Grouping<Self>.nothing(result)) }
+
+  @identity()
+}
+
+internal inline fn Measure.of_item(self, item: Self.Item) -> Self.Summary {
+  claim @summarizes(result, [item]) by { by_grouping(self, Grouping<Self>.item(result, item)) }
+
+  @of(item)
+}
+
+internal inline fn Measure.of_both(self, left: Self.Summary, right: Self.Summary) -> Self.Summary {
+  claim every first: Items<Self> {
+    every second: Items<Self> {
+      if @summarizes(left, first.all) and @summarizes(right, second.all) {
+        @summarizes(result, first.all + second.all)
+      }
+    }
+  } by {
+    summary_of_parts(self, left, right, result, first.all, second.all)
+  }
+
+  @combine(left, right)
+}
+
+// Any items at all. A tree can share its way to more of them than a List holds.
+internal spec data Items<M: Measure> { all: List<M.Item> }
+
+spec fn Measure.combines(
+  self,
+  left: Self.Summary,
+  right: Self.Summary,
+  both: Self.Summary,
+) -> Bool {
+  opaque
+
+  @combine(left, right) returns _ and identical(@combine(left, right), both)
+}
+
+// A record of the calls that gave a summary.
+spec type Grouping<M: Measure> =
+  | nothing(M.Summary)
+  | item(M.Summary, M.Item)
+  | pair(M.Summary, Grouping<M>, Grouping<M>)
+
+spec fn Grouping.gives(self, measure: M, summary: M.Summary, items: [M.Item]) -> Bool {
+  @is_made_by(measure) and identical(@summary(), summary) and identical(@items(), items)
+}
+
+spec fn Grouping.summary(self) -> M.Summary {
+  match self {
+    :nothing(summary) | :item(summary, _) | :pair(summary, _, _) => summary
+  }
+}
+
+spec fn Grouping.items(self) -> [M.Item] {
+  match self {
+    :nothing(_) => []
+    :item(_, item) => [item]
+    :pair(_, left, right) => left.items() + right.items()
+  }
+}
+
+spec fn Grouping.is_made_by(self, measure: M) -> Bool {
+  match self {
+    :nothing(summary) => measure.identity() returns _ and identical(measure.identity(), summary)
+    :item(summary, item) => measure.of(item) returns _ and identical(measure.of(item), summary)
+    :pair(summary, left, right) => left.is_made_by(measure)
+      and right.is_made_by(measure)
+      and measure.combines(left.summary(), right.summary(), summary)
+  }
+}
+
+proof fn by_grouping<M: Measure>(measure: M, grouping: Grouping<M>) {
+  require grouping.is_made_by(measure)
+  claim measure.summarizes(grouping.summary(), grouping.items())
+
+  prove grouping.gives(measure, grouping.summary(), grouping.items())
+}
+
+// Combining the summaries of two parts gives a summary of the whole.
+proof fn summary_of_parts<M: Measure>(
+  measure: M,
+  first: M.Summary,
+  second: M.Summary,
+  both: M.Summary,
+  left: [M.Item],
+  right: [M.Item],
+) {
+  require measure.summarizes(first, left), measure.summarizes(second, right)
+  require measure.combines(first, second, both)
+  claim measure.summarizes(both, left + right)
+
+  prove every a: Grouping<M> {
+    every b: Grouping<M> {
+      if a.gives(measure, first, left) and b.gives(measure, second, right) {
+        measure.summarizes(both, left + right)
+      }
+    }
+  } by {
+    by_grouping(measure, Grouping<M>.pair(both, a, b))
+  }
+}
+
+// If a measure obeys the laws, every grouping gives the left-to-right fold.
+pub proof fn Measure.gives_the_fold(self, summary: Self.Summary, items: [Self.Item]) {
+  require @is_lawful(), @summarizes(summary, items)
+  claim identical(summary, @fold(items))
+
+  prove every grouping: Grouping<Self> {
+    if grouping.gives(self, summary, items) { identical(summary, @fold(items)) }
+  } by {
+    grouping_is_fold(self, grouping)
+  }
+}
+
+proof fn grouping_is_fold<M: Measure>(measure: M, grouping: Grouping<M>) {
+  require measure.is_lawful(), grouping.is_made_by(measure)
+  claim identical(grouping.summary(), measure.fold(grouping.items()))
+
+  if grouping is :pair(_, left, right) {
+    grouping_is_fold(measure, left)
+    grouping_is_fold(measure, right)
+    fold_of_parts(measure, left.items(), right.items())
+  }
+}
