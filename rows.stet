@@ -4,6 +4,7 @@
 // children's summaries itself, which lets a search choose a child without reading the others.
 
 import ./measures { Measure }
+import ./nodes { Node, are_balanced, are_measured_by, items_in, items_of_parts }
 
 // The most entries that a row has. With a summary of one word or two, a row of 27 just fills one of
 // the allocator's sizes. Widths from 17 to 33 took about the same time.
@@ -31,6 +32,9 @@ internal type Links<M: Measure> =
 
 // A row whose entries are still to be set.
 internal inline fn Row.blank(size: Int, is_leaf: Bool, measure: M) -> Row<M> {
+  proved require 0 <= size <= width
+  claim result.size() == size and result.is_leaf() == is_leaf
+
   links: Links<M> = if is_leaf {
     :items(Place(size), [none; width])
   } else {
@@ -66,16 +70,29 @@ internal inline fn Row.prefetch_links(self, start: Int, end: Int) {
 }
 
 internal inline fn Row.held(self, at: Int) -> read Held<M> {
+  proved require 0 <= at < width and @nodes()[at].is_balanced(0)
+  claim identical(@nodes()[at].items(), [result[0]])
+
   :items(_, items) = @links else panic("the row is a leaf")
   items[at] else panic("the row has an item there")
 }
 
 internal inline fn Row.child(self, at: Int) -> read Frozen<Row<M>> {
+  proved require 0 <= at < width and @nodes()[at].children.size > 0
+  claim identical(@nodes()[at], result.as_node(@summaries[at]))
+
   :rows(_, rows) = @links else panic("the row isn't a leaf")
   rows[at] else panic("the row has a child there")
 }
 
 internal inline fn Row.set_item(edit self, at: Int, take item: Held<M>, take summary: M.Summary) {
+  proved require @is_leaf() and 0 <= at < width
+  claim @is_leaf() and @size() == old @size()
+  claim identical(
+    @nodes(),
+    (old self).nodes().with_item_at(at, Node<M> { summary, item: item[0], children: [] }),
+  )
+
   @summaries[at] = summary
   :items(_, items) = edit @links else panic("the row is a leaf")
   items[at] = item
@@ -87,6 +104,10 @@ internal inline fn Row.set_child(
   take row: Frozen<Row<M>>,
   take summary: M.Summary,
 ) {
+  proved require not @is_leaf() and 0 <= at < width
+  claim not @is_leaf() and @size() == max(old @size(), at + 1)
+  claim identical(@nodes(), (old self).nodes().with_item_at(at, row.as_node(summary)))
+
   @summaries[at] = summary
   :rows(size, rows) = edit @links else panic("the row isn't a leaf")
   rows[at] = row
@@ -94,12 +115,33 @@ internal inline fn Row.set_child(
 }
 
 internal inline fn Row.take_child(edit self, at: Int) -> Frozen<Row<M>> {
+  proved require 0 <= at < width and @nodes()[at].children.size > 0
+  claim identical((old self).nodes()[at], result.as_node(@summaries[at])) and @size() == old @size()
+  claim every other in 0..width {
+    other == at or identical(@nodes()[other], (old self).nodes()[other])
+  }
+
   :rows(_, rows) = edit @links else panic("the row isn't a leaf")
   rows[at].take() else panic("the row has a child there")
 }
 
 // Sets the entries, from `at` on, to those of `source` from `start` up to `end`.
 internal inline fn Row.set_all(edit self, at: Int, source: Row<M>, start: Int, end: Int) {
+  proved require @is_leaf() == source.is_leaf()
+  proved require 0 <= start <= end <= width and 0 <= at <= width - (end - start)
+  proved require every place in start..end { not source.nodes()[place].is_gap() }
+  claim @is_leaf() == old @is_leaf() and @size() == old @size()
+  claim every place in 0..width {
+    identical(
+      @nodes()[place],
+      if at <= place < at + end - start {
+        source.nodes()[place - at + start]
+      } else {
+        (old self).nodes()[place]
+      },
+    )
+  }
+
   match edit @links {
     :items(_, items) => {
       :items(_, from) = source.links else panic("both rows are leaves")
@@ -129,6 +171,23 @@ inline fn copy_entries<S: Owned + Copy, T: Owned + Copy>(
   from_links: [Frozen<T>?],
 ) {
   require summaries.size == links.size >= from_links.size, from_summaries.size == from_links.size
+  claim every at in 0..links.size {
+    identical(
+      summaries[at],
+      if at < from_links.size { from_summaries[at] } else { (old summaries)[at] },
+    )
+  }
+
+  claim every at in 0..links.size {
+    identical(
+      links[at],
+      if at < from_links.size and from_links[at] is not none {
+        from_links[at]
+      } else {
+        (old links)[at]
+      },
+    )
+  }
 
   for at, summary in from_summaries {
     summaries[at] = summary
@@ -140,10 +199,19 @@ inline fn copy_entries<S: Owned + Copy, T: Owned + Copy>(
 
 // The summary of the entries from `start` up to `end`, of which there's at least one.
 internal inline fn Row.fold(self, start: Int, end: Int, measure: M) -> M.Summary {
+  proved require 0 <= start < end <= width
+  claim if @is_measured_by(start, end, measure) { measure.summarizes(result, @items(start, end)) }
+
   var total = @summaries[start], at = start + 1
 
   // A `for` loop would be vectorized, which is slower for so few.
   while at < end {
+    invariant start < at <= end
+    invariant if @is_measured_by(start, end, measure) {
+      measure.summarizes(total, @items(start, at))
+    }
+
+    proof items_of_parts(@nodes(), start, at, at + 1)
     total = measure.of_both(total, @summaries[at])
     at += 1
   }
@@ -153,41 +221,52 @@ internal inline fn Row.fold(self, start: Int, end: Int, measure: M) -> M.Summary
 
 // The claims are written in terms of these definitions, which are never compiled.
 
-internal spec fn Row.items(self, start: Int, end: Int) -> [M.Item] {
-  if not 0 <= start <= end <= width { return [] }
+// The row's size. A definition can't call `size`, since code isn't known to return.
+internal spec fn Row.extent(self) -> Int {
   match @links {
-    :items(_, items) =>
-      items[start..end].flat_map(link => if link is some(item) { [item[0]] } else { [] })
-    :rows(_, rows) => rows[start..end].flat_map(link => if link is some(row) {
-      row.items(0, row.size())
-    } else {
-      []
-    })
+    :items(size, _) | :rows(size, _) => size
   }
 }
 
-// Whether each of these entries' summaries, and each one below them, summarizes its items.
-internal spec fn Row.is_measured_by(self, start: Int, end: Int, measure: M) -> Bool {
-  0 <= start <= end <= width and every at in start..end {
-    measure.summarizes(@summaries[at], @items(at, at + 1))
-      and if @links is :rows(_, rows) and rows[at] is some(row) {
-        row.is_measured_by(0, row.size(), measure)
-      } else {
-        true
-      }
-  }
+// What's in each of the row's places.
+internal spec fn Row.nodes(self) -> [Node<M>] {
+  opaque
+
+  claim result.size == width
+  claim every at in 0..width { identical(result[at], @node(at)) }
+
+  range_list(0, width).map(at => @node(at))
 }
 
-// Whether these entries are all there and have this height, and each row below them is at least
-// half full.
-internal spec fn Row.is_balanced(self, start: Int, end: Int, height: Int) -> Bool {
-  0 <= start < end <= @size() and every at in start..end {
-    match @links {
-      :items(_, items) => height == 0 and items[at] is not none
-      :rows(_, rows) => height > 0
-        and rows[at] is some(row)
-        and row.size() >= min_width
-        and row.is_balanced(0, row.size(), height - 1)
+internal spec fn Row.node(self, at: Int) -> Node<M> {
+  require 0 <= at < width
+
+  summary = @summaries[at]
+  match @links {
+    :items(_, items) if items[at] is some(item) => Node { summary, item: item[0], children: [] }
+    :rows(_, rows) if rows[at] is some(row) => Node {
+      summary,
+      item: none,
+      children: range_list(0, row.extent()).map(place => row.node(place)),
     }
+    else => Node { summary, item: none, children: [] }
   }
+}
+
+// The entry that has this row as its child.
+internal spec fn Row.as_node(self, summary: M.Summary) -> Node<M> {
+  Node { summary, item: none, children: @nodes()[..@extent()] }
+}
+
+internal spec fn Row.items(self, start: Int, end: Int) -> [M.Item] {
+  if 0 <= start <= end <= width { items_in(@nodes()[start..end]) } else { [] }
+}
+
+internal spec fn Row.is_measured_by(self, start: Int, end: Int, measure: M) -> Bool {
+  0 <= start <= end <= width and are_measured_by(@nodes()[start..end], measure)
+}
+
+// Whether there's at least one of these entries, and they're all there and have this height.
+internal spec fn Row.is_balanced(self, start: Int, end: Int, height: Int) -> Bool {
+  0 <= start < end <= @extent() and are_balanced(@nodes()[start..end], height)
 }
