@@ -1,7 +1,8 @@
 // Some neighboring entries of a shared row. Cutting a row gives two runs of it, and copies nothing.
 
 import ./measures { Measure }
-import ./rows { Place, Row, width }
+import ./nodes { height_is_logarithmic, items_of_parts }
+import ./rows { Place, Row, min_width, width }
 
 internal type Side = front | back
 
@@ -14,6 +15,15 @@ internal inline fn Run.of(take row: Frozen<Row<M>>, take summary: M.Summary) -> 
 
 // The row's entries from `start` up to `end`, if there are any.
 internal inline fn Run.between(row: Frozen<Row<M>>, start: Int, end: Int, measure: M) -> Run<M>? {
+  proved require 0 <= start <= end <= width
+  claim (result is none) == (start == end)
+  claim if result is some(run) {
+    identical(run.row, row) and run.start == start and run.end == end
+  }
+
+  claim identical(items_of_run(result), row.items(start, end))
+  claim if row.is_measured_by(start, end, measure) { run_is_measured_by(result, measure) }
+
   if start == end { return none }
   Run { summary: row.fold(start, end, measure), row, start: Place(start), end: Place(end) }
 }
@@ -28,9 +38,16 @@ internal inline fn Run.is_whole(self) -> Bool { @start == 0 and @end == @row.siz
 
 // The same entries in a row of their own, where there's room for more on this side.
 internal fn Run.moved(self, side: Side, measure: M) -> Run<M> {
+  proved require @is_balanced(@height())
+  claim if side is :front { result.end == width } else { result.start == 0 }
+  claim result.size() == @size() and result.is_balanced(@height())
+  claim identical(result.items(), @items())
+  claim if @is_measured_by(measure) { result.is_measured_by(measure) }
+
   start = if side is :front { width - @size() } else { 0 }
   var row = Row<M>.blank(start + @size(), @row.is_leaf(), measure)
   row.set_all(start, @row.value, @start, @end)
+  prove identical(row.nodes()[start..start + @size()], @row.nodes()[@start..@end])
   Run { summary: @summary, row: Frozen.of(row), start: Place(start), end: Place(start + @size()) }
 }
 
@@ -41,10 +58,23 @@ internal inline fn with_child<M: Measure>(
   side: Side,
   measure: M,
 ) -> Run<M> {
+  proved require child.is_subtree(child.height())
+  proved require run_is_balanced(digit, child.height() + 1) and size_of(digit) < width
+  claim result.is_balanced(child.height() + 1)
+  claim identical(result.items(), side.added(child.items(), items_of_run(digit)))
+  claim if run_is_measured_by(digit, measure) and child.is_measured_by(measure) {
+    result.is_measured_by(measure)
+  }
+
+  spec node = child.row.as_node(child.summary)
+  prove node.is_balanced(child.height() + 1) and identical(node.items(), child.items())
+  prove node.is_measured_by(measure) == child.is_measured_by(measure)
+
   var run = take digit else {
     at = if side is :front { width - 1 } else { 0 }
     var row = Row<M>.blank(at + 1, false, measure)
     row.set_child(at, child.row, child.summary)
+    prove identical(row.nodes()[at..at + 1], [node])
     return Run { summary: child.summary, row: Frozen.of(row), start: Place(at), end: Place(at + 1) }
   }
 
@@ -53,7 +83,14 @@ internal inline fn with_child<M: Measure>(
   }
 
   at = if side is :front { run.start - 1 } else { run.end }
+  spec others = run.row.nodes()[run.start..run.end]
   run.row.edit_value(row => row.set_child(at, child.row, child.summary))
+  prove if side is :front {
+    identical(run.row.nodes()[at..run.end], [node] + others)
+  } else {
+    identical(run.row.nodes()[run.start..at + 1], others + [node])
+  }
+
   match side {
     :front => Run { ..run, summary: measure.of_both(child.summary, run.summary), start: at }
     :back => Run { ..run, summary: measure.of_both(run.summary, child.summary), end: at + 1 }
@@ -63,9 +100,25 @@ internal inline fn with_child<M: Measure>(
 // The subtree on this side, and the rest of the run. The row lets go of the subtree, so that a
 // queue doesn't hold on to what has been popped.
 internal inline fn Run.pop_child(take self, side: Side, measure: M) -> (Run<M>, Run<M>?) {
+  proved require @is_balanced(@height()) and @height() > 0
+  claim result.0.is_subtree(@height() - 1) and run_is_balanced(result.1, @height())
+  claim identical(side.added(result.0.items(), items_of_run(result.1)), @items())
+  claim if @is_measured_by(measure) {
+    result.0.is_measured_by(measure) and run_is_measured_by(result.1, measure)
+  }
+
   at = if side is :front { @start } else { @end - 1 }
+  spec nodes = @row.nodes()
+  spec (start, end) = if side is :front { (at + 1, Int(@end)) } else { (Int(@start), Int(at)) }
+  prove nodes[at].is_balanced(@height())
+  prove if @is_measured_by(measure) { nodes[at].is_measured_by(measure) }
+  prove identical(side.added(nodes[at].items(), @row.items(start, end)), @items()) by {
+    items_of_parts(nodes, @start, if side is :front { start } else { end }, @end)
+  }
+
   if @size() == 1 { return (Run.of(@row.child(at), @summary), none) }
   child = Run.of(@row.edit_value(row => row.take_child(at)), @row.summaries[at])
+  prove identical(@row.nodes()[start..end], nodes[start..end])
   match side {
     :front => (child, Run.between(@row, at + 1, @end, measure))
     :back => (child, Run.between(@row, @start, at, measure))
@@ -74,11 +127,25 @@ internal inline fn Run.pop_child(take self, side: Side, measure: M) -> (Run<M>, 
 
 // The first half of the run and the second. The one on this side has any entry that's left over.
 internal fn Run.halves(self, side: Side, measure: M) -> (Run<M>?, Run<M>?) {
+  proved require @is_balanced(0) and @size() > 1
+  claim result.0 is not none and result.1 is not none
+  claim run_is_balanced(result.0, 0) and run_is_balanced(result.1, 0)
+  claim identical(items_of_run(result.0) + items_of_run(result.1), @items())
+  claim if @is_measured_by(measure) {
+    run_is_measured_by(result.0, measure) and run_is_measured_by(result.1, measure)
+  }
+
   at = @start + (@size() + Int(side is :front)) / 2
+  proof items_of_parts(@row.nodes(), @start, at, @end)
   (Run.between(@row, @start, at, measure), Run.between(@row, at, @end, measure))
 }
 
 // The claims are written in terms of these definitions, which are never compiled.
+
+// `items`, with `outer` on this side of them.
+internal spec fn Side.added<T: Exact>(self, outer: [T], items: [T]) -> [T] {
+  if self is :front { outer + items } else { items + outer }
+}
 
 internal spec fn Run.items(self) -> [M.Item] { @row.items(@start, @end) }
 
@@ -87,6 +154,42 @@ internal spec fn Run.is_measured_by(self, measure: M) -> Bool {
   measure.summarizes(@summary, @items()) and @row.is_measured_by(@start, @end, measure)
 }
 
+// Whether its entries all have this height.
 internal spec fn Run.is_balanced(self, height: Int) -> Bool {
+  claim if result { height == @height() and @items().size > 0 } by {
+    height_is_logarithmic(@row.nodes()[@start], height)
+    items_of_parts(@row.nodes(), @start, @start + 1, @end)
+  }
+
+  claim if result { (@row.links is :items(_, _)) == (height == 0) } by {
+    prove @row.nodes()[@start].is_balanced(height)
+  }
+
   @row.is_balanced(@start, @end, height)
+}
+
+// Whether it also has the whole of a row that's full enough to be another's child.
+internal spec fn Run.is_subtree(self, height: Int) -> Bool {
+  @is_balanced(height) and @start == 0 and @end == @row.extent() and @end >= min_width
+}
+
+// The height of its first entry.
+internal spec fn Run.height(self) -> Int {
+  opaque
+
+  claim result >= 0
+
+  @row.nodes().get(@start)?.height() else 0
+}
+
+// The same three for a run that may be missing.
+
+internal spec fn items_of_run<M: Measure>(run: Run<M>?) -> [M.Item] { run?.items() else [] }
+
+internal spec fn run_is_measured_by<M: Measure>(run: Run<M>?, measure: M) -> Bool {
+  run?.is_measured_by(measure) else true
+}
+
+internal spec fn run_is_balanced<M: Measure>(run: Run<M>?, height: Int) -> Bool {
+  run?.is_balanced(height) else true
 }
