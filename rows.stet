@@ -270,3 +270,11 @@ internal spec fn Row.is_measured_by(self, start: Int, end: Int, measure: M) -> B
 internal spec fn Row.is_balanced(self, start: Int, end: Int, height: Int) -> Bool {
   0 <= start < end <= @extent() and are_balanced(@nodes()[start..end], height)
 }
+
+internal proof fn Row.entry_is_measured(self, start: Int, at: Int, end: Int, measure: M) {
+  require 0 <= start <= at < end <= width
+  claim identical(@items(at, at + 1), @nodes()[at].items())
+  claim if @is_measured_by(start, end, measure) {
+    @nodes()[at].is_measured_by(measure) and measure.summarizes(@summaries[at], @items(at, at + 1))
+  }
+}

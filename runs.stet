@@ -1,7 +1,7 @@
 // Some neighboring entries of a shared row. Cutting a row gives two runs of it, and copies nothing.
 
 import ./measures { Measure }
-import ./nodes { height_is_logarithmic, items_of_parts }
+import ./nodes { Node, height_is_logarithmic, items_of_parts }
 import ./rows { Place, Row, min_width, width }
 
 internal type Side = front | back
@@ -110,11 +110,8 @@ internal inline fn Run.pop_child(take self, side: Side, measure: M) -> (Run<M>, 
   at = if side is :front { @start } else { @end - 1 }
   spec nodes = @row.nodes()
   spec (start, end) = if side is :front { (at + 1, Int(@end)) } else { (Int(@start), Int(at)) }
-  prove nodes[at].is_balanced(@height())
+  proof @outermost_entry(side)
   prove if @is_measured_by(measure) { nodes[at].is_measured_by(measure) }
-  prove identical(side.added(nodes[at].items(), @row.items(start, end)), @items()) by {
-    items_of_parts(nodes, @start, if side is :front { start } else { end }, @end)
-  }
 
   if @size() == 1 { return (Run.of(@row.child(at), @summary), none) }
   child = Run.of(@row.edit_value(row => row.take_child(at)), @row.summaries[at])
@@ -145,6 +142,14 @@ internal fn Run.halves(self, side: Side, measure: M) -> (Run<M>?, Run<M>?) {
 // `items`, with `outer` on this side of them.
 internal spec fn Side.added<T: Exact>(self, outer: [T], items: [T]) -> [T] {
   if self is :front { outer + items } else { items + outer }
+}
+
+internal spec fn Side.end_of<T: Exact>(self, items: [T]) -> T? {
+  if self is :front { items.first() } else { items.last() }
+}
+
+internal spec fn Run.nodes(self) -> [Node<M>] {
+  if 0 <= @start <= @end <= width { @row.nodes()[@start..@end] } else { [] }
 }
 
 internal spec fn Run.items(self) -> [M.Item] { @row.items(@start, @end) }
@@ -192,4 +197,20 @@ internal spec fn run_is_measured_by<M: Measure>(run: Run<M>?, measure: M) -> Boo
 
 internal spec fn run_is_balanced<M: Measure>(run: Run<M>?, height: Int) -> Bool {
   run?.is_balanced(height) else true
+}
+
+// A run's items are those of its entry on this side, and those of the rest.
+internal proof fn Run.outermost_entry(self, side: Side) {
+  spec node = @row.nodes()[if side is :front { Int(@start) } else { @end - 1 }]
+  spec rest = if side is :front {
+    @row.items(@start + 1, @end)
+  } else {
+    @row.items(@start, @end - 1)
+  }
+
+  require @is_balanced(@height())
+
+  claim node.is_balanced(@height()) and identical(side.added(node.items(), rest), @items())
+
+  items_of_parts(@row.nodes(), @start, if side is :front { @start + 1 } else { @end - 1 }, @end)
 }
