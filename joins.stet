@@ -3,11 +3,9 @@
 
 import ./levels { Level, Middle, is_joint, joint, pushed }
 import ./measures { Measure }
-import ./rows { Row, min_width, width }
-import ./runs { Run, size_of }
-
-// The entries where two levels meet: those of two runs, with up to three subtrees between them.
-data Seam<M: Measure> { left: Run<M>?, between: List<Run<M>>, right: Run<M>? }
+import ./rows { min_width, width }
+import ./runs { Run }
+import ./seams { Seam }
 
 // `left`'s entries, then the subtrees in `between`, and then `right`'s. There's at least one.
 internal fn join_levels<M: Measure>(
@@ -93,51 +91,4 @@ internal fn join_parts<M: Measure>(
   measure: M,
 ) -> Level<M> {
   join_levels(Level.of(left, measure), [leaf], Level.of(right, measure), measure)
-}
-
-inline fn Seam.size(self) -> Int { size_of(@left) + @between.size + size_of(@right) }
-
-// One subtree whose children are all the entries.
-inline fn Seam.subtree(self, measure: M) -> Run<M> {
-  if @between.is_empty() and @right is none and @left is some(run) and run.is_whole() { return run }
-  var summary = if @left is some(run) { run.summary } else { measure.of_nothing() }
-  for child in @between { summary = measure.of_both(summary, child.summary) }
-  if @right is some(run) { summary = measure.of_both(summary, run.summary) }
-  Run.of(@row(0, @size(), measure), summary)
-}
-
-// As few subtrees as will hold the entries, which share them evenly.
-fn Seam.subtrees(self, measure: M) -> List<Run<M>> {
-  size = @size()
-  count = size.ceil_div(width)
-  List.filled_by(count, number => {
-    row = @row(size * number / count, size * (number + 1) / count, measure)
-    Run.of(row, row.fold(0, row.size(), measure))
-  })
-}
-
-// A row of the entries from `start` up to `end`.
-fn Seam.row(self, start: Int, end: Int, measure: M) -> Frozen<Row<M>> {
-  is_leaf =
-    @between.is_empty() and (@left else @right else panic("the seam isn't empty")).row.is_leaf()
-  var row = Row<M>.blank(end - start, is_leaf, measure), at = -start
-  if @left is some(run) { at = copy_overlap(edit row, run, at) }
-  for child in @between {
-    if 0 <= at < end - start { row.set_child(at, child.row, child.summary) }
-    at += 1
-  }
-
-  if @right is some(run) { _ = copy_overlap(edit row, run, at) }
-  Frozen.of(row)
-}
-
-// Lays the run over the row, starting at `at`, which may be outside it.
-// Copies what overlaps, and returns the place after the run.
-inline fn copy_overlap<M: Measure>(edit row: Row<M>, run: Run<M>, at: Int) -> Int {
-  (first, last) = (max(at, 0), min(at + run.size(), Int(row.size())))
-  if first < last {
-    row.set_all(first, run.row.value, run.start + first - at, run.start + last - at)
-  }
-
-  at + run.size()
 }
