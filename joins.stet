@@ -1,11 +1,13 @@
 // Concatenates two trees. At each level, the two ends that meet are copied into new rows, which go
 // between the two middles. So joining the halves of a cut makes one row for each that was cut.
 
-import ./levels { Level, Middle, is_joint, joint, pushed }
+import ./levels {
+  Level, Middle, can_be_joint, is_balanced, is_joint, is_measured_by, items_of, joint, pushed,
+}
 import ./measures { Measure }
 import ./rows { min_width, width }
 import ./runs { Run }
-import ./seams { Seam }
+import ./seams { Seam, all_are_measured_by, are_subtrees, items_of_all }
 
 // `left`'s entries, then the subtrees in `between`, and then `right`'s. There's at least one.
 internal fn join_levels<M: Measure>(
@@ -14,10 +16,27 @@ internal fn join_levels<M: Measure>(
   take right: Level<M>,
   measure: M,
 ) -> Level<M> {
+  spec height = old (if between.is_empty() { right.height() } else { between[0].height() + 1 })
+
+  proved require between.size > 0
+    or (not (left.is_empty() or right.is_empty())
+      and (left.back is not none or left.middle is none))
+  proved require left.is_balanced(height)
+    and are_subtrees(between, height - 1)
+    and right.is_balanced(height)
+  claim result.is_balanced(height) and not result.is_empty()
+  claim identical(result.items(), left.items() + items_of_all(between) + right.items())
+  claim if left.is_measured_by(measure)
+      and all_are_measured_by(between, measure)
+      and right.is_measured_by(measure) {
+    result.is_measured_by(measure)
+  }
+
   // A level's only run always joins the seam.
   if left.middle is none and left.back is none { left.back = left.front.take() }
   if right.middle is none and right.front is none { right.front = right.back.take() }
   var seam = Seam { left: left.back, between, right: right.front }
+  prove seam.is_balanced(height)
   size = seam.size()
   if size > width {
     middle = join_middles(left.middle, seam.subtrees(measure), right.middle, measure)
@@ -59,13 +78,36 @@ inline fn join_middles<M: Measure>(
   take right: Middle<M>,
   measure: M,
 ) -> Middle<M> {
+  spec height = old (between.first()?.height() else 0) + 1
+
+  proved require between.size > 0 and are_subtrees(between, height - 1)
+  proved require is_balanced(left, height) and is_balanced(right, height)
+  claim result is not none and is_balanced(result, height)
+  claim identical(items_of(result), items_of(left) + items_of_all(between) + items_of(right))
+  claim if is_measured_by(left, measure)
+      and all_are_measured_by(between, measure)
+      and is_measured_by(right, measure) {
+    is_measured_by(result, measure)
+  }
+
   if not between[0].row.is_leaf() {
     return join_levels(Level.of(left, measure), between, Level.of(right, measure), measure)
       .into_middle(measure)
   }
 
   last = between.pop() else panic("there's a subtree between them")
-  for leaf in take between { left = pushed(left, leaf, :back, measure) }
+  spec leaves = between
+  prove identical(old between, leaves + [last])
+  for _at, leaf in take between {
+    invariant is_balanced(left, 1)
+    invariant identical(items_of(left), items_of(old left) + items_of_all(leaves[.._at]))
+    invariant if is_measured_by(old left, measure) and all_are_measured_by(leaves, measure) {
+      is_measured_by(left, measure)
+    }
+
+    left = pushed(left, leaf, :back, measure)
+  }
+
   joint_of(left, last, right, measure)
 }
 
@@ -75,11 +117,25 @@ inline fn joint_of<M: Measure>(
   take right: Middle<M>,
   measure: M,
 ) -> Middle<M> {
+  proved require is_balanced(left, 1) and leaf.is_subtree(0) and is_balanced(right, 1)
+  claim result is not none and is_balanced(result, 1)
+  claim identical(items_of(result), items_of(left) + leaf.items() + items_of(right))
+  claim if is_measured_by(left, measure)
+      and leaf.is_measured_by(measure)
+      and is_measured_by(right, measure) {
+    is_measured_by(result, measure)
+  }
+
   joint(joined(left, measure), leaf, joined(right, measure), measure)
 }
 
 // The same entries, in a middle that isn't a joint.
 inline fn joined<M: Measure>(take middle: Middle<M>, measure: M) -> Middle<M> {
+  proved require is_balanced(middle, 1)
+  claim is_balanced(result, 1) and not is_joint(result)
+  claim identical(items_of(result), items_of(middle))
+  claim if is_measured_by(middle, measure) { is_measured_by(result, measure) }
+
   if is_joint(middle) { Level.of(middle, measure).into_middle(measure) } else { middle }
 }
 
@@ -90,5 +146,14 @@ internal fn join_parts<M: Measure>(
   take right: Middle<M>,
   measure: M,
 ) -> Level<M> {
+  proved require can_be_joint(left, leaf, right)
+  claim result.is_balanced(1) and not result.is_empty()
+  claim identical(result.items(), items_of(left) + leaf.items() + items_of(right))
+  claim if is_measured_by(left, measure)
+      and leaf.is_measured_by(measure)
+      and is_measured_by(right, measure) {
+    result.is_measured_by(measure)
+  }
+
   join_levels(Level.of(left, measure), [leaf], Level.of(right, measure), measure)
 }

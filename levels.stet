@@ -8,7 +8,7 @@
 import ./joins { join_parts }
 import ./measures { Measure }
 import ./rows { width }
-import ./runs { Run, Side, with_child }
+import ./runs { Run, Side, items_of_run, run_is_balanced, run_is_measured_by, with_child }
 
 internal data Level<M: Measure> { front: Run<M>?, middle: Middle<M>, back: Run<M>? }
 
@@ -30,6 +30,15 @@ internal inline fn joint<M: Measure>(
   take right: Middle<M>,
   measure: M,
 ) -> Middle<M> {
+  proved require can_be_joint(left, leaf, right)
+  claim result is not none and is_balanced(result, 1)
+  claim identical(items_of(result), items_of(left) + leaf.items() + items_of(right))
+  claim if is_measured_by(left, measure)
+      and leaf.is_measured_by(measure)
+      and is_measured_by(right, measure) {
+    is_measured_by(result, measure)
+  }
+
   var summary = leaf.summary
   if left is some(spine) { summary = measure.of_both(spine.summary, summary) }
   if right is some(spine) { summary = measure.of_both(summary, spine.summary) }
@@ -41,6 +50,11 @@ internal inline fn is_joint<M: Measure>(middle: Middle<M>) -> Bool {
 }
 
 internal inline fn Level.of(take middle: Middle<M>, measure: M) -> Level<M> {
+  proved require is_balanced(middle, height_of(middle))
+  claim result.is_balanced(height_of(middle)) and result.is_empty() == (middle is none)
+  claim identical(result.items(), items_of(middle))
+  claim if is_measured_by(middle, measure) { result.is_measured_by(measure) }
+
   spine = take middle else return Level { front: none, middle: none, back: none }
   match spine.into_owned().body {
     :level(level) => level
@@ -50,6 +64,11 @@ internal inline fn Level.of(take middle: Middle<M>, measure: M) -> Level<M> {
 }
 
 internal inline fn Level.into_middle(take self, measure: M) -> Middle<M> {
+  claim (result is none) == @is_empty() and not is_joint(result)
+  claim if @is_balanced(@height()) and @height() > 0 { is_balanced(result, @height()) }
+  claim identical(items_of(result), @items())
+  claim if @is_measured_by(measure) { is_measured_by(result, measure) }
+
   if @is_empty() { return none }
   var summary = if @front is some(run) { run.summary } else { measure.of_nothing() }
   if @middle is some(spine) { summary = measure.of_both(summary, spine.summary) }
@@ -65,6 +84,13 @@ internal inline fn Level.is_empty(self) -> Bool {
 // back. So each level is visited at most half as often as the one above, and pushes and pops take
 // constant time on average.
 internal inline fn Level.push(edit self, take child: Run<M>, side: Side, measure: M) {
+  proved require child.is_subtree(child.height()) and @is_balanced(child.height() + 1)
+  claim @is_balanced(child.height() + 1) and not @is_empty()
+  claim identical(@items(), side.added(child.items(), (old self).items()))
+  claim if (old self).is_measured_by(measure) and child.is_measured_by(measure) {
+    @is_measured_by(measure)
+  }
+
   edit near = if side is :front { @front } else { @back }
   if near is some(run) and run.size() == width {
     // allow(may-not-terminate): each call goes down a level, and the depth is logarithmic.
@@ -80,17 +106,33 @@ internal fn pushed<M: Measure>(
   side: Side,
   measure: M,
 ) -> Middle<M> {
+  proved require child.is_subtree(child.height()) and is_balanced(middle, child.height() + 1)
+  claim is_balanced(result, child.height() + 1)
+  claim identical(items_of(result), side.added(child.items(), items_of(middle)))
+  claim if is_measured_by(middle, measure) and child.is_measured_by(measure) {
+    is_measured_by(result, measure)
+  }
+
   var level = Level.of(middle, measure)
   level.push(child, side, measure)
   level.into_middle(measure)
 }
 
-// The subtree on this side, if there is one, and the rest of the middle.
+// The subtree on this side, and the rest of the middle.
 internal fn popped<M: Measure>(
   take middle: Middle<M>,
   side: Side,
   measure: M,
 ) -> (Run<M>?, Middle<M>) {
+  spec height = old height_of(middle)
+
+  proved require middle is not none and is_balanced(middle, height)
+  claim result.0 is some(child) and child.is_subtree(height - 1) and is_balanced(result.1, height)
+  claim identical(side.added(items_of_run(result.0), items_of(result.1)), items_of(middle))
+  claim if is_measured_by(middle, measure) {
+    run_is_measured_by(result.0, measure) and is_measured_by(result.1, measure)
+  }
+
   var level = Level.of(middle, measure)
   level.refill(side, measure)
 
@@ -115,6 +157,18 @@ internal fn popped<M: Measure>(
 
 // If this side is empty, fills it from the middle.
 internal inline fn Level.refill(edit self, side: Side, measure: M) {
+  spec before = old self
+
+  proved require @is_balanced(@height())
+  claim @is_balanced(before.height()) and @is_empty() == before.is_empty()
+  claim (if side is :front { @front } else { @back }) is not none or @middle is none
+  claim if before.middle is not none {
+    (if side is :front { @front } else { @back }) is not none
+  }
+
+  claim identical(@items(), before.items())
+  claim if before.is_measured_by(measure) { @is_measured_by(measure) }
+
   edit near = if side is :front { @front } else { @back }
 
   // allow(may-not-terminate): each call goes down a level, and the depth is logarithmic.
@@ -124,7 +178,7 @@ internal inline fn Level.refill(edit self, side: Side, measure: M) {
 // The claims are written in terms of these definitions, which are never compiled.
 
 internal spec fn Level.items(self) -> [M.Item] {
-  (@front?.items() else []) + items_of(@middle) + (@back?.items() else [])
+  items_of_run(@front) + items_of(@middle) + items_of_run(@back)
 }
 
 internal spec fn items_of<M: Measure>(middle: Middle<M>) -> [M.Item] {
@@ -137,9 +191,9 @@ internal spec fn items_of<M: Measure>(middle: Middle<M>) -> [M.Item] {
 
 // Whether every cached summary is a summary of its items.
 internal spec fn Level.is_measured_by(self, measure: M) -> Bool {
-  (@front?.is_measured_by(measure) else true)
+  run_is_measured_by(@front, measure)
     and is_measured_by(@middle, measure)
-    and (@back?.is_measured_by(measure) else true)
+    and run_is_measured_by(@back, measure)
 }
 
 internal spec fn is_measured_by<M: Measure>(middle: Middle<M>, measure: M) -> Bool {
@@ -155,22 +209,38 @@ internal spec fn is_measured_by<M: Measure>(middle: Middle<M>, measure: M) -> Bo
 // Whether this level's entries have this height, each level's are one taller than the last's, and
 // no middle is kept with nothing in it.
 internal spec fn Level.is_balanced(self, height: Int) -> Bool {
-  (@front?.is_balanced(height) else true)
+  run_is_balanced(@front, height)
     and is_balanced(@middle, height + 1)
-    and (@back?.is_balanced(height) else true)
+    and run_is_balanced(@back, height)
 }
 
 internal spec fn is_balanced<M: Measure>(middle: Middle<M>, height: Int) -> Bool {
+  claim if result and middle is not none {
+    height == height_of(middle) > 0 and items_of(middle).size > 0
+  }
+
   spine = middle else return true
   match spine.body {
-    :level(level) => not level.is_empty() and level.is_balanced(height)
-    :joint(left, leaf, right) => height == 1
-      and leaf.is_whole()
-      and leaf.is_balanced(0)
-      and is_balanced(left, 1)
-      and is_balanced(right, 1)
-      and not (is_joint(left) or is_joint(right))
+    :level(level) => height > 0 and not level.is_empty() and level.is_balanced(height)
+    :joint(left, leaf, right) => height == 1 and can_be_joint(left, leaf, right)
   }
+}
+
+internal spec fn can_be_joint<M: Measure>(left: Middle<M>, leaf: Run<M>, right: Middle<M>) -> Bool {
+  leaf.is_subtree(0)
+    and is_balanced(left, 1)
+    and is_balanced(right, 1)
+    and not (is_joint(left) or is_joint(right))
+}
+
+// The height of its entries, or 0 if there are none.
+internal spec fn Level.height(self) -> Int {
+  if (@front else @back) is some(run) { run.height() } else { max(height_of(@middle) - 1, 0) }
+}
+
+internal spec fn height_of<M: Measure>(middle: Middle<M>) -> Int {
+  spine = middle else return 0
+  if spine.body is :level(level) { level.height() } else { 1 }
 }
 
 internal spec fn depth_of<M: Measure>(middle: Middle<M>) -> Int {
