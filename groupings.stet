@@ -14,8 +14,21 @@ pub spec fn Measure.summarizes(self, summary: Self.Summary, items: [Self.Item]) 
   any grouping: Grouping<Self> { grouping.gives(self, summary, items) }
 }
 
-// The package calls a measure through these three, so that its proofs can go by their claims. An
-// importer proves them again for its own measure, and would otherwise get lost in its arithmetic.
+// Whether the test gives this answer for a summary of these items.
+pub spec fn Measure.gets_answer(
+  self,
+  items: [Self.Item],
+  test: fn(Self.Summary) -> Bool,
+  answer: Bool,
+) -> Bool {
+  opaque
+
+  any summary: Self.Summary { @summarizes(summary, items) and test(summary) == answer }
+}
+
+// The package calls a measure and a test through these four, so that its proofs can go by their
+// claims. An importer proves it all again for its own measure, and would otherwise get lost in that
+// one's arithmetic.
 
 internal inline fn Measure.of_nothing(self) -> Self.Summary {
   claim @summarizes(result, []) by { by_grouping(self, Grouping<Self>.nothing(result)) }
@@ -41,6 +54,18 @@ internal inline fn Measure.of_both(self, left: Self.Summary, right: Self.Summary
   }
 
   @combine(left, right)
+}
+
+internal inline fn Measure.passes(
+  self,
+  summary: Self.Summary,
+  test: fn(Self.Summary) -> Bool,
+) -> Bool {
+  claim every items: Items<Self> {
+    if @summarizes(summary, items.all) { @gets_answer(items.all, test, result) }
+  }
+
+  test(summary)
 }
 
 // Any items at all. A tree can share its way to more of them than a List holds.

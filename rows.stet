@@ -4,7 +4,9 @@
 // children's summaries itself, which lets a search choose a child without reading the others.
 
 import ./measures { Measure }
-import ./nodes { Node, are_balanced, are_measured_by, items_in, items_of_parts }
+import ./nodes {
+  Node, are_balanced, are_measured_by, height_is_logarithmic, items_in, items_of_parts,
+}
 
 // The most entries that a row has. With a summary of one word or two, a row of 27 just fills one of
 // the allocator's sizes. Widths from 17 to 33 took about the same time.
@@ -268,7 +270,24 @@ internal spec fn Row.is_measured_by(self, start: Int, end: Int, measure: M) -> B
 
 // Whether there's at least one of these entries, and they're all there and have this height.
 internal spec fn Row.is_balanced(self, start: Int, end: Int, height: Int) -> Bool {
+  claim if result { height == @height_at(start) and @items(start, end).size > 0 } by {
+    height_is_logarithmic(@nodes()[start], height)
+    items_of_parts(@nodes(), start, start + 1, end)
+  }
+
+  claim if result { (@links is :items(_, _)) == (height == 0) } by {
+    prove @nodes()[start].is_balanced(height)
+  }
+
   0 <= start < end <= @extent() and are_balanced(@nodes()[start..end], height)
+}
+
+internal spec fn Row.height_at(self, at: Int) -> Int {
+  opaque
+
+  claim result >= 0
+
+  @nodes().get(at)?.height() else 0
 }
 
 internal proof fn Row.entry_is_measured(self, start: Int, at: Int, end: Int, measure: M) {

@@ -1,7 +1,7 @@
 // Some neighboring entries of a shared row. Cutting a row gives two runs of it, and copies nothing.
 
 import ./measures { Measure }
-import ./nodes { Node, height_is_logarithmic, items_of_parts }
+import ./nodes { Node, items_of_parts }
 import ./rows { Place, Row, min_width, width }
 
 internal type Side = front | back
@@ -161,15 +161,6 @@ internal spec fn Run.is_measured_by(self, measure: M) -> Bool {
 
 // Whether its entries all have this height.
 internal spec fn Run.is_balanced(self, height: Int) -> Bool {
-  claim if result { height == @height() and @items().size > 0 } by {
-    height_is_logarithmic(@row.nodes()[@start], height)
-    items_of_parts(@row.nodes(), @start, @start + 1, @end)
-  }
-
-  claim if result { (@row.links is :items(_, _)) == (height == 0) } by {
-    prove @row.nodes()[@start].is_balanced(height)
-  }
-
   @row.is_balanced(@start, @end, height)
 }
 
@@ -179,13 +170,7 @@ internal spec fn Run.is_subtree(self, height: Int) -> Bool {
 }
 
 // The height of its first entry.
-internal spec fn Run.height(self) -> Int {
-  opaque
-
-  claim result >= 0
-
-  @row.nodes().get(@start)?.height() else 0
-}
+internal spec fn Run.height(self) -> Int { @row.height_at(@start) }
 
 // The same three for a run that may be missing.
 

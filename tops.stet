@@ -71,7 +71,7 @@ internal inline fn Top.split(
   if middle is some(spine) {
     after = measure.of_both(passed, spine.summary)
     if test(after) {
-      cut = cut_spine(spine.value, 1, passed, measure, test)
+      cut = cut_spine(spine.value, false, passed, measure, test)
 
       // The caller will want the item that's found, and a concatenation will want the others.
       cut.child.prefetch_links(0, cut.child.size())
