@@ -302,6 +302,8 @@ internal inline fn End.pop(edit self, side: Side, measure: M) -> M.Item? {
 // The claims are written in terms of these definitions, which are never compiled.
 
 internal spec fn End.items(self, side: Side) -> [M.Item] {
+  claim if @is_balanced() { result.is_empty() == (self is :empty) }
+
   match self {
     :empty => []
     :run(run, _) => run.items()

@@ -16,11 +16,10 @@ internal fn join_levels<M: Measure>(
   take right: Level<M>,
   measure: M,
 ) -> Level<M> {
-  spec height = old (if between.is_empty() { right.height() } else { between[0].height() + 1 })
+  spec height = old (if between.is_empty() { left.height() } else { between[0].height() + 1 })
 
   proved require between.size > 0
-    or (not (left.is_empty() or right.is_empty())
-      and (left.back is not none or left.middle is none))
+    or (not left.is_empty() and (left.back is not none or left.middle is none))
   proved require left.is_balanced(height)
     and are_subtrees(between, height - 1)
     and right.is_balanced(height)

@@ -52,6 +52,29 @@ internal spec fn cuts_at<M: Measure>(
     and is_true_by(left + right.first_items(1), left + right, start, measure, test)
 }
 
+// What the cut of a part says of a whole tree, which has `earlier` and `later` items too.
+internal proof fn cut_of_whole<M: Measure>(
+  earlier: [M.Item],
+  left: [M.Item],
+  right: [M.Item],
+  later: [M.Item],
+  start: M.Summary,
+  measure: M,
+  test: fn(M.Summary) -> Bool,
+) {
+  require measure.summarizes(start, earlier) and right.size > 0
+  require cuts_at(left, right, start, measure, test)
+  claim if measure.gets_answer(earlier, test, false) {
+    measure.gets_answer(earlier + left, test, false)
+  }
+
+  claim if measure.gets_answer(earlier + left + right, test, true) {
+    measure.gets_answer(earlier + left + (right + later).first_items(1), test, true)
+  }
+
+  prove identical((right + later).first_items(1), right.first_items(1))
+}
+
 // Whether `end` is the running summary once these items have been passed.
 spec fn runs_on<M: Measure>(start: M.Summary, items: [M.Item], end: M.Summary, measure: M) -> Bool {
   every earlier: Items<M> {

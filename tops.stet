@@ -1,12 +1,13 @@
 // The top level of a tree, whose ends hold items and not subtrees.
 
-import ./cuts { RowCut, cut_end, cut_row, cut_spine }
+import ./cuts { cut_end, cut_row, cut_spine }
 import ./ends { End, few, leaf_of }
 import ./joins { join_levels }
 import ./levels { Level, Middle, depth_of, is_balanced, is_measured_by, items_of, popped, pushed }
 import ./measures { Measure }
 import ./rows { width }
-import ./runs { Side }
+import ./runs { Side, items_of_run }
+import ./searches { cut_of_whole }
 
 // Unless the middle is empty, both ends have items, so the first and the last are always in reach.
 internal data Top<M: Measure> { front: End<M>, middle: Middle<M>, back: End<M> }
@@ -19,6 +20,10 @@ internal inline fn Top.summary(self, measure: M) -> M.Summary {
 }
 
 internal inline fn Top.push(edit self, take item: M.Item, side: Side, measure: M) {
+  proved require @is_balanced()
+  claim @is_balanced() and identical(@items(), side.added([item], (old self).items()))
+  claim if (old self).is_measured_by(measure) { @is_measured_by(measure) }
+
   match side {
     :front => push(edit @front, edit @middle, edit @back, item, side, measure)
     :back => push(edit @back, edit @middle, edit @front, item, side, measure)
@@ -26,6 +31,10 @@ internal inline fn Top.push(edit self, take item: M.Item, side: Side, measure: M
 }
 
 internal inline fn Top.pop(edit self, side: Side, measure: M) -> M.Item? {
+  proved require @is_balanced()
+  claim @is_balanced() and is_pop(result, @items(), (old self).items(), side)
+  claim if (old self).is_measured_by(measure) { @is_measured_by(measure) }
+
   match side {
     :front => pop(edit @front, edit @middle, edit @back, side, measure)
     :back => pop(edit @back, edit @middle, edit @front, side, measure)
@@ -34,6 +43,16 @@ internal inline fn Top.pop(edit self, side: Side, measure: M) -> M.Item? {
 
 // Neither tree may be empty.
 internal inline fn Top.concat(take self, take other: Top<M>, measure: M) -> Top<M> {
+  spec items = old (@items() + other.items())
+  spec is_measured = old (@is_measured_by(measure) and other.is_measured_by(measure))
+
+  proved require @is_balanced()
+    and other.is_balanced()
+    and @items().size > 0
+    and other.items().size > 0
+  claim result.is_balanced() and identical(result.items(), items)
+  claim if is_measured { result.is_measured_by(measure) }
+
   var left_back = @back, right_front = other.front
   if other.middle is none
       and right_front.size() + other.back.size() <= min(few, width - left_back.size()) {
@@ -49,6 +68,12 @@ internal inline fn Top.concat(take self, take other: Top<M>, measure: M) -> Top<
 
   left = level_of(@front, @middle, left_back, measure)
   right = level_of(right_front, other.middle, other.back, measure)
+  prove not left.is_empty() and left.height() == 0
+  prove identical(left.items() + right.items(), items)
+  prove if is_measured {
+    left.is_measured_by(measure) and right.is_measured_by(measure)
+  }
+
   Level { front, middle, back } = join_levels(left, [], right, measure)
   top_of(End.of(front), middle, End.of(back), measure)
 }
@@ -60,26 +85,69 @@ internal inline fn Top.split(
   measure: M,
   test: fn(M.Summary) -> Bool,
 ) -> (Top<M>, Top<M>) {
+  spec items = old @items()
+  spec is_measured = old @is_measured_by(measure)
+
+  proved require @is_balanced() and items.size > 0
+  claim result.0.is_balanced() and result.1.is_balanced() and result.1.items().size > 0
+  claim identical(result.0.items() + result.1.items(), items)
+  claim if is_measured {
+    result.0.is_measured_by(measure) and result.1.is_measured_by(measure)
+  }
+
+  claim if is_measured and measure.gets_answer([], test, false) {
+    measure.gets_answer(result.0.items(), test, false)
+  }
+
+  claim if is_measured and measure.gets_answer(items, test, true) {
+    measure.gets_answer(result.0.items() + result.1.items().first_items(1), test, true)
+  }
+
   start = measure.of_nothing()
   Top { front, middle, back } = take self
+  spec (ahead, behind) = (front.items(:front), back.items(:back))
+  prove identical(items, ahead + items_of(middle) + behind)
   var passed = front.summary(measure)
-  if front is not :empty and (back is :empty or test(passed)) {
+  if front is not :empty and (back is :empty or measure.passes(passed, test)) {
     (left, right) = cut_end(front, :front, start, measure, test)
+    proof if is_measured {
+      cut_of_whole(
+        [],
+        left.items(:back),
+        right.items(:front),
+        items_of(middle) + behind,
+        start,
+        measure,
+        test,
+      )
+    }
+
     return (top_of(:empty, none, left, measure), top_of(right, middle, back, measure))
   }
 
   if middle is some(spine) {
     after = measure.of_both(passed, spine.summary)
-    if test(after) {
+    if measure.passes(after, test) {
       cut = cut_spine(spine.value, false, passed, measure, test)
 
       // The caller will want the item that's found, and a concatenation will want the others.
       cut.child.prefetch_links(0, cut.child.size())
-      RowCut { left, right, .. } =
-        cut_row(cut.child, 0, cut.child.size(), true, cut.before, measure, test)
+      leaf = cut_row(cut.child, 0, cut.child.size(), true, cut.before, measure, test)
+      proof if is_measured {
+        search = leaf.search(cut.child, cut.before, cut.found())
+        search.widen(passed, items_of(cut.left), items_of(middle), measure, test)
+        left = items_of(cut.left) + items_of_run(leaf.left)
+        right = items_of_run(leaf.right) + items_of(cut.right)
+        prove identical(items_of_run(leaf.right).first_items(1), search.found)
+          and items_of_run(leaf.right).size > 0
+        prove identical(left + right, items_of(middle))
+          and identical(right.first_items(1), search.found)
+        cut_of_whole(ahead, left, right, behind, passed, measure, test)
+      }
+
       return (
-        top_of(front, cut.left, End.of(left), measure),
-        top_of(End.of(right), cut.right, back, measure),
+        top_of(front, cut.left, End.of(leaf.left), measure),
+        top_of(End.of(leaf.right), cut.right, back, measure),
       )
     }
 
@@ -87,6 +155,18 @@ internal inline fn Top.split(
   }
 
   (left, right) = cut_end(back, :back, passed, measure, test)
+  proof if is_measured {
+    cut_of_whole(
+      ahead + items_of(middle),
+      left.items(:back),
+      right.items(:front),
+      [],
+      passed,
+      measure,
+      test,
+    )
+  }
+
   (top_of(front, middle, left, measure), top_of(right, none, :empty, measure))
 }
 
@@ -96,6 +176,13 @@ inline fn level_of<M: Measure>(
   take back: End<M>,
   measure: M,
 ) -> Level<M> {
+  spec top = old Top { front, middle, back }
+
+  proved require top.has_balanced_parts()
+  claim result.is_balanced(0) and identical(result.items(), top.items())
+  claim (result.back is none) == (back is :empty) and identical(result.middle, middle)
+  claim if top.is_measured_by(measure) { result.is_measured_by(measure) }
+
   Level { front: front.into_run(:front, measure), middle, back: back.into_run(:back, measure) }
 }
 
@@ -105,6 +192,12 @@ inline fn top_of<M: Measure>(
   take back: End<M>,
   measure: M,
 ) -> Top<M> {
+  spec top = old Top { front, middle, back }
+
+  proved require top.has_balanced_parts()
+  claim result.is_balanced() and identical(result.items(), top.items())
+  claim if top.is_measured_by(measure) { result.is_measured_by(measure) }
+
   refill(edit front, edit middle, :front, measure)
   refill(edit back, edit middle, :back, measure)
   Top { front, middle, back }
@@ -112,6 +205,17 @@ inline fn top_of<M: Measure>(
 
 // If the end is empty, gives it the middle's nearest leaf.
 inline fn refill<M: Measure>(edit end: End<M>, edit middle: Middle<M>, side: Side, measure: M) {
+  proved require end.is_balanced() and is_balanced(middle, 1)
+  claim end.is_balanced() and is_balanced(middle, 1) and (end is not :empty or middle is none)
+  claim if old middle is none { middle is none }
+  claim identical(
+    side.added(end.items(side), items_of(middle)),
+    old side.added(end.items(side), items_of(middle)),
+  )
+  claim if old (end.is_measured_by(side, measure) and is_measured_by(middle, measure)) {
+    end.is_measured_by(side, measure) and is_measured_by(middle, measure)
+  }
+
   if end is :empty and middle is not none {
     (leaf, rest) = popped(middle.take(), side, measure)
     (end, middle) = (End.of(leaf), rest)
@@ -126,6 +230,15 @@ inline fn push<M: Measure>(
   side: Side,
   measure: M,
 ) {
+  spec before = old seen_from(side, near, middle, far)
+
+  proved require before.is_balanced()
+  claim seen_from(side, near, middle, far).is_balanced()
+    and identical(seen_from(side, near, middle, far).items(), side.added([item], before.items()))
+  claim if before.is_measured_by(measure) {
+    seen_from(side, near, middle, far).is_measured_by(measure)
+  }
+
   if near.size() == width { rebalance(edit near, edit middle, edit far, side, measure) }
   summary = measure.of_item(item)
   near.push(Frozen.of([item]), summary, side, measure)
@@ -140,6 +253,21 @@ fn rebalance<M: Measure>(
   side: Side,
   measure: M,
 ) {
+  spec before = old seen_from(side, near, middle, far)
+
+  proved require before.is_balanced() and (near is :empty or near.size() == width)
+  claim seen_from(side, near, middle, far).has_balanced_parts()
+    and identical(seen_from(side, near, middle, far).items(), before.items())
+  claim if old near is :empty {
+    middle is none and (near is not :empty or far is :empty)
+  } else {
+    near is :empty and far is not :empty
+  }
+
+  claim if before.is_measured_by(measure) {
+    seen_from(side, near, middle, far).is_measured_by(measure)
+  }
+
   if near is :empty {
     share(edit near, edit far, side, measure)
   } else {
@@ -155,6 +283,16 @@ fn spill<M: Measure>(
   side: Side,
   measure: M,
 ) {
+  spec before = old seen_from(side, near, middle, far)
+
+  proved require before.is_balanced() and near.size() == width
+  claim seen_from(side, near, middle, far).has_balanced_parts()
+    and identical(seen_from(side, near, middle, far).items(), before.items())
+  claim near is :empty and far is not :empty
+  claim if before.is_measured_by(measure) {
+    seen_from(side, near, middle, far).is_measured_by(measure)
+  }
+
   leaf = replace(edit near, :empty).into_run(side, measure) else panic("the end is full")
   if far is :empty {
     far = End.of(leaf)
@@ -170,6 +308,15 @@ inline fn pop<M: Measure>(
   side: Side,
   measure: M,
 ) -> M.Item? {
+  spec before = old seen_from(side, near, middle, far)
+
+  proved require before.is_balanced()
+  claim seen_from(side, near, middle, far).is_balanced()
+    and is_pop(result, seen_from(side, near, middle, far).items(), before.items(), side)
+  claim if before.is_measured_by(measure) {
+    seen_from(side, near, middle, far).is_measured_by(measure)
+  }
+
   if near is :empty { rebalance(edit near, edit middle, edit far, side, measure) }
   item = near.pop(side, measure)
   refill(edit near, edit middle, side, measure)
@@ -178,6 +325,16 @@ inline fn pop<M: Measure>(
 
 // Gives an empty end half of the other.
 fn share<M: Measure>(edit near: End<M>, edit far: End<M>, side: Side, measure: M) {
+  spec before = old seen_from(side, near, none, far)
+
+  proved require near is :empty and far.is_balanced()
+  claim seen_from(side, near, none, far).is_balanced()
+    and identical(seen_from(side, near, none, far).items(), before.items())
+  claim near is not :empty or far is :empty
+  claim if before.is_measured_by(measure) {
+    seen_from(side, near, none, far).is_measured_by(measure)
+  }
+
   if far.size() <= 1 { return swap(edit near, edit far) }
   run = replace(edit far, :empty).into_run(if side is :front { :back } else { :front }, measure)
     else panic("the end isn't empty")
@@ -202,10 +359,25 @@ internal spec fn Top.is_measured_by(self, measure: M) -> Bool {
 }
 
 internal spec fn Top.is_balanced(self) -> Bool {
-  @front.is_balanced()
-    and is_balanced(@middle, 1)
-    and @back.is_balanced()
-    and (@middle is none or (@front is not :empty and @back is not :empty))
+  @has_balanced_parts() and (@middle is none or (@front is not :empty and @back is not :empty))
+}
+
+spec fn Top.has_balanced_parts(self) -> Bool {
+  @front.is_balanced() and is_balanced(@middle, 1) and @back.is_balanced()
+}
+
+// The top that has `near` on this side.
+spec fn seen_from<M: Measure>(side: Side, near: End<M>, middle: Middle<M>, far: End<M>) -> Top<M> {
+  if side is :front {
+    Top { front: near, middle, back: far }
+  } else {
+    Top { front: far, middle, back: near }
+  }
+}
+
+// Whether popping this side of a list of these items would give this item, and leave `rest`.
+internal spec fn is_pop<T: Exact>(item: T?, rest: [T], items: [T], side: Side) -> Bool {
+  if item is some(it) { identical(side.added([it], rest), items) } else { items.is_empty() }
 }
 
 // The number of levels below this one.
