@@ -6,6 +6,7 @@
 
 pub module
 
+import ./levels { depth_is_logarithmic }
 import ./measures
 import ./tops { Top }
 import ./walks
@@ -16,7 +17,7 @@ pub trait Measure = measures.Measure
 
 // A sequence of M's items. The M keeps a tree from being used with another kind of measure.
 pub type FingerTree<M: Measure> { top: Top<M> }
-  tested claim @top.is_balanced()
+  claim @top.is_balanced()
 
 // An iterator that borrows a tree's items.
 pub type Walk<M: Measure> = walks.Walk<M>
@@ -31,8 +32,8 @@ pub fn FingerTree.new() -> FingerTree<M> {
 
 // A tree of copies of these items, which takes linear time.
 pub fn FingerTree.of(items: [M.Item], measure: M) -> FingerTree<M> {
-  tested claim identical(result.items(), items)
-  tested claim if measure.is_lawful() { result.is_measured_by(measure) }
+  claim identical(result.items(), items)
+  claim result.is_measured_by(measure)
 
   var tree = FingerTree<M>()
   for item in items { tree = tree.push_back(item, measure) }
@@ -42,17 +43,24 @@ pub fn FingerTree.of(items: [M.Item], measure: M) -> FingerTree<M> {
 
 // Visits the items from front to back, as in `for item in tree.iter()`.
 pub fn FingerTree.iter(self) -> Walk<M> {
-  tested claim identical(result.remaining(), @items())
+  claim identical(result.remaining(), @items())
 
   walks.start(@top)
 }
 
 // Copies of the items, from front to back.
 pub fn FingerTree.to_list(self) -> List<M.Item> {
-  tested claim identical(result, @items())
+  claim terminates
+  claim identical(result, @items())
 
   var items = List<M.Item>()
-  for item in @iter() { items.push(item) }
+  for item in @iter() {
+    invariant identical(items + _rest.remaining(), @items())
+    decreases _rest.remaining().size
+
+    items.push(item)
+  }
+
   items
 }
 
@@ -69,20 +77,20 @@ pub inline fn FingerTree.summary(self, measure: M) -> M.Summary {
 }
 
 pub fn FingerTree.is_empty(self) -> Bool {
-  tested claim result == @items().is_empty()
+  claim result == @items().is_empty()
 
   @top.front is :empty and @top.back is :empty
 }
 
 // The item at the front, or none if the tree is empty. This and `last` take constant time.
 pub fn FingerTree.first(self) -> read M.Item? {
-  tested claim identical(result, @items().first())
+  claim identical(result, @items().first())
 
   @top.front.item(:front, :front) else @top.back.item(:front, :back)
 }
 
 pub fn FingerTree.last(self) -> read M.Item? {
-  tested claim identical(result, @items().last())
+  claim identical(result, @items().last())
 
   @top.back.item(:back, :back) else @top.front.item(:back, :front)
 }
@@ -90,20 +98,16 @@ pub fn FingerTree.last(self) -> read M.Item? {
 // Pushes and pops take logarithmic time at worst, and constant time on average if each version is
 // built on the last.
 pub inline fn FingerTree.push_front(take self, take item: M.Item, measure: M) -> FingerTree<M> {
-  tested claim identical(result.items(), [item] + @items())
-  tested claim if measure.is_lawful() and @is_measured_by(measure) {
-    result.is_measured_by(measure)
-  }
+  claim identical(result.items(), [item] + @items())
+  claim if @is_measured_by(measure) { result.is_measured_by(measure) }
 
   @top.push(item, :front, measure)
   self
 }
 
 pub inline fn FingerTree.push_back(take self, take item: M.Item, measure: M) -> FingerTree<M> {
-  tested claim identical(result.items(), @items() + [item])
-  tested claim if measure.is_lawful() and @is_measured_by(measure) {
-    result.is_measured_by(measure)
-  }
+  claim identical(result.items(), @items() + [item])
+  claim if @is_measured_by(measure) { result.is_measured_by(measure) }
 
   @top.push(item, :back, measure)
   self
@@ -111,15 +115,13 @@ pub inline fn FingerTree.push_back(take self, take item: M.Item, measure: M) -> 
 
 // A copy of the first item and the tree without it, or none if the tree is empty.
 pub inline fn FingerTree.pop_front(take self, measure: M) -> (M.Item, FingerTree<M>)? {
-  tested claim if result is some((item, rest)) {
+  claim if result is some((item, rest)) {
     identical([item] + rest.items(), @items())
   } else {
     @items().is_empty()
   }
 
-  tested claim if result is some((_, rest)) and measure.is_lawful() and @is_measured_by(measure) {
-    rest.is_measured_by(measure)
-  }
+  claim if result is some((_, rest)) and @is_measured_by(measure) { rest.is_measured_by(measure) }
 
   item = try @top.pop(:front, measure)
   (item, self)
@@ -127,15 +129,13 @@ pub inline fn FingerTree.pop_front(take self, measure: M) -> (M.Item, FingerTree
 
 // A copy of the last item and the tree without it, or none if the tree is empty.
 pub inline fn FingerTree.pop_back(take self, measure: M) -> (M.Item, FingerTree<M>)? {
-  tested claim if result is some((item, rest)) {
+  claim if result is some((item, rest)) {
     identical(rest.items() + [item], @items())
   } else {
     @items().is_empty()
   }
 
-  tested claim if result is some((_, rest)) and measure.is_lawful() and @is_measured_by(measure) {
-    rest.is_measured_by(measure)
-  }
+  claim if result is some((_, rest)) and @is_measured_by(measure) { rest.is_measured_by(measure) }
 
   item = try @top.pop(:back, measure)
   (item, self)
@@ -143,10 +143,8 @@ pub inline fn FingerTree.pop_back(take self, measure: M) -> (M.Item, FingerTree<
 
 // This tree's items followed by `other`'s, in logarithmic time.
 pub fn FingerTree.concat(take self, take other: FingerTree<M>, measure: M) -> FingerTree<M> {
-  tested claim identical(result.items(), @items() + other.items())
-  tested claim if measure.is_lawful()
-      and @is_measured_by(measure)
-      and other.is_measured_by(measure) {
+  claim identical(result.items(), @items() + other.items())
+  claim if @is_measured_by(measure) and other.is_measured_by(measure) {
     result.is_measured_by(measure)
   }
 
@@ -163,18 +161,24 @@ pub fn FingerTree.split(
   measure: M,
   test: fn(M.Summary) -> Bool,
 ) -> (FingerTree<M>, FingerTree<M>) {
-  tested claim identical(result.0.items() + result.1.items(), @items())
-  tested claim if measure.is_lawful() and @is_measured_by(measure) {
+  claim identical(result.0.items() + result.1.items(), @items())
+  claim if @is_measured_by(measure) {
     result.0.is_measured_by(measure) and result.1.is_measured_by(measure)
   }
 
-  tested claim if measure.is_lawful() and @is_measured_by(measure) {
+  claim if @is_measured_by(measure) { is_cut_at(@items(), result.0.items().size, measure, test) }
+  claim if measure.is_lawful() and @is_measured_by(measure) {
     turns_true_at(@items(), result.0.items().size, measure, test)
+  } by {
+    lawful_cut(@items(), result.0.items().size, measure, test)
   }
 
-  if test(measure.of_nothing()) { return (FingerTree(), self) }
-  if @is_empty() or not test(@summary(measure)) { return (self, FingerTree()) }
+  if measure.passes(measure.of_nothing(), test) { return (FingerTree(), self) }
+  if @is_empty() or not measure.passes(@summary(measure), test) { return (self, FingerTree()) }
+  spec items = @items()
   (left, right) = @top.split(measure, test)
+  prove identical(items[..left.items().size], left.items())
+  prove identical(items[..left.items().size + 1], left.items() + right.items().first_items(1))
   (FingerTree { top: left }, FingerTree { top: right })
 }
 
@@ -201,7 +205,32 @@ pub spec fn turns_true_at<M: Measure>(
     and (at == items.size or test(measure.fold(items[..at + 1])))
 }
 
+// The same for any measure, where each prefix may have been grouped in its own way.
+pub spec fn is_cut_at<M: Measure>(
+  items: [M.Item],
+  at: Int,
+  measure: M,
+  test: fn(M.Summary) -> Bool,
+) -> Bool {
+  if at == 0 and measure.gets_answer([], test, true) { return true }
+  0 <= at <= items.size
+    and measure.gets_answer([], test, false)
+    and measure.gets_answer(items[..at], test, false)
+    and (at == items.size or measure.gets_answer(items[..at + 1], test, true))
+}
+
+proof fn lawful_cut<M: Measure>(items: [M.Item], at: Int, measure: M, test: fn(M.Summary) -> Bool) {
+  require measure.is_lawful(), is_cut_at(items, at, measure, test)
+  claim turns_true_at(items, at, measure, test)
+
+  measure.asks_of_the_fold([], test)
+  measure.asks_of_the_fold(items[..at], test)
+  if at < items.size { measure.asks_of_the_fold(items[..at + 1], test) }
+}
+
 // However a tree was built, it has at most log2(n) levels below its top.
 pub proof fn is_shallow<M: Measure>(tree: FingerTree<M>) {
-  tested claim tree.items().is_empty() or tree.items().size >= 1 << tree.top.depth()
+  claim tree.items().is_empty() or tree.items().size >= 1 << tree.top.depth()
+
+  if tree.top.middle is not none { depth_is_logarithmic(tree.top.middle, 1) }
 }

@@ -159,6 +159,24 @@ pub proof fn Measure.gives_the_fold(self, summary: Self.Summary, items: [Self.It
   }
 }
 
+// So a test is only ever asked about a fold.
+internal proof fn Measure.asks_of_the_fold(
+  self,
+  items: [Self.Item],
+  test: fn(Self.Summary) -> Bool,
+) {
+  require @is_lawful()
+  claim every answer: Bool {
+    if @gets_answer(items, test, answer) { test(@fold(items)) == answer }
+  }
+
+  prove every summary: Self.Summary {
+    if @summarizes(summary, items) { identical(summary, @fold(items)) }
+  } by {
+    @gives_the_fold(summary, items)
+  }
+}
+
 proof fn grouping_is_fold<M: Measure>(measure: M, grouping: Grouping<M>) {
   require measure.is_lawful(), grouping.is_made_by(measure)
   claim identical(grouping.summary(), measure.fold(grouping.items()))

@@ -7,6 +7,7 @@
 
 import ./joins { join_parts }
 import ./measures { Measure }
+import ./nodes { height_is_logarithmic }
 import ./rows { width }
 import ./runs { Run, Side, items_of_run, run_is_balanced, run_is_measured_by, with_child }
 
@@ -250,5 +251,28 @@ internal spec fn depth_of<M: Measure>(middle: Middle<M>) -> Int {
   match spine.body {
     :level(level) => depth_of(level.middle) + 1
     :joint(left, _, right) => max(1, max(depth_of(left), depth_of(right)))
+  }
+}
+
+// The deepest level has an entry, and each level's entries hold at least twice what the last's do.
+internal proof fn depth_is_logarithmic<M: Measure>(middle: Middle<M>, height: Int) {
+  require middle is not none and is_balanced(middle, height)
+  claim items_of(middle).size >= 1 << (height + depth_of(middle) - 1)
+
+  if middle?.body is some(:level(level)) {
+    if level.middle is not none {
+      depth_is_logarithmic(level.middle, height + 1)
+    } else {
+      if (level.front else level.back) is some(run) {
+        run.outermost_entry(:front)
+        height_is_logarithmic(run.row.nodes()[run.start], height)
+      }
+    }
+  }
+
+  if middle?.body is some(:joint(left, leaf, right)) {
+    height_is_logarithmic(leaf.row.as_node(leaf.summary), 1)
+    if left is not none { depth_is_logarithmic(left, 1) }
+    if right is not none { depth_is_logarithmic(right, 1) }
   }
 }

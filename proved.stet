@@ -1,5 +1,5 @@
-// Laws about several calls, in a user's terms. The package's users can't import this file. Its
-// claims are only tested, by proved.tests, until those in fingertree.stet are proved again.
+// Laws about several calls, in a user's terms. This file is only here for its proofs, and the
+// package's users can't import it.
 //
 // A generic function is only proved for the measures that it's called with, so the generic laws
 // here have to call every function of the package. That proves them for an arbitrary measure.
@@ -24,12 +24,15 @@ pub fn view_after<M: Measure>(
   measure: M,
   test: fn(M.Summary) -> Bool,
 ) -> View<M> {
-  tested claim if measure.is_lawful() { identical(result.summary, measure.fold(result.items)) }
-  tested claim identical(result.first, result.items.first())
+  claim measure.summarizes(result.summary, result.items)
+  claim if measure.is_lawful() { identical(result.summary, measure.fold(result.items)) }
+  claim identical(result.first, result.items.first())
     and identical(result.last, result.items.last())
 
   var tree = FingerTree<M>()
   for step in steps {
+    invariant tree.is_measured_by(measure)
+
     match step {
       :push_front(item) => tree = tree.push_front(item, measure)
       :push_back(item) => tree = tree.push_back(item, measure)
@@ -59,7 +62,7 @@ pub fn split_and_rejoin<M: Measure>(
   measure: M,
   test: fn(M.Summary) -> Bool,
 ) -> FingerTree<M> {
-  tested claim identical(result.items(), tree.items())
+  claim identical(result.items(), tree.items())
 
   (left, right) = tree.split(measure, test)
   left.concat(right, measure)
@@ -72,8 +75,8 @@ pub fn left_half<M: Measure>(
   measure: M,
   test: fn(M.Summary) -> Bool,
 ) -> List<M.Item> {
-  tested claim result.size <= items.size and identical(result, items[..result.size])
-  tested claim if measure.is_lawful() and stays_true(items, measure, test) {
+  claim result.size <= items.size and identical(result, items[..result.size])
+  claim if measure.is_lawful() and stays_true(items, measure, test) {
     every i in 0..items.size { (i < result.size) == not test(measure.fold(items[..i + 1])) }
   }
 
@@ -103,9 +106,10 @@ pub Latest is Measure {
 // The claims about summaries can be put to use: `is_lawful` is true of a real measure, and a
 // summary that has been through concatenation and a push is the one that a user expects.
 pub fn latest_of(first: [Int], second: [Int], pushed: Int) -> Int? {
-  tested claim result == (second.last() else first.last() else pushed)
+  claim result == (second.last() else first.last() else pushed)
 
   latest = Latest {}
+  prove latest.is_lawful()  // The claim of `summary` depends on this.
   joined = FingerTree.of(first, latest).concat(FingerTree.of(second, latest), latest)
   joined.push_front(pushed, latest).summary(latest)
 }

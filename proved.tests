@@ -1,5 +1,4 @@
-// Runs each law, so that its claims are tried. A test can't decide `is_lawful`, so the laws that
-// depend on it are also stated here, for a measure that is.
+// Runs the laws on real values, which checks the definitions that their claims are written in.
 
 import ./tests/helpers { Spelling, spelling }
 
