@@ -141,7 +141,7 @@ inline fn cut_level<M: Measure>(
     passed = after
   }
 
-  run = level.back else panic("the level isn't empty")
+  run = level.back_run()
   cut = cut_row(run.row, run.start, run.end, false, passed, measure, test)
   proof if is_measured {
     cut.search(run.row, passed, run.items())
@@ -231,14 +231,14 @@ internal inline fn cut_row<M: Measure>(
 
   row.prefetch()
   var at = Int(first), passed = measure.of_nothing()
-  for _done, summary in row.summaries[first..end - 1] {
-    invariant at == first + _done
+  for place in first..Int(end) - 1 {
+    invariant at == place
     invariant if is_measured { measure.summarizes(passed, row.items(first, at)) }
     invariant if is_measured { stays_false(start, row.items(first, at), measure, test) }
 
     proof items_of_parts(row.nodes(), first, at, at + 1)
     proof row.entry_is_measured(first, at, end, measure)
-    with_next = measure.of_both(passed, summary)
+    with_next = measure.of_both(passed, row.summaries[place])
     if measure.passes(measure.of_both(start, with_next), test) { break }
     (at, passed) = (at + 1, with_next)
   }
@@ -311,7 +311,7 @@ internal inline fn cut_end<M: Measure>(
     rest = cell.inner
   }
 
-  run = end.into_run(side, measure) else panic("the end isn't empty")
+  run = end.into_run(side, measure) else never
   RowCut { left, right, .. } = cut_row(run.row, run.start, run.end, true, start, measure, test)
   (End.of(left), End.of(right))
 }

@@ -6,6 +6,9 @@
 
 pub module
 
+// Every guard and every `never` in the package is proved to be out of reach.
+must only panic explicitly
+
 import ./levels { depth_is_logarithmic }
 import ./measures
 import ./tops { Top }
@@ -32,6 +35,7 @@ pub fn FingerTree.new() -> FingerTree<M> {
 
 // A tree of copies of these items, which takes linear time.
 pub fn FingerTree.of(items: [M.Item], measure: M) -> FingerTree<M> {
+  claim terminates
   claim identical(result.items(), items)
   claim result.is_measured_by(measure)
 
@@ -43,6 +47,7 @@ pub fn FingerTree.of(items: [M.Item], measure: M) -> FingerTree<M> {
 
 // Visits the items from front to back, as in `for item in tree.iter()`.
 pub fn FingerTree.iter(self) -> Walk<M> {
+  claim terminates
   claim identical(result.remaining(), @items())
 
   walks.start(@top)
@@ -84,12 +89,14 @@ pub fn FingerTree.is_empty(self) -> Bool {
 
 // The item at the front, or none if the tree is empty. This and `last` take constant time.
 pub fn FingerTree.first(self) -> read M.Item? {
+  claim terminates
   claim identical(result, @items().first())
 
   @top.front.item(:front, :front) else @top.back.item(:front, :back)
 }
 
 pub fn FingerTree.last(self) -> read M.Item? {
+  claim terminates
   claim identical(result, @items().last())
 
   @top.back.item(:back, :back) else @top.front.item(:back, :front)
@@ -98,6 +105,7 @@ pub fn FingerTree.last(self) -> read M.Item? {
 // Pushes and pops take logarithmic time at worst, and constant time on average if each version is
 // built on the last.
 pub inline fn FingerTree.push_front(take self, take item: M.Item, measure: M) -> FingerTree<M> {
+  claim terminates
   claim identical(result.items(), [item] + @items())
   claim if @is_measured_by(measure) { result.is_measured_by(measure) }
 
@@ -106,6 +114,7 @@ pub inline fn FingerTree.push_front(take self, take item: M.Item, measure: M) ->
 }
 
 pub inline fn FingerTree.push_back(take self, take item: M.Item, measure: M) -> FingerTree<M> {
+  claim terminates
   claim identical(result.items(), @items() + [item])
   claim if @is_measured_by(measure) { result.is_measured_by(measure) }
 
@@ -115,6 +124,7 @@ pub inline fn FingerTree.push_back(take self, take item: M.Item, measure: M) -> 
 
 // A copy of the first item and the tree without it, or none if the tree is empty.
 pub inline fn FingerTree.pop_front(take self, measure: M) -> (M.Item, FingerTree<M>)? {
+  claim terminates
   claim if result is some((item, rest)) {
     identical([item] + rest.items(), @items())
   } else {
@@ -129,6 +139,7 @@ pub inline fn FingerTree.pop_front(take self, measure: M) -> (M.Item, FingerTree
 
 // A copy of the last item and the tree without it, or none if the tree is empty.
 pub inline fn FingerTree.pop_back(take self, measure: M) -> (M.Item, FingerTree<M>)? {
+  claim terminates
   claim if result is some((item, rest)) {
     identical(rest.items() + [item], @items())
   } else {
@@ -143,6 +154,7 @@ pub inline fn FingerTree.pop_back(take self, measure: M) -> (M.Item, FingerTree<
 
 // This tree's items followed by `other`'s, in logarithmic time.
 pub fn FingerTree.concat(take self, take other: FingerTree<M>, measure: M) -> FingerTree<M> {
+  claim terminates
   claim identical(result.items(), @items() + other.items())
   claim if @is_measured_by(measure) and other.is_measured_by(measure) {
     result.is_measured_by(measure)
@@ -161,6 +173,7 @@ pub fn FingerTree.split(
   measure: M,
   test: fn(M.Summary) -> Bool,
 ) -> (FingerTree<M>, FingerTree<M>) {
+  claim terminates
   claim identical(result.0.items() + result.1.items(), @items())
   claim if @is_measured_by(measure) {
     result.0.is_measured_by(measure) and result.1.is_measured_by(measure)

@@ -10,19 +10,28 @@ import ./runs { Run }
 import ./seams { Seam, all_are_measured_by, are_subtrees, items_of_all }
 
 // `left`'s entries, then the subtrees in `between`, and then `right`'s. There's at least one.
+//
+// Each further call has fewer items on the left or the right, or else has given `left` a back.
+// levels.stet explains the first part of each `decreases`.
 internal fn join_levels<M: Measure>(
   take left: Level<M>,
   take between: List<Run<M>>,
   take right: Level<M>,
   measure: M,
 ) -> Level<M> {
-  spec height = old (if between.is_empty() { left.height() } else { between[0].height() + 1 })
+  spec height = old max(left.height(), height_of_all(between))
 
   proved require between.size > 0
     or (not left.is_empty() and (left.back is not none or left.middle is none))
   proved require left.is_balanced(height)
     and are_subtrees(between, height - 1)
     and right.is_balanced(height)
+  decreases (
+    if left.height() == 0 and between.is_empty() { 7 } else { 1 },
+    2 * left.items().size + Int(left.back is none),
+    2 * right.items().size,
+  )
+  claim terminates
   claim result.is_balanced(height) and not result.is_empty()
   claim identical(result.items(), left.items() + items_of_all(between) + right.items())
   claim if left.is_measured_by(measure)
@@ -77,10 +86,16 @@ inline fn join_middles<M: Measure>(
   take right: Middle<M>,
   measure: M,
 ) -> Middle<M> {
-  spec height = old (between.first()?.height() else 0) + 1
+  spec height = old height_of_all(between)
 
   proved require between.size > 0 and are_subtrees(between, height - 1)
   proved require is_balanced(left, height) and is_balanced(right, height)
+  decreases (
+    if height_of_all(between) == 1 { 6 } else { 1 },
+    2 * items_of(left).size + 1,
+    2 * items_of(right).size + 1,
+  )
+  claim terminates
   claim result is not none and is_balanced(result, height)
   claim identical(items_of(result), items_of(left) + items_of_all(between) + items_of(right))
   claim if is_measured_by(left, measure)
@@ -94,7 +109,7 @@ inline fn join_middles<M: Measure>(
       .into_middle(measure)
   }
 
-  last = between.pop() else panic("there's a subtree between them")
+  last = between.pop() else never
   spec leaves = between
   prove identical(old between, leaves + [last])
   for _at, leaf in take between {
@@ -117,6 +132,8 @@ inline fn joint_of<M: Measure>(
   measure: M,
 ) -> Middle<M> {
   proved require is_balanced(left, 1) and leaf.is_subtree(0) and is_balanced(right, 1)
+  decreases (5, 0, 0)
+  claim terminates
   claim result is not none and is_balanced(result, 1)
   claim identical(items_of(result), items_of(left) + leaf.items() + items_of(right))
   claim if is_measured_by(left, measure)
@@ -131,6 +148,8 @@ inline fn joint_of<M: Measure>(
 // The same entries, in a middle that isn't a joint.
 inline fn joined<M: Measure>(take middle: Middle<M>, measure: M) -> Middle<M> {
   proved require is_balanced(middle, 1)
+  decreases (4, 0, 0)
+  claim terminates
   claim is_balanced(result, 1) and not is_joint(result)
   claim identical(items_of(result), items_of(middle))
   claim if is_measured_by(middle, measure) { is_measured_by(result, measure) }
@@ -146,6 +165,8 @@ internal fn join_parts<M: Measure>(
   measure: M,
 ) -> Level<M> {
   proved require can_be_joint(left, leaf, right)
+  decreases (2, 0, 0)
+  claim terminates
   claim result.is_balanced(1) and not result.is_empty()
   claim identical(result.items(), items_of(left) + leaf.items() + items_of(right))
   claim if is_measured_by(left, measure)
@@ -155,4 +176,9 @@ internal fn join_parts<M: Measure>(
   }
 
   join_levels(Level.of(left, measure), [leaf], Level.of(right, measure), measure)
+}
+
+// The height of these subtrees, or 0 if there are none.
+internal spec fn height_of_all<M: Measure>(subtrees: [Run<M>]) -> Int {
+  if subtrees.is_empty() { 0 } else { subtrees[0].height() + 1 }
 }

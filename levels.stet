@@ -50,16 +50,25 @@ internal inline fn is_joint<M: Measure>(middle: Middle<M>) -> Bool {
   middle is some(spine) and spine.body is :joint(_, _, _)
 }
 
+// Closing a joint calls the functions here and in joins.stet, which in turn close joints. So the
+// first part of each `decreases` is a stage, which only falls:
+//
+//     7 to 5  working on the top level, whose middle may be a joint
+//     4 to 2  closing a joint
+//     1       joining the levels below, which have no joints
+//     0       pushing and popping on those
 internal inline fn Level.of(take middle: Middle<M>, measure: M) -> Level<M> {
   proved require is_balanced(middle, height_of(middle))
+  decreases (if is_joint(middle) { 3 } else { 0 }, 0, 0)
+  claim terminates
   claim result.is_balanced(height_of(middle)) and result.is_empty() == (middle is none)
+  claim is_joint(middle) or result.depth() == depth_of(middle)
   claim identical(result.items(), items_of(middle))
   claim if is_measured_by(middle, measure) { result.is_measured_by(measure) }
 
   spine = take middle else return Level { front: none, middle: none, back: none }
   match spine.into_owned().body {
     :level(level) => level
-    // allow(may-not-terminate): a joint's parts aren't joints, and joining them goes down a level.
     :joint(left, leaf, right) => join_parts(left, leaf, right, measure)
   }
 }
@@ -81,11 +90,19 @@ internal inline fn Level.is_empty(self) -> Bool {
   @front is none and @middle is none and @back is none
 }
 
+internal inline fn Level.back_run(self) -> read Run<M> {
+  proved require @back is not none
+
+  @back else never
+}
+
 // Adds a subtree. A full end goes down whole, and only a second pop would then have to bring it
 // back. So each level is visited at most half as often as the one above, and pushes and pops take
 // constant time on average.
 internal inline fn Level.push(edit self, take child: Run<M>, side: Side, measure: M) {
   proved require child.is_subtree(child.height()) and @is_balanced(child.height() + 1)
+  decreases (0, @depth(), 0)
+  claim terminates
   claim @is_balanced(child.height() + 1) and not @is_empty()
   claim identical(@items(), side.added(child.items(), (old self).items()))
   claim if (old self).is_measured_by(measure) and child.is_measured_by(measure) {
@@ -94,8 +111,7 @@ internal inline fn Level.push(edit self, take child: Run<M>, side: Side, measure
 
   edit near = if side is :front { @front } else { @back }
   if near is some(run) and run.size() == width {
-    // allow(may-not-terminate): each call goes down a level, and the depth is logarithmic.
-    @middle = pushed(@middle, near.take() else panic("the end is full"), side, measure)
+    @middle = pushed(@middle, near.take() else never, side, measure)
   }
 
   near = with_child(near.take(), child, side, measure)
@@ -108,6 +124,8 @@ internal fn pushed<M: Measure>(
   measure: M,
 ) -> Middle<M> {
   proved require child.is_subtree(child.height()) and is_balanced(middle, child.height() + 1)
+  decreases (if is_joint(middle) { 4 } else { 0 }, depth_of(middle), 1)
+  claim terminates
   claim is_balanced(result, child.height() + 1)
   claim identical(items_of(result), side.added(child.items(), items_of(middle)))
   claim if is_measured_by(middle, measure) and child.is_measured_by(measure) {
@@ -128,6 +146,8 @@ internal fn popped<M: Measure>(
   spec height = old height_of(middle)
 
   proved require middle is not none and is_balanced(middle, height)
+  decreases (if is_joint(middle) { 4 } else { 0 }, depth_of(middle), 1)
+  claim terminates
   claim result.0 is some(child) and child.is_subtree(height - 1) and is_balanced(result.1, height)
   claim identical(side.added(items_of_run(result.0), items_of(result.1)), items_of(middle))
   claim if is_measured_by(middle, measure) {
@@ -161,6 +181,8 @@ internal inline fn Level.refill(edit self, side: Side, measure: M) {
   spec before = old self
 
   proved require @is_balanced(@height())
+  decreases (if is_joint(@middle) { 5 } else { 0 }, @depth(), 0)
+  claim terminates
   claim @is_balanced(before.height()) and @is_empty() == before.is_empty()
   claim (if side is :front { @front } else { @back }) is not none or @middle is none
   claim if before.middle is not none {
@@ -172,7 +194,6 @@ internal inline fn Level.refill(edit self, side: Side, measure: M) {
 
   edit near = if side is :front { @front } else { @back }
 
-  // allow(may-not-terminate): each call goes down a level, and the depth is logarithmic.
   if near is none and @middle is not none { (near, @middle) = popped(@middle, side, measure) }
 }
 
@@ -242,6 +263,10 @@ internal spec fn Level.height(self) -> Int {
 internal spec fn height_of<M: Measure>(middle: Middle<M>) -> Int {
   spine = middle else return 0
   if spine.body is :level(level) { level.height() } else { 1 }
+}
+
+internal spec fn Level.depth(self) -> Int {
+  if @is_empty() { 0 } else { depth_of(@middle) + 1 }
 }
 
 internal spec fn depth_of<M: Measure>(middle: Middle<M>) -> Int {

@@ -75,16 +75,16 @@ internal inline fn Row.held(self, at: Int) -> read Held<M> {
   proved require 0 <= at < width and @nodes()[at].is_balanced(0)
   claim identical(@nodes()[at].items(), [result[0]])
 
-  :items(_, items) = @links else panic("the row is a leaf")
-  items[at] else panic("the row has an item there")
+  :items(_, items) = @links else never
+  items[at] else never
 }
 
 internal inline fn Row.child(self, at: Int) -> read Frozen<Row<M>> {
   proved require 0 <= at < width and @nodes()[at].children.size > 0
   claim identical(@nodes()[at], result.as_node(@summaries[at]))
 
-  :rows(_, rows) = @links else panic("the row isn't a leaf")
-  rows[at] else panic("the row has a child there")
+  :rows(_, rows) = @links else never
+  rows[at] else never
 }
 
 internal inline fn Row.set_item(edit self, at: Int, take item: Held<M>, take summary: M.Summary) {
@@ -96,7 +96,7 @@ internal inline fn Row.set_item(edit self, at: Int, take item: Held<M>, take sum
   )
 
   @summaries[at] = summary
-  :items(_, items) = edit @links else panic("the row is a leaf")
+  :items(_, items) = edit @links else never
   items[at] = item
 }
 
@@ -111,7 +111,7 @@ internal inline fn Row.set_child(
   claim identical(@nodes(), (old self).nodes().with_item_at(at, row.as_node(summary)))
 
   @summaries[at] = summary
-  :rows(size, rows) = edit @links else panic("the row isn't a leaf")
+  :rows(size, rows) = edit @links else never
   rows[at] = row
   size = max(size, Place(at + 1))
 }
@@ -123,8 +123,8 @@ internal inline fn Row.take_child(edit self, at: Int) -> Frozen<Row<M>> {
     other == at or identical(@nodes()[other], (old self).nodes()[other])
   }
 
-  :rows(_, rows) = edit @links else panic("the row isn't a leaf")
-  rows[at].take() else panic("the row has a child there")
+  :rows(_, rows) = edit @links else never
+  rows[at].take() else never
 }
 
 // Sets the entries, from `at` on, to those of `source` from `start` up to `end`.
@@ -146,7 +146,7 @@ internal inline fn Row.set_all(edit self, at: Int, source: Row<M>, start: Int, e
 
   match edit @links {
     :items(_, items) => {
-      :items(_, from) = source.links else panic("both rows are leaves")
+      :items(_, from) = source.links else never
       copy_entries(
         edit @summaries[at..],
         edit items[at..],
@@ -155,7 +155,7 @@ internal inline fn Row.set_all(edit self, at: Int, source: Row<M>, start: Int, e
       )
     }
     :rows(_, rows) => {
-      :rows(_, from) = source.links else panic("neither row is a leaf")
+      :rows(_, from) = source.links else never
       copy_entries(
         edit @summaries[at..],
         edit rows[at..],

@@ -83,8 +83,7 @@ fn Seam.row(self, start: Int, end: Int, measure: M) -> Frozen<Row<M>> {
 
   spec nodes = @nodes()
 
-  is_leaf =
-    @between.is_empty() and (@left else @right else panic("the seam isn't empty")).row.is_leaf()
+  is_leaf = @between.is_empty() and (@left else @right else never).row.is_leaf()
   var row = Row<M>.blank(end - start, is_leaf, measure), at = -start
   if @left is some(run) { at = copy_overlap(edit row, run, at) }
   for _done, child in @between {

@@ -293,7 +293,7 @@ fn spill<M: Measure>(
     seen_from(side, near, middle, far).is_measured_by(measure)
   }
 
-  leaf = replace(edit near, :empty).into_run(side, measure) else panic("the end is full")
+  leaf = replace(edit near, :empty).into_run(side, measure) else never
   if far is :empty {
     far = End.of(leaf)
   } else {
@@ -337,7 +337,7 @@ fn share<M: Measure>(edit near: End<M>, edit far: End<M>, side: Side, measure: M
 
   if far.size() <= 1 { return swap(edit near, edit far) }
   run = replace(edit far, :empty).into_run(if side is :front { :back } else { :front }, measure)
-    else panic("the end isn't empty")
+    else never
   (first, second) = run.halves(side, measure)
   (near, far) = if side is :front {
     (End.of(first), End.of(second))

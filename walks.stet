@@ -44,7 +44,7 @@ pub Walk<M: Measure> is Iterator {
         :rows(rows) => {
           prove identical(rows, [rows[0]] + rows[1..])
           if rows.size > 1 { @stack.push(:rows(rows[1..])) }
-          row = rows[0] else panic("a run has no gaps")
+          row = rows[0] else never
           @stack.push(part_of(row.value, 0, row.size()))
 
           // Each row is asked for two visits ahead, and what it links to one visit ahead.
@@ -57,7 +57,7 @@ pub Walk<M: Measure> is Iterator {
     links = @leaf
     prove identical(links, [links[0]] + links[1..])
     @leaf = links[1..]
-    (links[0] else panic("a run has no gaps"))[0]
+    (links[0] else never)[0]
   }
 }
 
