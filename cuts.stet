@@ -244,6 +244,14 @@ internal inline fn cut_row<M: Measure>(
   }
 
   prove row.nodes()[at].is_balanced(height)
+  prove at == first or row.is_balanced(first, at, height)
+  prove row.is_balanced(at, end, height) and (at + 1 == end or row.is_balanced(at + 1, end, height))
+  prove if is_measured {
+    row.is_measured_by(first, at, measure)
+      and row.is_measured_by(at, end, measure)
+      and row.is_measured_by(at + 1, end, measure)
+  }
+
   proof {
     items_of_parts(row.nodes(), first, at, at + 1)
     items_of_parts(row.nodes(), first, at, end)
@@ -251,6 +259,7 @@ internal inline fn cut_row<M: Measure>(
     row.entry_is_measured(first, at, end, measure)
   }
 
+  prove if is_measured { stays_false(start, row.items(first, at), measure, test) }
   prove if is_measured {
     is_true_by(row.items(first, at + 1), items, start, measure, test)
   }

@@ -71,12 +71,8 @@ pub fn FingerTree.to_list(self) -> List<M.Item> {
 
 // The left-to-right fold of all the items. Its parts are cached, so this takes constant time.
 pub inline fn FingerTree.summary(self, measure: M) -> M.Summary {
+  // So it's `measure.fold(@items())` if the measure is lawful, by `Measure.gives_the_fold`.
   claim if @is_measured_by(measure) { measure.summarizes(result, @items()) }
-  claim if measure.is_lawful() and @is_measured_by(measure) {
-    identical(result, measure.fold(@items()))
-  } by {
-    measure.gives_the_fold(result, @items())
-  }
 
   @top.summary(measure)
 }
@@ -179,12 +175,8 @@ pub fn FingerTree.split(
     result.0.is_measured_by(measure) and result.1.is_measured_by(measure)
   }
 
+  // So the test `turns_true_at` the cut if the measure is lawful, by `lawful_cut`.
   claim if @is_measured_by(measure) { is_cut_at(@items(), result.0.items().size, measure, test) }
-  claim if measure.is_lawful() and @is_measured_by(measure) {
-    turns_true_at(@items(), result.0.items().size, measure, test)
-  } by {
-    lawful_cut(@items(), result.0.items().size, measure, test)
-  }
 
   if measure.passes(measure.of_nothing(), test) { return (FingerTree(), self) }
   if @is_empty() or not measure.passes(@summary(measure), test) { return (self, FingerTree()) }
@@ -232,13 +224,14 @@ pub spec fn is_cut_at<M: Measure>(
     and (at == items.size or measure.gets_answer(items[..at + 1], test, true))
 }
 
-proof fn lawful_cut<M: Measure>(items: [M.Item], at: Int, measure: M, test: fn(M.Summary) -> Bool) {
+pub proof fn lawful_cut<M: Measure>(
+  items: [M.Item],
+  at: Int,
+  measure: M,
+  test: fn(M.Summary) -> Bool,
+) {
   require measure.is_lawful(), is_cut_at(items, at, measure, test)
   claim turns_true_at(items, at, measure, test)
-
-  measure.asks_of_the_fold([], test)
-  measure.asks_of_the_fold(items[..at], test)
-  if at < items.size { measure.asks_of_the_fold(items[..at + 1], test) }
 }
 
 // However a tree was built, it has at most log2(n) levels below its top.

@@ -147,9 +147,12 @@ proof fn summary_of_parts<M: Measure>(
   }
 }
 
-// If a measure obeys the laws, every grouping gives the left-to-right fold.
+// If a measure obeys the laws, every grouping gives the left-to-right fold. A proof that mentions
+// `is_lawful` gets this lemma and the next without asking.
 pub proof fn Measure.gives_the_fold(self, summary: Self.Summary, items: [Self.Item]) {
   require @is_lawful(), @summarizes(summary, items)
+
+  about Measure.is_lawful
   claim identical(summary, @fold(items))
 
   prove every grouping: Grouping<Self> {
@@ -160,15 +163,16 @@ pub proof fn Measure.gives_the_fold(self, summary: Self.Summary, items: [Self.It
 }
 
 // So a test is only ever asked about a fold.
-internal proof fn Measure.asks_of_the_fold(
+pub proof fn Measure.asks_of_the_fold(
   self,
   items: [Self.Item],
   test: fn(Self.Summary) -> Bool,
+  answer: Bool,
 ) {
-  require @is_lawful()
-  claim every answer: Bool {
-    if @gets_answer(items, test, answer) { test(@fold(items)) == answer }
-  }
+  require @is_lawful(), @gets_answer(items, test, answer)
+
+  about @gets_answer(items, test, answer), @is_lawful()
+  claim test(@fold(items)) == answer
 
   prove every summary: Self.Summary {
     if @summarizes(summary, items) { identical(summary, @fold(items)) }
@@ -185,5 +189,57 @@ proof fn grouping_is_fold<M: Measure>(measure: M, grouping: Grouping<M>) {
     grouping_is_fold(measure, left)
     grouping_is_fold(measure, right)
     fold_of_parts(measure, left.items(), right.items())
+  }
+}
+
+// Whether the `amount` in a summary is a sum of its items' `weight`s. The measure may panic, as a
+// plain `+` does when it overflows, since this is only about the calls that return.
+pub spec fn Measure.adds_up(
+  self,
+  weight: fn(Self.Item) -> Int,
+  amount: fn(Self.Summary) -> Int,
+) -> Bool {
+  (if @identity() returns summary { amount(summary) == 0 })
+    and (every item: Self.Item {
+      if @of(item) returns summary { amount(summary) == weight(item) }
+    })
+    and every a: Self.Summary {
+      every b: Self.Summary {
+        if @combine(a, b) returns both { amount(both) == amount(a) + amount(b) }
+      }
+    }
+}
+
+// Every grouping of such a sum gives the exact total.
+pub proof fn Measure.gives_the_sum(
+  self,
+  items: [Self.Item],
+  weight: fn(Self.Item) -> Int,
+  amount: fn(Self.Summary) -> Int,
+) {
+  require @adds_up(weight, amount)
+  claim every summary: Self.Summary {
+    if @summarizes(summary, items) { amount(summary) == items.sum(weight) }
+  }
+
+  prove every grouping: Grouping<Self> {
+    if grouping.is_made_by(self) { amount(grouping.summary()) == grouping.items().sum(weight) }
+  } by {
+    grouping_is_sum(self, grouping, weight, amount)
+  }
+}
+
+proof fn grouping_is_sum<M: Measure>(
+  measure: M,
+  grouping: Grouping<M>,
+  weight: fn(M.Item) -> Int,
+  amount: fn(M.Summary) -> Int,
+) {
+  require measure.adds_up(weight, amount), grouping.is_made_by(measure)
+  claim amount(grouping.summary()) == grouping.items().sum(weight)
+
+  if grouping is :pair(_, left, right) {
+    grouping_is_sum(measure, left, weight, amount)
+    grouping_is_sum(measure, right, weight, amount)
   }
 }

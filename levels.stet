@@ -69,6 +69,7 @@ internal inline fn Level.of(take middle: Middle<M>, measure: M) -> Level<M> {
   spine = take middle else return Level { front: none, middle: none, back: none }
   match spine.into_owned().body {
     :level(level) => level
+    // allow(deep-input): the depth is logarithmic.
     :joint(left, leaf, right) => join_parts(left, leaf, right, measure)
   }
 }
@@ -111,6 +112,7 @@ internal inline fn Level.push(edit self, take child: Run<M>, side: Side, measure
 
   edit near = if side is :front { @front } else { @back }
   if near is some(run) and run.size() == width {
+    // allow(deep-input): the depth is logarithmic.
     @middle = pushed(@middle, near.take() else never, side, measure)
   }
 
@@ -164,11 +166,13 @@ internal fn popped<M: Measure>(
 
   edit near = if side is :front { level.front } else { level.back }
   run = near.take() else return (none, none)
+  prove run.is_balanced(height) and height > 0
   (child, rest) = run.pop_child(side, measure)
 
   // A queue will want this subtree's children next, and then the subtree beside it.
-  child.row.prefetch_links(0, child.end)
+  child.row.prefetch_links()
   if rest is some(next) {
+    proof next.outermost_entry(side)
     next.row.child(if side is :front { next.start } else { next.end - 1 }).prefetch()
   }
 
@@ -194,6 +198,7 @@ internal inline fn Level.refill(edit self, side: Side, measure: M) {
 
   edit near = if side is :front { @front } else { @back }
 
+  // allow(deep-input): the depth is logarithmic.
   if near is none and @middle is not none { (near, @middle) = popped(@middle, side, measure) }
 }
 

@@ -23,7 +23,7 @@ pub spec fn Measure.fold(self, items: [Self.Item]) -> Self.Summary {
   opaque
 
   last = items.last() else return @identity()
-  @combine(@fold(items[..items.size - 1]), @of(last))
+  combined(self, @fold(items[..items.size - 1]), @of(last))
 }
 
 // What the claims about summaries suppose of a measure.
@@ -31,6 +31,14 @@ pub spec fn Measure.is_lawful(self) -> Bool {
   opaque
 
   always_returns(self) and has_identity(self) and is_associative(self)
+}
+
+// The laws are stated of this, and not of `combine` itself. Once the prover has multiplied out a
+// measure's arithmetic, it can no longer see where a law applies.
+spec fn combined<M: Measure>(measure: M, left: M.Summary, right: M.Summary) -> M.Summary {
+  opaque
+
+  measure.combine(left, right)
 }
 
 spec fn always_returns<M: Measure>(measure: M) -> Bool {
@@ -43,8 +51,8 @@ spec fn always_returns<M: Measure>(measure: M) -> Bool {
 
 spec fn has_identity<M: Measure>(measure: M) -> Bool {
   every a: M.Summary {
-    identical(measure.combine(measure.identity(), a), a)
-      and identical(measure.combine(a, measure.identity()), a)
+    identical(combined(measure, measure.identity(), a), a)
+      and identical(combined(measure, a, measure.identity()), a)
   }
 }
 
@@ -53,8 +61,8 @@ spec fn is_associative<M: Measure>(measure: M) -> Bool {
     every b: M.Summary {
       every c: M.Summary {
         identical(
-          measure.combine(measure.combine(a, b), c),
-          measure.combine(a, measure.combine(b, c)),
+          combined(measure, combined(measure, a, b), c),
+          combined(measure, a, combined(measure, b, c)),
         )
       }
     }
@@ -68,8 +76,18 @@ pub proof fn fold_of_parts<M: Measure>(measure: M, left: [M.Item], right: [M.Ite
   about measure.fold(left + right)
   claim identical(
     measure.fold(left + right),
-    measure.combine(measure.fold(left), measure.fold(right)),
+    combined(measure, measure.fold(left), measure.fold(right)),
   )
 
-  if right.size > 0 { fold_of_parts(measure, left, right[..right.size - 1]) }
+  prove has_identity(measure) and is_associative(measure)
+  if right.last() is some(last) {
+    rest = right[..right.size - 1]
+    fold_of_parts(measure, left, rest)
+    prove identical((left + right)[..left.size + rest.size], left + rest)
+    prove identical(measure.fold(right), combined(measure, measure.fold(rest), measure.of(last)))
+    prove identical(
+      measure.fold(left + right),
+      combined(measure, measure.fold(left + rest), measure.of(last)),
+    )
+  }
 }

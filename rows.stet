@@ -59,13 +59,13 @@ internal inline fn Row.prefetch(self) {
   for at in 0..width + width / 2 + 1 by 4 { @summaries.prefetch(at) }
 }
 
-// Starts loading what these entries link to.
-internal inline fn Row.prefetch_links(self, start: Int, end: Int) {
+// Starts loading what the entries link to.
+internal inline fn Row.prefetch_links(self) {
   match @links {
-    :items(_, items) => for link in items[start..end] {
+    :items(size, items) => for link in items[..size] {
       if link is some(item) { item.prefetch(0) }
     }
-    :rows(_, rows) => for link in rows[start..end] {
+    :rows(size, rows) => for link in rows[..size] {
       if link is some(row) { row.summaries.prefetch(0) }
     }
   }

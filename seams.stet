@@ -60,6 +60,7 @@ internal fn Seam.subtrees(self, measure: M) -> List<Run<M>> {
     start = end
   }
 
+  prove start == size by { cases count == 2 }
   subtrees
 }
 

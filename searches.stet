@@ -48,8 +48,25 @@ internal spec fn cuts_at<M: Measure>(
   measure: M,
   test: fn(M.Summary) -> Bool,
 ) -> Bool {
+  opaque
+
   stays_false(start, left, measure, test)
     and is_true_by(left + right.first_items(1), left + right, start, measure, test)
+}
+
+// A search that found the first item of `right` makes a cut there.
+internal proof fn Search.is_a_cut(
+  self,
+  right: [M.Item],
+  later: [M.Item],
+  measure: M,
+  test: fn(M.Summary) -> Bool,
+) {
+  require @is_right(measure, test) and identical(@items, @left + right + later)
+  require right.size > 0 and identical(@found, right.first_items(1))
+  claim cuts_at(@left, right + later, @start, measure, test)
+
+  prove identical((right + later).first_items(1), right.first_items(1))
 }
 
 // What the cut of a part says of a whole tree, which has `earlier` and `later` items too.

@@ -7,7 +7,7 @@ import ./levels { Level, Middle, depth_of, is_balanced, is_measured_by, items_of
 import ./measures { Measure }
 import ./rows { width }
 import ./runs { Side, items_of_run }
-import ./searches { cut_of_whole }
+import ./searches { Search, cut_of_whole }
 
 // Unless the middle is empty, both ends have items, so the first and the last are always in reach.
 internal data Top<M: Measure> { front: End<M>, middle: Middle<M>, back: End<M> }
@@ -131,18 +131,17 @@ internal inline fn Top.split(
       cut = cut_spine(spine.value, false, passed, measure, test)
 
       // The caller will want the item that's found, and a concatenation will want the others.
-      cut.child.prefetch_links(0, cut.child.size())
+      cut.child.prefetch_links()
       leaf = cut_row(cut.child, 0, cut.child.size(), true, cut.before, measure, test)
       proof if is_measured {
         search = leaf.search(cut.child, cut.before, cut.found())
         search.widen(passed, items_of(cut.left), items_of(middle), measure, test)
         left = items_of(cut.left) + items_of_run(leaf.left)
-        right = items_of_run(leaf.right) + items_of(cut.right)
-        prove identical(items_of_run(leaf.right).first_items(1), search.found)
-          and items_of_run(leaf.right).size > 0
-        prove identical(left + right, items_of(middle))
-          and identical(right.first_items(1), search.found)
-        cut_of_whole(ahead, left, right, behind, passed, measure, test)
+        (right, later) = (items_of_run(leaf.right), items_of(cut.right))
+        Search { ..search, start: passed, items: items_of(middle), left }.is_a_cut(
+          right, later, measure, test,
+        )
+        cut_of_whole(ahead, left, right + later, behind, passed, measure, test)
       }
 
       return (

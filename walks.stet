@@ -49,7 +49,7 @@ pub Walk<M: Measure> is Iterator {
 
           // Each row is asked for two visits ahead, and what it links to one visit ahead.
           if rows.get(2) is some(some(later)) { later.prefetch() }
-          if rows.get(1) is some(some(next)) { next.prefetch_links(0, next.size()) }
+          if rows.get(1) is some(some(next)) { next.prefetch_links() }
         }
       }
     }

@@ -1,0 +1,9 @@
+expect joined_length(["one ", "two "], ["three"]) == 13
+
+test words_before {
+  ["ab", "", "c"], 1 => []
+  ["ab", "", "c"], 2 => ["ab", ""]
+  ["ab", "", "c"], 9 => ["ab", "", "c"]
+}
+
+expect hash_after_rejoining([1, 2, 3], Hashing { base: 10 }, [true, false]) == 123
