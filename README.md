@@ -62,22 +62,22 @@ Nothing checks these as the program runs. If you break one, summaries and the pl
 
 ## What's proved
 
-Little, for now. The nodes were redesigned for speed, and most of the proofs haven't been redone.
+For any measure and any test, of every call that returns:
 
-- A new tree has no items.
-- For a measure that obeys the laws above and never panics, `summary` returns the left-to-right fold of the items, provided that the summaries cached inside the tree are right. That the other calls keep them right is only tested.
+- Each call and each walk gives exactly the items that it would on a plain list, in order. So concatenating the halves of a split gives back the original sequence.
+- The tree stays balanced: with n items, it has at most log2(n) levels below its top.
+- The package's own code doesn't panic, short of running out of memory or stack, and its calls end. Your measure or your test can still panic or hang.
 
-A sum with `+`, like the one in the example, can overflow and panic, so strictly that doesn't cover it. It does cover the same sum with `+%`, which gives the same answers until it overflows.
+If every call gets the same measure:
+
+- Each cached summary is what your measure gives for its items, in order, under some grouping.
+- If the measure obeys the laws above and never panics, that's the left-to-right fold, and a split cuts exactly where a test that stays true first turns true.
+- If it's a sum with a plain `+`, it's the exact total, unless the call overflows and panics.
+
+Your own proofs can rely on these, as those in demo/claims.stet do. Your build proves them again for your measure.
 
 ## What's only tested
 
-The first four are stated as `tested claim`s, in fingertree.stet, walks.stet and proved.stet, so a proof of yours can't rely on them. The tests also compare long generated histories with a plain list, and take a million items through a real build.
-
-- Each call gives exactly the items that it would on a plain list, in order. So concatenating the halves of a split gives back the original sequence.
-- Each summary that's cached inside the tree equals the left-to-right fold of its items.
-- If the test stays true, a split cuts exactly where it first turns true.
-- The tree stays balanced, so its depth is logarithmic.
-- The package's own code doesn't panic, and its calls return. Your measure or your test still can panic.
 - Older versions never change, on branching histories and across threads. The language copies a shared node before it's edited.
 - The time bounds. The tests count the calls of `combine`, on trees of up to 2^60 items for concatenation and splitting.
 
