@@ -232,6 +232,11 @@ pub proof fn lawful_cut<M: Measure>(
 ) {
   require measure.is_lawful(), is_cut_at(items, at, measure, test)
   claim turns_true_at(items, at, measure, test)
+
+  measure.asks_of_the_fold([], test, true)
+  measure.asks_of_the_fold([], test, false)
+  measure.asks_of_the_fold(items[..at], test, false)
+  if at < items.size { measure.asks_of_the_fold(items[..at + 1], test, true) }
 }
 
 // However a tree was built, it has at most log2(n) levels below its top.

@@ -148,7 +148,7 @@ proof fn summary_of_parts<M: Measure>(
 }
 
 // If a measure obeys the laws, every grouping gives the left-to-right fold. A proof that mentions
-// `is_lawful` gets this lemma and the next without asking.
+// `is_lawful` gets this lemma without asking.
 pub proof fn Measure.gives_the_fold(self, summary: Self.Summary, items: [Self.Item]) {
   require @is_lawful(), @summarizes(summary, items)
 
@@ -169,10 +169,8 @@ pub proof fn Measure.asks_of_the_fold(
   test: fn(Self.Summary) -> Bool,
   answer: Bool,
 ) {
-  require @is_lawful(), @gets_answer(items, test, answer)
-
-  about @gets_answer(items, test, answer), @is_lawful()
-  claim test(@fold(items)) == answer
+  require @is_lawful()
+  claim if @gets_answer(items, test, answer) { test(@fold(items)) == answer }
 
   prove every summary: Self.Summary {
     if @summarizes(summary, items) { identical(summary, @fold(items)) }
