@@ -1,7 +1,7 @@
 import ./levels { Level }
-import ./rows { min_width }
+import ./rows { min_width, width }
 import ./runs { Run }
-import ./tests/helpers { Spelling, spelling }
+import ./tests/helpers { Spelling, counting, size_with_levels, spelling }
 
 test "pushes at both ends are summarized in order" {
   var tree = FingerTree<Spelling>(), expected = List<u8>()
@@ -13,11 +13,18 @@ test "pushes at both ends are summarized in order" {
   }
 }
 
-// The items 0, 1, 2 and so on.
-fn counting(size: Int) -> List<u8> { List.filled_by(size, i => u8(i)) }
+// The sizes on either side of those at which a tree gains a level.
+fn turning_sizes() -> List<Int> {
+  var sizes = List<Int>()
+  for levels in 1..=3 {
+    sizes.append([size_with_levels(levels) - 1, size_with_levels(levels)])
+  }
+
+  sizes
+}
 
 test "a tree of a list has its items and its summary" {
-  for size in 0..130 {
+  for size in List.filled_by(130, size => size) + turning_sizes() {
     items = counting(size)
     tree = FingerTree.of(items, spelling)
     expect tree.to_list() == items and tree.summary(spelling) == items
@@ -47,8 +54,24 @@ fn grown(items: [u8], growth: Growth) -> FingerTree<Spelling> {
   tree
 }
 
+fn levels_of(tree: FingerTree<Spelling>) -> Int {
+  var middle = copy tree.top.middle, levels = 0
+  while middle is not none {
+    (middle, levels) = (Level.of(middle, spelling).middle, levels + 1)
+  }
+
+  levels
+}
+
+// If the layout changes, this says that the other tests no longer go as deep as they mean to.
+test "the tests' sizes reach the lower levels" {
+  (levels, growth) = (each(1..=3), each(Growth.all))
+  expect levels_of(grown(counting(size_with_levels(levels)), growth)) == levels
+  expect levels_of(grown(counting(size_with_levels(levels) - 1), growth)) == levels - 1
+}
+
 test "popping the front returns the items in order, and then none" {
-  items = counting(130)
+  items = counting(each(130, 2 * size_with_levels(2)))
   var tree = grown(items, each(Growth.all))
   for at, expected in items {
     (item, rest) = try tree.pop_front(spelling)
@@ -61,7 +84,7 @@ test "popping the front returns the items in order, and then none" {
 }
 
 test "popping the back returns the items in reverse, and then none" {
-  items = counting(130)
+  items = counting(each(130, 2 * size_with_levels(2)))
   var tree = grown(items, each(Growth.all))
   for at, expected in reverse items {
     (item, rest) = try tree.pop_back(spelling)
@@ -85,6 +108,18 @@ test "concatenation keeps the order, for trees of all small sizes and either lea
   }
 }
 
+test "concatenation keeps the order, for trees of any two depths and either lean" {
+  (left_growth, right_growth) = (each(Growth.all), each(Growth.all))
+  sizes = [1, width] + turning_sizes()
+  rights = sizes.map(size => grown(counting(size), right_growth))
+  for left_size in sizes {
+    left = grown(counting(left_size), left_growth)
+    for at, right in rights {
+      expect_holds(left.concat(right, spelling), counting(left_size) + counting(sizes[at]))
+    }
+  }
+}
+
 test "a tree can be concatenated with itself" {
   var tree = FingerTree.of(counting(3), spelling), items = counting(3)
   for _ in 0..10 {
@@ -94,15 +129,27 @@ test "a tree can be concatenated with itself" {
   }
 }
 
+fn expect_splits_at(tree: FingerTree<Spelling>, items: [u8], at: Int) {
+  (left, right) = tree.split(spelling, prefix => {
+    expect items.starts_with(prefix)
+    prefix.size > at
+  })
+
+  expect_holds(left, items[..at])
+  expect_holds(right, items[at..])
+  expect_holds(left.concat(right, spelling), items)
+}
+
 test "a split at any place has the right halves, which concatenate to the original" {
-  items = counting(each(0..12) * 11)
+  items = counting(each(List.filled_by(12, i => i * 11) + [size_with_levels(2)]))
   tree = grown(items, each(Growth.all))
-  for at in 0..=items.size {
-    (left, right) = tree.split(spelling, prefix => prefix.size > at)
-    expect_holds(left, items[..at])
-    expect_holds(right, items[at..])
-    expect_holds(left.concat(right, spelling), items)
-  }
+  for at in 0..=items.size { expect_splits_at(tree, items, at) }
+}
+
+test "a split that goes down three levels has the right halves" {
+  items = counting(size_with_levels(3))
+  tree = grown(items, each(Growth.all))
+  for at in 0..items.size by 499 { expect_splits_at(tree, items, at) }
 }
 
 test "the test is only asked about prefixes" {
@@ -168,7 +215,7 @@ fn row_sizes(run: Run<Spelling>) -> List<Int> {
 }
 
 test "taking items out of the middle leaves every row at least half full" {
-  var items = List.filled_by(900, i => u8(i % 251))
+  var items = counting(900)
   var tree = FingerTree.of(items, spelling)
   stride = each(0, 1, 37)
   while items.size > 2 {

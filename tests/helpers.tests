@@ -1,4 +1,5 @@
 import ../measures { Measure }
+import ../rows { width }
 
 // Its summary is the items themselves, so any summary that's stale or out of order shows.
 pub data Spelling {}
@@ -12,4 +13,13 @@ pub Spelling is Measure {
   fn identity(self) -> List<u8> { [] }
   fn of(self, item: u8) -> List<u8> { [item] }
   fn combine(self, left: List<u8>, right: List<u8>) -> List<u8> { left + right }
+}
+
+// The items 0, 1, 2 and so on. They repeat after a prime number, so that neighboring rows differ.
+pub fn counting(size: Int) -> List<u8> { List.filled_by(size, i => u8(i % 251)) }
+
+// The fewest pushes at one end that give a tree this many levels below its top. They fill a leaf at
+// the far end, and leave one entry at the near end of each level.
+pub fn size_with_levels(levels: Int) -> Int {
+  width + List.filled_by(levels + 1, level => width.pow(level)).sum()
 }

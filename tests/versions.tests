@@ -3,7 +3,7 @@
 
 import fingertree { FingerTree, Measure }
 import parallel
-import ./helpers { Spelling, spelling }
+import ./helpers { Spelling, counting, size_with_levels, spelling }
 
 // A Pick chooses one of the versions so far, counting back from the newest.
 type Pick = u8
@@ -20,7 +20,7 @@ type Step =
 data Version { tree: FingerTree<Spelling>, items: List<u8> }
 
 // Concatenation can double a version at each step, so the model's lists need a limit.
-const longest = 2000
+const longest = 50_000
 
 fn picked(versions: [Version], pick: Pick) -> read Version {
   versions[versions.size - 1 - Int(pick) % versions.size]
@@ -79,8 +79,8 @@ fn made_by(step: Step, versions: [Version]) -> List<Version> {
   }
 }
 
-test "every version agrees with a plain list, and never changes" (size: u8, steps: List<Step>) {
-  start = List.filled_by(size, i => u8(i))
+fn expect_versions_agree(size: Int, steps: [Step]) {
+  start = counting(size)
   var versions: List<Version> = [Version { tree: FingerTree.of(start, spelling), items: start }]
   for step in steps { versions.append(made_by(step, versions)) }
 
@@ -90,16 +90,28 @@ test "every version agrees with a plain list, and never changes" (size: u8, step
   }
 }
 
+test "every version agrees with a plain list, and never changes" (size: u8, steps: List<Step>) {
+  expect_versions_agree(size, steps)
+}
+
+test "so does every version of a tree with two lower levels" (extra: u8, steps: List<Step>) {
+  expect_versions_agree(size_with_levels(2) + 5 * Int(extra), steps)
+}
+
+test "and of one with three" (steps: [Step; 8]) {
+  expect_versions_agree(size_with_levels(3), steps)
+}
+
 test "several threads can build on one version at the same time" {
-  items = List.filled_by(200, i => u8(i))
+  items = counting(each(200, size_with_levels(3)))
   tree = FingerTree.of(items, spelling)
-  places = List.filled_by(200, at => at)
+  places = List.filled_by(200, at => at * items.size / 200)
   rotations = parallel.map(places, at => {
     (left, right) = tree.split(spelling, prefix => prefix.size > at)
     right.concat(left, spelling)
   })
 
-  for at, rotated in rotations { expect rotated.to_list() == items[at..] + items[..at] }
+  for i, at in places { expect rotations[i].to_list() == items[at..] + items[..at] }
   expect tree.to_list() == items
 }
 
