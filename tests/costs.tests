@@ -1,22 +1,42 @@
-// Tests of the time bounds. Every level that a call visits combines some summaries, so these count
-// the calls of `combine`, which unlike a clock gives the same answer on every machine.
+// Tests of the time bounds. These count the calls of the user's code, which unlike a clock gives
+// the same answer on every machine. Every level that a call visits combines some summaries.
 
 import fingertree { FingerTree, Measure }
 import random
+import ./helpers { size_with_levels, width }
+
+type Call = identity | of | combine | asked
+
+data Calls { identity: Int = 0, of: Int = 0, combine: Int = 0, asked: Int = 0 }
 
 port Meter {
-  tick()
-  reading() -> Int
+  tick(call: Call)
+
+  // The calls since the last reading.
+  reading() -> Calls
 }
 
-type Tally { ticks: Int = 0 }
+type Tally { calls: Calls = Calls {} }
 
 Tally is Meter {
-  fn tick(edit self) { @ticks += 1 }
-  fn reading(self) -> Int { @ticks }
+  fn tick(edit self, call: Call) {
+    match call {
+      :identity => @calls.identity += 1
+      :of => @calls.of += 1
+      :combine => @calls.combine += 1
+      :asked => @calls.asked += 1
+    }
+  }
+
+  fn reading(edit self) -> Calls { replace(edit @calls, Calls {}) }
 }
 
 with Meter = Tally {}
+
+fn counted(call: Call, size: Int) -> Int {
+  Meter.tick(call)
+  size
+}
 
 data Metered {}
 
@@ -26,21 +46,28 @@ Metered is Measure {
   Item = u8
   Summary = Int
 
-  fn identity(self) -> Int { 0 }
-  fn of(self, _item: u8) -> Int { 1 }
-  fn combine(self, left: Int, right: Int) -> Int {
-    Meter.tick()
-    left + right
-  }
+  fn identity(self) -> Int { counted(:identity, 0) }
+  fn of(self, _item: u8) -> Int { counted(:of, 1) }
+  fn combine(self, left: Int, right: Int) -> Int { counted(:combine, left + right) }
 }
 
 type Tree = FingerTree<Metered>
 type End = front | back
 
-fn cost_of(work: fn()) -> Int {
-  before = Meter.reading()
+fn calls_in(work: fn()) -> Calls {
+  _ = Meter.reading()
   work()
-  Meter.reading() - before
+  Meter.reading()
+}
+
+// The most calls of any one kind, so a bound on this holds for each.
+fn cost_of(work: fn()) -> Int {
+  calls = calls_in(work)
+  max(max(calls.identity, calls.of), max(calls.combine, calls.asked))
+}
+
+fn split_at(take tree: Tree, at: Int) -> (Tree, Tree) {
+  tree.split(metered, size => counted(:asked, size) > at)
 }
 
 fn pushed(take tree: Tree, end: End) -> Tree {
@@ -72,7 +99,7 @@ test "filling and draining take constant time for each item" {
 // Pushes at one end leave every level full at this size: a leaf at the far end, and at the near end
 // a leaf, a row of leaves and a row of those. The next push goes all the way down, and combines at
 // least once for each of the two full middles, as well as for its leaf and its item.
-const all_full = 2 * 27 + 27 * 27 + 27 * 27 * 27
+const all_full = size_with_levels(3) - 1
 
 test "pushing and popping in turn doesn't repeat the worst push" {
   end = each(End.all)
@@ -101,7 +128,7 @@ test "concatenation and splitting take logarithmic time" (seed: u64) {
   while levels(tree) <= 60 {
     at = rng.below(tree.summary(metered) + 1)
     var halves = (Tree(), Tree())
-    expect cost_of(() => halves = tree.split(metered, size => size > at)) <= 30 * levels(tree)
+    expect cost_of(() => halves = split_at(tree, at)) <= 30 * levels(tree)
     expect halves.0.summary(metered) == at
 
     part = if rng.below(2) == 0 { halves.0 } else { halves.1 }
@@ -111,7 +138,7 @@ test "concatenation and splitting take logarithmic time" (seed: u64) {
 }
 
 fn with_item_replaced(take tree: Tree, at: Int) -> Tree {
-  (left, right) = tree.split(metered, size => size > at)
+  (left, right) = split_at(tree, at)
   pushed(left, :back).concat(popped(right, :front), metered)
 }
 
@@ -121,5 +148,43 @@ test "a second edit in the same place doesn't visit the levels below" {
   for _ in 0..each(5, 50) { tree = tree.concat(tree, metered) }
   at = tree.summary(metered) / 3 + each(0..30)
   tree = with_item_replaced(tree, at)
-  expect cost_of(() => tree = with_item_replaced(tree, at)) <= 6 * 27
+  expect cost_of(() => tree = with_item_replaced(tree, at)) <= 6 * width
+}
+
+test "an item is measured once, when it's added, and never again" {
+  (size, entry, exit) = (each(1, 5, 40, 2000), each(End.all), each(End.all))
+  var tree = Tree()
+  expect calls_in(() => tree = Tree.of(List.filled(size, u8(0)), metered)).of == size
+  expect calls_in(() => tree = grown(size, entry)).of == size
+
+  later = calls_in(() => {
+    for at in 0..=size by 1 + size / 100 {
+      _ = split_at(copy tree, size - at)
+      (left, right) = split_at(tree, at)
+      tree = right.concat(left, metered)
+    }
+
+    for _ in 0..size { tree = popped(tree, exit) }
+  })
+
+  expect later.of == 0
+}
+
+test "reading the items makes no call of the measure, and a summary makes at most three" {
+  tree = grown(each(0, 1, 40, 2000), each(End.all))
+  expect calls_in(() => _ = (tree.first(), tree.last(), tree.is_empty(), tree.to_list()))
+    == Calls {}
+  calls = calls_in(() => _ = tree.summary(metered))
+  expect calls.of == 0 and calls.identity + calls.combine <= 3
+}
+
+// A split asks about no items and about all of them. At the top and at each level below, it then
+// asks about two of the three parts, and all but one of a row's entries.
+test "a split asks its test about one row at each level" {
+  below = each(1..=2)
+  size = size_with_levels(below + 1) - 1
+  tree = grown(size, each(End.all))
+  for at in 0..=size by 1 + size / 1100 {
+    expect calls_in(() => _ = split_at(copy tree, at)).asked <= 2 + (below + 1) * (width + 1)
+  }
 }

@@ -1,5 +1,8 @@
 import ../measures { Measure }
-import ../rows { width }
+import ../rows
+
+// The most entries that a row has.
+pub const width = rows.width
 
 // Its summary is the items themselves, so any summary that's stale or out of order shows.
 pub data Spelling {}
