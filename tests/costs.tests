@@ -188,3 +188,47 @@ test "a split asks its test about one row at each level" {
     expect calls_in(() => _ = split_at(copy tree, at)).asked <= 2 + (below + 1) * (width + 1)
   }
 }
+
+// The dearest of enough pushes, and of enough pops, to get past either end into the middle.
+fn dearest_step(tree: Tree) -> Int {
+  var dearest = 0
+  for end in End.all {
+    var longer = tree, shorter = tree
+    for _ in 0..=2 * width {
+      dearest = max(dearest, cost_of(() => longer = pushed(longer, end)))
+      if shorter.is_empty() { continue }
+      dearest = max(dearest, cost_of(() => shorter = popped(shorter, end)))
+    }
+  }
+
+  dearest
+}
+
+// A cut leaves levels without an end, and a concatenation leaves a joint. A later call pays for it.
+test "a push or a pop takes logarithmic time after a split or a concatenation" {
+  var rng = random.new(each(1..=8))
+  var tree = grown(7, :back)
+  while levels(tree) <= 60 {
+    (left, right) = split_at(copy tree, rng.below(tree.summary(metered) + 1))
+    rejoined = left.concat(right, metered)
+    tree = right.concat(tree, metered).concat(left, metered)
+    for made in [left, right, rejoined, tree] { expect dearest_step(made) <= 8 * levels(made) }
+  }
+}
+
+test "a long series of concatenations and edits doesn't pile up work for a later call" {
+  (piece, side) = (grown(each(10, 60, 900), :back), each(End.all))
+  is_edited = each(false, true)
+  var tree = piece
+  for round in 1..=1000 {
+    tree = if side is :front { piece.concat(tree, metered) } else { tree.concat(piece, metered) }
+    if is_edited {
+      tree = with_item_replaced(tree, round * 7919 % tree.summary(metered))
+    }
+
+    if round % 50 != 0 { continue }
+
+    expect dearest_step(tree) <= 8 * levels(tree)
+    expect cost_of(() => _ = split_at(copy tree, tree.summary(metered) / 2)) <= 30 * levels(tree)
+  }
+}
