@@ -1,0 +1,94 @@
+// Tests of what's copied. Nothing can watch a copy being made, so these count the bytes that a call
+// allocates, with items so large that one copy outweighs all of the call's own nodes.
+
+import fingertree { FingerTree, Measure }
+import sim
+import ./helpers { size_with_levels, width }
+
+data ByCount {}
+
+const by_count = ByCount {}
+
+ByCount is Measure {
+  Item = List<u8>
+  Summary = Int
+
+  fn identity(self) -> Int { 0 }
+  fn of(self, _item: List<u8>) -> Int { 1 }
+  fn combine(self, left: Int, right: Int) -> Int { left + right }
+}
+
+type Tree = FingerTree<ByCount>
+type End = front | back
+
+const item_bytes = 100_000
+
+fn copies_in(work: fn()) -> Int { sim.bytes_allocated(work) / item_bytes }
+
+// Also expects each push to take its item without a copy.
+fn grown(size: Int, end: End) -> Tree {
+  var tree = Tree()
+  for _ in 0..size {
+    kept = copy tree
+    made = copies_in(() => {
+      item = List.filled(item_bytes, u8(0))
+      tree = if end is :front {
+        tree.push_front(item, by_count)
+      } else {
+        tree.push_back(item, by_count)
+      }
+    })
+
+    expect made == 1 and tree.summary(by_count) == kept.summary(by_count) + 1
+  }
+
+  tree
+}
+
+// Trees of every depth up to three, which share a few items.
+fn any_tree() -> Tree {
+  var tree = grown(each(1, 3, width + 2, 3 * width), each(End.all))
+  size = each(0, size_with_levels(2), size_with_levels(3))
+  while tree.summary(by_count) < size { tree = tree.concat(tree, by_count) }
+  tree
+}
+
+test "a split or a concatenation copies no item" {
+  tree = any_tree()
+  size = tree.summary(by_count)
+  for at in [0, 1, 2, size / 3, size / 2, size - 2, size - 1, size] {
+    var left = Tree(), right = Tree()
+    expect copies_in(() => (left, right) = tree.split(by_count, count => count > at)) == 0
+    expect copies_in(() => _ = (left.concat(right, by_count), right.concat(left, by_count))) == 0
+  }
+}
+
+test "a pop copies only the item that it returns" {
+  original = any_tree()
+  end = each(End.all)
+  var tree = original
+  for _ in 0..min(original.summary(by_count), 3 * width) {
+    copies = copies_in(() => {
+      popped = if end is :front { tree.pop_front(by_count) } else { tree.pop_back(by_count) }
+      if popped is some((_, rest)) { tree = rest }
+    })
+
+    expect copies == 1
+  }
+}
+
+test "keeping a version, or reading it, copies no item" {
+  tree = any_tree()
+  var kept = Tree(), bytes = 0
+  expect sim.bytes_allocated(() => kept = copy tree) == 0
+  expect copies_in(() => bytes += (kept.first()?.size else 0) + (kept.last()?.size else 0)) == 0
+  expect copies_in(() => for item in kept.iter() { bytes += item.size }) == 0
+  expect bytes == (2 + tree.summary(by_count)) * item_bytes
+}
+
+test "going to a list, or from one, copies each item once" {
+  size = each(1, 3 * width)
+  var tree = grown(size, :back), items = List<List<u8>>()
+  expect copies_in(() => items = tree.to_list()) == size
+  expect copies_in(() => tree = Tree.of(items, by_count)) == size
+}
