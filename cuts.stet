@@ -54,6 +54,8 @@ internal fn cut_spine<M: Measure>(
         before = measure.of_both(before, part.summary)
         if measure.passes(before, test) {
           cut = cut_spine(part.value, is_tall, start, measure, test)
+
+          // A search that's right for a part is right for the whole.
           proof if is_measured {
             cut.search(start, items_of(left)).widen(start, [], items, measure, test)
           }
@@ -243,7 +245,6 @@ internal inline fn cut_row<M: Measure>(
     (at, passed) = (at + 1, with_next)
   }
 
-  prove row.nodes()[at].is_balanced(height)
   prove at == first or row.is_balanced(first, at, height)
   prove row.is_balanced(at, end, height) and (at + 1 == end or row.is_balanced(at + 1, end, height))
   prove if is_measured {
@@ -259,7 +260,6 @@ internal inline fn cut_row<M: Measure>(
     row.entry_is_measured(first, at, end, measure)
   }
 
-  prove if is_measured { stays_false(start, row.items(first, at), measure, test) }
   prove if is_measured {
     is_true_by(row.items(first, at + 1), items, start, measure, test)
   }

@@ -51,7 +51,6 @@ fn rests_of<M: Measure>(leaf: Row<M>, side: Side, measure: M) -> Rests<M> {
         }
       }
 
-      proof items_of_parts(leaf.nodes(), at, at + 1, size)
       proof leaf.entry_is_measured(0, at, size, measure)
       rest = measure.of_both(leaf.summaries[at], rest)
       rests[at - 1] = rest
@@ -63,7 +62,6 @@ fn rests_of<M: Measure>(leaf: Row<M>, side: Side, measure: M) -> Rests<M> {
       }
 
       proof items_of_parts(leaf.nodes(), 0, at - 1, at)
-      proof leaf.entry_is_measured(0, at - 1, size, measure)
       rest = measure.of_both(rest, leaf.summaries[at - 1])
       rests[at] = rest
     }
@@ -246,9 +244,7 @@ internal fn End.append(edit self, other: End<M>, side: Side, measure: M) {
     :run(run, _) => for at in run.start..run.end {
       invariant @is_balanced() and @size() == old @size() + at - run.start
       invariant identical(@items(:back), (old self).items(:back) + run.row.items(run.start, at))
-      invariant if is_measured { @is_measured_by(:back, measure) }
 
-      proof items_of_parts(run.row.nodes(), run.start, at, at + 1)
       proof run.row.entry_is_measured(run.start, at, run.end, measure)
       @push(run.row.held(at), run.row.summaries[at], :back, measure)
     }

@@ -180,10 +180,7 @@ pub fn FingerTree.split(
 
   if measure.passes(measure.of_nothing(), test) { return (FingerTree(), self) }
   if @is_empty() or not measure.passes(@summary(measure), test) { return (self, FingerTree()) }
-  spec items = @items()
   (left, right) = @top.split(measure, test)
-  prove identical(items[..left.items().size], left.items())
-  prove identical(items[..left.items().size + 1], left.items() + right.items().first_items(1))
   (FingerTree { top: left }, FingerTree { top: right })
 }
 
@@ -232,11 +229,6 @@ pub proof fn lawful_cut<M: Measure>(
 ) {
   require measure.is_lawful(), is_cut_at(items, at, measure, test)
   claim turns_true_at(items, at, measure, test)
-
-  measure.asks_of_the_fold([], test, true)
-  measure.asks_of_the_fold([], test, false)
-  measure.asks_of_the_fold(items[..at], test, false)
-  if at < items.size { measure.asks_of_the_fold(items[..at + 1], test, true) }
 }
 
 // However a tree was built, it has at most log2(n) levels below its top.

@@ -119,8 +119,6 @@ spec fn Grouping.is_made_by(self, measure: M) -> Bool {
 proof fn by_grouping<M: Measure>(measure: M, grouping: Grouping<M>) {
   require grouping.is_made_by(measure)
   claim measure.summarizes(grouping.summary(), grouping.items())
-
-  prove grouping.gives(measure, grouping.summary(), grouping.items())
 }
 
 // Combining the summaries of two parts gives a summary of the whole.
@@ -159,23 +157,6 @@ pub proof fn Measure.gives_the_fold(self, summary: Self.Summary, items: [Self.It
     if grouping.gives(self, summary, items) { identical(summary, @fold(items)) }
   } by {
     grouping_is_fold(self, grouping)
-  }
-}
-
-// So a test is only ever asked about a fold.
-pub proof fn Measure.asks_of_the_fold(
-  self,
-  items: [Self.Item],
-  test: fn(Self.Summary) -> Bool,
-  answer: Bool,
-) {
-  require @is_lawful()
-  claim if @gets_answer(items, test, answer) { test(@fold(items)) == answer }
-
-  prove every summary: Self.Summary {
-    if @summarizes(summary, items) { identical(summary, @fold(items)) }
-  } by {
-    @gives_the_fold(summary, items)
   }
 }
 

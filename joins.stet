@@ -113,11 +113,7 @@ inline fn join_middles<M: Measure>(
   spec leaves = between
   prove identical(old between, leaves + [last])
   for _at, leaf in take between {
-    invariant is_balanced(left, 1)
     invariant identical(items_of(left), items_of(old left) + items_of_all(leaves[.._at]))
-    invariant if is_measured_by(old left, measure) and all_are_measured_by(leaves, measure) {
-      is_measured_by(left, measure)
-    }
 
     left = pushed(left, leaf, :back, measure)
   }

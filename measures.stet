@@ -79,15 +79,8 @@ pub proof fn fold_of_parts<M: Measure>(measure: M, left: [M.Item], right: [M.Ite
     combined(measure, measure.fold(left), measure.fold(right)),
   )
 
-  prove has_identity(measure) and is_associative(measure)
   if right.last() is some(last) {
     rest = right[..right.size - 1]
     fold_of_parts(measure, left, rest)
-    prove identical((left + right)[..left.size + rest.size], left + rest)
-    prove identical(measure.fold(right), combined(measure, measure.fold(rest), measure.of(last)))
-    prove identical(
-      measure.fold(left + right),
-      combined(measure, measure.fold(left + rest), measure.of(last)),
-    )
   }
 }

@@ -53,7 +53,7 @@ internal proof fn height_is_logarithmic<M: Measure>(node: Node<M>, height: Int) 
     height_is_logarithmic(children[0], height - 1)
     height_is_logarithmic(children[1], height - 1)
     items_of_parts(children, 0, 1, 2)
-    items_of_parts(children, 0, 2, children.size)
+    items_of_parts(children, 0, 2, children.size)  // The other children only add to those two.
   }
 }
 
@@ -63,6 +63,4 @@ internal proof fn items_of_parts<M: Measure>(nodes: [Node<M>], start: Int, at: I
     items_in(nodes[start..end]),
     items_in(nodes[start..at]) + items_in(nodes[at..end]),
   )
-
-  prove identical(nodes[start..end], nodes[start..at] + nodes[at..end])
 }

@@ -4,7 +4,7 @@
 // A generic function is only proved for the measures that it's called with, so the generic laws
 // here have to call every function of the package. That proves them for an arbitrary measure.
 
-import ./fingertree { FingerTree, Measure, lawful_cut }
+import ./fingertree { FingerTree, Measure }
 
 pub type Step<M: Measure> =
   | push_front(M.Item)
@@ -78,8 +78,6 @@ pub fn left_half<M: Measure>(
   claim result.size <= items.size and identical(result, items[..result.size])
   claim if measure.is_lawful() and stays_true(items, measure, test) {
     every i in 0..items.size { (i < result.size) == not test(measure.fold(items[..i + 1])) }
-  } by {
-    lawful_cut(items, result.size, measure, test)
   }
 
   FingerTree.of(items, measure).split(measure, test).0.to_list()

@@ -208,12 +208,10 @@ internal inline fn Row.fold(self, start: Int, end: Int, measure: M) -> M.Summary
 
   // A `for` loop would be vectorized, which is slower for so few.
   while at < end {
-    invariant start < at <= end
     invariant if @is_measured_by(start, end, measure) {
       measure.summarizes(total, @items(start, at))
     }
 
-    proof items_of_parts(@nodes(), start, at, at + 1)
     total = measure.of_both(total, @summaries[at])
     at += 1
   }

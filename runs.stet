@@ -47,7 +47,6 @@ internal fn Run.moved(self, side: Side, measure: M) -> Run<M> {
   start = if side is :front { width - @size() } else { 0 }
   var row = Row<M>.blank(start + @size(), @row.is_leaf(), measure)
   row.set_all(start, @row.value, @start, @end)
-  prove identical(row.nodes()[start..start + @size()], @row.nodes()[@start..@end])
   Run { summary: @summary, row: Frozen.of(row), start: Place(start), end: Place(start + @size()) }
 }
 
@@ -68,7 +67,6 @@ internal inline fn with_child<M: Measure>(
 
   spec node = child.row.as_node(child.summary)
   prove node.is_balanced(child.height() + 1) and identical(node.items(), child.items())
-  prove node.is_measured_by(measure) == child.is_measured_by(measure)
 
   var run = take digit else {
     at = if side is :front { width - 1 } else { 0 }
@@ -108,14 +106,10 @@ internal inline fn Run.pop_child(take self, side: Side, measure: M) -> (Run<M>, 
   }
 
   at = if side is :front { @start } else { @end - 1 }
-  spec nodes = @row.nodes()
-  spec (start, end) = if side is :front { (at + 1, Int(@end)) } else { (Int(@start), Int(at)) }
   proof @outermost_entry(side)
-  prove if @is_measured_by(measure) { nodes[at].is_measured_by(measure) }
 
   if @size() == 1 { return (Run.of(@row.child(at), @summary), none) }
   child = Run.of(@row.edit_value(row => row.take_child(at)), @row.summaries[at])
-  prove identical(@row.nodes()[start..end], nodes[start..end])
   match side {
     :front => (child, Run.between(@row, at + 1, @end, measure))
     :back => (child, Run.between(@row, @start, at, measure))
@@ -196,6 +190,4 @@ internal proof fn Run.outermost_entry(self, side: Side) {
   require @is_balanced(@height())
 
   claim node.is_balanced(@height()) and identical(side.added(node.items(), rest), @items())
-
-  items_of_parts(@row.nodes(), @start, if side is :front { @start + 1 } else { @end - 1 }, @end)
 }

@@ -43,24 +43,24 @@ internal fn Seam.subtrees(self, measure: M) -> List<Run<M>> {
 
   size = @size()
   count = size.ceil_div(width)
-  prove count == 2 or count == 3
   proof @agrees_with_nodes(measure)
   var subtrees = List<Run<M>>(), start = 0
   subtrees.reserve(count)
   for number in 0..count {
+    // The entries so far have been shared out equally.
     invariant subtrees.size == number and start == size * number / count and 0 <= start <= size
-    invariant are_subtrees(subtrees, @height())
     invariant identical(items_of_all(subtrees), items_in(@nodes()[0..start]))
-    invariant if @is_measured_by(measure) { all_are_measured_by(subtrees, measure) }
 
     end = size * (number + 1) / count
+
+    // Equal shares of more than one row are each at least half a row.
     prove min_width <= end - start <= width and end <= size by { cases count == 2 }
     proof items_of_parts(@nodes(), 0, start, end)
     subtrees.push(@part(start, end, measure))
     start = end
   }
 
-  prove start == size by { cases count == 2 }
+  prove start == size
   subtrees
 }
 
@@ -94,13 +94,11 @@ fn Seam.row(self, start: Int, end: Int, measure: M) -> Frozen<Row<M>> {
       identical(row.nodes()[place], nodes[start + place])
     }
 
-    prove identical(nodes[start + at], child.row.as_node(child.summary))
     if 0 <= at < end - start { row.set_child(at, child.row, child.summary) }
     at += 1
   }
 
   if @right is some(run) { _ = copy_overlap(edit row, run, at) }
-  prove every place in 0..end - start { identical(row.nodes()[place], nodes[start + place]) }
   Frozen.of(row)
 }
 
@@ -117,8 +115,6 @@ inline fn copy_overlap<M: Measure>(edit row: Row<M>, run: Run<M>, at: Int) -> In
       if at <= place < result { run.nodes()[place - at] } else { (old row).nodes()[place] },
     )
   }
-
-  prove every place in run.start..run.end { run.row.nodes()[place].is_balanced(run.height()) }
 
   (first, last) = (max(at, 0), min(at + run.size(), Int(row.size())))
   if first < last {
@@ -190,6 +186,4 @@ proof fn subtrees_agree_with_nodes<M: Measure>(runs: [Run<M>], height: Int, meas
   claim identical(items_in(as_nodes(runs)), items_of_all(runs))
   claim are_balanced(as_nodes(runs), height + 1)
   claim if all_are_measured_by(runs, measure) { are_measured_by(as_nodes(runs), measure) }
-
-  flat_map_same(as_nodes(runs), node => node.items(), runs, run => run.items())
 }

@@ -88,8 +88,6 @@ internal proof fn cut_of_whole<M: Measure>(
   claim if measure.gets_answer(earlier + left + right, test, true) {
     measure.gets_answer(earlier + left + (right + later).first_items(1), test, true)
   }
-
-  prove identical((right + later).first_items(1), right.first_items(1))
 }
 
 // Whether `end` is the running summary once these items have been passed.

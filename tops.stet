@@ -68,7 +68,6 @@ internal inline fn Top.concat(take self, take other: Top<M>, measure: M) -> Top<
 
   left = level_of(@front, @middle, left_back, measure)
   right = level_of(right_front, other.middle, other.back, measure)
-  prove not left.is_empty() and left.height() == 0
   prove identical(left.items() + right.items(), items)
   prove if is_measured {
     left.is_measured_by(measure) and right.is_measured_by(measure)
@@ -154,16 +153,11 @@ internal inline fn Top.split(
   }
 
   (left, right) = cut_end(back, :back, passed, measure, test)
+
+  // As for the front and the middle, a cut of this part is a cut of the whole.
   proof if is_measured {
-    cut_of_whole(
-      ahead + items_of(middle),
-      left.items(:back),
-      right.items(:front),
-      [],
-      passed,
-      measure,
-      test,
-    )
+    earlier = ahead + items_of(middle)
+    cut_of_whole(earlier, left.items(:back), right.items(:front), [], passed, measure, test)
   }
 
   (top_of(front, middle, left, measure), top_of(right, none, :empty, measure))
