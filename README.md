@@ -62,24 +62,39 @@ Nothing checks these as the program runs. If you break one, summaries and the pl
 
 ## What's proved
 
-For any measure and any test, of every call that returns:
+These hold for trees of any size, with any measure and any test, even ones that break the rules above:
 
 - Each call and each walk gives exactly the items that it would on a plain list, in order. So concatenating the halves of a split gives back the original sequence.
 - The tree stays balanced: with n items, it has at most log2(n) levels below its top.
-- The package's own code doesn't panic, short of running out of memory or stack, and its calls end. Your measure or your test can still panic or hang.
+- The package's own code doesn't panic, and its calls and walks end.
 
-If every call gets the same measure:
+These hold if every call gets the same measure:
 
 - Each cached summary is what your measure gives for its items, in order, under some grouping.
 - If the measure obeys the laws above and never panics, that's the left-to-right fold, and a split cuts exactly where a test that stays true first turns true.
-- If it's a sum with a plain `+`, it's the exact total, unless the call overflows and panics.
+- A sum with a plain `+` can panic, since it can overflow. But in any call that doesn't, its summary is the exact total, and a split goes by the exact totals on either side of the item that it finds.
 
-Your own proofs can rely on these, as those in demo/claims.stet do. Your build proves them again for your measure.
+### Where the proofs stop
+
+- They say nothing of a call in which your measure or your test panics or hangs, or that runs out of memory or stack. The depth of recursion and one loop's counter are checked at run time.
+- Where a split cuts is only proved for a test that edits nothing and uses no ports. That it loses no item needs neither.
+- That your measure obeys the laws is for you to prove. It's done here for two that aren't commutative: the latest item, and a polynomial hash.
+
+### In your own proofs
+
+demo/claims.stet proves an importer's claims about a sum and about a hash. A tree's claims are in terms of `tree.items()`, `tree.is_measured_by(measure)` and `measure.summarizes(summary, items)`.
+
+- For a measure that never panics, write `prove measure.is_lawful()`. Each summary is then `measure.fold(items)`, and the lemma `lawful_cut` says where a split cuts.
+- For a sum, cite `measure.gives_the_sum`.
+
+Your `stet prove` proves the claims that you rely on again for your own measure, which takes about a minute of processor time for each. slow/importer.sh tries that from a separate project.
 
 ## What's only tested
 
 - Older versions never change, on branching histories and across threads. The language copies a shared node before it's edited.
-- The time bounds. The tests count the calls of `combine`, on trees of up to 2^60 items for concatenation and splitting.
+- The time bounds. tests/costs.tests counts the calls of `identity`, `of`, `combine` and the test. It goes up to 2^60 items for concatenation and splitting, and for the pushes and pops that follow them. Work that calls none of those isn't counted.
+- An item is measured once, when it's added. A pop copies only the item that it returns, and a split, a concatenation or a walk copies none. tests/copies.tests goes by the bytes that a call allocates.
+- A queue lets go of what has been popped, and a small half doesn't keep the rest of a large tree.
 
 ## Speed
 
