@@ -1,14 +1,11 @@
 # Notes
 
-## Open questions
-- SPEC.md doesn't say which half of a split gets the item at which the test turns true. It starts
-  the right half, so that the left half is the longest prefix whose summary fails the test.
-
 ## Rules that must always hold
 1. My items stay in the order that I put them in. None is lost, repeated or changed.
 2. A tree's summary is what I'd get by folding its items from left to right, even if the order of
    combining matters.
-3. A split cuts exactly where my test first turns true.
+3. A split cuts exactly where my test first turns true, and the item at which it does starts the
+   right half.
 4. Concatenating the halves of a split gives me back the sequence that I split.
 5. A version that I've kept never changes, whatever I build from it.
 6. No push, pop, concatenation or split takes more than logarithmic time, and pushes and pops take
