@@ -87,7 +87,7 @@ demo/claims.stet proves an importer's claims about a sum and about a hash. A tre
 - For a measure that never panics, write `prove measure.is_lawful()`. Each summary is then `measure.fold(items)`, and the lemma `lawful_cut` says where a split cuts.
 - For a sum, cite `measure.gives_the_sum`.
 
-Your `stet prove` proves the claims that you rely on again for your own measure, which takes about a minute of processor time for each. slow/importer.sh tries that from a separate project.
+Your `stet prove` proves the claims that you rely on again for your own measure, which takes about a minute of processor time for each. test/release_claims.sh tries that from a separate project.
 
 ## What's only tested
 

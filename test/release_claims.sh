@@ -1,0 +1,15 @@
+#!/bin/sh
+# Proves and releases demo/claims.stet in a project of its own, which only sees what the package
+# exports.
+. test/importing.sh
+
+ships claims '7 1 123' <<END
+$(sed 's|^import fingertree|import local/fingertree|' demo/claims.stet)
+
+fn main() {
+  length = joined_length(["one "], ["two"])
+  words = words_before(["one ", "two"], 5)
+  hash = hash_after_rejoining([1, 2, 3], Hashing { base: 10 }, [true, false])
+  Console.print("{length} {words.size} {hash}")
+}
+END

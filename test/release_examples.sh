@@ -1,0 +1,112 @@
+#!/bin/sh
+# Releases README.md's example and a few other small programs, each from a project of its own.
+. test/importing.sh
+
+sed -n '/^```stet$/,/^```$/p' README.md | grep -v '^```' |
+  ships readme "$(printf '%s\n' 'one is at 5' 'one ' 'two ' 'three')"
+
+ships queue '1 2' <<'END'
+import local/fingertree { FingerTree, Measure }
+
+data ByCount {}
+
+ByCount is Measure {
+  Item = Int
+  Summary = Int
+
+  fn identity(self) -> Int { 0 }
+  fn of(self, _number: Int) -> Int { 1 }
+  fn combine(self, left: Int, right: Int) -> Int { left + right }
+}
+
+fn main() {
+  by_count = ByCount {}
+  var queue = FingerTree<ByCount>()
+  for number in 1..=3 { queue = queue.push_back(number, by_count) }
+  (item, rest) = queue.pop_front(by_count) else panic("the queue has items")
+  Console.print("{item} {rest.summary(by_count)}")
+}
+END
+
+ships priorities '9 8' <<'END'
+import local/fingertree { FingerTree, Measure }
+
+data ByMaximum {}
+
+ByMaximum is Measure {
+  Item = u8
+  Summary = u8
+
+  fn identity(self) -> u8 { 0 }
+  fn of(self, priority: u8) -> u8 { priority }
+  fn combine(self, left: u8, right: u8) -> u8 { max(left, right) }
+}
+
+fn main() {
+  by_maximum = ByMaximum {}
+  tree = FingerTree.of([3, 9, 8, 1], by_maximum)
+  highest = tree.summary(by_maximum)
+  (left, right) = tree.split(by_maximum, maximum => maximum >= highest)
+  (item, rest) = right.pop_front(by_maximum) else panic("the right half starts with the highest")
+  Console.print("{item} {left.concat(rest, by_maximum).summary(by_maximum)}")
+}
+END
+
+ships texts "$(printf '%s\n' abcdabcd 'a d' 'abc dabcd' 'bcdabc false' '6 6' abcd)" <<'END'
+import local/fingertree { FingerTree, Measure }
+
+data Joining {}
+
+Joining is Measure {
+  Item = Text
+  Summary = Text
+
+  fn identity(self) -> Text { "" }
+  fn of(self, text: Text) -> Text { text }
+  fn combine(self, left: Text, right: Text) -> Text { left + right }
+}
+
+fn main() {
+  joining = Joining {}
+  four = FingerTree.of(["b", "c"], joining).push_front("a", joining).push_back("d", joining)
+  doubled = four.concat(four, joining)
+  Console.print(doubled.summary(joining))
+  Console.print("{doubled.first() else "none"} {doubled.last() else "none"}")
+
+  (left, right) = doubled.split(joining, text => text.size > 3)
+  Console.print("{left.summary(joining)} {right.summary(joining)}")
+
+  (_, shorter) = doubled.pop_front(joining) else panic("the tree has items")
+  (_, rest) = shorter.pop_back(joining) else panic("the tree has items")
+  Console.print("{rest.summary(joining)} {rest.is_empty()}")
+  Console.print("{rest.iter().count()} {rest.to_list().size}")
+  Console.print(four.summary(joining))
+}
+END
+
+# The item at which the test first turns true starts the right half.
+ships halves "$(printf '%s\n' '[one ] [two |three]' '[] [one |two |three]')" <<'END'
+import local/fingertree { FingerTree, Measure }
+
+data ByLength {}
+
+ByLength is Measure {
+  Item = Text
+  Summary = Int
+
+  fn identity(self) -> Int { 0 }
+  fn of(self, word: Text) -> Int { word.size }
+  fn combine(self, left: Int, right: Int) -> Int { left + right }
+}
+
+fn show(halves: (FingerTree<ByLength>, FingerTree<ByLength>)) {
+  Console.print("[{halves.0.to_list().join("|")}] [{halves.1.to_list().join("|")}]")
+}
+
+fn main() {
+  by_length = ByLength {}
+  words = FingerTree.of(["one ", "two ", "three"], by_length)
+  show(words.split(by_length, length => length > 4))
+  show(words.split(by_length, length => length >= 4))
+}
+END
