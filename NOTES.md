@@ -10,3 +10,5 @@
 5. A version that I've kept never changes, whatever I build from it.
 6. No push, pop, concatenation or split takes more than logarithmic time, and pushes and pops take
    constant time on average when I build each version on the last.
+7. The package never stops my program from being built, proved or released, whatever my measure and
+   whichever calls I make. The released program gives the same answers as the built one.
