@@ -6,9 +6,6 @@
 
 pub module
 
-// Every guard and every `never` in the package is proved to be out of reach.
-must only panic explicitly
-
 import ./levels { depth_is_logarithmic }
 import ./measures
 import ./tops { Top }

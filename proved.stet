@@ -4,6 +4,10 @@
 // A generic function is only proved for the measures that it's called with, so the generic laws
 // here have to call every function of the package. That proves them for an arbitrary measure.
 
+// This asks for a proof of the guards in all that it imports. It has to be here: in a module that
+// users import, it would bind each of their releases too, which can't always find those proofs.
+must only panic explicitly
+
 import ./fingertree { FingerTree, Measure }
 
 pub type Step<M: Measure> =
@@ -24,6 +28,7 @@ pub fn view_after<M: Measure>(
   measure: M,
   test: fn(M.Summary) -> Bool,
 ) -> View<M> {
+  claim never panics except ["deep recursion"]
   claim measure.summarizes(result.summary, result.items)
   claim if measure.is_lawful() { identical(result.summary, measure.fold(result.items)) }
   claim identical(result.first, result.items.first())
@@ -66,6 +71,20 @@ pub fn split_and_rejoin<M: Measure>(
 
   (left, right) = tree.split(measure, test)
   left.concat(right, measure)
+}
+
+// A split doesn't panic or lose an item, even if its test answers as it pleases. The other laws
+// don't show that: the prover supposes that their `test` gives a summary the same answer each time,
+// and the `must` line only reaches a split that's given an actual closure.
+pub fn split_by_answers<M: Measure>(
+  tree: FingerTree<M>,
+  measure: M,
+  take answers: List<Bool>,
+) -> (FingerTree<M>, FingerTree<M>) {
+  claim never panics except ["deep recursion"]
+  claim identical(result.0.items() + result.1.items(), tree.items())
+
+  tree.split(measure, _ => answers.pop() else false)
 }
 
 // A split is never early or late. If the test stays true, an item is in the left half exactly when
