@@ -1,5 +1,9 @@
 # Notes
 
+## Open questions
+- Is rule 7 meant to cover a program that says `must not panic` or `must terminate`? It's taken not
+  to. Those lines refuse the package's recursion, and a fixed depth would limit the size of a tree.
+
 ## Rules that must always hold
 1. My items stay in the order that I put them in. None is lost, repeated or changed.
 2. A tree's summary is what I'd get by folding its items from left to right, even if the order of
