@@ -110,3 +110,38 @@ fn main() {
   show(words.split(by_length, length => length >= 4))
 }
 END
+
+# A measure may ask a port, as an editor asks its font how wide a word is.
+ships widths '88 two' <<'END'
+import local/fingertree { FingerTree, Measure }
+
+port Font {
+  width(text: Str) -> Int
+}
+
+type Monospace { pixels: Int }
+
+Monospace is Font {
+  fn width(self, text: Str) -> Int { @pixels * text.size }
+}
+
+data ByWidth {}
+
+ByWidth is Measure {
+  Item = Text
+  Summary = Int
+
+  fn identity(self) -> Int { 0 }
+  fn of(self, word: Text) -> Int { Font.width(word) }
+  fn combine(self, left: Int, right: Int) -> Int { left + right }
+}
+
+fn main() {
+  with Font = Monospace { pixels: 8 } {
+    by_width = ByWidth {}
+    words = FingerTree.of(["one", "two", "three"], by_width)
+    (_, right) = words.split(by_width, width => width > 30)
+    Console.print("{words.summary(by_width)} {right.first() else "nothing"}")
+  }
+}
+END
