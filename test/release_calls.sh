@@ -15,15 +15,18 @@ Tree.new().push_back(item, measure).pop_front(measure) is some((front, _)) and f
 Tree.new().push_front(item, measure).pop_back(measure) is some((back, _)) and back == item
 not Tree.of([item], measure).concat(Tree.of([item], measure), measure).is_empty()
 Tree.of([item], measure).split(measure, summary => summary != measure.identity()).0.is_empty()
+Tree.of([item], measure).split(measure, _ => Env.args().is_empty()).0.is_empty()
 Tree.of(List.filled(1000, item), measure).iter().count() == 1000
 Tree.of(List.filled(1000, item), measure).to_list() == List.filled(1000, item)'
 
 # Item | Summary | identity() | of(given) | combine(left, right) | an item
+# All three functions of the last one use a port. The programs get no arguments, so it adds 0.
 measures='Int|Int|0|given|left + right|7
 F64|F64|0.0|given|left + right|1.5
 u8|Bool|false|given > 0|left or right|7
 Text|Text?|none|given|right else left|"a"
-Text|List<Text>|[]|[given]|left + right|"a"'
+Text|List<Text>|[]|[given]|left + right|"a"
+Int|Int|Env.args().size|given + Env.args().size|left + right + Env.args().size|7'
 
 for call in $(sed -En 's/^pub (inline )?fn FingerTree\.([a-z_]+).*/\2/p' fingertree.stet); do
   echo "$facts" | grep -qF ".$call(" || { echo "no fact calls $call" >&2; exit 1; }
