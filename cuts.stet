@@ -285,7 +285,7 @@ internal inline fn cut_end<M: Measure>(
   test: fn(M.Summary) -> Bool,
 ) -> (End<M>, End<M>) {
   spec items = old end.items(side)
-  spec is_measured = old end.is_measured_by(side, measure)
+  spec is_measured = (old end).is_measured_by(side, measure)
 
   proved require end is not :empty and end.is_balanced()
   claim result.0.is_balanced() and result.1.is_balanced() and result.1.items(:front).size > 0

@@ -232,7 +232,8 @@ internal inline fn End.push(
 
 // Pushes the items of `other`, which is on `side`, on a back end that has room for them.
 internal fn End.append(edit self, other: End<M>, side: Side, measure: M) {
-  spec is_measured = old @is_measured_by(:back, measure) and other.is_measured_by(side, measure)
+  spec is_measured =
+    (old self).is_measured_by(:back, measure) and other.is_measured_by(side, measure)
 
   proved require @is_balanced() and other.is_balanced() and @size() + other.size() <= width
   claim @is_balanced() and @size() == old @size() + other.size()

@@ -8,6 +8,9 @@ part of measures
 
 // Whether the measure gives this summary for these items, in order, under some grouping. Each call
 // that it takes has to return, so one that overflows gives no summary at all.
+//
+// A claim mustn't reach this under `old`, or a measure that uses a port won't compile. Put `old` on
+// the arguments, as in `(old self).is_measured_by(measure)`.
 pub spec fn Measure.summarizes(self, summary: Self.Summary, items: [Self.Item]) -> Bool {
   opaque
 

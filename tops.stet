@@ -44,7 +44,7 @@ internal inline fn Top.pop(edit self, side: Side, measure: M) -> M.Item? {
 // Neither tree may be empty.
 internal inline fn Top.concat(take self, take other: Top<M>, measure: M) -> Top<M> {
   spec items = old (@items() + other.items())
-  spec is_measured = old (@is_measured_by(measure) and other.is_measured_by(measure))
+  spec is_measured = (old self).is_measured_by(measure) and (old other).is_measured_by(measure)
 
   proved require @is_balanced()
     and other.is_balanced()
@@ -85,7 +85,7 @@ internal inline fn Top.split(
   test: fn(M.Summary) -> Bool,
 ) -> (Top<M>, Top<M>) {
   spec items = old @items()
-  spec is_measured = old @is_measured_by(measure)
+  spec is_measured = (old self).is_measured_by(measure)
 
   proved require @is_balanced() and items.size > 0
   claim result.0.is_balanced() and result.1.is_balanced() and result.1.items().size > 0
@@ -205,7 +205,7 @@ inline fn refill<M: Measure>(edit end: End<M>, edit middle: Middle<M>, side: Sid
     side.added(end.items(side), items_of(middle)),
     old side.added(end.items(side), items_of(middle)),
   )
-  claim if old (end.is_measured_by(side, measure) and is_measured_by(middle, measure)) {
+  claim if (old end).is_measured_by(side, measure) and is_measured_by(old middle, measure) {
     end.is_measured_by(side, measure) and is_measured_by(middle, measure)
   }
 
