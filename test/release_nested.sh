@@ -1,12 +1,17 @@
 #!/bin/sh
-# Releases a program whose items hold trees, and whose measure reads those. It has a claim of its
-# own, so its release proves the package's claims again for that measure.
+# Releases a program whose items hold trees, and whose measure asks those for their summaries. It
+# has a claim of its own, so its release proves the package's claims again, for every call.
+#
+# Keep `of` this plain. With a call of `first` or `iter` in it too, the program is released even if
+# the claims about `summary` lead back to `of`.
 . test/importing.sh
 
-ships outline '3 lines' <<'END'
+ships outline "$(printf '%s\n' '3 lines, 6 lines, 3 lines' '2 2 false true')" <<'END'
 import local/fingertree { FingerTree, Measure }
 
-data Section { subsections: FingerTree<ByLines> }
+type Outline = FingerTree<ByLines>
+
+data Section { subsections: Outline }
 data ByLines {}
 
 const by_lines = ByLines {}
@@ -20,15 +25,22 @@ ByLines is Measure {
   fn combine(self, left: Int, right: Int) -> Int { left + right }
 }
 
-fn label(lines: Int) -> Text {
+fn label(outline: Outline) -> Text {
   claim not result.is_empty()
 
-  "{lines} lines"
+  "{outline.summary(by_lines)} lines"
 }
 
 fn main() {
-  leaf = Section { subsections: FingerTree() }
-  chapter = Section { subsections: FingerTree.of([leaf, leaf], by_lines) }
-  Console.print(label(FingerTree.of([chapter], by_lines).summary(by_lines)))
+  leaf = Section { subsections: Outline() }
+  chapter = Section { subsections: Outline.of([leaf, leaf], by_lines) }
+  book = Outline().push_back(chapter, by_lines).push_front(chapter, by_lines)
+  (left, right) = book.split(by_lines, lines => lines > 3)
+  longer = right.concat(left, by_lines).concat(left, by_lines)
+  (_, shorter) = longer.pop_front(by_lines) else panic("it has three chapters")
+  (_, rest) = shorter.pop_back(by_lines) else panic("it has two chapters")
+  Console.print("{label(left)}, {label(shorter)}, {label(rest)}")
+  has_ends = book.first() is not none and book.last() is not none
+  Console.print("{book.iter().count()} {book.to_list().size} {book.is_empty()} {has_ends}")
 }
 END
