@@ -179,8 +179,13 @@ internal inline fn End.summary(self, measure: M) -> M.Summary {
     if @is_measured_by(side, measure) { measure.summarizes(result, @items(side)) }
   }
 
+  @cached() else measure.of_nothing()
+}
+
+// The summary of its items, or none if it has none.
+internal inline fn End.cached(self) -> read M.Summary? {
   match self {
-    :empty => measure.of_nothing()
+    :empty => none
     :run(run, _) => run.summary
     :pushed(summary, _, _) => summary
   }

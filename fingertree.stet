@@ -68,8 +68,9 @@ pub fn FingerTree.to_list(self) -> List<M.Item> {
 
 // The left-to-right fold of all the items. Its parts are cached, so this takes constant time.
 pub inline fn FingerTree.summary(self, measure: M) -> M.Summary {
-  // So it's `measure.fold(@items())` if the measure is lawful, by `Measure.gives_the_fold`.
-  claim if @is_measured_by(measure) { measure.summarizes(result, @items()) }
+  // So it summarizes the items, by `summary_is_of_items`, and is `measure.fold(@items())` if the
+  // measure is lawful, by `Measure.gives_the_fold`.
+  claim @has_summary(result, measure)
 
   @top.summary(measure)
 }
@@ -189,6 +190,24 @@ pub spec fn FingerTree.items(self) -> [M.Item] { @top.items() }
 // Whether every cached summary is one that this measure gives for the items under it. If the
 // measure obeys the laws, that's their left-to-right fold.
 pub spec fn FingerTree.is_measured_by(self, measure: M) -> Bool { @top.is_measured_by(measure) }
+
+// Whether `summary` returns this. Unlike `is_measured_by`, it never calls the measure's `of`, which
+// may itself ask a tree for its summary.
+pub spec fn FingerTree.has_summary(self, summary: M.Summary, measure: M) -> Bool {
+  opaque
+
+  @top.has_summary(summary, measure)
+}
+
+// A proof that calls `summary` gets this lemma without asking.
+pub proof fn FingerTree.summary_is_of_items(self, summary: M.Summary, measure: M) {
+  require @is_measured_by(measure), @has_summary(summary, measure)
+
+  about @has_summary(summary, measure)
+  claim measure.summarizes(summary, @items())
+
+  @top.summary_is_of_items(summary, measure)
+}
 
 // Whether the test is false of the items before `at`, and true with one more, if there is one. A
 // test that's already true of no items turns true at 0.

@@ -124,8 +124,14 @@ proof fn by_grouping<M: Measure>(measure: M, grouping: Grouping<M>) {
   claim measure.summarizes(grouping.summary(), grouping.items())
 }
 
+internal proof fn Measure.identity_summarizes_nothing(self) {
+  claim if @identity() returns summary { @summarizes(summary, []) }
+
+  if @identity() returns summary { by_grouping(self, Grouping<Self>.nothing(summary)) }
+}
+
 // Combining the summaries of two parts gives a summary of the whole.
-proof fn summary_of_parts<M: Measure>(
+internal proof fn summary_of_parts<M: Measure>(
   measure: M,
   first: M.Summary,
   second: M.Summary,

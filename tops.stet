@@ -4,7 +4,7 @@ import ./cuts { cut_end, cut_row, cut_spine }
 import ./ends { End, few, leaf_of }
 import ./joins { join_levels }
 import ./levels { Level, Middle, depth_of, is_balanced, is_measured_by, items_of, popped, pushed }
-import ./measures { Measure }
+import ./measures { Measure, summary_of_parts }
 import ./rows { width }
 import ./runs { Side, items_of_run }
 import ./searches { Search, cut_of_whole }
@@ -12,11 +12,13 @@ import ./searches { Search, cut_of_whole }
 // Unless the middle is empty, both ends have items, so the first and the last are always in reach.
 internal data Top<M: Measure> { front: End<M>, middle: Middle<M>, back: End<M> }
 
+// A measure's `of` may call this, for a tree inside an item. So neither it nor what it calls may
+// have a claim that leads back to `of`, and `summary_is_of_items` says what it returns.
 internal inline fn Top.summary(self, measure: M) -> M.Summary {
-  claim if @is_measured_by(measure) { measure.summarizes(result, @items()) }
-
-  spine = @middle else return measure.of_both(@front.summary(measure), @back.summary(measure))
-  measure.of_both(measure.of_both(@front.summary(measure), spine.summary), @back.summary(measure))
+  front = @front.cached() else measure.identity()
+  back = @back.cached() else measure.identity()
+  spine = @middle else return measure.combine(front, back)
+  measure.combine(measure.combine(front, spine.summary), back)
 }
 
 internal inline fn Top.push(edit self, take item: M.Item, side: Side, measure: M) {
@@ -349,6 +351,28 @@ internal spec fn Top.is_measured_by(self, measure: M) -> Bool {
   @front.is_measured_by(:front, measure)
     and is_measured_by(@middle, measure)
     and @back.is_measured_by(:back, measure)
+}
+
+// Whether `summary` returns this.
+internal spec fn Top.has_summary(self, summary: M.Summary, measure: M) -> Bool {
+  @summary(measure) returns _ and identical(@summary(measure), summary)
+}
+
+internal proof fn Top.summary_is_of_items(self, summary: M.Summary, measure: M) {
+  require @is_measured_by(measure), @has_summary(summary, measure)
+  claim measure.summarizes(summary, @items())
+
+  measure.identity_summarizes_nothing()
+  (front, back) = (@front.cached() else measure.identity(), @back.cached() else measure.identity())
+  (ahead, behind) = (@front.items(:front), @back.items(:back))
+  if @middle is some(spine) and measure.combine(front, spine.summary) returns before {
+    summary_of_parts(measure, front, spine.summary, before, ahead, items_of(@middle))
+    summary_of_parts(measure, before, back, summary, ahead + items_of(@middle), behind)
+  }
+
+  if @middle is none {
+    summary_of_parts(measure, front, back, summary, ahead, behind)
+  }
 }
 
 internal spec fn Top.is_balanced(self) -> Bool {
