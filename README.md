@@ -78,6 +78,7 @@ These hold if every call gets the same measure:
 
 - They say nothing of a call in which your measure or your test panics or hangs, or that runs out of memory or stack. The depth of recursion is checked at run time.
 - That the package doesn't panic is proved here, so your release doesn't have to prove it again. Your build keeps some checks that those proofs show can't fail, and `stet add` and `stet prove` count them as unproved guards.
+- They're for a measure that uses no ports. One that does is only tested.
 - Where a split cuts is only proved for a test that edits nothing and uses no ports. That it loses no item needs neither.
 - That your measure obeys the laws is for you to prove. It's done here for two that aren't commutative: the latest item, and a polynomial hash.
 
@@ -87,13 +88,19 @@ demo/claims.stet proves an importer's claims about a sum and about a hash. A tre
 
 - For a measure that never panics, write `prove measure.is_lawful()`. Each summary is then `measure.fold(items)`, and the lemma `lawful_cut` says where a split cuts.
 - For a sum, cite `measure.gives_the_sum`.
-- To prove that a function of yours doesn't panic or hang, give it `claim never panics except ["deep recursion"]` or `claim terminates`. A release refuses the stricter `must not panic` and `must terminate` where they cover the package's recursion, whose depth has no fixed limit.
+- To prove that a function of yours doesn't panic or hang, give it `claim never panics except ["deep recursion"]` or `claim terminates`.
 
-Your `stet prove` proves the claims that you rely on again for your own measure, which takes about a minute of processor time for each. test/release_claims.sh tries that from a separate project.
+Once your program has any claim, even one that isn't about trees, its `stet prove` and its release prove the package's claims again for each of your measures. That takes about a minute of processor time for each.
+
+### What a release refuses
+
+- **A measure that uses a port, in a program that has claims.** Nothing can be proved of a summary that a port might answer differently later. Ask the port before you push, and keep its answer in the item.
+- **Some measures that themselves build or split trees of the same measure, in a program that has claims.** The proofs then go in a circle. Reading a tree inside an item, or asking for its summary, is fine.
+- **`must not panic` or `must terminate` over the package's calls.** Its recursion has no fixed depth, and some of its checks and loops are only proved by its claims. Use the two claims above, or `must only panic explicitly`. Under that line, write `tree.first() else panic("why")` and not `else never`.
 
 ## What's only tested
 
-- A program that imports the package builds, proves and releases, and its release gives the same answers as its build. test/release_*.sh try the example above, each call by itself and several kinds of measure, each in a project of its own.
+- A program that imports the package builds, proves and releases, and its release gives the same answers as its build. test/release_*.sh try the example above, each call by itself and several kinds of measure, each in a project of its own. They include a measure that uses a port, items that hold trees, and programs with claims of their own.
 - Older versions never change, on branching histories and across threads. The language copies a shared node before it's edited.
 - The time bounds. tests/costs.tests counts the calls of `identity`, `of`, `combine` and the test. It goes up to 2^60 items for concatenation and splitting, and for the pushes and pops that follow them. Work that calls none of those isn't counted.
 - An item is measured once, when it's added. A pop copies only the item that it returns, and a split, a concatenation or a walk copies none. tests/copies.tests goes by the bytes that a call allocates.
