@@ -6,8 +6,10 @@
 
 pub module
 
+import ./cursors { Cursor }
 import ./levels { depth_is_logarithmic }
 import ./measures
+import ./pieces { Thirds }
 import ./tops { Top }
 import ./walks
 
@@ -180,6 +182,41 @@ pub fn FingerTree.split(
   if @is_empty() or not measure.passes(@summary(measure), test) { return (self, FingerTree()) }
   (left, right) = @top.split(measure, test)
   (FingerTree { top: left }, FingerTree { top: right })
+}
+
+// A test names a place, which is where `split` would cut. The item at the place is the one that
+// would start the right half, if there is one. Each of the calls below takes logarithmic time.
+
+// The item at the place, and the summary of the items before it.
+pub fn FingerTree.find(self, measure: M, test: fn(M.Summary) -> Bool) -> (read M.Item, M.Summary)? {
+  from self
+  spec items = @items()
+
+  claim terminates
+  claim if @is_measured_by(measure) and result is some((item, before)) {
+    any at in 0..items.size {
+      identical(item, items[at]) and measure.summarizes(before, items[..at])
+    }
+  }
+
+  claim if @is_measured_by(measure) {
+    if result is some((item, before)) {
+      any at in 0..items.size {
+        is_cut_at(items, at, measure, test)
+          and identical(item, items[at])
+          and measure.summarizes(before, items[..at])
+      }
+    } else {
+      is_cut_at(items, items.size, measure, test)
+    }
+  }
+
+  var cursor = try Cursor.start(@top, measure, test)
+  item: read M.Item = cursor.find(Thirds.of_top(@top), measure, test)
+  prove identical(items[..cursor.passed.size], cursor.passed)
+    and identical(items[cursor.passed.size], item)
+  proof if @is_measured_by(measure) { cursor.is_at_the_cut(item, items, measure, test) }
+  (item, cursor.before)
 }
 
 // The claims are written in terms of these definitions, which are never compiled.

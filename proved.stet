@@ -8,7 +8,7 @@
 // users import, it would bind each of their releases too, which can't always find those proofs.
 must only panic explicitly
 
-import ./fingertree { FingerTree, Measure }
+import ./fingertree { FingerTree, Measure, is_cut_at, lawful_cut }
 
 pub type Step<M: Measure> =
   | push_front(M.Item)
@@ -108,6 +108,100 @@ spec fn stays_true<M: Measure>(items: [M.Item], measure: M, test: fn(M.Summary) 
       if test(measure.fold(items[..shorter])) { test(measure.fold(items[..longer])) }
     }
   }
+}
+
+// What a call at a place gives, and what a user would get from splitting the tree instead.
+pub data Answers<T: Owned + Copy> { called: T, by_hand: T }
+
+spec fn is_used_rightly<M: Measure>(
+  tree: FingerTree<M>,
+  measure: M,
+  test: fn(M.Summary) -> Bool,
+) -> Bool {
+  measure.is_lawful() and tree.is_measured_by(measure) and stays_true(tree.items(), measure, test)
+}
+
+// A test that stays true names only one place, so every call goes to the same one.
+proof fn has_one_place<M: Measure>(
+  items: [M.Item],
+  at: Int,
+  measure: M,
+  test: fn(M.Summary) -> Bool,
+) {
+  require measure.is_lawful(), stays_true(items, measure, test), is_cut_at(items, at, measure, test)
+  claim every other in 0..=items.size {
+    if is_cut_at(items, other, measure, test) { other == at }
+  } by {
+    lawful_cut(items, at, measure, test)
+    lawful_cut(items, other, measure, test)
+    prove identical(items[..0], [])
+  }
+}
+
+// A split, along with the fact that no other place would do.
+fn halves<M: Measure>(
+  tree: FingerTree<M>,
+  measure: M,
+  test: fn(M.Summary) -> Bool,
+) -> (FingerTree<M>, FingerTree<M>) {
+  spec items = tree.items()
+  spec at = result.0.items().size
+
+  claim at <= items.size
+    and identical(result.0.items(), items[..at])
+    and identical(result.1.items(), items[at..])
+  claim if tree.is_measured_by(measure) {
+    result.0.is_measured_by(measure) and result.1.is_measured_by(measure)
+  }
+
+  claim if is_used_rightly(tree, measure, test) {
+    every other in 0..=items.size { is_cut_at(items, other, measure, test) == (other == at) }
+  }
+
+  (left, right) = tree.split(measure, test)
+  proof if is_used_rightly(tree, measure, test) {
+    has_one_place(items, left.items().size, measure, test)
+  }
+
+  (left, right)
+}
+
+pub fn finding<M: Measure>(
+  tree: FingerTree<M>,
+  measure: M,
+  test: fn(M.Summary) -> Bool,
+) -> Answers<(M.Item, M.Summary)?> {
+  claim if is_used_rightly(tree, measure, test) { identical(result.called, result.by_hand) }
+
+  (left, right) = halves(tree, measure, test)
+  Answers {
+    called: if tree.find(measure, test) is some((item, before)) {
+      (copy item, before)
+    } else {
+      none
+    },
+    by_hand: if right.first() is some(item) { (copy item, left.summary(measure)) } else { none },
+  }
+}
+
+// Find doesn't panic, and its summary is of the items before the one that it gives, even if its
+// test answers as it pleases.
+pub fn find_by_answers<M: Measure>(
+  tree: FingerTree<M>,
+  measure: M,
+  take answers: List<Bool>,
+) -> (M.Item, M.Summary)? {
+  spec items = tree.items()
+
+  claim never panics
+  claim if tree.is_measured_by(measure) and result is some((item, before)) {
+    any at in 0..items.size {
+      identical(item, items[at]) and measure.summarizes(before, items[..at])
+    }
+  }
+
+  (item, before) = try tree.find(measure, _ => answers.pop() else false)
+  (copy item, before)
 }
 
 // A measure that isn't commutative: the last item, if there is one.

@@ -21,4 +21,19 @@ test "a split by any answers loses no item" (items: List<u8>, answers: List<Bool
   expect left.to_list() + right.to_list() == items
 }
 
+test "each call at a place agrees with a split" (items: List<u8>, wanted: u8) {
+  tree = FingerTree.of(items, spelling)
+  found = finding(tree, spelling, prefix => prefix.has(wanted))
+  expect found.called == found.by_hand
+}
+
+test "a find by any answers has the summary before its item" (
+  items: List<u8>,
+  answers: List<Bool>,
+) {
+  if find_by_answers(FingerTree.of(items, spelling), spelling, answers) is some((item, before)) {
+    expect items.starts_with(before + [item])
+  }
+}
+
 expect latest_of([1, 2], [], 3) == 2

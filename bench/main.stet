@@ -44,6 +44,18 @@ fn time_operations(size: Size) {
     tree.split(by_count, count => count > at).0.summary(by_count)
   })
 
+  time("find anywhere", () => {
+    at = rng.below(size)
+    (item, before) = tree.find(by_count, count => count > at) else panic("it has that many")
+    item + before
+  })
+
+  time("find by hand", () => {
+    at = rng.below(size)
+    (left, right) = tree.split(by_count, count => count > at)
+    (right.first() else panic("it has that many")) + left.summary(by_count)
+  })
+
   time("concatenate", () => tree.concat(tree, by_count).summary(by_count))
 }
 

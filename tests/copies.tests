@@ -86,6 +86,18 @@ test "keeping a version, or reading it, copies no item" {
   expect bytes == (2 + tree.summary(by_count)) * item_bytes
 }
 
+test "find allocates nothing" {
+  tree = any_tree()
+  size = tree.summary(by_count)
+  for at in [0, size / 3, size - 1] {
+    var bytes = 0
+    expect sim.bytes_allocated(
+      () => bytes = tree.find(by_count, count => count > at)?.0.size else 0
+    ) == 0
+    expect bytes == item_bytes
+  }
+}
+
 test "going to a list, or from one, copies each item once" {
   size = each(1, 3 * width)
   var tree = grown(size, :back), items = List<List<u8>>()

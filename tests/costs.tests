@@ -70,6 +70,9 @@ fn split_at(take tree: Tree, at: Int) -> (Tree, Tree) {
   tree.split(metered, size => counted(:asked, size) > at)
 }
 
+// A test that names this place.
+fn is_past(size: Int, at: Int) -> Bool { counted(:asked, size) > at }
+
 fn pushed(take tree: Tree, end: End) -> Tree {
   if end is :front { tree.push_front(0, metered) } else { tree.push_back(0, metered) }
 }
@@ -231,4 +234,24 @@ test "a long series of concatenations and edits doesn't pile up work for a later
     expect dearest_step(tree) <= 8 * levels(tree)
     expect cost_of(() => _ = split_at(copy tree, tree.summary(metered) / 2)) <= 30 * levels(tree)
   }
+}
+
+test "each call at a place takes logarithmic time, and measures only a new item" {
+  var rng = random.new(each(1..=8))
+  var tree = grown(7, :back)
+  while levels(tree) <= 60 {
+    (left, right) = split_at(copy tree, rng.below(tree.summary(metered) + 1))
+    tree = right.concat(tree, metered).concat(left, metered)
+    for made in [left, right, tree] { expect_cheap_at(made, rng.below(made.summary(metered) + 1)) }
+  }
+}
+
+fn expect_costs(new_items: Int, limit: Int, work: fn()) {
+  calls = calls_in(work)
+  expect calls.of == new_items and max(calls.identity, max(calls.combine, calls.asked)) <= limit
+}
+
+fn expect_cheap_at(tree: Tree, at: Int) {
+  steps = levels(tree)
+  expect_costs(0, 8 * steps, () => _ = tree.find(metered, size => is_past(size, at)))
 }

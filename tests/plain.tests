@@ -96,6 +96,12 @@ fn Pair.append(edit self, take other: Pair) {
   @expect_same_ends()
 }
 
+fn Pair.expect_same_at(self, test: fn(Digest) -> Bool) {
+  (at, before) = plain_search(@items, test)
+  found = @tree.find(by_digest, test)
+  expect found?.0 == @items.get(at) and (found?.1 else before) == before
+}
+
 // A number up to `limit`, which is as likely to have few digits as many.
 fn any_amount(limit: Int, edit rng: random.Rng) -> Int { rng.below((limit >> rng.below(12)) + 1) }
 
@@ -107,6 +113,7 @@ fn any_place(size: Int, edit rng: random.Rng) -> Int {
 fn Pair.take_any_step(edit self, edit rng: random.Rng) {
   at_front = rng.below(2) == 0
   at = any_place(@items.size, edit rng)
+  @expect_same_at(digest => digest.count > at)
   match rng.below(6) {
     0 => for _ in 0..any_amount(700, edit rng) { @push(at_front, u16(rng.below(65_536))) }
     1 => for _ in 0..any_amount(700, edit rng) { @pop(at_front) }

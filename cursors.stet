@@ -1,0 +1,249 @@
+// Goes down a tree to the item at a place, and only reads it.
+//
+// As in a cut, the last piece of any part is taken without a test. So a search reaches exactly one
+// item, whatever the test answers.
+
+import ./fingertree { is_cut_at }
+import ./measures { Measure }
+import ./nodes { items_of_parts }
+import ./pieces { Piece, Third, Thirds }
+import ./rows { Place, Row }
+import ./tops { Top }
+
+// How far a search has got. It's looking at the items between `passed` and `later`.
+internal data Cursor<M: Measure> {
+  // The summary of the items that it has passed.
+  before: M.Summary,
+
+  // The test is already true of no items, so the search passes none.
+  is_at_front: Bool,
+  passed: ProofOnly<List<M.Item>>,
+  later: ProofOnly<List<M.Item>>,
+}
+
+// A cursor on the whole tree, or none if there's no item at the place.
+internal inline fn Cursor.start(
+  top: Top<M>,
+  measure: M,
+  test: fn(M.Summary) -> Bool,
+) -> Cursor<M>? {
+  proved require top.is_balanced()
+  claim if result is some(cursor) {
+    top.items().size > 0 and cursor.passed.is_empty() and cursor.later.is_empty()
+  }
+
+  claim if result is some(cursor) { cursor.is_measured_by(measure) }
+  claim if top.is_measured_by(measure) and result is some(cursor) {
+    cursor.has_place(top.items(), measure, test)
+  }
+
+  claim if top.is_measured_by(measure) and result is none {
+    is_cut_at(top.items(), top.items().size, measure, test)
+  }
+
+  before = measure.of_nothing()
+  is_at_front = measure.passes(before, test)
+  if top.front is :empty and top.back is :empty { return none }
+  if not is_at_front {
+    total = top.summary(measure)
+    proof if top.is_measured_by(measure) { top.summary_is_of_items(total, measure) }
+    if not measure.passes(total, test) { return none }
+  }
+
+  Cursor { before, is_at_front, passed: proof_only([]), later: proof_only([]) }
+}
+
+// Passes these items, unless the test is true with them counted in.
+inline fn Cursor.pass(
+  edit self,
+  summary: M.Summary,
+  items: ProofOnly<List<M.Item>>,
+  measure: M,
+  test: fn(M.Summary) -> Bool,
+) -> Bool {
+  spec before = old self
+  spec is_measured = before.is_measured_by(measure) and measure.summarizes(summary, items)
+
+  claim @is_at_front == before.is_at_front and identical(@later, before.later)
+  claim if result { identical(@passed, before.passed + items) } else { identical(self, before) }
+  claim if result { not @is_at_front }
+  claim if is_measured { @is_measured_by(measure) }
+  claim if is_measured and not @is_at_front {
+    measure.gets_answer(before.passed + items, test, not result)
+  }
+
+  if @is_at_front { return false }
+  after = measure.of_both(@before, summary)
+  if measure.passes(after, test) { return false }
+  (@before, @passed) = (after, proof_only(@passed + items))
+  true
+}
+
+// Moves to the third that has the place.
+internal inline fn Cursor.choose(
+  edit self,
+  thirds: Thirds<M>,
+  measure: M,
+  test: fn(M.Summary) -> Bool,
+) -> Third {
+  spec before = old self
+  spec is_measured = before.is_measured_by(measure) and thirds.is_measured_by(measure)
+
+  proved require thirds.is_balanced() and thirds.items().size > 0
+  claim thirds.get(result) is not :nothing
+  claim identical(@passed, before.passed + thirds.items_before(result))
+  claim identical(@later, thirds.items_after(result) + before.later)
+  claim if is_measured { @is_measured_by(measure) }
+  claim if is_measured and before.has_place(thirds.items(), measure, test) {
+    @has_place(thirds.get(result).items(), measure, test)
+  }
+
+  Thirds { first, second, third } = thirds
+  which: Third = if first is not :nothing
+      and ((second is :nothing and third is :nothing)
+        or not @pass(first.summary(measure), proof_only(first.items()), measure, test)) {
+    :first
+  } else if second is not :nothing
+      and (third is :nothing
+        or not @pass(second.summary(measure), proof_only(second.items()), measure, test)) {
+    :second
+  } else {
+    :third
+  }
+
+  @later = proof_only(thirds.items_after(which) + @later)
+  which
+}
+
+// Moves to the entry that has the place, of those from `start` up to `end`.
+internal inline fn Cursor.choose_entry(
+  edit self,
+  row: Row<M>,
+  start: Place,
+  end: Place,
+  measure: M,
+  test: fn(M.Summary) -> Bool,
+) -> Int {
+  spec before = old self
+  spec items = row.items(start, end)
+  spec is_measured = before.is_measured_by(measure) and row.is_measured_by(start, end, measure)
+
+  proved require row.is_balanced(start, end, row.height_at(start))
+  claim start <= result < end and row.is_balanced(result, result + 1, row.height_at(start))
+  claim identical(@passed, before.passed + row.items(start, result))
+  claim identical(@later, row.items(result + 1, end) + before.later)
+  claim identical(
+    row.items(start, result) + row.items(result, result + 1) + row.items(result + 1, end),
+    items,
+  )
+  claim if is_measured {
+    @is_measured_by(measure) and row.is_measured_by(result, result + 1, measure)
+  }
+
+  claim if is_measured and before.has_place(items, measure, test) {
+    @has_place(row.items(result, result + 1), measure, test)
+  }
+
+  var at = Int(start)
+  while at + 1 < end {
+    invariant start <= at < end and identical(@later, before.later)
+    invariant identical(@passed, before.passed + row.items(start, at))
+    invariant if is_measured { @is_measured_by(measure) }
+    invariant if is_measured and before.has_place(items, measure, test) {
+      @has_place(row.items(at, end), measure, test)
+    }
+
+    proof items_of_parts(row.nodes(), start, at, at + 1)
+    proof items_of_parts(row.nodes(), at, at + 1, end)
+    proof row.entry_is_measured(start, at, end, measure)
+    if not @pass(row.summaries[at], proof_only(row.items(at, at + 1)), measure, test) { break }
+    at += 1
+  }
+
+  proof items_of_parts(row.nodes(), start, at, at + 1)
+  proof items_of_parts(row.nodes(), start, at + 1, end)
+  @later = proof_only(row.items(at + 1, end) + @later)
+  at
+}
+
+// Moves to the item at the place.
+internal inline fn Cursor.find(
+  edit self,
+  whole: Thirds<M>,
+  measure: M,
+  test: fn(M.Summary) -> Bool,
+) -> read M.Item {
+  from whole
+  spec before = old self
+  spec items = before.passed + whole.items() + before.later
+  spec is_measured = before.is_measured_by(measure) and whole.is_measured_by(measure)
+
+  proved require whole.is_balanced() and whole.items().size > 0
+  claim identical(@passed + [result] + @later, items)
+  claim if is_measured { @is_measured_by(measure) }
+  claim if is_measured and before.has_place(whole.items(), measure, test) {
+    @has_place([result], measure, test)
+  }
+
+  var piece = whole.get(@choose(whole, measure, test))
+  loop {
+    invariant piece.is_balanced() and piece is not :nothing
+    invariant identical(@passed + piece.items() + @later, items)
+    invariant if is_measured { @is_measured_by(measure) and piece.is_measured_by(measure) }
+    invariant if is_measured and before.has_place(whole.items(), measure, test) {
+      @has_place(piece.items(), measure, test)
+    }
+
+    decreases piece.rank()
+
+    thirds = match piece {
+      :nothing => panic("the search chose an empty piece")
+      :item(item, _) => return item
+      :entries(row, start, end, _) => {
+        piece = Piece.of_entry(row, @choose_entry(row, start, end, measure, test))
+        continue
+      }
+      :chain(end, side) => Thirds.of_end(end, side)
+      :middle(spine) => Thirds.of_spine(spine)
+    }
+
+    piece = thirds.get(@choose(thirds, measure, test))
+  }
+}
+
+// The claims are written in terms of these definitions, which are never compiled.
+
+internal spec fn Cursor.is_measured_by(self, measure: M) -> Bool {
+  measure.summarizes(@before, @passed)
+}
+
+// Whether the test turns true among these items, which come next.
+internal spec fn Cursor.has_place(
+  self,
+  items: [M.Item],
+  measure: M,
+  test: fn(M.Summary) -> Bool,
+) -> Bool {
+  if @is_at_front {
+    return @passed.is_empty() and measure.gets_answer([], test, true)
+  }
+
+  measure.gets_answer([], test, false)
+    and measure.gets_answer(@passed, test, false)
+    and measure.gets_answer(@passed + items, test, true)
+}
+
+// A cursor that has come down to one item is where a split would cut.
+internal proof fn Cursor.is_at_the_cut(
+  self,
+  item: M.Item,
+  items: [M.Item],
+  measure: M,
+  test: fn(M.Summary) -> Bool,
+) {
+  require identical(@passed + [item] + @later, items) and @has_place([item], measure, test)
+  claim is_cut_at(items, @passed.size, measure, test)
+
+  prove identical(items[..@passed.size], @passed)
+  prove identical(items[..@passed.size + 1], @passed + [item])
+}

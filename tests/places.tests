@@ -1,0 +1,69 @@
+// Tries each call at the places of trees of every shape, and compares it with a plain list.
+
+import fingertree { FingerTree }
+import ./helpers { Spelling, counting, size_with_levels, spelling, width }
+
+type Tree = FingerTree<Spelling>
+
+// Pushes leave chains at the ends, a cut leaves levels without an end, and a concatenation leaves a
+// joint. Pops leave a run that remembers the summaries of its rests.
+type Shape = pushed_back | pushed_front | cut_out | rejoined | popped
+
+fn cut(tree: Tree, at: Int) -> (Tree, Tree) { tree.split(spelling, prefix => prefix.size > at) }
+
+fn shaped(items: [u8], shape: Shape) -> Tree {
+  extra = counting(if shape is :popped { width + 3 } else { items.size / 3 })
+  match shape {
+    :pushed_back => Tree.of(items, spelling)
+    :pushed_front => {
+      var tree = Tree()
+      for item in reverse items { tree = tree.push_front(item, spelling) }
+      tree
+    }
+    :cut_out => cut(cut(Tree.of(extra + items + extra, spelling), extra.size).1, items.size).0
+    :rejoined => {
+      (left, right) = cut(Tree.of(items, spelling), items.size / 2)
+      left.concat(right, spelling)
+    }
+    :popped => {
+      var tree = Tree.of(extra + items + extra, spelling)
+      for _ in extra {
+        (_, shorter) = tree.pop_front(spelling) else panic("it has extra items")
+        tree = (shorter.pop_back(spelling) else panic("it has extra items")).1
+      }
+
+      tree
+    }
+  }
+}
+
+// `places` has every place of a small tree, and a spread of a large one's.
+data Sample { tree: Tree, items: List<u8>, places: List<Int> }
+
+fn any_sample() -> Sample {
+  size = each(0, 1, 2, 5, width + 1, 130, size_with_levels(2) + 70, size_with_levels(3) + 900)
+  (items, stride) = (counting(size), 1 + size * size / 300_000)
+  places = List.filled_by(size.ceil_div(stride), n => n * stride) + [size]
+  Sample { tree: shaped(items, each(Shape.all)), items, places }
+}
+
+// A test that names this place, and expects to be asked only about prefixes.
+fn Sample.is_past(self, prefix: [u8], at: Int) -> Bool {
+  expect @items.starts_with(prefix)
+  prefix.size > at
+}
+
+test "find gives the item at the place, and the summary of those before it" {
+  sample = any_sample()
+  Sample { tree, items, places } = sample
+  for at in places {
+    found = tree.find(spelling, prefix => sample.is_past(prefix, at))
+    expect found?.0 == items.get(at)
+    if found is some((_, before)) { expect before == items[..at] }
+  }
+}
+
+test "a test that's true of no items names the front, as it does for a split" {
+  Sample { tree, items, .. } = any_sample()
+  expect tree.find(spelling, prefix => prefix.is_empty())?.0 == items.first()
+}
