@@ -5,20 +5,18 @@
 
 import ./fingertree { is_cut_at }
 import ./measures { Measure }
-import ./nodes { items_of_parts }
 import ./pieces { Piece, Third, Thirds }
 import ./rows { Place, Row }
 import ./tops { Top }
 
-// How far a search has got. It's looking at the items between `passed` and `later`.
+// How far a search has got. It's looking at the items between `passed()` and `later()`.
 internal data Cursor<M: Measure> {
   // The summary of the items that it has passed.
   before: M.Summary,
 
   // The test is already true of no items, so the search passes none.
   is_at_front: Bool,
-  passed: ProofOnly<List<M.Item>>,
-  later: ProofOnly<List<M.Item>>,
+  around: ProofOnly<Around<M>>,
 }
 
 // A cursor on the whole tree, or none if there's no item at the place.
@@ -29,7 +27,7 @@ internal inline fn Cursor.start(
 ) -> Cursor<M>? {
   proved require top.is_balanced()
   claim if result is some(cursor) {
-    top.items().size > 0 and cursor.passed.is_empty() and cursor.later.is_empty()
+    top.items().size > 0 and cursor.passed().is_empty() and cursor.later().is_empty()
   }
 
   claim if result is some(cursor) { cursor.is_measured_by(measure) }
@@ -50,32 +48,36 @@ internal inline fn Cursor.start(
     if not measure.passes(total, test) { return none }
   }
 
-  Cursor { before, is_at_front, passed: proof_only([]), later: proof_only([]) }
+  Cursor { before, is_at_front, around: proof_only(Around { passed: [], later: [] }) }
 }
 
-// Passes these items, unless the test is true with them counted in.
-inline fn Cursor.pass(
+// Passes the piece, unless the test is true with it counted in.
+internal inline fn Cursor.pass(
   edit self,
-  summary: M.Summary,
-  items: ProofOnly<List<M.Item>>,
+  piece: Piece<M>,
   measure: M,
   test: fn(M.Summary) -> Bool,
 ) -> Bool {
   spec before = old self
-  spec is_measured = before.is_measured_by(measure) and measure.summarizes(summary, items)
+  spec is_measured = before.is_measured_by(measure) and piece.is_measured_by(measure)
+  spec with_piece = before.passed() + piece.items()
 
-  claim @is_at_front == before.is_at_front and identical(@later, before.later)
-  claim if result { identical(@passed, before.passed + items) } else { identical(self, before) }
-  claim if result { not @is_at_front }
-  claim if is_measured { @is_measured_by(measure) }
-  claim if is_measured and not @is_at_front {
-    measure.gets_answer(before.passed + items, test, not result)
+  proved require piece.is_balanced()
+  claim @is_at_front == before.is_at_front and identical(@later(), before.later())
+  claim if result {
+    identical(@passed(), with_piece) and not @is_at_front
+  } else {
+    identical(self, before)
   }
 
+  claim if is_measured { @is_measured_by(measure) }
+  claim if is_measured and not @is_at_front { measure.gets_answer(with_piece, test, not result) }
+
   if @is_at_front { return false }
-  after = measure.of_both(@before, summary)
+  after = piece.added_to(@before, measure)
   if measure.passes(after, test) { return false }
-  (@before, @passed) = (after, proof_only(@passed + items))
+  @before = after
+  @around = proof_only(Around { passed: with_piece, later: @later() })
   true
 }
 
@@ -91,27 +93,23 @@ internal inline fn Cursor.choose(
 
   proved require thirds.is_balanced() and thirds.items().size > 0
   claim thirds.get(result) is not :nothing
-  claim identical(@passed, before.passed + thirds.items_before(result))
-  claim identical(@later, thirds.items_after(result) + before.later)
+  claim identical(@passed(), before.passed() + thirds.items_before(result))
+  claim identical(@later(), thirds.items_after(result) + before.later())
   claim if is_measured { @is_measured_by(measure) }
   claim if is_measured and before.has_place(thirds.items(), measure, test) {
     @has_place(thirds.get(result).items(), measure, test)
   }
 
   Thirds { first, second, third } = thirds
-  which: Third = if first is not :nothing
-      and ((second is :nothing and third is :nothing)
-        or not @pass(first.summary(measure), proof_only(first.items()), measure, test)) {
-    :first
-  } else if second is not :nothing
-      and (third is :nothing
-        or not @pass(second.summary(measure), proof_only(second.items()), measure, test)) {
-    :second
-  } else {
-    :third
+  var which = Third.third
+  if first is not :nothing
+      and ((second is :nothing and third is :nothing) or not @pass(first, measure, test)) {
+    which = :first
+  } else if second is not :nothing and (third is :nothing or not @pass(second, measure, test)) {
+    which = :second
   }
 
-  @later = proof_only(thirds.items_after(which) + @later)
+  @around = proof_only(Around { passed: @passed(), later: thirds.items_after(which) + @later() })
   which
 }
 
@@ -130,8 +128,8 @@ internal inline fn Cursor.choose_entry(
 
   proved require row.is_balanced(start, end, row.height_at(start))
   claim start <= result < end and row.is_balanced(result, result + 1, row.height_at(start))
-  claim identical(@passed, before.passed + row.items(start, result))
-  claim identical(@later, row.items(result + 1, end) + before.later)
+  claim identical(@passed(), before.passed() + row.items(start, result))
+  claim identical(@later(), row.items(result + 1, end) + before.later())
   claim identical(
     row.items(start, result) + row.items(result, result + 1) + row.items(result + 1, end),
     items,
@@ -146,23 +144,23 @@ internal inline fn Cursor.choose_entry(
 
   var at = Int(start)
   while at + 1 < end {
-    invariant start <= at < end and identical(@later, before.later)
-    invariant identical(@passed, before.passed + row.items(start, at))
+    invariant start <= at < end and identical(@later(), before.later())
+    invariant identical(@passed(), before.passed() + row.items(start, at))
     invariant if is_measured { @is_measured_by(measure) }
     invariant if is_measured and before.has_place(items, measure, test) {
       @has_place(row.items(at, end), measure, test)
     }
 
-    proof items_of_parts(row.nodes(), start, at, at + 1)
-    proof items_of_parts(row.nodes(), at, at + 1, end)
-    proof row.entry_is_measured(start, at, end, measure)
-    if not @pass(row.summaries[at], proof_only(row.items(at, at + 1)), measure, test) { break }
+    proof row.parts_around(start, at, end)
+    proof if is_measured { row.parts_are_measured(start, at, end, measure) }
+    entry = Piece<M>.entries(row, Place(at), Place(at + 1), row.summaries[at])
+    if not @pass(entry, measure, test) { break }
     at += 1
   }
 
-  proof items_of_parts(row.nodes(), start, at, at + 1)
-  proof items_of_parts(row.nodes(), start, at + 1, end)
-  @later = proof_only(row.items(at + 1, end) + @later)
+  proof row.parts_around(start, at, end)
+  proof if is_measured { row.parts_are_measured(start, at, end, measure) }
+  @around = proof_only(Around { passed: @passed(), later: row.items(at + 1, end) + @later() })
   at
 }
 
@@ -175,11 +173,11 @@ internal inline fn Cursor.find(
 ) -> read M.Item {
   from whole
   spec before = old self
-  spec items = before.passed + whole.items() + before.later
+  spec items = before.passed() + whole.items() + before.later()
   spec is_measured = before.is_measured_by(measure) and whole.is_measured_by(measure)
 
   proved require whole.is_balanced() and whole.items().size > 0
-  claim identical(@passed + [result] + @later, items)
+  claim identical(@passed() + [result] + @later(), items)
   claim if is_measured { @is_measured_by(measure) }
   claim if is_measured and before.has_place(whole.items(), measure, test) {
     @has_place([result], measure, test)
@@ -188,7 +186,7 @@ internal inline fn Cursor.find(
   var piece = whole.get(@choose(whole, measure, test))
   loop {
     invariant piece.is_balanced() and piece is not :nothing
-    invariant identical(@passed + piece.items() + @later, items)
+    invariant identical(@passed() + piece.items() + @later(), items)
     invariant if is_measured { @is_measured_by(measure) and piece.is_measured_by(measure) }
     invariant if is_measured and before.has_place(whole.items(), measure, test) {
       @has_place(piece.items(), measure, test)
@@ -213,8 +211,16 @@ internal inline fn Cursor.find(
 
 // The claims are written in terms of these definitions, which are never compiled.
 
+// These can't be a cursor's own fields. To the prover, the texts in a `ProofOnly<List<Text>>` may
+// be too long for a measure, and an importer with such items couldn't be released.
+internal spec data Around<M: Measure> { passed: List<M.Item>, later: List<M.Item> }
+
+internal spec fn Cursor.passed(self) -> [M.Item] { @around.passed }
+
+internal spec fn Cursor.later(self) -> [M.Item] { @around.later }
+
 internal spec fn Cursor.is_measured_by(self, measure: M) -> Bool {
-  measure.summarizes(@before, @passed)
+  measure.summarizes(@before, @passed())
 }
 
 // Whether the test turns true among these items, which come next.
@@ -225,12 +231,12 @@ internal spec fn Cursor.has_place(
   test: fn(M.Summary) -> Bool,
 ) -> Bool {
   if @is_at_front {
-    return @passed.is_empty() and measure.gets_answer([], test, true)
+    return @passed().is_empty() and measure.gets_answer([], test, true)
   }
 
   measure.gets_answer([], test, false)
-    and measure.gets_answer(@passed, test, false)
-    and measure.gets_answer(@passed + items, test, true)
+    and measure.gets_answer(@passed(), test, false)
+    and measure.gets_answer(@passed() + items, test, true)
 }
 
 // A cursor that has come down to one item is where a split would cut.
@@ -241,9 +247,9 @@ internal proof fn Cursor.is_at_the_cut(
   measure: M,
   test: fn(M.Summary) -> Bool,
 ) {
-  require identical(@passed + [item] + @later, items) and @has_place([item], measure, test)
-  claim is_cut_at(items, @passed.size, measure, test)
+  require identical(@passed() + [item] + @later(), items) and @has_place([item], measure, test)
+  claim is_cut_at(items, @passed().size, measure, test)
 
-  prove identical(items[..@passed.size], @passed)
-  prove identical(items[..@passed.size + 1], @passed + [item])
+  prove identical(items[..@passed().size], @passed())
+  prove identical(items[..@passed().size + 1], @passed() + [item])
 }

@@ -4,7 +4,7 @@ import ./ends { End }
 import ./levels {
   Level, Middle, Spine, depth_of, height_of, is_balanced, is_joint, is_measured_by, items_of,
 }
-import ./measures { Measure }
+import ./measures { Items, Measure }
 import ./rows { Place, Row }
 import ./runs { Run, Side, items_of_run, run_is_balanced, run_is_measured_by }
 import ./tops { Top }
@@ -58,16 +58,21 @@ internal inline fn Piece.of_entry(row: Row<M>, at: Int) -> Piece<M> {
   :entries(child.value, 0, child.size(), none)
 }
 
-internal inline fn Piece.summary(self, measure: M) -> M.Summary {
+// The summary of the items that `before` summarizes, followed by this piece's.
+internal inline fn Piece.added_to(self, before: M.Summary, measure: M) -> M.Summary {
   proved require @is_balanced()
-  claim if @is_measured_by(measure) { measure.summarizes(result, @items()) }
+  claim every earlier: Items<M> {
+    if @is_measured_by(measure) and measure.summarizes(before, earlier.all) {
+      measure.summarizes(result, earlier.all + @items())
+    }
+  }
 
   match self {
-    :nothing => measure.of_nothing()
-    :item(_, summary) | :entries(_, _, _, some(summary)) => summary
-    :entries(row, start, end, none) => row.fold(start, end, measure)
-    :chain(end, _) => end.summary(measure)
-    :middle(spine) => spine.summary
+    :nothing => before
+    :item(_, summary) | :entries(_, _, _, some(summary)) => measure.of_both(before, summary)
+    :entries(row, start, end, none) => measure.of_both(before, row.fold(start, end, measure))
+    :chain(end, _) => measure.of_both(before, end.summary(measure))
+    :middle(spine) => measure.of_both(before, spine.summary)
   }
 }
 

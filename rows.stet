@@ -295,3 +295,30 @@ internal proof fn Row.entry_is_measured(self, start: Int, at: Int, end: Int, mea
     @nodes()[at].is_measured_by(measure) and measure.summarizes(@summaries[at], @items(at, at + 1))
   }
 }
+
+// What holds of some entries holds of the one at `at`, and of those on either side of it.
+internal proof fn Row.parts_around(self, start: Int, at: Int, end: Int) {
+  spec height = @height_at(start)
+
+  require @is_balanced(start, end, height) and start <= at < end
+
+  claim at == start or @is_balanced(start, at, height)
+  claim @is_balanced(at, at + 1, height)
+  claim at + 1 == end or @is_balanced(at + 1, end, height)
+  claim identical(@items(start, at + 1), @items(start, at) + @items(at, at + 1))
+  claim identical(@items(at, end), @items(at, at + 1) + @items(at + 1, end))
+  claim identical(@items(start, end), @items(start, at) + @items(at, end))
+
+  items_of_parts(@nodes(), start, at, at + 1)
+  items_of_parts(@nodes(), at, at + 1, end)
+  items_of_parts(@nodes(), start, at, end)
+}
+
+internal proof fn Row.parts_are_measured(self, start: Int, at: Int, end: Int, measure: M) {
+  require @is_measured_by(start, end, measure) and start <= at < end
+  claim @is_measured_by(start, at, measure) and @is_measured_by(at + 1, end, measure)
+  claim @is_measured_by(at, at + 1, measure)
+    and measure.summarizes(@summaries[at], @items(at, at + 1))
+
+  @entry_is_measured(start, at, end, measure)
+}
