@@ -219,6 +219,61 @@ pub fn FingerTree.find(self, measure: M, test: fn(M.Summary) -> Bool) -> (read M
   (item, cursor.before)
 }
 
+// A copy of the item at the place, and the tree without it.
+pub fn FingerTree.remove(
+  take self,
+  measure: M,
+  test: fn(M.Summary) -> Bool,
+) -> (M.Item, FingerTree<M>)? {
+  spec items = old @items()
+  spec is_measured = (old self).is_measured_by(measure)
+
+  claim terminates
+  claim if result is some((item, rest)) {
+    any at in 0..items.size { is_spliced(rest.items(), items, at, [item], []) }
+  }
+
+  claim if result is some((_, rest)) and is_measured { rest.is_measured_by(measure) }
+  claim if is_measured {
+    if result is some((item, rest)) {
+      any at in 0..items.size {
+        is_cut_at(items, at, measure, test) and is_spliced(rest.items(), items, at, [item], [])
+      }
+    } else {
+      is_cut_at(items, items.size, measure, test)
+    }
+  }
+
+  (left, right) = @split(measure, test)
+  (item, rest) = try right.pop_front(measure)
+  proof splice_between(left.items(), [item], [], rest.items())
+  (item, left.concat(rest, measure))
+}
+
+// The tree with this item at the place, which is the back if the test never turns true.
+pub fn FingerTree.insert(
+  take self,
+  take item: M.Item,
+  measure: M,
+  test: fn(M.Summary) -> Bool,
+) -> FingerTree<M> {
+  spec items = old @items()
+  spec is_measured = (old self).is_measured_by(measure)
+
+  claim terminates
+  claim any at in 0..=items.size { is_spliced(result.items(), items, at, [], [item]) }
+  claim if is_measured { result.is_measured_by(measure) }
+  claim if is_measured {
+    any at in 0..=items.size {
+      is_cut_at(items, at, measure, test) and is_spliced(result.items(), items, at, [], [item])
+    }
+  }
+
+  (left, right) = @split(measure, test)
+  proof splice_between(left.items(), [], [item], right.items())
+  left.push_back(item, measure).concat(right, measure)
+}
+
 // The claims are written in terms of these definitions, which are never compiled.
 
 // All the items, in order.
@@ -282,6 +337,23 @@ pub proof fn lawful_cut<M: Measure>(
 ) {
   require measure.is_lawful(), is_cut_at(items, at, measure, test)
   claim turns_true_at(items, at, measure, test)
+}
+
+// Whether `items` has `removed` at `at`, and `edited` is the same but for having `added` instead.
+pub spec fn is_spliced<T: Exact>(
+  edited: [T],
+  items: [T],
+  at: Int,
+  removed: [T],
+  added: [T],
+) -> Bool {
+  0 <= at <= items.size - removed.size
+    and identical(items[at..at + removed.size], removed)
+    and identical(edited, items[..at] + added + items[at + removed.size..])
+}
+
+proof fn splice_between<T: Exact>(left: [T], removed: [T], added: [T], right: [T]) {
+  claim is_spliced(left + added + right, left + removed + right, left.size, removed, added)
 }
 
 // However a tree was built, it has at most log2(n) levels below its top.

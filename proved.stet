@@ -18,6 +18,8 @@ pub type Step<M: Measure> =
   | append(List<M.Item>)
   | double
   | swap_halves
+  | remove
+  | insert(M.Item)
 
 // What a user can see of a tree.
 pub data View<M: Measure> { items: List<M.Item>, summary: M.Summary, first: M.Item?, last: M.Item? }
@@ -49,6 +51,8 @@ pub fn view_after<M: Measure>(
         (left, right) = tree.split(measure, test)
         tree = right.concat(left, measure)
       }
+      :remove => if tree.remove(measure, test) is some((_, rest)) { tree = rest }
+      :insert(item) => tree = tree.insert(item, measure, test)
     }
   }
 
@@ -181,6 +185,69 @@ pub fn finding<M: Measure>(
       none
     },
     by_hand: if right.first() is some(item) { (copy item, left.summary(measure)) } else { none },
+  }
+}
+
+pub fn removing<M: Measure>(
+  tree: FingerTree<M>,
+  measure: M,
+  test: fn(M.Summary) -> Bool,
+) -> Answers<(M.Item, List<M.Item>)?> {
+  claim if is_used_rightly(tree, measure, test) { identical(result.called, result.by_hand) }
+
+  (left, right) = halves(tree, measure, test)
+  Answers {
+    called: if tree.remove(measure, test) is some((item, rest)) {
+      (item, rest.to_list())
+    } else {
+      none
+    },
+    by_hand: if right.pop_front(measure) is some((item, rest)) {
+      (item, left.concat(rest, measure).to_list())
+    } else {
+      none
+    },
+  }
+}
+
+pub fn inserting<M: Measure>(
+  tree: FingerTree<M>,
+  item: M.Item,
+  measure: M,
+  test: fn(M.Summary) -> Bool,
+) -> Answers<List<M.Item>> {
+  claim if is_used_rightly(tree, measure, test) { identical(result.called, result.by_hand) }
+
+  (left, right) = halves(tree, measure, test)
+  Answers {
+    called: tree.insert(item, measure, test).to_list(),
+    by_hand: left.concat(right.push_front(item, measure), measure).to_list(),
+  }
+}
+
+pub type Edit<M: Measure> = remove | insert(M.Item)
+
+// An edit doesn't panic, and touches one item at most, even if its test answers as it pleases.
+pub fn edit_by_answers<M: Measure>(
+  tree: FingerTree<M>,
+  change: Edit<M>,
+  measure: M,
+  take answers: List<Bool>,
+) -> FingerTree<M> {
+  spec before = tree.items()
+  spec after = result.items()
+
+  claim never panics except ["deep recursion"]
+  claim identical(after, before) or any at in 0..=before.size {
+    match change {
+      :remove => at < before.size and identical(after, before[..at] + before[at + 1..])
+      :insert(item) => identical(after, before[..at] + [item] + before[at..])
+    }
+  }
+
+  match change {
+    :remove => tree.remove(measure, _ => answers.pop() else false)?.1 else tree
+    :insert(item) => tree.insert(item, measure, _ => answers.pop() else false)
   }
 }
 

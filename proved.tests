@@ -25,6 +25,10 @@ test "each call at a place agrees with a split" (items: List<u8>, wanted: u8) {
   tree = FingerTree.of(items, spelling)
   found = finding(tree, spelling, prefix => prefix.has(wanted))
   expect found.called == found.by_hand
+  removed = removing(tree, spelling, prefix => prefix.has(wanted))
+  expect removed.called == removed.by_hand
+  inserted = inserting(tree, 7, spelling, prefix => prefix.has(wanted))
+  expect inserted.called == inserted.by_hand
 }
 
 test "a find by any answers has the summary before its item" (
@@ -33,6 +37,19 @@ test "a find by any answers has the summary before its item" (
 ) {
   if find_by_answers(FingerTree.of(items, spelling), spelling, answers) is some((item, before)) {
     expect items.starts_with(before + [item])
+  }
+}
+
+test "an edit by any answers touches one item at most" (
+  items: List<u8>,
+  change: Edit<Spelling>,
+  answers: List<Bool>,
+) {
+  edited = edit_by_answers(FingerTree.of(items, spelling), change, spelling, answers).to_list()
+  places = List.filled_by(items.size + 1, at => at)
+  expect match change {
+    :remove => places.any(at => edited == items[..at] + items[min(at + 1, items.size)..])
+    :insert(item) => places.any(at => edited == items[..at] + [item] + items[at..])
   }
 }
 

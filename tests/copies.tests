@@ -98,6 +98,19 @@ test "find allocates nothing" {
   }
 }
 
+test "an edit copies only the item that it returns" {
+  tree = any_tree()
+  size = tree.summary(by_count)
+  for at in [0, size / 3, size - 1] {
+    expect copies_in(() => _ = tree.remove(by_count, count => count > at)) == 1
+
+    // Making the new item counts as one.
+    expect copies_in(
+      () => _ = tree.insert(List.filled(item_bytes, u8(0)), by_count, count => count > at)
+    ) == 1
+  }
+}
+
 test "going to a list, or from one, copies each item once" {
   size = each(1, 3 * width)
   var tree = grown(size, :back), items = List<List<u8>>()

@@ -36,6 +36,56 @@ test "find gives the word at an offset, and the length before it" {
   expect word_at(Words(), _ => answer) is none
 }
 
+fn expect_words(tree: Words, words: [Text], length: Int) {
+  expect tree.to_list() == words and tree.summary(by_length) == length
+}
+
+test "an edit makes a new version, and leaves the first as it was" {
+  words = three_words()
+
+  (removed, shorter) = try words.remove(by_length, length => length > 6)
+  expect removed == "two "
+  expect_words(shorter, ["one ", "three"], 9)
+
+  expect_words(
+    words.insert("and ", by_length, length => length > 8),
+    ["one ", "two ", "and ", "three"],
+    17,
+  )
+  expect_words(
+    words.insert("!", by_length, length => length > 13),
+    ["one ", "two ", "three", "!"],
+    14,
+  )
+  expect words.remove(by_length, length => length > 13) is none
+  expect_words(words, ["one ", "two ", "three"], 13)
+}
+
+data ByPriority {}
+
+const by_priority = ByPriority {}
+
+ByPriority is Measure {
+  Item = (Text, Int)
+  Summary = Int
+
+  fn identity(self) -> Int { 0 }
+  fn of(self, job: (Text, Int)) -> Int { job.1 }
+  fn combine(self, left: Int, right: Int) -> Int { max(left, right) }
+}
+
+test "removing at the highest priority gives the jobs by urgency, and then by age" {
+  var queue = FingerTree.of([("a", 3), ("b", 9), ("c", 8), ("d", 9), ("e", 1)], by_priority)
+  var names = ""
+  while queue.remove(by_priority, highest => highest >= queue.summary(by_priority))
+      is some((job, rest)) {
+    names.add(job.0)
+    queue = rest
+  }
+
+  expect names == "bdcae" and queue.is_empty()
+}
+
 data Totals { count: Int, sum: Int }
 data ByTotals {}
 

@@ -63,7 +63,32 @@ test "find gives the item at the place, and the summary of those before it" {
   }
 }
 
+fn expect_holds(tree: Tree, items: [u8]) {
+  expect tree.to_list() == items and tree.summary(spelling) == items
+  expect tree.first() == items.first() and tree.last() == items.last()
+}
+
+// No sample has this item.
+const mark: u8 = 255
+
+test "remove takes out the item at the place, and insert puts one there" {
+  sample = any_sample()
+  Sample { tree, items, places } = sample
+  for at in places {
+    removal = tree.remove(spelling, prefix => sample.is_past(prefix, at))
+    expect removal?.0 == items.get(at)
+    if removal is some((_, rest)) { expect_holds(rest, items[..at] + items[at + 1..]) }
+
+    longer = tree.insert(mark, spelling, prefix => sample.is_past(prefix, at))
+    expect_holds(longer, items[..at] + [mark] + items[at..])
+  }
+
+  expect_holds(tree, items)
+}
+
 test "a test that's true of no items names the front, as it does for a split" {
   Sample { tree, items, .. } = any_sample()
   expect tree.find(spelling, prefix => prefix.is_empty())?.0 == items.first()
+  expect tree.remove(spelling, prefix => prefix.is_empty())?.0 == items.first()
+  expect tree.insert(mark, spelling, prefix => prefix.is_empty()).first() == mark
 }

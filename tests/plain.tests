@@ -102,6 +102,26 @@ fn Pair.expect_same_at(self, test: fn(Digest) -> Bool) {
   expect found?.0 == @items.get(at) and (found?.1 else before) == before
 }
 
+type Edit = remove | insert
+
+fn Pair.edit_at(edit self, change: Edit, item: u16, test: fn(Digest) -> Bool) {
+  (at, _) = plain_search(@items, test)
+  match change {
+    :remove => {
+      removal = @tree.remove(by_digest, test)
+      expect removal?.0 == @items.get(at)
+      @tree = (removal else return).1
+      @items.remove(at)
+    }
+    :insert => {
+      @tree = @tree.insert(item, by_digest, test)
+      @items.insert(at, item)
+    }
+  }
+
+  @expect_same_ends()
+}
+
 // A number up to `limit`, which is as likely to have few digits as many.
 fn any_amount(limit: Int, edit rng: random.Rng) -> Int { rng.below((limit >> rng.below(12)) + 1) }
 
@@ -114,7 +134,7 @@ fn Pair.take_any_step(edit self, edit rng: random.Rng) {
   at_front = rng.below(2) == 0
   at = any_place(@items.size, edit rng)
   @expect_same_at(digest => digest.count > at)
-  match rng.below(6) {
+  match rng.below(7) {
     0 => for _ in 0..any_amount(700, edit rng) { @push(at_front, u16(rng.below(65_536))) }
     1 => for _ in 0..any_amount(700, edit rng) { @pop(at_front) }
     2 => {
@@ -132,6 +152,10 @@ fn Pair.take_any_step(edit self, edit rng: random.Rng) {
       count = any_amount(removed.items.size, edit rng)
       @append(removed.split_off(digest => digest.count > count))
       removed.expect_same()
+    }
+    5 => for _ in 0..any_amount(60, edit rng) {
+      (change, nearby) = (Edit.all[rng.below(Edit.all.size)], at + any_amount(100, edit rng))
+      @edit_at(change, u16(rng.below(65_536)), digest => digest.count > nearby)
     }
     else => {
       // A scheduler's step, which is an editor's too if the item is replaced.

@@ -16,6 +16,8 @@ type Step =
   | concat(Pick, Pick)
   | split_at(Pick, u8)
   | split_before(Pick, u8)
+  | remove(Pick, u8)
+  | insert(Pick, u8, u8)
 
 data Version { tree: FingerTree<Spelling>, items: List<u8> }
 
@@ -75,6 +77,18 @@ fn made_by(step: Step, versions: [Version]) -> List<Version> {
     :split_before(pick, item) => {
       from = picked(versions, pick)
       halves(from, from.items.find(item) else from.items.size, prefix => prefix.has(item))
+    }
+    :remove(pick, share) => {
+      Version { tree, items } = picked(versions, pick)
+      at = items.size * Int(share) / 255
+      (_, rest) = tree.remove(spelling, prefix => prefix.size > at) else return []
+      [Version { tree: rest, items: items[..at] + items[at + 1..] }]
+    }
+    :insert(pick, share, item) => {
+      Version { tree, items } = picked(versions, pick)
+      at = items.size * Int(share) / 255
+      longer = tree.insert(item, spelling, prefix => prefix.size > at)
+      [Version { tree: longer, items: items[..at] + [item] + items[at..] }]
     }
   }
 }
