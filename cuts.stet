@@ -12,7 +12,7 @@ import ./levels {
 import ./measures { Measure }
 import ./nodes { items_of_parts }
 import ./rows { Place, Row }
-import ./runs { Run, Side, items_of_run, run_is_balanced, run_is_measured_by }
+import ./runs { Run, Side, items_of_run, run_is_balanced, run_is_measured_by, trimmed }
 import ./searches { Search, cuts_at, is_true_by, stays_false }
 
 // What's on either side of the entry where the test turns true, which is at `at`. `before` is the
@@ -177,23 +177,6 @@ inline fn half<M: Measure>(
   }
 
   Level { front, middle, back }.into_middle(measure)
-}
-
-// A run keeps its whole row alive. At a half's deepest level that could be many times the size of
-// the half, so there a small run of tall subtrees gets a row of its own.
-inline fn trimmed<M: Measure>(take end: Run<M>?, measure: M) -> Run<M>? {
-  spec height = old (end?.height() else 0)
-
-  proved require run_is_balanced(end, height)
-  claim (result is none) == (end is none) and run_is_balanced(result, height)
-  claim identical(items_of_run(result), items_of_run(end))
-  claim if run_is_measured_by(end, measure) { run_is_measured_by(result, measure) }
-
-  if end is some(run) and 4 * run.size() <= run.row.size() {
-    run.moved(:back, measure)
-  } else {
-    end
-  }
 }
 
 // Cuts the row's entries from `first` up to `end`. The entry that's found starts the right side if

@@ -9,7 +9,7 @@ import ./joins { join_parts }
 import ./measures { Measure }
 import ./nodes { height_is_logarithmic }
 import ./rows { width }
-import ./runs { Run, Side, items_of_run, run_is_balanced, run_is_measured_by, with_child }
+import ./runs { Run, Side, items_of_run, run_is_balanced, run_is_measured_by, trimmed, with_child }
 
 internal data Level<M: Measure> { front: Run<M>?, middle: Middle<M>, back: Run<M>? }
 
@@ -179,6 +179,11 @@ internal fn popped<M: Measure>(
   }
 
   near = rest
+  if level.middle is none and not child.row.is_leaf() {
+    level.front = trimmed(level.front.take(), measure)
+    level.back = trimmed(level.back.take(), measure)
+  }
+
   (child, level.into_middle(measure))
 }
 

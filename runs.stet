@@ -50,6 +50,23 @@ internal fn Run.moved(self, side: Side, measure: M) -> Run<M> {
   Run { summary: @summary, row: Frozen.of(row), start: Place(start), end: Place(start + @size()) }
 }
 
+// A run keeps its whole row alive. At a tree's deepest level that could be many times the size of
+// the tree, so there a small run of tall subtrees gets a row of its own.
+internal inline fn trimmed<M: Measure>(take end: Run<M>?, measure: M) -> Run<M>? {
+  spec height = old (end?.height() else 0)
+
+  proved require run_is_balanced(end, height)
+  claim (result is none) == (end is none) and run_is_balanced(result, height)
+  claim identical(items_of_run(result), items_of_run(end))
+  claim if run_is_measured_by(end, measure) { run_is_measured_by(result, measure) }
+
+  if end is some(run) and 4 * run.size() <= run.row.size() {
+    run.moved(:back, measure)
+  } else {
+    end
+  }
+}
+
 // The run with one more subtree on this side. It mustn't be full.
 internal inline fn with_child<M: Measure>(
   take digit: Run<M>?,
