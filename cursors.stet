@@ -173,11 +173,11 @@ internal inline fn Cursor.find(
 ) -> read M.Item {
   from whole
   spec before = old self
-  spec items = before.passed() + whole.items() + before.later()
+  spec items = before.all_with(whole.items())
   spec is_measured = before.is_measured_by(measure) and whole.is_measured_by(measure)
 
   proved require whole.is_balanced() and whole.items().size > 0
-  claim identical(@passed() + [result] + @later(), items)
+  claim identical(@all_with([result]), items)
   claim if is_measured { @is_measured_by(measure) }
   claim if is_measured and before.has_place(whole.items(), measure, test) {
     @has_place([result], measure, test)
@@ -186,7 +186,7 @@ internal inline fn Cursor.find(
   var piece = whole.get(@choose(whole, measure, test))
   loop {
     invariant piece.is_balanced() and piece is not :nothing
-    invariant identical(@passed() + piece.items() + @later(), items)
+    invariant identical(@all_with(piece.items()), items)
     invariant if is_measured { @is_measured_by(measure) and piece.is_measured_by(measure) }
     invariant if is_measured and before.has_place(whole.items(), measure, test) {
       @has_place(piece.items(), measure, test)
@@ -219,6 +219,9 @@ internal spec fn Cursor.passed(self) -> [M.Item] { @around.passed }
 
 internal spec fn Cursor.later(self) -> [M.Item] { @around.later }
 
+// All of the tree's items, if these are the ones that it's looking at.
+internal spec fn Cursor.all_with(self, items: [M.Item]) -> [M.Item] { @passed() + items + @later() }
+
 internal spec fn Cursor.is_measured_by(self, measure: M) -> Bool {
   measure.summarizes(@before, @passed())
 }
@@ -247,7 +250,7 @@ internal proof fn Cursor.is_at_the_cut(
   measure: M,
   test: fn(M.Summary) -> Bool,
 ) {
-  require identical(@passed() + [item] + @later(), items) and @has_place([item], measure, test)
+  require identical(@all_with([item]), items) and @has_place([item], measure, test)
   claim is_cut_at(items, @passed().size, measure, test)
 
   prove identical(items[..@passed().size], @passed())

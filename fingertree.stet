@@ -10,6 +10,7 @@ import ./cursors { Cursor }
 import ./levels { depth_is_logarithmic }
 import ./measures
 import ./pieces { Thirds }
+import ./replacements { Swap }
 import ./tops { Top }
 import ./walks
 
@@ -217,6 +218,45 @@ pub fn FingerTree.find(self, measure: M, test: fn(M.Summary) -> Bool) -> (read M
     and identical(items[cursor.passed().size], item)
   proof if @is_measured_by(measure) { cursor.is_at_the_cut(item, items, measure, test) }
   (item, cursor.before)
+}
+
+// A copy of the item at the place, and the tree with this one in its stead.
+pub fn FingerTree.replace(
+  take self,
+  take item: M.Item,
+  measure: M,
+  test: fn(M.Summary) -> Bool,
+) -> (M.Item, FingerTree<M>)? {
+  spec items = old @items()
+  spec is_measured = (old self).is_measured_by(measure)
+
+  claim terminates
+  claim if result is some((replaced, tree)) {
+    any at in 0..items.size { is_spliced(tree.items(), items, at, [replaced], [item]) }
+  }
+
+  claim if result is some((_, tree)) and is_measured { tree.is_measured_by(measure) }
+  claim if is_measured {
+    if result is some((replaced, tree)) {
+      any at in 0..items.size {
+        is_cut_at(items, at, measure, test)
+          and is_spliced(tree.items(), items, at, [replaced], [item])
+      }
+    } else {
+      is_cut_at(items, items.size, measure, test)
+    }
+  }
+
+  cursor = try Cursor.start(@top, measure, test)
+  summary = measure.of_item(item)
+  var swap = Swap { cursor, item: Frozen.of([item]), summary }
+  swap.in_top(edit @top, measure, test)
+  proof splice_between(swap.cursor.passed(), [swap.item[0]], [old item], swap.cursor.later())
+  proof if is_measured {
+    swap.cursor.is_at_the_cut(swap.item[0], items, measure, test)
+  }
+
+  (swap.item[0], self)
 }
 
 // A copy of the item at the place, and the tree without it.

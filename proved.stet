@@ -18,6 +18,7 @@ pub type Step<M: Measure> =
   | append(List<M.Item>)
   | double
   | swap_halves
+  | replace(M.Item)
   | remove
   | insert(M.Item)
 
@@ -51,6 +52,7 @@ pub fn view_after<M: Measure>(
         (left, right) = tree.split(measure, test)
         tree = right.concat(left, measure)
       }
+      :replace(item) => if tree.replace(item, measure, test) is some((_, edited)) { tree = edited }
       :remove => if tree.remove(measure, test) is some((_, rest)) { tree = rest }
       :insert(item) => tree = tree.insert(item, measure, test)
     }
@@ -188,6 +190,29 @@ pub fn finding<M: Measure>(
   }
 }
 
+pub fn replacing<M: Measure>(
+  tree: FingerTree<M>,
+  item: M.Item,
+  measure: M,
+  test: fn(M.Summary) -> Bool,
+) -> Answers<(M.Item, List<M.Item>)?> {
+  claim if is_used_rightly(tree, measure, test) { identical(result.called, result.by_hand) }
+
+  (left, right) = halves(tree, measure, test)
+  Answers {
+    called: if tree.replace(item, measure, test) is some((replaced, edited)) {
+      (replaced, edited.to_list())
+    } else {
+      none
+    },
+    by_hand: if right.pop_front(measure) is some((replaced, rest)) {
+      (replaced, left.push_back(item, measure).concat(rest, measure).to_list())
+    } else {
+      none
+    },
+  }
+}
+
 pub fn removing<M: Measure>(
   tree: FingerTree<M>,
   measure: M,
@@ -225,7 +250,7 @@ pub fn inserting<M: Measure>(
   }
 }
 
-pub type Edit<M: Measure> = remove | insert(M.Item)
+pub type Edit<M: Measure> = replace(M.Item) | remove | insert(M.Item)
 
 // An edit doesn't panic, and touches one item at most, even if its test answers as it pleases.
 pub fn edit_by_answers<M: Measure>(
@@ -240,12 +265,15 @@ pub fn edit_by_answers<M: Measure>(
   claim never panics except ["deep recursion"]
   claim identical(after, before) or any at in 0..=before.size {
     match change {
+      :replace(item) =>
+        at < before.size and identical(after, before[..at] + [item] + before[at + 1..])
       :remove => at < before.size and identical(after, before[..at] + before[at + 1..])
       :insert(item) => identical(after, before[..at] + [item] + before[at..])
     }
   }
 
   match change {
+    :replace(item) => tree.replace(item, measure, _ => answers.pop() else false)?.1 else tree
     :remove => tree.remove(measure, _ => answers.pop() else false)?.1 else tree
     :insert(item) => tree.insert(item, measure, _ => answers.pop() else false)
   }

@@ -25,6 +25,8 @@ test "each call at a place agrees with a split" (items: List<u8>, wanted: u8) {
   tree = FingerTree.of(items, spelling)
   found = finding(tree, spelling, prefix => prefix.has(wanted))
   expect found.called == found.by_hand
+  replaced = replacing(tree, 7, spelling, prefix => prefix.has(wanted))
+  expect replaced.called == replaced.by_hand
   removed = removing(tree, spelling, prefix => prefix.has(wanted))
   expect removed.called == removed.by_hand
   inserted = inserting(tree, 7, spelling, prefix => prefix.has(wanted))
@@ -48,6 +50,8 @@ test "an edit by any answers touches one item at most" (
   edited = edit_by_answers(FingerTree.of(items, spelling), change, spelling, answers).to_list()
   places = List.filled_by(items.size + 1, at => at)
   expect match change {
+    :replace(item) => edited == items
+      or places[..items.size].any(at => edited == items[..at] + [item] + items[at + 1..])
     :remove => places.any(at => edited == items[..at] + items[min(at + 1, items.size)..])
     :insert(item) => places.any(at => edited == items[..at] + [item] + items[at..])
   }

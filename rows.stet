@@ -322,3 +322,35 @@ internal proof fn Row.parts_are_measured(self, start: Int, at: Int, end: Int, me
 
   @entry_is_measured(start, at, end, measure)
 }
+
+// What holds of a row that's the same as `before` but for the entry at `at`.
+internal proof fn Row.differs_in_one(
+  self,
+  before: Row<M>,
+  start: Int,
+  at: Int,
+  end: Int,
+  measure: M,
+) {
+  spec height = before.height_at(start)
+
+  require before.is_balanced(start, end, height) and start <= at < end
+  require @extent() == before.extent() and @nodes()[at].is_balanced(height)
+  require every other in 0..width {
+    other == at or identical(@nodes()[other], before.nodes()[other])
+  }
+
+  claim @is_balanced(start, end, height)
+  claim identical(
+    @items(start, end),
+    before.items(start, at) + @nodes()[at].items() + before.items(at + 1, end),
+  )
+  claim if before.is_measured_by(start, end, measure) and @nodes()[at].is_measured_by(measure) {
+    @is_measured_by(start, end, measure)
+  }
+
+  prove identical(
+    @nodes()[start..end],
+    before.nodes()[start..at] + [@nodes()[at]] + before.nodes()[at + 1..end],
+  )
+}

@@ -27,6 +27,12 @@ fn time(name: Str, call: fn() -> Int) {
   Console.print("  {name.pad_end(28)} {"{nanoseconds}".pad_start(6)} ns  (checksum {checksum})")
 }
 
+fn replaced_by_hand(take tree: FingerTree<ByCount>, at: Int) -> (Int, FingerTree<ByCount>) {
+  (left, right) = tree.split(by_count, count => count > at)
+  (item, rest) = right.pop_front(by_count) else panic("it has that many")
+  (item, left.push_back(0, by_count).concat(rest, by_count))
+}
+
 fn time_operations(size: Size) {
   Console.print("{size.with_commas()} items")
   var rng = random.new(1)
@@ -56,6 +62,26 @@ fn time_operations(size: Size) {
     (right.first() else panic("it has that many")) + left.summary(by_count)
   })
 
+  time("replace", () => {
+    at = rng.below(size)
+    (item, edited) = replace(edit tree, FingerTree()).replace(0, by_count, count => count > at)
+      else panic("it has that many")
+    tree = edited
+    item
+  })
+
+  time("replace by hand", () => {
+    (item, edited) = replaced_by_hand(replace(edit tree, FingerTree()), rng.below(size))
+    tree = edited
+    item
+  })
+
+  time("replace in a kept version", () => {
+    at = rng.below(size)
+    (tree.replace(0, by_count, count => count > at) else panic("it has that many")).0
+  })
+
+  time("the same by hand", () => replaced_by_hand(tree, rng.below(size)).0)
   time("concatenate", () => tree.concat(tree, by_count).summary(by_count))
 }
 

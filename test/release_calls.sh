@@ -17,6 +17,7 @@ not Tree.of([item], measure).concat(Tree.of([item], measure), measure).is_empty(
 Tree.of([item], measure).split(measure, summary => summary != measure.identity()).0.is_empty()
 Tree.of([item], measure).split(measure, _ => Env.args().is_empty()).0.is_empty()
 Tree.of([item], measure).find(measure, summary => summary != measure.identity())?.0 == item
+Tree.of([item], measure).replace(item, measure, summary => summary != measure.identity())?.0 == item
 Tree.of([item], measure).remove(measure, summary => summary != measure.identity())?.0 == item
 Tree.new().insert(item, measure, summary => summary != measure.identity()).first() == item
 Tree.of(List.filled(1000, item), measure).iter().count() == 1000

@@ -106,6 +106,9 @@ test "an edit copies only the item that it returns" {
 
     // Making the new item counts as one.
     expect copies_in(
+      () => _ = tree.replace(List.filled(item_bytes, u8(0)), by_count, count => count > at)
+    ) == 2
+    expect copies_in(
       () => _ = tree.insert(List.filled(item_bytes, u8(0)), by_count, count => count > at)
     ) == 1
   }

@@ -254,6 +254,12 @@ fn expect_costs(new_items: Int, limit: Int, work: fn()) {
 fn expect_cheap_at(tree: Tree, at: Int) {
   steps = levels(tree)
   expect_costs(0, 8 * steps, () => _ = tree.find(metered, size => is_past(size, at)))
+  is_there = at < tree.summary(metered)
+  expect_costs(
+    Int(is_there),
+    16 * steps,
+    () => _ = tree.replace(0, metered, size => is_past(size, at)),
+  )
   expect_costs(1, 40 * steps, () => _ = tree.insert(0, metered, size => is_past(size, at)))
   expect_costs(0, 40 * steps, () => _ = tree.remove(metered, size => is_past(size, at)))
 }

@@ -43,6 +43,10 @@ fn expect_words(tree: Words, words: [Text], length: Int) {
 test "an edit makes a new version, and leaves the first as it was" {
   words = three_words()
 
+  (replaced, edited) = try words.replace("eleven ", by_length, length => length > 6)
+  expect replaced == "two "
+  expect_words(edited, ["one ", "eleven ", "three"], 16)
+
   (removed, shorter) = try words.remove(by_length, length => length > 6)
   expect removed == "two "
   expect_words(shorter, ["one ", "three"], 9)
@@ -57,6 +61,7 @@ test "an edit makes a new version, and leaves the first as it was" {
     ["one ", "two ", "three", "!"],
     14,
   )
+  expect words.replace("!", by_length, length => length > 13) is none
   expect words.remove(by_length, length => length > 13) is none
   expect_words(words, ["one ", "two ", "three"], 13)
 }
@@ -110,4 +115,7 @@ test "a tree that has been doubled 50 times answers at once" {
 
   (item, before) = try tree.find(by_totals, totals => totals.count > far)
   expect item == 2 and before == Totals { count: far, sum: 2 * far - 1 }
+
+  (_, edited) = try tree.replace(7, by_totals, totals => totals.count > far)
+  expect edited.summary(by_totals).sum == 6 * far + 5
 }

@@ -71,6 +71,32 @@ fn expect_holds(tree: Tree, items: [u8]) {
 // No sample has this item.
 const mark: u8 = 255
 
+test "replace swaps the item at the place, in a kept version or in the only one" {
+  sample = any_sample()
+  Sample { tree, items, places } = sample
+  for at in places {
+    swapped = tree.replace(mark, spelling, prefix => sample.is_past(prefix, at))
+    expect swapped?.0 == items.get(at)
+    if swapped is some((_, edited)) { expect_holds(edited, items[..at] + [mark] + items[at + 1..]) }
+  }
+
+  var latest = tree, expected = copy items
+  for at in places[..places.size - 1] {
+    (replaced, edited) = try latest.replace(mark, spelling, prefix => prefix.size > at)
+    expect replaced == items[at]
+    (latest, expected[at]) = (edited, mark)
+    expect latest.summary(spelling) == expected
+  }
+
+  // The summaries that pops go by have to be those of the new items.
+  for count in 1..=min(items.size, 2 * width) / 2 {
+    latest = (try (try latest.pop_front(spelling)).1.pop_back(spelling)).1
+    expect_holds(latest, expected[count..items.size - count])
+  }
+
+  expect_holds(tree, items)
+}
+
 test "remove takes out the item at the place, and insert puts one there" {
   sample = any_sample()
   Sample { tree, items, places } = sample
@@ -89,6 +115,7 @@ test "remove takes out the item at the place, and insert puts one there" {
 test "a test that's true of no items names the front, as it does for a split" {
   Sample { tree, items, .. } = any_sample()
   expect tree.find(spelling, prefix => prefix.is_empty())?.0 == items.first()
+  expect tree.replace(mark, spelling, prefix => prefix.is_empty())?.0 == items.first()
   expect tree.remove(spelling, prefix => prefix.is_empty())?.0 == items.first()
   expect tree.insert(mark, spelling, prefix => prefix.is_empty()).first() == mark
 }

@@ -102,11 +102,17 @@ fn Pair.expect_same_at(self, test: fn(Digest) -> Bool) {
   expect found?.0 == @items.get(at) and (found?.1 else before) == before
 }
 
-type Edit = remove | insert
+type Edit = replace | remove | insert
 
 fn Pair.edit_at(edit self, change: Edit, item: u16, test: fn(Digest) -> Bool) {
   (at, _) = plain_search(@items, test)
   match change {
+    :replace => {
+      swapped = @tree.replace(item, by_digest, test)
+      expect swapped?.0 == @items.get(at)
+      @tree = (swapped else return).1
+      @items[at] = item
+    }
     :remove => {
       removal = @tree.remove(by_digest, test)
       expect removal?.0 == @items.get(at)

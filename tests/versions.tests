@@ -16,6 +16,7 @@ type Step =
   | concat(Pick, Pick)
   | split_at(Pick, u8)
   | split_before(Pick, u8)
+  | replace(Pick, u8, u8)
   | remove(Pick, u8)
   | insert(Pick, u8, u8)
 
@@ -78,6 +79,12 @@ fn made_by(step: Step, versions: [Version]) -> List<Version> {
       from = picked(versions, pick)
       halves(from, from.items.find(item) else from.items.size, prefix => prefix.has(item))
     }
+    :replace(pick, share, item) => {
+      Version { tree, items } = picked(versions, pick)
+      at = items.size * Int(share) / 255
+      (_, edited) = tree.replace(item, spelling, prefix => prefix.size > at) else return []
+      [Version { tree: edited, items: items[..at] + [item] + items[at + 1..] }]
+    }
     :remove(pick, share) => {
       Version { tree, items } = picked(versions, pick)
       at = items.size * Int(share) / 255
@@ -126,6 +133,18 @@ test "several threads can build on one version at the same time" {
   })
 
   for i, at in places { expect rotations[i].to_list() == items[at..] + items[..at] }
+  expect tree.to_list() == items
+}
+
+test "several threads can replace items of one version at the same time" {
+  items = counting(each(200, size_with_levels(3)))
+  tree = FingerTree.of(items, spelling)
+  places = List.filled_by(200, at => at * items.size / 200)
+  swaps = parallel.map(places, at => tree.replace(255, spelling, prefix => prefix.size > at))
+  for i, at in places {
+    expect swaps[i]?.1.to_list() == items[..at] + [255] + items[at + 1..]
+  }
+
   expect tree.to_list() == items
 }
 

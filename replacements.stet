@@ -1,0 +1,181 @@
+// Replaces the item at a place. The tree keeps its shape, so only the nodes on the way down to the
+// item change, and those are only copied if another version shares them.
+
+import ./cursors { Cursor }
+import ./ends { Cell, End }
+import ./levels {
+  Middle, Spine, depth_of, height_of, is_balanced, is_joint, is_measured_by, items_of, joint,
+}
+import ./measures { Measure }
+import ./pieces { Thirds }
+import ./rows { Held, Place, Row }
+import ./runs { Run, Side }
+import ./tops { Top }
+
+// A search that carries an item down, and swaps it for the one at the place. `summary` is that of
+// the new item.
+internal data Swap<M: Measure> { cursor: Cursor<M>, item: Held<M>, summary: M.Summary }
+
+internal inline fn Swap.in_top(
+  edit self,
+  edit top: Top<M>,
+  measure: M,
+  test: fn(M.Summary) -> Bool,
+) {
+  spec was = old top.items()
+  spec is_measured = (old self).is_measured_by(measure) and (old top).is_measured_by(measure)
+
+  proved require top.is_balanced() and was.size > 0
+  claim top.is_balanced() and @has_swapped(old self, was, top.items())
+  claim if is_measured { top.is_measured_by(measure) }
+  claim if is_measured { @has_kept_place(old self, was, measure, test) }
+
+  match @cursor.choose(Thirds.of_top(top), measure, test) {
+    :first => @in_end(edit top.front, :front, measure, test)
+    :second => top.middle = @in_middle(top.middle.take(), measure, test)
+    :third => @in_end(edit top.back, :back, measure, test)
+  }
+}
+
+fn Swap.in_end(edit self, edit end: End<M>, side: Side, measure: M, test: fn(M.Summary) -> Bool) {
+  spec was = old end.items(side)
+  spec is_measured = (old self).is_measured_by(measure) and (old end).is_measured_by(side, measure)
+
+  proved require end.is_balanced() and end is not :empty
+  decreases end.size()
+  claim terminates
+  claim end.is_balanced() and end.size() == old end.size()
+  claim @has_swapped(old self, was, end.items(side))
+  claim if is_measured { end.is_measured_by(side, measure) }
+  claim if is_measured { @has_kept_place(old self, was, measure, test) }
+
+  is_inner = @cursor.choose(Thirds.of_end(end, side), measure, test) is :second
+  match replace(edit end, :empty) {
+    :empty => panic("the search chose an empty end")
+    :run(run, _) => end = End.of(@in_run(run, measure, test))
+    :pushed(_, cell, _) => {
+      Cell { inner, item, summary } = cell.into_owned()
+      end = inner
+      if is_inner {
+        @in_end(edit end, side, measure, test)
+        end.push(item, summary, side, measure)
+      } else {
+        end.push(replace(edit @item, item), @summary, side, measure)
+      }
+    }
+  }
+}
+
+fn Swap.in_middle(
+  edit self,
+  take middle: Middle<M>,
+  measure: M,
+  test: fn(M.Summary) -> Bool,
+) -> Middle<M> {
+  spec was = old items_of(middle)
+  spec height = old height_of(middle)
+  spec is_measured = (old self).is_measured_by(measure) and is_measured_by(old middle, measure)
+
+  proved require middle is not none and is_balanced(middle, height)
+  decreases 2 * depth_of(middle) + Int(is_joint(middle))
+  claim terminates
+  claim result is not none and is_balanced(result, height) and is_joint(result) == is_joint(middle)
+  claim @has_swapped(old self, was, items_of(result))
+  claim if is_measured { is_measured_by(result, measure) }
+  claim if is_measured { @has_kept_place(old self, was, measure, test) }
+
+  spine = take middle else panic("the search chose an empty middle")
+  which = @cursor.choose(Thirds.of_spine(spine), measure, test)
+  Spine { body, .. } = spine.into_owned()
+  match take body {
+    :level(level) => {
+      var edited = take level
+      match which {
+        :first => edited.front = @in_run(edited.front.take(), measure, test)
+        :second => edited.middle = @in_middle(edited.middle.take(), measure, test)
+        :third => edited.back = @in_run(edited.back.take(), measure, test)
+      }
+
+      edited.into_middle(measure)
+    }
+    :joint(left, leaf, right) => match which {
+      :first => joint(@in_middle(left, measure, test), leaf, right, measure)
+      :second => joint(left, @in_run(leaf, measure, test), right, measure)
+      :third => joint(left, leaf, @in_middle(right, measure, test), measure)
+    }
+  }
+}
+
+inline fn Swap.in_run(
+  edit self,
+  take digit: Run<M>?,
+  measure: M,
+  test: fn(M.Summary) -> Bool,
+) -> Run<M> {
+  run = take digit else panic("the search chose an empty end")
+  @in_row(run.row, run.start, run.end, measure, test)
+}
+
+// The run of the row's entries from `start` up to `end`, once the item has been swapped.
+fn Swap.in_row(
+  edit self,
+  take row: Frozen<Row<M>>,
+  start: Place,
+  end: Place,
+  measure: M,
+  test: fn(M.Summary) -> Bool,
+) -> Run<M> {
+  spec before = old row.value
+  spec was = before.items(start, end)
+  spec height = before.height_at(start)
+  spec is_measured =
+    (old self).is_measured_by(measure) and before.is_measured_by(start, end, measure)
+
+  proved require row.is_balanced(start, end, height)
+  decreases row.height_at(start)
+  claim terminates
+  claim result.is_balanced(height) and result.row.extent() == before.extent()
+  claim result.start == start and result.end == end
+  claim @has_swapped(old self, was, result.items())
+  claim if is_measured { result.is_measured_by(measure) }
+  claim if is_measured { @has_kept_place(old self, was, measure, test) }
+
+  row.prefetch_links()  // Copying the row counts another owner of each.
+  at = @cursor.choose_entry(row.value, start, end, measure, test)
+  if row.is_leaf() {
+    item = replace(edit @item, copy row.held(at))
+    row.edit_value(leaf => leaf.set_item(at, item, @summary))
+  } else {
+    row.child(at).prefetch()
+    subtree = row.edit_value(it => it.take_child(at))
+    size = subtree.size()
+    child = @in_row(subtree, 0, size, measure, test)
+    row.edit_value(it => it.set_child(at, child.row, child.summary))
+  }
+
+  proof row.differs_in_one(before, start, at, end, measure)
+  Run { summary: row.fold(start, end, measure), row, start, end }
+}
+
+// The claims are written in terms of these definitions, which are never compiled.
+
+internal spec fn Swap.is_measured_by(self, measure: M) -> Bool {
+  @cursor.is_measured_by(measure) and measure.summarizes(@summary, [@item[0]])
+}
+
+// Whether the items that `start` was looking at have gone from `was` to `now` by a swap, here.
+internal spec fn Swap.has_swapped(self, start: Swap<M>, was: [M.Item], now: [M.Item]) -> Bool {
+  identical(start.cursor.all_with(was), @cursor.all_with([@item[0]]))
+    and identical(start.cursor.all_with(now), @cursor.all_with([start.item[0]]))
+}
+
+// Whether the swap was at the place, if that was among the items that `start` was looking at.
+internal spec fn Swap.has_kept_place(
+  self,
+  start: Swap<M>,
+  was: [M.Item],
+  measure: M,
+  test: fn(M.Summary) -> Bool,
+) -> Bool {
+  if start.cursor.has_place(was, measure, test) { @cursor.has_place([@item[0]], measure, test) }
+}
