@@ -3,10 +3,12 @@
 // As in a cut, the last piece of any part is taken without a test. So a search reaches exactly one
 // item, whatever the test answers.
 
+import ./cuts { Cut, cut_spine }
 import ./fingertree { is_cut_at }
+import ./levels { Spine, is_balanced, is_measured_by, items_of }
 import ./measures { Measure }
 import ./pieces { Piece, Third, Thirds }
-import ./rows { Place, Row }
+import ./rows { Place, Row, min_width }
 import ./tops { Top }
 
 // How far a search has got. It's looking at the items between `passed()` and `later()`.
@@ -93,6 +95,7 @@ internal inline fn Cursor.choose(
 
   proved require thirds.is_balanced() and thirds.items().size > 0
   claim thirds.get(result) is not :nothing
+  claim if @is_at_front and thirds.first is not :nothing { result is :first }
   claim identical(@passed(), before.passed() + thirds.items_before(result))
   claim identical(@later(), thirds.items_after(result) + before.later())
   claim if is_measured { @is_measured_by(measure) }
@@ -162,6 +165,38 @@ internal inline fn Cursor.choose_entry(
   proof if is_measured { row.parts_are_measured(start, at, end, measure) }
   @around = proof_only(Around { passed: @passed(), later: row.items(at + 1, end) + @later() })
   at
+}
+
+// Moves to the leaf that has the place, and cuts the top middle on either side of it.
+internal inline fn Cursor.cut(
+  edit self,
+  spine: Frozen<Spine<M>>,
+  measure: M,
+  test: fn(M.Summary) -> Bool,
+) -> Cut<M> {
+  from spine
+  spec before = old self
+  spec items = items_of(spine)
+  spec is_measured = before.is_measured_by(measure) and is_measured_by(spine, measure)
+
+  proved require is_balanced(spine, 1) and not @is_at_front
+  claim result.is_balanced(1)
+    and result.child.extent() >= min_width
+    and identical(result.items(), items)
+  claim identical(@passed(), before.passed() + items_of(result.left))
+  claim identical(@later(), items_of(result.right) + before.later())
+  claim if is_measured_by(spine, measure) { result.is_measured_by(measure) }
+  claim if is_measured and before.has_place(items, measure, test) {
+    @is_measured_by(measure) and @has_place(result.found(), measure, test)
+  }
+
+  cut = cut_spine(spine.value, false, @before, measure, test)
+  proof if is_measured { cut.search(@before, items).follows(@passed(), measure, test) }
+  @before = cut.before
+  @around = proof_only(
+    Around { passed: @passed() + items_of(cut.left), later: items_of(cut.right) + @later() }
+  )
+  cut
 }
 
 // Moves to the item at the place.

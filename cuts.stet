@@ -11,7 +11,7 @@ import ./levels {
 }
 import ./measures { Measure }
 import ./nodes { items_of_parts }
-import ./rows { Place, Row }
+import ./rows { Place, Row, min_width }
 import ./runs { Run, Side, items_of_run, run_is_balanced, run_is_measured_by, trimmed }
 import ./searches { Search, cuts_at, is_true_by, stays_false }
 
@@ -42,13 +42,14 @@ internal fn cut_spine<M: Measure>(
 
   proved require is_balanced(whole, height_of(whole))
   claim result.is_balanced(height_of(whole)) and identical(result.items(), items)
+  claim result.child.extent() >= min_width
   claim is_joint(whole) or not (is_joint(result.left) or is_joint(result.right))
   claim if is_measured { result.is_measured_by(measure) }
   claim if is_measured { result.search(start, items).is_right(measure, test) }
 
   match spine.body {
     :level(level) => cut_level(level, is_tall, start, measure, test)
-    :joint(left, leaf, right) => {
+    :joint(left, leaf, right, _) => {
       var before = start
       if left is some(part) {
         before = measure.of_both(before, part.summary)
@@ -95,6 +96,7 @@ inline fn cut_level<M: Measure>(
 
   proved require level.is_balanced(level.height()) and level.height() > 0
   claim result.is_balanced(level.height()) and identical(result.items(), items)
+  claim result.child.extent() >= min_width
   claim not (is_joint(result.left) or is_joint(result.right))
   claim if is_measured { result.is_measured_by(measure) }
   claim if is_measured { result.search(start, items).is_right(measure, test) }

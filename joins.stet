@@ -121,7 +121,7 @@ inline fn join_middles<M: Measure>(
   joint_of(left, last, right, measure)
 }
 
-inline fn joint_of<M: Measure>(
+internal inline fn joint_of<M: Measure>(
   take left: Middle<M>,
   take leaf: Run<M>,
   take right: Middle<M>,

@@ -20,16 +20,18 @@ internal data Spine<M: Measure> { summary: M.Summary, body: Body<M> }
 
 // A concatenation leaves the top middle as a joint, which is two middles and the leaf between them.
 // They're only joined when they have to be, so a series of cuts and concatenations in one place
-// never visits the levels below. No other middle is a joint.
+// never visits the levels below. No other middle is a joint. `misses` counts the replacements in a
+// row that haven't been in the leaf.
 internal type Body<M: Measure> =
   | level(Level<M>)
-  | joint(left: Middle<M>, leaf: Run<M>, right: Middle<M>)
+  | joint(left: Middle<M>, leaf: Run<M>, right: Middle<M>, misses: u8)
 
 internal inline fn joint<M: Measure>(
   take left: Middle<M>,
   take leaf: Run<M>,
   take right: Middle<M>,
   measure: M,
+  misses: u8 = 0,
 ) -> Middle<M> {
   proved require can_be_joint(left, leaf, right)
   claim result is not none and is_balanced(result, 1)
@@ -43,11 +45,11 @@ internal inline fn joint<M: Measure>(
   var summary = leaf.summary
   if left is some(spine) { summary = measure.of_both(spine.summary, summary) }
   if right is some(spine) { summary = measure.of_both(summary, spine.summary) }
-  Frozen.of(Spine { summary, body: :joint(left, leaf, right) })
+  Frozen.of(Spine { summary, body: :joint(left, leaf, right, misses) })
 }
 
 internal inline fn is_joint<M: Measure>(middle: Middle<M>) -> Bool {
-  middle is some(spine) and spine.body is :joint(_, _, _)
+  middle is some(spine) and spine.body is :joint(_, _, _, _)
 }
 
 // Closing a joint calls the functions here and in joins.stet, which in turn close joints. So the
@@ -70,7 +72,7 @@ internal inline fn Level.of(take middle: Middle<M>, measure: M) -> Level<M> {
   match spine.into_owned().body {
     :level(level) => level
     // allow(deep-input): the depth is logarithmic.
-    :joint(left, leaf, right) => join_parts(left, leaf, right, measure)
+    :joint(left, leaf, right, _) => join_parts(left, leaf, right, measure)
   }
 }
 
@@ -219,7 +221,7 @@ internal spec fn items_of<M: Measure>(middle: Middle<M>) -> [M.Item] {
   spine = middle else return []
   match spine.body {
     :level(level) => level.items()
-    :joint(left, leaf, right) => items_of(left) + leaf.items() + items_of(right)
+    :joint(left, leaf, right, _) => items_of(left) + leaf.items() + items_of(right)
   }
 }
 
@@ -234,7 +236,7 @@ internal spec fn is_measured_by<M: Measure>(middle: Middle<M>, measure: M) -> Bo
   spine = middle else return true
   measure.summarizes(spine.summary, items_of(middle)) and match spine.body {
     :level(level) => level.is_measured_by(measure)
-    :joint(left, leaf, right) => is_measured_by(left, measure)
+    :joint(left, leaf, right, _) => is_measured_by(left, measure)
       and leaf.is_measured_by(measure)
       and is_measured_by(right, measure)
   }
@@ -256,7 +258,7 @@ internal spec fn is_balanced<M: Measure>(middle: Middle<M>, height: Int) -> Bool
   spine = middle else return true
   match spine.body {
     :level(level) => height > 0 and not level.is_empty() and level.is_balanced(height)
-    :joint(left, leaf, right) => height == 1 and can_be_joint(left, leaf, right)
+    :joint(left, leaf, right, _) => height == 1 and can_be_joint(left, leaf, right)
   }
 }
 
@@ -287,7 +289,7 @@ internal spec fn depth_of<M: Measure>(middle: Middle<M>) -> Int {
   spine = middle else return 0
   match spine.body {
     :level(level) => depth_of(level.middle) + 1
-    :joint(left, _, right) => max(1, max(depth_of(left), depth_of(right)))
+    :joint(left, _, right, _) => max(1, max(depth_of(left), depth_of(right)))
   }
 }
 
@@ -307,7 +309,7 @@ internal proof fn depth_is_logarithmic<M: Measure>(middle: Middle<M>, height: In
     }
   }
 
-  if middle?.body is some(:joint(left, leaf, right)) {
+  if middle?.body is some(:joint(left, leaf, right, _)) {
     height_is_logarithmic(leaf.row.as_node(leaf.summary), 1)
     if left is not none { depth_is_logarithmic(left, 1) }
     if right is not none { depth_is_logarithmic(right, 1) }

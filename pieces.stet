@@ -104,7 +104,7 @@ internal inline fn Thirds.of_spine(spine: Frozen<Spine<M>>) -> Thirds<M> {
       second: Piece.of_middle(level.middle),
       third: Piece.of_digit(level.back),
     }
-    :joint(left, leaf, right) => Thirds {
+    :joint(left, leaf, right, _) => Thirds {
       first: Piece.of_middle(left),
       second: Piece.of_run(leaf),
       third: Piece.of_middle(right),

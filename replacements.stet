@@ -1,8 +1,14 @@
-// Replaces the item at a place. The tree keeps its shape, so only the nodes on the way down to the
-// item change, and those are only copied if another version shares them.
+// Replaces the item at a place, in one of two ways.
+//
+// It can edit the nodes on the way down to the item, which is quickest for a place that's new. But
+// each of those is copied if another version shares it, so that's slow for an editor that keeps
+// every version and stays in one place. Or it can cut the middle there and leave a joint, after
+// which an edit nearby only reaches a node or two. That's cheap unless there's another joint to
+// close first. So it makes a joint if there's none, and moves one that keeps being missed.
 
 import ./cursors { Cursor }
 import ./ends { Cell, End }
+import ./joins { joint_of }
 import ./levels {
   Middle, Spine, depth_of, height_of, is_balanced, is_joint, is_measured_by, items_of, joint,
 }
@@ -11,6 +17,10 @@ import ./pieces { Thirds }
 import ./rows { Held, Place, Row }
 import ./runs { Run, Side }
 import ./tops { Top }
+
+// How many misses in a row a joint may have. Moving it costs as much as two or three of them, so
+// this adds about a tenth to edits that are all far apart.
+const max_misses = 31
 
 // A search that carries an item down, and swaps it for the one at the place. `summary` is that of
 // the new item.
@@ -32,7 +42,7 @@ internal inline fn Swap.in_top(
 
   match @cursor.choose(Thirds.of_top(top), measure, test) {
     :first => @in_end(edit top.front, :front, measure, test)
-    :second => top.middle = @in_middle(top.middle.take(), measure, test)
+    :second => top.middle = @in_top_middle(top.middle.take(), measure, test)
     :third => @in_end(edit top.back, :back, measure, test)
   }
 }
@@ -57,12 +67,67 @@ fn Swap.in_end(edit self, edit end: End<M>, side: Side, measure: M, test: fn(M.S
       Cell { inner, item, summary } = cell.into_owned()
       end = inner
       if is_inner {
+        // allow(deep-input): an end has no more items than a row.
         @in_end(edit end, side, measure, test)
         end.push(item, summary, side, measure)
       } else {
         end.push(replace(edit @item, item), @summary, side, measure)
       }
     }
+  }
+}
+
+fn Swap.in_top_middle(
+  edit self,
+  take middle: Middle<M>,
+  measure: M,
+  test: fn(M.Summary) -> Bool,
+) -> Middle<M> {
+  spec was = old items_of(middle)
+  spec is_measured = (old self).is_measured_by(measure) and is_measured_by(old middle, measure)
+
+  proved require middle is not none and is_balanced(middle, 1) and not @cursor.is_at_front
+  claim result is not none and is_balanced(result, 1)
+  claim @has_swapped(old self, was, items_of(result))
+  claim if is_measured { is_measured_by(result, measure) }
+  claim if is_measured { @has_kept_place(old self, was, measure, test) }
+
+  spine = take middle else panic("the search chose an empty middle")
+  if spine.body is :joint(_, _, _, misses) and misses < max_misses {
+    missed = misses + 1
+    return @in_joint(spine, missed, measure, test)
+  }
+
+  cut = @cursor.cut(spine, measure, test)
+  cut.child.prefetch()
+  leaf = @in_row(cut.child, 0, cut.child.size(), measure, test)
+  joint_of(cut.left, leaf, cut.right, measure)
+}
+
+// `missed` is the joint's new count, unless the place is in its leaf.
+inline fn Swap.in_joint(
+  edit self,
+  take spine: Frozen<Spine<M>>,
+  missed: u8,
+  measure: M,
+  test: fn(M.Summary) -> Bool,
+) -> Middle<M> {
+  spec was = old items_of(spine)
+  spec is_measured = (old self).is_measured_by(measure) and is_measured_by(old spine, measure)
+
+  proved require is_joint(spine) and is_balanced(spine, 1)
+  claim result is not none and is_balanced(result, 1)
+  claim @has_swapped(old self, was, items_of(result))
+  claim if is_measured { is_measured_by(result, measure) }
+  claim if is_measured { @has_kept_place(old self, was, measure, test) }
+
+  which = @cursor.choose(Thirds.of_spine(spine), measure, test)
+  Spine { body, .. } = spine.into_owned()
+  :joint(left, leaf, right, _) = take body else panic("it's a joint")
+  match which {
+    :first => joint(@in_middle(left, measure, test), leaf, right, measure, missed)
+    :second => joint(left, @in_run(leaf, measure, test), right, measure)
+    :third => joint(left, leaf, @in_middle(right, measure, test), measure, missed)
   }
 }
 
@@ -76,10 +141,10 @@ fn Swap.in_middle(
   spec height = old height_of(middle)
   spec is_measured = (old self).is_measured_by(measure) and is_measured_by(old middle, measure)
 
-  proved require middle is not none and is_balanced(middle, height)
-  decreases 2 * depth_of(middle) + Int(is_joint(middle))
+  proved require middle is not none and is_balanced(middle, height) and not is_joint(middle)
+  decreases depth_of(middle)
   claim terminates
-  claim result is not none and is_balanced(result, height) and is_joint(result) == is_joint(middle)
+  claim result is not none and is_balanced(result, height) and not is_joint(result)
   claim @has_swapped(old self, was, items_of(result))
   claim if is_measured { is_measured_by(result, measure) }
   claim if is_measured { @has_kept_place(old self, was, measure, test) }
@@ -87,23 +152,22 @@ fn Swap.in_middle(
   spine = take middle else panic("the search chose an empty middle")
   which = @cursor.choose(Thirds.of_spine(spine), measure, test)
   Spine { body, .. } = spine.into_owned()
-  match take body {
-    :level(level) => {
-      var edited = take level
-      match which {
-        :first => edited.front = @in_run(edited.front.take(), measure, test)
-        :second => edited.middle = @in_middle(edited.middle.take(), measure, test)
-        :third => edited.back = @in_run(edited.back.take(), measure, test)
-      }
-
-      edited.into_middle(measure)
-    }
-    :joint(left, leaf, right) => match which {
-      :first => joint(@in_middle(left, measure, test), leaf, right, measure)
-      :second => joint(left, @in_run(leaf, measure, test), right, measure)
-      :third => joint(left, leaf, @in_middle(right, measure, test), measure)
-    }
+  :level(opened) = take body else panic("only the top middle can be a joint")
+  var level = opened
+  prove level.is_balanced(height) and identical(was, level.items())
+  prove if is_measured { level.is_measured_by(measure) }
+  match which {
+    :first => level.front = @in_run(level.front.take(), measure, test)
+    // allow(deep-input): the depth is logarithmic.
+    :second => level.middle = @in_middle(level.middle.take(), measure, test)
+    :third => level.back = @in_run(level.back.take(), measure, test)
   }
+
+  prove level.is_balanced(height) and not level.is_empty()
+  prove if is_measured { level.is_measured_by(measure) }
+  prove @has_swapped(old self, was, level.items()) by { cases which }
+  prove if is_measured { @has_kept_place(old self, was, measure, test) } by { cases which }
+  level.into_middle(measure)
 }
 
 inline fn Swap.in_run(
@@ -142,6 +206,7 @@ fn Swap.in_row(
 
   row.prefetch_links()  // Copying the row counts another owner of each.
   at = @cursor.choose_entry(row.value, start, end, measure, test)
+  proof if is_measured { row.parts_are_measured(start, at, end, measure) }
   if row.is_leaf() {
     item = replace(edit @item, copy row.held(at))
     row.edit_value(leaf => leaf.set_item(at, item, @summary))
@@ -160,7 +225,7 @@ fn Swap.in_row(
 // The claims are written in terms of these definitions, which are never compiled.
 
 internal spec fn Swap.is_measured_by(self, measure: M) -> Bool {
-  @cursor.is_measured_by(measure) and measure.summarizes(@summary, [@item[0]])
+  measure.summarizes(@summary, [@item[0]])
 }
 
 // Whether the items that `start` was looking at have gone from `was` to `now` by a swap, here.
@@ -177,5 +242,7 @@ internal spec fn Swap.has_kept_place(
   measure: M,
   test: fn(M.Summary) -> Bool,
 ) -> Bool {
-  if start.cursor.has_place(was, measure, test) { @cursor.has_place([@item[0]], measure, test) }
+  if start.cursor.is_measured_by(measure) and start.cursor.has_place(was, measure, test) {
+    @cursor.has_place([@item[0]], measure, test)
+  }
 }

@@ -40,6 +40,19 @@ internal proof fn Search.widen(
   claim Search { ..self, start, items, left: ahead + @left }.is_right(measure, test)
 }
 
+// What a search says of the items that really come before it.
+internal proof fn Search.follows(self, earlier: [M.Item], measure: M, test: fn(M.Summary) -> Bool) {
+  require @is_right(measure, test) and measure.summarizes(@start, earlier)
+  claim measure.summarizes(@before, earlier + @left)
+  claim if measure.gets_answer(earlier, test, false) {
+    measure.gets_answer(earlier + @left, test, false)
+  }
+
+  claim if measure.gets_answer(earlier + @items, test, true) {
+    measure.gets_answer(earlier + @left + @found, test, true)
+  }
+}
+
 // Whether a test that turns true in one of these halves does so at the right one's first item.
 internal spec fn cuts_at<M: Measure>(
   left: [M.Item],

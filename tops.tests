@@ -52,7 +52,7 @@ fn Kept.add_middle(edit self, middle: Middle<ByCount>) {
       @add_middle(level.middle)
       if level.back is some(run) { @add_row(run.row.value) }
     }
-    :joint(left, leaf, right) => {
+    :joint(left, leaf, right, _) => {
       @add_middle(left)
       @add_row(leaf.row.value)
       @add_middle(right)

@@ -119,7 +119,7 @@ fn Walk.put_middle_first(edit self, middle: Middle<M>) {
       @put_middle_first(level.middle)
       if level.front is some(run) { @put_first(run) }
     }
-    :joint(left, leaf, right) => {
+    :joint(left, leaf, right, _) => {
       @put_middle_first(right)
       @put_first(leaf)
       @put_middle_first(left)

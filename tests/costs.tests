@@ -154,6 +154,32 @@ test "a second edit in the same place doesn't visit the levels below" {
   expect cost_of(() => tree = with_item_replaced(tree, at)) <= 6 * width
 }
 
+fn replaced_at(take tree: Tree, at: Int) -> Tree {
+  (tree.replace(0, metered, size => is_past(size, at)) else panic("it has that many")).1
+}
+
+test "replacing again and again in one place soon stops visiting the levels below" {
+  var tree = grown(40, :back)
+  for _ in 0..50 { tree = tree.concat(tree, metered) }
+  for at in [tree.summary(metered) / 3, tree.summary(metered) / 7] {
+    for _ in 0..40 { tree = replaced_at(tree, at) }
+    for _ in 0..300 {
+      expect cost_of(() => tree = replaced_at(tree, at)) <= 3 * width
+    }
+  }
+}
+
+test "find and replace make fewer calls than doing them by hand" {
+  var rng = random.new(1), called = grown(all_full, :back), by_hand = called
+  places = List.filled_by(500, _ => rng.below(all_full))
+  finds = cost_of(() => for at in places { _ = called.find(metered, size => is_past(size, at)) })
+  expect 2 * finds < cost_of(() => for at in places { _ = split_at(by_hand, at) })
+
+  replacements = cost_of(() => for at in places { called = replaced_at(called, at) })
+  expect replacements
+    < cost_of(() => for at in places { by_hand = with_item_replaced(by_hand, at) })
+}
+
 test "an item is measured once, when it's added, and never again" {
   (size, entry, exit) = (each(1, 5, 40, 2000), each(End.all), each(End.all))
   var tree = Tree()
@@ -257,7 +283,7 @@ fn expect_cheap_at(tree: Tree, at: Int) {
   is_there = at < tree.summary(metered)
   expect_costs(
     Int(is_there),
-    16 * steps,
+    40 * steps,
     () => _ = tree.replace(0, metered, size => is_past(size, at)),
   )
   expect_costs(1, 40 * steps, () => _ = tree.insert(0, metered, size => is_past(size, at)))
