@@ -50,7 +50,15 @@ pub fn FingerTree.iter(self) -> Walk<M> {
   claim terminates
   claim identical(result.remaining(), @items())
 
-  walks.start(@top)
+  walks.start(@top, :front)
+}
+
+// Visits the items from back to front.
+pub fn FingerTree.iter_back(self) -> Walk<M> {
+  claim terminates
+  claim identical(result.remaining(), @items().reversed())
+
+  walks.start(@top, :back)
 }
 
 // Copies of the items, from front to back.

@@ -8,7 +8,7 @@
 // users import, it would bind each of their releases too, which can't always find those proofs.
 must only panic explicitly
 
-import ./fingertree { FingerTree, Measure, is_cut_at, lawful_cut }
+import ./fingertree { FingerTree, Measure, Walk, is_cut_at, lawful_cut }
 
 pub type Step<M: Measure> =
   | push_front(M.Item)
@@ -64,6 +64,20 @@ pub fn view_after<M: Measure>(
     first: tree.first(),
     last: tree.last(),
   }
+}
+
+// A walk backward gives the items of one forward, in the opposite order.
+pub fn walked_back<M: Measure>(tree: FingerTree<M>) -> List<M.Item> {
+  claim never panics except ["deep recursion"]
+  claim identical(result, tree.items().reversed())
+
+  visited(tree.iter_back())
+}
+
+fn visited<M: Measure>(take walk: Walk<M>) -> List<M.Item> {
+  claim identical(result, old walk.remaining())
+
+  (take walk).map(item => copy item)
 }
 
 // Concatenating the halves of a split gives back the sequence, whatever the measure and the test

@@ -16,6 +16,8 @@ test "a split is neither early nor late, and its halves rejoin" (items: List<u8>
   expect split_and_rejoin(tree, spelling, prefix => prefix.has(wanted)).to_list() == items
 }
 
+expect walked_back(FingerTree.of([1, 2, 3], spelling)) == [3, 2, 1]
+
 test "a split by any answers loses no item" (items: List<u8>, answers: List<Bool>) {
   (left, right) = split_by_answers(FingerTree.of(items, spelling), spelling, answers)
   expect left.to_list() + right.to_list() == items

@@ -1,4 +1,4 @@
-// Visits a tree's items in order, without measuring or copying them.
+// Visits a tree's items in either direction, without measuring or copying them.
 
 import ./ends { End }
 import ./levels { Middle, height_of, is_balanced, items_of }
@@ -7,20 +7,33 @@ import ./rows { Held, Row }
 import ./runs { Run, Side }
 import ./tops { Top }
 
-// The rest of the current leaf, and then what's still to be visited, with the next part last.
-pub type Walk<M: Measure> { leaf: [Held<M>?], stack: List<Part<M>> }
+// The rest of the current leaf, and then what's still to be visited, with the next part last. Items
+// are taken from `side` of each. Only a walk forward uses `leaf`, so that most of its steps needn't
+// ask which way it's going, which would slow them by half.
+pub type Walk<M: Measure> { side: Side, leaf: [Held<M>?], stack: List<Part<M>> }
   claim has_no_gaps(@leaf) and every part in @stack { part.is_whole() }
+  claim @side is :front or @leaf.is_empty()
 
 type Part<M: Measure> = item(read M.Item) | items([Held<M>?]) | rows([Frozen<Row<M>>?])
 
-internal fn start<M: Measure>(top: Top<M>) -> Walk<M> {
+internal fn start<M: Measure>(top: Top<M>, side: Side) -> Walk<M> {
   proved require top.is_balanced()
-  claim identical(result.remaining(), top.items())
+  claim identical(result.remaining(), side.in_order(top.items()))
 
-  var walk = Walk<M> { leaf: [], stack: [] }
-  walk.put_end_first(top.back, :back)
+  var walk = Walk<M> { side, leaf: [], stack: [] }
+  if side is :front {
+    walk.put_end_first(top.back, :back)
+  } else {
+    walk.put_end_first(top.front, :front)
+  }
+
   walk.put_middle_first(top.middle)
-  walk.put_end_first(top.front, :front)
+  if side is :front {
+    walk.put_end_first(top.front, :front)
+  } else {
+    walk.put_end_first(top.back, :back)
+  }
+
   walk
 }
 
@@ -33,37 +46,59 @@ pub Walk<M: Measure> is Iterator {
       (old self).remaining().is_empty()
     }
 
+    side = @side
     while @leaf.is_empty() {
-      invariant has_no_gaps(@leaf) and every part in @stack { part.is_whole() }
-      invariant identical(held_items(@leaf) + stacked_items(@stack), (old self).remaining())
-      decreases if @leaf.is_empty() { @stack.last()?.height() else 0 } else { 0 }
+      invariant has_no_gaps(@leaf) and @side == side and every part in @stack { part.is_whole() }
+      invariant side is :front or @leaf.is_empty()
+      invariant identical(
+        side.added(held_items(@leaf), stacked_items(@stack, side)),
+        (old self).unvisited(),
+      )
+      decreases if @leaf.is_empty() { @stack.last()?.height(side) else 0 } else { 0 }
 
       match try @stack.pop() {
         :item(item) => return item
-        :items(items) => @leaf = items
+        :items(items) if side is :front => @leaf = items
+        :items(items) => {
+          rest = inner_part(items, side)
+          if rest.size > 0 { @stack.push(:items(rest)) }
+          return (items[items.size - 1] else never)[0]
+        }
         :rows(rows) => {
-          prove identical(rows, [rows[0]] + rows[1..])
-          if rows.size > 1 { @stack.push(:rows(rows[1..])) }
-          row = rows[0] else never
+          rest = inner_part(rows, side)
+          if rest.size > 0 { @stack.push(:rows(rest)) }
+          row = rows[place_from(side, 0, rows.size)] else never
           @stack.push(part_of(row.value, 0, row.size()))
 
           // Each row is asked for two visits ahead, and what it links to one visit ahead.
-          if rows.get(2) is some(some(later)) { later.prefetch() }
-          if rows.get(1) is some(some(next)) { next.prefetch_links() }
+          if rows.get(place_from(side, 2, rows.size)) is some(some(later)) { later.prefetch() }
+          if rows.get(place_from(side, 1, rows.size)) is some(some(next)) { next.prefetch_links() }
         }
       }
     }
 
     links = @leaf
-    prove identical(links, [links[0]] + links[1..])
-    @leaf = links[1..]
+    @leaf = inner_part(links, :front)
     (links[0] else never)[0]
   }
 }
 
+// The index of the link that's this many steps in from this side.
+inline fn place_from(side: Side, steps: u8, size: Size) -> Int {
+  if side is :front { steps } else { size - 1 - steps }
+}
+
+// All the links but the one on this side.
+inline fn inner_part<T: Owned>(links: [T], side: Side) -> [T] {
+  require links.size > 0
+  claim identical(links, side.added([links[place_from(side, 0, links.size)]], result))
+
+  if side is :front { links[1..] } else { links[..links.size - 1] }
+}
+
 inline fn part_of<M: Measure>(row: Row<M>, start: Int, end: Int) -> Part<M> {
   proved require row.is_balanced(start, end, row.height_at(start))
-  claim result.is_whole() and result.height() == row.height_at(start) + 1
+  claim result.is_whole() and every side: Side { result.height(side) == row.height_at(start) + 1 }
   claim identical(result.all_items(), row.items(start, end))
 
   spec nodes = row.nodes()[start..end]
@@ -94,15 +129,15 @@ inline fn part_of<M: Measure>(row: Row<M>, start: Int, end: Int) -> Part<M> {
 fn Walk.put_end_first(edit self, end: End<M>, side: Side) {
   from end
   proved require @leaf.is_empty() and end.is_balanced()
-  claim @leaf.is_empty() and identical(@remaining(), end.items(side) + (old self).remaining())
+  claim @has_first(end.items(side), old self)
 
   match end {
     :empty => {}
     :run(run, _) => @put_first(run)
     :pushed(_, cell, _) => {
-      if side is :front { @put_end_first(cell.inner, side) }
+      if side == @side { @put_end_first(cell.inner, side) }
       @stack.push(:item(cell.item[0]))
-      if side is :back { @put_end_first(cell.inner, side) }
+      if side != @side { @put_end_first(cell.inner, side) }
     }
   }
 }
@@ -110,19 +145,20 @@ fn Walk.put_end_first(edit self, end: End<M>, side: Side) {
 fn Walk.put_middle_first(edit self, middle: Middle<M>) {
   from middle
   proved require @leaf.is_empty() and is_balanced(middle, height_of(middle))
-  claim @leaf.is_empty() and identical(@remaining(), items_of(middle) + (old self).remaining())
+  claim @has_first(items_of(middle), old self)
 
   spine = middle else return
+  is_forward = @side is :front
   match spine.body {
     :level(level) => {
-      if level.back is some(run) { @put_first(run) }
+      if (if is_forward { level.back } else { level.front }) is some(run) { @put_first(run) }
       @put_middle_first(level.middle)
-      if level.front is some(run) { @put_first(run) }
+      if (if is_forward { level.front } else { level.back }) is some(run) { @put_first(run) }
     }
     :joint(left, leaf, right, _) => {
-      @put_middle_first(right)
+      if is_forward { @put_middle_first(right) } else { @put_middle_first(left) }
       @put_first(leaf)
-      @put_middle_first(left)
+      if is_forward { @put_middle_first(left) } else { @put_middle_first(right) }
     }
   }
 }
@@ -130,17 +166,29 @@ fn Walk.put_middle_first(edit self, middle: Middle<M>) {
 fn Walk.put_first(edit self, run: Run<M>) {
   from run
   proved require @leaf.is_empty() and run.is_balanced(run.height())
-  claim @leaf.is_empty() and identical(@remaining(), run.items() + (old self).remaining())
+  claim @has_first(run.items(), old self)
 
   @stack.push(part_of(run.row.value, run.start, run.end))
 }
 
-// The items that are still to come.
-pub spec fn Walk.remaining(self) -> [M.Item] { held_items(@leaf) + stacked_items(@stack) }
+// The items that are still to come, in the order that they will.
+pub spec fn Walk.remaining(self) -> [M.Item] { @side.in_order(@unvisited()) }
 
-spec fn stacked_items<M: Measure>(stack: [Part<M>]) -> [M.Item] {
+// The same items, in the tree's order.
+spec fn Walk.unvisited(self) -> [M.Item] {
+  @side.added(held_items(@leaf), stacked_items(@stack, @side))
+}
+
+// Whether it's `earlier`, but with these items to visit first.
+spec fn Walk.has_first(self, items: [M.Item], earlier: Walk<M>) -> Bool {
+  @side == earlier.side
+    and @leaf.is_empty()
+    and identical(@unvisited(), @side.added(items, earlier.unvisited()))
+}
+
+spec fn stacked_items<M: Measure>(stack: [Part<M>], side: Side) -> [M.Item] {
   next = stack.last() else return []
-  next.all_items() + stacked_items(stack[..stack.size - 1])
+  side.added(next.all_items(), stacked_items(stack[..stack.size - 1], side))
 }
 
 spec fn Part.all_items(self) -> [M.Item] {
@@ -178,7 +226,11 @@ spec fn has_no_gaps<T: Exact>(links: [T?]) -> Bool {
   every link in links { link is not none }
 }
 
-// How many parts have to be opened to reach its first item.
-spec fn Part.height(self) -> Int {
-  if self is :rows(rows) and rows.first() is some(some(row)) { row.height_at(0) + 2 } else { 1 }
+// How many parts have to be opened to reach the item on this side.
+spec fn Part.height(self, side: Side) -> Int {
+  if self is :rows(rows) and side.end_of(rows) is some(some(row)) {
+    row.height_at(0) + 2
+  } else {
+    1
+  }
 }

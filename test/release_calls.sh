@@ -21,6 +21,7 @@ Tree.of([item], measure).replace(item, measure, summary => summary != measure.id
 Tree.of([item], measure).remove(measure, summary => summary != measure.identity())?.0 == item
 Tree.new().insert(item, measure, summary => summary != measure.identity()).first() == item
 Tree.of(List.filled(1000, item), measure).iter().count() == 1000
+Tree.of(List.filled(1000, item), measure).iter_back().count() == 1000
 Tree.of(List.filled(1000, item), measure).to_list() == List.filled(1000, item)'
 
 # Item | Summary | identity() | of(given) | combine(left, right) | an item

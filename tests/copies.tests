@@ -83,7 +83,8 @@ test "keeping a version, or reading it, copies no item" {
   expect sim.bytes_allocated(() => kept = copy tree) == 0
   expect copies_in(() => bytes += (kept.first()?.size else 0) + (kept.last()?.size else 0)) == 0
   expect copies_in(() => for item in kept.iter() { bytes += item.size }) == 0
-  expect bytes == (2 + tree.summary(by_count)) * item_bytes
+  expect copies_in(() => for item in kept.iter_back() { bytes += item.size }) == 0
+  expect bytes == (2 + 2 * tree.summary(by_count)) * item_bytes
 }
 
 test "find allocates nothing" {

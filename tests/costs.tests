@@ -203,6 +203,7 @@ test "reading the items makes no call of the measure, and a summary makes at mos
   tree = grown(each(0, 1, 40, 2000), each(End.all))
   expect calls_in(() => _ = (tree.first(), tree.last(), tree.is_empty(), tree.to_list()))
     == Calls {}
+  expect calls_in(() => _ = tree.iter_back().count()) == Calls {}
   calls = calls_in(() => _ = tree.summary(metered))
   expect calls.of == 0 and calls.identity + calls.combine <= 3
 }

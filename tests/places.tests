@@ -119,3 +119,8 @@ test "a test that's true of no items names the front, as it does for a split" {
   expect tree.remove(spelling, prefix => prefix.is_empty())?.0 == items.first()
   expect tree.insert(mark, spelling, prefix => prefix.is_empty()).first() == mark
 }
+
+test "a walk backward gives all the items, last first" {
+  Sample { tree, items, .. } = any_sample()
+  expect tree.iter_back().map(item => copy item) == items.reversed()
+}

@@ -54,7 +54,7 @@ fn Pair.expect_same_ends(self) {
 
 fn Pair.expect_same(self) {
   @expect_same_ends()
-  expect @tree.to_list() == @items
+  expect @tree.to_list() == @items and @tree.iter_back().map(item => copy item) == @items.reversed()
   expect @tree.summary(by_digest) == plain_search(@items, _ => false).1
 }
 
