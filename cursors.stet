@@ -199,6 +199,42 @@ internal inline fn Cursor.cut(
   cut
 }
 
+// Divides a piece that's more than an item, and moves to the third that has the place.
+internal inline fn Cursor.open(
+  edit self,
+  piece: Piece<M>,
+  measure: M,
+  test: fn(M.Summary) -> Bool,
+) -> (Thirds<M>, Third) {
+  from piece
+  spec before = old self
+  spec thirds = result.0
+  spec chosen = thirds.get(result.1)
+  spec is_measured = before.is_measured_by(measure) and piece.is_measured_by(measure)
+
+  proved require piece.is_balanced() and piece is not :nothing and piece is not :item(_, _)
+  claim thirds.is_balanced() and chosen is not :nothing and chosen.rank() < piece.rank()
+  claim identical(@passed(), before.passed() + thirds.items_before(result.1))
+  claim identical(@later(), thirds.items_after(result.1) + before.later())
+  claim identical(@all_with(chosen.items()), before.all_with(piece.items()))
+  claim if is_measured { @is_measured_by(measure) and thirds.is_measured_by(measure) }
+  claim if is_measured and before.has_place(piece.items(), measure, test) {
+    @has_place(chosen.items(), measure, test)
+  }
+
+  parts = match piece {
+    :nothing | :item(_, _) => panic("the piece has no parts")
+    :entries(row, start, end, _) => {
+      at = @choose_entry(row, start, end, measure, test)
+      return (Thirds.around(row, start, at, end), :second)
+    }
+    :chain(end, side) => Thirds.of_end(end, side)
+    :middle(spine) => Thirds.of_spine(spine)
+  }
+
+  (parts, @choose(parts, measure, test))
+}
+
 // Moves to the item at the place.
 internal inline fn Cursor.find(
   edit self,
@@ -229,18 +265,9 @@ internal inline fn Cursor.find(
 
     decreases piece.rank()
 
-    thirds = match piece {
-      :nothing => panic("the search chose an empty piece")
-      :item(item, _) => return item
-      :entries(row, start, end, _) => {
-        piece = Piece.of_entry(row, @choose_entry(row, start, end, measure, test))
-        continue
-      }
-      :chain(end, side) => Thirds.of_end(end, side)
-      :middle(spine) => Thirds.of_spine(spine)
-    }
-
-    piece = thirds.get(@choose(thirds, measure, test))
+    if piece is :item(item, _) { return item }
+    (thirds, which) = @open(piece, measure, test)
+    piece = thirds.get(which)
   }
 }
 

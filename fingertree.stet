@@ -12,6 +12,7 @@ import ./measures
 import ./pieces { Thirds }
 import ./replacements { Swap }
 import ./tops { Top }
+import ./trails { Trail }
 import ./walks
 
 // How to summarize items. It names the types `Item` and `Summary`, and has three functions:
@@ -320,6 +321,35 @@ pub fn FingerTree.insert(
   (left, right) = @split(measure, test)
   proof splice_between(left.items(), [], [item], right.items())
   left.push_back(item, measure).concat(right, measure)
+}
+
+// Visits what the right half would hold, from the item at the place to the back.
+pub fn FingerTree.iter_from(self, measure: M, test: fn(M.Summary) -> Bool) -> Walk<M> {
+  from self
+  spec items = @items()
+  spec at = items.size - result.remaining().size
+
+  claim terminates
+  claim at >= 0 and identical(result.remaining(), items[at..])
+  claim if @is_measured_by(measure) { is_cut_at(items, at, measure, test) }
+
+  var cursor =
+    Cursor.start(@top, measure, test) else return walks.along(Trail<M> { side: :front, pieces: [] })
+  walks.along(Trail.of(Thirds.of_top(@top), :front, edit cursor, measure, test))
+}
+
+// Visits what the left half would hold, from the item just before the place to the front.
+pub fn FingerTree.iter_back_from(self, measure: M, test: fn(M.Summary) -> Bool) -> Walk<M> {
+  from self
+  spec items = @items()
+  spec at = result.remaining().size
+
+  claim terminates
+  claim at <= items.size and identical(result.remaining(), items[..at].reversed())
+  claim if @is_measured_by(measure) { is_cut_at(items, at, measure, test) }
+
+  var cursor = Cursor.start(@top, measure, test) else return @iter_back()
+  walks.along(Trail.of(Thirds.of_top(@top), :back, edit cursor, measure, test))
 }
 
 // The claims are written in terms of these definitions, which are never compiled.

@@ -44,7 +44,7 @@ inline fn Piece.of_end(end: End<M>, side: Side) -> Piece<M> {
 }
 
 // The item or the subtree at this place in a row.
-internal inline fn Piece.of_entry(row: Row<M>, at: Int) -> Piece<M> {
+inline fn Piece.of_entry(row: Row<M>, at: Int) -> Piece<M> {
   proved require row.is_balanced(at, at + 1, row.height_at(at))
   claim result.is_balanced() and identical(result.items(), row.items(at, at + 1))
   claim result.rank() == row.height_at(at)
@@ -127,6 +127,29 @@ internal inline fn Thirds.of_end(end: End<M>, side: Side) -> Thirds<M> {
   match side {
     :front => Thirds { first: item, second, third: :nothing }
     :back => Thirds { first: :nothing, second, third: item }
+  }
+}
+
+// The entry at `at` comes second, between the others from `start` up to `end`.
+internal inline fn Thirds.around(row: Row<M>, start: Place, at: Int, end: Place) -> Thirds<M> {
+  proved require row.is_balanced(start, end, row.height_at(start)) and start <= at < end
+  claim result.is_balanced()
+    and result.second is not :nothing
+    and result.second.rank() == row.height_at(start)
+  claim identical(result.first.items(), row.items(start, at))
+  claim identical(result.second.items(), row.items(at, at + 1))
+  claim identical(result.third.items(), row.items(at + 1, end))
+  claim every measure: M {
+    if row.is_measured_by(start, end, measure) { result.is_measured_by(measure) }
+  } by {
+    if row.is_measured_by(start, end, measure) { row.parts_are_measured(start, at, end, measure) }
+  }
+
+  proof row.parts_around(start, at, end)
+  Thirds {
+    first: if at > start { :entries(row, start, Place(at), none) } else { :nothing },
+    second: Piece.of_entry(row, at),
+    third: if at + 1 < end { :entries(row, Place(at + 1), end, none) } else { :nothing },
   }
 }
 

@@ -264,6 +264,37 @@ pub fn inserting<M: Measure>(
   }
 }
 
+// The walks backward and forward from a place.
+pub fn walking<M: Measure>(
+  tree: FingerTree<M>,
+  measure: M,
+  test: fn(M.Summary) -> Bool,
+) -> Answers<(List<M.Item>, List<M.Item>)> {
+  claim if is_used_rightly(tree, measure, test) { identical(result.called, result.by_hand) }
+
+  (left, right) = halves(tree, measure, test)
+  Answers {
+    called: (visited(tree.iter_back_from(measure, test)), visited(tree.iter_from(measure, test))),
+    by_hand: (left.to_list().reversed(), right.to_list()),
+  }
+}
+
+// A walk from a place doesn't panic or skip an item, even if its test answers as it pleases.
+pub fn walks_by_answers<M: Measure>(
+  tree: FingerTree<M>,
+  measure: M,
+  take answers: List<Bool>,
+) -> (List<M.Item>, List<M.Item>) {
+  spec items = tree.items()
+
+  claim never panics except ["deep recursion"]
+  claim result.0.size <= items.size and identical(result.0, items[..result.0.size].reversed())
+  claim result.1.size <= items.size and identical(result.1, items[items.size - result.1.size..])
+
+  backward = visited(tree.iter_back_from(measure, _ => answers.pop() else false))
+  (backward, visited(tree.iter_from(measure, _ => answers.pop() else false)))
+}
+
 pub type Edit<M: Measure> = replace(M.Item) | remove | insert(M.Item)
 
 // An edit doesn't panic, and touches one item at most, even if its test answers as it pleases.

@@ -33,6 +33,8 @@ test "each call at a place agrees with a split" (items: List<u8>, wanted: u8) {
   expect removed.called == removed.by_hand
   inserted = inserting(tree, 7, spelling, prefix => prefix.has(wanted))
   expect inserted.called == inserted.by_hand
+  walked = walking(tree, spelling, prefix => prefix.has(wanted))
+  expect walked.called == walked.by_hand
 }
 
 test "a find by any answers has the summary before its item" (
@@ -57,6 +59,11 @@ test "an edit by any answers touches one item at most" (
     :remove => places.any(at => edited == items[..at] + items[min(at + 1, items.size)..])
     :insert(item) => places.any(at => edited == items[..at] + [item] + items[at..])
   }
+}
+
+test "a walk by any answers skips no item" (items: List<u8>, answers: List<Bool>) {
+  (backward, forward) = walks_by_answers(FingerTree.of(items, spelling), spelling, answers)
+  expect items.starts_with(backward.reversed()) and items.ends_with(forward)
 }
 
 expect latest_of([1, 2], [], 3) == 2

@@ -1,11 +1,13 @@
 // Visits a tree's items in either direction, without measuring or copying them.
 
 import ./ends { End }
-import ./levels { Middle, height_of, is_balanced, items_of }
+import ./levels { Middle, Spine, height_of, is_balanced, items_of }
 import ./measures { Measure }
+import ./pieces { Piece }
 import ./rows { Held, Row }
 import ./runs { Run, Side }
 import ./tops { Top }
+import ./trails { Trail, piled_items }
 
 // The rest of the current leaf, and then what's still to be visited, with the next part last. Items
 // are taken from `side` of each. Only a walk forward uses `leaf`, so that most of its steps needn't
@@ -32,6 +34,21 @@ internal fn start<M: Measure>(top: Top<M>, side: Side) -> Walk<M> {
     walk.put_end_first(top.front, :front)
   } else {
     walk.put_end_first(top.back, :back)
+  }
+
+  walk
+}
+
+internal fn along<M: Measure>(take trail: Trail<M>) -> Walk<M> {
+  proved require trail.is_balanced()
+  claim identical(result.remaining(), trail.side.in_order(trail.items()))
+
+  var walk = Walk<M> { side: trail.side, leaf: [], stack: [] }
+  for _at, piece in trail.pieces {
+    invariant walk.side == trail.side and walk.leaf.is_empty()
+    invariant identical(walk.unvisited(), piled_items(trail.pieces[.._at], trail.side))
+
+    walk.put_piece_first(piece)
   }
 
   walk
@@ -126,6 +143,20 @@ inline fn part_of<M: Measure>(row: Row<M>, start: Int, end: Int) -> Part<M> {
   }
 }
 
+inline fn Walk.put_piece_first(edit self, piece: Piece<M>) {
+  from piece
+  proved require @leaf.is_empty() and piece.is_balanced()
+  claim @has_first(piece.items(), old self)
+
+  match piece {
+    :nothing => {}
+    :item(item, _) => @stack.push(:item(item))
+    :entries(row, start, end, _) => @stack.push(part_of(row, start, end))
+    :chain(end, side) => @put_end_first(end, side)
+    :middle(spine) => @put_spine_first(spine)
+  }
+}
+
 fn Walk.put_end_first(edit self, end: End<M>, side: Side) {
   from end
   proved require @leaf.is_empty() and end.is_balanced()
@@ -142,12 +173,19 @@ fn Walk.put_end_first(edit self, end: End<M>, side: Side) {
   }
 }
 
-fn Walk.put_middle_first(edit self, middle: Middle<M>) {
+inline fn Walk.put_middle_first(edit self, middle: Middle<M>) {
   from middle
   proved require @leaf.is_empty() and is_balanced(middle, height_of(middle))
   claim @has_first(items_of(middle), old self)
 
-  spine = middle else return
+  if middle is some(spine) { @put_spine_first(spine) }
+}
+
+fn Walk.put_spine_first(edit self, spine: Frozen<Spine<M>>) {
+  from spine
+  proved require @leaf.is_empty() and is_balanced(spine, height_of(spine))
+  claim @has_first(items_of(spine), old self)
+
   is_forward = @side is :front
   match spine.body {
     :level(level) => {

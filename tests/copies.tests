@@ -99,6 +99,20 @@ test "find allocates nothing" {
   }
 }
 
+test "a walk from a place copies no item" {
+  tree = any_tree()
+  size = tree.summary(by_count)
+  for at in [0, size / 3, size - 1] {
+    var bytes = 0
+    copies = copies_in(() => {
+      for item in tree.iter_from(by_count, count => count > at) { bytes += item.size }
+      for item in tree.iter_back_from(by_count, count => count > at) { bytes += item.size }
+    })
+
+    expect copies == 0 and bytes == size * item_bytes
+  }
+}
+
 test "an edit copies only the item that it returns" {
   tree = any_tree()
   size = tree.summary(by_count)

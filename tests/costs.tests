@@ -281,6 +281,12 @@ fn expect_costs(new_items: Int, limit: Int, work: fn()) {
 fn expect_cheap_at(tree: Tree, at: Int) {
   steps = levels(tree)
   expect_costs(0, 8 * steps, () => _ = tree.find(metered, size => is_past(size, at)))
+  expect_costs(0, 8 * steps, () => _ = tree.iter_from(metered, size => is_past(size, at)).next())
+  expect_costs(
+    0,
+    8 * steps,
+    () => _ = tree.iter_back_from(metered, size => is_past(size, at)).next(),
+  )
   is_there = at < tree.summary(metered)
   expect_costs(
     Int(is_there),

@@ -1,6 +1,6 @@
 // Small worked examples of the calls at a place.
 
-import fingertree { FingerTree, Measure }
+import fingertree { FingerTree, Measure, Walk }
 
 data ByLength {}
 
@@ -91,6 +91,34 @@ test "removing at the highest priority gives the jobs by urgency, and then by ag
   expect names == "bdcae" and queue.is_empty()
 }
 
+data Joining {}
+
+const joining = Joining {}
+
+Joining is Measure {
+  Item = Text
+  Summary = Text
+
+  fn identity(self) -> Text { "" }
+  fn of(self, letter: Text) -> Text { letter }
+  fn combine(self, left: Text, right: Text) -> Text { left + right }
+}
+
+fn six_letters() -> FingerTree<Joining> { FingerTree.of(["a", "b", "c", "d", "e", "f"], joining) }
+
+fn spelled(take walk: Walk<Joining>) -> Text { (take walk).map(letter => copy letter).join("") }
+
+test "the walks from a place go either way" {
+  letters = six_letters()
+  expect spelled(letters.iter_from(joining, text => text.size > 3)) == "def"
+  expect spelled(letters.iter_back_from(joining, text => text.size > 3)) == "cba"
+  expect spelled(letters.iter_from(joining, _ => false)) == ""
+  expect spelled(letters.iter_back_from(joining, _ => false)) == "fedcba"
+  expect spelled(letters.iter_back()) == "fedcba"
+  expect spelled(letters.iter_from(joining, _ => true)) == "abcdef"
+  expect spelled(letters.iter_back_from(joining, _ => true)) == ""
+}
+
 data Totals { count: Int, sum: Int }
 data ByTotals {}
 
@@ -115,6 +143,9 @@ test "a tree that has been doubled 50 times answers at once" {
 
   (item, before) = try tree.find(by_totals, totals => totals.count > far)
   expect item == 2 and before == Totals { count: far, sum: 2 * far - 1 }
+
+  var walk = tree.iter_back_from(by_totals, totals => totals.count > far)
+  expect walk.next() == 1 and walk.next() == 3 and walk.next() == 2
 
   (_, edited) = try tree.replace(7, by_totals, totals => totals.count > far)
   expect edited.summary(by_totals).sum == 6 * far + 5

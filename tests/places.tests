@@ -118,9 +118,22 @@ test "a test that's true of no items names the front, as it does for a split" {
   expect tree.replace(mark, spelling, prefix => prefix.is_empty())?.0 == items.first()
   expect tree.remove(spelling, prefix => prefix.is_empty())?.0 == items.first()
   expect tree.insert(mark, spelling, prefix => prefix.is_empty()).first() == mark
+  expect tree.iter_from(spelling, prefix => prefix.is_empty()).count() == items.size
+  expect tree.iter_back_from(spelling, prefix => prefix.is_empty()).count() == 0
 }
 
 test "a walk backward gives all the items, last first" {
   Sample { tree, items, .. } = any_sample()
   expect tree.iter_back().map(item => copy item) == items.reversed()
+}
+
+test "the walks from a place give the two halves, starting at the cut" {
+  sample = any_sample()
+  Sample { tree, items, places } = sample
+  for at in places {
+    forward = tree.iter_from(spelling, prefix => sample.is_past(prefix, at)).map(item => copy item)
+    backward =
+      tree.iter_back_from(spelling, prefix => sample.is_past(prefix, at)).map(item => copy item)
+    expect forward == items[at..] and backward == items[..at].reversed()
+  }
 }

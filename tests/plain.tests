@@ -100,6 +100,11 @@ fn Pair.expect_same_at(self, test: fn(Digest) -> Bool) {
   (at, before) = plain_search(@items, test)
   found = @tree.find(by_digest, test)
   expect found?.0 == @items.get(at) and (found?.1 else before) == before
+
+  var forward = @tree.iter_from(by_digest, test), backward = @tree.iter_back_from(by_digest, test)
+  for step in 0..60 {
+    expect forward.next() == @items.get(at + step) and backward.next() == @items.get(at - 1 - step)
+  }
 }
 
 type Edit = replace | remove | insert
