@@ -10,6 +10,7 @@ import ./cursors { Cursor }
 import ./levels { depth_is_logarithmic }
 import ./measures
 import ./pieces { Thirds }
+import ./ranges
 import ./replacements { Swap }
 import ./tops { Top }
 import ./trails { Trail }
@@ -323,6 +324,30 @@ pub fn FingerTree.insert(
   left.push_back(item, measure).concat(right, measure)
 }
 
+// The left-to-right fold of the items from the place that `starts` names, up to the one that
+// `stops` names. It leaves out the item there, and is the identity unless that place is the later
+// one. Both tests are asked about summaries from the front of the whole tree.
+pub fn FingerTree.summary_between(
+  self,
+  measure: M,
+  starts: fn(M.Summary) -> Bool,
+  stops: fn(M.Summary) -> Bool,
+) -> M.Summary {
+  spec items = @items()
+
+  claim terminates
+  claim if @is_measured_by(measure) {
+    any start in 0..=items.size {
+      any end in start..=items.size {
+        is_range(items, start, end, measure, starts, stops)
+          and measure.summarizes(result, items[start..end])
+      }
+    }
+  }
+
+  ranges.summary_between(@top, measure, starts, stops)
+}
+
 // Visits what the right half would hold, from the item at the place to the back.
 pub fn FingerTree.iter_from(self, measure: M, test: fn(M.Summary) -> Bool) -> Walk<M> {
   from self
@@ -405,6 +430,24 @@ pub spec fn is_cut_at<M: Measure>(
     and measure.gets_answer([], test, false)
     and measure.gets_answer(items[..at], test, false)
     and (at == items.size or measure.gets_answer(items[..at + 1], test, true))
+}
+
+// Whether `starts` cuts at `start`, and `stops` at `end`. If the range is empty, it's enough that
+// it starts at the back, or that `stops` is true by then.
+pub spec fn is_range<M: Measure>(
+  items: [M.Item],
+  start: Int,
+  end: Int,
+  measure: M,
+  starts: fn(M.Summary) -> Bool,
+  stops: fn(M.Summary) -> Bool,
+) -> Bool {
+  if not is_cut_at(items, start, measure, starts) or not 0 <= start <= end { return false }
+  is_cut_at(items, end, measure, stops)
+    or (end == start
+      and (start == items.size
+        or measure.gets_answer([], stops, true)
+        or measure.gets_answer(items[..start], stops, true)))
 }
 
 pub proof fn lawful_cut<M: Measure>(

@@ -8,7 +8,7 @@
 // users import, it would bind each of their releases too, which can't always find those proofs.
 must only panic explicitly
 
-import ./fingertree { FingerTree, Measure, Walk, is_cut_at, lawful_cut }
+import ./fingertree { FingerTree, Measure, Walk, is_cut_at, is_range, lawful_cut }
 
 pub type Step<M: Measure> =
   | push_front(M.Item)
@@ -262,6 +262,67 @@ pub fn inserting<M: Measure>(
     called: tree.insert(item, measure, test).to_list(),
     by_hand: left.concat(right.push_front(item, measure), measure).to_list(),
   }
+}
+
+// By hand, a range is the end of the left half at `stops`, from where `starts` cuts the whole tree.
+pub fn summarizing<M: Measure>(
+  tree: FingerTree<M>,
+  measure: M,
+  starts: fn(M.Summary) -> Bool,
+  stops: fn(M.Summary) -> Bool,
+) -> Answers<M.Summary> {
+  claim if is_used_rightly(tree, measure, starts) and is_used_rightly(tree, measure, stops) {
+    identical(result.called, result.by_hand)
+  }
+
+  (skipped, prefix) =
+    (halves(tree, measure, starts).0.to_list(), halves(tree, measure, stops).0.to_list())
+  inside = prefix[min(skipped.size, prefix.size)..]
+  proof if is_used_rightly(tree, measure, starts) and is_used_rightly(tree, measure, stops) {
+    has_one_range(tree.items(), skipped.size, prefix.size, measure, starts, stops)
+  }
+
+  Answers {
+    called: tree.summary_between(measure, starts, stops),
+    by_hand: FingerTree.of(inside, measure).summary(measure),
+  }
+}
+
+proof fn has_one_range<M: Measure>(
+  items: [M.Item],
+  first: Int,
+  second: Int,
+  measure: M,
+  starts: fn(M.Summary) -> Bool,
+  stops: fn(M.Summary) -> Bool,
+) {
+  require measure.is_lawful(), stays_true(items, measure, starts), stays_true(items, measure, stops)
+  require 0 <= first <= items.size, 0 <= second <= items.size
+  require is_cut_at(items, first, measure, starts), is_cut_at(items, second, measure, stops)
+  claim every start in 0..=items.size {
+    every end in start..=items.size {
+      if is_range(items, start, end, measure, starts, stops) {
+        start == first and end == max(first, second)
+      }
+    }
+  } by {
+    has_one_place(items, first, measure, starts)
+    has_one_place(items, second, measure, stops)
+    lawful_cut(items, second, measure, stops)
+    prove identical(items[..0], [])
+  }
+}
+
+// A range's summary doesn't panic, even if its tests answer as they please.
+pub fn range_by_answers<M: Measure>(
+  tree: FingerTree<M>,
+  measure: M,
+  take first: List<Bool>,
+  take second: List<Bool>,
+) -> M.Summary {
+  claim never panics
+
+  tree.summary_between(measure, _ => first.pop() else false, _ => second.pop() else false)
 }
 
 // The walks backward and forward from a place.

@@ -35,6 +35,8 @@ test "each call at a place agrees with a split" (items: List<u8>, wanted: u8) {
   expect inserted.called == inserted.by_hand
   walked = walking(tree, spelling, prefix => prefix.has(wanted))
   expect walked.called == walked.by_hand
+  range = summarizing(tree, spelling, prefix => prefix.size > 2, prefix => prefix.has(wanted))
+  expect range.called == range.by_hand
 }
 
 test "a find by any answers has the summary before its item" (
@@ -64,6 +66,14 @@ test "an edit by any answers touches one item at most" (
 test "a walk by any answers skips no item" (items: List<u8>, answers: List<Bool>) {
   (backward, forward) = walks_by_answers(FingerTree.of(items, spelling), spelling, answers)
   expect items.starts_with(backward.reversed()) and items.ends_with(forward)
+}
+
+test "a range by any answers is of neighboring items" (
+  items: List<u8>,
+  first: List<Bool>,
+  second: List<Bool>,
+) {
+  expect items.contains(range_by_answers(FingerTree.of(items, spelling), spelling, first, second))
 }
 
 expect latest_of([1, 2], [], 3) == 2

@@ -2,7 +2,7 @@
 
 import ./cursors { Cursor }
 import ./fingertree { is_cut_at }
-import ./measures { Measure }
+import ./measures { Items, Measure }
 import ./pieces { Piece, Third, Thirds }
 import ./runs { Side }
 
@@ -80,6 +80,29 @@ internal fn Trail.of(
 
   if side is :front { trail.push(piece) }
   trail
+}
+
+// The summary of the items that `before` summarizes, followed by those of a left half.
+internal fn Trail.added_to(self, before: M.Summary, measure: M) -> M.Summary {
+  proved require @side is :back and @is_balanced()
+  claim every earlier: Items<M> {
+    if @is_measured_by(measure) and measure.summarizes(before, earlier.all) {
+      measure.summarizes(result, earlier.all + @items())
+    }
+  }
+
+  var total = before
+  for _at, piece in @pieces {
+    invariant every earlier: Items<M> {
+      if @is_measured_by(measure) and measure.summarizes(before, earlier.all) {
+        measure.summarizes(total, earlier.all + piled_items(@pieces[.._at], :back))
+      }
+    }
+
+    total = piece.added_to(total, measure)
+  }
+
+  total
 }
 
 // Keeps the pieces that are on this half's side of the one that was chosen.

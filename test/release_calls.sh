@@ -24,6 +24,7 @@ Tree.of(List.filled(1000, item), measure).iter().count() == 1000
 Tree.of(List.filled(1000, item), measure).iter_back().count() == 1000
 Tree.of([item], measure).iter_from(measure, summary => summary != measure.identity()).count() == 1
 Tree.of([item], measure).iter_back_from(measure, _ => Env.args().size > 0).count() == 1
+Tree.of([item], measure).summary_between(measure, _ => true, _ => false) == measure.of(item)
 Tree.of(List.filled(1000, item), measure).to_list() == List.filled(1000, item)'
 
 # Item | Summary | identity() | of(given) | combine(left, right) | an item

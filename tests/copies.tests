@@ -99,7 +99,7 @@ test "find allocates nothing" {
   }
 }
 
-test "a walk from a place copies no item" {
+test "a walk from a place, or a range's summary, copies no item" {
   tree = any_tree()
   size = tree.summary(by_count)
   for at in [0, size / 3, size - 1] {
@@ -107,6 +107,7 @@ test "a walk from a place copies no item" {
     copies = copies_in(() => {
       for item in tree.iter_from(by_count, count => count > at) { bytes += item.size }
       for item in tree.iter_back_from(by_count, count => count > at) { bytes += item.size }
+      _ = tree.summary_between(by_count, count => count > at / 2, count => count > at)
     })
 
     expect copies == 0 and bytes == size * item_bytes

@@ -287,6 +287,18 @@ fn expect_cheap_at(tree: Tree, at: Int) {
     8 * steps,
     () => _ = tree.iter_back_from(metered, size => is_past(size, at)).next(),
   )
+  for length in [1, at] {
+    expect_costs(
+      0,
+      30 * steps,
+      () => _ = tree.summary_between(
+        metered,
+        size => is_past(size, at / 2),
+        size => is_past(size, at / 2 + length),
+      ),
+    )
+  }
+
   is_there = at < tree.summary(metered)
   expect_costs(
     Int(is_there),

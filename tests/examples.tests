@@ -119,6 +119,39 @@ test "the walks from a place go either way" {
   expect spelled(letters.iter_back_from(joining, _ => true)) == ""
 }
 
+test "a range's summary is in order, and is the identity unless its end comes after its start" {
+  letters = six_letters()
+  between = [(1, 4), (4, 1), (1, 1), (4, 4)].map(
+    ((start, end)) => letters.summary_between(
+      joining,
+      text => text.size > start,
+      text => text.size > end,
+    )
+  )
+  expect between == ["bcd", "", "", ""]
+  expect letters.summary_between(joining, text => text.size > 1, _ => false) == "bcdef"
+}
+
+data Peak { count: Int, highest: Int }
+data ByPeak {}
+
+ByPeak is Measure {
+  Item = Int
+  Summary = Peak
+
+  fn identity(self) -> Peak { Peak { count: 0, highest: 0 } }
+  fn of(self, reading: Int) -> Peak { Peak { count: 1, highest: reading } }
+  fn combine(self, left: Peak, right: Peak) -> Peak {
+    Peak { count: left.count + right.count, highest: max(left.highest, right.highest) }
+  }
+}
+
+test "a range has its own maximum" {
+  readings = FingerTree.of([7, 2, 5, 3, 9], ByPeak {})
+  expect readings.summary_between(ByPeak {}, peak => peak.count > 1, peak => peak.count > 4)
+    == Peak { count: 3, highest: 5 }
+}
+
 data Totals { count: Int, sum: Int }
 data ByTotals {}
 
@@ -149,4 +182,8 @@ test "a tree that has been doubled 50 times answers at once" {
 
   (_, edited) = try tree.replace(7, by_totals, totals => totals.count > far)
   expect edited.summary(by_totals).sum == 6 * far + 5
+
+  range =
+    tree.summary_between(by_totals, totals => totals.count > far, totals => totals.count > 2 * far)
+  expect range == Totals { count: far, sum: 2 * far }
 }

@@ -120,6 +120,10 @@ test "a test that's true of no items names the front, as it does for a split" {
   expect tree.insert(mark, spelling, prefix => prefix.is_empty()).first() == mark
   expect tree.iter_from(spelling, prefix => prefix.is_empty()).count() == items.size
   expect tree.iter_back_from(spelling, prefix => prefix.is_empty()).count() == 0
+  expect tree.summary_between(spelling, prefix => prefix.is_empty(), _ => false) == items
+  expect tree
+    .summary_between(spelling, prefix => prefix.size > 1, prefix => prefix.is_empty())
+    .is_empty()
 }
 
 test "a walk backward gives all the items, last first" {
@@ -135,5 +139,21 @@ test "the walks from a place give the two halves, starting at the cut" {
     backward =
       tree.iter_back_from(spelling, prefix => sample.is_past(prefix, at)).map(item => copy item)
     expect forward == items[at..] and backward == items[..at].reversed()
+  }
+}
+
+test "a range's summary is of the items between the places, or of none if they're swapped" {
+  sample = any_sample()
+  Sample { tree, items, places } = sample
+  for start in places {
+    for length in [-width, -1, 0, 1, 2, width, items.size / 3, items.size] {
+      end = (start + length).clamp(0, items.size)
+      summary = tree.summary_between(
+        spelling,
+        prefix => sample.is_past(prefix, start),
+        prefix => sample.is_past(prefix, end),
+      )
+      expect summary == items[start..max(start, end)]
+    }
   }
 }

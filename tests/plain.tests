@@ -101,6 +101,10 @@ fn Pair.expect_same_at(self, test: fn(Digest) -> Bool) {
   found = @tree.find(by_digest, test)
   expect found?.0 == @items.get(at) and (found?.1 else before) == before
 
+  inside = @items[at..min(at + 1 + at % 1000, @items.size)]
+  expect @tree.summary_between(by_digest, test, digest => digest.count > at + inside.size)
+    == plain_search(inside, _ => false).1
+
   var forward = @tree.iter_from(by_digest, test), backward = @tree.iter_back_from(by_digest, test)
   for step in 0..60 {
     expect forward.next() == @items.get(at + step) and backward.next() == @items.get(at - 1 - step)
