@@ -35,6 +35,42 @@ fn digest_of(items: [u64]) -> Digest {
   Digest { count: items.size, first: items[0], last: items[items.size - 1], drops }
 }
 
+// Edits at random places, some of them near the last. Each removal is undone by an insertion, so
+// that the plain list never has to move its items.
+fn check_places(take tree: FingerTree<ByOrder>, take items: List<u64>, edit rng: random.Rng) {
+  var at = 0
+  for _ in 0..300_000 {
+    at = if rng.below(40) == 0 { rng.below(size) } else { (at + rng.below(100)) % size }
+    (found, before) =
+      tree.find(by_order, digest => digest.count > at) else panic("it has that many")
+    check(found == items[at] and before.count == at, "the item that was found")
+
+    added = u64(rng.below(1 << 40))
+    if rng.below(4) == 0 {
+      (_, rest) = tree.remove(by_order, digest => digest.count > at) else panic("it has that many")
+      tree = rest.insert(added, by_order, digest => digest.count > at)
+    } else {
+      tree = (tree.replace(added, by_order, digest => digest.count > at)
+        else panic("it has that many")).1
+    }
+
+    items[at] = added
+  }
+
+  for _ in 0..20 {
+    start = rng.below(size)
+    end = start + 1 + rng.below(size - start)
+    range =
+      tree.summary_between(by_order, digest => digest.count > start, digest => digest.count > end)
+    check(range == digest_of(items[start..end]), "a range's summary")
+    ahead = tree.iter_from(by_order, digest => digest.count > start).map(item => copy item)
+    behind = tree.iter_back_from(by_order, digest => digest.count > start).map(item => copy item)
+    check(behind.reversed() + ahead == items and behind.size == start, "the walks from a place")
+  }
+
+  check(tree.iter_back().map(item => copy item) == items.reversed(), "the walk backward")
+}
+
 fn main() {
   var rng = random.new(1)
   items = List.filled_by(size, _ => u64(rng.below(1 << 40)))
@@ -67,6 +103,7 @@ fn main() {
   }
 
   check(mirror.is_empty(), "the tree after draining")
+  check_places(original, items, edit rng)
   check(original.to_list() == items, "the first version's items")
   check(original.summary(by_order) == digest_of(items), "the first version's summary")
 }

@@ -5,7 +5,7 @@
 
 import fingertree { FingerTree, Measure }
 import random
-import ./helpers { size_with_levels }
+import ./helpers { counting, size_with_levels, spelling }
 
 // It isn't associative, and has no identity. Each salt gives other summaries.
 data Scrambling { salt: u64 }
@@ -87,4 +87,57 @@ test "pushes and pops lose no item, though every call gets another lawless measu
   }
 
   expect tree.is_empty()
+}
+
+// Lets a search into the tree, and then answers at random.
+type Coin { rng: random.Rng, asked: Int = 0 }
+
+fn Coin.toss(edit self) -> Bool {
+  @asked += 1
+  if @asked <= 2 { @asked == 2 } else { @rng.below(6) == 0 }
+}
+
+fn any_coin(edit rng: random.Rng) -> Coin { Coin { rng: random.new(u64(rng.below(1 << 40))) } }
+
+test "with bad tests and lawless measures, an edit still touches only one item" {
+  var rng = random.new(each(1, 2))
+  var items = List.filled_by(2 * size_with_levels(each(0..=3)), i => u32(i))
+  var tree = Tree.of(items, any_measure(edit rng))
+  for round in 0..150 {
+    var coin = any_coin(edit rng)
+    (measure, added) = (any_measure(edit rng), u32(1_000_000 + round))
+    match rng.below(4) {
+      0 => {
+        (removed, rest) = try tree.remove(measure, _ => coin.toss())
+        items.remove(try items.find(removed))
+        tree = rest
+      }
+      1 => {
+        tree = tree.insert(added, measure, _ => coin.toss())
+        items.insert(try tree.to_list().find(added), added)
+      }
+      else => {
+        (replaced, edited) = try tree.replace(added, measure, _ => coin.toss())
+        items[try items.find(replaced)] = added
+        tree = edited
+      }
+    }
+
+    expect tree.to_list() == items
+  }
+}
+
+test "with a bad test, a search of a large tree still goes to just one place" {
+  var rng = random.new(1)
+  items = counting(size_with_levels(3) + 500)
+  (left, right) = FingerTree.of(items, spelling).split(spelling, prefix => prefix.size > 9000)
+  tree = left.concat(right, spelling)
+  for _ in 0..100 {
+    coin = any_coin(edit rng)
+    var (first, second, third) = (copy coin, copy coin, copy coin)
+    (item, before) = try tree.find(spelling, _ => first.toss())
+    expect items.starts_with(before + [item])
+    expect tree.iter_from(spelling, _ => second.toss()).count() == items.size - before.size
+    expect tree.iter_back_from(spelling, _ => third.toss()).count() == before.size
+  }
 }
