@@ -23,12 +23,23 @@ type Document = FingerTree<ByLength>
 fn inserted(take document: Document, offset: Size, text: Str) -> Document? {
   if offset == document.summary(by_length) { return document.push_back(text, by_length) }
 
-  // The right half starts with the piece that has the offset in it.
-  (left, right) = document.split(by_length, length => length > offset)
-  (piece, rest) = try right.pop_front(by_length)
-  at = offset - left.summary(by_length)
+  (piece, start) = try document.find(by_length, length => length > offset)
+  at = offset - start
   (head, tail) = (try piece.slice(0, at), try piece.slice(at, piece.size))
-  left.push_back(head + text, by_length).push_back(tail, by_length).concat(rest, by_length)
+  if head.is_empty() {
+    return document.insert(text, by_length, length => length > offset)
+  }
+
+  (try document.replace(head + text + tail, by_length, length => length > offset)).1
+}
+
+// Prints the piece that has this offset in it, and the pieces on either side.
+fn show_around(document: Document, offset: Size) {
+  var ahead = document.iter_from(by_length, length => length > offset)
+  var behind = document.iter_back_from(by_length, length => length > offset)
+  Console.print(
+    "At {offset}: {behind.next() else ""}[{ahead.next() else ""}]{ahead.next() else ""}"
+  )
 }
 
 fn edit_a_document() {
@@ -36,6 +47,7 @@ fn edit_a_document() {
   edited = inserted(draft, 23, "lazy ") else panic("the offset is in the text")
   Console.print(edited.to_list().join(""))
   Console.print("Undo: {draft.to_list().join("")}")  // Keeping a version is all that undo takes.
+  show_around(edited, 10)
 }
 
 data Job { name: Text, priority: u8 }
@@ -57,9 +69,7 @@ type Queue = FingerTree<ByPriority>
 // Takes out the most urgent job. Of those that tie, it takes the one that has waited longest.
 fn most_urgent(take queue: Queue) -> (Job, Queue)? {
   highest = queue.summary(by_priority)
-  (left, right) = queue.split(by_priority, priority => priority >= highest)
-  (job, rest) = try right.pop_front(by_priority)
-  (job, left.concat(rest, by_priority))
+  queue.remove(by_priority, priority => priority >= highest)
 }
 
 fn run_jobs() {
@@ -68,6 +78,13 @@ fn run_jobs() {
     .push_back(Job { name: "send invoices", priority: 5 }, by_priority)
     .push_back(Job { name: "restart the database", priority: 9 }, by_priority)
     .push_back(Job { name: "send reminders", priority: 5 }, by_priority)
+
+  newest_first = queue.iter_back().map(job => copy job.name)
+  Console.print("Newest first: {newest_first.join(", ")}")
+
+  // These jobs run from the first that has any priority, up to the first emergency.
+  highest = queue.summary_between(by_priority, priority => priority > 0, priority => priority >= 9)
+  Console.print("Highest priority before the emergency: {highest}")
 
   while most_urgent(queue) is some((job, rest)) {
     Console.print("Priority {job.priority}: {job.name}")

@@ -6,6 +6,9 @@ test "the demo edits its text, and runs its jobs by urgency and then by age" {
   expect stdout.out.utf8_lossy().lines() == [
     "The fox jumps over the lazy dog.",
     "Undo: The fox jumps over the dog.",
+    "At 10: The fox [jumps over ]the lazy dog.",
+    "Newest first: send reminders, restart the database, send invoices, rotate logs",
+    "Highest priority before the emergency: 5",
     "Priority 9: restart the database",
     "Priority 5: send invoices",
     "Priority 5: send reminders",
