@@ -4,4 +4,4 @@
 # can get slower, so between them they call every function.
 set -e
 stet build bench/load/main.stet --profile --for-package -- \
-  sh -c 'for load in editor scheduler window unusual; do tmp/main $load; done'
+  sh -c 'for load in editor places scheduler window unusual; do tmp/main $load; done'

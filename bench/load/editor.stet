@@ -50,11 +50,80 @@ fn with_block_moved(take text: Document, offset: Int, edit rng: random.Rng) -> D
   before.concat(block, by_extent).concat(after, by_extent)
 }
 
+// Mostly near the last offset, as an editor's next edit is.
+fn next_offset(last: Int, text: Document, edit rng: random.Rng) -> Int {
+  size = text.summary(by_extent).bytes
+  nearby = last + rng.below(2001) - 1000
+  if rng.below(5) < 4 { nearby.clamp(0, size - 1) } else { rng.below(size) }
+}
+
+fn loaded(edit rng: random.Rng) -> Document {
+  var text = Document()
+  for _ in 0..1_000_000 { text = text.push_back(any_line(edit rng), by_extent) }
+  text
+}
+
+// The same kind of work, by the calls at a place.
+pub fn run_at_places() {
+  var rng = random.new(1)
+  var text = loaded(edit rng)
+  time("find", () => {
+    var checksum = 0
+    for _ in 0..500_000 {
+      offset = rng.below(text.summary(by_extent).bytes)
+      (line, before) = text.find(by_extent, extent => extent.bytes > offset)
+        else panic("the offset is in the text")
+      checksum += before.lines + line.size
+    }
+
+    checksum
+  })
+
+  var history = Deque<Document>()
+  time("edit", () => {
+    var offset = 0
+    for _ in 0..500_000 {
+      history.push_back(text)
+      if history.size > undo_depth { history.pop_front() }
+      offset = next_offset(offset, text, edit rng)
+      text = if rng.below(100) == 0 {
+        (line, rest) = text.remove(by_extent, extent => extent.bytes > offset)
+          else panic("the offset is in the text")
+        rest.insert(line, by_extent, extent => extent.bytes > offset / 2)
+      } else {
+        (text.replace(any_line(edit rng), by_extent, extent => extent.bytes > offset)
+          else panic("the offset is in the text")).1
+      }
+    }
+
+    history.map(version => version.summary(by_extent).bytes).sum()
+  })
+
+  time("scroll", () => {
+    var checksum = 0
+    for _ in 0..50_000 {
+      top = rng.below(1_000_000)
+      checksum += text.summary_between(
+        by_extent,
+        extent => extent.lines > top,
+        extent => extent.lines > top + 50,
+      ).bytes
+      var below = text.iter_from(by_extent, extent => extent.lines > top)
+      var above = text.iter_back_from(by_extent, extent => extent.lines > top)
+      for _ in 0..50 {
+        checksum += (below.next()?.size else 0) + (above.next()?.size else 0)
+      }
+    }
+
+    checksum + text.iter_back().count()
+  })
+}
+
 pub fn run() {
   var rng = random.new(1)
   var text = Document()
   time("load", () => {
-    for _ in 0..1_000_000 { text = text.push_back(any_line(edit rng), by_extent) }
+    text = loaded(edit rng)
     text.summary(by_extent).bytes
   })
 
@@ -75,9 +144,7 @@ pub fn run() {
     for _ in 0..500_000 {
       history.push_back(text)
       if history.size > undo_depth { history.pop_front() }
-      size = text.summary(by_extent).bytes
-      nearby = offset + rng.below(2001) - 1000
-      offset = if rng.below(5) < 4 { nearby.clamp(0, size - 1) } else { rng.below(size) }
+      offset = next_offset(offset, text, edit rng)
       text = if rng.below(100) == 0 {
         with_block_moved(text, offset, edit rng)
       } else {

@@ -10,12 +10,13 @@ fn main() -> u8 {
   name = Env.args().first()?.utf8() else ""
   match name {
     "editor" => editor.run()
+    "places" => editor.run_at_places()
     "scheduler" => scheduler.run(:random)
     "deadlines" => scheduler.run(:aging)
     "window" => window.run()
     "unusual" => unusual.run()
     else => {
-      Log.line("usage: load editor|scheduler|deadlines|window|unusual")
+      Log.line("usage: load editor|places|scheduler|deadlines|window|unusual")
       return 2
     }
   }
