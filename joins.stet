@@ -126,6 +126,7 @@ internal inline fn joint_of<M: Measure>(
   take leaf: Run<M>,
   take right: Middle<M>,
   measure: M,
+  credit: i8 = 0,
 ) -> Middle<M> {
   proved require is_balanced(left, 1) and leaf.is_subtree(0) and is_balanced(right, 1)
   decreases (5, 0, 0)
@@ -138,7 +139,7 @@ internal inline fn joint_of<M: Measure>(
     is_measured_by(result, measure)
   }
 
-  joint(joined(left, measure), leaf, joined(right, measure), measure)
+  joint(joined(left, measure), leaf, joined(right, measure), measure, credit)
 }
 
 // The same entries, in a middle that isn't a joint.

@@ -20,18 +20,18 @@ internal data Spine<M: Measure> { summary: M.Summary, body: Body<M> }
 
 // A concatenation leaves the top middle as a joint, which is two middles and the leaf between them.
 // They're only joined when they have to be, so a series of cuts and concatenations in one place
-// never visits the levels below. No other middle is a joint. `misses` counts the replacements in a
-// row that haven't been in the leaf.
+// never visits the levels below. No other middle is a joint. `credit` is only a hint, for
+// replacements.stet.
 internal type Body<M: Measure> =
   | level(Level<M>)
-  | joint(left: Middle<M>, leaf: Run<M>, right: Middle<M>, misses: u8)
+  | joint(left: Middle<M>, leaf: Run<M>, right: Middle<M>, credit: i8)
 
 internal inline fn joint<M: Measure>(
   take left: Middle<M>,
   take leaf: Run<M>,
   take right: Middle<M>,
   measure: M,
-  misses: u8 = 0,
+  credit: i8 = 0,
 ) -> Middle<M> {
   proved require can_be_joint(left, leaf, right)
   claim result is not none and is_balanced(result, 1)
@@ -45,7 +45,7 @@ internal inline fn joint<M: Measure>(
   var summary = leaf.summary
   if left is some(spine) { summary = measure.of_both(spine.summary, summary) }
   if right is some(spine) { summary = measure.of_both(summary, spine.summary) }
-  Frozen.of(Spine { summary, body: :joint(left, leaf, right, misses) })
+  Frozen.of(Spine { summary, body: :joint(left, leaf, right, credit) })
 }
 
 internal inline fn is_joint<M: Measure>(middle: Middle<M>) -> Bool {

@@ -4,7 +4,7 @@
 // each of those is copied if another version shares it, so that's slow for an editor that keeps
 // every version and stays in one place. Or it can cut the middle there and leave a joint, after
 // which an edit nearby only reaches a node or two. That's cheap unless there's another joint to
-// close first. So it makes a joint if there's none, and moves one that keeps being missed.
+// close first. So it makes a joint if there's none, and otherwise goes by the joint's credit.
 
 import ./cursors { Cursor }
 import ./ends { Cell, End }
@@ -18,9 +18,11 @@ import ./rows { Held, Place, Row }
 import ./runs { Run, Side }
 import ./tops { Top }
 
-// How many misses in a row a joint may have. Moving it costs as much as two or three of them, so
-// this adds about a tenth to edits that are all far apart.
-const max_misses = 31
+// A replacement in a joint's leaf gives it the most credit, and any other takes one away. The joint
+// follows the edits while it has some. After that it only moves when it's down to the least, in
+// case they've settled somewhere else, which adds about a tenth to edits that are all far apart.
+const max_credit: i8 = 6
+const min_credit: i8 = -31
 
 // A search that carries an item down, and swaps it for the one at the place. `summary` is that of
 // the new item.
@@ -93,42 +95,45 @@ fn Swap.in_top_middle(
   claim if is_measured { @has_kept_place(old self, was, measure, test) }
 
   spine = take middle else panic("the search chose an empty middle")
-  if spine.body is :joint(_, _, _, misses) and misses < max_misses {
-    missed = misses + 1
-    return @in_joint(spine, missed, measure, test)
+  :joint(_, _, _, credit) = spine.body else return @by_cutting(spine, 0, measure, test)
+  start = copy @cursor
+  which = @cursor.choose(Thirds.of_spine(spine), measure, test)
+  if which is not :second and (credit > 0 or credit <= min_credit) {
+    @cursor = start
+    return @by_cutting(spine, max(credit, 1) - 1, measure, test)
   }
 
-  cut = @cursor.cut(spine, measure, test)
-  cut.child.prefetch()
-  leaf = @in_row(cut.child, 0, cut.child.size(), measure, test)
-  joint_of(cut.left, leaf, cut.right, measure)
+  remaining = if which is :second { max_credit } else { credit - 1 }
+  Spine { body, .. } = spine.into_owned()
+  :joint(left, leaf, right, _) = take body else panic("it's a joint")
+  match which {
+    :first => joint(@in_middle(left, measure, test), leaf, right, measure, remaining)
+    :second => joint(left, @in_run(leaf, measure, test), right, measure, remaining)
+    :third => joint(left, leaf, @in_middle(right, measure, test), measure, remaining)
+  }
 }
 
-// `missed` is the joint's new count, unless the place is in its leaf.
-inline fn Swap.in_joint(
+// Leaves a joint at the place, with this much credit.
+fn Swap.by_cutting(
   edit self,
-  take spine: Frozen<Spine<M>>,
-  missed: u8,
+  spine: Frozen<Spine<M>>,
+  credit: i8,
   measure: M,
   test: fn(M.Summary) -> Bool,
 ) -> Middle<M> {
-  spec was = old items_of(spine)
-  spec is_measured = (old self).is_measured_by(measure) and is_measured_by(old spine, measure)
+  spec was = items_of(spine)
+  spec is_measured = (old self).is_measured_by(measure) and is_measured_by(spine, measure)
 
-  proved require is_joint(spine) and is_balanced(spine, 1)
+  proved require is_balanced(spine, 1) and not @cursor.is_at_front
   claim result is not none and is_balanced(result, 1)
   claim @has_swapped(old self, was, items_of(result))
   claim if is_measured { is_measured_by(result, measure) }
   claim if is_measured { @has_kept_place(old self, was, measure, test) }
 
-  which = @cursor.choose(Thirds.of_spine(spine), measure, test)
-  Spine { body, .. } = spine.into_owned()
-  :joint(left, leaf, right, _) = take body else panic("it's a joint")
-  match which {
-    :first => joint(@in_middle(left, measure, test), leaf, right, measure, missed)
-    :second => joint(left, @in_run(leaf, measure, test), right, measure)
-    :third => joint(left, leaf, @in_middle(right, measure, test), measure, missed)
-  }
+  cut = @cursor.cut(spine, measure, test)
+  cut.child.prefetch()
+  leaf = @in_row(cut.child, 0, cut.child.size(), measure, test)
+  joint_of(cut.left, leaf, cut.right, measure, credit)
 }
 
 fn Swap.in_middle(

@@ -169,6 +169,21 @@ test "replacing again and again in one place soon stops visiting the levels belo
   }
 }
 
+test "replacements that come in bursts only visit the levels below once for each burst" {
+  var rng = random.new(1), tree = grown(40, :back)
+  for _ in 0..50 { tree = tree.concat(tree, metered) }
+
+  // A concatenation's joint doesn't follow the edits until some have stayed in one place.
+  for _ in 0..40 { tree = replaced_at(tree, 1 << 40) }
+  for _ in 0..40 {
+    at = rng.below(tree.summary(metered))
+    tree = replaced_at(tree, at)
+    for _ in 0..3 {
+      expect cost_of(() => tree = replaced_at(tree, at)) <= 3 * width
+    }
+  }
+}
+
 test "find and replace make fewer calls than doing them by hand" {
   var rng = random.new(1), called = grown(all_full, :back), by_hand = called
   places = List.filled_by(500, _ => rng.below(all_full))
