@@ -14,7 +14,7 @@ import ./ranges
 import ./replacements { Swap }
 import ./tops { Top }
 import ./trails { Trail }
-import ./walks
+import ./walks { Route }
 
 // How to summarize items. It names the types `Item` and `Summary`, and has three functions:
 // `identity()`, `of(item)` and an associative `combine(left, right)`.
@@ -26,6 +26,9 @@ pub type FingerTree<M: Measure> { top: Top<M> }
 
 // An iterator that borrows a tree's items.
 pub type Walk<M: Measure> = walks.Walk<M>
+
+// The same, from back to front.
+pub type BackWalk<M: Measure> = walks.BackWalk<M>
 
 // An empty tree.
 pub fn FingerTree.new() -> FingerTree<M> {
@@ -52,15 +55,15 @@ pub fn FingerTree.iter(self) -> Walk<M> {
   claim terminates
   claim identical(result.remaining(), @items())
 
-  walks.start(@top, :front)
+  Walk.of(Route.of_top(@top, :front))
 }
 
 // Visits the items from back to front.
-pub fn FingerTree.iter_back(self) -> Walk<M> {
+pub fn FingerTree.iter_back(self) -> BackWalk<M> {
   claim terminates
   claim identical(result.remaining(), @items().reversed())
 
-  walks.start(@top, :back)
+  BackWalk.of(Route.of_top(@top, :back))
 }
 
 // Copies of the items, from front to back.
@@ -358,13 +361,13 @@ pub fn FingerTree.iter_from(self, measure: M, test: fn(M.Summary) -> Bool) -> Wa
   claim at >= 0 and identical(result.remaining(), items[at..])
   claim if @is_measured_by(measure) { is_cut_at(items, at, measure, test) }
 
-  var cursor =
-    Cursor.start(@top, measure, test) else return walks.along(Trail<M> { side: :front, pieces: [] })
-  walks.along(Trail.of(Thirds.of_top(@top), :front, edit cursor, measure, test))
+  var cursor = Cursor.start(@top, measure, test)
+    else return Walk.of(Route.along(Trail<M> { side: :front, pieces: [] }))
+  Walk.of(Route.along(Trail.of(Thirds.of_top(@top), :front, edit cursor, measure, test)))
 }
 
 // Visits what the left half would hold, from the item just before the place to the front.
-pub fn FingerTree.iter_back_from(self, measure: M, test: fn(M.Summary) -> Bool) -> Walk<M> {
+pub fn FingerTree.iter_back_from(self, measure: M, test: fn(M.Summary) -> Bool) -> BackWalk<M> {
   from self
   spec items = @items()
   spec at = result.remaining().size
@@ -374,7 +377,7 @@ pub fn FingerTree.iter_back_from(self, measure: M, test: fn(M.Summary) -> Bool) 
   claim if @is_measured_by(measure) { is_cut_at(items, at, measure, test) }
 
   var cursor = Cursor.start(@top, measure, test) else return @iter_back()
-  walks.along(Trail.of(Thirds.of_top(@top), :back, edit cursor, measure, test))
+  BackWalk.of(Route.along(Trail.of(Thirds.of_top(@top), :back, edit cursor, measure, test)))
 }
 
 // The claims are written in terms of these definitions, which are never compiled.

@@ -8,7 +8,7 @@
 // users import, it would bind each of their releases too, which can't always find those proofs.
 must only panic explicitly
 
-import ./fingertree { FingerTree, Measure, Walk, is_cut_at, is_range, lawful_cut }
+import ./fingertree { FingerTree, Measure, is_cut_at, is_range, lawful_cut }
 
 pub type Step<M: Measure> =
   | push_front(M.Item)
@@ -71,13 +71,7 @@ pub fn walked_back<M: Measure>(tree: FingerTree<M>) -> List<M.Item> {
   claim never panics except ["deep recursion"]
   claim identical(result, tree.items().reversed())
 
-  visited(tree.iter_back())
-}
-
-fn visited<M: Measure>(take walk: Walk<M>) -> List<M.Item> {
-  claim identical(result, old walk.remaining())
-
-  (take walk).map(item => copy item)
+  tree.iter_back().map(item => copy item)
 }
 
 // Concatenating the halves of a split gives back the sequence, whatever the measure and the test
@@ -335,7 +329,10 @@ pub fn walking<M: Measure>(
 
   (left, right) = halves(tree, measure, test)
   Answers {
-    called: (visited(tree.iter_back_from(measure, test)), visited(tree.iter_from(measure, test))),
+    called: (
+      tree.iter_back_from(measure, test).map(item => copy item),
+      tree.iter_from(measure, test).map(item => copy item),
+    ),
     by_hand: (left.to_list().reversed(), right.to_list()),
   }
 }
@@ -352,8 +349,8 @@ pub fn walks_by_answers<M: Measure>(
   claim result.0.size <= items.size and identical(result.0, items[..result.0.size].reversed())
   claim result.1.size <= items.size and identical(result.1, items[items.size - result.1.size..])
 
-  backward = visited(tree.iter_back_from(measure, _ => answers.pop() else false))
-  (backward, visited(tree.iter_from(measure, _ => answers.pop() else false)))
+  backward = tree.iter_back_from(measure, _ => answers.pop() else false).map(item => copy item)
+  (backward, tree.iter_from(measure, _ => answers.pop() else false).map(item => copy item))
 }
 
 pub type Edit<M: Measure> = replace(M.Item) | remove | insert(M.Item)

@@ -155,11 +155,6 @@ internal spec fn Side.added<T: Exact>(self, outer: [T], items: [T]) -> [T] {
   if self is :front { outer + items } else { items + outer }
 }
 
-// The items, starting from this side.
-internal spec fn Side.in_order<T: Exact>(self, items: [T]) -> [T] {
-  if self is :front { items } else { items.reversed() }
-}
-
 internal spec fn Side.end_of<T: Exact>(self, items: [T]) -> T? {
   if self is :front { items.first() } else { items.last() }
 }

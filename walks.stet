@@ -9,49 +9,30 @@ import ./runs { Run, Side }
 import ./tops { Top }
 import ./trails { Trail, piled_items }
 
+// Each direction has its own type, so that a step needn't ask which way it's going. That would slow
+// a tight loop by a fifth or more.
+pub type Walk<M: Measure> { route: Route<M> }
+  claim @route.side is :front
+
+pub type BackWalk<M: Measure> { route: Route<M> }
+  claim @route.side is :back
+
 // The rest of the current leaf, and then what's still to be visited, with the next part last. Items
-// are taken from `side` of each. Only a walk forward uses `leaf`, so that most of its steps needn't
-// ask which way it's going, which would slow them by half.
-pub type Walk<M: Measure> { side: Side, leaf: [Held<M>?], stack: List<Part<M>> }
+// are taken from `side` of each.
+internal type Route<M: Measure> {
+  internal readonly side: Side,
+  leaf: [Held<M>?],
+  stack: List<Part<M>>,
+}
   claim has_no_gaps(@leaf) and every part in @stack { part.is_whole() }
-  claim @side is :front or @leaf.is_empty()
 
 type Part<M: Measure> = item(read M.Item) | items([Held<M>?]) | rows([Frozen<Row<M>>?])
 
-internal fn start<M: Measure>(top: Top<M>, side: Side) -> Walk<M> {
-  proved require top.is_balanced()
-  claim identical(result.remaining(), side.in_order(top.items()))
+internal inline fn Walk.of(take route: Route<M>) -> Walk<M> {
+  proved require route.side is :front
+  claim identical(result.remaining(), route.unvisited())
 
-  var walk = Walk<M> { side, leaf: [], stack: [] }
-  if side is :front {
-    walk.put_end_first(top.back, :back)
-  } else {
-    walk.put_end_first(top.front, :front)
-  }
-
-  walk.put_middle_first(top.middle)
-  if side is :front {
-    walk.put_end_first(top.front, :front)
-  } else {
-    walk.put_end_first(top.back, :back)
-  }
-
-  walk
-}
-
-internal fn along<M: Measure>(take trail: Trail<M>) -> Walk<M> {
-  proved require trail.is_balanced()
-  claim identical(result.remaining(), trail.side.in_order(trail.items()))
-
-  var walk = Walk<M> { side: trail.side, leaf: [], stack: [] }
-  for _at, piece in trail.pieces {
-    invariant walk.side == trail.side and walk.leaf.is_empty()
-    invariant identical(walk.unvisited(), piled_items(trail.pieces[.._at], trail.side))
-
-    walk.put_piece_first(piece)
-  }
-
-  walk
+  Walk { route }
 }
 
 pub Walk<M: Measure> is Iterator {
@@ -63,41 +44,103 @@ pub Walk<M: Measure> is Iterator {
       (old self).remaining().is_empty()
     }
 
-    side = @side
-    while @leaf.is_empty() {
-      invariant has_no_gaps(@leaf) and @side == side and every part in @stack { part.is_whole() }
-      invariant side is :front or @leaf.is_empty()
-      invariant identical(
-        side.added(held_items(@leaf), stacked_items(@stack, side)),
-        (old self).unvisited(),
-      )
-      decreases if @leaf.is_empty() { @stack.last()?.height(side) else 0 } else { 0 }
+    @route.step(:front)
+  }
+}
 
-      match try @stack.pop() {
-        :item(item) => return item
-        :items(items) if side is :front => @leaf = items
-        :items(items) => {
-          rest = inner_part(items, side)
-          if rest.size > 0 { @stack.push(:items(rest)) }
-          return (items[items.size - 1] else never)[0]
-        }
-        :rows(rows) => {
-          rest = inner_part(rows, side)
-          if rest.size > 0 { @stack.push(:rows(rest)) }
-          row = rows[place_from(side, 0, rows.size)] else never
-          @stack.push(part_of(row.value, 0, row.size()))
+internal inline fn BackWalk.of(take route: Route<M>) -> BackWalk<M> {
+  proved require route.side is :back
+  claim identical(result.remaining(), route.unvisited().reversed())
 
-          // Each row is asked for two visits ahead, and what it links to one visit ahead.
-          if rows.get(place_from(side, 2, rows.size)) is some(some(later)) { later.prefetch() }
-          if rows.get(place_from(side, 1, rows.size)) is some(some(next)) { next.prefetch_links() }
-        }
-      }
+  BackWalk { route }
+}
+
+pub BackWalk<M: Measure> is Iterator {
+  fn next(edit self) -> read M.Item? {
+    claim terminates
+    claim if result is some(item) {
+      identical((old self).remaining(), [item] + @remaining())
+    } else {
+      (old self).remaining().is_empty()
     }
 
-    links = @leaf
-    @leaf = inner_part(links, :front)
-    (links[0] else never)[0]
+    @route.step(:back)
   }
+}
+
+internal fn Route.of_top(top: Top<M>, side: Side) -> Route<M> {
+  proved require top.is_balanced()
+  claim result.side == side and identical(result.unvisited(), top.items())
+
+  var route = Route<M> { side, leaf: [], stack: [] }
+  if side is :front {
+    route.put_end_first(top.back, :back)
+  } else {
+    route.put_end_first(top.front, :front)
+  }
+
+  route.put_middle_first(top.middle)
+  if side is :front {
+    route.put_end_first(top.front, :front)
+  } else {
+    route.put_end_first(top.back, :back)
+  }
+
+  route
+}
+
+internal fn Route.along(take trail: Trail<M>) -> Route<M> {
+  proved require trail.is_balanced()
+  claim result.side == trail.side and identical(result.unvisited(), trail.items())
+
+  var route = Route<M> { side: trail.side, leaf: [], stack: [] }
+  for _at, piece in trail.pieces {
+    invariant route.side == trail.side and route.leaf.is_empty()
+    invariant identical(route.unvisited(), piled_items(trail.pieces[.._at], trail.side))
+
+    route.put_piece_first(piece)
+  }
+
+  route
+}
+
+inline fn Route.step(edit self, side: Side) -> read M.Item? {
+  proved require side == @side
+  claim terminates
+  claim @side == side
+  claim if result is some(item) {
+    identical((old self).unvisited(), side.added([item], @unvisited()))
+  } else {
+    (old self).unvisited().is_empty()
+  }
+
+  while @leaf.is_empty() {
+    invariant has_no_gaps(@leaf) and @side == side and every part in @stack { part.is_whole() }
+    invariant identical(
+      side.added(held_items(@leaf), stacked_items(@stack, side)),
+      (old self).unvisited(),
+    )
+    decreases if @leaf.is_empty() { @stack.last()?.height(side) else 0 } else { 0 }
+
+    match try @stack.pop() {
+      :item(item) => return item
+      :items(items) => @leaf = items
+      :rows(rows) => {
+        rest = inner_part(rows, side)
+        if rest.size > 0 { @stack.push(:rows(rest)) }
+        row = rows[place_from(side, 0, rows.size)] else never
+        @stack.push(part_of(row.value, 0, row.size()))
+
+        // Each row is asked for two visits ahead, and what it links to one visit ahead.
+        if rows.get(place_from(side, 2, rows.size)) is some(some(later)) { later.prefetch() }
+        if rows.get(place_from(side, 1, rows.size)) is some(some(next)) { next.prefetch_links() }
+      }
+    }
+  }
+
+  links = @leaf
+  @leaf = inner_part(links, side)
+  (links[place_from(side, 0, links.size)] else never)[0]
 }
 
 // The index of the link that's this many steps in from this side.
@@ -143,7 +186,7 @@ inline fn part_of<M: Measure>(row: Row<M>, start: Int, end: Int) -> Part<M> {
   }
 }
 
-inline fn Walk.put_piece_first(edit self, piece: Piece<M>) {
+inline fn Route.put_piece_first(edit self, piece: Piece<M>) {
   from piece
   proved require @leaf.is_empty() and piece.is_balanced()
   claim @has_first(piece.items(), old self)
@@ -157,7 +200,7 @@ inline fn Walk.put_piece_first(edit self, piece: Piece<M>) {
   }
 }
 
-fn Walk.put_end_first(edit self, end: End<M>, side: Side) {
+fn Route.put_end_first(edit self, end: End<M>, side: Side) {
   from end
   proved require @leaf.is_empty() and end.is_balanced()
   claim @has_first(end.items(side), old self)
@@ -173,7 +216,7 @@ fn Walk.put_end_first(edit self, end: End<M>, side: Side) {
   }
 }
 
-inline fn Walk.put_middle_first(edit self, middle: Middle<M>) {
+inline fn Route.put_middle_first(edit self, middle: Middle<M>) {
   from middle
   proved require @leaf.is_empty() and is_balanced(middle, height_of(middle))
   claim @has_first(items_of(middle), old self)
@@ -181,7 +224,7 @@ inline fn Walk.put_middle_first(edit self, middle: Middle<M>) {
   if middle is some(spine) { @put_spine_first(spine) }
 }
 
-fn Walk.put_spine_first(edit self, spine: Frozen<Spine<M>>) {
+fn Route.put_spine_first(edit self, spine: Frozen<Spine<M>>) {
   from spine
   proved require @leaf.is_empty() and is_balanced(spine, height_of(spine))
   claim @has_first(items_of(spine), old self)
@@ -201,7 +244,7 @@ fn Walk.put_spine_first(edit self, spine: Frozen<Spine<M>>) {
   }
 }
 
-fn Walk.put_first(edit self, run: Run<M>) {
+fn Route.put_first(edit self, run: Run<M>) {
   from run
   proved require @leaf.is_empty() and run.is_balanced(run.height())
   claim @has_first(run.items(), old self)
@@ -210,15 +253,17 @@ fn Walk.put_first(edit self, run: Run<M>) {
 }
 
 // The items that are still to come, in the order that they will.
-pub spec fn Walk.remaining(self) -> [M.Item] { @side.in_order(@unvisited()) }
+pub spec fn Walk.remaining(self) -> [M.Item] { @route.unvisited() }
+
+pub spec fn BackWalk.remaining(self) -> [M.Item] { @route.unvisited().reversed() }
 
 // The same items, in the tree's order.
-spec fn Walk.unvisited(self) -> [M.Item] {
+internal spec fn Route.unvisited(self) -> [M.Item] {
   @side.added(held_items(@leaf), stacked_items(@stack, @side))
 }
 
 // Whether it's `earlier`, but with these items to visit first.
-spec fn Walk.has_first(self, items: [M.Item], earlier: Walk<M>) -> Bool {
+spec fn Route.has_first(self, items: [M.Item], earlier: Route<M>) -> Bool {
   @side == earlier.side
     and @leaf.is_empty()
     and identical(@unvisited(), @side.added(items, earlier.unvisited()))

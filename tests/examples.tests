@@ -1,6 +1,6 @@
 // Small worked examples of the calls at a place.
 
-import fingertree { FingerTree, Measure, Walk }
+import fingertree { FingerTree, Measure }
 
 data ByLength {}
 
@@ -106,17 +106,17 @@ Joining is Measure {
 
 fn six_letters() -> FingerTree<Joining> { FingerTree.of(["a", "b", "c", "d", "e", "f"], joining) }
 
-fn spelled(take walk: Walk<Joining>) -> Text { (take walk).map(letter => copy letter).join("") }
+fn spelled(letters: [read Text]) -> Text { letters.map(letter => copy letter).join("") }
 
 test "the walks from a place go either way" {
   letters = six_letters()
-  expect spelled(letters.iter_from(joining, text => text.size > 3)) == "def"
-  expect spelled(letters.iter_back_from(joining, text => text.size > 3)) == "cba"
-  expect spelled(letters.iter_from(joining, _ => false)) == ""
-  expect spelled(letters.iter_back_from(joining, _ => false)) == "fedcba"
-  expect spelled(letters.iter_back()) == "fedcba"
-  expect spelled(letters.iter_from(joining, _ => true)) == "abcdef"
-  expect spelled(letters.iter_back_from(joining, _ => true)) == ""
+  expect spelled(letters.iter_from(joining, text => text.size > 3).list()) == "def"
+  expect spelled(letters.iter_back_from(joining, text => text.size > 3).list()) == "cba"
+  expect spelled(letters.iter_from(joining, _ => false).list()) == ""
+  expect spelled(letters.iter_back_from(joining, _ => false).list()) == "fedcba"
+  expect spelled(letters.iter_back().list()) == "fedcba"
+  expect spelled(letters.iter_from(joining, _ => true).list()) == "abcdef"
+  expect spelled(letters.iter_back_from(joining, _ => true).list()) == ""
 }
 
 test "a range's summary is in order, and is the identity unless its end comes after its start" {
