@@ -328,13 +328,11 @@ pub fn walking<M: Measure>(
   claim if is_used_rightly(tree, measure, test) { identical(result.called, result.by_hand) }
 
   (left, right) = halves(tree, measure, test)
-  Answers {
-    called: (
-      tree.iter_back_from(measure, test).map(item => copy item),
-      tree.iter_from(measure, test).map(item => copy item),
-    ),
-    by_hand: (left.to_list().reversed(), right.to_list()),
-  }
+  backward = tree.iter_back_from(measure, test).map(item => copy item)
+  forward = tree.iter_from(measure, test).map(item => copy item)
+  prove if is_used_rightly(tree, measure, test) { identical(backward, left.items().reversed()) }
+  prove if is_used_rightly(tree, measure, test) { identical(forward, right.items()) }
+  Answers { called: (backward, forward), by_hand: (left.to_list().reversed(), right.to_list()) }
 }
 
 // A walk from a place doesn't panic or skip an item, even if its test answers as it pleases.

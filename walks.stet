@@ -129,6 +129,13 @@ inline fn Route.step(edit self, side: Side) -> read M.Item? {
         rest = inner_part(rows, side)
         if rest.size > 0 { @stack.push(:rows(rest)) }
         row = rows[place_from(side, 0, rows.size)] else never
+        prove identical(
+          Part<M>.rows(rows).all_items(),
+          side.added(row.items(0, row.extent()), Part<M>.rows(rest).all_items()),
+        ) by {
+          cases side
+        }
+
         @stack.push(part_of(row.value, 0, row.size()))
 
         // Each row is asked for two visits ahead, and what it links to one visit ahead.
