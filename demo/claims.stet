@@ -47,6 +47,29 @@ pub fn words_before(words: [Text], offset: Size) -> List<Text> {
   FingerTree.of(words, by_length).split(by_length, length => length > offset).0.to_list()
 }
 
+// The word that has this offset in it, and where it starts.
+pub fn word_around(words: [Text], offset: Size) -> (Int, Text)? {
+  claim if result is some((start, word)) { start <= offset < start + word.size }
+  claim if result is none { length_of(words) <= offset }
+
+  prove every at in 0..words.size {
+    length_of(words[..at + 1]) == length_of(words[..at]) + words[at].size
+  }
+
+  prove every at in 0..=words.size {
+    every length: Int {
+      if by_length.summarizes(length, words[..at]) { length == length_of(words[..at]) }
+    }
+  } by {
+    lengths_add_up(words[..at])
+  }
+
+  proof lengths_add_up([])
+  tree = FingerTree.of(words, by_length)
+  (word, start) = try tree.find(by_length, length => length > offset)
+  (start, copy word)
+}
+
 // A polynomial hash, whose summary is the hash and the base to the power of the size.
 pub data Hashing { base: u64 }
 

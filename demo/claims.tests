@@ -6,4 +6,7 @@ test words_before {
   ["ab", "", "c"], 9 => ["ab", "", "c"]
 }
 
+expect word_around(["one ", "", "two"], 4) == (4, "two")
+expect word_around(["one ", "", "two"], 7) is none
+
 expect hash_after_rejoining([1, 2, 3], Hashing { base: 10 }, [true, false]) == 123

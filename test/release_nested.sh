@@ -6,7 +6,7 @@
 # the claims about `summary` lead back to `of`.
 . test/importing.sh
 
-ships outline "$(printf '%s\n' '3 lines, 6 lines, 3 lines' '2 2 false true')" <<'END'
+ships outline "$(printf '%s\n' '3 lines, 6 lines, 3 lines' '2 2 false true' '3 7 lines 3 1 1 2')" <<'END'
 import local/fingertree { FingerTree, Measure }
 
 type Outline = FingerTree<ByLines>
@@ -42,5 +42,14 @@ fn main() {
   Console.print("{label(left)}, {label(shorter)}, {label(rest)}")
   has_ends = book.first() is not none and book.last() is not none
   Console.print("{book.iter().count()} {book.to_list().size} {book.is_empty()} {has_ends}")
+
+  (_, before) = book.find(by_lines, lines => lines > 3) else panic("it has two chapters")
+  (_, edited) = book.replace(leaf, by_lines, lines => lines > 3) else panic("it has two chapters")
+  (_, cut) = edited.remove(by_lines, lines => lines > 0) else panic("it has a chapter")
+  revised = cut.concat(left, by_lines).insert(chapter, by_lines, lines => lines > 1)
+  between = book.summary_between(by_lines, lines => lines > 0, lines => lines > 3)
+  ahead = book.iter_from(by_lines, lines => lines > 3).count()
+  behind = book.iter_back_from(by_lines, lines => lines > 3).count()
+  Console.print("{before} {label(revised)} {between} {ahead} {behind} {book.iter_back().count()}")
 }
 END
