@@ -191,6 +191,8 @@ internal inline fn Cursor.cut(
   }
 
   cut = cut_spine(spine.value, false, @before, measure, test)
+
+  // A cut doesn't know which items came before the middle, but the cursor does.
   proof if is_measured { cut.search(@before, items).follows(@passed(), measure, test) }
   @before = cut.before
   @around = proof_only(
@@ -256,6 +258,7 @@ internal inline fn Cursor.find(
 
   var piece = whole.get(@choose(whole, measure, test))
   loop {
+    // There's always an item left to find.
     invariant piece.is_balanced() and piece is not :nothing
     invariant identical(@all_with(piece.items()), items)
     invariant if is_measured { @is_measured_by(measure) and piece.is_measured_by(measure) }
@@ -314,7 +317,4 @@ internal proof fn Cursor.is_at_the_cut(
 ) {
   require identical(@all_with([item]), items) and @has_place([item], measure, test)
   claim is_cut_at(items, @passed().size, measure, test)
-
-  prove identical(items[..@passed().size], @passed())
-  prove identical(items[..@passed().size + 1], @passed() + [item])
 }

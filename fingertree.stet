@@ -229,7 +229,6 @@ pub fn FingerTree.find(self, measure: M, test: fn(M.Summary) -> Bool) -> (read M
   item: read M.Item = cursor.find(Thirds.of_top(@top), measure, test)
   prove identical(items[..cursor.passed().size], cursor.passed())
     and identical(items[cursor.passed().size], item)
-  proof if @is_measured_by(measure) { cursor.is_at_the_cut(item, items, measure, test) }
   (item, cursor.before)
 }
 

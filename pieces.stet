@@ -141,8 +141,6 @@ internal inline fn Thirds.around(row: Row<M>, start: Place, at: Int, end: Place)
   claim identical(result.third.items(), row.items(at + 1, end))
   claim every measure: M {
     if row.is_measured_by(start, end, measure) { result.is_measured_by(measure) }
-  } by {
-    if row.is_measured_by(start, end, measure) { row.parts_are_measured(start, at, end, measure) }
   }
 
   proof row.parts_around(start, at, end)

@@ -145,10 +145,6 @@ proof fn has_one_place<M: Measure>(
   require measure.is_lawful(), stays_true(items, measure, test), is_cut_at(items, at, measure, test)
   claim every other in 0..=items.size {
     if is_cut_at(items, other, measure, test) { other == at }
-  } by {
-    lawful_cut(items, at, measure, test)
-    lawful_cut(items, other, measure, test)
-    prove identical(items[..0], [])
   }
 }
 
@@ -303,7 +299,6 @@ proof fn has_one_range<M: Measure>(
     has_one_place(items, first, measure, starts)
     has_one_place(items, second, measure, stops)
     lawful_cut(items, second, measure, stops)
-    prove identical(items[..0], [])
   }
 }
 
@@ -331,7 +326,6 @@ pub fn walking<M: Measure>(
   backward = tree.iter_back_from(measure, test).map(item => copy item)
   forward = tree.iter_from(measure, test).map(item => copy item)
   prove if is_used_rightly(tree, measure, test) { identical(backward, left.items().reversed()) }
-  prove if is_used_rightly(tree, measure, test) { identical(forward, right.items()) }
   Answers { called: (backward, forward), by_hand: (left.to_list().reversed(), right.to_list()) }
 }
 

@@ -308,10 +308,6 @@ internal proof fn Row.parts_around(self, start: Int, at: Int, end: Int) {
   claim identical(@items(start, at + 1), @items(start, at) + @items(at, at + 1))
   claim identical(@items(at, end), @items(at, at + 1) + @items(at + 1, end))
   claim identical(@items(start, end), @items(start, at) + @items(at, end))
-
-  items_of_parts(@nodes(), start, at, at + 1)
-  items_of_parts(@nodes(), at, at + 1, end)
-  items_of_parts(@nodes(), start, at, end)
 }
 
 internal proof fn Row.parts_are_measured(self, start: Int, at: Int, end: Int, measure: M) {
@@ -319,8 +315,6 @@ internal proof fn Row.parts_are_measured(self, start: Int, at: Int, end: Int, me
   claim @is_measured_by(start, at, measure) and @is_measured_by(at + 1, end, measure)
   claim @is_measured_by(at, at + 1, measure)
     and measure.summarizes(@summaries[at], @items(at, at + 1))
-
-  @entry_is_measured(start, at, end, measure)
 }
 
 // What holds of a row that's the same as `before` but for the entry at `at`.

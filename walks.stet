@@ -95,6 +95,7 @@ internal fn Route.along(take trail: Trail<M>) -> Route<M> {
 
   var route = Route<M> { side: trail.side, leaf: [], stack: [] }
   for _at, piece in trail.pieces {
+    // The two stacks hold the same items.
     invariant route.side == trail.side and route.leaf.is_empty()
     invariant identical(route.unvisited(), piled_items(trail.pieces[.._at], trail.side))
 

@@ -52,10 +52,6 @@ pub fn word_around(words: [Text], offset: Size) -> (Int, Text)? {
   claim if result is some((start, word)) { start <= offset < start + word.size }
   claim if result is none { length_of(words) <= offset }
 
-  prove every at in 0..words.size {
-    length_of(words[..at + 1]) == length_of(words[..at]) + words[at].size
-  }
-
   prove every at in 0..=words.size {
     every length: Int {
       if by_length.summarizes(length, words[..at]) { length == length_of(words[..at]) }
@@ -64,7 +60,6 @@ pub fn word_around(words: [Text], offset: Size) -> (Int, Text)? {
     lengths_add_up(words[..at])
   }
 
-  proof lengths_add_up([])
   tree = FingerTree.of(words, by_length)
   (word, start) = try tree.find(by_length, length => length > offset)
   (start, copy word)
