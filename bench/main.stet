@@ -50,6 +50,7 @@ fn time_operations(size: Size) {
     tree.split(by_count, count => count > at).0.summary(by_count)
   })
 
+  time("concatenate", () => tree.concat(tree, by_count).summary(by_count))
   time("find anywhere", () => {
     at = rng.below(size)
     (item, before) = tree.find(by_count, count => count > at) else panic("it has that many")
@@ -82,7 +83,6 @@ fn time_operations(size: Size) {
   })
 
   time("the same by hand", () => replaced_by_hand(tree, rng.below(size)).0)
-  time("concatenate", () => tree.concat(tree, by_count).summary(by_count))
 }
 
 fn main() {
