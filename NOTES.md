@@ -1,7 +1,11 @@
 # Notes
 
 ## Open questions
-None.
+- Is replace meant to be clearly faster than doing it by hand for every pattern of edits? It's taken
+  to mean edits at scattered places, where it takes half the time, or three quarters with undo. It's
+  only a few percent quicker for short bursts of edits between jumps, or if every edit is of the
+  same kept version. Both ways then wait for the same memory and copy the same leaf, and it would
+  take another layout to change that, which might slow the old calls.
 
 ## Rules that must always hold
 A test names a *place*, which is where a split with that test would cut. The item at the place is
@@ -33,4 +37,5 @@ the one that would start the right half.
 11. A tree that removals have made small lets go of the memory of the large one.
 
 ## Other rules
-- Find and replace are clearly faster than doing them by hand.
+- Find and replace are clearly faster than doing them by hand, apart from the open question above.
+- If there's no item at the place, replace doesn't measure my item.

@@ -1,6 +1,6 @@
 # fingertree
 
-A persistent sequence for Stet that caches a summary of every subtree. You choose the summary: measure text by length to find an offset, or jobs by priority to take out the most urgent. It pushes and pops at both ends, concatenates, and splits where a test on the running summary turns true.
+A persistent sequence for Stet that caches a summary of every subtree. You choose the summary: measure text by length to find an offset, or jobs by priority to take out the most urgent. It pushes and pops at both ends, and concatenates. Where a test on the running summary turns true, it splits, finds, edits or starts a walk.
 
 Add it to a project with `stet add PATH/TO/THIS/FOLDER local/fingertree`. This is a whole program:
 
@@ -26,11 +26,24 @@ fn main() {
   // The right half starts with the word that has offset 6 in it.
   (left, right) = longer.split(by_length, length => length > 6)
   Console.print("{right.first() else "nothing"}is at {left.summary(by_length)}")  // one is at 5
-  for word in words.iter() { Console.print(word) }  // Still the first three words.
+
+  // The same kind of test names a place to read or edit, without taking the tree apart.
+  (found, start) = words.find(by_length, length => length > 6) else panic("it's longer")
+  Console.print("{found}is at {start}")  // two is at 4
+  (_, edited) = words.replace("six ", by_length, length => length > 6) else panic("it's longer")
+  (_, shorter) = edited.remove(by_length, length => length > 0) else panic("it's longer")
+  revised = shorter.insert("or ", by_length, length => length > 4)
+  Console.print(revised.to_list().join(""))  // six or three
+
+  between = revised.summary_between(by_length, length => length > 0, length => length > 7)
+  Console.print("{between}")  // 7, for "six " and "or "
+  for word in revised.iter_from(by_length, length => length > 7) { Console.print(word) }  // three
+  for word in revised.iter_back_from(by_length, length => length > 4) { Console.print(word) }  // six
+  for word in words.iter_back() { Console.print(word) }  // Still the first three words, last first.
 }
 ```
 
-demo/main.stet has an editor's insertion and a scheduler's queue. Build it with `stet build demo/main.stet -o tmp/demo`.
+demo/main.stet has an editor's insertion and a scheduler's queue, which use the calls at a place. Build it with `stet build demo/main.stet -o tmp/demo`.
 
 ## Calls
 
@@ -45,33 +58,49 @@ demo/main.stet has an editor's insertion and a scheduler's queue. Build it with 
 | `concat(other, measure)` | This tree's items followed by the other's | logarithmic |
 | `split(measure, test)` | `(left, right)`, where `right` starts with the item that turns the test true | logarithmic |
 | `iter()`, `to_list()` | The items in order, borrowed or copied | linear |
+| `iter_back()` | The items from last to first, borrowed | linear |
+
+A test also names a **place**, which is where `split` would cut. The item at the place is the one that would start the right half, and there's none if that half would be empty.
+
+| Call | What it returns |
+|-|-|
+| `find(measure, test)` | `(item, before)`: the item at the place, borrowed, and the summary of the items before it. Or none |
+| `replace(item, measure, test)` | `(replaced, tree)`, with your item in its stead. Or none, if there's no item at the place |
+| `remove(measure, test)` | `(removed, rest)`, or none |
+| `insert(item, measure, test)` | A tree with your item at the place, which is the back if the test never turns true |
+| `summary_between(measure, starts, stops)` | The fold of the items from the first place up to the second, without the item there. It's the identity unless the second is after the first. Both tests are asked about summaries from the front of the whole tree |
+| `iter_from(measure, test)` | A walk of what the right half would hold |
+| `iter_back_from(measure, test)` | A walk of what the left half would hold, last item first |
+
+Each of these takes logarithmic time at worst, and a walk adds time for the items that you take from it. `find`, `summary_between` and the walks build no tree and copy no item. A walk forward is a `Walk<M>`, and one backward is a `BackWalk<M>`.
 
 No call changes a tree, and keeping a version takes constant time and memory. Pushes and pops take logarithmic time at worst, and amortized constant time when each version is built on the last. These times count a call of your measure, and a copy of a summary or an item, as one step, so keep summaries small. Versions share their items, so a concatenation or a split copies none.
 
-Items sit in nodes of up to 27, and a tree shares whole nodes with the one it was made from. So it may keep alive some items that were popped or cut off, until the nodes at that end are replaced. A small half doesn't keep the rest of a large tree.
+Items sit in nodes of up to 27, and a tree shares whole nodes with the one it was made from. So it may keep alive some items that were popped, cut off, replaced or removed, until the nodes near them are replaced. A small half doesn't keep the rest of a large tree, and nor does a tree that removals have made small.
 
 If a split's test never turns true, `right` is empty. If it's already true of the identity, `left` is.
 
 ## What you have to get right
 
-Nothing checks these as the program runs. If you break one, summaries and the places of cuts may be wrong, but no item is lost.
+Nothing checks these as the program runs. If you break one, summaries and places may be wrong, but no item is lost, and an edit touches one item at most.
 
 - `combine` is associative, and `identity` leaves a summary as it is on either side. It needn't be commutative. Adding floats isn't quite associative.
 - Every call on a tree, and on trees made from it, gets the same measure. A measure of another type doesn't compile, but if yours has fields, keep them the same.
-- A split's test stays true once it turns true.
+- A test stays true once it turns true.
 
 ## What's proved
 
 These hold for trees of any size, with any measure and any test, even ones that break the rules above:
 
-- Each call and each walk gives exactly the items that it would on a plain list, in order. So concatenating the halves of a split gives back the original sequence.
+- Each call and each walk gives exactly the items that it would on a plain list, in order, at some place if it takes a test. So concatenating the halves of a split gives back the original sequence, and an edit adds, replaces or removes one item at most. `find` and `summary_between` are under the next list.
 - The tree stays balanced: with n items, it has at most log2(n) levels below its top.
 - The package's own code doesn't panic, and its calls and walks end.
 
 These hold if every call gets the same measure:
 
 - Each cached summary is what your measure gives for its items, in order, under some grouping.
-- If the measure obeys the laws above and never panics, that's the left-to-right fold, and a split cuts exactly where a test that stays true first turns true.
+- `find` gives one of the items and a summary of those before it, whatever the test.
+- If the measure obeys the laws above and never panics, each summary is the left-to-right fold, and a split cuts exactly where a test that stays true first turns true. With such tests, each call at a place gives the items and summaries that you'd get by splitting the tree yourself.
 - A sum with a plain `+` can panic, since it can overflow. But in any call that doesn't, its summary is the exact total, and a split goes by the exact totals on either side of the item that it finds.
 
 ### Where the proofs stop
@@ -79,32 +108,32 @@ These hold if every call gets the same measure:
 - They say nothing of a call in which your measure or your test panics or hangs, or that runs out of memory or stack. The depth of recursion is checked at run time.
 - That the package doesn't panic is proved here, so your release doesn't have to prove it again. Your build keeps some checks that those proofs show can't fail, and `stet add` and `stet prove` count them as unproved guards.
 - They're for a measure that uses no ports. One that does is only tested.
-- Where a split cuts is only proved for a test that edits nothing and uses no ports. That it loses no item needs neither.
+- Where a split cuts, which place a call goes to, and a range's summary are only proved for tests that edit nothing and use no ports. That no item is lost needs neither.
 - That your measure obeys the laws is for you to prove. It's done here for two that aren't commutative: the latest item, and a polynomial hash.
 
 ### In your own proofs
 
-demo/claims.stet proves an importer's claims about a sum and about a hash. A tree's claims are in terms of `tree.items()`, `tree.is_measured_by(measure)` and `measure.summarizes(summary, items)`.
+demo/claims.stet proves an importer's claims about a sum, a `find` and a hash. A tree's claims are in terms of `tree.items()`, `tree.is_measured_by(measure)`, `measure.summarizes(summary, items)` and, for a place, `is_cut_at`.
 
 - For a measure that never panics, write `prove measure.is_lawful()`. Each summary is then `measure.fold(items)`, and the lemma `lawful_cut` says where a split cuts.
 - For a sum, cite `measure.gives_the_sum`.
 - To prove that a function of yours doesn't panic or hang, give it `claim never panics except ["deep recursion"]` or `claim terminates`.
 
-Once your program has any claim, even one that isn't about trees, its `stet prove` and its release prove the package's claims again for each of your measures. That takes about a minute of processor time for each.
+Once your program has any claim, even one that isn't about trees, its `stet prove` and its release prove the package's claims again for each of your measures. If you make every call, that takes a few minutes of processor time for each, and some 20 for one that uses a port.
 
 ### What a release refuses
 
-- **A measure that uses a port, in a program that has claims.** Nothing can be proved of a summary that a port might answer differently later. Ask the port before you push, and keep its answer in the item.
-- **Some measures that themselves build or split trees of the same measure, in a program that has claims.** The proofs then go in a circle. Reading a tree inside an item, or asking for its summary, is fine.
+- **A measure that uses a port in `identity` or `combine`, in a program that has claims.** slow/release_refused.sh has a program for each. Keep the port's answer in a field of the measure instead. A port in `of` is fine, as when you ask a font for a word's width.
+- **Some measures that themselves build, cut or search trees of the same measure, in a program that has claims.** The proofs then go in a circle. Reading a tree inside an item, or asking for its summary, is fine.
 - **`must not panic` or `must terminate` over the package's calls.** Its recursion has no fixed depth, and some of its checks and loops are only proved by its claims. Use the two claims above, or `must only panic explicitly`. Under that line, write `tree.first() else panic("why")` and not `else never`.
 
 ## What's only tested
 
-- A program that imports the package builds, proves and releases, and its release gives the same answers as its build. test/release_*.sh try the example above, each call by itself and several kinds of measure, each in a project of its own. They include a measure that uses a port, items that hold trees, and programs with claims of their own.
+- A program that imports the package builds, proves and releases, and its release gives the same answers as its build. test/release_*.sh try the example above, each call by itself and several kinds of measure, each in a project of its own. They include a measure that uses a port, items that hold trees, and programs with claims of their own. slow/release_font.sh has both a port and a claim, and is run by hand.
 - Older versions never change, on branching histories and across threads. The language copies a shared node before it's edited.
-- The time bounds. tests/costs.tests counts the calls of `identity`, `of`, `combine` and the test. It goes up to 2^60 items for concatenation and splitting, and for the pushes and pops that follow them. Work that calls none of those isn't counted.
-- An item is measured once, when it's added. A pop copies only the item that it returns, and a split, a concatenation or a walk copies none. tests/copies.tests goes by the bytes that a call allocates.
-- A queue lets go of what has been popped, and a small half doesn't keep the rest of a large tree.
+- The time bounds. tests/costs.tests counts the calls of `identity`, `of`, `combine` and the test. It goes up to 2^60 items for concatenation, splitting and the calls at a place, and for the pushes and pops that follow a split or a concatenation. Work that calls none of those isn't counted.
+- An item is measured once, when it's added. A pop, a `replace` or a `remove` copies only the item that it returns. A split, a concatenation, an `insert`, a range's summary or a walk copies none, and `find` allocates nothing of its own. tests/copies.tests goes by the bytes that a call allocates.
+- A queue lets go of what has been popped, and a small half doesn't keep the rest of a large tree. After removals, tops.tests finds that a tree keeps at most five times its own items, and 729 more.
 
 ## Speed
 
@@ -118,11 +147,22 @@ bench/main.stet times the calls. With Ints, on one machine:
 
 Such a tree takes about 33 bytes for each item.
 
+It also times `find` and `replace` at random places, beside doing the same by hand. These are from another machine:
+
+| Items | `find` | By hand | `replace` | By hand |
+|-|-|-|-|-|
+| 1,000 | 0.07 µs | 0.17 µs | 0.35 µs | 0.8 µs |
+| 1,000,000 | 0.45 µs | 0.6 µs | 1.0 µs | 2.1 µs |
+| 10,000,000 | 0.7 µs | 0.9 µs | 1.4 µs | 3.0 µs |
+
+`replace` gains less if you keep the old versions, since either way has to copy nodes. On a million lines with undo, it takes about a quarter less time at scattered places or in one. It's only a few percent quicker for bursts of edits with a jump after every few, or if every edit is of the same kept version. `insert` and `remove` are a split and a concatenation, and take as long.
+
 bench/load/main.stet times whole callers. Build it with `stet build`, and name a load as its argument.
 
 | Load | What it does | Time | Peak memory |
 |-|-|-|-|
 | `editor` | 500,000 searches, 500,000 edits with undo and ten saves, on a million lines | 2.1 s | 126 MB |
+| `places` | Much the same by the calls at a place, with 50,000 screens read in place of the saves | 1.6 s | 125 MB |
 | `scheduler` | Takes the most urgent of 100,000 jobs and adds another, 2,000,000 times | 1.1 s | 6.3 MB |
 | `deadlines` | The same, where the most urgent job is seldom a recent one | 5.2 s | 5.9 MB |
 | `window` | The maximum of the last 100,000 numbers, for each of 20,000,000 | 1.1 s | 3.6 MB |

@@ -3,7 +3,8 @@
 . test/importing.sh
 
 sed -n '/^```stet$/,/^```$/p' README.md | grep -v '^```' |
-  ships readme "$(printf '%s\n' 'one is at 5' 'one ' 'two ' 'three')"
+  ships readme "$(printf '%s\n' 'one is at 5' 'two is at 4' 'six or three' 7 three 'six ' \
+    three 'two ' 'one ')"
 
 ships queue '1 2' <<'END'
 import local/fingertree { FingerTree, Measure }
