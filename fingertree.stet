@@ -8,10 +8,11 @@ pub module
 
 import ./cursors { Cursor }
 import ./levels { depth_is_logarithmic }
-import ./measures
+import ./measures { Items }
 import ./pieces { Thirds }
 import ./ranges
 import ./replacements { Swap }
+import ./suffixes { Suffix }
 import ./tops { Top }
 import ./trails { Trail }
 import ./walks { Route }
@@ -379,6 +380,53 @@ pub fn FingerTree.iter_back_from(self, measure: M, test: fn(M.Summary) -> Bool) 
   BackWalk.of(Route.along(Trail.of(Thirds.of_top(@top), :back, edit cursor, measure, test)))
 }
 
+// A find that starts at the back, in logarithmic time. `test` is asked about the summaries of the
+// tree's last items, and has to stay true once it turns true. This returns the item that turns it
+// true and the summary of the items after that one, or none if no item does. A test that's already
+// true of no items gets the last. Any other test gets an unspecified item or none, and the summary
+// is still of the items after it.
+pub fn FingerTree.find_from_back(
+  self,
+  measure: M,
+  test: fn(M.Summary) -> Bool,
+) -> (read M.Item, M.Summary)? {
+  from self
+  spec items = @items()
+
+  claim terminates
+  claim if @is_measured_by(measure) and result is some((item, after)) {
+    any at in 0..items.size {
+      identical(item, items[at]) and measure.summarizes(after, items[at + 1..])
+    }
+  }
+
+  claim if @is_measured_by(measure) {
+    if result is some((item, after)) {
+      any at in 0..items.size {
+        is_turn_from_back(items, at, measure, test)
+          and identical(item, items[at])
+          and measure.summarizes(after, items[at + 1..])
+      }
+    } else {
+      items.is_empty()
+        or (measure.gets_answer([], test, false) and measure.gets_answer(items, test, false))
+    }
+  }
+
+  // A search from either end starts by asking about no items, and then about all of them.
+  start = try Cursor.start(@top, measure, test)
+  var suffix = Suffix<M> { summary: start.before, passed: proof_only(Items { all: [] }) }
+  item: read M.Item = if start.is_at_front {
+    try @last()
+  } else {
+    suffix.find(Thirds.of_top(@top), measure, test)
+  }
+
+  spec at = items.size - suffix.items().size - 1
+  prove identical(items[at], item) and identical(items[at + 1..], suffix.items())
+  (item, suffix.summary)
+}
+
 // The claims are written in terms of these definitions, which are never compiled.
 
 // All the items, in order.
@@ -432,6 +480,21 @@ pub spec fn is_cut_at<M: Measure>(
     and measure.gets_answer([], test, false)
     and measure.gets_answer(items[..at], test, false)
     and (at == items.size or measure.gets_answer(items[..at + 1], test, true))
+}
+
+// Whether the test is false of the items after `at`, and true with that one too. A test that's
+// already true of no items turns at the last.
+pub spec fn is_turn_from_back<M: Measure>(
+  items: [M.Item],
+  at: Int,
+  measure: M,
+  test: fn(M.Summary) -> Bool,
+) -> Bool {
+  if not 0 <= at < items.size { return false }
+  if at == items.size - 1 and measure.gets_answer([], test, true) { return true }
+  measure.gets_answer([], test, false)
+    and measure.gets_answer(items[at + 1..], test, false)
+    and measure.gets_answer(items[at..], test, true)
 }
 
 // Whether `starts` cuts at `start`, and `stops` at `end`. If the range is empty, it's enough that

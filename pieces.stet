@@ -76,6 +76,24 @@ internal inline fn Piece.added_to(self, before: M.Summary, measure: M) -> M.Summ
   }
 }
 
+// The summary of this piece's items, followed by those that `after` summarizes.
+internal inline fn Piece.followed_by(self, after: M.Summary, measure: M) -> M.Summary {
+  proved require @is_balanced()
+  claim every later: Items<M> {
+    if @is_measured_by(measure) and measure.summarizes(after, later.all) {
+      measure.summarizes(result, @items() + later.all)
+    }
+  }
+
+  match self {
+    :nothing => after
+    :item(_, summary) | :entries(_, _, _, some(summary)) => measure.of_both(summary, after)
+    :entries(row, start, end, none) => measure.of_both(row.fold(start, end, measure), after)
+    :chain(end, _) => measure.of_both(end.summary(measure), after)
+    :middle(spine) => measure.of_both(spine.summary, after)
+  }
+}
+
 internal inline fn Thirds.of_top(top: Top<M>) -> Thirds<M> {
   proved require top.is_balanced()
   claim result.is_balanced() and identical(result.items(), top.items())

@@ -25,7 +25,8 @@ Tree.of(List.filled(1000, item), measure).iter_back().count() == 1000
 Tree.of([item], measure).iter_from(measure, summary => summary != measure.identity()).count() == 1
 Tree.of([item], measure).iter_back_from(measure, _ => Env.args().size > 0).count() == 1
 Tree.of([item], measure).summary_between(measure, _ => true, _ => false) == measure.of(item)
-Tree.of(List.filled(1000, item), measure).to_list() == List.filled(1000, item)'
+Tree.of(List.filled(1000, item), measure).to_list() == List.filled(1000, item)
+Tree.of([item], measure).find_from_back(measure, summary => summary != measure.identity())?.0 == item'
 
 # Item | Summary | identity() | of(given) | combine(left, right) | an item
 # All three functions of the last one use a port. The programs get no arguments, so it adds 0.

@@ -1,4 +1,4 @@
-// Small worked examples of the calls at a place.
+// Small worked examples of the calls at a place, and of finding from the back.
 
 import fingertree { FingerTree, Measure }
 
@@ -34,6 +34,27 @@ test "find gives the word at an offset, and the length before it" {
 
   answer = each(true, false)
   expect word_at(Words(), _ => answer) is none
+}
+
+fn word_from_back(words: Words, test: fn(Int) -> Bool) -> (Text, Int)? {
+  (word, after) = try words.find_from_back(by_length, test)
+  (copy word, after)
+}
+
+test "from the back, find gives the word that turns the test true, and the length after it" {
+  words = three_words()
+  expect word_from_back(words, length => length > 5) == ("two ", 5)
+  expect word_from_back(words, length => length >= 5) == ("three", 0)
+  expect word_from_back(words, length => length > 9) == ("one ", 9)
+  expect_words(words, ["one ", "two ", "three"], 13)
+}
+
+test "from the back, a test that's always true gets the last word, and one that never is none" {
+  expect word_from_back(three_words(), _ => true) == ("three", 0)
+  expect word_from_back(three_words(), length => length > 13) is none
+
+  answer = each(true, false)
+  expect word_from_back(Words(), _ => answer) is none
 }
 
 fn expect_words(tree: Words, words: [Text], length: Int) {
@@ -89,6 +110,14 @@ test "removing at the highest priority gives the jobs by urgency, and then by ag
   }
 
   expect names == "bdcae" and queue.is_empty()
+}
+
+test "the newest of the most urgent jobs is found from the back, and the oldest from the front" {
+  queue = FingerTree.of([("a", 3), ("b", 9), ("c", 8), ("d", 9), ("e", 1)], by_priority)
+  (newest, after) = try queue.find_from_back(by_priority, highest => highest >= 9)
+  (oldest, before) = try queue.find(by_priority, highest => highest >= 9)
+  expect newest.0 == "d" and after == 1 and oldest.0 == "b" and before == 3
+  expect queue.find_from_back(by_priority, highest => highest >= 10) is none
 }
 
 data Joining {}
@@ -186,4 +215,47 @@ test "a tree that has been doubled 50 times answers at once" {
   range =
     tree.summary_between(by_totals, totals => totals.count > far, totals => totals.count > 2 * far)
   expect range == Totals { count: far, sum: 2 * far }
+}
+
+test "a tree that has been doubled 50 times answers at once from the back" {
+  var tree = FingerTree.of([1, 2, 3], by_totals)
+  for _ in 0..50 { tree = tree.concat(tree, by_totals) }
+
+  (item, after) = try tree.find_from_back(by_totals, totals => totals.count > far)
+  expect item == 2 and after == Totals { count: far, sum: 2 * far + 1 }
+}
+
+data Line { number: Int, has_error: Bool }
+data Counts { lines: Int, errors: Int }
+data ByErrors {}
+
+const by_errors = ByErrors {}
+
+ByErrors is Measure {
+  Item = Line
+  Summary = Counts
+
+  fn identity(self) -> Counts { Counts { lines: 0, errors: 0 } }
+  fn of(self, line: Line) -> Counts { Counts { lines: 1, errors: Int(line.has_error) } }
+  fn combine(self, left: Counts, right: Counts) -> Counts {
+    Counts { lines: left.lines + right.lines, errors: left.errors + right.errors }
+  }
+}
+
+// The number of the line whose error has this many after it, and the counts after that line.
+fn error_from_back(file: FingerTree<ByErrors>, skipped: Int) -> (Int, Counts)? {
+  (line, after) = try file.find_from_back(by_errors, counts => counts.errors > skipped)
+  (line.number, after)
+}
+
+test "each version of a million lines has its own last error" {
+  lines = List.filled_by(1_000_000, number => Line { number, has_error: number is 17 | 400_000 })
+  file = FingerTree.of(lines, by_errors)
+  expect error_from_back(file, 0) == (400_000, Counts { lines: 599_999, errors: 0 })
+  expect error_from_back(file, 1) == (17, Counts { lines: 999_982, errors: 1 })
+
+  mended = Line { number: 400_000, has_error: false }
+  (_, edited) = try file.replace(mended, by_errors, counts => counts.lines > 400_000)
+  expect error_from_back(edited, 0) == (17, Counts { lines: 999_982, errors: 0 })
+  expect error_from_back(file, 0) == (400_000, Counts { lines: 599_999, errors: 0 })
 }

@@ -63,6 +63,26 @@ test "find gives the item at the place, and the summary of those before it" {
   }
 }
 
+test "from the back, find asks about suffixes, and gives an item and the summary of those after" {
+  Sample { tree, items, places } = any_sample()
+  for count in places {
+    found = tree.find_from_back(spelling, suffix => {
+      expect items.ends_with(suffix)
+      suffix.size > count
+    })
+
+    expect found?.0 == items.get(items.size - 1 - count)
+    if found is some((_, after)) { expect after == items.last_items(count) }
+  }
+}
+
+test "from the back, a test that's true of no items gets the last item and the identity" {
+  Sample { tree, items, .. } = any_sample()
+  found = tree.find_from_back(spelling, suffix => suffix.is_empty())
+  expect found?.0 == items.last()
+  if found is some((_, after)) { expect after.is_empty() }
+}
+
 fn expect_holds(tree: Tree, items: [u8]) {
   expect tree.to_list() == items and tree.summary(spelling) == items
   expect tree.first() == items.first() and tree.last() == items.last()
