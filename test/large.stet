@@ -44,6 +44,9 @@ fn check_places(take tree: FingerTree<ByOrder>, take items: List<u64>, edit rng:
     (found, before) =
       tree.find(by_order, digest => digest.count > at) else panic("it has that many")
     check(found == items[at] and before.count == at, "the item that was found")
+    (last, after) = tree.find_from_back(by_order, digest => digest.count >= size - at)
+      else panic("it has that many")
+    check(last == items[at] and after.count == size - at - 1, "the item found from the back")
 
     added = u64(rng.below(1 << 40))
     if rng.below(4) == 0 {
@@ -66,6 +69,13 @@ fn check_places(take tree: FingerTree<ByOrder>, take items: List<u64>, edit rng:
     ahead = tree.iter_from(by_order, digest => digest.count > start).map(item => copy item)
     behind = tree.iter_back_from(by_order, digest => digest.count > start).map(item => copy item)
     check(behind.reversed() + ahead == items and behind.size == start, "the walks from a place")
+  }
+
+  for _ in 0..20 {
+    count = 1 + rng.below(size - 1)
+    (_, after) =
+      tree.find_from_back(by_order, digest => digest.count > count) else panic("it has that many")
+    check(after == digest_of(items.last_items(count)), "the summary of the last items")
   }
 
   check(tree.iter_back().map(item => copy item) == items.reversed(), "the walk backward")

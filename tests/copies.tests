@@ -99,6 +99,18 @@ test "find allocates nothing" {
   }
 }
 
+test "a find from the back allocates nothing" {
+  tree = any_tree()
+  size = tree.summary(by_count)
+  for after in [-1, 0, size / 3, size - 1] {
+    var bytes = 0
+    expect sim.bytes_allocated(
+      () => bytes = tree.find_from_back(by_count, count => count > after)?.0.size else 0
+    ) == 0
+    expect bytes == item_bytes
+  }
+}
+
 test "a walk from a place, or a range's summary, copies no item" {
   tree = any_tree()
   size = tree.summary(by_count)

@@ -296,6 +296,7 @@ fn expect_costs(new_items: Int, limit: Int, work: fn()) {
 fn expect_cheap_at(tree: Tree, at: Int) {
   steps = levels(tree)
   expect_costs(0, 8 * steps, () => _ = tree.find(metered, size => is_past(size, at)))
+  expect_costs(0, 8 * steps, () => _ = tree.find_from_back(metered, size => is_past(size, at)))
   expect_costs(0, 8 * steps, () => _ = tree.iter_from(metered, size => is_past(size, at)).next())
   expect_costs(
     0,

@@ -141,3 +141,19 @@ test "with a bad test, a search of a large tree still goes to just one place" {
     expect tree.iter_back_from(spelling, _ => third.toss()).count() == before.size
   }
 }
+
+test "with a bad test, a find from the back still has the summary of the items after its own" {
+  var rng = random.new(1)
+  items = counting(size_with_levels(3) + 500)
+  var tree = FingerTree.of(items, spelling)
+  for _ in 0..100 {
+    at = 1 + rng.below(items.size - 1)
+    (left, right) = tree.split(spelling, prefix => prefix.size > at)
+    tree = left.concat(right, spelling)
+    for made in [left, right, tree] {
+      var coin = any_coin(edit rng)
+      (item, after) = try made.find_from_back(spelling, _ => coin.toss())
+      expect made.summary(spelling).ends_with([item] + after)
+    }
+  }
+}

@@ -39,6 +39,18 @@ fn plain_search(items: [u16], test: fn(Digest) -> Bool) -> (Int, Digest) {
   (items.size, before)
 }
 
+// Tries the last item, then the last two, and so on.
+fn plain_search_from_back(items: [u16], test: fn(Digest) -> Bool) -> (u16, Digest)? {
+  var after = by_digest.identity()
+  for item in reverse items {
+    longer = by_digest.combine(by_digest.of(item), after)
+    if test(longer) { return (item, after) }
+    after = longer
+  }
+
+  none
+}
+
 // A tree and a list that have had the same things done to them.
 data Pair { tree: FingerTree<ByDigest>, items: List<u16> }
 
@@ -111,6 +123,11 @@ fn Pair.expect_same_at(self, test: fn(Digest) -> Bool) {
   }
 }
 
+fn Pair.expect_same_from_back(self, test: fn(Digest) -> Bool) {
+  (found, expected) = (@tree.find_from_back(by_digest, test), plain_search_from_back(@items, test))
+  expect found?.0 == expected?.0 and found?.1 == expected?.1
+}
+
 type Edit = replace | remove | insert
 
 fn Pair.edit_at(edit self, change: Edit, item: u16, test: fn(Digest) -> Bool) {
@@ -149,6 +166,8 @@ fn Pair.take_any_step(edit self, edit rng: random.Rng) {
   at_front = rng.below(2) == 0
   at = any_place(@items.size, edit rng)
   @expect_same_at(digest => digest.count > at)
+  @expect_same_from_back(digest => digest.count > at)
+  @expect_same_from_back(digest => digest.highest >= @tree.summary(by_digest).highest)
   match rng.below(7) {
     0 => for _ in 0..any_amount(700, edit rng) { @push(at_front, u16(rng.below(65_536))) }
     1 => for _ in 0..any_amount(700, edit rng) { @pop(at_front) }
