@@ -63,6 +63,13 @@ fn time_operations(size: Size) {
     (right.first() else panic("it has that many")) + left.summary(by_count)
   })
 
+  time("find from the back", () => {
+    at = rng.below(size)
+    (item, after) =
+      tree.find_from_back(by_count, count => count > at) else panic("it has that many")
+    item - after
+  })
+
   time("replace", () => {
     at = rng.below(size)
     (item, edited) = replace(edit tree, FingerTree()).replace(0, by_count, count => count > at)

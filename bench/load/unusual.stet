@@ -67,6 +67,18 @@ pub fn run() {
     checksum
   })
 
+  time("finds from the back", () => {
+    jobs = FingerTree.of(List.filled_by(100_000, n => "job {n}"), by_bytes)
+    var rng = random.new(1), checksum = 0
+    for _ in 0..1_000_000 {
+      at = rng.below(jobs.summary(by_bytes))
+      (job, after) = jobs.find_from_back(by_bytes, size => size > at) else panic("it's that long")
+      checksum += job.size + after
+    }
+
+    checksum
+  })
+
   pages = List.filled(2000, "A line of a long page.\n".repeat(1000))
   time("large items", () => rotate(FingerTree.of(pages, by_bytes), by_bytes, size => size))
   time("a slow measure", () => rotate(FingerTree.of(pages, by_breaks), by_breaks, size => size))
