@@ -394,6 +394,65 @@ pub fn find_by_answers<M: Measure>(
   (copy item, before)
 }
 
+// A find from the back never stops early or goes too far. If the test stays true, it's true of the
+// items from the one that's found to the back, and of no fewer, or else there's no such item.
+pub fn found_from_back<M: Measure>(
+  tree: FingerTree<M>,
+  measure: M,
+  test: fn(M.Summary) -> Bool,
+) -> (M.Item, M.Summary)? {
+  spec items = tree.items()
+
+  claim if measure.is_lawful()
+      and tree.is_measured_by(measure)
+      and stays_true_from_back(items, measure, test) {
+    if result is some((item, after)) {
+      any at in 0..items.size {
+        identical(item, items[at])
+          and identical(after, measure.fold(items[at + 1..]))
+          and every i in 0..items.size { test(measure.fold(items[i..])) == (i <= at) }
+      }
+    } else {
+      every i in 0..items.size { not test(measure.fold(items[i..])) }
+    }
+  }
+
+  (item, after) = try tree.find_from_back(measure, test)
+  (copy item, after)
+}
+
+spec fn stays_true_from_back<M: Measure>(
+  items: [M.Item],
+  measure: M,
+  test: fn(M.Summary) -> Bool,
+) -> Bool {
+  every later in 0..=items.size {
+    every earlier in 0..later {
+      if test(measure.fold(items[later..])) { test(measure.fold(items[earlier..])) }
+    }
+  }
+}
+
+// It doesn't panic, and its summary is of the items after the one that it gives, even if its test
+// answers as it pleases.
+pub fn find_from_back_by_answers<M: Measure>(
+  tree: FingerTree<M>,
+  measure: M,
+  take answers: List<Bool>,
+) -> (M.Item, M.Summary)? {
+  spec items = tree.items()
+
+  claim never panics
+  claim if tree.is_measured_by(measure) and result is some((item, after)) {
+    any at in 0..items.size {
+      identical(item, items[at]) and measure.summarizes(after, items[at + 1..])
+    }
+  }
+
+  (item, after) = try tree.find_from_back(measure, _ => answers.pop() else false)
+  (copy item, after)
+}
+
 // A measure that isn't commutative: the last item, if there is one.
 pub data Latest {}
 

@@ -48,6 +48,19 @@ test "a find by any answers has the summary before its item" (
   }
 }
 
+test "a find from the back gives the last of the wanted items" (items: List<u8>, wanted: u8) {
+  found = found_from_back(FingerTree.of(items, spelling), spelling, suffix => suffix.has(wanted))
+  expect found == items.find_last(wanted).map(at => (wanted, copy items[at + 1..]))
+}
+
+test "a find from the back by any answers has the summary after its item" (
+  items: List<u8>,
+  answers: List<Bool>,
+) {
+  found = find_from_back_by_answers(FingerTree.of(items, spelling), spelling, answers)
+  if found is some((item, after)) { expect items.ends_with([item] + after) }
+}
+
 test "an edit by any answers touches one item at most" (
   items: List<u8>,
   change: Edit<Spelling>,

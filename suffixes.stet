@@ -79,7 +79,7 @@ inline fn Suffix.choose_entry(
     @has_turn(row.items(result, result + 1), measure, test)
   }
 
-  var at = end - 1
+  var at = Int(end) - 1
   while at > start {
     invariant start <= at < end and identical(@items(), row.items(at + 1, end) + before.items())
     invariant if is_measured { @is_measured_by(measure) }
@@ -89,7 +89,7 @@ inline fn Suffix.choose_entry(
 
     proof row.parts_around(start, at, end)
     proof if is_measured { row.parts_are_measured(start, at, end, measure) }
-    entry = Piece<M>.entries(row, at, at + 1, row.summaries[at])
+    entry = Piece<M>.entries(row, Place(at), Place(at + 1), row.summaries[at])
     if not @pass(entry, measure, test) { break }
     at -= 1
   }
