@@ -65,6 +65,24 @@ pub fn word_around(words: [Text], offset: Size) -> (Int, Text)? {
   (start, copy word)
 }
 
+// The same for an offset from the end, with the length after the word.
+pub fn word_from_end(words: [Text], offset: Size) -> (Int, Text)? {
+  claim if result is some((after, word)) { after <= offset < after + word.size }
+  claim if result is none { length_of(words) <= offset }
+
+  prove every at in 0..=words.size {
+    every length: Int {
+      if by_length.summarizes(length, words[at..]) { length == length_of(words[at..]) }
+    }
+  } by {
+    lengths_add_up(words[at..])
+  }
+
+  tree = FingerTree.of(words, by_length)
+  (word, after) = try tree.find_from_back(by_length, length => length > offset)
+  (after, copy word)
+}
+
 // A polynomial hash, whose summary is the hash and the base to the power of the size.
 pub data Hashing { base: u64 }
 

@@ -9,4 +9,7 @@ test words_before {
 expect word_around(["one ", "", "two"], 4) == (4, "two")
 expect word_around(["one ", "", "two"], 7) is none
 
+expect word_from_end(["one ", "", "two"], 3) == (3, "one ")
+expect word_from_end(["one ", "", "two"], 7) is none
+
 expect hash_after_rejoining([1, 2, 3], Hashing { base: 10 }, [true, false]) == 123

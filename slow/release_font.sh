@@ -3,7 +3,7 @@
 # The prover can't use the package's claims about summaries for it, so this takes a few minutes.
 . test/importing.sh
 
-ships font "$(printf '%s\n' 'two at 24' 'one two three: 88 px' 'two two one six ten three' '24 2 1 3' 'a b b a 2 false')" <<'END'
+ships font "$(printf '%s\n' 'two at 24' 'one two three: 88 px' 'two two one six ten three' '24 2 1 3' 'two before 40' 'a b b a 2 false')" <<'END'
 import local/fingertree { FingerTree, Measure }
 
 port Font {
@@ -52,6 +52,9 @@ fn use_places(words: Words) {
   ahead = words.iter_from(by_width, width => width > 30).count()
   behind = words.iter_back_from(by_width, width => width > 30).count()
   Console.print("{between} {ahead} {behind} {words.iter_back().count()}")
+
+  (last, after) = words.find_from_back(by_width, width => width > 50) else panic("it's wider")
+  Console.print("{last} before {after}")
 }
 
 fn use_ends() {

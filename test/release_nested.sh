@@ -6,7 +6,7 @@
 # the claims about `summary` lead back to `of`.
 . test/importing.sh
 
-ships outline "$(printf '%s\n' '3 lines, 6 lines, 3 lines' '2 2 false true' '3 7 lines 3 1 1 2')" <<'END'
+ships outline "$(printf '%s\n' '3 lines, 6 lines, 3 lines' '2 2 false true' '3 7 lines 3 1 1 2' 3)" <<'END'
 import local/fingertree { FingerTree, Measure }
 
 type Outline = FingerTree<ByLines>
@@ -51,5 +51,8 @@ fn main() {
   ahead = book.iter_from(by_lines, lines => lines > 3).count()
   behind = book.iter_back_from(by_lines, lines => lines > 3).count()
   Console.print("{before} {label(revised)} {between} {ahead} {behind} {book.iter_back().count()}")
+
+  (_, after) = book.find_from_back(by_lines, lines => lines > 3) else panic("it has two chapters")
+  Console.print("{after}")
 }
 END
