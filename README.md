@@ -1,6 +1,6 @@
 # fingertree
 
-A persistent sequence for Stet that caches a summary of every subtree. You choose the summary: measure text by length to find an offset, or jobs by priority to take out the most urgent. It pushes and pops at both ends, and concatenates. Where a test on the running summary turns true, it splits, finds, edits or starts a walk.
+A persistent sequence for Stet that caches a summary of every subtree. You choose the summary: measure text by length to find an offset, or jobs by priority to take out the most urgent. It pushes and pops at both ends, and concatenates. Where a test on the running summary turns true, it splits, finds, edits or starts a walk. It can also find from the back.
 
 Add it to a project with `stet add PATH/TO/THIS/FOLDER local/fingertree`. This is a whole program:
 
@@ -40,6 +40,10 @@ fn main() {
   for word in revised.iter_from(by_length, length => length > 7) { Console.print(word) }  // three
   for word in revised.iter_back_from(by_length, length => length > 4) { Console.print(word) }  // six
   for word in words.iter_back() { Console.print(word) }  // Still the first three words, last first.
+
+  // From the back, the test is asked about the last word, the last two, and so on.
+  (word, after) = words.find_from_back(by_length, length => length > 5) else panic("it's longer")
+  Console.print("{word}has {after} after it")  // two has 5 after it
 }
 ```
 
@@ -57,6 +61,7 @@ demo/main.stet has an editor's insertion and a scheduler's queue, which use the 
 | `pop_front(measure)`, `pop_back` | `(item, rest)`, or none if the tree is empty | see below |
 | `concat(other, measure)` | This tree's items followed by the other's | logarithmic |
 | `split(measure, test)` | `(left, right)`, where `right` starts with the item that turns the test true | logarithmic |
+| `find_from_back(measure, test)` | `(item, after)`, or none. See below | logarithmic |
 | `iter()`, `to_list()` | The items in order, borrowed or copied | linear |
 | `iter_back()` | The items from last to first, borrowed | linear |
 
@@ -74,6 +79,8 @@ A test also names a **place**, which is where `split` would cut. The item at the
 
 Each of these takes logarithmic time at worst, and a walk adds time for the items that you take from it. `find`, `summary_between` and the walks build no tree and copy no item. A walk forward is a `Walk<M>`, and one backward is a `BackWalk<M>`.
 
+`find_from_back` finds the last place where something happens, such as the newest of the most urgent jobs. Its test is asked about summaries of the tree's last items, each folded from left to right as usual. It gives the item that turns the test true, borrowed, and the summary of the items after that one. If the test is already true of the identity, that's the last item and the identity. It gives none if the test never turns true, or if the tree is empty. Like `find`, it builds no tree, and copies and measures no item. No other call counts from the back.
+
 No call changes a tree, and keeping a version takes constant time and memory. Pushes and pops take logarithmic time at worst, and amortized constant time when each version is built on the last. These times count a call of your measure, and a copy of a summary or an item, as one step, so keep summaries small. Versions share their items, so a concatenation or a split copies none.
 
 Items sit in nodes of up to 27, and a tree shares whole nodes with the one it was made from. So it may keep alive some items that were popped, cut off, replaced or removed, until the nodes near them are replaced. A small half doesn't keep the rest of a large tree, and nor does a tree that removals have made small.
@@ -86,21 +93,21 @@ Nothing checks these as the program runs. If you break one, summaries and places
 
 - `combine` is associative, and `identity` leaves a summary as it is on either side. It needn't be commutative. Adding floats isn't quite associative.
 - Every call on a tree, and on trees made from it, gets the same measure. A measure of another type doesn't compile, but if yours has fields, keep them the same.
-- A test stays true once it turns true.
+- A test stays true once it turns true. For `find_from_back`, that's as items are added on the left.
 
 ## What's proved
 
 These hold for trees of any size, with any measure and any test, even ones that break the rules above:
 
-- Each call and each walk gives exactly the items that it would on a plain list, in order, at some place if it takes a test. So concatenating the halves of a split gives back the original sequence, and an edit adds, replaces or removes one item at most. `find` and `summary_between` are under the next list.
+- Each call and each walk gives exactly the items that it would on a plain list, in order, at some place if it takes a test. So concatenating the halves of a split gives back the original sequence, and an edit adds, replaces or removes one item at most. `find`, `find_from_back` and `summary_between` are under the next list.
 - The tree stays balanced: with n items, it has at most log2(n) levels below its top.
 - The package's own code doesn't panic, and its calls and walks end.
 
 These hold if every call gets the same measure:
 
 - Each cached summary is what your measure gives for its items, in order, under some grouping.
-- `find` gives one of the items and a summary of those before it, whatever the test.
-- If the measure obeys the laws above and never panics, each summary is the left-to-right fold, and a split cuts exactly where a test that stays true first turns true. With such tests, each call at a place gives the items and summaries that you'd get by splitting the tree yourself.
+- `find` gives one of the items and a summary of those before it, whatever the test. `find_from_back` gives one and a summary of those after it. Either may give none instead.
+- If the measure obeys the laws above and never panics, each summary is the left-to-right fold, and a split cuts exactly where a test that stays true first turns true. With such tests, each call at a place gives the items and summaries that you'd get by splitting the tree yourself, and `find_from_back` gives what you'd get by trying the last item, then the last two, and so on.
 - A sum with a plain `+` can panic, since it can overflow. But in any call that doesn't, its summary is the exact total, and a split goes by the exact totals on either side of the item that it finds.
 
 ### Where the proofs stop
@@ -108,12 +115,12 @@ These hold if every call gets the same measure:
 - They say nothing of a call in which your measure or your test panics or hangs, or that runs out of memory or stack. The depth of recursion is checked at run time.
 - That the package doesn't panic is proved here, so your release doesn't have to prove it again. Your build keeps some checks that those proofs show can't fail, and `stet add` and `stet prove` count them as unproved guards.
 - They're for a measure that uses no ports. One that does is only tested.
-- Where a split cuts, which place a call goes to, and a range's summary are only proved for tests that edit nothing and use no ports. That no item is lost needs neither.
+- Where a split cuts, which place a call goes to, which item is found from the back, and a range's summary are only proved for tests that edit nothing and use no ports. That no item is lost needs neither.
 - That your measure obeys the laws is for you to prove. It's done here for two that aren't commutative: the latest item, and a polynomial hash.
 
 ### In your own proofs
 
-demo/claims.stet proves an importer's claims about a sum, a `find` and a hash. A tree's claims are in terms of `tree.items()`, `tree.is_measured_by(measure)`, `measure.summarizes(summary, items)` and, for a place, `is_cut_at`.
+demo/claims.stet proves an importer's claims about a sum, a find from each end and a hash. A tree's claims are in terms of `tree.items()`, `tree.is_measured_by(measure)`, `measure.summarizes(summary, items)` and, for a place, `is_cut_at` or `is_turn_from_back`.
 
 - For a measure that never panics, write `prove measure.is_lawful()`. Each summary is then `measure.fold(items)`, and the lemma `lawful_cut` says where a split cuts.
 - For a sum, cite `measure.gives_the_sum`.
@@ -131,8 +138,8 @@ Once your program has any claim, even one that isn't about trees, its `stet prov
 
 - A program that imports the package builds, proves and releases, and its release gives the same answers as its build. test/release_*.sh try the example above, each call by itself and several kinds of measure, each in a project of its own. They include a measure that uses a port, items that hold trees, and programs with claims of their own. slow/release_font.sh has both a port and a claim, and is run by hand.
 - Older versions never change, on branching histories and across threads. The language copies a shared node before it's edited.
-- The time bounds. tests/costs.tests counts the calls of `identity`, `of`, `combine` and the test. It goes up to 2^60 items for concatenation, splitting and the calls at a place, and for the pushes and pops that follow a split or a concatenation. Work that calls none of those isn't counted.
-- An item is measured once, when it's added. A pop, a `replace` or a `remove` copies only the item that it returns. A split, a concatenation, an `insert`, a range's summary or a walk copies none, and `find` allocates nothing of its own. tests/copies.tests goes by the bytes that a call allocates.
+- The time bounds. tests/costs.tests counts the calls of `identity`, `of`, `combine` and the test. It goes up to 2^60 items for concatenation, splitting, the calls at a place and `find_from_back`, and for the pushes and pops that follow a split or a concatenation. Work that calls none of those isn't counted.
+- An item is measured once, when it's added. A pop, a `replace` or a `remove` copies only the item that it returns. A split, a concatenation, an `insert`, a range's summary or a walk copies none, and `find` and `find_from_back` allocate nothing of their own. tests/copies.tests goes by the bytes that a call allocates.
 - A queue lets go of what has been popped, and a small half doesn't keep the rest of a large tree. After removals, tops.tests finds that a tree keeps at most five times its own items, and 729 more.
 
 ## Speed
@@ -154,6 +161,8 @@ It also times `find` and `replace` at random places, beside doing the same by ha
 | 1,000 | 0.07 µs | 0.17 µs | 0.35 µs | 0.8 µs |
 | 1,000,000 | 0.45 µs | 0.6 µs | 1.0 µs | 2.1 µs |
 | 10,000,000 | 0.7 µs | 0.9 µs | 1.4 µs | 3.0 µs |
+
+`find_from_back` takes about as long as `find`.
 
 `replace` gains less if you keep the old versions, since either way has to copy nodes. On a million lines with undo, it takes about a quarter less time at scattered places or in one. It's only a few percent quicker for bursts of edits with a jump after every few, or if every edit is of the same kept version. `insert` and `remove` are a split and a concatenation, and take as long.
 

@@ -4,7 +4,7 @@
 
 sed -n '/^```stet$/,/^```$/p' README.md | grep -v '^```' |
   ships readme "$(printf '%s\n' 'one is at 5' 'two is at 4' 'six or three' 7 three 'six ' \
-    three 'two ' 'one ')"
+    three 'two ' 'one ' 'two has 5 after it')"
 
 ships queue '1 2' <<'END'
 import local/fingertree { FingerTree, Measure }
