@@ -422,8 +422,6 @@ pub fn FingerTree.find_from_back(
     suffix.find(Thirds.of_top(@top), measure, test)
   }
 
-  spec at = items.size - suffix.items().size - 1
-  prove identical(items[at], item) and identical(items[at + 1..], suffix.items())
   (item, suffix.summary)
 }
 

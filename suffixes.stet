@@ -81,6 +81,7 @@ inline fn Suffix.choose_entry(
 
   var at = Int(end) - 1
   while at > start {
+    // The entries after `at` have been passed.
     invariant start <= at < end and identical(@items(), row.items(at + 1, end) + before.items())
     invariant if is_measured { @is_measured_by(measure) }
     invariant if is_measured and before.has_turn(items, measure, test) {
@@ -125,7 +126,6 @@ inline fn Suffix.open(
     :nothing | :item(_, _) => panic("the piece has no parts")
     :entries(row, start, end, _) => {
       at = @choose_entry(row, start, end, measure, test)
-      proof row.parts_around(start, at, end)
       return (Thirds.around(row, start, at, end), :second)
     }
     :chain(end, side) => Thirds.of_end(end, side)
