@@ -99,30 +99,38 @@ Nothing checks these as the program runs. If you break one, summaries and places
 
 These hold for trees of any size, with any measure and any test, even ones that break the rules above:
 
-- Each call and each walk gives exactly the items that it would on a plain list, in order, at some place if it takes a test. So concatenating the halves of a split gives back the original sequence, and an edit adds, replaces or removes one item at most. `find`, `find_from_back` and `summary_between` are under the next list.
+- Pushes, pops, concatenation, the ends and the walks of a whole tree give exactly the items that they would on a plain list, in order.
+- So do a split, an edit and a walk from a place, though a bad test or measure may choose the wrong place. Concatenating the halves of a split gives back the original sequence, and an edit adds, replaces or removes one item at most.
 - The tree stays balanced: with n items, it has at most log2(n) levels below its top.
 - The package's own code doesn't panic, and its calls and walks end.
 
 These hold if every call gets the same measure:
 
-- Each cached summary is what your measure gives for its items, in order, under some grouping.
-- `find` gives one of the items and a summary of those before it, whatever the test. `find_from_back` gives one and a summary of those after it. Either may give none instead.
-- If the measure obeys the laws above and never panics, each summary is the left-to-right fold, and a split cuts exactly where a test that stays true first turns true. With such tests, each call at a place gives the items and summaries that you'd get by splitting the tree yourself, and `find_from_back` gives what you'd get by trying the last item, then the last two, and so on.
-- A sum with a plain `+` can panic, since it can overflow. But in any call that doesn't, its summary is the exact total, and a split goes by the exact totals on either side of the item that it finds.
+- A tree's summary, or a range's, combines each of its items once, in order, though they may be grouped in any way.
+- Whatever the test, if `find` gives an item, it's one of the tree's, and the summary is of those before it. For `find_from_back`, it's of those after it.
+- For a sum with a plain `+`, a call that doesn't overflow gives the exact total. Splits go by exact totals too: the test is false of the total before the item at the cut, and true with that item added.
+
+These also need a *lawful* measure, and tests that stay true. A measure is lawful if it obeys the laws above and never panics, for every value of its types, even one that your program never makes.
+
+- Each summary is the left-to-right fold.
+- A split cuts exactly where the test first turns true.
+- Each call at a place gives the items and summaries that you'd get by splitting the tree yourself.
+- `find_from_back` gives what you'd get by trying the last item, then the last two, and so on.
 
 ### Where the proofs stop
 
-- They say nothing of a call in which your measure or your test panics or hangs, or that runs out of memory or stack. The depth of recursion is checked at run time.
-- That the package doesn't panic is proved here, so your release doesn't have to prove it again. Your build keeps some checks that those proofs show can't fail, and `stet add` and `stet prove` count them as unproved guards.
-- They're for a measure that uses no ports. One that does is only tested.
-- Where a split cuts, which place a call goes to, which item is found from the back, and a range's summary are only proved for tests that edit nothing and use no ports. That no item is lost needs neither.
-- That your measure obeys the laws is for you to prove. It's done here for two that aren't commutative: the latest item, and a polynomial hash.
+- Many everyday measures aren't lawful, so the third list doesn't cover them. A count or a length with a plain `+` isn't, since it could overflow. Nor is a maximum with identity 0 whose summary is an Int, since an Int can be negative. With a `u8` summary, it's lawful.
+- That your measure is lawful is for you to prove. It's done here for two that aren't commutative: the latest item, and a polynomial hash.
+- The proofs say nothing of a call in which your measure or your test panics or hangs, or that runs out of memory or stack. The depth of recursion is checked at run time.
+- `stet add` and `stet prove` report some unproved guards in the package. It's proved here that those can't fail, and your release doesn't prove that again.
+- A measure that uses a port is only tested.
+- If your test edits a variable or uses a port, it's still proved that no item is lost. Which place or item the call goes to, and a range's summary, aren't.
 
 ### In your own proofs
 
 demo/claims.stet proves an importer's claims about a sum, a find from each end and a hash. A tree's claims are in terms of `tree.items()`, `tree.is_measured_by(measure)`, `measure.summarizes(summary, items)` and, for a place, `is_cut_at` or `is_turn_from_back`.
 
-- For a measure that never panics, write `prove measure.is_lawful()`. Each summary is then `measure.fold(items)`, and the lemma `lawful_cut` says where a split cuts.
+- For a lawful measure, write `prove measure.is_lawful()`. Each summary is then `measure.fold(items)`, and the lemma `lawful_cut` says where a split cuts.
 - For a sum, cite `measure.gives_the_sum`.
 - To prove that a function of yours doesn't panic or hang, give it `claim never panics except ["deep recursion"]` or `claim terminates`.
 
@@ -132,6 +140,7 @@ Once your program has any claim, even one that isn't about trees, its `stet prov
 
 - **A measure that uses a port in `identity` or `combine`, in a program that has claims.** slow/release_refused.sh has a program for each. Keep the port's answer in a field of the measure instead. A port in `of` is fine, as when you ask a font for a word's width.
 - **Some measures that themselves build, cut or search trees of the same measure, in a program that has claims.** The proofs then go in a circle. Reading a tree inside an item, or asking for its summary, is fine.
+- **A `replace` whose test asks a tree for its summary, in a program that has claims.** This is a bug, which REVIEWS.md describes. If you can, ask for the summary before the call.
 - **`must not panic` or `must terminate` over the package's calls.** Its recursion has no fixed depth, and some of its checks and loops are only proved by its claims. Use the two claims above, or `must only panic explicitly`. Under that line, write `tree.first() else panic("why")` and not `else never`.
 
 ## What's only tested
