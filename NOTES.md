@@ -33,6 +33,8 @@ the one that would start the right half.
 11. A tree that removals have made small lets go of the memory of the large one.
 12. With a test that stays true, finding from the back gives the item that I'd reach by trying the
     last item, then the last two, and so on.
+13. On one version, a test that stays true names one place for splitting, finding, replacing,
+    removing, inserting and both walks, even if my sums round.
 
 ## Other rules
 - Find is clearly faster than doing it by hand. So is replace at scattered places, and elsewhere
