@@ -79,6 +79,12 @@ A test also names a **place**, which is where `split` would cut. The item at the
 
 Each of these takes logarithmic time at worst, and a walk adds time for the items that you take from it. `find`, `summary_between` and the walks build no tree and copy no item. A walk forward is a `Walk<M>`, and one backward is a `BackWalk<M>`.
 
+On one version, a test that stays true names one place, even if your sums round. `split`, `find`, `replace`, `remove`, `insert`, `iter_from` and `iter_back_from` all go there. With floats, a test that falls on the edge between two items may name either, and the rule has limits:
+
+- Another version may round differently, even if it holds the same items. So find and edit on the same one.
+- The summaries that calls return may round differently, from each other and from what your test was asked about.
+- So may the ends of `summary_between`'s range, and `find_from_back`.
+
 `find_from_back` finds the last place where something happens, such as the newest of the most urgent jobs. Its test is asked about summaries of the tree's last items, each folded from left to right as usual. It gives the item that turns the test true, borrowed, and the summary of the items after that one. If the test is already true of the identity, that's the last item and the identity. It gives none if the test never turns true, or if the tree is empty. Like `find`, it builds no tree, and copies and measures no item. No other call counts from the back.
 
 No call changes a tree, and keeping a version takes constant time and memory. Pushes and pops take logarithmic time at worst, and amortized constant time when each version is built on the last. These times count a call of your measure, and a copy of a summary or an item, as one step, so keep summaries small. Versions share their items, so a concatenation or a split copies none.
@@ -91,7 +97,7 @@ If a split's test never turns true, `right` is empty. If it's already true of th
 
 Nothing checks these as the program runs. If you break one, summaries and places may be wrong, but no item is lost, and an edit touches one item at most.
 
-- `combine` is associative, and `identity` leaves a summary as it is on either side. It needn't be commutative. Adding floats isn't quite associative.
+- `combine` is associative, and `identity` leaves a summary as it is on either side. It needn't be commutative. Adding floats isn't quite associative, so see above for what rounding can change.
 - Every call on a tree, and on trees made from it, gets the same measure. A measure of another type doesn't compile, but if yours has fields, keep them the same.
 - A test stays true once it turns true. For `find_from_back`, that's as items are added on the left.
 
@@ -146,6 +152,7 @@ Once your program has any claim, even one that isn't about trees, its `stet prov
 ## What's only tested
 
 - A program that imports the package builds, proves and releases, and its release gives the same answers as its build. test/release_*.sh try the example above, each call by itself and several kinds of measure, each in a project of its own. They include a measure that uses a port, items that hold trees, and programs with claims of their own. slow/release_font.sh has both a port and a claim, and is run by hand.
+- The calls on one version go to one place, even if sums round. They share one search, and tests/rounding.tests tries them with floats, and with a measure that shows any change of grouping.
 - Older versions never change, on branching histories and across threads. The language copies a shared node before it's edited.
 - The time bounds. tests/costs.tests counts the calls of `identity`, `of`, `combine` and the test. It goes up to 2^60 items for concatenation, splitting, the calls at a place and `find_from_back`, and for the pushes and pops that follow a split or a concatenation. Work that calls none of those isn't counted.
 - An item is measured once, when it's added. A pop, a `replace` or a `remove` copies only the item that it returns. A split, a concatenation, an `insert`, a range's summary or a walk copies none, and `find` and `find_from_back` allocate nothing of their own. tests/copies.tests goes by the bytes that a call allocates.

@@ -1,14 +1,16 @@
 // Goes down a tree to the item at a place, and only reads it.
 //
-// As in a cut, the last piece of any part is taken without a test. So a search reaches exactly one
+// Every call that takes a test from the front finds its place with a cursor, on the version that it
+// was given. A sum of floats depends on how it's grouped, so a second way to search could reach
+// another item. The last piece of any part is taken without a test, so a search reaches exactly one
 // item, whatever the test answers.
 
-import ./cuts { Cut, cut_spine }
+import ./ends { End }
 import ./fingertree { is_cut_at }
-import ./levels { Spine, is_balanced, is_measured_by, items_of }
 import ./measures { Measure }
 import ./pieces { Piece, Third, Thirds }
-import ./rows { Place, Row, min_width }
+import ./rows { Place, Row }
+import ./runs { Side }
 import ./tops { Top }
 
 // How far a search has got. It's looking at the items between `passed()` and `later()`.
@@ -167,38 +169,39 @@ internal inline fn Cursor.choose_entry(
   at
 }
 
-// Moves to the leaf that has the place, and cuts the top middle on either side of it.
-internal inline fn Cursor.cut(
+// Moves to the item at the place, and returns how many of the end's items are further in than it.
+internal fn Cursor.choose_item(
   edit self,
-  spine: Frozen<Spine<M>>,
+  end: End<M>,
+  side: Side,
   measure: M,
   test: fn(M.Summary) -> Bool,
-) -> Cut<M> {
-  from spine
+) -> i8 {
   spec before = old self
-  spec items = items_of(spine)
-  spec is_measured = before.is_measured_by(measure) and is_measured_by(spine, measure)
+  spec items = end.items(side)
+  spec at = if side is :front { end.size() - 1 - result } else { Int(result) }
+  spec is_measured = before.is_measured_by(measure) and end.is_measured_by(side, measure)
 
-  proved require is_balanced(spine, 1) and not @is_at_front
-  claim result.is_balanced(1)
-    and result.child.extent() >= min_width
-    and identical(result.items(), items)
-  claim identical(@passed(), before.passed() + items_of(result.left))
-  claim identical(@later(), items_of(result.right) + before.later())
-  claim if is_measured_by(spine, measure) { result.is_measured_by(measure) }
-  claim if is_measured and before.has_place(items, measure, test) {
-    @is_measured_by(measure) and @has_place(result.found(), measure, test)
+  proved require end.is_balanced() and end is not :empty
+  claim 0 <= result < end.size() == items.size
+  claim @has_skipped(before, items[..at], items[at + 1..])
+  claim if is_measured { @has_kept_place(before, items, [items[at]], measure, test) }
+
+  proof end.has_its_size(side)
+  match end {
+    :empty => panic("the search chose an empty end")
+    :run(run, _) => {
+      place = @choose_entry(run.row.value, run.start, run.end, measure, test)
+      proof run.row.leaf_items_around(run.start, place, run.end)
+      i8(if side is :front { Int(run.end) - 1 - place } else { place - run.start })
+    }
+    :pushed(_, cell, size) => {
+      if @choose(Thirds.of_end(end, side), measure, test) is not :second { return i8(size) - 1 }
+
+      // allow(deep-input): an end has no more items than a row.
+      @choose_item(cell.inner, side, measure, test)
+    }
   }
-
-  cut = cut_spine(spine.value, false, @before, measure, test)
-
-  // A cut doesn't know which items came before the middle, but the cursor does.
-  proof if is_measured { cut.search(@before, items).follows(@passed(), measure, test) }
-  @before = cut.before
-  @around = proof_only(
-    Around { passed: @passed() + items_of(cut.left), later: items_of(cut.right) + @later() }
-  )
-  cut
 }
 
 // Divides a piece that's more than an item, and moves to the third that has the place.
@@ -305,6 +308,29 @@ internal spec fn Cursor.has_place(
   measure.gets_answer([], test, false)
     and measure.gets_answer(@passed(), test, false)
     and measure.gets_answer(@passed() + items, test, true)
+}
+
+// Whether it has moved on from `start`, and left out these items on either side.
+internal spec fn Cursor.has_skipped(
+  self,
+  start: Cursor<M>,
+  left: [M.Item],
+  right: [M.Item],
+) -> Bool {
+  identical(@passed(), start.passed() + left) and identical(@later(), right + start.later())
+}
+
+// Whether its summary is still right, and it has followed a place in `items` to those it `found`.
+internal spec fn Cursor.has_kept_place(
+  self,
+  start: Cursor<M>,
+  items: [M.Item],
+  found: [M.Item],
+  measure: M,
+  test: fn(M.Summary) -> Bool,
+) -> Bool {
+  @is_measured_by(measure)
+    and (not start.has_place(items, measure, test) or @has_place(found, measure, test))
 }
 
 // A cursor that has come down to one item is where a split would cut.

@@ -5,7 +5,7 @@
 // every version is kept.
 
 import ./measures { Measure }
-import ./nodes { Node, are_balanced, are_measured_by, items_in, items_of_parts }
+import ./nodes { Node, are_balanced, are_measured_by, items_in, items_of_parts, one_item_each }
 import ./rows { Held, Place, Row, width }
 import ./runs { Run, Side, items_of_run, run_is_balanced, run_is_measured_by, size_of }
 
@@ -377,4 +377,12 @@ proof fn End.agrees_with_nodes(self, side: Side, measure: M) {
   claim if @is_measured_by(side, measure) { are_measured_by(@nodes(side), measure) }
 
   if self is :pushed(_, cell, _) { cell.inner.agrees_with_nodes(side, measure) }
+}
+
+internal proof fn End.has_its_size(self, side: Side) {
+  require @is_balanced()
+  claim @items(side).size == @size()
+
+  if self is :run(run, _) { one_item_each(run.nodes()) }
+  if self is :pushed(_, cell, _) { cell.inner.has_its_size(side) }
 }

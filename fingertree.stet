@@ -193,9 +193,9 @@ pub fn FingerTree.split(
   // So the test `turns_true_at` the cut if the measure is lawful, by `lawful_cut`.
   claim if @is_measured_by(measure) { is_cut_at(@items(), result.0.items().size, measure, test) }
 
-  if measure.passes(measure.of_nothing(), test) { return (FingerTree(), self) }
-  if @is_empty() or not measure.passes(@summary(measure), test) { return (self, FingerTree()) }
-  (left, right) = @top.split(measure, test)
+  var cursor = Cursor.start(@top, measure, test) else return (self, FingerTree())
+  if cursor.is_at_front { return (FingerTree(), self) }
+  (left, right) = @top.split(edit cursor, measure, test)
   (FingerTree { top: left }, FingerTree { top: right })
 }
 

@@ -93,14 +93,6 @@ internal inline fn Level.is_empty(self) -> Bool {
   @front is none and @middle is none and @back is none
 }
 
-// The `proved require` rules out this panic. It can't be a `never`, because only a split gets here,
-// and a guard can't rest on claims that an importer proves again for its own test.
-internal inline fn Level.back_run(self) -> read Run<M> {
-  proved require @back is not none
-
-  @back else panic("the level has no back")
-}
-
 // Adds a subtree. A full end goes down whole, and only a second pop would then have to bring it
 // back. So each level is visited at most half as often as the one above, and pushes and pops take
 // constant time on average.

@@ -64,3 +64,8 @@ internal proof fn items_of_parts<M: Measure>(nodes: [Node<M>], start: Int, at: I
     items_in(nodes[start..at]) + items_in(nodes[at..end]),
   )
 }
+
+internal proof fn one_item_each<M: Measure>(nodes: [Node<M>]) {
+  require are_balanced(nodes, 0)
+  claim items_in(nodes).size == nodes.size
+}

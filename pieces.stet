@@ -108,6 +108,20 @@ internal inline fn Thirds.of_top(top: Top<M>) -> Thirds<M> {
   }
 }
 
+internal inline fn Thirds.of_level(level: Level<M>) -> Thirds<M> {
+  proved require level.is_balanced(level.height())
+  claim result.is_balanced() and identical(result.items(), level.items())
+  claim every measure: M {
+    if level.is_measured_by(measure) { result.is_measured_by(measure) }
+  }
+
+  Thirds {
+    first: Piece.of_digit(level.front),
+    second: Piece.of_middle(level.middle),
+    third: Piece.of_digit(level.back),
+  }
+}
+
 internal inline fn Thirds.of_spine(spine: Frozen<Spine<M>>) -> Thirds<M> {
   proved require is_balanced(spine, height_of(spine))
   claim result.is_balanced() and identical(result.items(), items_of(spine))
@@ -117,11 +131,7 @@ internal inline fn Thirds.of_spine(spine: Frozen<Spine<M>>) -> Thirds<M> {
   }
 
   match spine.body {
-    :level(level) => Thirds {
-      first: Piece.of_digit(level.front),
-      second: Piece.of_middle(level.middle),
-      third: Piece.of_digit(level.back),
-    }
+    :level(level) => Thirds.of_level(level)
     :joint(left, leaf, right, _) => Thirds {
       first: Piece.of_middle(left),
       second: Piece.of_run(leaf),

@@ -7,6 +7,7 @@
 // close first. So it makes a joint if there's none, and otherwise goes by the joint's credit.
 
 import ./cursors { Cursor }
+import ./cuts { cut_middle }
 import ./ends { Cell, End }
 import ./joins { joint_of }
 import ./levels {
@@ -88,7 +89,7 @@ fn Swap.in_top_middle(
   spec was = old items_of(middle)
   spec is_measured = (old self).is_measured_by(measure) and is_measured_by(old middle, measure)
 
-  proved require middle is not none and is_balanced(middle, 1) and not @cursor.is_at_front
+  proved require middle is not none and is_balanced(middle, 1)
   claim result is not none and is_balanced(result, 1)
   claim @has_swapped(old self, was, items_of(result))
   claim if is_measured { is_measured_by(result, measure) }
@@ -116,21 +117,21 @@ fn Swap.in_top_middle(
 // Leaves a joint at the place, with this much credit.
 fn Swap.by_cutting(
   edit self,
-  spine: Frozen<Spine<M>>,
+  middle: Middle<M>,
   credit: i8,
   measure: M,
   test: fn(M.Summary) -> Bool,
 ) -> Middle<M> {
-  spec was = items_of(spine)
-  spec is_measured = (old self).is_measured_by(measure) and is_measured_by(spine, measure)
+  spec was = items_of(middle)
+  spec is_measured = (old self).is_measured_by(measure) and is_measured_by(middle, measure)
 
-  proved require is_balanced(spine, 1) and not @cursor.is_at_front
+  proved require middle is not none and is_balanced(middle, 1)
   claim result is not none and is_balanced(result, 1)
   claim @has_swapped(old self, was, items_of(result))
   claim if is_measured { is_measured_by(result, measure) }
   claim if is_measured { @has_kept_place(old self, was, measure, test) }
 
-  cut = @cursor.cut(spine, measure, test)
+  cut = cut_middle(middle, false, edit @cursor, measure, test)
   cut.child.prefetch()
   leaf = @in_row(cut.child, 0, cut.child.size(), measure, test)
   joint_of(cut.left, leaf, cut.right, measure, credit)

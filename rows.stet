@@ -6,6 +6,7 @@
 import ./measures { Measure }
 import ./nodes {
   Node, are_balanced, are_measured_by, height_is_logarithmic, items_in, items_of_parts,
+  one_item_each,
 }
 
 // The most entries that a row has. With a summary of one word or two, a row of 27 just fills one of
@@ -347,4 +348,21 @@ internal proof fn Row.differs_in_one(
     @nodes()[start..end],
     before.nodes()[start..at] + [@nodes()[at]] + before.nodes()[at + 1..end],
   )
+}
+
+// Each of a leaf's entries is one item.
+internal proof fn Row.leaf_items_around(self, start: Int, at: Int, end: Int) {
+  spec items = @items(start, end)
+
+  require @is_balanced(start, end, 0) and start <= at < end
+
+  claim items.size == end - start
+  claim identical(@items(start, at), items[..at - start])
+  claim identical(@items(at, at + 1), [items[at - start]])
+  claim identical(@items(at + 1, end), items[at - start + 1..])
+
+  @parts_around(start, at, end)
+  one_item_each(@nodes()[start..at])
+  one_item_each(@nodes()[at..at + 1])
+  one_item_each(@nodes()[at + 1..end])
 }

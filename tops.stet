@@ -1,13 +1,14 @@
 // The top level of a tree, whose ends hold items and not subtrees.
 
-import ./cuts { cut_end, cut_row, cut_spine }
+import ./cursors { Cursor }
+import ./cuts { cut_end, cut_middle, cut_row }
 import ./ends { End, few, leaf_of }
 import ./joins { join_levels }
 import ./levels { Level, Middle, depth_of, is_balanced, is_measured_by, items_of, popped, pushed }
 import ./measures { Measure, summary_of_parts }
+import ./pieces { Thirds }
 import ./rows { width }
 import ./runs { Side, items_of_run }
-import ./searches { Search, cut_of_whole }
 
 // Unless the middle is empty, both ends have items, so the first and the last are always in reach.
 internal data Top<M: Measure> { front: End<M>, middle: Middle<M>, back: End<M> }
@@ -79,90 +80,68 @@ internal inline fn Top.concat(take self, take other: Top<M>, measure: M) -> Top<
   top_of(End.of(front), middle, End.of(back), measure)
 }
 
-// The tree mustn't be empty. The right half starts with the item that turns the test true, or with
-// the last item if none does.
+// The right half starts with the item that the cursor goes to.
 internal inline fn Top.split(
   take self,
+  edit cursor: Cursor<M>,
   measure: M,
   test: fn(M.Summary) -> Bool,
 ) -> (Top<M>, Top<M>) {
+  spec before = old cursor
   spec items = old @items()
   spec is_measured = (old self).is_measured_by(measure)
 
   proved require @is_balanced() and items.size > 0
   claim result.0.is_balanced() and result.1.is_balanced() and result.1.items().size > 0
   claim identical(result.0.items() + result.1.items(), items)
+  claim identical(cursor.passed(), before.passed() + result.0.items())
   claim if is_measured {
     result.0.is_measured_by(measure) and result.1.is_measured_by(measure)
   }
 
-  claim if is_measured and measure.gets_answer([], test, false) {
-    measure.gets_answer(result.0.items(), test, false)
+  claim if is_measured and before.is_measured_by(measure) {
+    cursor.has_kept_place(before, items, [result.1.items()[0]], measure, test)
   }
 
-  claim if is_measured and measure.gets_answer(items, test, true) {
-    measure.gets_answer(result.0.items() + result.1.items().first_items(1), test, true)
-  }
-
-  start = measure.of_nothing()
+  which = cursor.choose(Thirds.of_top(self), measure, test)
   Top { front, middle, back } = take self
   spec (ahead, behind) = (front.items(:front), back.items(:back))
-  prove identical(items, ahead + items_of(middle) + behind)
-  var passed = front.summary(measure)
-  if front is not :empty and (back is :empty or measure.passes(passed, test)) {
-    (left, right) = cut_end(front, :front, start, measure, test)
-    proof if is_measured {
-      cut_of_whole(
-        [],
-        left.items(:back),
-        right.items(:front),
-        items_of(middle) + behind,
-        start,
-        measure,
-        test,
-      )
-    }
-
-    return (top_of(:empty, none, left, measure), top_of(right, middle, back, measure))
+  spec (skipped, part) = match which {
+    :first => (items[..0], ahead)
+    :second => (ahead, items_of(middle))
+    :third => (ahead + items_of(middle), behind)
   }
 
-  if middle is some(spine) {
-    after = measure.of_both(passed, spine.summary)
-    if measure.passes(after, test) {
-      cut = cut_spine(spine.value, false, passed, measure, test)
+  // The cursor is now looking at one of the three parts.
+  proof {
+    prove identical(items, ahead + items_of(middle) + behind)
+    prove part.size > 0 and identical(cursor.passed(), before.passed() + skipped)
+    prove if is_measured and before.is_measured_by(measure) {
+      cursor.has_kept_place(before, items, part, measure, test)
+    }
+  }
+
+  match which {
+    :first => {
+      (left, right) = cut_end(front, :front, edit cursor, measure, test)
+      (top_of(:empty, none, left, measure), top_of(right, middle, back, measure))
+    }
+    :second => {
+      cut = cut_middle(middle, false, edit cursor, measure, test)
 
       // The caller will want the item that's found, and a concatenation will want the others.
       cut.child.prefetch_links()
-      leaf = cut_row(cut.child, 0, cut.child.size(), true, cut.before, measure, test)
-      proof if is_measured {
-        search = leaf.search(cut.child, cut.before, cut.found())
-        search.widen(passed, items_of(cut.left), items_of(middle), measure, test)
-        left = items_of(cut.left) + items_of_run(leaf.left)
-        (right, later) = (items_of_run(leaf.right), items_of(cut.right))
-        Search { ..search, start: passed, items: items_of(middle), left }.is_a_cut(
-          right, later, measure, test,
-        )
-        cut_of_whole(ahead, left, right + later, behind, passed, measure, test)
-      }
-
-      return (
+      leaf = cut_row(cut.child, 0, cut.child.size(), true, edit cursor, measure, test)
+      (
         top_of(front, cut.left, End.of(leaf.left), measure),
         top_of(End.of(leaf.right), cut.right, back, measure),
       )
     }
-
-    passed = after
+    :third => {
+      (left, right) = cut_end(back, :back, edit cursor, measure, test)
+      (top_of(front, middle, left, measure), top_of(right, none, :empty, measure))
+    }
   }
-
-  (left, right) = cut_end(back, :back, passed, measure, test)
-
-  // As for the front and the middle, a cut of this part is a cut of the whole.
-  proof if is_measured {
-    earlier = ahead + items_of(middle)
-    cut_of_whole(earlier, left.items(:back), right.items(:front), [], passed, measure, test)
-  }
-
-  (top_of(front, middle, left, measure), top_of(right, none, :empty, measure))
 }
 
 inline fn level_of<M: Measure>(
