@@ -1,0 +1,80 @@
+// Replace should be about as fast as doing it by hand, or better. Either spends its time making
+// nodes and letting go of them, so these compare the bytes that they allocate, which unlike a clock
+// gives the same answer on every machine.
+
+import fingertree { FingerTree, Measure }
+import random
+import sim
+
+data ByCount {}
+
+const by_count = ByCount {}
+
+ByCount is Measure {
+  Item = Int
+  Summary = Int
+
+  fn identity(self) -> Int { 0 }
+  fn of(self, _item: Int) -> Int { 1 }
+  fn combine(self, left: Int, right: Int) -> Int { left + right }
+}
+
+type Tree = FingerTree<ByCount>
+
+fn numbers_below(size: Int) -> Tree { Tree.of(List.filled_by(size, n => n), by_count) }
+
+fn replaced(take tree: Tree, at: Int) -> Tree {
+  (tree.replace(0, by_count, count => count > at) else panic("it has that many")).1
+}
+
+fn replaced_by_hand(take tree: Tree, at: Int) -> Tree {
+  (left, right) = tree.split(by_count, count => count > at)
+  (_, rest) = right.pop_front(by_count) else panic("it has that many")
+  left.push_back(0, by_count).concat(rest, by_count)
+}
+
+// The bytes for the second half of the edits, by when the tree has settled into its shape.
+fn bytes_for(
+  start: Tree,
+  places: [Int],
+  has_undo: Bool,
+  edited: fn(take Tree, Int) -> Tree,
+) -> Int {
+  var tree = start, history = List<Tree>(), total = 0
+  for done, at in places {
+    if has_undo { history.push(tree) }
+    bytes = sim.bytes_allocated(() => tree = edited(replace(edit tree, Tree()), at))
+    if done >= places.size / 2 { total += bytes }
+  }
+
+  total
+}
+
+fn expect_no_dearer(tree: Tree, places: [Int]) {
+  for has_undo in [false, true] {
+    expect bytes_for(tree, places, has_undo, replaced)
+      <= bytes_for(tree, places, has_undo, replaced_by_hand)
+  }
+}
+
+test "typing near the end of a file costs no more by replace than by hand" {
+  size = each(50_000, 999_999)
+  expect_no_dearer(numbers_below(size), List.filled(20, size - 20))
+}
+
+test "nor does editing a tree of 27 items, at its first or at scattered places" {
+  var rng = random.new(1)
+  expect_no_dearer(numbers_below(27), List.filled(20, 0))
+  expect_no_dearer(numbers_below(27), List.filled_by(400, _ => rng.below(27)))
+}
+
+fn expect_no_dearer_near_the_ends(tree: Tree) {
+  size = tree.summary(by_count)
+  for steps in 0..min(size, 40) {
+    for at in [steps, size - 1 - steps] { expect_no_dearer(tree, List.filled(8, at)) }
+  }
+}
+
+test "nor does it at any of the first and last 40 places" {
+  expect_no_dearer_near_the_ends(numbers_below(each(20, 100, 5000, 1_000_000)))
+}
