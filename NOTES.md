@@ -37,6 +37,6 @@ the one that would start the right half.
     removing, inserting and both walks, even if my sums round.
 
 ## Other rules
-- Find is clearly faster than doing it by hand. So is replace at scattered places, and elsewhere
-  it's about as fast or better.
+- Find is clearly faster than doing it by hand. So is replace at scattered places in 100 items or
+  more, and at any other size or place it's about as fast or better.
 - If there's no item at the place, replace doesn't measure my item.

@@ -301,6 +301,82 @@ internal inline fn End.pop(edit self, side: Side, measure: M) -> M.Item? {
   item[0]
 }
 
+// Swaps `item`, which has this summary, for the one that has `inside` others further in than it.
+// One of the outermost few is left on the chain, and any other in a leaf. So the next swap there
+// makes a few small blocks or one row, even if every version is kept.
+internal fn End.swap(
+  edit self,
+  inside: i8,
+  edit item: Held<M>,
+  summary: M.Summary,
+  side: Side,
+  measure: M,
+) {
+  spec was = old @items(side)
+  spec at = if side is :front { old @size() - 1 - inside } else { Int(inside) }
+
+  proved require @is_balanced() and 0 <= inside < @size()
+  decreases @size()
+  claim terminates
+  claim @is_balanced() and @size() == old @size() == was.size
+  claim identical(item[0], was[at])
+    and identical(@items(side), was[..at] + [(old item)[0]] + was[at + 1..])
+  claim if (old self).is_measured_by(side, measure)
+      and measure.summarizes(summary, [(old item)[0]]) {
+    @is_measured_by(side, measure)
+  }
+
+  proof @has_its_size(side)
+  if @size() - inside > few {
+    var run = replace(edit self, :empty).into_run(side, measure) else never
+    place = if side is :front { Int(run.end) - 1 - inside } else { Int(run.start) + inside }
+    spec before = run.row.value
+    proof before.leaf_items_around(run.start, place, run.end)
+    added = replace(edit item, copy run.row.held(place))
+    run.row.edit_value(leaf => leaf.set_item(place, added, summary))
+    proof run.row.differs_in_one(before, run.start, place, run.end, measure)
+    run.summary = run.row.fold(run.start, run.end, measure)
+    self = :run(run, none)
+    return
+  }
+
+  outermost = replace(edit self, :empty).into_cell(side, measure)
+  self = outermost.inner
+  if @size() == inside {
+    @push(replace(edit item, outermost.item), summary, side, measure)
+  } else {
+    // allow(deep-input): it goes no deeper than `few`.
+    @swap(inside, edit item, summary, side, measure)
+    @push(outermost.item, outermost.summary, side, measure)
+  }
+}
+
+// The outermost item, of which there has to be one, and the rest.
+inline fn End.into_cell(take self, side: Side, measure: M) -> Cell<M> {
+  proved require @is_balanced() and self is not :empty
+  claim result.inner.is_balanced() and result.inner.size() == @size() - 1
+  claim identical(side.added([result.item[0]], result.inner.items(side)), @items(side))
+  claim if @is_measured_by(side, measure) {
+    result.inner.is_measured_by(side, measure)
+      and measure.summarizes(result.summary, [result.item[0]])
+  }
+
+  match take self {
+    :empty => panic("the end has no items")
+    :run(run, _) => {
+      proof run.outermost_entry(side)
+      at = if side is :front { Int(run.start) } else { Int(run.end) - 1 }
+      rest = match side {
+        :front => Run.between(run.row, at + 1, run.end, measure)
+        :back => Run.between(run.row, run.start, at, measure)
+      }
+
+      Cell { inner: End.of(rest), item: run.row.held(at), summary: run.row.summaries[at] }
+    }
+    :pushed(_, cell, _) => cell.into_owned()
+  }
+}
+
 // The claims are written in terms of these definitions, which are never compiled.
 
 internal spec fn End.items(self, side: Side) -> [M.Item] {

@@ -1,4 +1,4 @@
-// Replaces the item at a place, in one of two ways.
+// Replaces the item at a place. An end does that for itself, and in the middle there are two ways.
 //
 // It can edit the nodes on the way down to the item, which is quickest for a place that's new. But
 // each of those is copied if another version shares it, so that's slow for an editor that keeps
@@ -8,7 +8,7 @@
 
 import ./cursors { Cursor }
 import ./cuts { cut_middle }
-import ./ends { Cell, End }
+import ./ends { End, few }
 import ./joins { joint_of }
 import ./levels {
   Middle, Spine, depth_of, height_of, is_balanced, is_joint, is_measured_by, items_of, joint,
@@ -46,38 +46,31 @@ internal inline fn Swap.in_top(
   match @cursor.choose(Thirds.of_top(top), measure, test) {
     :first => @in_end(edit top.front, :front, measure, test)
     :second => top.middle = @in_top_middle(top.middle.take(), measure, test)
-    :third => @in_end(edit top.back, :back, measure, test)
+    :third => return @in_end(edit top.back, :back, measure, test)
   }
+
+  // The last few items are quickest to replace again if they're in the back.
+  if top.back.size() < few { top.lengthen_back(measure) }
 }
 
-fn Swap.in_end(edit self, edit end: End<M>, side: Side, measure: M, test: fn(M.Summary) -> Bool) {
+inline fn Swap.in_end(
+  edit self,
+  edit end: End<M>,
+  side: Side,
+  measure: M,
+  test: fn(M.Summary) -> Bool,
+) {
   spec was = old end.items(side)
   spec is_measured = (old self).is_measured_by(measure) and (old end).is_measured_by(side, measure)
 
   proved require end.is_balanced() and end is not :empty
-  decreases end.size()
-  claim terminates
-  claim end.is_balanced() and end.size() == old end.size()
+  claim end.is_balanced() and end is not :empty
   claim @has_swapped(old self, was, end.items(side))
   claim if is_measured { end.is_measured_by(side, measure) }
   claim if is_measured { @has_kept_place(old self, was, measure, test) }
 
-  is_inner = @cursor.choose(Thirds.of_end(end, side), measure, test) is :second
-  match replace(edit end, :empty) {
-    :empty => panic("the search chose an empty end")
-    :run(run, _) => end = End.of(@in_run(run, measure, test))
-    :pushed(_, cell, _) => {
-      Cell { inner, item, summary } = cell.into_owned()
-      end = inner
-      if is_inner {
-        // allow(deep-input): an end has no more items than a row.
-        @in_end(edit end, side, measure, test)
-        end.push(item, summary, side, measure)
-      } else {
-        end.push(replace(edit @item, item), @summary, side, measure)
-      }
-    }
-  }
+  inside = @cursor.choose_item(end, side, measure, test)
+  end.swap(inside, edit @item, @summary, side, measure)
 }
 
 fn Swap.in_top_middle(

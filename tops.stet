@@ -80,6 +80,26 @@ internal inline fn Top.concat(take self, take other: Top<M>, measure: M) -> Top<
   top_of(End.of(front), middle, End.of(back), measure)
 }
 
+// Joins the back with the leaf before it, if that's the front or the last of a joint.
+internal fn Top.lengthen_back(edit self, measure: M) {
+  proved require @is_balanced() and @front is not :empty
+  claim terminates
+  claim @is_balanced() and identical(@items(), (old self).items())
+  claim if (old self).is_measured_by(measure) { @is_measured_by(measure) }
+
+  earlier = match @middle?.body {
+    none => Top<M> { front: :empty, middle: none, back: End.of(@front.into_run(:front, measure)) }
+    some(:joint(left, leaf, none, _)) => Top { front: @front, middle: left, back: End.of(leaf) }
+    else => return
+  }
+
+  self = if @back is :empty {
+    earlier
+  } else {
+    earlier.concat(Top { front: :empty, middle: none, back: @back }, measure)
+  }
+}
+
 // The right half starts with the item that the cursor goes to.
 internal inline fn Top.split(
   take self,
