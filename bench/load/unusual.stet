@@ -79,6 +79,24 @@ pub fn run() {
     checksum
   })
 
+  time("typing near the ends", () => {
+    var checksum = 0
+    for size in [20, 1000, 5000] {
+      var lines = FingerTree.of(List.filled_by(size, n => n.zero_pad(4)), by_bytes)
+      var history = Deque<FingerTree<ByBytes>>()
+      for round in 0..200_000 {
+        history.push_back(lines)
+        if history.size > 64 { history.pop_front() }
+        at = 4 * (round / 100 % 40 - 20).floor_mod(size)
+        (line, edited) =
+          lines.replace("text", by_bytes, bytes => bytes > at) else panic("it's that long")
+        (lines, checksum) = (edited, checksum + line.size)
+      }
+    }
+
+    checksum
+  })
+
   pages = List.filled(2000, "A line of a long page.\n".repeat(1000))
   time("large items", () => rotate(FingerTree.of(pages, by_bytes), by_bytes, size => size))
   time("a slow measure", () => rotate(FingerTree.of(pages, by_breaks), by_breaks, size => size))
