@@ -18,9 +18,9 @@ the one that would start the right half.
 6. No push, pop, concatenation, split, call at a place or find from the back takes more than
    logarithmic time, after any run of edits. A walk adds time in proportion to the items that I take
    from it. Pushes and pops take constant time on average when I build each version on the last.
-7. The package never stops my program from being built, proved or released, whatever my measure and
-   whichever calls I make. The released program gives the same answers as the built one. This
-   doesn't cover a program:
+7. The package never stops my program from being built, proved or released, whatever my measure,
+   whichever calls I make, and even if my test reads a tree. The released program gives the same
+   answers as the built one. This doesn't cover a program:
    - that says `must not panic` or `must terminate`
    - with claims, whose measure itself builds, cuts or searches trees of the same measure
    - with claims, whose measure uses a port in `identity` or `combine`. A port in `of` is covered.
