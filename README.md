@@ -146,12 +146,11 @@ Once your program has any claim, even one that isn't about trees, its `stet prov
 
 - **A measure that uses a port in `identity` or `combine`, in a program that has claims.** slow/release_refused.sh has a program for each. Keep the port's answer in a field of the measure instead. A port in `of` is fine, as when you ask a font for a word's width.
 - **Some measures that themselves build, cut or search trees of the same measure, in a program that has claims.** The proofs then go in a circle. Reading a tree inside an item, or asking for its summary, is fine.
-- **A `replace` whose test asks a tree for its summary, in a program that has claims.** This is a bug, which REVIEWS.md describes. If you can, ask for the summary before the call.
 - **`must not panic` or `must terminate` over the package's calls.** Its recursion has no fixed depth, and some of its checks and loops are only proved by its claims. Use the two claims above, or `must only panic explicitly`. Under that line, write `tree.first() else panic("why")` and not `else never`.
 
 ## What's only tested
 
-- A program that imports the package builds, proves and releases, and its release gives the same answers as its build. test/release_*.sh try the example above, each call by itself and several kinds of measure, each in a project of its own. They include a measure that uses a port, items that hold trees, and programs with claims of their own. slow/release_font.sh has both a port and a claim, and is run by hand.
+- A program that imports the package builds, proves and releases, and its release gives the same answers as its build. test/release_*.sh try the example above, each call by itself and several kinds of measure, each in a project of its own. They include a measure that uses a port, items and summaries that hold trees, tests that walk a tree or ask for its summary, and programs with claims of their own. Two more are run by hand: slow/release_font.sh has both a port and a claim, and slow/release_each_read.sh gives every call each of 17 tests that read a tree.
 - The calls on one version go to one place, even if sums round. They share one search, and tests/rounding.tests tries them with floats, and with a measure that shows any change of grouping.
 - Older versions never change, on branching histories and across threads. The language copies a shared node before it's edited.
 - The time bounds. tests/costs.tests counts the calls of `identity`, `of`, `combine` and the test. It goes up to 2^60 items for concatenation, splitting, the calls at a place and `find_from_back`, and for the pushes and pops that follow a split or a concatenation. Work that calls none of those isn't counted.

@@ -17,7 +17,7 @@ pub spec fn Measure.summarizes(self, summary: Self.Summary, items: [Self.Item]) 
   any grouping: Grouping<Self> { grouping.gives(self, summary, items) }
 }
 
-// Whether the test gives this answer for a summary of these items.
+// Whether the test returns this answer for a summary of these items.
 pub spec fn Measure.gets_answer(
   self,
   items: [Self.Item],
@@ -26,7 +26,9 @@ pub spec fn Measure.gets_answer(
 ) -> Bool {
   opaque
 
-  any summary: Self.Summary { @summarizes(summary, items) and test(summary) == answer }
+  any summary: Self.Summary {
+    @summarizes(summary, items) and @answers(summary, test, answer)
+  }
 }
 
 // The package calls a measure and a test through these four, so that its proofs can go by their
@@ -68,7 +70,24 @@ internal inline fn Measure.passes(
     if @summarizes(summary, items.all) { @gets_answer(items.all, test, result) }
   }
 
+  @ask(summary, test)
+}
+
+// Both code and claims reach a test through this. So the prover knows that they get the same
+// answer, without looking inside a test that may loop, or call the package itself.
+fn Measure.ask(self, summary: Self.Summary, test: fn(Self.Summary) -> Bool) -> Bool {
   test(summary)
+}
+
+spec fn Measure.answers(
+  self,
+  summary: Self.Summary,
+  test: fn(Self.Summary) -> Bool,
+  answer: Bool,
+) -> Bool {
+  opaque
+
+  @ask(summary, test) returns _ and @ask(summary, test) == answer
 }
 
 // Any items at all. A tree can share its way to more of them than a List holds.
