@@ -27,7 +27,7 @@ pub spec fn Measure.gets_answer(
   opaque
 
   any summary: Self.Summary {
-    @summarizes(summary, items) and @answers(summary, test, answer)
+    @summarizes(summary, items) and @ask(summary, test) returns _ and @ask(summary, test) == answer
   }
 }
 
@@ -77,17 +77,6 @@ internal inline fn Measure.passes(
 // answer, without looking inside a test that may loop, or call the package itself.
 fn Measure.ask(self, summary: Self.Summary, test: fn(Self.Summary) -> Bool) -> Bool {
   test(summary)
-}
-
-spec fn Measure.answers(
-  self,
-  summary: Self.Summary,
-  test: fn(Self.Summary) -> Bool,
-  answer: Bool,
-) -> Bool {
-  opaque
-
-  @ask(summary, test) returns _ and @ask(summary, test) == answer
 }
 
 // Any items at all. A tree can share its way to more of them than a List holds.
