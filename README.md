@@ -95,9 +95,10 @@ If a split's test never turns true, `right` is empty. If it's already true of th
 
 ## What you have to get right
 
-Nothing checks these as the program runs. If you break one, summaries and places may be wrong, but no item is lost, and an edit touches one item at most.
+The package doesn't check these. If you break one, summaries and places may be wrong, or your measure may panic, but no item is lost, and an edit touches one item at most.
 
 - `combine` is associative, and `identity` leaves a summary as it is on either side. It needn't be commutative. Adding floats isn't quite associative, so see above for what rounding can change.
+- The total of every stretch of neighboring items fits your summary's type, and not just each running total from the front. Any call may combine such a stretch, and a plain `+` panics if it overflows. In 0, -1,500,000,000, 1,500,000,000, 1,500,000,000, every running total fits an `i32`, but the last two items together don't, so a pop can panic. Sum them in an Int.
 - Every call on a tree, and on trees made from it, gets the same measure. A measure of another type doesn't compile, but if yours has fields, keep them the same.
 - A test stays true once it turns true. For `find_from_back`, that's as items are added on the left.
 

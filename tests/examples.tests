@@ -259,3 +259,34 @@ test "each version of a million lines has its own last error" {
   expect error_from_back(edited, 0) == (17, Counts { lines: 999_982, errors: 0 })
   expect error_from_back(file, 0) == (400_000, Counts { lines: 599_999, errors: 0 })
 }
+
+data ByNarrowSum {}
+data ByWideSum {}
+
+ByNarrowSum is Measure {
+  Item = i32
+  Summary = i32
+
+  fn identity(self) -> i32 { 0 }
+  fn of(self, number: i32) -> i32 { number }
+  fn combine(self, left: i32, right: i32) -> i32 { left + right }
+}
+
+ByWideSum is Measure {
+  Item = i32
+  Summary = Int
+
+  fn identity(self) -> Int { 0 }
+  fn of(self, number: i32) -> Int { number }
+  fn combine(self, left: Int, right: Int) -> Int { left + right }
+}
+
+// README.md's warning. Every running total fits in an i32, but the third and fourth together don't.
+test "a sum needs room for every stretch of neighboring items" {
+  var numbers: List<i32> = [0, -1_500_000_000, 1_500_000_000, 1_500_000_000]
+  numbers.grow_by(36, 0)
+  expect FingerTree.of(numbers, ByNarrowSum {}).summary(ByNarrowSum {}) == 1_500_000_000
+
+  (first, rest) = try FingerTree.of(numbers, ByWideSum {}).pop_front(ByWideSum {})
+  expect first == 0 and rest.summary(ByWideSum {}) == 1_500_000_000
+}
