@@ -175,9 +175,7 @@ internal inline fn cut_row<M: Measure>(
 
   row.prefetch()
   at = cursor.choose_entry(row.value, first, end, measure, test)
-  proof row.parts_around(first, at, end)
   proof row.entry_is_measured(first, at, end, measure)
-  proof if is_measured { row.parts_are_measured(first, at, end, measure) }
 
   // The child loads while the two sides are summarized.
   if not row.is_leaf() { row.child(at).prefetch() }

@@ -363,6 +363,4 @@ internal proof fn Row.leaf_items_around(self, start: Int, at: Int, end: Int) {
 
   @parts_around(start, at, end)
   one_item_each(@nodes()[start..at])
-  one_item_each(@nodes()[at..at + 1])
-  one_item_each(@nodes()[at + 1..end])
 }
