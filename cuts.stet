@@ -5,11 +5,9 @@
 
 import ./cursors { Cursor }
 import ./ends { End, few }
-import ./levels {
-  Level, Middle, Spine, height_of, is_balanced, is_joint, is_measured_by, items_of, joint,
-}
+import ./levels { Level, Middle, height_of, is_balanced, is_joint, is_measured_by, items_of, joint }
 import ./measures { Measure }
-import ./pieces { Third, Thirds }
+import ./pieces { Thirds }
 import ./rows { Place, Row, min_width }
 import ./runs { Run, Side, items_of_run, run_is_balanced, run_is_measured_by, trimmed }
 

@@ -1,10 +1,11 @@
-// Replaces the item at a place. An end does that for itself, and in the middle there are two ways.
+// Replaces the item at a place. At an end, `End.swap` does that.
 //
-// It can edit the nodes on the way down to the item, which is quickest for a place that's new. But
-// each of those is copied if another version shares it, so that's slow for an editor that keeps
-// every version and stays in one place. Or it can cut the middle there and leave a joint, after
-// which an edit nearby only reaches a node or two. That's cheap unless there's another joint to
-// close first. So it makes a joint if there's none, and otherwise goes by the joint's credit.
+// In the middle, it can edit the nodes on the way down to the item, which is quickest for a place
+// that's new. But each of those is copied if another version shares it, so that's slow for an
+// editor that keeps every version and stays in one place. Or it can cut the middle there and leave
+// a joint, after which an edit nearby only reaches a node or two. That's cheap unless there's
+// another joint to close first. So it makes a joint if there's none, and otherwise goes by the
+// joint's credit.
 
 import ./cursors { Cursor }
 import ./cuts { cut_middle }

@@ -8,7 +8,7 @@ import ./levels { Level, Middle, depth_of, is_balanced, is_measured_by, items_of
 import ./measures { Measure, summary_of_parts }
 import ./pieces { Thirds }
 import ./rows { width }
-import ./runs { Side, items_of_run }
+import ./runs { Side }
 
 // Unless the middle is empty, both ends have items, so the first and the last are always in reach.
 internal data Top<M: Measure> { front: End<M>, middle: Middle<M>, back: End<M> }
