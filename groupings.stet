@@ -74,7 +74,8 @@ internal inline fn Measure.passes(
 }
 
 // Both code and claims reach a test through this. So the prover knows that they get the same
-// answer, without looking inside a test that may loop, or call the package itself.
+// answer, without looking inside a test that may loop, or call the package itself. That's lost if
+// this is `inline`.
 fn Measure.ask(self, summary: Self.Summary, test: fn(Self.Summary) -> Bool) -> Bool {
   test(summary)
 }
