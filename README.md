@@ -155,6 +155,7 @@ Once your program has any claim, even one that isn't about trees, its `stet prov
 - The calls on one version go to one place, even if sums round. They share one search, and tests/rounding.tests tries them with floats, and with a measure that shows any change of grouping.
 - Older versions never change, on branching histories and across threads. The language copies a shared node before it's edited.
 - The time bounds. tests/costs.tests counts the calls of `identity`, `of`, `combine` and the test. It goes up to 2^60 items for concatenation, splitting, the calls at a place and `find_from_back`, and for the pushes and pops that follow a split or a concatenation. Work that calls none of those isn't counted.
+- `replace` costs about as much as doing it by hand, or less. tests/replacing.tests compares the bytes that each allocates, in small trees and near the ends of large ones.
 - An item is measured once, when it's added. A pop, a `replace` or a `remove` copies only the item that it returns. A split, a concatenation, an `insert`, a range's summary or a walk copies none, and `find` and `find_from_back` allocate nothing of their own. tests/copies.tests goes by the bytes that a call allocates.
 - A queue lets go of what has been popped, and a small half doesn't keep the rest of a large tree. After removals, tops.tests finds that a tree keeps at most five times its own items, and 729 more.
 
@@ -179,6 +180,18 @@ It also times `find` and `replace` at random places, beside doing the same by ha
 | 10,000,000 | 0.7 µs | 0.9 µs | 1.4 µs | 3.0 µs |
 
 `find_from_back` takes about as long as `find`.
+
+Near the ends and in small trees, `replace` is about as fast as by hand, or faster. Here each edit is built on the last, and undo keeps 64 versions:
+
+| Items | Where | `replace` | By hand | `replace`, with undo | By hand, with undo |
+|-|-|-|-|-|-|
+| 50,000 | 20th from the back | 42 ns | 103 ns | 95 ns | 131 ns |
+| 999,999 | 20th from the back | 46 ns | 110 ns | 99 ns | 134 ns |
+| 27 | the first | 42 ns | 117 ns | 90 ns | 135 ns |
+| 27 | scattered | 70 ns | 126 ns | 125 ns | 171 ns |
+| 100 | scattered | 114 ns | 259 ns | 214 ns | 356 ns |
+
+At the worst of the first and last 40 places, with undo, the two are within about a tenth of each other. If every edit near an end is of the same kept version, `replace` can take a fifth longer.
 
 `replace` gains less if you keep the old versions, since either way has to copy nodes. On a million lines with undo, it takes about a quarter less time at scattered places or in one. It's only a few percent quicker for bursts of edits with a jump after every few, or if every edit is of the same kept version. `insert` and `remove` are a split and a concatenation, and take as long.
 
