@@ -65,7 +65,8 @@ inline fn Swap.in_end(
   spec is_measured = (old self).is_measured_by(measure) and (old end).is_measured_by(side, measure)
 
   proved require end.is_balanced() and end is not :empty
-  claim end.is_balanced() and end is not :empty
+  claim terminates
+  claim end.is_balanced() and end is not :empty and end.size() == old end.size()
   claim @has_swapped(old self, was, end.items(side))
   claim if is_measured { end.is_measured_by(side, measure) }
   claim if is_measured { @has_kept_place(old self, was, measure, test) }
