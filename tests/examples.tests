@@ -87,6 +87,93 @@ test "an edit makes a new version, and leaves the first as it was" {
   expect_words(words, ["one ", "two ", "three"], 13)
 }
 
+test "words of no length are passed until one turns the test true" {
+  words = Words.of(["", "ab", "", "", "c", ""], by_length)
+  (left, right) = words.split(by_length, length => length > 2)
+  expect_words(left, ["", "ab", "", ""], 2)
+  expect_words(right, ["c", ""], 1)
+  expect word_at(words, length => length > 0) == ("ab", 0)
+  expect word_from_back(words, length => length > 0) == ("c", 0)
+  expect word_at(words, length => length > 3) is none
+
+  longer = words.insert("x", by_length, length => length >= 2)
+  expect_words(longer, ["", "x", "ab", "", "", "c", ""], 4)
+}
+
+test "a walk that's paused goes on through its own version, and then stays at its end" {
+  words = Words.of(["a", "b", "c", "d"], by_length)
+  var walk = words.iter_from(by_length, length => length > 1)
+  expect walk.next() == "b"
+
+  (_, shorter) = try words.remove(by_length, length => length > 2)
+  (_, edited) = try shorter.replace("z", by_length, length => length > 2)
+  expect_words(edited, ["a", "b", "z"], 3)
+
+  expect walk.next() == "c" and walk.next() == "d"
+  for _ in 0..3 { expect walk.next() is none }
+}
+
+test "removing the only word leaves an empty tree, which takes a new one at any place" {
+  (removed, empty) = try Words.of(["only"], by_length).remove(by_length, length => length > 3)
+  expect removed == "only"
+  expect_words(empty, [], 0)
+  expect empty.is_empty() and empty.first() is none
+  expect empty.pop_front(by_length) is none and empty.pop_back(by_length) is none
+
+  answer = each(true, false)
+  expect_words(empty.insert("new", by_length, _ => answer), ["new"], 3)
+}
+
+data ByMissing {}
+
+const by_missing = ByMissing {}
+
+ByMissing is Measure {
+  Item = Int?
+  Summary = Int
+
+  fn identity(self) -> Int { 0 }
+  fn of(self, number: Int?) -> Int { Int(number is none) }
+  fn combine(self, left: Int, right: Int) -> Int { left + right }
+}
+
+test "an item that's none isn't taken for the lack of an item" {
+  numbers = FingerTree.of([none, 4, none, 7], by_missing)
+  expect numbers.summary(by_missing) == 2
+  expect numbers.iter().count() == 4 and numbers.iter_back().count() == 4
+
+  (first, rest) = try numbers.pop_front(by_missing)
+  expect first is none and rest.to_list() == [4, none, 7]
+
+  (replaced, edited) = try numbers.replace(5, by_missing, count => count > 1)
+  expect replaced is none and edited.to_list() == [none, 4, 5, 7]
+  expect edited.summary(by_missing) == 1
+}
+
+data ByMinimum {}
+
+const by_minimum = ByMinimum {}
+
+ByMinimum is Measure {
+  Item = u8
+  Summary = u8
+
+  fn identity(self) -> u8 { 255 }
+  fn of(self, byte: u8) -> u8 { byte }
+  fn combine(self, left: u8, right: u8) -> u8 { min(left, right) }
+}
+
+test "the summary of no items is the identity, even if that isn't zero" {
+  expect FingerTree<ByMinimum>().summary(by_minimum) == 255
+
+  bytes = FingerTree.of([9, 4, 6, 4, 8], by_minimum)
+  (first, before) = try bytes.find(by_minimum, lowest => lowest <= 4)
+  (last, after) = try bytes.find_from_back(by_minimum, lowest => lowest <= 4)
+  expect first == 4 and before == 9 and last == 4 and after == 8
+  expect bytes.find(by_minimum, lowest => lowest <= 9)?.1 == 255
+  expect bytes.summary_between(by_minimum, lowest => lowest <= 3, _ => false) == 255
+}
+
 data ByPriority {}
 
 const by_priority = ByPriority {}
