@@ -1,7 +1,7 @@
 import ./levels { Level }
 import ./rows { min_width, width }
 import ./runs { Run }
-import ./tests/helpers { Spelling, counting, size_with_levels, spelling }
+import ./tests/helpers { Spelling, counting, expect_holds, size_with_levels, spelling }
 
 test "pushes at both ends are summarized in order" {
   var tree = FingerTree<Spelling>(), expected = List<u8>()
@@ -36,12 +36,6 @@ test "a walk can stop early, and leaves the tree as it was" {
   var walk = tree.iter()
   expect walk.next() == 0 and walk.next() == 1
   expect tree.iter().count() == 50
-}
-
-fn expect_holds(tree: FingerTree<Spelling>, items: [u8]) {
-  expect tree.to_list() == items and tree.summary(spelling) == items
-  expect tree.first() == items.first() and tree.last() == items.last()
-  expect tree.is_empty() == items.is_empty()
 }
 
 // Pushes at the back fill the backs of the levels, and pushes at the front fill their fronts.

@@ -1,22 +1,9 @@
 import random
-import ./fingertree { FingerTree }
 import ./rows { Row, min_width }
-
-data ByCount {}
-
-const by_count = ByCount {}
-
-ByCount is Measure {
-  Item = u8
-  Summary = Int
-
-  fn identity(self) -> Int { 0 }
-  fn of(self, _item: u8) -> Int { 1 }
-  fn combine(self, left: Int, right: Int) -> Int { left + right }
-}
+import ./tests/helpers { ByCount, by_count, numbers_below }
 
 // How many items a row keeps alive, whether or not they're in the run that leads to it.
-fn held_by_row(row: Row<ByCount>) -> Int {
+fn held_by_row(row: Row<ByCount<Int>>) -> Int {
   match row.links {
     :items(_, items) => items.count(link => link is not none)
     :rows(_, rows) =>
@@ -24,7 +11,7 @@ fn held_by_row(row: Row<ByCount>) -> Int {
   }
 }
 
-fn held_by(take middle: Middle<ByCount>) -> Int {
+fn held_by(take middle: Middle<ByCount<Int>>) -> Int {
   if middle is none { return 0 }
   level = Level.of(middle, by_count)
   ends = [level.front, level.back].filter_map(end => end)
@@ -32,7 +19,7 @@ fn held_by(take middle: Middle<ByCount>) -> Int {
 }
 
 test "a queue's middle lets go of what has been popped" {
-  var queue = FingerTree.of(List.filled(3000, u8(0)), by_count)
+  var queue = numbers_below(3000)
   for round in 0..10_000 {
     queue = (try queue.push_back(0, by_count).pop_front(by_count)).1
     if round % 100 == 0 { expect held_by(copy queue.top.middle) < 3000 }
@@ -40,7 +27,7 @@ test "a queue's middle lets go of what has been popped" {
 }
 
 test "a small half doesn't keep the rest of a large tree alive" {
-  tree = FingerTree.of(List.filled(20_000, u8(0)), by_count)
+  tree = numbers_below(20_000)
   for size in 1..20_000 by 199 {
     (left, _) = (copy tree).split(by_count, count => count > size)
     (_, right) = (copy tree).split(by_count, count => count > 20_000 - size)
@@ -49,14 +36,14 @@ test "a small half doesn't keep the rest of a large tree alive" {
   }
 }
 
-fn depth(take middle: Middle<ByCount>) -> Int {
+fn depth(take middle: Middle<ByCount<Int>>) -> Int {
   if middle is none { 0 } else { depth(Level.of(middle, by_count).middle) + 1 }
 }
 
 // Sharing lets this reach 2^55 items.
 test "however a tree was built, its depth is logarithmic" (seed: u64) {
   var rng = random.new(seed)
-  var tree = FingerTree.of([0, 0, 0], by_count)
+  var tree = numbers_below(3)
   while tree.summary(by_count) < 1 << 55 {
     at = rng.below(tree.summary(by_count))
     (left, right) = (copy tree).split(by_count, count => count > at)

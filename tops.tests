@@ -1,28 +1,13 @@
 // Tests that a tree lets go of what has been removed from it.
 
 import random
-import ./fingertree { FingerTree }
 import ./rows { Row }
-
-data ByCount {}
-
-const by_count = ByCount {}
-
-ByCount is Measure {
-  Item = Int
-  Summary = Int
-
-  fn identity(self) -> Int { 0 }
-  fn of(self, _item: Int) -> Int { 1 }
-  fn combine(self, left: Int, right: Int) -> Int { left + right }
-}
-
-type Tree = FingerTree<ByCount>
+import ./tests/helpers { ByCount, Numbers, by_count, numbers_below }
 
 // The items that a tree keeps alive, whether or not they're still in it.
 type Kept { items: Set<Int> = Set() }
 
-fn Kept.add_row(edit self, row: Row<ByCount>) {
+fn Kept.add_row(edit self, row: Row<ByCount<Int>>) {
   match row.links {
     :items(_, items) => for link in items {
       if link is some(item) { @items.add(item[0]) }
@@ -33,7 +18,7 @@ fn Kept.add_row(edit self, row: Row<ByCount>) {
   }
 }
 
-fn Kept.add_end(edit self, end: End<ByCount>) {
+fn Kept.add_end(edit self, end: End<ByCount<Int>>) {
   match end {
     :empty => {}
     :run(run, _) => @add_row(run.row.value)
@@ -44,7 +29,7 @@ fn Kept.add_end(edit self, end: End<ByCount>) {
   }
 }
 
-fn Kept.add_middle(edit self, middle: Middle<ByCount>) {
+fn Kept.add_middle(edit self, middle: Middle<ByCount<Int>>) {
   spine = middle else return
   match spine.body {
     :level(level) => {
@@ -60,7 +45,7 @@ fn Kept.add_middle(edit self, middle: Middle<ByCount>) {
   }
 }
 
-fn kept_by(tree: Tree) -> Int {
+fn kept_by(tree: Numbers) -> Int {
   var kept = Kept {}
   kept.add_end(tree.top.front)
   kept.add_middle(tree.top.middle)
@@ -82,10 +67,8 @@ fn Spot.in_tree_of(self, size: Int, edit rng: random.Rng) -> Int {
   }
 }
 
-fn numbers_below(size: Int) -> Tree { Tree.of(List.filled_by(size, n => n), by_count) }
-
 // Removes items until this many are left, and checks what's kept each time a fifth have gone.
-fn shrink(edit tree: Tree, goal: Int, place_in: fn(Int) -> Int) {
+fn shrink(edit tree: Numbers, goal: Int, place_in: fn(Int) -> Int) {
   var next_check = tree.summary(by_count)
   for size in reverse goal + 1..=tree.summary(by_count) {
     if size == next_check {
@@ -94,7 +77,7 @@ fn shrink(edit tree: Tree, goal: Int, place_in: fn(Int) -> Int) {
     }
 
     at = place_in(size)
-    (_, rest) = replace(edit tree, Tree()).remove(by_count, count => count > at)
+    (_, rest) = replace(edit tree, Numbers()).remove(by_count, count => count > at)
       else panic("it has that many")
     tree = rest
   }

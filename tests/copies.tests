@@ -1,24 +1,13 @@
 // Tests of what's copied. Nothing can watch a copy being made, so these count the bytes that a call
 // allocates, with items so large that one copy outweighs all of the call's own nodes.
 
-import fingertree { FingerTree, Measure }
+import fingertree { FingerTree }
 import sim
-import ./helpers { size_with_levels, width }
+import ./helpers { ByCount, size_with_levels, width }
 
-data ByCount {}
+const by_count = ByCount<List<u8>> {}
 
-const by_count = ByCount {}
-
-ByCount is Measure {
-  Item = List<u8>
-  Summary = Int
-
-  fn identity(self) -> Int { 0 }
-  fn of(self, _item: List<u8>) -> Int { 1 }
-  fn combine(self, left: Int, right: Int) -> Int { left + right }
-}
-
-type Tree = FingerTree<ByCount>
+type Tree = FingerTree<ByCount<List<u8>>>
 type End = front | back
 
 const item_bytes = 100_000

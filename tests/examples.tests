@@ -1,6 +1,7 @@
 // Small worked examples of the calls at a place, and of finding from the back.
 
 import fingertree { FingerTree, Measure }
+import ./helpers { Joining, joining }
 
 data ByLength {}
 
@@ -205,19 +206,6 @@ test "the newest of the most urgent jobs is found from the back, and the oldest 
   (oldest, before) = try queue.find(by_priority, highest => highest >= 9)
   expect newest.0 == "d" and after == 1 and oldest.0 == "b" and before == 3
   expect queue.find_from_back(by_priority, highest => highest >= 10) is none
-}
-
-data Joining {}
-
-const joining = Joining {}
-
-Joining is Measure {
-  Item = Text
-  Summary = Text
-
-  fn identity(self) -> Text { "" }
-  fn of(self, letter: Text) -> Text { letter }
-  fn combine(self, left: Text, right: Text) -> Text { left + right }
 }
 
 fn six_letters() -> FingerTree<Joining> { FingerTree.of(["a", "b", "c", "d", "e", "f"], joining) }

@@ -1,7 +1,7 @@
 // Tries each call at the places of trees of every shape, and compares it with a plain list.
 
 import fingertree { FingerTree }
-import ./helpers { Spelling, counting, size_with_levels, spelling, width }
+import ./helpers { Spelling, counting, expect_holds, size_with_levels, spelling, width }
 
 type Tree = FingerTree<Spelling>
 
@@ -81,11 +81,6 @@ test "from the back, a test that's true of no items gets the last item and the i
   found = tree.find_from_back(spelling, suffix => suffix.is_empty())
   expect found?.0 == items.last()
   if found is some((_, after)) { expect after.is_empty() }
-}
-
-fn expect_holds(tree: Tree, items: [u8]) {
-  expect tree.to_list() == items and tree.summary(spelling) == items
-  expect tree.first() == items.first() and tree.last() == items.last()
 }
 
 // No sample has this item.

@@ -2,33 +2,15 @@
 // nodes and letting go of them, so these compare the bytes that they allocate, which unlike a clock
 // gives the same answer on every machine.
 
-import fingertree { FingerTree, Measure }
 import random
 import sim
-import ./helpers { width }
+import ./helpers { Numbers, by_count, numbers_below, width }
 
-data ByCount {}
-
-const by_count = ByCount {}
-
-ByCount is Measure {
-  Item = Int
-  Summary = Int
-
-  fn identity(self) -> Int { 0 }
-  fn of(self, _item: Int) -> Int { 1 }
-  fn combine(self, left: Int, right: Int) -> Int { left + right }
-}
-
-type Tree = FingerTree<ByCount>
-
-fn numbers_below(size: Int) -> Tree { Tree.of(List.filled_by(size, n => n), by_count) }
-
-fn replaced(take tree: Tree, at: Int) -> Tree {
+fn replaced(take tree: Numbers, at: Int) -> Numbers {
   (tree.replace(0, by_count, count => count > at) else panic("it has that many")).1
 }
 
-fn replaced_by_hand(take tree: Tree, at: Int) -> Tree {
+fn replaced_by_hand(take tree: Numbers, at: Int) -> Numbers {
   (left, right) = tree.split(by_count, count => count > at)
   (_, rest) = right.pop_front(by_count) else panic("it has that many")
   left.push_back(0, by_count).concat(rest, by_count)
@@ -36,15 +18,15 @@ fn replaced_by_hand(take tree: Tree, at: Int) -> Tree {
 
 // The bytes for the second half of the edits, by when the tree has settled into its shape.
 fn bytes_for(
-  start: Tree,
+  start: Numbers,
   places: [Int],
   has_undo: Bool,
-  edited: fn(take Tree, Int) -> Tree,
+  edited: fn(take Numbers, Int) -> Numbers,
 ) -> Int {
-  var tree = start, history = List<Tree>(), total = 0
+  var tree = start, history = List<Numbers>(), total = 0
   for done, at in places {
     if has_undo { history.push(tree) }
-    bytes = sim.bytes_allocated(() => tree = edited(replace(edit tree, Tree()), at))
+    bytes = sim.bytes_allocated(() => tree = edited(replace(edit tree, Numbers()), at))
     if done >= places.size / 2 { total += bytes }
   }
 
@@ -52,7 +34,7 @@ fn bytes_for(
 }
 
 // A tenth more is about as much. A leaf that replace leaves in a joint may go to an end by hand.
-fn expect_no_dearer(tree: Tree, places: [Int]) {
+fn expect_no_dearer(tree: Numbers, places: [Int]) {
   for has_undo in [false, true] {
     by_hand = bytes_for(tree, places, has_undo, replaced_by_hand)
     expect bytes_for(tree, places, has_undo, replaced) <= by_hand + by_hand / 10
@@ -70,7 +52,7 @@ test "nor does editing a tree of 27 items, at its first or at scattered places" 
   expect_no_dearer(numbers_below(27), List.filled_by(400, _ => rng.below(27)))
 }
 
-fn expect_no_dearer_near_the_ends(tree: Tree) {
+fn expect_no_dearer_near_the_ends(tree: Numbers) {
   size = tree.summary(by_count)
   for steps in 0..min(size, 40) {
     for at in [steps, size - 1 - steps] { expect_no_dearer(tree, List.filled(8, at)) }
@@ -84,8 +66,8 @@ test "nor does it at any of the first and last 40 places" {
 // What an edit costs depends on how the ends were made, and how many items each has.
 type History = pushed_back | pushed_front | pushed_on_both | popped | cut_out
 
-fn made_by(history: History, size: Int) -> Tree {
-  var tree = Tree()
+fn made_by(history: History, size: Int) -> Numbers {
+  var tree = Numbers()
   match history {
     :pushed_back => tree = numbers_below(size)
     :pushed_front => for n in 0..size { tree = tree.push_front(n, by_count) }

@@ -1,9 +1,9 @@
 // Runs generated histories on trees and on plain lists. Each step may build on any earlier version,
 // and all the versions are kept.
 
-import fingertree { FingerTree, Measure }
+import fingertree { FingerTree }
 import parallel
-import ./helpers { Spelling, counting, size_with_levels, spelling }
+import ./helpers { Joining, Spelling, counting, expect_holds, joining, size_with_levels, spelling }
 
 // A Pick chooses one of the versions so far, counting back from the newest.
 type Pick = u8
@@ -105,10 +105,7 @@ fn expect_versions_agree(size: Int, steps: [Step]) {
   var versions: List<Version> = [Version { tree: FingerTree.of(start, spelling), items: start }]
   for step in steps { versions.append(made_by(step, versions)) }
 
-  for Version { tree, items } in versions {
-    expect tree.to_list() == items and tree.summary(spelling) == items
-    expect tree.first() == items.first() and tree.last() == items.last()
-  }
+  for Version { tree, items } in versions { expect_holds(tree, items) }
 }
 
 test "every version agrees with a plain list, and never changes" (size: u8, steps: List<Step>) {
@@ -150,21 +147,10 @@ test "several threads can replace items of one version at the same time" {
 
 test "editing an item that was pushed or popped doesn't reach into the tree" {
   var word: Text = "tea"
-  tree = FingerTree<Joined>().push_back(word, Joined {})
+  tree = FingerTree<Joining>().push_back(word, joining)
   word.add("pot")
-  var (popped, _) = try tree.pop_front(Joined {})
+  var (popped, _) = try tree.pop_front(joining)
   popped.add("cup")
   expect (word, popped) == ("teapot", "teacup")
-  expect tree.first() == "tea" and tree.summary(Joined {}) == "tea"
-}
-
-data Joined {}
-
-Joined is Measure {
-  Item = Text
-  Summary = Text
-
-  fn identity(self) -> Text { "" }
-  fn of(self, item: Text) -> Text { item }
-  fn combine(self, left: Text, right: Text) -> Text { left + right }
+  expect tree.first() == "tea" and tree.summary(joining) == "tea"
 }
