@@ -2,6 +2,7 @@ import ./levels { Level }
 import ./rows { min_width, width }
 import ./runs { Run }
 import ./tests/helpers { Spelling, counting, expect_holds, size_with_levels, spelling }
+import ./tests/shapes { Side, grown }
 
 test "pushes at both ends are summarized in order" {
   var tree = FingerTree<Spelling>(), expected = List<u8>()
@@ -38,16 +39,6 @@ test "a walk can stop early, and leaves the tree as it was" {
   expect tree.iter().count() == 50
 }
 
-// Pushes at the back fill the backs of the levels, and pushes at the front fill their fronts.
-type Growth = backward | forward
-
-fn grown(items: [u8], growth: Growth) -> FingerTree<Spelling> {
-  if growth is :forward { return FingerTree.of(items, spelling) }
-  var tree = FingerTree<Spelling>()
-  for item in reverse items { tree = tree.push_front(item, spelling) }
-  tree
-}
-
 fn levels_of(tree: FingerTree<Spelling>) -> Int {
   var middle = copy tree.top.middle, levels = 0
   while middle is not none {
@@ -59,14 +50,14 @@ fn levels_of(tree: FingerTree<Spelling>) -> Int {
 
 // If the layout changes, this says that the other tests no longer go as deep as they mean to.
 test "the tests' sizes reach the lower levels" {
-  (levels, growth) = (each(1..=3), each(Growth.all))
-  expect levels_of(grown(counting(size_with_levels(levels)), growth)) == levels
-  expect levels_of(grown(counting(size_with_levels(levels) - 1), growth)) == levels - 1
+  (levels, side) = (each(1..=3), each(Side.all))
+  expect levels_of(grown(counting(size_with_levels(levels)), side, spelling)) == levels
+  expect levels_of(grown(counting(size_with_levels(levels) - 1), side, spelling)) == levels - 1
 }
 
 test "popping the front returns the items in order, and then none" {
   items = counting(each(130, 2 * size_with_levels(2)))
-  var tree = grown(items, each(Growth.all))
+  var tree = grown(items, each(Side.all), spelling)
   for at, expected in items {
     (item, rest) = try tree.pop_front(spelling)
     expect item == expected
@@ -79,7 +70,7 @@ test "popping the front returns the items in order, and then none" {
 
 test "popping the back returns the items in reverse, and then none" {
   items = counting(each(130, 2 * size_with_levels(2)))
-  var tree = grown(items, each(Growth.all))
+  var tree = grown(items, each(Side.all), spelling)
   for at, expected in reverse items {
     (item, rest) = try tree.pop_back(spelling)
     expect item == expected
@@ -91,11 +82,11 @@ test "popping the back returns the items in reverse, and then none" {
 }
 
 test "concatenation keeps the order, for trees of all small sizes and either lean" {
-  (left_growth, right_growth) = (each(Growth.all), each(Growth.all))
+  (left_side, right_side) = (each(Side.all), each(Side.all))
   items = counting(80)
-  rights = List.filled_by(41, size => grown(items[40..40 + size], right_growth))
+  rights = List.filled_by(41, size => grown(items[40..40 + size], right_side, spelling))
   for left_size in 0..=40 {
-    left = grown(items[40 - left_size..40], left_growth)
+    left = grown(items[40 - left_size..40], left_side, spelling)
     for right_size, right in rights {
       expect_holds(left.concat(right, spelling), items[40 - left_size..40 + right_size])
     }
@@ -103,11 +94,11 @@ test "concatenation keeps the order, for trees of all small sizes and either lea
 }
 
 test "concatenation keeps the order, for trees of any two depths and either lean" {
-  (left_growth, right_growth) = (each(Growth.all), each(Growth.all))
+  (left_side, right_side) = (each(Side.all), each(Side.all))
   sizes = [1, width] + turning_sizes()
-  rights = sizes.map(size => grown(counting(size), right_growth))
+  rights = sizes.map(size => grown(counting(size), right_side, spelling))
   for left_size in sizes {
-    left = grown(counting(left_size), left_growth)
+    left = grown(counting(left_size), left_side, spelling)
     for at, right in rights {
       expect_holds(left.concat(right, spelling), counting(left_size) + counting(sizes[at]))
     }
@@ -136,19 +127,19 @@ fn expect_splits_at(tree: FingerTree<Spelling>, items: [u8], at: Int) {
 
 test "a split at any place has the right halves, which concatenate to the original" {
   items = counting(each(List.filled_by(12, i => i * 11) + [size_with_levels(2)]))
-  tree = grown(items, each(Growth.all))
+  tree = grown(items, each(Side.all), spelling)
   for at in 0..=items.size { expect_splits_at(tree, items, at) }
 }
 
 test "a split that goes down three levels has the right halves" {
   items = counting(size_with_levels(3))
-  tree = grown(items, each(Growth.all))
+  tree = grown(items, each(Side.all), spelling)
   for at in 0..items.size by 499 { expect_splits_at(tree, items, at) }
 }
 
 test "the test is only asked about prefixes" {
   items = counting(130)
-  tree = grown(items, each(Growth.all))
+  tree = grown(items, each(Side.all), spelling)
   for wanted in items {
     (left, _) = tree.split(spelling, prefix => {
       expect items.starts_with(prefix)

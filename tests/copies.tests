@@ -4,30 +4,22 @@
 import fingertree { FingerTree }
 import sim
 import ./helpers { ByCount, size_with_levels, width }
+import ./shapes { Side, popped, pushed }
 
 const by_count = ByCount<List<u8>> {}
 
 type Tree = FingerTree<ByCount<List<u8>>>
-type End = front | back
 
 const item_bytes = 100_000
 
 fn copies_in(work: fn()) -> Int { sim.bytes_allocated(work) / item_bytes }
 
 // Also expects each push to take its item without a copy.
-fn grown(size: Int, end: End) -> Tree {
+fn large_items(size: Int, side: Side) -> Tree {
   var tree = Tree()
   for _ in 0..size {
     kept = copy tree
-    made = copies_in(() => {
-      item = List.filled(item_bytes, u8(0))
-      tree = if end is :front {
-        tree.push_front(item, by_count)
-      } else {
-        tree.push_back(item, by_count)
-      }
-    })
-
+    made = copies_in(() => tree = pushed(tree, List.filled(item_bytes, u8(0)), side, by_count))
     expect made == 1 and tree.summary(by_count) == kept.summary(by_count) + 1
   }
 
@@ -36,7 +28,7 @@ fn grown(size: Int, end: End) -> Tree {
 
 // Trees of every depth up to three, which share a few items.
 fn any_tree() -> Tree {
-  var tree = grown(each(1, 3, width + 2, 3 * width), each(End.all))
+  var tree = large_items(each(1, 3, width + 2, 3 * width), each(Side.all))
   size = each(0, size_with_levels(2), size_with_levels(3))
   while tree.summary(by_count) < size { tree = tree.concat(tree, by_count) }
   tree
@@ -54,15 +46,10 @@ test "a split or a concatenation copies no item" {
 
 test "a pop copies only the item that it returns" {
   original = any_tree()
-  end = each(End.all)
+  side = each(Side.all)
   var tree = original
   for _ in 0..min(original.summary(by_count), 3 * width) {
-    copies = copies_in(() => {
-      popped = if end is :front { tree.pop_front(by_count) } else { tree.pop_back(by_count) }
-      if popped is some((_, rest)) { tree = rest }
-    })
-
-    expect copies == 1
+    expect copies_in(() => tree = popped(tree, side, by_count)) == 1
   }
 }
 
@@ -133,7 +120,7 @@ test "an edit copies only the item that it returns" {
 
 test "going to a list, or from one, copies each item once" {
   size = each(1, 3 * width)
-  var tree = grown(size, :back), items = List<List<u8>>()
+  var tree = large_items(size, :back), items = List<List<u8>>()
   expect copies_in(() => items = tree.to_list()) == size
   expect copies_in(() => tree = Tree.of(items, by_count)) == size
 }

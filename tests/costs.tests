@@ -4,6 +4,7 @@
 import fingertree { FingerTree, Measure }
 import random
 import ./helpers { size_with_levels, width }
+import ./shapes { Side, grown, popped, pushed }
 
 type Call = identity | of | combine | asked
 
@@ -52,7 +53,6 @@ Metered is Measure {
 }
 
 type Tree = FingerTree<Metered>
-type End = front | back
 
 fn calls_in(work: fn()) -> Calls {
   _ = Meter.reading()
@@ -73,30 +73,17 @@ fn split_at(take tree: Tree, at: Int) -> (Tree, Tree) {
 // A test that names this place.
 fn is_past(size: Int, at: Int) -> Bool { counted(:asked, size) > at }
 
-fn pushed(take tree: Tree, end: End) -> Tree {
-  if end is :front { tree.push_front(0, metered) } else { tree.push_back(0, metered) }
-}
-
-fn popped(take tree: Tree, end: End) -> Tree {
-  removal = if end is :front { tree.pop_front(metered) } else { tree.pop_back(metered) }
-  (removal else panic("the test popped an empty tree")).1
-}
-
-fn grown(size: Int, end: End) -> Tree {
-  var tree = Tree()
-  for _ in 0..size { tree = pushed(tree, end) }
-  tree
-}
+fn zeros(size: Int, side: Side) -> Tree { grown(List.filled(size, u8(0)), side, metered) }
 
 // One more than log2 of the tree's size.
 fn levels(tree: Tree) -> Int { tree.summary(metered).to_radix(2).size }
 
 test "filling and draining take constant time for each item" {
   size = each(100, 30_000)
-  (entry, exit) = (each(End.all), each(End.all))
+  (entry, exit) = (each(Side.all), each(Side.all))
   var tree = Tree()
-  expect cost_of(() => tree = grown(size, entry)) <= 3 * size
-  expect cost_of(() => for _ in 0..size { tree = popped(tree, exit) }) <= 10 * size
+  expect cost_of(() => tree = zeros(size, entry)) <= 3 * size
+  expect cost_of(() => for _ in 0..size { tree = popped(tree, exit, metered) }) <= 10 * size
 }
 
 // Pushes at one end leave every level full at this size: a leaf at the far end, and at the near end
@@ -105,21 +92,23 @@ test "filling and draining take constant time for each item" {
 const all_full = size_with_levels(3) - 1
 
 test "pushing and popping in turn doesn't repeat the worst push" {
-  end = each(End.all)
-  var tree = grown(all_full, end)
-  expect 4 <= cost_of(() => tree = pushed(tree, end)) <= 3 * levels(tree)
-  expect cost_of(() => for _ in 0..1000 { tree = pushed(popped(tree, end), end) }) <= 8 * 1000
+  side = each(Side.all)
+  var tree = zeros(all_full, side)
+  expect 4 <= cost_of(() => tree = pushed(tree, 0, side, metered)) <= 3 * levels(tree)
+  expect cost_of(
+    () => for _ in 0..1000 { tree = pushed(popped(tree, side, metered), 0, side, metered) }
+  ) <= 8 * 1000
 }
 
 test "no push or pop takes more than logarithmic time" {
-  (entry, exit) = (each(End.all), each(End.all))
-  var tree = grown(1, entry)
+  (entry, exit) = (each(Side.all), each(Side.all))
+  var tree = zeros(1, entry)
   for _ in 0..6000 {
-    expect cost_of(() => tree = pushed(tree, entry)) <= 3 * levels(tree)
+    expect cost_of(() => tree = pushed(tree, 0, entry, metered)) <= 3 * levels(tree)
   }
 
   for _ in 0..6000 {
-    expect cost_of(() => tree = popped(tree, exit)) <= 8 * levels(tree)
+    expect cost_of(() => tree = popped(tree, exit, metered)) <= 8 * levels(tree)
   }
 }
 
@@ -127,7 +116,7 @@ test "no push or pop takes more than logarithmic time" {
 // show.
 test "concatenation and splitting take logarithmic time" (seed: u64) {
   var rng = random.new(seed)
-  var tree = grown(7, :back)
+  var tree = zeros(7, :back)
   while levels(tree) <= 60 {
     at = rng.below(tree.summary(metered) + 1)
     var halves = (Tree(), Tree())
@@ -142,12 +131,12 @@ test "concatenation and splitting take logarithmic time" (seed: u64) {
 
 fn with_item_replaced(take tree: Tree, at: Int) -> Tree {
   (left, right) = split_at(tree, at)
-  pushed(left, :back).concat(popped(right, :front), metered)
+  pushed(left, 0, :back, metered).concat(popped(right, :front, metered), metered)
 }
 
 // It may still cut and repack two leaves, each of which takes about three calls for each item.
 test "a second edit in the same place doesn't visit the levels below" {
-  var tree = grown(40, :back)
+  var tree = zeros(40, :back)
   for _ in 0..each(5, 50) { tree = tree.concat(tree, metered) }
   at = tree.summary(metered) / 3 + each(0..30)
   tree = with_item_replaced(tree, at)
@@ -159,7 +148,7 @@ fn replaced_at(take tree: Tree, at: Int) -> Tree {
 }
 
 test "replacing again and again in one place soon stops visiting the levels below" {
-  var tree = grown(40, :back)
+  var tree = zeros(40, :back)
   for _ in 0..50 { tree = tree.concat(tree, metered) }
   for at in [tree.summary(metered) / 3, tree.summary(metered) / 7] {
     for _ in 0..40 { tree = replaced_at(tree, at) }
@@ -170,7 +159,7 @@ test "replacing again and again in one place soon stops visiting the levels belo
 }
 
 test "replacements that come in bursts only visit the levels below once for each burst" {
-  var rng = random.new(1), tree = grown(40, :back)
+  var rng = random.new(1), tree = zeros(40, :back)
   for _ in 0..50 { tree = tree.concat(tree, metered) }
 
   // A concatenation's joint doesn't follow the edits until some have stayed in one place.
@@ -185,7 +174,7 @@ test "replacements that come in bursts only visit the levels below once for each
 }
 
 test "find and replace make fewer calls than doing them by hand" {
-  var rng = random.new(1), called = grown(all_full, :back), by_hand = called
+  var rng = random.new(1), called = zeros(all_full, :back), by_hand = called
   places = List.filled_by(500, _ => rng.below(all_full))
   finds = cost_of(() => for at in places { _ = called.find(metered, size => is_past(size, at)) })
   expect 2 * finds < cost_of(() => for at in places { _ = split_at(by_hand, at) })
@@ -196,10 +185,10 @@ test "find and replace make fewer calls than doing them by hand" {
 }
 
 test "an item is measured once, when it's added, and never again" {
-  (size, entry, exit) = (each(1, 5, 40, 2000), each(End.all), each(End.all))
+  (size, entry, exit) = (each(1, 5, 40, 2000), each(Side.all), each(Side.all))
   var tree = Tree()
   expect calls_in(() => tree = Tree.of(List.filled(size, u8(0)), metered)).of == size
-  expect calls_in(() => tree = grown(size, entry)).of == size
+  expect calls_in(() => tree = zeros(size, entry)).of == size
 
   later = calls_in(() => {
     for at in 0..=size by 1 + size / 100 {
@@ -208,14 +197,14 @@ test "an item is measured once, when it's added, and never again" {
       tree = right.concat(left, metered)
     }
 
-    for _ in 0..size { tree = popped(tree, exit) }
+    for _ in 0..size { tree = popped(tree, exit, metered) }
   })
 
   expect later.of == 0
 }
 
 test "reading the items makes no call of the measure, and a summary makes at most three" {
-  tree = grown(each(0, 1, 40, 2000), each(End.all))
+  tree = zeros(each(0, 1, 40, 2000), each(Side.all))
   expect calls_in(() => _ = (tree.first(), tree.last(), tree.is_empty(), tree.to_list()))
     == Calls {}
   expect calls_in(() => _ = tree.iter_back().count()) == Calls {}
@@ -228,7 +217,7 @@ test "reading the items makes no call of the measure, and a summary makes at mos
 test "a split asks its test about one row at each level" {
   below = each(1..=2)
   size = size_with_levels(below + 1) - 1
-  tree = grown(size, each(End.all))
+  tree = zeros(size, each(Side.all))
   for at in 0..=size by 1 + size / 1100 {
     expect calls_in(() => _ = split_at(copy tree, at)).asked <= 2 + (below + 1) * (width + 1)
   }
@@ -237,12 +226,12 @@ test "a split asks its test about one row at each level" {
 // The dearest of enough pushes, and of enough pops, to get past either end into the middle.
 fn dearest_step(tree: Tree) -> Int {
   var dearest = 0
-  for end in End.all {
+  for side in Side.all {
     var longer = tree, shorter = tree
     for _ in 0..=2 * width {
-      dearest = max(dearest, cost_of(() => longer = pushed(longer, end)))
+      dearest = max(dearest, cost_of(() => longer = pushed(longer, 0, side, metered)))
       if shorter.is_empty() { continue }
-      dearest = max(dearest, cost_of(() => shorter = popped(shorter, end)))
+      dearest = max(dearest, cost_of(() => shorter = popped(shorter, side, metered)))
     }
   }
 
@@ -252,7 +241,7 @@ fn dearest_step(tree: Tree) -> Int {
 // A cut leaves levels without an end, and a concatenation leaves a joint. A later call pays for it.
 test "a push or a pop takes logarithmic time after a split or a concatenation" {
   var rng = random.new(each(1..=8))
-  var tree = grown(7, :back)
+  var tree = zeros(7, :back)
   while levels(tree) <= 60 {
     (left, right) = split_at(copy tree, rng.below(tree.summary(metered) + 1))
     rejoined = left.concat(right, metered)
@@ -262,7 +251,7 @@ test "a push or a pop takes logarithmic time after a split or a concatenation" {
 }
 
 test "a long series of concatenations and edits doesn't pile up work for a later call" {
-  (piece, side) = (grown(each(10, 60, 900), :back), each(End.all))
+  (piece, side) = (zeros(each(10, 60, 900), :back), each(Side.all))
   is_edited = each(false, true)
   var tree = piece
   for round in 1..=1000 {
@@ -280,7 +269,7 @@ test "a long series of concatenations and edits doesn't pile up work for a later
 
 test "each call at a place takes logarithmic time, and measures only a new item" {
   var rng = random.new(each(1..=8))
-  var tree = grown(7, :back)
+  var tree = zeros(7, :back)
   while levels(tree) <= 60 {
     (left, right) = split_at(copy tree, rng.below(tree.summary(metered) + 1))
     tree = right.concat(tree, metered).concat(left, metered)

@@ -2,49 +2,18 @@
 
 import fingertree { FingerTree }
 import ./helpers { Spelling, counting, expect_holds, size_with_levels, spelling, width }
-
-type Tree = FingerTree<Spelling>
-
-// Pushes leave chains at the ends, a cut leaves levels without an end, and a concatenation leaves a
-// joint. Pops leave a run that remembers the summaries of its rests.
-type Shape = pushed_back | pushed_front | cut_out | rejoined | popped
-
-fn cut(tree: Tree, at: Int) -> (Tree, Tree) { tree.split(spelling, prefix => prefix.size > at) }
-
-fn shaped(items: [u8], shape: Shape) -> Tree {
-  extra = counting(if shape is :popped { width + 3 } else { items.size / 3 })
-  match shape {
-    :pushed_back => Tree.of(items, spelling)
-    :pushed_front => {
-      var tree = Tree()
-      for item in reverse items { tree = tree.push_front(item, spelling) }
-      tree
-    }
-    :cut_out => cut(cut(Tree.of(extra + items + extra, spelling), extra.size).1, items.size).0
-    :rejoined => {
-      (left, right) = cut(Tree.of(items, spelling), items.size / 2)
-      left.concat(right, spelling)
-    }
-    :popped => {
-      var tree = Tree.of(extra + items + extra, spelling)
-      for _ in extra {
-        (_, shorter) = tree.pop_front(spelling) else panic("it has extra items")
-        tree = (shorter.pop_back(spelling) else panic("it has extra items")).1
-      }
-
-      tree
-    }
-  }
-}
+import ./shapes { Shape, shaped }
 
 // `places` has every place of a small tree, and a spread of a large one's.
-data Sample { tree: Tree, items: List<u8>, places: List<Int> }
+data Sample { tree: FingerTree<Spelling>, items: List<u8>, places: List<Int> }
 
 fn any_sample() -> Sample {
   size = each(0, 1, 2, 5, width + 1, 130, size_with_levels(2) + 70, size_with_levels(3) + 900)
   (items, stride) = (counting(size), 1 + size * size / 300_000)
   places = List.filled_by(size.ceil_div(stride), n => n * stride) + [size]
-  Sample { tree: shaped(items, each(Shape.all)), items, places }
+  shape = each(Shape.all)
+  extra = counting(if shape is :popped { width + 3 } else { size / 3 })
+  Sample { tree: shaped(items, shape, extra, spelling, summary => summary.size), items, places }
 }
 
 // A test that names this place, and expects to be asked only about prefixes.

@@ -5,6 +5,7 @@
 import random
 import sim
 import ./helpers { Numbers, by_count, numbers_below, width }
+import ./shapes { Shape, shaped }
 
 fn replaced(take tree: Numbers, at: Int) -> Numbers {
   (tree.replace(0, by_count, count => count > at) else panic("it has that many")).1
@@ -52,10 +53,10 @@ test "nor does editing a tree of 27 items, at its first or at scattered places" 
   expect_no_dearer(numbers_below(27), List.filled_by(400, _ => rng.below(27)))
 }
 
-fn expect_no_dearer_near_the_ends(tree: Numbers) {
+fn expect_no_dearer_near_the_ends(tree: Numbers, edits: Size = 8) {
   size = tree.summary(by_count)
   for steps in 0..min(size, 40) {
-    for at in [steps, size - 1 - steps] { expect_no_dearer(tree, List.filled(8, at)) }
+    for at in [steps, size - 1 - steps] { expect_no_dearer(tree, List.filled(edits, at)) }
   }
 }
 
@@ -64,35 +65,13 @@ test "nor does it at any of the first and last 40 places" {
 }
 
 // What an edit costs depends on how the ends were made, and how many items each has.
-type History = pushed_back | pushed_front | pushed_on_both | popped | cut_out
-
-fn made_by(history: History, size: Int) -> Numbers {
-  var tree = Numbers()
-  match history {
-    :pushed_back => tree = numbers_below(size)
-    :pushed_front => for n in 0..size { tree = tree.push_front(n, by_count) }
-    :pushed_on_both => for n in 0..size {
-      tree = if n % 2 == 0 { tree.push_front(n, by_count) } else { tree.push_back(n, by_count) }
-    }
-    :popped => {
-      tree = numbers_below(size + 40)
-      for _ in 0..20 {
-        (_, shorter) = tree.pop_front(by_count) else panic("it has extra items")
-        tree = (shorter.pop_back(by_count) else panic("it has extra items")).1
-      }
-    }
-    :cut_out => {
-      (_, right) = numbers_below(size + 80).split(by_count, count => count > 40)
-      tree = right.split(by_count, count => count > size).0
-    }
-  }
-
-  tree
-}
-
 test "nor at any size, however the tree was made" {
-  tree = made_by(each(History.all), each(1..=3 * width + 5))
-  expect_no_dearer_near_the_ends(tree)
+  (shape, size) = (each(Shape.all), each(1..=3 * width + 5))
+  extra = List.filled(if shape is :popped { 20 } else { 40 }, -1)
+  tree = shaped(List.filled_by(size, n => n), shape, extra, by_count, count => count)
+
+  // A concatenation's joint only moves to the edits after 32 of them, which cost more until then.
+  expect_no_dearer_near_the_ends(tree, if shape is :rejoined { 72 } else { 8 })
 
   var rng = random.new(1)
   expect_no_dearer(tree, List.filled_by(200, _ => rng.below(tree.summary(by_count))))
