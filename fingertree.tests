@@ -1,7 +1,7 @@
 import ./levels { Level }
 import ./rows { min_width, width }
 import ./runs { Run }
-import ./tests/helpers { Spelling, counting, expect_holds, size_with_levels, spelling }
+import ./tests/helpers { Spelling, counting, expect_holds, levels_of, size_with_levels, spelling }
 import ./tests/shapes { Side, grown }
 
 test "pushes at both ends are summarized in order" {
@@ -39,20 +39,12 @@ test "a walk can stop early, and leaves the tree as it was" {
   expect tree.iter().count() == 50
 }
 
-fn levels_of(tree: FingerTree<Spelling>) -> Int {
-  var middle = copy tree.top.middle, levels = 0
-  while middle is not none {
-    (middle, levels) = (Level.of(middle, spelling).middle, levels + 1)
-  }
-
-  levels
-}
-
 // If the layout changes, this says that the other tests no longer go as deep as they mean to.
 test "the tests' sizes reach the lower levels" {
   (levels, side) = (each(1..=3), each(Side.all))
-  expect levels_of(grown(counting(size_with_levels(levels)), side, spelling)) == levels
-  expect levels_of(grown(counting(size_with_levels(levels) - 1), side, spelling)) == levels - 1
+  items = counting(size_with_levels(levels))
+  expect levels_of(grown(items, side, spelling), spelling) == levels
+  expect levels_of(grown(items[1..], side, spelling), spelling) == levels - 1
 }
 
 test "popping the front returns the items in order, and then none" {

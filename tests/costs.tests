@@ -76,7 +76,7 @@ fn is_past(size: Int, at: Int) -> Bool { counted(:asked, size) > at }
 fn zeros(size: Int, side: Side) -> Tree { grown(List.filled(size, u8(0)), side, metered) }
 
 // One more than log2 of the tree's size.
-fn levels(tree: Tree) -> Int { tree.summary(metered).to_radix(2).size }
+fn log_size(tree: Tree) -> Int { tree.summary(metered).to_radix(2).size }
 
 test "filling and draining take constant time for each item" {
   size = each(100, 30_000)
@@ -94,7 +94,7 @@ const all_full = size_with_levels(3) - 1
 test "pushing and popping in turn doesn't repeat the worst push" {
   side = each(Side.all)
   var tree = zeros(all_full, side)
-  expect 4 <= cost_of(() => tree = pushed(tree, 0, side, metered)) <= 3 * levels(tree)
+  expect 4 <= cost_of(() => tree = pushed(tree, 0, side, metered)) <= 3 * log_size(tree)
   expect cost_of(
     () => for _ in 0..1000 { tree = pushed(popped(tree, side, metered), 0, side, metered) }
   ) <= 8 * 1000
@@ -104,11 +104,11 @@ test "no push or pop takes more than logarithmic time" {
   (entry, exit) = (each(Side.all), each(Side.all))
   var tree = zeros(1, entry)
   for _ in 0..6000 {
-    expect cost_of(() => tree = pushed(tree, 0, entry, metered)) <= 3 * levels(tree)
+    expect cost_of(() => tree = pushed(tree, 0, entry, metered)) <= 3 * log_size(tree)
   }
 
   for _ in 0..6000 {
-    expect cost_of(() => tree = popped(tree, exit, metered)) <= 8 * levels(tree)
+    expect cost_of(() => tree = popped(tree, exit, metered)) <= 8 * log_size(tree)
   }
 }
 
@@ -117,15 +117,15 @@ test "no push or pop takes more than logarithmic time" {
 test "concatenation and splitting take logarithmic time" (seed: u64) {
   var rng = random.new(seed)
   var tree = zeros(7, :back)
-  while levels(tree) <= 60 {
+  while log_size(tree) <= 60 {
     at = rng.below(tree.summary(metered) + 1)
     var halves = (Tree(), Tree())
-    expect cost_of(() => halves = split_at(tree, at)) <= 30 * levels(tree)
+    expect cost_of(() => halves = split_at(tree, at)) <= 30 * log_size(tree)
     expect halves.0.summary(metered) == at
 
     part = if rng.below(2) == 0 { halves.0 } else { halves.1 }
-    expect cost_of(() => tree = tree.concat(part, metered)) <= 20 * levels(tree)
-    expect cost_of(() => tree = part.concat(tree, metered)) <= 20 * levels(tree)
+    expect cost_of(() => tree = tree.concat(part, metered)) <= 20 * log_size(tree)
+    expect cost_of(() => tree = part.concat(tree, metered)) <= 20 * log_size(tree)
   }
 }
 
@@ -242,11 +242,11 @@ fn dearest_step(tree: Tree) -> Int {
 test "a push or a pop takes logarithmic time after a split or a concatenation" {
   var rng = random.new(each(1..=8))
   var tree = zeros(7, :back)
-  while levels(tree) <= 60 {
+  while log_size(tree) <= 60 {
     (left, right) = split_at(copy tree, rng.below(tree.summary(metered) + 1))
     rejoined = left.concat(right, metered)
     tree = right.concat(tree, metered).concat(left, metered)
-    for made in [left, right, rejoined, tree] { expect dearest_step(made) <= 8 * levels(made) }
+    for made in [left, right, rejoined, tree] { expect dearest_step(made) <= 8 * log_size(made) }
   }
 }
 
@@ -262,15 +262,15 @@ test "a long series of concatenations and edits doesn't pile up work for a later
 
     if round % 50 != 0 { continue }
 
-    expect dearest_step(tree) <= 8 * levels(tree)
-    expect cost_of(() => _ = split_at(copy tree, tree.summary(metered) / 2)) <= 30 * levels(tree)
+    expect dearest_step(tree) <= 8 * log_size(tree)
+    expect cost_of(() => _ = split_at(copy tree, tree.summary(metered) / 2)) <= 30 * log_size(tree)
   }
 }
 
 test "each call at a place takes logarithmic time, and measures only a new item" {
   var rng = random.new(each(1..=8))
   var tree = zeros(7, :back)
-  while levels(tree) <= 60 {
+  while log_size(tree) <= 60 {
     (left, right) = split_at(copy tree, rng.below(tree.summary(metered) + 1))
     tree = right.concat(tree, metered).concat(left, metered)
     for made in [left, right, tree] { expect_cheap_at(made, rng.below(made.summary(metered) + 1)) }
@@ -283,7 +283,7 @@ fn expect_costs(new_items: Int, limit: Int, work: fn()) {
 }
 
 fn expect_cheap_at(tree: Tree, at: Int) {
-  steps = levels(tree)
+  steps = log_size(tree)
   expect_costs(0, 8 * steps, () => _ = tree.find(metered, size => is_past(size, at)))
   expect_costs(0, 8 * steps, () => _ = tree.find_from_back(metered, size => is_past(size, at)))
   expect_costs(0, 8 * steps, () => _ = tree.iter_from(metered, size => is_past(size, at)).next())

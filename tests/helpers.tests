@@ -1,6 +1,7 @@
 // What the test files share.
 
 import ../fingertree { FingerTree, Measure }
+import ../levels { Level }
 import ../rows
 
 // The most entries that a row has.
@@ -58,6 +59,16 @@ pub fn numbers_below(size: Int) -> Numbers { Numbers.of(List.filled_by(size, n =
 
 // The items 0, 1, 2 and so on. They repeat after a prime number, so that neighboring rows differ.
 pub fn counting(size: Int) -> List<u8> { List.filled_by(size, i => u8(i % 251)) }
+
+// How many levels the tree has below its top.
+pub fn levels_of<M: Measure>(tree: FingerTree<M>, measure: M) -> Int {
+  var middle = copy tree.top.middle, levels = 0
+  while middle is not none {
+    (middle, levels) = (Level.of(middle, measure).middle, levels + 1)
+  }
+
+  levels
+}
 
 // The fewest pushes at one end that give a tree this many levels below its top. They fill a leaf at
 // the far end, and leave one entry at the near end of each level.

@@ -1,56 +1,61 @@
-// Tests that a tree lets go of what has been removed from it.
+// Tests that a tree lets go of what has been popped, cut off or removed.
 
 import random
-import ./rows { Row }
-import ./tests/helpers { ByCount, Numbers, by_count, numbers_below }
+import ../ends { End }
+import ../levels { Middle }
+import ../rows { Row }
+import ./helpers { ByCount, Numbers, by_count, numbers_below, width }
 
-// The items that a tree keeps alive, whether or not they're still in it.
-type Kept { items: Set<Int> = Set() }
-
-fn Kept.add_row(edit self, row: Row<ByCount<Int>>) {
-  match row.links {
-    :items(_, items) => for link in items {
-      if link is some(item) { @items.add(item[0]) }
-    }
-    :rows(_, rows) => for link in rows {
-      if link is some(child) { @add_row(child.value) }
-    }
-  }
+// How many items a tree keeps alive, whether or not they're still in it. One that it can reach in
+// two ways counts twice.
+fn kept_by(tree: Numbers) -> Int {
+  kept_by_end(tree.top.front) + kept_by_middle(tree.top.middle) + kept_by_end(tree.top.back)
 }
 
-fn Kept.add_end(edit self, end: End<ByCount<Int>>) {
+fn kept_by_end(end: End<ByCount<Int>>) -> Int {
   match end {
-    :empty => {}
-    :run(run, _) => @add_row(run.row.value)
-    :pushed(_, cell, _) => {
-      @items.add(cell.item[0])
-      @add_end(cell.inner)
-    }
+    :empty => 0
+    :run(run, _) => kept_by_row(run.row.value)
+    :pushed(_, cell, _) => 1 + kept_by_end(cell.inner)
   }
 }
 
-fn Kept.add_middle(edit self, middle: Middle<ByCount<Int>>) {
-  spine = middle else return
+fn kept_by_middle(middle: Middle<ByCount<Int>>) -> Int {
+  spine = middle else return 0
   match spine.body {
     :level(level) => {
-      if level.front is some(run) { @add_row(run.row.value) }
-      @add_middle(level.middle)
-      if level.back is some(run) { @add_row(run.row.value) }
+      runs = [level.front, level.back].filter_map(digit => digit)
+      runs.sum(run => kept_by_row(run.row.value)) + kept_by_middle(level.middle)
     }
-    :joint(left, leaf, right, _) => {
-      @add_middle(left)
-      @add_row(leaf.row.value)
-      @add_middle(right)
-    }
+    :joint(left, leaf, right, _) =>
+      kept_by_middle(left) + kept_by_row(leaf.row.value) + kept_by_middle(right)
   }
 }
 
-fn kept_by(tree: Numbers) -> Int {
-  var kept = Kept {}
-  kept.add_end(tree.top.front)
-  kept.add_middle(tree.top.middle)
-  kept.add_end(tree.top.back)
-  kept.items.size
+fn kept_by_row(row: Row<ByCount<Int>>) -> Int {
+  match row.links {
+    :items(_, items) => items.count(link => link is not none)
+    :rows(_, rows) =>
+      rows.sum(link => if link is some(child) { kept_by_row(child.value) } else { 0 })
+  }
+}
+
+test "a queue's middle lets go of what has been popped" {
+  var queue = numbers_below(3000)
+  for round in 0..10_000 {
+    queue = (try queue.push_back(0, by_count).pop_front(by_count)).1
+    if round % 100 == 0 { expect kept_by_middle(queue.top.middle) < 3000 }
+  }
+}
+
+test "a small half doesn't keep the rest of a large tree alive" {
+  tree = numbers_below(20_000)
+  for size in 1..20_000 by 199 {
+    (left, _) = (copy tree).split(by_count, count => count > size)
+    (_, right) = (copy tree).split(by_count, count => count > 20_000 - size)
+    expect kept_by_middle(left.top.middle) <= 5 * size + width * width
+    expect kept_by_middle(right.top.middle) <= 5 * size + width * width
+  }
 }
 
 type Spot = front | second | near_front | middle | near_back | back | anywhere
