@@ -1,7 +1,9 @@
 #!/bin/sh
 # Gives a test that reads a tree to every call that takes one, in a program that has a claim. It
 # releases a program for each such test, and one for a test that does all of their reading.
-. test/reading.sh
+. test/support/releases.sh
+. test/support/programs.sh
+. test/support/reads.sh
 
 # ships_test NAME TEST
 ships_test() {
@@ -31,8 +33,8 @@ fn main() {
 END
 }
 
-for n in $(seq "$(echo "$tests" | wc -l)"); do
-  ships_test "test_$n" "$(echo "$tests" | sed -n "${n}p")"
+for n in $(seq "$(echo "$all_reads" | wc -l)"); do
+  ships_test "test_$n" "$(line "$n" "$all_reads")"
 done
 
-ships_test every_read "$(echo "$tests" | sed '2,$s/^/    and /')"
+ships_test every_read "$(echo "$all_reads" | sed '2,$s/^/    and /')"

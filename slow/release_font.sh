@@ -1,33 +1,13 @@
 #!/bin/sh
 # Releases a program that has a claim and makes every call, and whose measure asks a port in `of`.
 # The prover can't use the package's claims about summaries for it, so this takes a few minutes.
-. test/importing.sh
+. test/support/releases.sh
+. test/support/programs.sh
 
-ships font "$(printf '%s\n' 'two at 24' 'one two three: 88 px' 'two two one six ten three' '24 2 1 3' 'two before 40' 'a b b a 2 false')" <<'END'
-import local/fingertree { FingerTree, Measure }
-
-port Font {
-  width(text: Str) -> Int
-}
-
-type Monospace { pixels: Int }
-
-Monospace is Font {
-  fn width(self, text: Str) -> Int { @pixels * text.size }
-}
-
-data ByWidth {}
+ships font "$(printf '%s\n' 'two at 24' 'one two three: 88 px' 'two two one six ten three' '24 2 1 3' 'two before 40' 'a b b a 2 false')" <<END
+$(measuring_width 0 'Font.width(word)' 'left + right')
 
 const by_width = ByWidth {}
-
-ByWidth is Measure {
-  Item = Text
-  Summary = Int
-
-  fn identity(self) -> Int { 0 }
-  fn of(self, word: Text) -> Int { Font.width(word) }
-  fn combine(self, left: Int, right: Int) -> Int { left + right }
-}
 
 type Words = FingerTree<ByWidth>
 

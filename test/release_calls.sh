@@ -1,7 +1,7 @@
 #!/bin/sh
 # A release sees only the code that a program reaches, compiled for that program's measure. So this
 # releases each call with as few others as it needs, and all the calls with each kind of measure.
-. test/importing.sh
+. test/support/releases.sh
 
 # Each of these is true for any measure, if `item` has a summary other than the identity.
 facts='Tree.new().is_empty()
@@ -69,7 +69,6 @@ $(echo "$3" | sed 's/.*/  Console.print("{&}")/')
 END
 }
 
-line() { echo "$2" | sed -n "$1p"; }
 measure_count=$(echo "$measures" | wc -l)
 
 for n in $(seq "$(echo "$facts" | wc -l)"); do

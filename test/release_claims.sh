@@ -1,7 +1,7 @@
 #!/bin/sh
 # Proves and releases demo/claims.stet in a project of its own, which only sees what the package
 # exports.
-. test/importing.sh
+. test/support/releases.sh
 
 ships claims '7 1 4 3 123' <<END
 $(sed 's|^import fingertree|import local/fingertree|' demo/claims.stet)

@@ -1,6 +1,7 @@
 #!/bin/sh
 # Releases README.md's example and a few other small programs, each from a project of its own.
-. test/importing.sh
+. test/support/releases.sh
+. test/support/programs.sh
 
 sed -n '/^```stet$/,/^```$/p' README.md | grep -v '^```' |
   ships readme "$(printf '%s\n' 'one is at 5' 'two is at 4' 'six or three' 7 three 'six ' \
@@ -113,29 +114,8 @@ fn main() {
 END
 
 # A measure may ask a port, as an editor asks its font how wide a word is.
-ships widths '88 two' <<'END'
-import local/fingertree { FingerTree, Measure }
-
-port Font {
-  width(text: Str) -> Int
-}
-
-type Monospace { pixels: Int }
-
-Monospace is Font {
-  fn width(self, text: Str) -> Int { @pixels * text.size }
-}
-
-data ByWidth {}
-
-ByWidth is Measure {
-  Item = Text
-  Summary = Int
-
-  fn identity(self) -> Int { 0 }
-  fn of(self, word: Text) -> Int { Font.width(word) }
-  fn combine(self, left: Int, right: Int) -> Int { left + right }
-}
+ships widths '88 two' <<END
+$(measuring_width 0 'Font.width(word)' 'left + right')
 
 fn main() {
   with Font = Monospace { pixels: 8 } {

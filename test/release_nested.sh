@@ -4,7 +4,7 @@
 #
 # Keep `of` this plain. With a call of `first` or `iter` in it too, the program is released even if
 # the claims about `summary` lead back to `of`.
-. test/importing.sh
+. test/support/releases.sh
 
 ships outline "$(printf '%s\n' '3 lines, 6 lines, 3 lines' '2 2 false true' '3 7 lines 3 1 1 2' 3)" <<'END'
 import local/fingertree { FingerTree, Measure }

@@ -1,6 +1,7 @@
 #!/bin/sh
 # Releases programs with a claim, whose summary is itself a tree that their tests read.
-. test/counting.sh
+. test/support/releases.sh
+. test/support/programs.sh
 
 replace='(replaced, _) = tree.replace(9, by_items, items => items.summary(by_count) > 1)
     else panic("it has three")
