@@ -9,7 +9,7 @@ import ./ends { End }
 import ./fingertree { is_cut_at }
 import ./measures { Measure }
 import ./pieces { Piece, Third, Thirds }
-import ./rows { Place, Row }
+import ./rows { Slot, Row }
 import ./runs { Side }
 import ./tops { Top }
 
@@ -122,8 +122,8 @@ internal inline fn Cursor.choose(
 internal inline fn Cursor.choose_entry(
   edit self,
   row: Row<M>,
-  start: Place,
-  end: Place,
+  start: Slot,
+  end: Slot,
   measure: M,
   test: fn(M.Summary) -> Bool,
 ) -> Int {
@@ -158,7 +158,7 @@ internal inline fn Cursor.choose_entry(
 
     proof row.parts_around(start, at, end)
     proof if is_measured { row.parts_are_measured(start, at, end, measure) }
-    entry = Piece<M>.entries(row, Place(at), Place(at + 1), row.summaries[at])
+    entry = Piece<M>.entries(row, Slot(at), Slot(at + 1), row.summaries[at])
     if not @pass(entry, measure, test) { break }
     at += 1
   }
@@ -191,9 +191,9 @@ internal fn Cursor.choose_item(
   match end {
     :empty => panic("the search chose an empty end")
     :run(run, _) => {
-      place = @choose_entry(run.row.value, run.start, run.end, measure, test)
-      proof run.row.leaf_items_around(run.start, place, run.end)
-      i8(if side is :front { Int(run.end) - 1 - place } else { place - run.start })
+      slot = @choose_entry(run.row.value, run.start, run.end, measure, test)
+      proof run.row.leaf_items_around(run.start, slot, run.end)
+      i8(if side is :front { Int(run.end) - 1 - slot } else { slot - run.start })
     }
     :pushed(_, cell, size) => {
       if @choose(Thirds.of_end(end, side), measure, test) is not :second { return i8(size) - 1 }

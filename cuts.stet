@@ -5,11 +5,13 @@
 
 import ./cursors { Cursor }
 import ./ends { End, few }
-import ./levels { Level, Middle, height_of, is_balanced, is_joint, is_measured_by, items_of, joint }
+import ./levels {
+  Level, Middle, height_of, is_balanced, is_joint, is_measured_by, items_of, new_joint,
+}
 import ./measures { Measure }
 import ./pieces { Thirds }
-import ./rows { Place, Row, min_width }
-import ./runs { Run, Side, items_of_run, run_is_balanced, run_is_measured_by, trimmed }
+import ./rows { Slot, Row, min_width }
+import ./runs { Digit, Run, Side, items_of_run, run_is_balanced, run_is_measured_by, trimmed }
 
 // What's on either side of the entry where the test turns true, which is at `at`.
 internal data RowCut<M: Measure> { left: Run<M>?, right: Run<M>?, at: Int }
@@ -45,12 +47,12 @@ internal fn cut_middle<M: Measure>(
     :joint(left, leaf, right, _) => match cursor.choose(Thirds.of_spine(spine), measure, test) {
       :first => {
         cut = cut_middle(left, is_tall, edit cursor, measure, test)
-        Cut { ..cut, right: joint(cut.right, leaf, right, measure) }
+        Cut { ..cut, right: new_joint(cut.right, leaf, right, measure) }
       }
       :second => Cut { left, right, child: leaf.row }
       :third => {
         cut = cut_middle(right, is_tall, edit cursor, measure, test)
-        Cut { ..cut, left: joint(left, leaf, cut.left, measure) }
+        Cut { ..cut, left: new_joint(left, leaf, cut.left, measure) }
       }
     }
   }
@@ -79,7 +81,7 @@ inline fn cut_level<M: Measure>(
 
   match cursor.choose(Thirds.of_level(level), measure, test) {
     :first => {
-      run = level.front else panic("the search chose an empty end")
+      run = level.front else panic("the search chose an empty digit")
       cut = cut_row(run.row, run.start, run.end, false, edit cursor, measure, test)
       Cut {
         left: half(none, none, cut.left, is_tall, measure),
@@ -97,7 +99,7 @@ inline fn cut_level<M: Measure>(
       }
     }
     :third => {
-      run = level.back else panic("the search chose an empty end")
+      run = level.back else panic("the search chose an empty digit")
       cut = cut_row(run.row, run.start, run.end, false, edit cursor, measure, test)
       Cut {
         left: half(level.front, level.middle, cut.left, is_tall, measure),
@@ -109,9 +111,9 @@ inline fn cut_level<M: Measure>(
 }
 
 inline fn half<M: Measure>(
-  take front: Run<M>?,
+  take front: Digit<M>,
   take middle: Middle<M>,
-  take back: Run<M>?,
+  take back: Digit<M>,
   is_tall: Bool,
   measure: M,
 ) -> Middle<M> {
@@ -133,8 +135,8 @@ inline fn half<M: Measure>(
 // `is_kept`, and is otherwise left out.
 internal inline fn cut_row<M: Measure>(
   row: Frozen<Row<M>>,
-  first: Place,
-  end: Place,
+  first: Slot,
+  end: Slot,
   is_kept: Bool,
   edit cursor: Cursor<M>,
   measure: M,
@@ -251,12 +253,12 @@ inline fn cut_end_at<M: Measure>(
   }
 
   run = end.into_run(side, measure) else never
-  place = run.start + at
-  proof run.row.parts_around(run.start, place, run.end)
-  proof run.row.leaf_items_around(run.start, place, run.end)
+  slot = run.start + at
+  proof run.row.parts_around(run.start, slot, run.end)
+  proof run.row.leaf_items_around(run.start, slot, run.end)
   (
-    End.of(Run.between(run.row, run.start, place, measure)),
-    End.of(Run.between(run.row, place, run.end, measure)),
+    End.of(Run.between(run.row, run.start, slot, measure)),
+    End.of(Run.between(run.row, slot, run.end, measure)),
   )
 }
 

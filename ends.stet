@@ -6,7 +6,7 @@
 
 import ./measures { Measure }
 import ./nodes { Node, are_balanced, are_measured_by, items_in, items_of_parts, one_item_each }
-import ./rows { Held, Place, Row, width }
+import ./rows { Held, Slot, Row, width }
 import ./runs { Run, Side, items_of_run, run_is_balanced, run_is_measured_by, size_of }
 
 // Up to this many items are quicker to chain again than to put in a new leaf.
@@ -17,9 +17,9 @@ internal const few = 4
 internal type End<M: Measure> =
   | empty
   | run(Run<M>, rests: Rests<M>?)
-  | pushed(summary: M.Summary, cell: Frozen<Cell<M>>, size: Place)
+  | pushed(summary: M.Summary, cell: Frozen<Cell<M>>, size: Slot)
 
-// For each place in a leaf, the summary of what's left once that item has been popped. A measure
+// For each slot in a leaf, the summary of what's left once that item has been popped. A measure
 // has no inverse, so without these a pop has to combine the rest of the run again.
 type Rests<M: Measure> = Frozen<[M.Summary; width]>
 
@@ -117,13 +117,13 @@ inline fn End.move_to(take self, edit row: Row<M>, side: Side) {
 
   proved require @is_balanced() and row.is_leaf() and @size() <= row.extent()
   claim row.is_leaf() and row.extent() == old row.extent()
-  claim every place in 0..width {
+  claim every slot in 0..width {
     identical(
-      row.nodes()[place],
-      if first <= place < first + nodes.size {
-        nodes[place - first]
+      row.nodes()[slot],
+      if first <= slot < first + nodes.size {
+        nodes[slot - first]
       } else {
-        (old row).nodes()[place]
+        (old row).nodes()[slot]
       },
     )
   }
@@ -141,10 +141,10 @@ inline fn End.move_to(take self, edit row: Row<M>, side: Side) {
       rest.nodes(side),
       if side is :front { nodes[moved..] } else { nodes[..rest.size()] },
     )
-    invariant every place in 0..width {
+    invariant every slot in 0..width {
       identical(
-        row.nodes()[place],
-        if done <= place < done + moved { nodes[place - first] } else { (old row).nodes()[place] },
+        row.nodes()[slot],
+        if done <= slot < done + moved { nodes[slot - first] } else { (old row).nodes()[slot] },
       )
     }
 
@@ -154,7 +154,7 @@ inline fn End.move_to(take self, edit row: Row<M>, side: Side) {
       :empty => return
       :run(run, _) => {
         at = if side is :front { row.size() - run.size() } else { 0 }
-        prove every place in run.start..run.end { run.row.nodes()[place].is_balanced(0) }
+        prove every slot in run.start..run.end { run.row.nodes()[slot].is_balanced(0) }
         return row.set_all(at, run.row.value, run.start, run.end)
       }
       :pushed(_, cell, size) => {
@@ -230,7 +230,7 @@ internal inline fn End.push(
     :back => measure.of_both(@summary(measure), summary)
   }
 
-  size = Place(@size() + 1)
+  size = Slot(@size() + 1)
   cell = Cell { inner: replace(edit self, :empty), item, summary }
   self = :pushed(total, Frozen.of(cell), size)
 }
@@ -329,12 +329,12 @@ internal fn End.swap(
   proof @has_its_size(side)
   if @size() - inside > few {
     var run = replace(edit self, :empty).into_run(side, measure) else never
-    place = if side is :front { Int(run.end) - 1 - inside } else { Int(run.start) + inside }
+    slot = if side is :front { Int(run.end) - 1 - inside } else { Int(run.start) + inside }
     spec before = run.row.value
-    proof before.leaf_items_around(run.start, place, run.end)
-    added = replace(edit item, copy run.row.held(place))
-    run.row.edit_value(leaf => leaf.set_item(place, added, summary))
-    proof run.row.differs_in_one(before, run.start, place, run.end, measure)
+    proof before.leaf_items_around(run.start, slot, run.end)
+    added = replace(edit item, copy run.row.held(slot))
+    run.row.edit_value(leaf => leaf.set_item(slot, added, summary))
+    proof run.row.differs_in_one(before, run.start, slot, run.end, measure)
     run.summary = run.row.fold(run.start, run.end, measure)
     self = :run(run, none)
     return

@@ -205,7 +205,7 @@ test "taking items out of the middle leaves every row at least half full" {
     expect_holds(tree, items)
     var level = Level.of(copy tree.top.middle, spelling)
     while not level.is_empty() {
-      for run in [level.front, level.back].filter_map(end => end) {
+      for run in [level.front, level.back].filter_map(digit => digit) {
         expect row_sizes(run).all(size => size >= min_width)
       }
 

@@ -1,8 +1,8 @@
-// Concatenates two trees. At each level, the two ends that meet are copied into new rows, which go
-// between the two middles. So joining the halves of a cut makes one row for each that was cut.
+// Concatenates two trees. At each level, the two digits that meet are copied into new rows, which
+// go between the two middles. So joining the halves of a cut makes one row for each that was cut.
 
 import ./levels {
-  Level, Middle, can_be_joint, is_balanced, is_joint, is_measured_by, items_of, joint, pushed,
+  Level, Middle, can_be_joint, is_balanced, is_joint, is_measured_by, items_of, new_joint, pushed,
 }
 import ./measures { Measure }
 import ./rows { min_width, width }
@@ -69,7 +69,7 @@ internal fn join_levels<M: Measure>(
   }
 
   middle = if subtree.row.is_leaf() {
-    joint_of(left.middle, subtree, right.middle, measure)
+    new_joint_closing_old(left.middle, subtree, right.middle, measure)
   } else {
     seam.between.clear()
     seam.between.push(subtree)
@@ -118,10 +118,11 @@ inline fn join_middles<M: Measure>(
     left = pushed(left, leaf, :back, measure)
   }
 
-  joint_of(left, last, right, measure)
+  new_joint_closing_old(left, last, right, measure)
 }
 
-internal inline fn joint_of<M: Measure>(
+// Joints don't nest, so this first closes `left` or `right` if it's one.
+internal inline fn new_joint_closing_old<M: Measure>(
   take left: Middle<M>,
   take leaf: Run<M>,
   take right: Middle<M>,
@@ -139,11 +140,11 @@ internal inline fn joint_of<M: Measure>(
     is_measured_by(result, measure)
   }
 
-  joint(joined(left, measure), leaf, joined(right, measure), measure, credit)
+  new_joint(without_joint(left, measure), leaf, without_joint(right, measure), measure, credit)
 }
 
 // The same entries, in a middle that isn't a joint.
-inline fn joined<M: Measure>(take middle: Middle<M>, measure: M) -> Middle<M> {
+inline fn without_joint<M: Measure>(take middle: Middle<M>, measure: M) -> Middle<M> {
   proved require is_balanced(middle, 1)
   decreases (4, 0, 0)
   claim terminates
@@ -155,7 +156,7 @@ inline fn joined<M: Measure>(take middle: Middle<M>, measure: M) -> Middle<M> {
 }
 
 // The level that a joint stands for.
-internal fn join_parts<M: Measure>(
+internal fn close_joint<M: Measure>(
   take left: Middle<M>,
   take leaf: Run<M>,
   take right: Middle<M>,

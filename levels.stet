@@ -1,17 +1,19 @@
 // The finger tree itself, after Hinze and Paterson, "Finger trees: a simple general-purpose data
 // structure" (2006), but with wide nodes and nothing lazy.
 //
-// Each level keeps a run at either end, and the rest in a level whose entries are one taller. So
-// the items at the ends are near the top, and the depth is logarithmic. An end may be empty, which
-// saves a cut from having to refill any.
+// Each level keeps a digit on either side, and the rest in a level whose entries are one taller. So
+// a tree's first and last items are near the top, and the depth is logarithmic. A digit may be
+// empty, which saves a cut from having to refill any.
 
-import ./joins { join_parts }
+import ./joins { close_joint }
 import ./measures { Measure }
 import ./nodes { height_is_logarithmic }
 import ./rows { width }
-import ./runs { Run, Side, items_of_run, run_is_balanced, run_is_measured_by, trimmed, with_child }
+import ./runs {
+  Digit, Run, Side, items_of_run, run_is_balanced, run_is_measured_by, trimmed, with_child,
+}
 
-internal data Level<M: Measure> { front: Run<M>?, middle: Middle<M>, back: Run<M>? }
+internal data Level<M: Measure> { front: Digit<M>, middle: Middle<M>, back: Digit<M> }
 
 // The levels below this one, or none if they have no entries.
 internal type Middle<M: Measure> = Frozen<Spine<M>>?
@@ -19,14 +21,15 @@ internal type Middle<M: Measure> = Frozen<Spine<M>>?
 internal data Spine<M: Measure> { summary: M.Summary, body: Body<M> }
 
 // A concatenation leaves the top middle as a joint, which is two middles and the leaf between them.
-// They're only joined when they have to be, so a series of cuts and concatenations in one place
-// never visits the levels below. No other middle is a joint. `credit` is only a hint, for
-// replacements.stet.
+// It's only closed into a level when it has to be, so a series of cuts and concatenations in one
+// place never visits the levels below. No other middle is a joint. `credit` is a hint that only
+// replacements.stet reads.
 internal type Body<M: Measure> =
   | level(Level<M>)
   | joint(left: Middle<M>, leaf: Run<M>, right: Middle<M>, credit: i8)
 
-internal inline fn joint<M: Measure>(
+// Neither `left` nor `right` may be a joint. If one might be, use `new_joint_closing_old`.
+internal inline fn new_joint<M: Measure>(
   take left: Middle<M>,
   take leaf: Run<M>,
   take right: Middle<M>,
@@ -72,7 +75,7 @@ internal inline fn Level.of(take middle: Middle<M>, measure: M) -> Level<M> {
   match spine.into_owned().body {
     :level(level) => level
     // allow(deep-input): the depth is logarithmic.
-    :joint(left, leaf, right, _) => join_parts(left, leaf, right, measure)
+    :joint(left, leaf, right, _) => close_joint(left, leaf, right, measure)
   }
 }
 
@@ -93,7 +96,7 @@ internal inline fn Level.is_empty(self) -> Bool {
   @front is none and @middle is none and @back is none
 }
 
-// Adds a subtree. A full end goes down whole, and only a second pop would then have to bring it
+// Adds a subtree. A full digit goes down whole, and only a second pop would then have to bring it
 // back. So each level is visited at most half as often as the one above, and pushes and pops take
 // constant time on average.
 internal inline fn Level.push(edit self, take child: Run<M>, side: Side, measure: M) {

@@ -5,8 +5,8 @@ import ./levels {
   Level, Middle, Spine, depth_of, height_of, is_balanced, is_joint, is_measured_by, items_of,
 }
 import ./measures { Items, Measure }
-import ./rows { Place, Row }
-import ./runs { Run, Side, items_of_run, run_is_balanced, run_is_measured_by }
+import ./rows { Slot, Row }
+import ./runs { Digit, Run, Side, items_of_run, run_is_balanced, run_is_measured_by }
 import ./tops { Top }
 
 // Only `:nothing` has no items. Some of a row's entries only have a cached summary if they're a
@@ -14,7 +14,7 @@ import ./tops { Top }
 internal type Piece<M: Measure> =
   | nothing
   | item(read M.Item, summary: read M.Summary)
-  | entries(read Row<M>, start: Place, end: Place, summary: read M.Summary?)
+  | entries(read Row<M>, start: Slot, end: Slot, summary: read M.Summary?)
   | chain(read End<M>, Side)
   | middle(read Frozen<Spine<M>>)
 
@@ -27,7 +27,7 @@ internal inline fn Piece.of_run(run: Run<M>) -> Piece<M> {
   :entries(run.row.value, run.start, run.end, run.summary)
 }
 
-inline fn Piece.of_digit(digit: Run<M>?) -> Piece<M> {
+inline fn Piece.of_digit(digit: Digit<M>) -> Piece<M> {
   if digit is some(run) { Piece.of_run(run) } else { :nothing }
 }
 
@@ -43,7 +43,7 @@ inline fn Piece.of_end(end: End<M>, side: Side) -> Piece<M> {
   }
 }
 
-// The item or the subtree at this place in a row.
+// The item or the subtree at this slot in a row.
 inline fn Piece.of_entry(row: Row<M>, at: Int) -> Piece<M> {
   proved require row.is_balanced(at, at + 1, row.height_at(at))
   claim result.is_balanced() and identical(result.items(), row.items(at, at + 1))
@@ -159,7 +159,7 @@ internal inline fn Thirds.of_end(end: End<M>, side: Side) -> Thirds<M> {
 }
 
 // The entry at `at` comes second, between the others from `start` up to `end`.
-internal inline fn Thirds.around(row: Row<M>, start: Place, at: Int, end: Place) -> Thirds<M> {
+internal inline fn Thirds.around(row: Row<M>, start: Slot, at: Int, end: Slot) -> Thirds<M> {
   proved require row.is_balanced(start, end, row.height_at(start)) and start <= at < end
   claim result.is_balanced()
     and result.second is not :nothing
@@ -173,9 +173,9 @@ internal inline fn Thirds.around(row: Row<M>, start: Place, at: Int, end: Place)
 
   proof row.parts_around(start, at, end)
   Thirds {
-    first: if at > start { :entries(row, start, Place(at), none) } else { :nothing },
+    first: if at > start { :entries(row, start, Slot(at), none) } else { :nothing },
     second: Piece.of_entry(row, at),
-    third: if at + 1 < end { :entries(row, Place(at + 1), end, none) } else { :nothing },
+    third: if at + 1 < end { :entries(row, Slot(at + 1), end, none) } else { :nothing },
   }
 }
 

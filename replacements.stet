@@ -10,14 +10,14 @@
 import ./cursors { Cursor }
 import ./cuts { cut_middle }
 import ./ends { End, few }
-import ./joins { joint_of }
+import ./joins { new_joint_closing_old }
 import ./levels {
-  Middle, Spine, depth_of, height_of, is_balanced, is_joint, is_measured_by, items_of, joint,
+  Middle, Spine, depth_of, height_of, is_balanced, is_joint, is_measured_by, items_of, new_joint,
 }
 import ./measures { Measure }
 import ./pieces { Thirds }
-import ./rows { Held, Place, Row }
-import ./runs { Run, Side }
+import ./rows { Held, Slot, Row }
+import ./runs { Digit, Run, Side }
 import ./tops { Top }
 
 // A replacement in a joint's leaf gives it the most credit, and any other takes one away. The joint
@@ -103,9 +103,9 @@ fn Swap.in_top_middle(
   Spine { body, .. } = spine.into_owned()
   :joint(left, leaf, right, _) = take body else panic("it's a joint")
   match which {
-    :first => joint(@in_middle(left, measure, test), leaf, right, measure, remaining)
-    :second => joint(left, @in_run(leaf, measure, test), right, measure, remaining)
-    :third => joint(left, leaf, @in_middle(right, measure, test), measure, remaining)
+    :first => new_joint(@in_middle(left, measure, test), leaf, right, measure, remaining)
+    :second => new_joint(left, @in_run(leaf, measure, test), right, measure, remaining)
+    :third => new_joint(left, leaf, @in_middle(right, measure, test), measure, remaining)
   }
 }
 
@@ -129,7 +129,7 @@ fn Swap.by_cutting(
   cut = cut_middle(middle, false, edit @cursor, measure, test)
   cut.child.prefetch()
   leaf = @in_row(cut.child, 0, cut.child.size(), measure, test)
-  joint_of(cut.left, leaf, cut.right, measure, credit)
+  new_joint_closing_old(cut.left, leaf, cut.right, measure, credit)
 }
 
 fn Swap.in_middle(
@@ -173,11 +173,11 @@ fn Swap.in_middle(
 
 inline fn Swap.in_run(
   edit self,
-  take digit: Run<M>?,
+  take digit: Digit<M>,
   measure: M,
   test: fn(M.Summary) -> Bool,
 ) -> Run<M> {
-  run = take digit else panic("the search chose an empty end")
+  run = take digit else panic("the search chose an empty digit")
   @in_row(run.row, run.start, run.end, measure, test)
 }
 
@@ -185,8 +185,8 @@ inline fn Swap.in_run(
 fn Swap.in_row(
   edit self,
   take row: Frozen<Row<M>>,
-  start: Place,
-  end: Place,
+  start: Slot,
+  end: Slot,
   measure: M,
   test: fn(M.Summary) -> Bool,
 ) -> Run<M> {

@@ -16,7 +16,8 @@ internal const width = 27
 // The fewest that a subtree's row has, which keeps the tree shallow and its rows half full.
 internal const min_width = width / 2
 
-internal type Place = u8 where it <= width
+// A position in a row, or one past its last. It also counts a row's entries.
+internal type Slot = u8 where it <= width
 
 // An item that versions of a tree share. It's in an array so that it can be prefetched.
 internal type Held<M: Measure> = Frozen<[M.Item; 1]>
@@ -28,10 +29,10 @@ internal type Row<M: Measure> {
   internal readonly links: Links<M>,
 }
 
-// `size` is one past the last link. Only a row at the end of a level can have gaps before that.
+// `size` is one past the last link. Only the row of a digit can have gaps before that.
 internal type Links<M: Measure> =
-  | items(size: Place, [Held<M>?; width])
-  | rows(size: Place, [Frozen<Row<M>>?; width])
+  | items(size: Slot, [Held<M>?; width])
+  | rows(size: Slot, [Frozen<Row<M>>?; width])
 
 // A row whose entries are still to be set.
 internal inline fn Row.blank(size: Int, is_leaf: Bool, measure: M) -> Row<M> {
@@ -39,9 +40,9 @@ internal inline fn Row.blank(size: Int, is_leaf: Bool, measure: M) -> Row<M> {
   claim result.size() == size and result.is_leaf() == is_leaf
 
   links: Links<M> = if is_leaf {
-    :items(Place(size), [none; width])
+    :items(Slot(size), [none; width])
   } else {
-    :rows(Place(size), [none; width])
+    :rows(Slot(size), [none; width])
   }
 
   Row { links, summaries: [measure.of_nothing(); width] }
@@ -49,7 +50,7 @@ internal inline fn Row.blank(size: Int, is_leaf: Bool, measure: M) -> Row<M> {
 
 internal inline fn Row.is_leaf(self) -> Bool { @links is :items(_, _) }
 
-internal inline fn Row.size(self) -> Place {
+internal inline fn Row.size(self) -> Slot {
   match @links {
     :items(size, _) | :rows(size, _) => size
   }
@@ -114,7 +115,7 @@ internal inline fn Row.set_child(
   @summaries[at] = summary
   :rows(size, rows) = edit @links else never
   rows[at] = row
-  size = max(size, Place(at + 1))
+  size = max(size, Slot(at + 1))
 }
 
 internal inline fn Row.take_child(edit self, at: Int) -> Frozen<Row<M>> {
@@ -132,15 +133,15 @@ internal inline fn Row.take_child(edit self, at: Int) -> Frozen<Row<M>> {
 internal inline fn Row.set_all(edit self, at: Int, source: Row<M>, start: Int, end: Int) {
   proved require @is_leaf() == source.is_leaf()
   proved require 0 <= start <= end <= width and 0 <= at <= width - (end - start)
-  proved require every place in start..end { not source.nodes()[place].is_gap() }
+  proved require every slot in start..end { not source.nodes()[slot].is_gap() }
   claim @is_leaf() == old @is_leaf() and @size() == old @size()
-  claim every place in 0..width {
+  claim every slot in 0..width {
     identical(
-      @nodes()[place],
-      if at <= place < at + end - start {
-        source.nodes()[place - at + start]
+      @nodes()[slot],
+      if at <= slot < at + end - start {
+        source.nodes()[slot - at + start]
       } else {
-        (old self).nodes()[place]
+        (old self).nodes()[slot]
       },
     )
   }
@@ -229,7 +230,7 @@ internal spec fn Row.extent(self) -> Int {
   }
 }
 
-// What's in each of the row's places.
+// What's in each of the row's slots.
 internal spec fn Row.nodes(self) -> [Node<M>] {
   opaque
 
@@ -248,7 +249,7 @@ internal spec fn Row.node(self, at: Int) -> Node<M> {
     :rows(_, rows) if rows[at] is some(row) => Node {
       summary,
       item: none,
-      children: range_list(0, row.extent()).map(place => row.node(place)),
+      children: range_list(0, row.extent()).map(slot => row.node(slot)),
     }
     else => Node { summary, item: none, children: [] }
   }

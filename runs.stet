@@ -2,12 +2,15 @@
 
 import ./measures { Measure }
 import ./nodes { Node, items_of_parts }
-import ./rows { Place, Row, min_width, width }
+import ./rows { Slot, Row, min_width, width }
 
 internal type Side = front | back
 
 // A run is never empty. A subtree is passed around as a run of its whole row.
-internal data Run<M: Measure> { summary: M.Summary, row: Frozen<Row<M>>, start: Place, end: Place }
+internal data Run<M: Measure> { summary: M.Summary, row: Frozen<Row<M>>, start: Slot, end: Slot }
+
+// What a level keeps at its front or its back, which is none if that's empty.
+internal type Digit<M: Measure> = Run<M>?
 
 internal inline fn Run.of(take row: Frozen<Row<M>>, take summary: M.Summary) -> Run<M> {
   Run { summary, start: 0, end: row.size(), row }
@@ -25,7 +28,7 @@ internal inline fn Run.between(row: Frozen<Row<M>>, start: Int, end: Int, measur
   claim if row.is_measured_by(start, end, measure) { run_is_measured_by(result, measure) }
 
   if start == end { return none }
-  Run { summary: row.fold(start, end, measure), row, start: Place(start), end: Place(end) }
+  Run { summary: row.fold(start, end, measure), row, start: Slot(start), end: Slot(end) }
 }
 
 internal inline fn Run.size(self) -> Int { Int(@end) - @start }
@@ -47,29 +50,29 @@ internal fn Run.moved(self, side: Side, measure: M) -> Run<M> {
   start = if side is :front { width - @size() } else { 0 }
   var row = Row<M>.blank(start + @size(), @row.is_leaf(), measure)
   row.set_all(start, @row.value, @start, @end)
-  Run { summary: @summary, row: Frozen.of(row), start: Place(start), end: Place(start + @size()) }
+  Run { summary: @summary, row: Frozen.of(row), start: Slot(start), end: Slot(start + @size()) }
 }
 
 // A run keeps its whole row alive. At a tree's deepest level that could be many times the size of
 // the tree, so there a small run of tall subtrees gets a row of its own.
-internal inline fn trimmed<M: Measure>(take end: Run<M>?, measure: M) -> Run<M>? {
-  spec height = old (end?.height() else 0)
+internal inline fn trimmed<M: Measure>(take digit: Digit<M>, measure: M) -> Digit<M> {
+  spec height = old (digit?.height() else 0)
 
-  proved require run_is_balanced(end, height)
-  claim (result is none) == (end is none) and run_is_balanced(result, height)
-  claim identical(items_of_run(result), items_of_run(end))
-  claim if run_is_measured_by(end, measure) { run_is_measured_by(result, measure) }
+  proved require run_is_balanced(digit, height)
+  claim (result is none) == (digit is none) and run_is_balanced(result, height)
+  claim identical(items_of_run(result), items_of_run(digit))
+  claim if run_is_measured_by(digit, measure) { run_is_measured_by(result, measure) }
 
-  if end is some(run) and 4 * run.size() <= run.row.size() {
+  if digit is some(run) and 4 * run.size() <= run.row.size() {
     run.moved(:back, measure)
   } else {
-    end
+    digit
   }
 }
 
-// The run with one more subtree on this side. It mustn't be full.
+// The digit with one more subtree on this side. It mustn't be full.
 internal inline fn with_child<M: Measure>(
-  take digit: Run<M>?,
+  take digit: Digit<M>,
   take child: Run<M>,
   side: Side,
   measure: M,
@@ -90,7 +93,7 @@ internal inline fn with_child<M: Measure>(
     var row = Row<M>.blank(at + 1, false, measure)
     row.set_child(at, child.row, child.summary)
     prove identical(row.nodes()[at..at + 1], [node])
-    return Run { summary: child.summary, row: Frozen.of(row), start: Place(at), end: Place(at + 1) }
+    return Run { summary: child.summary, row: Frozen.of(row), start: Slot(at), end: Slot(at + 1) }
   }
 
   if (if side is :front { run.start == 0 } else { run.end == width }) {

@@ -90,8 +90,8 @@ fn Seam.row(self, start: Int, end: Int, measure: M) -> Frozen<Row<M>> {
   for _done, child in @between {
     invariant at == size_of(@left) + _done - start
     invariant row.is_leaf() == is_leaf and row.extent() == end - start
-    invariant every place in 0..min(at, end - start) {
-      identical(row.nodes()[place], nodes[start + place])
+    invariant every slot in 0..min(at, end - start) {
+      identical(row.nodes()[slot], nodes[start + slot])
     }
 
     if 0 <= at < end - start { row.set_child(at, child.row, child.summary) }
@@ -103,16 +103,16 @@ fn Seam.row(self, start: Int, end: Int, measure: M) -> Frozen<Row<M>> {
 }
 
 // Lays the run over the row, starting at `at`, which may be outside it.
-// Copies what overlaps, and returns the place after the run.
+// Copies what overlaps, and returns the slot after the run.
 inline fn copy_overlap<M: Measure>(edit row: Row<M>, run: Run<M>, at: Int) -> Int {
   proved require run.is_balanced(run.height()) and row.is_leaf() == run.row.is_leaf()
   proved require -3 * width <= at <= 3 * width
   claim result == at + run.size()
   claim row.is_leaf() == old row.is_leaf() and row.extent() == old row.extent()
-  claim every place in 0..row.extent() {
+  claim every slot in 0..row.extent() {
     identical(
-      row.nodes()[place],
-      if at <= place < result { run.nodes()[place - at] } else { (old row).nodes()[place] },
+      row.nodes()[slot],
+      if at <= slot < result { run.nodes()[slot - at] } else { (old row).nodes()[slot] },
     )
   }
 

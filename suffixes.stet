@@ -5,7 +5,7 @@
 
 import ./measures { Items, Measure }
 import ./pieces { Piece, Third, Thirds }
-import ./rows { Place, Row }
+import ./rows { Slot, Row }
 
 // The tree's last items, which a search has passed.
 internal data Suffix<M: Measure> { summary: M.Summary, passed: ProofOnly<Items<M>> }
@@ -62,8 +62,8 @@ inline fn Suffix.choose(
 inline fn Suffix.choose_entry(
   edit self,
   row: Row<M>,
-  start: Place,
-  end: Place,
+  start: Slot,
+  end: Slot,
   measure: M,
   test: fn(M.Summary) -> Bool,
 ) -> Int {
@@ -90,7 +90,7 @@ inline fn Suffix.choose_entry(
 
     proof row.parts_around(start, at, end)
     proof if is_measured { row.parts_are_measured(start, at, end, measure) }
-    entry = Piece<M>.entries(row, Place(at), Place(at + 1), row.summaries[at])
+    entry = Piece<M>.entries(row, Slot(at), Slot(at + 1), row.summaries[at])
     if not @pass(entry, measure, test) { break }
     at -= 1
   }

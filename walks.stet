@@ -129,7 +129,7 @@ inline fn Route.step(edit self, side: Side) -> read M.Item? {
       :rows(rows) => {
         rest = inner_part(rows, side)
         if rest.size > 0 { @stack.push(:rows(rest)) }
-        row = rows[place_from(side, 0, rows.size)] else never
+        row = rows[index_from(side, 0, rows.size)] else never
         prove identical(
           Part<M>.rows(rows).all_items(),
           side.added(row.items(0, row.extent()), Part<M>.rows(rest).all_items()),
@@ -140,26 +140,26 @@ inline fn Route.step(edit self, side: Side) -> read M.Item? {
         @stack.push(part_of(row.value, 0, row.size()))
 
         // Each row is asked for two visits ahead, and what it links to one visit ahead.
-        if rows.get(place_from(side, 2, rows.size)) is some(some(later)) { later.prefetch() }
-        if rows.get(place_from(side, 1, rows.size)) is some(some(next)) { next.prefetch_links() }
+        if rows.get(index_from(side, 2, rows.size)) is some(some(later)) { later.prefetch() }
+        if rows.get(index_from(side, 1, rows.size)) is some(some(next)) { next.prefetch_links() }
       }
     }
   }
 
   links = @leaf
   @leaf = inner_part(links, side)
-  (links[place_from(side, 0, links.size)] else never)[0]
+  (links[index_from(side, 0, links.size)] else never)[0]
 }
 
 // The index of the link that's this many steps in from this side.
-inline fn place_from(side: Side, steps: u8, size: Size) -> Int {
+inline fn index_from(side: Side, steps: u8, size: Size) -> Int {
   if side is :front { steps } else { size - 1 - steps }
 }
 
 // All the links but the one on this side.
 inline fn inner_part<T: Owned>(links: [T], side: Side) -> [T] {
   require links.size > 0
-  claim identical(links, side.added([links[place_from(side, 0, links.size)]], result))
+  claim identical(links, side.added([links[index_from(side, 0, links.size)]], result))
 
   if side is :front { links[1..] } else { links[..links.size - 1] }
 }

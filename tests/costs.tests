@@ -238,7 +238,7 @@ fn dearest_step(tree: Tree) -> Int {
   dearest
 }
 
-// A cut leaves levels without an end, and a concatenation leaves a joint. A later call pays for it.
+// A cut leaves levels without a digit, and a concatenation leaves a joint. A later call pays.
 test "a push or a pop takes logarithmic time after a split or a concatenation" {
   var rng = random.new(each(1..=8))
   var tree = zeros(7, :back)

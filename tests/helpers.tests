@@ -71,7 +71,7 @@ pub fn levels_of<M: Measure>(tree: FingerTree<M>, measure: M) -> Int {
 }
 
 // The fewest pushes at one end that give a tree this many levels below its top. They fill a leaf at
-// the far end, and leave one entry at the near end of each level.
+// the far end, and leave one entry on the near side of each level.
 pub fn size_with_levels(levels: Int) -> Int {
   width + List.filled_by(levels + 1, level => width.pow(level)).sum()
 }
