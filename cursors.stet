@@ -1,9 +1,12 @@
 // Goes down a tree to the item at a place, and only reads it.
 //
-// Every call that takes a test from the front finds its place with a cursor, on the version that it
-// was given. A sum of floats depends on how it's grouped, so a second way to search could reach
-// another item. The last piece of any part is taken without a test, so a search reaches exactly one
-// item, whatever the test answers.
+// Every call that takes a test finds its place with a cursor, on the version that it was given. A
+// sum of floats depends on how it's grouped, so a second way to search could reach another item.
+// The farthest piece of any part is taken without a test, so a search reaches exactly one item,
+// whatever the test answers.
+//
+// A search starts at the front, unless each of its steps is given `origin: :back`. That's an
+// argument and not a field, so that it's a constant wherever a step is inlined.
 
 import ./ends { End }
 import ./fingertree { is_cut_at }
@@ -13,17 +16,19 @@ import ./rows { Slot, Row }
 import ./runs { Side }
 import ./tops { Top }
 
-// How far a search has got. It's looking at the items between `passed()` and `later()`.
+// How far a search has got. It's looking at the items between those that it has `passed()` and
+// those that it would reach `later()`.
 internal data Cursor<M: Measure> {
   // The summary of the items that it has passed.
-  before: M.Summary,
+  summary: M.Summary,
 
   // The test is already true of no items, so the search passes none.
-  is_at_front: Bool,
+  passes_nothing: Bool,
   around: ProofOnly<Around<M>>,
 }
 
-// A cursor on the whole tree, or none if there's no item at the place.
+// A cursor on the whole tree, or none if there's no item at the place. It only asks about no items
+// and about all of them, so it starts a search from either side.
 internal inline fn Cursor.start(
   top: Top<M>,
   measure: M,
@@ -36,7 +41,7 @@ internal inline fn Cursor.start(
 
   claim if result is some(cursor) { cursor.is_measured_by(measure) }
   claim if top.is_measured_by(measure) and result is some(cursor) {
-    cursor.has_place(top.items(), measure, test)
+    cursor.has_place(top.items(), measure, test, :front)
   }
 
   claim if top.is_measured_by(measure) and result is none {
@@ -52,7 +57,11 @@ internal inline fn Cursor.start(
     if not measure.passes(total, test) { return none }
   }
 
-  Cursor { before, is_at_front, around: proof_only(Around { passed: [], later: [] }) }
+  Cursor {
+    summary: before,
+    passes_nothing: is_at_front,
+    around: proof_only(Around { passed: [], later: [] }),
+  }
 }
 
 // Passes the piece, unless the test is true with it counted in.
@@ -61,26 +70,27 @@ internal inline fn Cursor.pass(
   piece: Piece<M>,
   measure: M,
   test: fn(M.Summary) -> Bool,
+  origin: Side = :front,
 ) -> Bool {
   spec before = old self
   spec is_measured = before.is_measured_by(measure) and piece.is_measured_by(measure)
-  spec with_piece = before.passed() + piece.items()
+  spec with_piece = origin.added(before.passed(), piece.items())
 
   proved require piece.is_balanced()
-  claim @is_at_front == before.is_at_front and identical(@later(), before.later())
+  claim @passes_nothing == before.passes_nothing and identical(@later(), before.later())
   claim if result {
-    identical(@passed(), with_piece) and not @is_at_front
+    identical(@passed(), with_piece) and not @passes_nothing
   } else {
     identical(self, before)
   }
 
   claim if is_measured { @is_measured_by(measure) }
-  claim if is_measured and not @is_at_front { measure.gets_answer(with_piece, test, not result) }
+  claim if is_measured and not @passes_nothing { measure.gets_answer(with_piece, test, not result) }
 
-  if @is_at_front { return false }
-  after = piece.added_to(@before, measure)
-  if measure.passes(after, test) { return false }
-  @before = after
+  if @passes_nothing { return false }
+  longer = piece.added_to(@summary, origin, measure)
+  if measure.passes(longer, test) { return false }
+  @summary = longer
   @around = proof_only(Around { passed: with_piece, later: @later() })
   true
 }
@@ -91,30 +101,39 @@ internal inline fn Cursor.choose(
   thirds: Thirds<M>,
   measure: M,
   test: fn(M.Summary) -> Bool,
+  origin: Side = :front,
 ) -> Third {
   spec before = old self
   spec is_measured = before.is_measured_by(measure) and thirds.is_measured_by(measure)
 
   proved require thirds.is_balanced() and thirds.items().size > 0
   claim thirds.get(result) is not :nothing
-  claim if @is_at_front and thirds.first is not :nothing { result is :first }
-  claim identical(@passed(), before.passed() + thirds.items_before(result))
-  claim identical(@later(), thirds.items_after(result) + before.later())
-  claim if is_measured { @is_measured_by(measure) }
-  claim if is_measured and before.has_place(thirds.items(), measure, test) {
-    @has_place(thirds.get(result).items(), measure, test)
+  claim if origin is :front and @passes_nothing and thirds.first is not :nothing {
+    result is :first
   }
 
-  Thirds { first, second, third } = thirds
-  var which = Third.third
-  if first is not :nothing
-      and ((second is :nothing and third is :nothing) or not @pass(first, measure, test)) {
-    which = :first
-  } else if second is not :nothing and (third is :nothing or not @pass(second, measure, test)) {
+  claim identical(@passed(), origin.added(before.passed(), thirds.items_up_to(result, origin)))
+  claim identical(@later(), origin.added(thirds.items_beyond(result, origin), before.later()))
+  claim if is_measured { @is_measured_by(measure) }
+  claim if is_measured and before.has_place(thirds.items(), measure, test, origin) {
+    @has_place(thirds.get(result).items(), measure, test, origin)
+  }
+
+  (near, far) = Third.near_and_far(origin)
+  (nearest, second, farthest) = (thirds.get(near), thirds.second, thirds.get(far))
+  var which = far
+  if nearest is not :nothing
+      and ((second is :nothing and farthest is :nothing)
+        or not @pass(nearest, measure, test, origin)) {
+    which = near
+  } else if second is not :nothing
+      and (farthest is :nothing or not @pass(second, measure, test, origin)) {
     which = :second
   }
 
-  @around = proof_only(Around { passed: @passed(), later: thirds.items_after(which) + @later() })
+  @around = proof_only(
+    Around { passed: @passed(), later: origin.added(thirds.items_beyond(which, origin), @later()) }
+  )
   which
 }
 
@@ -126,6 +145,7 @@ internal inline fn Cursor.choose_entry(
   end: Slot,
   measure: M,
   test: fn(M.Summary) -> Bool,
+  origin: Side = :front,
 ) -> Int {
   spec before = old self
   spec items = row.items(start, end)
@@ -133,8 +153,14 @@ internal inline fn Cursor.choose_entry(
 
   proved require row.is_balanced(start, end, row.height_at(start))
   claim start <= result < end and row.is_balanced(result, result + 1, row.height_at(start))
-  claim identical(@passed(), before.passed() + row.items(start, result))
-  claim identical(@later(), row.items(result + 1, end) + before.later())
+  claim identical(
+    @passed(),
+    origin.added(before.passed(), row.items_up_to(start, result, end, origin)),
+  )
+  claim identical(
+    @later(),
+    origin.added(row.items_beyond(start, result, end, origin), before.later()),
+  )
   claim identical(
     row.items(start, result) + row.items(result, result + 1) + row.items(result + 1, end),
     items,
@@ -143,29 +169,44 @@ internal inline fn Cursor.choose_entry(
     @is_measured_by(measure) and row.is_measured_by(result, result + 1, measure)
   }
 
-  claim if is_measured and before.has_place(items, measure, test) {
-    @has_place(row.items(result, result + 1), measure, test)
+  claim if is_measured and before.has_place(items, measure, test, origin) {
+    @has_place(row.items(result, result + 1), measure, test, origin)
   }
 
-  var at = Int(start)
-  while at + 1 < end {
+  var at = if origin is :front { Int(start) } else { Int(end) - 1 }
+  while (if origin is :front { at + 1 < end } else { at > start }) {
     invariant start <= at < end and identical(@later(), before.later())
-    invariant identical(@passed(), before.passed() + row.items(start, at))
+    invariant identical(
+      @passed(),
+      origin.added(before.passed(), row.items_up_to(start, at, end, origin)),
+    )
     invariant if is_measured { @is_measured_by(measure) }
-    invariant if is_measured and before.has_place(items, measure, test) {
-      @has_place(row.items(at, end), measure, test)
+    invariant if is_measured and before.has_place(items, measure, test, origin) {
+      @has_place(
+        if origin is :front { row.items(at, end) } else { row.items(start, at + 1) },
+        measure,
+        test,
+        origin,
+      )
     }
+
+    decreases if origin is :front { end - at } else { at - start }
 
     proof row.parts_around(start, at, end)
     proof if is_measured { row.parts_are_measured(start, at, end, measure) }
     entry = Piece<M>.entries(row, Slot(at), Slot(at + 1), row.summaries[at])
-    if not @pass(entry, measure, test) { break }
-    at += 1
+    if not @pass(entry, measure, test, origin) { break }
+    at += if origin is :front { 1 } else { -1 }
   }
 
   proof row.parts_around(start, at, end)
   proof if is_measured { row.parts_are_measured(start, at, end, measure) }
-  @around = proof_only(Around { passed: @passed(), later: row.items(at + 1, end) + @later() })
+  @around = proof_only(
+    Around {
+      passed: @passed(),
+      later: origin.added(row.items_beyond(start, at, end, origin), @later()),
+    }
+  )
   at
 }
 
@@ -210,6 +251,7 @@ internal inline fn Cursor.open(
   piece: Piece<M>,
   measure: M,
   test: fn(M.Summary) -> Bool,
+  origin: Side = :front,
 ) -> (Thirds<M>, Third) {
   from piece
   spec before = old self
@@ -219,25 +261,25 @@ internal inline fn Cursor.open(
 
   proved require piece.is_balanced() and piece is not :nothing and piece is not :item(_, _)
   claim thirds.is_balanced() and chosen is not :nothing and chosen.rank() < piece.rank()
-  claim identical(@passed(), before.passed() + thirds.items_before(result.1))
-  claim identical(@later(), thirds.items_after(result.1) + before.later())
-  claim identical(@all_with(chosen.items()), before.all_with(piece.items()))
+  claim identical(@passed(), origin.added(before.passed(), thirds.items_up_to(result.1, origin)))
+  claim identical(@later(), origin.added(thirds.items_beyond(result.1, origin), before.later()))
+  claim identical(@all_with(chosen.items(), origin), before.all_with(piece.items(), origin))
   claim if is_measured { @is_measured_by(measure) and thirds.is_measured_by(measure) }
-  claim if is_measured and before.has_place(piece.items(), measure, test) {
-    @has_place(chosen.items(), measure, test)
+  claim if is_measured and before.has_place(piece.items(), measure, test, origin) {
+    @has_place(chosen.items(), measure, test, origin)
   }
 
   parts = match piece {
     :nothing | :item(_, _) => panic("the piece has no parts")
     :entries(row, start, end, _) => {
-      at = @choose_entry(row, start, end, measure, test)
+      at = @choose_entry(row, start, end, measure, test, origin)
       return (Thirds.around(row, start, at, end), :second)
     }
     :chain(end, side) => Thirds.of_end(end, side)
     :middle(spine) => Thirds.of_spine(spine)
   }
 
-  (parts, @choose(parts, measure, test))
+  (parts, @choose(parts, measure, test, origin))
 }
 
 // Moves to the item at the place.
@@ -246,33 +288,34 @@ internal inline fn Cursor.find(
   whole: Thirds<M>,
   measure: M,
   test: fn(M.Summary) -> Bool,
+  origin: Side = :front,
 ) -> read M.Item {
   from whole
   spec before = old self
-  spec items = before.all_with(whole.items())
+  spec items = before.all_with(whole.items(), origin)
   spec is_measured = before.is_measured_by(measure) and whole.is_measured_by(measure)
 
   proved require whole.is_balanced() and whole.items().size > 0
-  claim identical(@all_with([result]), items)
+  claim identical(@all_with([result], origin), items)
   claim if is_measured { @is_measured_by(measure) }
-  claim if is_measured and before.has_place(whole.items(), measure, test) {
-    @has_place([result], measure, test)
+  claim if is_measured and before.has_place(whole.items(), measure, test, origin) {
+    @has_place([result], measure, test, origin)
   }
 
-  var piece = whole.get(@choose(whole, measure, test))
+  var piece = whole.get(@choose(whole, measure, test, origin))
   loop {
     // There's always an item left to find.
     invariant piece.is_balanced() and piece is not :nothing
-    invariant identical(@all_with(piece.items()), items)
+    invariant identical(@all_with(piece.items(), origin), items)
     invariant if is_measured { @is_measured_by(measure) and piece.is_measured_by(measure) }
-    invariant if is_measured and before.has_place(whole.items(), measure, test) {
-      @has_place(piece.items(), measure, test)
+    invariant if is_measured and before.has_place(whole.items(), measure, test, origin) {
+      @has_place(piece.items(), measure, test, origin)
     }
 
     decreases piece.rank()
 
     if piece is :item(item, _) { return item }
-    (thirds, which) = @open(piece, measure, test)
+    (thirds, which) = @open(piece, measure, test, origin)
     piece = thirds.get(which)
   }
 }
@@ -288,10 +331,12 @@ internal spec fn Cursor.passed(self) -> [M.Item] { @around.passed }
 internal spec fn Cursor.later(self) -> [M.Item] { @around.later }
 
 // All of the tree's items, if these are the ones that it's looking at.
-internal spec fn Cursor.all_with(self, items: [M.Item]) -> [M.Item] { @passed() + items + @later() }
+internal spec fn Cursor.all_with(self, items: [M.Item], origin: Side) -> [M.Item] {
+  origin.added(origin.added(@passed(), items), @later())
+}
 
 internal spec fn Cursor.is_measured_by(self, measure: M) -> Bool {
-  measure.summarizes(@before, @passed())
+  measure.summarizes(@summary, @passed())
 }
 
 // Whether the test turns true among these items, which come next.
@@ -300,14 +345,15 @@ internal spec fn Cursor.has_place(
   items: [M.Item],
   measure: M,
   test: fn(M.Summary) -> Bool,
+  origin: Side,
 ) -> Bool {
-  if @is_at_front {
+  if @passes_nothing {
     return @passed().is_empty() and measure.gets_answer([], test, true)
   }
 
   measure.gets_answer([], test, false)
     and measure.gets_answer(@passed(), test, false)
-    and measure.gets_answer(@passed() + items, test, true)
+    and measure.gets_answer(origin.added(@passed(), items), test, true)
 }
 
 // Whether it has moved on from `start`, and left out these items on either side.
@@ -330,7 +376,8 @@ internal spec fn Cursor.has_kept_place(
   test: fn(M.Summary) -> Bool,
 ) -> Bool {
   @is_measured_by(measure)
-    and (not start.has_place(items, measure, test) or @has_place(found, measure, test))
+    and (not start.has_place(items, measure, test, :front)
+      or @has_place(found, measure, test, :front))
 }
 
 // A cursor that has come down to one item is where a split would cut.
@@ -341,6 +388,6 @@ internal proof fn Cursor.is_at_the_cut(
   measure: M,
   test: fn(M.Summary) -> Bool,
 ) {
-  require identical(@all_with([item]), items) and @has_place([item], measure, test)
+  require identical(@all_with([item], :front), items) and @has_place([item], measure, test, :front)
   claim is_cut_at(items, @passed().size, measure, test)
 }

@@ -8,11 +8,10 @@ pub module
 
 import ./cursors { Cursor }
 import ./levels { depth_is_logarithmic }
-import ./measures { Items }
+import ./measures
 import ./pieces { Thirds }
 import ./ranges
 import ./replacements { Swap }
-import ./suffixes { Suffix }
 import ./tops { Top }
 import ./trails { Trail }
 import ./walks { Route }
@@ -194,7 +193,7 @@ pub fn FingerTree.split(
   claim if @is_measured_by(measure) { is_cut_at(@items(), result.0.items().size, measure, test) }
 
   var cursor = Cursor.start(@top, measure, test) else return (self, FingerTree())
-  if cursor.is_at_front { return (FingerTree(), self) }
+  if cursor.passes_nothing { return (FingerTree(), self) }
   (left, right) = @top.split(edit cursor, measure, test)
   (FingerTree { top: left }, FingerTree { top: right })
 }
@@ -230,7 +229,7 @@ pub fn FingerTree.find(self, measure: M, test: fn(M.Summary) -> Bool) -> (read M
   item: read M.Item = cursor.find(Thirds.of_top(@top), measure, test)
   prove identical(items[..cursor.passed().size], cursor.passed())
     and identical(items[cursor.passed().size], item)
-  (item, cursor.before)
+  (item, cursor.summary)
 }
 
 // A copy of the item at the place, and the tree with this one in its stead.
@@ -413,16 +412,14 @@ pub fn FingerTree.find_from_back(
     }
   }
 
-  // A search from either end starts by asking about no items, and then about all of them.
-  start = try Cursor.start(@top, measure, test)
-  var suffix = Suffix<M> { summary: start.before, passed: proof_only(Items { all: [] }) }
-  item: read M.Item = if start.is_at_front {
+  var cursor = try Cursor.start(@top, measure, test)
+  item: read M.Item = if cursor.passes_nothing {
     try @last()
   } else {
-    suffix.find(Thirds.of_top(@top), measure, test)
+    cursor.find(Thirds.of_top(@top), measure, test, origin: :back)
   }
 
-  (item, suffix.summary)
+  (item, cursor.summary)
 }
 
 // The claims are written in terms of these definitions, which are never compiled.

@@ -58,39 +58,22 @@ inline fn Piece.of_entry(row: Row<M>, at: Int) -> Piece<M> {
   :entries(child.value, 0, child.size(), none)
 }
 
-// The summary of the items that `before` summarizes, followed by this piece's.
-internal inline fn Piece.added_to(self, before: M.Summary, measure: M) -> M.Summary {
+// The summary of this piece's items and those that `outer` summarizes, which are on this side of
+// it.
+internal inline fn Piece.added_to(self, outer: M.Summary, side: Side, measure: M) -> M.Summary {
   proved require @is_balanced()
-  claim every earlier: Items<M> {
-    if @is_measured_by(measure) and measure.summarizes(before, earlier.all) {
-      measure.summarizes(result, earlier.all + @items())
+  claim every others: Items<M> {
+    if @is_measured_by(measure) and measure.summarizes(outer, others.all) {
+      measure.summarizes(result, side.added(others.all, @items()))
     }
   }
 
   match self {
-    :nothing => before
-    :item(_, summary) | :entries(_, _, _, some(summary)) => measure.of_both(before, summary)
-    :entries(row, start, end, none) => measure.of_both(before, row.fold(start, end, measure))
-    :chain(end, _) => measure.of_both(before, end.summary(measure))
-    :middle(spine) => measure.of_both(before, spine.summary)
-  }
-}
-
-// The summary of this piece's items, followed by those that `after` summarizes.
-internal inline fn Piece.followed_by(self, after: M.Summary, measure: M) -> M.Summary {
-  proved require @is_balanced()
-  claim every later: Items<M> {
-    if @is_measured_by(measure) and measure.summarizes(after, later.all) {
-      measure.summarizes(result, @items() + later.all)
-    }
-  }
-
-  match self {
-    :nothing => after
-    :item(_, summary) | :entries(_, _, _, some(summary)) => measure.of_both(summary, after)
-    :entries(row, start, end, none) => measure.of_both(row.fold(start, end, measure), after)
-    :chain(end, _) => measure.of_both(end.summary(measure), after)
-    :middle(spine) => measure.of_both(spine.summary, after)
+    :nothing => outer
+    :item(_, summary) | :entries(_, _, _, some(summary)) => side.combined(outer, summary, measure)
+    :entries(row, start, end, none) => side.combined(outer, row.fold(start, end, measure), measure)
+    :chain(end, _) => side.combined(outer, end.summary(measure), measure)
+    :middle(spine) => side.combined(outer, spine.summary, measure)
   }
 }
 
@@ -187,6 +170,11 @@ internal inline fn Thirds.get(self, which: Third) -> Piece<M> {
   }
 }
 
+// The third that's on this side, and the one that's on the other.
+internal inline fn Third.near_and_far(side: Side) -> (Third, Third) {
+  if side is :front { (:first, :third) } else { (:third, :first) }
+}
+
 // The claims are written in terms of these definitions, which are never compiled.
 
 internal spec fn Piece.items(self) -> [M.Item] {
@@ -264,4 +252,14 @@ internal spec fn Thirds.items_after(self, which: Third) -> [M.Item] {
     :second => @third.items()
     :third => []
   }
+}
+
+// The items that a search from this side passes on its way to that third.
+internal spec fn Thirds.items_up_to(self, which: Third, origin: Side) -> [M.Item] {
+  if origin is :front { @items_before(which) } else { @items_after(which) }
+}
+
+// The items that it doesn't reach.
+internal spec fn Thirds.items_beyond(self, which: Third, origin: Side) -> [M.Item] {
+  if origin is :front { @items_after(which) } else { @items_before(which) }
 }

@@ -40,7 +40,7 @@ internal fn summary_between<M: Measure>(
 
   ahead = Trail.of(Thirds.of_top(top), :front, edit cursor, measure, starts)
   spec start = cursor.passed().size
-  if measure.passes(nothing, stops) or measure.passes(cursor.before, stops) {
+  if measure.passes(nothing, stops) or measure.passes(cursor.summary, stops) {
     prove if is_measured {
       is_range(items, start, start, measure, starts, stops)
         and measure.summarizes(nothing, items[start..start])
@@ -49,7 +49,7 @@ internal fn summary_between<M: Measure>(
     return nothing
   }
 
-  cursor.is_at_front = false
+  cursor.passes_nothing = false
   inside = summary_up_to(ahead, edit cursor, measure, stops)
   spec end = cursor.passed().size
   prove if is_measured {
@@ -74,7 +74,7 @@ fn summary_up_to<M: Measure>(
   spec is_open =
     measure.gets_answer([], test, false) and measure.gets_answer(before.passed(), test, false)
 
-  proved require ahead.side is :front and ahead.is_balanced() and not cursor.is_at_front
+  proved require ahead.side is :front and ahead.is_balanced() and not cursor.passes_nothing
   claim terminates
   claim start <= cursor.passed().size <= items.size
   claim if is_measured {
@@ -86,7 +86,7 @@ fn summary_up_to<M: Measure>(
   var inside = measure.of_nothing()
   spec var taken = items[..0]
   loop {
-    invariant ahead.side is :front and ahead.is_balanced() and not cursor.is_at_front
+    invariant ahead.side is :front and ahead.is_balanced() and not cursor.passes_nothing
     invariant identical(cursor.passed(), before.passed() + taken)
     invariant identical(cursor.passed() + ahead.items(), items)
     invariant if is_measured {
@@ -112,7 +112,7 @@ fn summary_up_to<M: Measure>(
       return behind.added_to(inside, measure)
     }
 
-    inside = piece.added_to(inside, measure)
+    inside = piece.added_to(inside, :front, measure)
     spec taken = taken + piece.items()
   }
 }

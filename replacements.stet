@@ -231,8 +231,8 @@ internal spec fn Swap.is_measured_by(self, measure: M) -> Bool {
 
 // Whether the items that `start` was looking at have gone from `was` to `now` by a swap, here.
 internal spec fn Swap.has_swapped(self, start: Swap<M>, was: [M.Item], now: [M.Item]) -> Bool {
-  identical(start.cursor.all_with(was), @cursor.all_with([@item[0]]))
-    and identical(start.cursor.all_with(now), @cursor.all_with([start.item[0]]))
+  identical(start.cursor.all_with(was, :front), @cursor.all_with([@item[0]], :front))
+    and identical(start.cursor.all_with(now, :front), @cursor.all_with([start.item[0]], :front))
 }
 
 // Whether the swap was at the place, if that was among the items that `start` was looking at.
@@ -243,7 +243,7 @@ internal spec fn Swap.has_kept_place(
   measure: M,
   test: fn(M.Summary) -> Bool,
 ) -> Bool {
-  if start.cursor.is_measured_by(measure) and start.cursor.has_place(was, measure, test) {
-    @cursor.has_place([@item[0]], measure, test)
+  if start.cursor.is_measured_by(measure) and start.cursor.has_place(was, measure, test, :front) {
+    @cursor.has_place([@item[0]], measure, test, :front)
   }
 }

@@ -8,6 +8,7 @@ import ./nodes {
   Node, are_balanced, are_measured_by, height_is_logarithmic, items_in, items_of_parts,
   one_item_each,
 }
+import ./runs { Side }
 
 // The most entries that a row has. With a summary of one word or two, a row of 27 just fills one of
 // the allocator's sizes. Widths from 17 to 33 took about the same time.
@@ -262,6 +263,16 @@ internal spec fn Row.as_node(self, summary: M.Summary) -> Node<M> {
 
 internal spec fn Row.items(self, start: Int, end: Int) -> [M.Item] {
   if 0 <= start <= end <= width { items_in(@nodes()[start..end]) } else { [] }
+}
+
+// The items of these entries that a search from this side passes on its way to the one at `at`.
+internal spec fn Row.items_up_to(self, start: Int, at: Int, end: Int, origin: Side) -> [M.Item] {
+  if origin is :front { @items(start, at) } else { @items(at + 1, end) }
+}
+
+// The items that it doesn't reach.
+internal spec fn Row.items_beyond(self, start: Int, at: Int, end: Int, origin: Side) -> [M.Item] {
+  if origin is :front { @items(at + 1, end) } else { @items(start, at) }
 }
 
 internal spec fn Row.is_measured_by(self, start: Int, end: Int, measure: M) -> Bool {

@@ -6,6 +6,16 @@ import ./rows { Slot, Row, min_width, width }
 
 internal type Side = front | back
 
+// The summary of `outer`'s items and `inner`'s, with `outer`'s on this side.
+internal inline fn Side.combined<M: Measure>(
+  self,
+  outer: M.Summary,
+  inner: M.Summary,
+  measure: M,
+) -> M.Summary {
+  if self is :front { measure.of_both(outer, inner) } else { measure.of_both(inner, outer) }
+}
+
 // A run is never empty. A subtree is passed around as a run of its whole row.
 internal data Run<M: Measure> { summary: M.Summary, row: Frozen<Row<M>>, start: Slot, end: Slot }
 

@@ -21,7 +21,7 @@ internal fn Trail.of(
 ) -> Trail<M> {
   from whole
   spec before = old cursor
-  spec items = before.all_with(whole.items())
+  spec items = before.all_with(whole.items(), :front)
   spec is_measured = before.is_measured_by(measure) and whole.is_measured_by(measure)
 
   proved require whole.is_balanced() and whole.items().size > 0
@@ -39,7 +39,7 @@ internal fn Trail.of(
     cursor.is_measured_by(measure) and result.is_measured_by(measure)
   }
 
-  claim if is_measured and before.has_place(whole.items(), measure, test) {
+  claim if is_measured and before.has_place(whole.items(), measure, test, :front) {
     is_cut_at(items, cursor.passed().size, measure, test)
   }
 
@@ -50,7 +50,7 @@ internal fn Trail.of(
   while piece is not :item(_, _) {
     invariant piece.is_balanced() and piece is not :nothing
     invariant trail.side == side and trail.is_balanced()
-    invariant identical(cursor.all_with(piece.items()), items)
+    invariant identical(cursor.all_with(piece.items(), :front), items)
     invariant if side is :front {
       identical(trail.items() + before.later(), cursor.later())
     } else {
@@ -63,8 +63,8 @@ internal fn Trail.of(
         and trail.is_measured_by(measure)
     }
 
-    invariant if is_measured and before.has_place(whole.items(), measure, test) {
-      cursor.has_place(piece.items(), measure, test)
+    invariant if is_measured and before.has_place(whole.items(), measure, test, :front) {
+      cursor.has_place(piece.items(), measure, test, :front)
     }
 
     decreases piece.rank()
@@ -74,7 +74,7 @@ internal fn Trail.of(
     piece = thirds.get(which)
   }
 
-  proof if is_measured and before.has_place(whole.items(), measure, test) {
+  proof if is_measured and before.has_place(whole.items(), measure, test, :front) {
     cursor.is_at_the_cut(piece.items()[0], items, measure, test)
   }
 
@@ -99,7 +99,7 @@ internal fn Trail.added_to(self, before: M.Summary, measure: M) -> M.Summary {
       }
     }
 
-    total = piece.added_to(total, measure)
+    total = piece.added_to(total, :front, measure)
   }
 
   total
