@@ -10,7 +10,7 @@
 
 import ./ends { End }
 import ./fingertree { is_cut_at }
-import ./measures { Measure }
+import ./measures { Items, Measure }
 import ./pieces { Piece, Third, Thirds }
 import ./rows { Slot, Row }
 import ./runs { Side }
@@ -18,12 +18,12 @@ import ./tops { Top }
 
 // How far a search has got. It's looking at the items between those that it has `passed()` and
 // those that it would reach `later()`.
-internal data Cursor<M: Measure> {
+internal type Cursor<M: Measure> {
   // The summary of the items that it has passed.
-  summary: M.Summary,
+  internal readonly summary: M.Summary,
 
   // The test is already true of no items, so the search passes none.
-  passes_nothing: Bool,
+  internal readonly passes_nothing: Bool,
   around: ProofOnly<Around<M>>,
 }
 
@@ -62,6 +62,25 @@ internal inline fn Cursor.start(
     passes_nothing: is_at_front,
     around: proof_only(Around { passed: [], later: [] }),
   }
+}
+
+// Goes on from here with another test. Returns false if that one's place is no further on.
+// `nothing` is the summary of no items.
+internal inline fn Cursor.switch_to(
+  edit self,
+  nothing: M.Summary,
+  measure: M,
+  test: fn(M.Summary) -> Bool,
+) -> Bool {
+  if measure.passes(nothing, test) or measure.passes(@summary, test) { return false }
+  @passes_nothing = false
+  true
+}
+
+// Tells the proofs that it's now looking at just what comes before these items. It does nothing at
+// run time.
+internal inline fn Cursor.leave_for_later(edit self, items: ProofOnly<Items<M>>) {
+  @around = proof_only(Around { passed: @passed(), later: items.all })
 }
 
 // Passes the piece, unless the test is true with it counted in.
@@ -324,7 +343,7 @@ internal inline fn Cursor.find(
 
 // These can't be a cursor's own fields. To the prover, the texts in a `ProofOnly<List<Text>>` may
 // be too long for a measure, and an importer with such items couldn't be released.
-internal spec data Around<M: Measure> { passed: List<M.Item>, later: List<M.Item> }
+spec data Around<M: Measure> { passed: List<M.Item>, later: List<M.Item> }
 
 internal spec fn Cursor.passed(self) -> [M.Item] { @around.passed }
 

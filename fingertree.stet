@@ -207,6 +207,9 @@ pub fn FingerTree.find(self, measure: M, test: fn(M.Summary) -> Bool) -> (read M
   spec items = @items()
 
   claim terminates
+
+  // The next claim calls `test`, so it says nothing if that edits a variable or uses a port. This
+  // one holds for any test.
   claim if @is_measured_by(measure) and result is some((item, before)) {
     any at in 0..items.size {
       identical(item, items[at]) and measure.summarizes(before, items[..at])
@@ -393,6 +396,8 @@ pub fn FingerTree.find_from_back(
   spec items = @items()
 
   claim terminates
+
+  // As in `find`, this holds for the tests that the next claim leaves out.
   claim if @is_measured_by(measure) and result is some((item, after)) {
     any at in 0..items.size {
       identical(item, items[at]) and measure.summarizes(after, items[at + 1..])

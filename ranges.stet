@@ -1,9 +1,9 @@
 // Summarizes the items between two places. A measure has no inverse, so this can't subtract one
 // running summary from another. It combines the pieces that lie between the places instead.
 
-import ./cursors { Around, Cursor }
+import ./cursors { Cursor }
 import ./fingertree { is_cut_at, is_range }
-import ./measures { Measure }
+import ./measures { Items, Measure }
 import ./pieces { Thirds }
 import ./tops { Top }
 import ./trails { Trail }
@@ -40,7 +40,7 @@ internal fn summary_between<M: Measure>(
 
   ahead = Trail.of(Thirds.of_top(top), :front, edit cursor, measure, starts)
   spec start = cursor.passed().size
-  if measure.passes(nothing, stops) or measure.passes(cursor.summary, stops) {
+  if not cursor.switch_to(nothing, measure, stops) {
     prove if is_measured {
       is_range(items, start, start, measure, starts, stops)
         and measure.summarizes(nothing, items[start..start])
@@ -49,7 +49,6 @@ internal fn summary_between<M: Measure>(
     return nothing
   }
 
-  cursor.passes_nothing = false
   inside = summary_up_to(ahead, edit cursor, measure, stops)
   spec end = cursor.passed().size
   prove if is_measured {
@@ -105,7 +104,8 @@ fn summary_up_to<M: Measure>(
     }
 
     if not cursor.pass(piece, measure, test) {
-      cursor.around = proof_only(Around { passed: cursor.passed(), later: ahead.items() })
+      // The place is in this piece, so the range ends with what's on its left there.
+      cursor.leave_for_later(proof_only(Items { all: ahead.items() }))
       whole = Thirds { first: piece, second: :nothing, third: :nothing }
       behind = Trail.of(whole, :back, edit cursor, measure, test)
       prove identical(items[start..cursor.passed().size], taken + behind.items())
