@@ -229,39 +229,53 @@ internal inline fn Cursor.choose_entry(
   at
 }
 
-// Moves to the item at the place, and returns how many of the end's items are further in than it.
+// Moves to the item at the place, and returns how many of the end's items come before it.
 internal fn Cursor.choose_item(
   edit self,
   end: End<M>,
   side: Side,
   measure: M,
   test: fn(M.Summary) -> Bool,
-) -> i8 {
+) -> Int {
   spec before = old self
   spec items = end.items(side)
-  spec at = if side is :front { end.size() - 1 - result } else { Int(result) }
   spec is_measured = before.is_measured_by(measure) and end.is_measured_by(side, measure)
 
   proved require end.is_balanced() and end is not :empty
   claim 0 <= result < end.size() == items.size
-  claim @has_skipped(before, items[..at], items[at + 1..])
-  claim if is_measured { @has_kept_place(before, items, [items[at]], measure, test) }
+  claim @has_skipped(before, items[..result], items[result + 1..])
+  claim if is_measured {
+    @has_kept_place(before, items, [items[result]], measure, test)
+  }
 
   proof end.has_its_size(side)
-  match end {
-    :empty => panic("the search chose an empty end")
-    :run(run, _) => {
-      slot = @choose_entry(run.row.value, run.start, run.end, measure, test)
-      proof run.row.leaf_items_around(run.start, slot, run.end)
-      i8(if side is :front { Int(run.end) - 1 - slot } else { slot - run.start })
+  var rest: read End<M> = end, skipped = 0
+  while rest is :pushed(_, cell, size) {
+    // It's looking at the items of `rest`, which come after `skipped` others.
+    invariant rest.is_balanced() and rest is not :empty and rest.size() <= end.size()
+    invariant skipped == if side is :front { end.size() - rest.size() } else { 0 }
+    invariant identical(rest.items(side), items[skipped..skipped + rest.size()])
+    invariant @has_skipped(before, items[..skipped], items[skipped + rest.size()..])
+    invariant if is_measured {
+      rest.is_measured_by(side, measure)
+        and @has_kept_place(before, items, rest.items(side), measure, test)
     }
-    :pushed(_, cell, size) => {
-      if @choose(Thirds.of_end(end, side), measure, test) is not :second { return i8(size) - 1 }
 
-      // allow(deep-input): an end has no more items than a row.
-      @choose_item(cell.inner, side, measure, test)
+    decreases rest.size()
+
+    match @choose(Thirds.of_end(rest, side), measure, test) {
+      :first => return skipped
+      :second => rest = cell.inner
+      :third => return Int(size) - 1
     }
+
+    if side is :front { skipped += 1 }
   }
+
+  :run(run, _) = rest else panic("the search chose an empty end")
+  slot = @choose_entry(run.row.value, run.start, run.end, measure, test)
+  proof run.row.leaf_items_around(run.start, slot, run.end)
+  skipped + (slot - run.start)
 }
 
 // Divides a piece that's more than an item, and moves to the third that has the place.

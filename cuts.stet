@@ -14,15 +14,17 @@ import ./rows { Slot, Row, min_width }
 import ./runs { Digit, Run, Side, items_of_run, run_is_balanced, run_is_measured_by, trimmed }
 
 // What's on either side of the entry where the test turns true, which is at `at`.
-internal data RowCut<M: Measure> { left: Run<M>?, right: Run<M>?, at: Int }
+data RowCut<M: Measure> { left: Run<M>?, right: Run<M>?, at: Int }
 
 // The same for a middle, where `child` is the subtree that's left out.
 internal data Cut<M: Measure> { left: Middle<M>, right: Middle<M>, child: read Frozen<Row<M>> }
 
-// `is_tall` says that the middle's entries are taller than leaves.
+// What a middle's entries are. Only the top middle's are leaves.
+internal type Entries = leaves | taller
+
 internal fn cut_middle<M: Measure>(
   middle: Middle<M>,
-  is_tall: Bool,
+  entries: Entries,
   edit cursor: Cursor<M>,
   measure: M,
   test: fn(M.Summary) -> Bool,
@@ -43,15 +45,15 @@ internal fn cut_middle<M: Measure>(
 
   spine = middle else panic("the search chose an empty middle")
   match spine.body {
-    :level(level) => cut_level(level, is_tall, edit cursor, measure, test)
+    :level(level) => cut_level(level, entries, edit cursor, measure, test)
     :joint(left, leaf, right, _) => match cursor.choose(Thirds.of_spine(spine), measure, test) {
       :first => {
-        cut = cut_middle(left, is_tall, edit cursor, measure, test)
+        cut = cut_middle(left, entries, edit cursor, measure, test)
         Cut { ..cut, right: new_joint(cut.right, leaf, right, measure) }
       }
       :second => Cut { left, right, child: leaf.row }
       :third => {
-        cut = cut_middle(right, is_tall, edit cursor, measure, test)
+        cut = cut_middle(right, entries, edit cursor, measure, test)
         Cut { ..cut, left: new_joint(left, leaf, cut.left, measure) }
       }
     }
@@ -60,7 +62,7 @@ internal fn cut_middle<M: Measure>(
 
 inline fn cut_level<M: Measure>(
   level: Level<M>,
-  is_tall: Bool,
+  entries: Entries,
   edit cursor: Cursor<M>,
   measure: M,
   test: fn(M.Summary) -> Bool,
@@ -82,28 +84,28 @@ inline fn cut_level<M: Measure>(
   match cursor.choose(Thirds.of_level(level), measure, test) {
     :first => {
       run = level.front else panic("the search chose an empty digit")
-      cut = cut_row(run.row, run.start, run.end, false, edit cursor, measure, test)
+      cut = cut_row(run.row, run.start, run.end, edit cursor, measure, test)
       Cut {
-        left: half(none, none, cut.left, is_tall, measure),
-        right: half(cut.right, level.middle, level.back, is_tall, measure),
+        left: half(none, none, cut.left, entries, measure),
+        right: half(cut.right, level.middle, level.back, entries, measure),
         child: run.row.child(cut.at),
       }
     }
     :second => {
-      outer = cut_middle(level.middle, true, edit cursor, measure, test)
-      cut = cut_row(outer.child, 0, outer.child.size(), false, edit cursor, measure, test)
+      outer = cut_middle(level.middle, :taller, edit cursor, measure, test)
+      cut = cut_row(outer.child, 0, outer.child.size(), edit cursor, measure, test)
       Cut {
-        left: half(level.front, outer.left, cut.left, is_tall, measure),
-        right: half(cut.right, outer.right, level.back, is_tall, measure),
+        left: half(level.front, outer.left, cut.left, entries, measure),
+        right: half(cut.right, outer.right, level.back, entries, measure),
         child: outer.child.child(cut.at),
       }
     }
     :third => {
       run = level.back else panic("the search chose an empty digit")
-      cut = cut_row(run.row, run.start, run.end, false, edit cursor, measure, test)
+      cut = cut_row(run.row, run.start, run.end, edit cursor, measure, test)
       Cut {
-        left: half(level.front, level.middle, cut.left, is_tall, measure),
-        right: half(cut.right, none, none, is_tall, measure),
+        left: half(level.front, level.middle, cut.left, entries, measure),
+        right: half(cut.right, none, none, entries, measure),
         child: run.row.child(cut.at),
       }
     }
@@ -114,7 +116,7 @@ inline fn half<M: Measure>(
   take front: Digit<M>,
   take middle: Middle<M>,
   take back: Digit<M>,
-  is_tall: Bool,
+  entries: Entries,
   measure: M,
 ) -> Middle<M> {
   spec level = old Level { front, middle, back }
@@ -124,20 +126,18 @@ inline fn half<M: Measure>(
   claim (result is none) == level.is_empty() and identical(items_of(result), level.items())
   claim if level.is_measured_by(measure) { is_measured_by(result, measure) }
 
-  if middle is none and is_tall {
+  if middle is none and entries is :taller {
     (front, back) = (trimmed(front, measure), trimmed(back, measure))
   }
 
   Level { front, middle, back }.into_middle(measure)
 }
 
-// Cuts the row's entries from `first` up to `end`. The entry that's found starts the right side if
-// `is_kept`, and is otherwise left out.
-internal inline fn cut_row<M: Measure>(
+// Cuts the row's subtrees from `first` up to `end`, and leaves out the one that has the place.
+inline fn cut_row<M: Measure>(
   row: Frozen<Row<M>>,
   first: Slot,
   end: Slot,
-  is_kept: Bool,
   edit cursor: Cursor<M>,
   measure: M,
   test: fn(M.Summary) -> Bool,
@@ -150,19 +150,11 @@ internal inline fn cut_row<M: Measure>(
   spec left = items_of_run(result.left)
   spec right = items_of_run(result.right)
 
-  proved require row.is_balanced(first, end, height)
+  proved require row.is_balanced(first, end, height) and height > 0
   claim first <= result.at < end and found.is_balanced(height)
   claim run_is_balanced(result.left, height) and run_is_balanced(result.right, height)
-  claim identical(if is_kept { left + right } else { left + found.items() + right }, items)
-  claim if is_kept and height == 0 {
-    result.right is not none and identical([right[0]], found.items())
-  }
-
-  claim cursor.has_skipped(
-    before,
-    left,
-    if is_kept { row.items(result.at + 1, end) } else { right },
-  )
+  claim identical(left + found.items() + right, items)
+  claim cursor.has_skipped(before, left, right)
   claim if is_measured {
     run_is_measured_by(result.left, measure)
       and found.is_measured_by(measure)
@@ -178,12 +170,39 @@ internal inline fn cut_row<M: Measure>(
   proof row.entry_is_measured(first, at, end, measure)
 
   // The child loads while the two sides are summarized.
-  if not row.is_leaf() { row.child(at).prefetch() }
+  row.child(at).prefetch()
   RowCut {
     left: Run.between(row, first, at, measure),
-    right: Run.between(row, if is_kept { at } else { at + 1 }, end, measure),
+    right: Run.between(row, at + 1, end, measure),
     at,
   }
+}
+
+// Cuts a whole leaf into a back end, and a front end that starts with the item at the place.
+internal inline fn cut_leaf<M: Measure>(
+  leaf: Frozen<Row<M>>,
+  edit cursor: Cursor<M>,
+  measure: M,
+  test: fn(M.Summary) -> Bool,
+) -> (End<M>, End<M>) {
+  spec before = old cursor
+  spec items = leaf.items(0, leaf.extent())
+  spec is_measured = leaf.is_measured_by(0, leaf.extent(), measure)
+  spec left = result.0.items(:back)
+  spec right = result.1.items(:front)
+
+  proved require leaf.is_balanced(0, leaf.extent(), 0)
+  claim result.0.is_balanced() and result.1.is_balanced() and right.size > 0
+  claim identical(left + right, items) and identical(cursor.passed(), before.passed() + left)
+  claim if is_measured { halves_are_measured_by(result, measure) }
+  claim if is_measured and before.is_measured_by(measure) {
+    cursor.has_kept_place(before, items, [right[0]], measure, test)
+  }
+
+  leaf.prefetch()
+  slot = cursor.choose_entry(leaf.value, 0, leaf.size(), measure, test)
+  proof leaf.leaf_items_around(0, slot, leaf.extent())
+  cut_leaf_at(leaf, 0, slot, leaf.size(), measure)
 }
 
 // Cuts an end, which mustn't be empty, into a back end and a front end.
@@ -203,63 +222,63 @@ internal inline fn cut_end<M: Measure>(
   proved require end is not :empty and end.is_balanced()
   claim result.0.is_balanced() and result.1.is_balanced() and right.size > 0
   claim identical(left + right, items) and identical(cursor.passed(), before.passed() + left)
-  claim if is_measured {
-    result.0.is_measured_by(:back, measure) and result.1.is_measured_by(:front, measure)
-  }
-
+  claim if is_measured { halves_are_measured_by(result, measure) }
   claim if is_measured and before.is_measured_by(measure) {
     cursor.has_kept_place(before, items, [right[0]], measure, test)
   }
 
-  inside = Int(cursor.choose_item(end, side, measure, test))
-  at = if side is :front { end.size() - 1 - inside } else { inside }
-  cut_end_at(end, side, at, measure)
-}
-
-inline fn cut_end_at<M: Measure>(
-  take end: End<M>,
-  side: Side,
-  at: Int,
-  measure: M,
-) -> (End<M>, End<M>) {
-  spec items = old end.items(side)
-  spec is_measured = (old end).is_measured_by(side, measure)
-
-  proved require end.is_balanced() and 0 <= at < end.size() == items.size
-  claim result.0.is_balanced() and result.1.is_balanced()
-  claim identical(result.0.items(:back), items[..at])
-    and identical(result.1.items(:front), items[at..])
-  claim if is_measured {
-    result.0.is_measured_by(:back, measure) and result.1.is_measured_by(:front, measure)
-  }
-
-  // Cutting off the last few pushes needs no leaf.
-  var right_part = End<M>.empty, rest: read End<M> = end
-  while side is :back and end.size() - at <= few and rest is :pushed(_, cell, size) {
-    invariant rest.is_balanced() and right_part.is_balanced()
-    invariant at < rest.size() == end.size() - right_part.size()
-    invariant if side is :back {
-      identical(rest.items(:back) + right_part.items(:front), items)
-    }
-
-    invariant if is_measured {
-      rest.is_measured_by(side, measure) and right_part.is_measured_by(:front, measure)
-    }
-
-    proof cell.inner.has_its_size(side)
-    right_part.push(cell.item, cell.summary, :front, measure)
-    if size - 1 == at { return (cell.inner, right_part) }
-    rest = cell.inner
+  at = cursor.choose_item(end, side, measure, test)
+  if side is :back and end.size() - at <= few and cut_chain_at(end, at, measure) is some(halves) {
+    return halves
   }
 
   run = end.into_run(side, measure) else never
-  slot = run.start + at
-  proof run.row.parts_around(run.start, slot, run.end)
-  proof run.row.leaf_items_around(run.start, slot, run.end)
-  (
-    End.of(Run.between(run.row, run.start, slot, measure)),
-    End.of(Run.between(run.row, slot, run.end, measure)),
-  )
+  cut_leaf_at(run.row, run.start, run.start + at, run.end, measure)
+}
+
+// Cuts a back end without making a leaf, by chaining its items from `at` on again. Returns none
+// unless they're all on its chain.
+inline fn cut_chain_at<M: Measure>(end: End<M>, at: Int, measure: M) -> (End<M>, End<M>)? {
+  spec items = end.items(:back)
+  spec is_measured = end.is_measured_by(:back, measure)
+
+  proved require end.is_balanced() and 0 <= at < end.size() == items.size
+  claim if result is some(halves) { are_halves(halves, items, at) }
+  claim if result is some(halves) and is_measured { halves_are_measured_by(halves, measure) }
+
+  var right = End<M>.empty, rest: read End<M> = end
+  while rest is :pushed(_, cell, size) {
+    invariant rest.is_balanced() and right.is_balanced()
+    invariant at < rest.size() == end.size() - right.size()
+    invariant identical(rest.items(:back) + right.items(:front), items)
+    invariant if is_measured {
+      rest.is_measured_by(:back, measure) and right.is_measured_by(:front, measure)
+    }
+
+    proof cell.inner.has_its_size(:back)
+    right.push(cell.item, cell.summary, :front, measure)
+    if size - 1 == at { return (cell.inner, right) }
+    rest = cell.inner
+  }
+
+  none
+}
+
+// Cuts a leaf's items from `start` up to `end`, just before this slot.
+inline fn cut_leaf_at<M: Measure>(
+  leaf: Frozen<Row<M>>,
+  start: Slot,
+  slot: Int,
+  end: Slot,
+  measure: M,
+) -> (End<M>, End<M>) {
+  proved require leaf.is_balanced(start, end, 0) and start <= slot < end
+  claim are_halves(result, leaf.items(start, end), slot - start)
+  claim if leaf.is_measured_by(start, end, measure) { halves_are_measured_by(result, measure) }
+
+  proof leaf.parts_around(start, slot, end)
+  proof leaf.leaf_items_around(start, slot, end)
+  (End.of(Run.between(leaf, start, slot, measure)), End.of(Run.between(leaf, slot, end, measure)))
 }
 
 // The claims are written in terms of these definitions, which are never compiled.
@@ -278,4 +297,17 @@ internal spec fn Cut.is_measured_by(self, measure: M) -> Bool {
   is_measured_by(@left, measure)
     and @child.is_measured_by(0, @child.extent(), measure)
     and is_measured_by(@right, measure)
+}
+
+// Whether these are a back end of the items before `at`, and a front end of the rest.
+spec fn are_halves<M: Measure>(halves: (End<M>, End<M>), items: [M.Item], at: Int) -> Bool {
+  halves.0.is_balanced()
+    and halves.1.is_balanced()
+    and 0 <= at < items.size
+    and identical(halves.0.items(:back), items[..at])
+    and identical(halves.1.items(:front), items[at..])
+}
+
+internal spec fn halves_are_measured_by<M: Measure>(halves: (End<M>, End<M>), measure: M) -> Bool {
+  halves.0.is_measured_by(:back, measure) and halves.1.is_measured_by(:front, measure)
 }

@@ -301,21 +301,20 @@ internal inline fn End.pop(edit self, side: Side, measure: M) -> M.Item? {
   item[0]
 }
 
-// Swaps `item`, which has this summary, for the one that has `inside` others further in than it.
+// Swaps `item`, which has this summary, for the one that has `at` others before it.
 // One of the outermost few is left on the chain, and any other in a leaf. So the next swap there
 // makes a few small blocks or one row, even if every version is kept.
 internal fn End.swap(
   edit self,
-  inside: i8,
+  at: Int,
   edit item: Held<M>,
   summary: M.Summary,
   side: Side,
   measure: M,
 ) {
   spec was = old @items(side)
-  spec at = if side is :front { old @size() - 1 - inside } else { Int(inside) }
 
-  proved require @is_balanced() and 0 <= inside < @size()
+  proved require @is_balanced() and 0 <= at < @size()
   decreases @size()
   claim terminates
   claim @is_balanced() and @size() == old @size() == was.size
@@ -327,9 +326,10 @@ internal fn End.swap(
   }
 
   proof @has_its_size(side)
-  if @size() - inside > few {
+  further_out = if side is :front { at } else { @size() - 1 - at }
+  if further_out >= few {
     var run = replace(edit self, :empty).into_run(side, measure) else never
-    slot = if side is :front { Int(run.end) - 1 - inside } else { Int(run.start) + inside }
+    slot = run.start + at
     spec before = run.row.value
     proof before.leaf_items_around(run.start, slot, run.end)
     added = replace(edit item, copy run.row.held(slot))
@@ -342,11 +342,11 @@ internal fn End.swap(
 
   outermost = replace(edit self, :empty).into_cell(side, measure)
   self = outermost.inner
-  if @size() == inside {
+  if further_out == 0 {
     @push(replace(edit item, outermost.item), summary, side, measure)
   } else {
     // allow(deep-input): it goes no deeper than `few`.
-    @swap(inside, edit item, summary, side, measure)
+    @swap(at - Int(side is :front), edit item, summary, side, measure)
     @push(outermost.item, outermost.summary, side, measure)
   }
 }

@@ -71,8 +71,8 @@ inline fn Swap.in_end(
   claim if is_measured { end.is_measured_by(side, measure) }
   claim if is_measured { @has_kept_place(old self, was, measure, test) }
 
-  inside = @cursor.choose_item(end, side, measure, test)
-  end.swap(inside, edit @item, @summary, side, measure)
+  at = @cursor.choose_item(end, side, measure, test)
+  end.swap(at, edit @item, @summary, side, measure)
 }
 
 fn Swap.in_top_middle(
@@ -126,7 +126,7 @@ fn Swap.by_cutting(
   claim if is_measured { is_measured_by(result, measure) }
   claim if is_measured { @has_kept_place(old self, was, measure, test) }
 
-  cut = cut_middle(middle, false, edit @cursor, measure, test)
+  cut = cut_middle(middle, :leaves, edit @cursor, measure, test)
   cut.child.prefetch()
   leaf = @in_row(cut.child, 0, cut.child.size(), measure, test)
   new_joint_closing_old(cut.left, leaf, cut.right, measure, credit)

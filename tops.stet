@@ -1,7 +1,7 @@
 // The top level of a tree, whose ends hold items and not subtrees.
 
 import ./cursors { Cursor }
-import ./cuts { cut_end, cut_middle, cut_row }
+import ./cuts { cut_end, cut_leaf, cut_middle }
 import ./ends { End, few, leaf_of }
 import ./joins { join_levels }
 import ./levels { Level, Middle, depth_of, is_balanced, is_measured_by, items_of, popped, pushed }
@@ -147,15 +147,12 @@ internal inline fn Top.split(
       (top_of(:empty, none, left, measure), top_of(right, middle, back, measure))
     }
     :second => {
-      cut = cut_middle(middle, false, edit cursor, measure, test)
+      cut = cut_middle(middle, :leaves, edit cursor, measure, test)
 
       // The caller will want the item that's found, and a concatenation will want the others.
       cut.child.prefetch_links()
-      leaf = cut_row(cut.child, 0, cut.child.size(), true, edit cursor, measure, test)
-      (
-        top_of(front, cut.left, End.of(leaf.left), measure),
-        top_of(End.of(leaf.right), cut.right, back, measure),
-      )
+      (left, right) = cut_leaf(cut.child, edit cursor, measure, test)
+      (top_of(front, cut.left, left, measure), top_of(right, cut.right, back, measure))
     }
     :third => {
       (left, right) = cut_end(back, :back, edit cursor, measure, test)
