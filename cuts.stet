@@ -4,7 +4,7 @@
 // read. In each function, a cursor that's looking at the part being cut chooses where.
 
 import ./cursors { Cursor }
-import ./ends { End, few }
+import ./ends { End }
 import ./levels {
   Level, Middle, height_of, is_balanced, is_joint, is_measured_by, items_of, new_joint,
 }
@@ -12,6 +12,9 @@ import ./measures { Measure }
 import ./pieces { Thirds }
 import ./rows { Slot, Row, min_width }
 import ./runs { Digit, Run, Side, items_of_run, run_is_balanced, run_is_measured_by, trimmed }
+
+// Up to this many of the last pushes are quicker to chain again than to cut from a new leaf.
+const max_cut_from_chain = 4
 
 // What's on either side of the entry where the test turns true, which is at `at`.
 data RowCut<M: Measure> { left: Run<M>?, right: Run<M>?, at: Int }
@@ -228,7 +231,9 @@ internal inline fn cut_end<M: Measure>(
   }
 
   at = cursor.choose_item(end, side, measure, test)
-  if side is :back and end.size() - at <= few and cut_chain_at(end, at, measure) is some(halves) {
+  if side is :back
+      and end.size() - at <= max_cut_from_chain
+      and cut_chain_at(end, at, measure) is some(halves) {
     return halves
   }
 

@@ -9,9 +9,6 @@ import ./nodes { Node, are_balanced, are_measured_by, items_in, items_of_parts, 
 import ./rows { Held, Slot, Row, width }
 import ./runs { Run, Side, items_of_run, run_is_balanced, run_is_measured_by, size_of }
 
-// Up to this many items are quicker to chain again than to put in a new leaf.
-internal const few = 4
-
 // An end doesn't know which side it's on, so each call has to be given the same one. Only an end
 // of one item, or a run, may change sides.
 internal type End<M: Measure> =
@@ -301,58 +298,8 @@ internal inline fn End.pop(edit self, side: Side, measure: M) -> M.Item? {
   item[0]
 }
 
-// Swaps `item`, which has this summary, for the one that has `at` others before it.
-// One of the outermost few is left on the chain, and any other in a leaf. So the next swap there
-// makes a few small blocks or one row, even if every version is kept.
-internal fn End.swap(
-  edit self,
-  at: Int,
-  edit item: Held<M>,
-  summary: M.Summary,
-  side: Side,
-  measure: M,
-) {
-  spec was = old @items(side)
-
-  proved require @is_balanced() and 0 <= at < @size()
-  decreases @size()
-  claim terminates
-  claim @is_balanced() and @size() == old @size() == was.size
-  claim identical(item[0], was[at])
-    and identical(@items(side), was[..at] + [(old item)[0]] + was[at + 1..])
-  claim if (old self).is_measured_by(side, measure)
-      and measure.summarizes(summary, [(old item)[0]]) {
-    @is_measured_by(side, measure)
-  }
-
-  proof @has_its_size(side)
-  further_out = if side is :front { at } else { @size() - 1 - at }
-  if further_out >= few {
-    var run = replace(edit self, :empty).into_run(side, measure) else never
-    slot = run.start + at
-    spec before = run.row.value
-    proof before.leaf_items_around(run.start, slot, run.end)
-    added = replace(edit item, copy run.row.held(slot))
-    run.row.edit_value(leaf => leaf.set_item(slot, added, summary))
-    proof run.row.differs_in_one(before, run.start, slot, run.end, measure)
-    run.summary = run.row.fold(run.start, run.end, measure)
-    self = :run(run, none)
-    return
-  }
-
-  outermost = replace(edit self, :empty).into_cell(side, measure)
-  self = outermost.inner
-  if further_out == 0 {
-    @push(replace(edit item, outermost.item), summary, side, measure)
-  } else {
-    // allow(deep-input): it goes no deeper than `few`.
-    @swap(at - Int(side is :front), edit item, summary, side, measure)
-    @push(outermost.item, outermost.summary, side, measure)
-  }
-}
-
 // The outermost item, of which there has to be one, and the rest.
-inline fn End.into_cell(take self, side: Side, measure: M) -> Cell<M> {
+internal inline fn End.into_cell(take self, side: Side, measure: M) -> Cell<M> {
   proved require @is_balanced() and self is not :empty
   claim result.inner.is_balanced() and result.inner.size() == @size() - 1
   claim identical(side.added([result.item[0]], result.inner.items(side)), @items(side))

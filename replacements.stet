@@ -1,4 +1,4 @@
-// Replaces the item at a place. At an end, `End.swap` does that.
+// Replaces the item at a place.
 //
 // In the middle, it can edit the nodes on the way down to the item, which is quickest for a place
 // that's new. But each of those is copied if another version shares it, so that's slow for an
@@ -9,7 +9,7 @@
 
 import ./cursors { Cursor }
 import ./cuts { cut_middle }
-import ./ends { End, few }
+import ./ends { End }
 import ./joins { new_joint_closing_old }
 import ./levels {
   Middle, Spine, depth_of, height_of, is_balanced, is_joint, is_measured_by, items_of, new_joint,
@@ -19,6 +19,9 @@ import ./pieces { Thirds }
 import ./rows { Held, Slot, Row }
 import ./runs { Digit, Run, Side }
 import ./tops { Top }
+
+// This many of an end's outermost items are quicker to replace on its chain than in a leaf.
+const chain_reach = 4
 
 // A replacement in a joint's leaf gives it the most credit, and any other takes one away. The joint
 // follows the edits while it has some. After that it only moves when it's down to the least, in
@@ -44,14 +47,40 @@ internal inline fn Swap.in_top(
   claim if is_measured { top.is_measured_by(measure) }
   claim if is_measured { @has_kept_place(old self, was, measure, test) }
 
-  match @cursor.choose(Thirds.of_top(top), measure, test) {
+  which = @cursor.choose(Thirds.of_top(top), measure, test)
+  match which {
     :first => @in_end(edit top.front, :front, measure, test)
     :second => top.middle = @in_top_middle(top.middle.take(), measure, test)
-    :third => return @in_end(edit top.back, :back, measure, test)
+    :third => @in_end(edit top.back, :back, measure, test)
   }
 
-  // The last few items are quickest to replace again if they're in the back.
-  if top.back.size() < few { top.lengthen_back(measure) }
+  // The item may be one of the last few, which are quickest to replace again if they're in the
+  // back.
+  if which is not :third and top.back.size() < chain_reach { lengthen_back(edit top, measure) }
+}
+
+// Joins the back with the leaf before it, if that's the front or the last of a joint.
+fn lengthen_back<M: Measure>(edit top: Top<M>, measure: M) {
+  proved require top.is_balanced() and top.front is not :empty
+  claim terminates
+  claim top.is_balanced() and identical(top.items(), (old top).items())
+  claim if (old top).is_measured_by(measure) { top.is_measured_by(measure) }
+
+  earlier = match top.middle?.body {
+    none => Top<M> {
+      front: :empty,
+      middle: none,
+      back: End.of(top.front.into_run(:front, measure)),
+    }
+    some(:joint(left, leaf, none, _)) => Top { front: top.front, middle: left, back: End.of(leaf) }
+    else => return
+  }
+
+  top = if top.back is :empty {
+    earlier
+  } else {
+    earlier.concat(Top { front: :empty, middle: none, back: top.back }, measure)
+  }
 }
 
 inline fn Swap.in_end(
@@ -72,7 +101,40 @@ inline fn Swap.in_end(
   claim if is_measured { @has_kept_place(old self, was, measure, test) }
 
   at = @cursor.choose_item(end, side, measure, test)
-  end.swap(at, edit @item, @summary, side, measure)
+  @in_end_at(edit end, at, side, measure)
+}
+
+// Swaps the item that has `at` others before it in the end.
+fn Swap.in_end_at(edit self, edit end: End<M>, at: Int, side: Side, measure: M) {
+  spec was = old end.items(side)
+  spec is_measured = (old self).is_measured_by(measure) and (old end).is_measured_by(side, measure)
+
+  proved require end.is_balanced() and 0 <= at < end.size()
+  decreases end.size()
+  claim terminates
+  claim end.is_balanced() and end.size() == old end.size() == was.size
+  claim identical(@cursor, old @cursor) and identical(@item[0], was[at])
+  claim identical(end.items(side), was[..at] + [(old @item)[0]] + was[at + 1..])
+  claim if is_measured { end.is_measured_by(side, measure) }
+
+  proof end.has_its_size(side)
+  further_out = if side is :front { at } else { end.size() - 1 - at }
+  if further_out >= chain_reach {
+    run = replace(edit end, :empty).into_run(side, measure) else never
+    proof run.row.leaf_items_around(run.start, run.start + at, run.end)
+    end = :run(@in_leaf(run.row, run.start, run.start + at, run.end, measure), none)
+    return
+  }
+
+  outermost = replace(edit end, :empty).into_cell(side, measure)
+  end = outermost.inner
+  if further_out == 0 {
+    end.push(replace(edit @item, outermost.item), @summary, side, measure)
+  } else {
+    // allow(deep-input): it goes no deeper than `chain_reach`.
+    @in_end_at(edit end, at - Int(side is :front), side, measure)
+    end.push(outermost.item, outermost.summary, side, measure)
+  }
 }
 
 fn Swap.in_top_middle(
@@ -208,19 +270,44 @@ fn Swap.in_row(
   row.prefetch_links()  // Copying the row counts another owner of each.
   at = @cursor.choose_entry(row.value, start, end, measure, test)
   proof if is_measured { row.parts_are_measured(start, at, end, measure) }
-  if row.is_leaf() {
-    item = replace(edit @item, copy row.held(at))
-    row.edit_value(leaf => leaf.set_item(at, item, @summary))
-  } else {
-    row.child(at).prefetch()
-    subtree = row.edit_value(it => it.take_child(at))
-    size = subtree.size()
-    child = @in_row(subtree, 0, size, measure, test)
-    row.edit_value(it => it.set_child(at, child.row, child.summary))
-  }
+  if row.is_leaf() { return @in_leaf(row, start, at, end, measure) }
 
+  row.child(at).prefetch()
+  subtree = row.edit_value(it => it.take_child(at))
+  size = subtree.size()
+  child = @in_row(subtree, 0, size, measure, test)
+  row.edit_value(it => it.set_child(at, child.row, child.summary))
   proof row.differs_in_one(before, start, at, end, measure)
   Run { summary: row.fold(start, end, measure), row, start, end }
+}
+
+// The same for a leaf, whose item is in this slot.
+inline fn Swap.in_leaf(
+  edit self,
+  take leaf: Frozen<Row<M>>,
+  start: Slot,
+  slot: Int,
+  end: Slot,
+  measure: M,
+) -> Run<M> {
+  spec before = old leaf.value
+
+  proved require leaf.is_balanced(start, end, 0) and start <= slot < end
+  claim result.is_balanced(0) and result.row.extent() == before.extent()
+  claim result.start == start and result.end == end
+  claim identical(@cursor, old @cursor) and identical([@item[0]], before.items(slot, slot + 1))
+  claim identical(
+    result.items(),
+    before.items(start, slot) + [(old @item)[0]] + before.items(slot + 1, end),
+  )
+  claim if (old self).is_measured_by(measure) and before.is_measured_by(start, end, measure) {
+    result.is_measured_by(measure)
+  }
+
+  item = replace(edit @item, copy leaf.held(slot))
+  leaf.edit_value(it => it.set_item(slot, item, @summary))
+  proof leaf.differs_in_one(before, start, slot, end, measure)
+  Run { summary: leaf.fold(start, end, measure), row: leaf, start, end }
 }
 
 // The claims are written in terms of these definitions, which are never compiled.

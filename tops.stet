@@ -2,13 +2,16 @@
 
 import ./cursors { Cursor }
 import ./cuts { cut_end, cut_leaf, cut_middle }
-import ./ends { End, few, leaf_of }
+import ./ends { End, leaf_of }
 import ./joins { join_levels }
 import ./levels { Level, Middle, depth_of, is_balanced, is_measured_by, items_of, popped, pushed }
 import ./measures { Measure, summary_of_parts }
 import ./pieces { Thirds }
 import ./rows { width }
 import ./runs { Side }
+
+// A tree of up to this many items is quicker to push on another than to join with it in a new leaf.
+const max_pushed_by_concat = 4
 
 // Unless the middle is empty, both ends have items, so the first and the last are always in reach.
 internal data Top<M: Measure> { front: End<M>, middle: Middle<M>, back: End<M> }
@@ -58,7 +61,8 @@ internal inline fn Top.concat(take self, take other: Top<M>, measure: M) -> Top<
 
   var left_back = @back, right_front = other.front
   if other.middle is none
-      and right_front.size() + other.back.size() <= min(few, width - left_back.size()) {
+      and right_front.size() + other.back.size()
+        <= min(max_pushed_by_concat, width - left_back.size()) {
     left_back.append(right_front, :front, measure)
     left_back.append(other.back, :back, measure)
     return top_of(@front, @middle, left_back, measure)
@@ -78,26 +82,6 @@ internal inline fn Top.concat(take self, take other: Top<M>, measure: M) -> Top<
 
   Level { front, middle, back } = join_levels(left, [], right, measure)
   top_of(End.of(front), middle, End.of(back), measure)
-}
-
-// Joins the back with the leaf before it, if that's the front or the last of a joint.
-internal fn Top.lengthen_back(edit self, measure: M) {
-  proved require @is_balanced() and @front is not :empty
-  claim terminates
-  claim @is_balanced() and identical(@items(), (old self).items())
-  claim if (old self).is_measured_by(measure) { @is_measured_by(measure) }
-
-  earlier = match @middle?.body {
-    none => Top<M> { front: :empty, middle: none, back: End.of(@front.into_run(:front, measure)) }
-    some(:joint(left, leaf, none, _)) => Top { front: @front, middle: left, back: End.of(leaf) }
-    else => return
-  }
-
-  self = if @back is :empty {
-    earlier
-  } else {
-    earlier.concat(Top { front: :empty, middle: none, back: @back }, measure)
-  }
 }
 
 // The right half starts with the item that the cursor goes to.
