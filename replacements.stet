@@ -1,11 +1,14 @@
-// Replaces the item at a place.
+// Replaces the item at a place, and leaves it where it's quick to replace again. That matters to an
+// editor that stays in one place and keeps every version, since each shared node on the way down to
+// the item has to be copied. All of that policy is in this file:
 //
-// In the middle, it can edit the nodes on the way down to the item, which is quickest for a place
-// that's new. But each of those is copied if another version shares it, so that's slow for an
-// editor that keeps every version and stays in one place. Or it can cut the middle there and leave
-// a joint, after which an edit nearby only reaches a node or two. That's cheap unless there's
-// another joint to close first. So it makes a joint if there's none, and otherwise goes by the
-// joint's credit.
+// - In an end, one of the outermost few items is left on the chain, and any other in a leaf. So the
+//   next swap there makes a few small blocks or one row (`Swap.in_end_at`).
+// - In the middle, editing the nodes on the way down is quickest for a place that's new. Cutting
+//   there leaves a joint, after which an edit nearby only reaches a node or two. That's cheap
+//   unless there's another joint to close first. So it makes a joint if there's none, and otherwise
+//   goes by the joint's credit (`plan_for_joint`).
+// - After an edit elsewhere, a very short back takes in the leaf before it (`lengthen_back`).
 
 import ./cursors { Cursor }
 import ./cuts { cut_middle }
@@ -15,7 +18,7 @@ import ./levels {
   Middle, Spine, depth_of, height_of, is_balanced, is_joint, is_measured_by, items_of, new_joint,
 }
 import ./measures { Measure }
-import ./pieces { Thirds }
+import ./pieces { Third, Thirds }
 import ./rows { Held, Slot, Row }
 import ./runs { Digit, Run, Side }
 import ./tops { Top }
@@ -28,6 +31,16 @@ const chain_reach = 4
 // case they've settled somewhere else, which adds about a tenth to edits that are all far apart.
 const max_credit: i8 = 6
 const min_credit: i8 = -31
+
+// What a replacement does with the top middle's joint, and the credit that it then has.
+data Plan { moves_joint: Bool, credit: i8 }
+
+// `which` is the third of the joint that has the place. The second is its leaf.
+inline fn plan_for_joint(credit: i8, which: Third) -> Plan {
+  if which is :second { return Plan { moves_joint: false, credit: max_credit } }
+  if credit <= min_credit { return Plan { moves_joint: true, credit: 0 } }
+  Plan { moves_joint: credit > 0, credit: credit - 1 }
+}
 
 // A search that carries an item down, and swaps it for the one at the place. `summary` is that of
 // the new item.
@@ -154,20 +167,32 @@ fn Swap.in_top_middle(
 
   spine = take middle else panic("the search chose an empty middle")
   :joint(_, _, _, credit) = spine.body else return @by_cutting(spine, 0, measure, test)
-  start = copy @cursor
-  which = @cursor.choose(Thirds.of_spine(spine), measure, test)
-  if which is not :second and (credit > 0 or credit <= min_credit) {
-    @cursor = start
-    return @by_cutting(spine, max(credit, 1) - 1, measure, test)
-  }
 
-  remaining = if which is :second { max_credit } else { credit - 1 }
+  // A copy of the cursor looks ahead, since a cut needs one that's still on the whole middle.
+  var scout = copy @cursor
+  which = scout.choose(Thirds.of_spine(spine), measure, test)
+  plan = plan_for_joint(credit, which)
+  if plan.moves_joint { return @by_cutting(spine, plan.credit, measure, test) }
+
+  @cursor = scout
+  @in_joint(spine, which, plan.credit, measure, test)
+}
+
+// Leaves the joint where it is, with this much credit. The cursor is on that third of it.
+inline fn Swap.in_joint(
+  edit self,
+  take spine: Frozen<Spine<M>>,
+  which: Third,
+  credit: i8,
+  measure: M,
+  test: fn(M.Summary) -> Bool,
+) -> Middle<M> {
   Spine { body, .. } = spine.into_owned()
   :joint(left, leaf, right, _) = take body else panic("it's a joint")
   match which {
-    :first => new_joint(@in_middle(left, measure, test), leaf, right, measure, remaining)
-    :second => new_joint(left, @in_run(leaf, measure, test), right, measure, remaining)
-    :third => new_joint(left, leaf, @in_middle(right, measure, test), measure, remaining)
+    :first => new_joint(@in_middle(left, measure, test), leaf, right, measure, credit)
+    :second => new_joint(left, @in_run(leaf, measure, test), right, measure, credit)
+    :third => new_joint(left, leaf, @in_middle(right, measure, test), measure, credit)
   }
 }
 
