@@ -229,14 +229,15 @@ internal inline fn Cursor.choose_entry(
   at
 }
 
-// Moves to the item at the place, and returns how many of the end's items come before it.
+// Moves to the item at the place, and returns how many of the end's items come before it. The
+// narrow type shows that a caller's sums can't overflow, which a claim can't do for importers.
 internal fn Cursor.choose_item(
   edit self,
   end: End<M>,
   side: Side,
   measure: M,
   test: fn(M.Summary) -> Bool,
-) -> Int {
+) -> i8 {
   spec before = old self
   spec items = end.items(side)
   spec is_measured = before.is_measured_by(measure) and end.is_measured_by(side, measure)
@@ -249,11 +250,12 @@ internal fn Cursor.choose_item(
   }
 
   proof end.has_its_size(side)
-  var rest: read End<M> = end, skipped = 0
+  var rest: read End<M> = end
   while rest is :pushed(_, cell, size) {
+    spec skipped = if side is :front { end.size() - rest.size() } else { 0 }
+
     // It's looking at the items of `rest`, which come after `skipped` others.
     invariant rest.is_balanced() and rest is not :empty and rest.size() <= end.size()
-    invariant skipped == if side is :front { end.size() - rest.size() } else { 0 }
     invariant identical(rest.items(side), items[skipped..skipped + rest.size()])
     invariant @has_skipped(before, items[..skipped], items[skipped + rest.size()..])
     invariant if is_measured {
@@ -264,18 +266,17 @@ internal fn Cursor.choose_item(
     decreases rest.size()
 
     match @choose(Thirds.of_end(rest, side), measure, test) {
-      :first => return skipped
+      :first => return i8(end.size() - size)
       :second => rest = cell.inner
-      :third => return Int(size) - 1
+      :third => return i8(size) - 1
     }
-
-    if side is :front { skipped += 1 }
   }
 
   :run(run, _) = rest else panic("the search chose an empty end")
   slot = @choose_entry(run.row.value, run.start, run.end, measure, test)
   proof run.row.leaf_items_around(run.start, slot, run.end)
-  skipped + (slot - run.start)
+  chained_ahead = if side is :front { end.size() - run.size() } else { 0 }
+  i8(chained_ahead + slot - run.start)
 }
 
 // Divides a piece that's more than an item, and moves to the third that has the place.

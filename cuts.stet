@@ -230,7 +230,7 @@ internal inline fn cut_end<M: Measure>(
     cursor.has_kept_place(before, items, [right[0]], measure, test)
   }
 
-  at = cursor.choose_item(end, side, measure, test)
+  at = Int(cursor.choose_item(end, side, measure, test))
   if side is :back
       and end.size() - at <= max_cut_from_chain
       and cut_chain_at(end, at, measure) is some(halves) {

@@ -300,9 +300,11 @@ fn Swap.in_row(
   row.child(at).prefetch()
   subtree = row.edit_value(it => it.take_child(at))
   size = subtree.size()
+  prove identical(subtree.items(0, size), before.items(at, at + 1))
   child = @in_row(subtree, 0, size, measure, test)
   row.edit_value(it => it.set_child(at, child.row, child.summary))
   proof row.differs_in_one(before, start, at, end, measure)
+  prove identical(row.nodes()[at].items(), child.items())
   Run { summary: row.fold(start, end, measure), row, start, end }
 }
 
