@@ -297,7 +297,12 @@ internal inline fn Cursor.open(
   claim thirds.is_balanced() and chosen is not :nothing and chosen.rank() < piece.rank()
   claim identical(@passed(), origin.added(before.passed(), thirds.items_up_to(result.1, origin)))
   claim identical(@later(), origin.added(thirds.items_beyond(result.1, origin), before.later()))
-  claim identical(@all_with(chosen.items(), origin), before.all_with(piece.items(), origin))
+  claim identical(@all_with(chosen.items(), origin), before.all_with(piece.items(), origin)) by {
+    // Importers repeat this proof, and it's much slower without these.
+    prove identical(thirds.items(), piece.items())
+    thirds.items_around(result.1, origin)
+  }
+
   claim if is_measured { @is_measured_by(measure) and thirds.is_measured_by(measure) }
   claim if is_measured and before.has_place(piece.items(), measure, test, origin) {
     @has_place(chosen.items(), measure, test, origin)

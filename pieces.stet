@@ -263,3 +263,9 @@ internal spec fn Thirds.items_up_to(self, which: Third, origin: Side) -> [M.Item
 internal spec fn Thirds.items_beyond(self, which: Third, origin: Side) -> [M.Item] {
   if origin is :front { @items_after(which) } else { @items_before(which) }
 }
+
+internal proof fn Thirds.items_around(self, which: Third, origin: Side) {
+  spec reached = origin.added(@items_up_to(which, origin), @get(which).items())
+
+  claim identical(origin.added(reached, @items_beyond(which, origin)), @items())
+}
