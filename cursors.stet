@@ -48,20 +48,16 @@ internal inline fn Cursor.start(
     is_cut_at(top.items(), top.items().size, measure, test)
   }
 
-  before = measure.of_nothing()
-  is_at_front = measure.passes(before, test)
+  summary = measure.of_nothing()
+  passes_nothing = measure.passes(summary, test)
   if top.front is :empty and top.back is :empty { return none }
-  if not is_at_front {
+  if not passes_nothing {
     total = top.summary(measure)
     proof if top.is_measured_by(measure) { top.summary_is_of_items(total, measure) }
     if not measure.passes(total, test) { return none }
   }
 
-  Cursor {
-    summary: before,
-    passes_nothing: is_at_front,
-    around: proof_only(Around { passed: [], later: [] }),
-  }
+  Cursor { summary, passes_nothing, around: proof_only(Around { passed: [], later: [] }) }
 }
 
 // Goes on from here with another test. Returns false if that one's place is no further on.
@@ -194,19 +190,14 @@ internal inline fn Cursor.choose_entry(
 
   var at = if origin is :front { Int(start) } else { Int(end) - 1 }
   while (if origin is :front { at + 1 < end } else { at > start }) {
+    spec passed = row.items_up_to(start, at, end, origin)
+    spec rest = if origin is :front { row.items(at, end) } else { row.items(start, at + 1) }
+
     invariant start <= at < end and identical(@later(), before.later())
-    invariant identical(
-      @passed(),
-      origin.added(before.passed(), row.items_up_to(start, at, end, origin)),
-    )
+    invariant identical(@passed(), origin.added(before.passed(), passed))
     invariant if is_measured { @is_measured_by(measure) }
     invariant if is_measured and before.has_place(items, measure, test, origin) {
-      @has_place(
-        if origin is :front { row.items(at, end) } else { row.items(start, at + 1) },
-        measure,
-        test,
-        origin,
-      )
+      @has_place(rest, measure, test, origin)
     }
 
     decreases if origin is :front { end - at } else { at - start }
