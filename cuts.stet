@@ -16,10 +16,10 @@ import ./runs { Digit, Run, Side, items_of_run, run_is_balanced, run_is_measured
 // Up to this many of the last pushes are quicker to chain again than to cut from a new leaf.
 const max_cut_from_chain = 4
 
-// What's on either side of the entry where the test turns true, which is at `at`.
-data RowCut<M: Measure> { left: Run<M>?, right: Run<M>?, at: Int }
+// A row's subtree that has the place, and what's on either side of it.
+data RowCut<M: Measure> { left: Run<M>?, right: Run<M>?, child: read Frozen<Row<M>> }
 
-// The same for a middle, where `child` is the subtree that's left out.
+// The same for a middle.
 internal data Cut<M: Measure> { left: Middle<M>, right: Middle<M>, child: read Frozen<Row<M>> }
 
 // What a middle's entries are. Only the top middle's are leaves.
@@ -91,7 +91,7 @@ inline fn cut_level<M: Measure>(
       Cut {
         left: half(none, none, cut.left, entries, measure),
         right: half(cut.right, level.middle, level.back, entries, measure),
-        child: run.row.child(cut.at),
+        child: cut.child,
       }
     }
     :second => {
@@ -100,7 +100,7 @@ inline fn cut_level<M: Measure>(
       Cut {
         left: half(level.front, outer.left, cut.left, entries, measure),
         right: half(cut.right, outer.right, level.back, entries, measure),
-        child: outer.child.child(cut.at),
+        child: cut.child,
       }
     }
     :third => {
@@ -109,7 +109,7 @@ inline fn cut_level<M: Measure>(
       Cut {
         left: half(level.front, level.middle, cut.left, entries, measure),
         right: half(cut.right, none, none, entries, measure),
-        child: run.row.child(cut.at),
+        child: cut.child,
       }
     }
   }
@@ -145,27 +145,29 @@ inline fn cut_row<M: Measure>(
   measure: M,
   test: fn(M.Summary) -> Bool,
 ) -> RowCut<M> {
+  from row
   spec before = old cursor
   spec height = row.height_at(first)
   spec items = row.items(first, end)
   spec is_measured = row.is_measured_by(first, end, measure)
-  spec found = row.nodes()[result.at]
+  spec size = result.child.extent()
+  spec found = result.child.items(0, size)
   spec left = items_of_run(result.left)
   spec right = items_of_run(result.right)
 
   proved require row.is_balanced(first, end, height) and height > 0
-  claim first <= result.at < end and found.is_balanced(height)
+  claim result.child.is_balanced(0, size, height - 1) and size >= min_width
   claim run_is_balanced(result.left, height) and run_is_balanced(result.right, height)
-  claim identical(left + found.items() + right, items)
+  claim identical(left + found + right, items)
   claim cursor.has_skipped(before, left, right)
   claim if is_measured {
     run_is_measured_by(result.left, measure)
-      and found.is_measured_by(measure)
+      and result.child.is_measured_by(0, size, measure)
       and run_is_measured_by(result.right, measure)
   }
 
   claim if is_measured and before.is_measured_by(measure) {
-    cursor.has_kept_place(before, items, found.items(), measure, test)
+    cursor.has_kept_place(before, items, found, measure, test)
   }
 
   row.prefetch()
@@ -173,11 +175,12 @@ inline fn cut_row<M: Measure>(
   proof row.entry_is_measured(first, at, end, measure)
 
   // The child loads while the two sides are summarized.
-  row.child(at).prefetch()
+  child = row.child(at)
+  child.prefetch()
   RowCut {
     left: Run.between(row, first, at, measure),
     right: Run.between(row, at + 1, end, measure),
-    at,
+    child,
   }
 }
 
