@@ -4,8 +4,51 @@
 . test/support/programs.sh
 
 sed -n '/^```stet$/,/^```$/p' README.md | grep -v '^```' |
-  ships readme "$(printf '%s\n' 'one is at 5' 'two is at 4' 'six or three' 7 three 'six ' \
-    three 'two ' 'one ' 'two has 5 after it')"
+  ships readme "$(printf '%s\n' 'two starts at 4' 'one six three' 'one two three')"
+
+ships tour "$(printf '%s\n' 'one is at 5' 'two is at 4' 'six or three' 7 three 'six ' \
+  three 'two ' 'one ' 'two has 5 after it')" <<'END'
+import local/fingertree { FingerTree, Measure }
+
+data ByLength {}
+
+ByLength is Measure {
+  Item = Text
+  Summary = Int
+
+  fn identity(self) -> Int { 0 }
+  fn of(self, word: Text) -> Int { word.size }
+  fn combine(self, left: Int, right: Int) -> Int { left + right }
+}
+
+fn main() {
+  by_length = ByLength {}
+  words = FingerTree.of(["one ", "two ", "three"], by_length)
+  longer = words.push_front("zero ", by_length)
+
+  // The right half starts with the word that has offset 6 in it.
+  (left, right) = longer.split(by_length, length => length > 6)
+  Console.print("{right.first() else "nothing"}is at {left.summary(by_length)}")  // one is at 5
+
+  // The same kind of test names a place to read or edit, without taking the tree apart.
+  (found, start) = words.find(by_length, length => length > 6) else panic("it's longer")
+  Console.print("{found}is at {start}")  // two is at 4
+  (_, edited) = words.replace("six ", by_length, length => length > 6) else panic("it's longer")
+  (_, shorter) = edited.remove(by_length, length => length > 0) else panic("it's longer")
+  revised = shorter.insert("or ", by_length, length => length > 4)
+  Console.print(revised.to_list().join(""))  // six or three
+
+  between = revised.summary_between(by_length, length => length > 0, length => length > 7)
+  Console.print("{between}")  // 7, for "six " and "or "
+  for word in revised.iter_from(by_length, length => length > 7) { Console.print(word) }  // three
+  for word in revised.iter_back_from(by_length, length => length > 4) { Console.print(word) }  // six
+  for word in words.iter_back() { Console.print(word) }  // Still the first three words, last first.
+
+  // From the back, the test is asked about the last word, the last two, and so on.
+  (word, after) = words.find_from_back(by_length, length => length > 5) else panic("it's longer")
+  Console.print("{word}has {after} after it")  // two has 5 after it
+}
+END
 
 ships queue '1 2' <<'END'
 import local/fingertree { FingerTree, Measure }
