@@ -3,6 +3,8 @@
 // No call changes a tree. Each returns a new version, which shares nearly all of its memory with
 // the old one, and copying a tree takes constant time. Pass the same measure to every call on a
 // tree, and on the trees that are made from it.
+//
+// DESIGN.md says which of the other files to read first.
 
 pub module
 
