@@ -12,7 +12,7 @@ import ./ends { End }
 import ./fingertree { is_cut_at }
 import ./measures { Items, Measure }
 import ./pieces { Piece, Third, Thirds }
-import ./rows { Slot, Row }
+import ./rows { Row, Slot }
 import ./runs { Side }
 import ./tops { Top }
 

@@ -10,7 +10,7 @@ import ./levels {
 }
 import ./measures { Measure }
 import ./pieces { Thirds }
-import ./rows { Slot, Row, min_width }
+import ./rows { Row, Slot, min_width }
 import ./runs { Digit, Run, Side, items_of_run, run_is_balanced, run_is_measured_by, trimmed }
 
 // Up to this many of the last pushes are quicker to chain again than to cut from a new leaf.

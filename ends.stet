@@ -6,7 +6,7 @@
 
 import ./measures { Measure }
 import ./nodes { Node, are_balanced, are_measured_by, items_in, items_of_parts, one_item_each }
-import ./rows { Held, Slot, Row, width }
+import ./rows { Held, Row, Slot, width }
 import ./runs { Run, Side, items_of_run, run_is_balanced, run_is_measured_by, size_of }
 
 // An end doesn't know which side it's on, so each call has to be given the same one. Only an end

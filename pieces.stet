@@ -5,7 +5,7 @@ import ./levels {
   Level, Middle, Spine, depth_of, height_of, is_balanced, is_joint, is_measured_by, items_of,
 }
 import ./measures { Items, Measure }
-import ./rows { Slot, Row }
+import ./rows { Row, Slot }
 import ./runs { Digit, Run, Side, items_of_run, run_is_balanced, run_is_measured_by }
 import ./tops { Top }
 

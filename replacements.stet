@@ -19,7 +19,7 @@ import ./levels {
 }
 import ./measures { Measure }
 import ./pieces { Third, Thirds }
-import ./rows { Held, Slot, Row }
+import ./rows { Held, Row, Slot }
 import ./runs { Digit, Run, Side }
 import ./tops { Top }
 

@@ -2,7 +2,7 @@
 
 import ./measures { Measure }
 import ./nodes { Node, items_of_parts }
-import ./rows { Slot, Row, min_width, width }
+import ./rows { Row, Slot, min_width, width }
 
 internal type Side = front | back
 
